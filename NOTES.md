@@ -1,0 +1,44 @@
+# Notes
+
+## Open questions
+- **Is any other cluster far enough?** The brief asks only for a different cluster, so the nearest hosts come first, even if they're just across the road. Wind can carry a fire over a road. A warden who expects that can link the two blocks.
+- **May a household be split between hosts?** We assumed so, since few homes have room for a large family. Hosts who can take everyone come first.
+- **Who may join?** Anyone with an email address. So that a stranger can't collect names, a household takes no part in matching until a warden has confirmed that it lives here.
+- **What about households without email?** A warden registers them at the door and speaks for them. If one gets an account later, a warden removes the old entry, and its arrangements have to be made again.
+
+## Rules that must always hold
+### The brief's
+1. Blocks that are joined by links, directly or through other blocks, are one cluster. No others are.
+2. A host is never suggested from the household's own cluster. Nor can one be asked there, or accept.
+3. No host has promised more beds than they have.
+4. When a new link joins two clusters, every open arrangement between them is flagged, and its beds stop counting as safe.
+5. Only wardens and the two households can see an arrangement.
+
+### Ours
+6. Only wardens change the map.
+7. Nobody asks or answers in another household's name, except a warden for a household that has no account.
+8. A household's details are changed only by whoever speaks for it, and only a warden confirms it.
+9. Only confirmed households are suggested, ask or are asked.
+10. A household's phone number, door and needs are seen only by itself, wardens, a host that it's asking or staying with, and a guest that it has accepted.
+11. Every household lives in a block that's on the map, and every open arrangement has both its households.
+
+### Who may see and do what
+| Who | Sees | Does |
+|-|-|-|
+| A visitor | The sign-in form | Joins, signs in |
+| A resident | The map, their own household and its arrangements. Once confirmed, the name and block of each suggested host | Registers one household, asks hosts, answers requests, ends their own arrangements, leaves |
+| A warden | Every household, arrangement and account | All that a resident does. Draws the map, confirms and removes households, speaks for those without an account, ends any arrangement, invites and disables residents |
+| A coordinator | The same as a warden | All that a warden does. Gives out roles, and can demote or disable another coordinator |
+
+## Other rules
+- A household has 1 to 30 people, and 0 to 30 spare beds. A bed is a place for one person to sleep.
+- A request holds no beds. Whoever the host accepts first gets them.
+- A household can ask only for the people who have no safe bed and aren't in another request.
+- A host can't lower their spare beds below what they've promised. They have to withdraw a promise first.
+- A host who declines or withdraws isn't suggested to that household for 30 days. A closed arrangement is shown for as long.
+- An arrangement also needs another look if either household has moved to another block, if the guests' number has changed, if a request has waited 7 days, or if the host last confirmed it 180 days ago. Its beds still count as safe.
+- A host clears those flags by confirming the promise again. If the guests are now fewer than the beds, the rest are freed.
+- A flag for sharing a cluster goes only when the arrangement is ended, a household moves or the link is removed. Until then the beds stay promised.
+- A suggestion shows how many of your people the host has room for. So a neighbour can tell that a host is filling up, but not with whom.
+- A cluster is named after its oldest block. A block can't be removed while a household lives in it.
+- Removing a household ends its arrangements and erases its details.
