@@ -1,6 +1,7 @@
 // What wardens and coordinators do to other people's accounts. Each can change those of a lower
 // rank, and coordinators can also demote or disable each other. Nobody can change their own, so a
 // coordinator is always left.
+//
 // Nothing here sets a password or an address, since whoever can do that can sign in as anyone, and
 // read what's private to them. People choose their own passwords, by a link that's mailed to them.
 import server/backend { After, Staff, Tx }
