@@ -2,6 +2,7 @@ import server/access_test { Customer }
 import server/scenarios { anonymous }
 import server/two_worlds
 import ./account { joined, signed_in }
+import ./blocks { add_block }
 import ./main { play }
 import ./people { invited }
 
@@ -45,10 +46,14 @@ fn set_up_users(name: Str) -> Customer {
   expect signed_out.post("/_calls/sign_out", "").status() == 204
   ((clerk, _), (leaver, leaver_id)) =
     (invited("clerk-{name}", :warden), invited("left-{name}", :warden))
+  row = if name == access_test.names[0] { 0 } else { 2 }
+  (home, next_door) =
+    (add_block(admin, "Home {row}", 0, row), add_block(admin, "Next {row}", 1, row))
+  admin.send(Server.blocks.link(home, next_door))
   Customer {
     people: [user],
     staff: [copy admin, copy clerk],  // They may see every user's data.
-    staff_only: ["/_calls/people/*", "/_calls/blocks/add"],
+    staff_only: ["/_calls/people/*", "/_calls/blocks/* except /_calls/blocks/map"],
     refused: [(signed_out, "/_calls/account/me"), (clerk, only_for_admins)],
     leavers: [(leaver, admin.new_call(Server.people.set_disabled(leaver_id, true)))],
   }

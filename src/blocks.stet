@@ -1,19 +1,30 @@
 // The settlement's map. Everyone who is signed in may read it, and wardens draw it.
-import calls
+import calls { Edit, Seen }
 import unicode
-import server/backend { Staff, User }
+import server/backend { Staff, Tx, User }
 import ../share/grid { Square }
-import ./state { Block, BlockId, BlockName, State }
+import ./account
+import ./state { Block, BlockId, BlockName, Link, State }
 
-pub data MapBlock { key id: BlockId, name: BlockName, square: Square }
-pub data SettlementMap { blocks: List<MapBlock> }
+// `cluster` is the id of the oldest block in this one's cluster.
+pub data MapBlock { key id: BlockId, name: BlockName, square: Square, cluster: BlockId }
+
+pub data MapLink { first: BlockId, second: BlockId, warden: Text, recorded_at: Moment }
+pub data SettlementMap { blocks: List<MapBlock>, links: List<MapLink> }
 
 export query map(_: User, db: State) -> SettlementMap {
+  clusters = db.clusters()
   blocks = db.blocks.all().map(row => {
-    MapBlock { id: row.key(), name: row.value().name, square: row.value().square }
+    Block { name, square } = row.value()
+    MapBlock { id: row.key(), name, square, cluster: clusters.id_of(row.key()) }
   })
 
-  SettlementMap { blocks }
+  links = db.links.all().map(row => {
+    ((first, second), Link { warden_id, recorded_at }) = (row.key(), row.value())
+    MapLink { first, second, warden: account.name_of(db, warden_id), recorded_at }
+  })
+
+  SettlementMap { blocks, links }
 }
 
 export mutation add(_: Staff, edit db: State, square: Square, name: BlockName) -> BlockId {
@@ -23,6 +34,58 @@ export mutation add(_: Staff, edit db: State, square: Square, name: BlockName) -
   db.last_block_id = id
   db.blocks.insert(id, Block { name, square })
   id
+}
+
+export mutation rename(_: Staff, edit db: State, id: BlockId, name: Edit<BlockName>) -> BlockName {
+  block = find(db, id)
+  new_name = name.over(block.name)
+  check_name_is_free(db, id, new_name)
+  db.blocks.put(id, Block { ..block, name: new_name })
+  new_name
+}
+
+// This only redraws the block. Its links stay as they are.
+export mutation move(_: Staff, edit db: State, id: BlockId, square: Square) {
+  block = find(db, id)
+  check_square_is_free(db, id, square)
+  db.blocks.put(id, Block { ..block, square })
+}
+
+// The block's links go with it, which may split a cluster. So the warden has to have seen them all.
+export mutation remove(_: Staff, edit db: State, id: BlockId, neighbours: Seen<List<BlockId>>) {
+  _ = find(db, id)
+  pairs = db.links.all().keys().filter(((first, second)) => first == id or second == id)
+  neighbours.check_unchanged(pairs.map(((first, second)) => if first == id {
+    second
+  } else {
+    first
+  }))
+
+  for pair in pairs { db.links.remove(pair) }
+  db.blocks.remove(id)
+}
+
+export mutation link(warden: Staff, edit db: State, edit tx: Tx, one: BlockId, other: BlockId) {
+  _ = (find(db, one), find(db, other))
+  if one == other { fail calls.invalid("Choose two different blocks.") }
+
+  // If another warden has just recorded it, their name stays on it.
+  key = link_key(one, other)
+  if not db.links.has(key) {
+    db.links.insert(key, Link { warden_id: warden.id, recorded_at: tx.now })
+  }
+}
+
+export mutation unlink(_: Staff, edit db: State, one: BlockId, other: BlockId) {
+  db.links.remove(link_key(one, other))
+}
+
+fn link_key(one: BlockId, other: BlockId) -> (BlockId, BlockId) {
+  (min(one, other), max(one, other))
+}
+
+pub fn find(db: State, id: BlockId) -> Block {
+  db.blocks.get(id) else fail calls.not_found("That block is no longer on the map.")
 }
 
 fn check_name_is_free(db: State, id: BlockId, name: Str) {

@@ -27,8 +27,84 @@ test "two blocks can't share a name or a square" with scenarios {
   })
 }
 
-test "a resident can't add a block" with scenarios {
+fn clusters_seen_by(client: TestClient) -> List<BlockId> {
+  client.send(Server.blocks.map()).blocks.map(block => block.cluster)
+}
+
+// Returns a warden who has drawn blocks 1 to 4 in a row, with no links.
+fn with_four_blocks() -> TestClient {
+  warden = signed_in("admin")
+  for i in 0..4 {
+    _ = add_block(warden, ["Taps", "Church", "Clinic", "Field"][i], i, 0)
+  }
+
+  warden
+}
+
+test "links join clusters, which split again only when no chain is left" with scenarios {
   play(() => {
-    expect add_block(joined("ann"), "Taps", 1, 1) fails e and e.kind is :forbidden
+    warden = with_four_blocks()
+    for (one, other) in [(3, 2), (3, 4), (2, 4), (2, 3)] {
+      warden.send(Server.blocks.link(one, other))
+    }
+
+    expect warden.send(Server.blocks.map()).links.size == 3
+    expect clusters_seen_by(warden) == [1, 2, 2, 2]
+    warden.send(Server.blocks.unlink(3, 2))
+    expect clusters_seen_by(warden) == [1, 2, 2, 2]
+    warden.send(Server.blocks.unlink(2, 4))
+    expect clusters_seen_by(warden) == [1, 2, 3, 3]
+  })
+}
+
+test "a link needs two different blocks that are on the map" with scenarios {
+  play(() => {
+    warden = with_four_blocks()
+    expect warden.send(Server.blocks.link(1, 1)) fails e
+      and e.message == "Choose two different blocks."
+    expect warden.send(Server.blocks.link(1, 9)) fails e
+      and e.message == "That block is no longer on the map."
+  })
+}
+
+test "a block is removed with its links, but not with one that the warden hasn't seen"
+    with scenarios {
+  play(() => {
+    warden = with_four_blocks()
+    warden.send(Server.blocks.link(1, 2))
+    warden.send(Server.blocks.link(2, 3))
+    expect warden.send(Server.blocks.remove(2, Seen.of([1]))) fails e
+      and e.code == "changed_elsewhere"
+    warden.send(Server.blocks.remove(2, Seen.of([1, 3])))
+    expect clusters_seen_by(warden) == [1, 3, 4]
+    expect warden.send(Server.blocks.map()).links.is_empty()
+  })
+}
+
+test "a block is renamed or moved, but not onto another" with scenarios {
+  play(() => {
+    warden = with_four_blocks()
+    expect warden.send(Server.blocks.rename(1, Edit.of("Taps", "Church"))) fails e
+      and e.kind is :invalid
+    expect warden.send(Server.blocks.move(1, Square { column: 1, row: 0 })) fails e
+      and e.kind is :invalid
+    _ = warden.send(Server.blocks.rename(1, Edit.of("Taps", "TAPS")))
+    warden.send(Server.blocks.move(1, Square { column: 1, row: 5 }))
+    expect warden.send(Server.blocks.map()).blocks[0]
+      == MapBlock { id: 1, name: "TAPS", square: Square { column: 1, row: 5 }, cluster: 1 }
+  })
+}
+
+test "a resident can't change the map" with scenarios {
+  play(() => {
+    (_, ann) = (with_four_blocks(), joined("ann"))
+    square = Square { column: 9, row: 9 }
+    expect ann.send(Server.blocks.add(square, "Mine")) fails e and e.kind is :forbidden
+    expect ann.send(Server.blocks.rename(1, Edit.of("Taps", "Mine"))) fails e
+      and e.kind is :forbidden
+    expect ann.send(Server.blocks.move(1, square)) fails e and e.kind is :forbidden
+    expect ann.send(Server.blocks.remove(1, Seen.of([]))) fails e and e.kind is :forbidden
+    expect ann.send(Server.blocks.link(1, 2)) fails e and e.kind is :forbidden
+    expect ann.send(Server.blocks.unlink(1, 2)) fails e and e.kind is :forbidden
   })
 }

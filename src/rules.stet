@@ -9,13 +9,14 @@ pub State is saved_state.Stored {
 
   fn rules(before: State, after: State, edit tx: saved_state.Tx) {
     // A new table won't compile until it's listed here.
-    State { names, blocks, last_block_id: _ } = after
+    State { names, blocks, links, last_block_id: _ } = after
     is_warden = roles.is_warden(tx.role)
 
     only_own_name = names.all_changes(before.names, (id, _, _) => id == tx.user_id)
     tx.guard_rule("only a warden can set someone else's name", only_own_name or is_warden)
 
     is_same_map = blocks.all_changes(before.blocks, (_, _, _) => false)
+      and links.all_changes(before.links, (_, _, _) => false)
     kept_map = tx.keeps_rule("only wardens change the map", is_warden or is_same_map)
     proved require kept_map
   }

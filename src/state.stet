@@ -5,6 +5,7 @@ import server/members
 import server/saved_state
 import server/store
 import ../share/grid { Square }
+import ./clusters { Clusters }
 import ./roles
 import ./roles { Role }
 
@@ -20,13 +21,20 @@ pub type BlockId = Int
 
 pub data Block { name: BlockName, square: Square }
 
+// Says that two blocks adjoin, with no road or open ground between them.
+pub data Link { warden_id: Text, recorded_at: Moment }
+
 pub type State {
   pub names: store.Table<Text, UserName> = store.Table(),  // by account id
   pub blocks: store.Table<BlockId, Block> = store.Table(),
+  pub links: store.Table<(BlockId, BlockId), Link> = store.Table(),  // with the lower id first
   pub last_block_id: BlockId = 0,
 }
 
 pub State is store.Tables
+
+// Clusters are never saved, so they can't fall behind the links.
+pub fn State.clusters(self) -> Clusters { Clusters(@links.all().keys()) }
 
 pub const database = saved_state.Database<State>.new()
 

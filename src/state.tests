@@ -7,8 +7,11 @@ const warden = Role.warden.rank()
 fn sample_state() -> State {
   var sample = State {}
   for id in 1..=3 { sample.blocks.insert(id, some_block()) }
+  sample.links.insert((1, 2), some_link())
   sample
 }
+
+fn some_link() -> Link { Link { warden_id: "wes", recorded_at: Moment.epoch() } }
 
 fn some_block() -> Block {
   Block { name: "A block", square: Square { column: 0, row: 0 } }
@@ -35,4 +38,6 @@ test "only wardens change the map" {
   expect broken_rule("wes", warden, db => db.blocks.put(4, some_block())) is none
   expect broken_rule("ann", resident, db => db.blocks.put(4, some_block())) == rule
   expect broken_rule("ann", resident, db => db.blocks.remove(3)) == rule
+  expect broken_rule("ann", resident, db => db.links.put((1, 3), some_link())) == rule
+  expect broken_rule("ann", resident, db => db.links.remove((1, 2))) == rule
 }
