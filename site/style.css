@@ -15,3 +15,19 @@
 .sign-in-again > .row { order: -1 }
 .sign-in-again::backdrop { background: var(--background) }
 fieldset[name=code] { display: contents }
+
+/* The map. No cluster is red, since that's the colour of a fire. */
+:root { --ground: light-dark(#f3eee4, #24211c) }
+.sketch { overflow: hidden; border: 1px solid var(--border); border-radius: var(--radius); background: var(--ground) }
+.tint-0 { --tint: #23899c }
+.tint-1 { --tint: #b98a1b }
+.tint-2 { --tint: #8363c4 }
+.tint-3 { --tint: #4f9345 }
+.tint-4 { --tint: #c2609c }
+.tint-5 { --tint: #4676d0 }
+.tint-6 { --tint: #96704f }
+.tint-7 { --tint: #6d7f8c }
+
+/* A map or another wide part, with a panel beside it. */
+.with-panel { display: grid; grid-template-columns: minmax(0, 1fr); gap: 1.5rem; align-items: start }
+@media screen and (min-width: 60rem) { .with-panel { grid-template-columns: minmax(0, 1fr) 22rem } }

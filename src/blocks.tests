@@ -7,15 +7,6 @@ pub fn add_block(warden: TestClient, name: BlockName, column: Int, row: Int) -> 
   warden.send(Server.blocks.add(Square { column, row }, name))
 }
 
-test "a warden adds blocks, and every resident sees them" with scenarios, test_tabs {
-  play(() => {
-    warden = signed_in("admin")
-    _ = (add_block(warden, "Taps", 1, 1), add_block(warden, "Church", 2, 1))
-    expect joined("ann").open_tab("/").texts(css("main li")) == ["Taps", "Church"]
-    expect anonymous().send(Server.blocks.map()) fails e and e.kind is :signed_out
-  })
-}
-
 test "two blocks can't share a name or a square" with scenarios {
   play(() => {
     warden = signed_in("admin")
@@ -106,5 +97,28 @@ test "a resident can't change the map" with scenarios {
     expect ann.send(Server.blocks.remove(1, Seen.of([]))) fails e and e.kind is :forbidden
     expect ann.send(Server.blocks.link(1, 2)) fails e and e.kind is :forbidden
     expect ann.send(Server.blocks.unlink(1, 2)) fails e and e.kind is :forbidden
+  })
+}
+
+// ## Through the page
+
+test "every resident sees the blocks and links, tinted and listed by cluster"
+    with scenarios, test_tabs {
+  play(() => {
+    warden = with_four_blocks()
+    warden.send(Server.blocks.link(2, 1))
+    warden.send(Server.blocks.link(2, 4))
+    tab = joined("ann").open_tab("/")
+    expect tab.is_visible("4 blocks in 2 clusters")
+    expect tab.texts(css(".clusters .cluster-name")) == ["Taps cluster", "Clinic cluster"]
+    expect tab.texts(css(".clusters small")) == ["Taps, Church, Field", "Clinic"]
+    expect tab.texts(css(".block.tint-0")) == ["Taps", "Church", "Field"]
+    expect tab.texts(css(".block.tint-1")) == ["Clinic"]
+
+    // The bar from Church to Field bows around Clinic.
+    expect tab.count(css(".bar")) == 2
+    expect tab.count(css(`.bar[d="M60 46Q120 46 180 46"]`)) == 1
+    expect tab.count(css(`.bar[d="M180 46Q300 -44 420 46"]`)) == 1
+    expect anonymous().send(Server.blocks.map()) fails e and e.kind is :signed_out
   })
 }

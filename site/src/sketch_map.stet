@@ -1,0 +1,115 @@
+// The drawing of the settlement. Linked blocks are joined by a bar, and each cluster has a tint.
+import extra/zoomable { Zoomable }
+import ../../share/grid { Square }
+import ../../src/blocks { MapBlock, SettlementMap }
+import ./settlement
+import ./sketch_geometry { Curve, Frame, center_x, center_y, font_size, name_lines }
+
+// With `is_placing`, the empty squares around the blocks can be chosen too.
+pub view SketchMap(
+  map: SettlementMap,
+  selected: Int? = none,
+  is_placing: Bool = false,
+  on.block: Int,
+  on.square: Square,
+) {
+  live taken = map.blocks.map(block => block.square)
+  live frame = Frame(@taken, if is_placing { 1 } else { 0 })
+
+  (x, y, width, height) = @frame.view_box()
+
+  <Zoomable label="Map of the settlement" class="sketch">
+    <svg viewBox="{x} {y} {width} {height}">
+      if is_placing {
+        for square in @frame.squares() if not @taken.has(square) key (square.column, square.row) {
+          <EmptySquare square={square} on.choose={on.square(square)}/>
+        }
+      }
+      for block in map.blocks {
+        <Tile
+          square={block.square}
+          pad={8}
+          class="halo tint-{settlement.tint(map, block.cluster)}"
+        />
+      }
+      for link in map.links key (link.first, link.second) {
+        first = settlement.block(map, link.first) else continue
+        second = settlement.block(map, link.second) else continue
+        <g class="tint-{settlement.tint(map, first.cluster)}">
+          <Line from={first.square} to={second.square} class="bridge"/>
+          <Line from={first.square} to={second.square} class="bar"/>
+        </g>
+      }
+      for block in map.blocks {
+        <BlockShape
+          block={block}
+          tint={settlement.tint(map, block.cluster)}
+          is_selected={selected == block.id}
+          on.choose={on.block(block.id)}
+        />
+      }
+    </svg>
+  </Zoomable>
+}
+
+view BlockShape(block: MapBlock, tint: Int, is_selected: Bool, on.choose) {
+  live lines = name_lines(block.name)
+
+  <g
+    class="block tint-{tint}"
+    role="button"
+    tabindex="0"
+    aria-label="Block {block.name}"
+    aria-pressed={is_selected}
+    on.click={on.choose()}
+    on.keydown.enter={on.choose()}
+  >
+    <Tile square={block.square}/>
+    for i, line in @lines key i {
+      <text
+        x={center_x(block.square)}
+        y={center_y(block.square) + 13 + 16 * i - 8 * @lines.size}
+        font-size={font_size(@lines)}
+      >
+        {line}
+      </text>
+    }
+  </g>
+}
+
+view EmptySquare(square: Square, on.choose) {
+  <g
+    class="vacant"
+    role="button"
+    tabindex="0"
+    aria-label="Empty square, column {square.column + 1}, row {square.row + 1}"
+    on.click={on.choose()}
+    on.keydown.enter={on.choose()}
+  >
+    <Tile square={square}/>
+    <path d="M{center_x(square) - 7} {center_y(square)}h14m-7-7v14"/>
+  </g>
+}
+
+view Tile(square: Square, pad: Int = 0, ...rect) {
+  <rect
+    x={center_x(square) - 46 - pad}
+    y={center_y(square) - 28 - pad}
+    width={92 + 2 * pad}
+    height={56 + 2 * pad}
+    rx={8 + pad}
+    ...
+  />
+}
+
+view Line(from: Square, to: Square, ...path) {
+  Curve { x1, y1, bend_x, bend_y, x2, y2 } = Curve(from, to)
+  <path d="M{x1} {y1}Q{bend_x} {bend_y} {x2} {y2}" .../>
+}
+
+// A cluster's name, after a dot in its tint.
+pub view ClusterName(map: SettlementMap, cluster: Int) {
+  <span class="cluster-name tint-{settlement.tint(map, cluster)}">
+    {settlement.cluster_name(map, cluster)}
+  </span>
+}
