@@ -122,3 +122,57 @@ test "every resident sees the blocks and links, tinted and listed by cluster"
     expect anonymous().send(Server.blocks.map()) fails e and e.kind is :signed_out
   })
 }
+
+test "a warden draws a map from nothing, and links two blocks" with scenarios, test_tabs {
+  play(() => {
+    tab = signed_in("admin").open_tab("/")
+    for (name, column) in [("Taps", 13), ("Church", 14)] {
+      tab.click("Add a block")
+      tab.click("Empty square, column {column}, row 13")
+      tab.type("Name", name)
+      tab.click("Add it")
+    }
+
+    tab.type("Which other block does it touch?", "Taps")
+    tab.click("Record the link")
+    expect tab.texts(css(".neighbours span")) == ["Taps"]
+    expect tab.texts(css(".neighbours small")) == ["Recorded by Coordinator, Mar 1, 2027"]
+    tab.click("Close")
+    expect tab.is_visible("2 blocks in 1 cluster")
+  })
+}
+
+test "a warden unlinks, renames, moves and removes a block" with scenarios, test_tabs {
+  play(() => {
+    warden = with_four_blocks()
+    warden.send(Server.blocks.link(1, 2))
+    warden.send(Server.blocks.link(2, 3))
+    tab = warden.open_tab("/")
+    tab.click("Block Church")
+    tab.click("Unlink Taps")
+    tab.click("Remove the link")
+    expect clusters_seen_by(warden) == [1, 2, 2, 4]
+
+    tab.click("Rename")
+    tab.type("Name", "Hall")
+    tab.click("Save")
+    tab.click("Move")
+    tab.click("Empty square, column 3, row 2")
+    expect warden.send(Server.blocks.map()).blocks[1]
+      == MapBlock { id: 2, name: "Hall", square: Square { column: 2, row: 1 }, cluster: 2 }
+
+    tab.click("Remove block")
+    tab.click("Remove")
+    expect tab.is_visible("3 blocks in 3 clusters")
+  })
+}
+
+test "a resident can read a block's links, and is offered no changes" with scenarios, test_tabs {
+  play(() => {
+    with_four_blocks().send(Server.blocks.link(1, 2))
+    tab = joined("ann").open_tab("/")
+    tab.click("Block Church")
+    expect tab.texts(css(".neighbours span")) == ["Taps"]
+    expect not tab.is_visible(each("Add a block", "Unlink Taps", "Record the link", "Remove block"))
+  })
+}

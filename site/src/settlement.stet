@@ -1,5 +1,5 @@
 // Questions that the screens ask of the map.
-import ../../src/blocks { MapBlock, SettlementMap }
+import ../../src/blocks { MapBlock, MapLink, SettlementMap }
 
 pub fn block(map: SettlementMap, id: Int) -> MapBlock? { map.blocks.first_where(it => it.id == id) }
 
@@ -23,4 +23,14 @@ pub fn blocks_in(map: SettlementMap, cluster: Int) -> List<MapBlock> {
 // Which of the style sheet's eight tints a cluster is drawn in.
 pub fn tint(map: SettlementMap, cluster: Int) -> Int {
   map.blocks.count(it => it.id == it.cluster and it.id < cluster) % 8
+}
+
+// The ids of the blocks that this one is linked to, lowest first.
+pub fn neighbours(map: SettlementMap, id: Int) -> List<Int> {
+  map.links.filter_map(link => far_end(link, id))
+}
+
+// The block at the other end of a link from `id`, or none if the link isn't one of its own.
+pub fn far_end(link: MapLink, id: Int) -> Int? {
+  if link.first == id { link.second } else if link.second == id { link.first } else { none }
 }
