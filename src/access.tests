@@ -3,6 +3,7 @@ import server/scenarios { anonymous }
 import server/two_worlds
 import ./account { joined, signed_in }
 import ./blocks { add_block }
+import ./households { details_of }
 import ./main { play }
 import ./people { invited }
 
@@ -50,10 +51,16 @@ fn set_up_users(name: Str) -> Customer {
   (home, next_door) =
     (add_block(admin, "Home {row}", 0, row), add_block(admin, "Next {row}", 1, row))
   admin.send(Server.blocks.link(home, next_door))
+  user.send(Server.households.register(details_of(name, home, 2, 3)))
   Customer {
     people: [user],
     staff: [copy admin, copy clerk],  // They may see every user's data.
-    staff_only: ["/_calls/people/*", "/_calls/blocks/* except /_calls/blocks/map"],
+    staff_only: [
+      "/_calls/people/*",
+      "/_calls/blocks/* except /_calls/blocks/map",
+      "/_calls/households/confirm",
+      "/_calls/households/register_at_door",
+    ],
     refused: [(signed_out, "/_calls/account/me"), (clerk, only_for_admins)],
     leavers: [(leaver, admin.new_call(Server.people.set_disabled(leaver_id, true)))],
   }

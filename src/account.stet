@@ -10,13 +10,14 @@ pub type UserName = state.UserName
 
 pub fn name_of(db: State, user_id: Str) -> Text { db.names.get(user_id) else "" }
 
-pub data Me { name: Text, is_warden: Bool, is_coordinator: Bool }
+pub data Me { name: Text, is_warden: Bool, is_coordinator: Bool, household_id: Text? }
 
 export query me(user: User, db: State) -> Me {
   Me {
     name: name_of(db, user.id),
     is_warden: roles.is_warden(user.role),
     is_coordinator: user.role >= Role.coordinator.rank(),
+    household_id: if db.has_household(state.viewer(user)) { user.id } else { none },
   }
 }
 

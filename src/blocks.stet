@@ -53,7 +53,11 @@ export mutation move(_: Staff, edit db: State, id: BlockId, square: Square) {
 
 // The block's links go with it, which may split a cluster. So the warden has to have seen them all.
 export mutation remove(_: Staff, edit db: State, id: BlockId, neighbours: Seen<List<BlockId>>) {
-  _ = find(db, id)
+  block = find(db, id)
+  if db.is_lived_in(id) {
+    fail calls.invalid("Households live in {block.name}. They have to move or be removed first.")
+  }
+
   pairs = db.links.all().keys().filter(((first, second)) => first == id or second == id)
   neighbours.check_unchanged(pairs.map(((first, second)) => if first == id {
     second
@@ -84,7 +88,7 @@ fn link_key(one: BlockId, other: BlockId) -> (BlockId, BlockId) {
   (min(one, other), max(one, other))
 }
 
-pub fn find(db: State, id: BlockId) -> Block {
+fn find(db: State, id: BlockId) -> Block {
   db.blocks.get(id) else fail calls.not_found("That block is no longer on the map.")
 }
 

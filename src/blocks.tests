@@ -23,7 +23,7 @@ fn clusters_seen_by(client: TestClient) -> List<BlockId> {
 }
 
 // Returns a warden who has drawn blocks 1 to 4 in a row, with no links.
-fn with_four_blocks() -> TestClient {
+pub fn with_four_blocks() -> TestClient {
   warden = signed_in("admin")
   for i in 0..4 {
     _ = add_block(warden, ["Taps", "Church", "Clinic", "Field"][i], i, 0)

@@ -1,10 +1,15 @@
-// What the server saves. rules.stet has the rules that every change has to follow.
-part rules
+// What the server saves. rules.stet has the rules that every change has to follow, and
+// access.stet says who may see and do what.
+part access, register, rules
 
+import calls
+import server/backend { User }
 import server/members
+import server/private_rows { Private }
 import server/saved_state
 import server/store
 import ../share/grid { Square }
+import ../share/phone_numbers
 import ./clusters { Clusters }
 import ./roles
 import ./roles { Role }
@@ -24,11 +29,59 @@ pub data Block { name: BlockName, square: Square }
 // Says that two blocks adjoin, with no road or open ground between them.
 pub data Link { warden_id: Text, recorded_at: Moment }
 
+pub type HouseholdName = Text
+  where not it.is_blank() and it.char_count() <= 60, "Enter a name of up to 60 characters."
+
+pub type People = Int where 1 <= it <= 30, "Enter a number from 1 to 30."
+pub type Beds = Int where 0 <= it <= 30, "Enter a number from 0 to 30."
+
+// `beds` is how many other people it could shelter.
+pub data Household {
+  name: HouseholdName,
+  block: BlockId,
+  people: People,
+  beds: Beds,
+  has_account: Bool,
+  is_confirmed: Bool,
+}
+
+pub data HouseholdIndexes { block: store.Index<BlockId> }
+
+pub HouseholdIndexes is store.Indexes<Text, Household> {
+  fn add_keys(edit self, _id: Text, household: Household) { @block.add(household.block) }
+}
+
+pub type Door = Text
+  where not it.is_blank() and it.char_count() <= 200, "Say how to find it, in up to 200 characters."
+
+pub type Phone = Text
+  where it.is_empty() or phone_numbers.is_valid(it),
+    "Enter a number like 073 555 0142, or leave it blank."
+
+pub type Needs = Text where it.char_count() <= 300, "Keep this to 300 characters."
+
+pub data Contact { door: Door, phone: Phone, needs: Needs }
+
+// All that a household says about itself. It's saved as a Household and a Contact.
+pub data Details {
+  name: HouseholdName,
+  block: BlockId,
+  people: People,
+  beds: Beds,
+  door: Door,
+  phone: Phone,
+  needs: Needs,
+}
+
 pub type State {
   pub names: store.Table<Text, UserName> = store.Table(),  // by account id
   pub blocks: store.Table<BlockId, Block> = store.Table(),
   pub links: store.Table<(BlockId, BlockId), Link> = store.Table(),  // with the lower id first
   pub last_block_id: BlockId = 0,
+
+  // These are by household id, which is the account's id if it has one.
+  households: store.Table<Text, Household, store.InMemory, HouseholdIndexes> = store.Table(),
+  contacts: store.Table<Text, Private<Contact>> = store.Table(),
 }
 
 pub State is store.Tables

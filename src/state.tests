@@ -4,11 +4,31 @@
 const resident = Role.resident.rank()
 const warden = Role.warden.rank()
 
+// Blocks 1 and 2 are linked. Ann and Bo live in them, and Cy in block 3 with Gogo, who has no
+// account. Di hasn't been confirmed. Each has three people and four beds.
 fn sample_state() -> State {
   var sample = State {}
-  for id in 1..=3 { sample.blocks.insert(id, some_block()) }
+  for id in 1..=4 { sample.blocks.insert(id, some_block()) }
   sample.links.insert((1, 2), some_link())
+  for (id, block) in [("ann", 1), ("bo", 2), ("cy", 3), ("gogo", 3), ("di", 3)] {
+    household = Household {
+      ..living_in(block),
+      has_account: id != "gogo",
+      is_confirmed: id != "di",
+    }
+
+    sample.households.insert(id, household)
+  }
+
   sample
+}
+
+fn living_in(block: BlockId) -> Household {
+  Household { name: "A name", block, people: 3, beds: 4, has_account: true, is_confirmed: false }
+}
+
+fn change(edit db: State, id: Str, make_edit: fn(edit Household)) {
+  expect db.households.update(id, household => make_edit(edit household))
 }
 
 fn some_link() -> Link { Link { warden_id: "wes", recorded_at: Moment.epoch() } }
@@ -35,9 +55,42 @@ test "only a warden can set someone else's name" {
 
 test "only wardens change the map" {
   rule = "only wardens change the map"
-  expect broken_rule("wes", warden, db => db.blocks.put(4, some_block())) is none
-  expect broken_rule("ann", resident, db => db.blocks.put(4, some_block())) == rule
-  expect broken_rule("ann", resident, db => db.blocks.remove(3)) == rule
+  expect broken_rule("wes", warden, db => db.blocks.put(5, some_block())) is none
+  expect broken_rule("ann", resident, db => db.blocks.put(5, some_block())) == rule
+  expect broken_rule("ann", resident, db => db.blocks.remove(4)) == rule
   expect broken_rule("ann", resident, db => db.links.put((1, 3), some_link())) == rule
   expect broken_rule("ann", resident, db => db.links.remove((1, 2))) == rule
+}
+
+test "only whoever speaks for a household changes it" {
+  rule = "only whoever speaks for a household changes it"
+  expect broken_rule("ann", resident, db => change(edit db, "ann", it => it.people = 5)) is none
+  expect broken_rule("wes", warden, db => change(edit db, "gogo", it => it.people = 5)) is none
+  expect broken_rule("wes", warden, db => change(edit db, "ann", it => it.people = 5)) == rule
+  expect broken_rule("wes", warden, db => change(edit db, "ann", it => it.has_account = false))
+    == rule
+  expect broken_rule(
+    "bo",
+    resident,
+    db => change(edit db, each("ann", "gogo"), it => it.people = 5),
+  ) == rule
+  expect broken_rule("bo", resident, db => db.households.put("ed", living_in(1))) == rule
+  expect broken_rule("bo", resident, db => db.households.remove("di")) == rule
+
+  contact = Private("ann", Contact { door: "Blue", phone: "", needs: "" })
+  expect broken_rule("ann", resident, db => db.contacts.put("ann", contact)) is none
+  expect broken_rule("wes", warden, db => db.contacts.put("ann", contact)) == rule
+}
+
+test "only a warden confirms a household" {
+  expect broken_rule("wes", warden, db => change(edit db, "di", it => it.is_confirmed = true))
+    is none
+  expect broken_rule("di", resident, db => change(edit db, "di", it => it.is_confirmed = true))
+    == "only a warden confirms a household"
+}
+
+test "every household's block is on the map" {
+  rule = "every household's block is on the map"
+  expect broken_rule("ann", resident, db => change(edit db, "ann", it => it.block = 9)) == rule
+  expect broken_rule("wes", warden, db => db.blocks.remove(3)) == rule
 }
