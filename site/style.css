@@ -6,7 +6,9 @@
 /* Most people will read this on a phone, outdoors. */
 :root { --font-size: 1rem; --radius: 0.6rem }
 
-.slim { max-width: 34rem }
+.slim { max-width: 36rem }
+.pair { --column-width: 12rem; --gap: 1rem }
+.list small { white-space: normal }
 
 .sign-in { width: 100%; max-width: 24rem; margin-inline: auto }
 .signed-out { visibility: hidden }
@@ -31,3 +33,9 @@ fieldset[name=code] { display: contents }
 /* A map or another wide part, with a panel beside it. */
 .with-panel { display: grid; grid-template-columns: minmax(0, 1fr); gap: 1.5rem; align-items: start }
 @media screen and (min-width: 60rem) { .with-panel { grid-template-columns: minmax(0, 1fr) 22rem } }
+
+.contact { display: grid; gap: 0.35rem; margin: 0; padding: 0; list-style: none; overflow-wrap: anywhere }
+.contact li { display: flex; gap: 0.6rem; margin: 0 }
+.contact svg { flex: none; margin-top: 0.2em; color: var(--muted-foreground) }
+
+@media print { .no-print { display: none } }

@@ -108,7 +108,7 @@ test "every resident sees the blocks and links, tinted and listed by cluster"
     warden = with_four_blocks()
     warden.send(Server.blocks.link(2, 1))
     warden.send(Server.blocks.link(2, 4))
-    tab = joined("ann").open_tab("/")
+    tab = joined("ann").open_tab("/map")
     expect tab.is_visible("4 blocks in 2 clusters")
     expect tab.texts(css(".clusters .cluster-name")) == ["Taps cluster", "Clinic cluster"]
     expect tab.texts(css(".clusters small")) == ["Taps, Church, Field", "Clinic"]
@@ -125,7 +125,7 @@ test "every resident sees the blocks and links, tinted and listed by cluster"
 
 test "a warden draws a map from nothing, and links two blocks" with scenarios, test_tabs {
   play(() => {
-    tab = signed_in("admin").open_tab("/")
+    tab = signed_in("admin").open_tab("/map")
     for (name, column) in [("Taps", 13), ("Church", 14)] {
       tab.click("Add a block")
       tab.click("Empty square, column {column}, row 13")
@@ -147,7 +147,7 @@ test "a warden unlinks, renames, moves and removes a block" with scenarios, test
     warden = with_four_blocks()
     warden.send(Server.blocks.link(1, 2))
     warden.send(Server.blocks.link(2, 3))
-    tab = warden.open_tab("/")
+    tab = warden.open_tab("/map")
     tab.click("Block Church")
     tab.click("Unlink Taps")
     tab.click("Remove the link")
@@ -170,7 +170,7 @@ test "a warden unlinks, renames, moves and removes a block" with scenarios, test
 test "a resident can read a block's links, and is offered no changes" with scenarios, test_tabs {
   play(() => {
     with_four_blocks().send(Server.blocks.link(1, 2))
-    tab = joined("ann").open_tab("/")
+    tab = joined("ann").open_tab("/map")
     tab.click("Block Church")
     expect tab.texts(css(".neighbours span")) == ["Taps"]
     expect not tab.is_visible(each("Add a block", "Unlink Taps", "Record the link", "Remove block"))

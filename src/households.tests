@@ -1,5 +1,6 @@
-import server/scenarios { TestClient }
-import ./account { joined }
+import test_tabs { BrowserTab, css, open_tab }
+import server/scenarios { TestClient, becomes_true }
+import ./account { join_by_form, joined, signed_in }
 import ./blocks { with_four_blocks }
 import ./main { play }
 
@@ -93,5 +94,72 @@ test "a block can't be removed until its last household has gone" with scenarios
     expect warden.send(removal) fails e and e.message.starts_with("Households live in Taps.")
     ann.client.send(Server.households.remove(Seen.of(ann.profile())))
     warden.send(removal)
+  })
+}
+
+// ## Through the page
+
+fn fill_in(tab: BrowserTab, name: Str) {
+  tab.type("Household name", name)
+  tab.type("Block", "Church")
+  tab.type("People who live here", "5")
+  tab.type("People you could shelter", "2")
+  tab.type("How to find the door", "C14, green door")
+}
+
+test "a newcomer joins, registers, and is confirmed by a warden" with scenarios, test_tabs {
+  play(() => {
+    (warden, tab) = (with_four_blocks(), open_tab("/"))
+    join_by_form(tab, "ann")
+    fill_in(tab, "Dlamini family")
+    tab.type("Phone (optional)", "073 555 0142")
+    tab.click("Register")
+    expect tab.address() == "/" and tab.is_visible("5 people in Church")
+    expect tab.attribute("073 555 0142", "href") == "tel:0735550142"
+    expect tab.has_text(css("main"), "A warden will check")
+      and not tab.is_visible("Confirm Dlamini family")
+
+    id = signed_in("ann").send(Server.account.me()).household_id else ""
+    office = warden.open_tab("/households/{id}")
+    expect not office.is_visible("Change details")
+    office.click("Confirm Dlamini family")
+    expect becomes_true(15s, () => not tab.has_text(css("main"), "A warden will check"))
+  })
+}
+
+test "a mistake in the form is explained, and what was typed stays" with scenarios, test_tabs {
+  play(() => {
+    (_, tab) = (with_four_blocks(), joined("ann").open_tab("/"))
+    fill_in(tab, "Dlamini family")
+    tab.type("People who live here", "0")
+    tab.type("Phone (optional)", "555")
+    tab.click("Register")
+    expect tab.is_visible("Enter a number from 1 to 30.")
+    expect tab.is_visible("Enter a number like 073 555 0142, or leave it blank.")
+    expect tab.value("Household name") == "Dlamini family"
+  })
+}
+
+test "a warden registers a household at its door, corrects it and removes it"
+    with scenarios, test_tabs {
+  play(() => {
+    tab = with_four_blocks().open_tab("/households/new")
+    fill_in(tab, "Gogo Nomsa")
+    tab.click("Register")
+    address = tab.address()
+    tab.click("Change details")
+    tab.type("People who live here", "1")
+    tab.click("Save")
+    expect tab.address() == address and tab.is_visible("1 person in Church")
+    tab.click("Remove household")
+    tab.click("Remove")
+    tab.visit("{address}")
+    expect tab.is_visible("That household isn't on the list.")
+  })
+}
+
+test "before there's a map, a newcomer is told why they can't register" with scenarios, test_tabs {
+  play(() => {
+    expect joined("ann").open_tab("/").has_text(css(".empty"), "once a warden has put")
   })
 }

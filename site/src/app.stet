@@ -3,8 +3,10 @@ import calls { CallError }
 import site
 import ./layout { Layout }
 import ./account_screen
+import ./household_forms
 import ./map_screen
 import ./people_screen
+import ./plan_screen
 import ./reset_screens
 import ./welcome { Welcome }
 

@@ -25,6 +25,8 @@ pub view Plain(children: view()) in Layout { <main class="flow narrow">children(
 
 // Goes around the screens that need one.
 pub view Shell(children: view()) in Layout {
+  live me = await Server.account.me()
+
   // Shows what other people have done meanwhile.
   task live { await Server.follow_changes() }
 
@@ -32,7 +34,14 @@ pub view Shell(children: view()) in Layout {
     <header>
       <a class="brand" href="/"><Icon name={icons.bed}/>"Across the Firebreak"</a>
       <nav>
-        <a href="/" aria-current={current("")}><Icon name={icons.map}/>"Map"</a>
+        if @me.household_id is none {
+          <a href="/register" aria-current={current("register")}>
+            <Icon name={icons.house}/>"My home"
+          </a>
+        } else {
+          <a href="/" aria-current={current("")}><Icon name={icons.house}/>"My home"</a>
+        }
+        <a href="/map" aria-current={current("map")}><Icon name={icons.map}/>"Map"</a>
       </nav>
       <a class="button ghost" href="/account"><Icon name={icons.circle_user}/>"Account"</a>
     </header>

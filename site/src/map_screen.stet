@@ -12,7 +12,7 @@ import ./sketch_map { ClusterName, SketchMap }
 // What a warden is in the middle of.
 type Step = looking | placing | naming(Square) | moving(Int)
 
-view MapScreen(edit block: Int? = none) at "/" in Shell {
+view MapScreen(edit block: Int? = none) at "/map" in Shell {
   live map = await Server.blocks.map()
   live me = await Server.account.me()
   live chosen = settlement.block(@map, @block else 0)

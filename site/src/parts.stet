@@ -1,0 +1,17 @@
+// Small pieces that several screens draw.
+import icons { Icon }
+import ../../share/phone_numbers
+
+pub fn people(count: Int) -> Text { count.with_noun("person", "people") }
+
+pub view ContactLines(door: Str, phone: Str, needs: Str) {
+  <ul class="contact">
+    <li><Icon name={icons.door_open}/><span>{door}</span></li>
+    if not phone.is_empty() {
+      <li><Icon name={icons.phone}/><PhoneLink phone={phone}/></li>
+    }
+    if not needs.is_blank() { <li><Icon name={icons.info}/><span>{needs}</span></li> }
+  </ul>
+}
+
+pub view PhoneLink(phone: Str) { <a href="tel:{phone_numbers.dialled(phone)}">{phone}</a> }

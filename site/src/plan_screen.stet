@@ -1,0 +1,97 @@
+// A household's page. It's the first screen for a resident, and a warden can open anyone's.
+import calls
+import icons { Icon }
+import router
+import ../../src/account
+import ../../src/account { Me }
+import ../../src/blocks { SettlementMap }
+import ../../src/households { Profile }
+import ../../src/plans { Plan }
+import ./household_forms { RemoveButton }
+import ./layout { Shell }
+import ./parts { ContactLines, people }
+import ./settlement
+
+view HomeScreen() at "/" in Shell {
+  live me = await Server.account.me()
+  live map = await Server.blocks.map()
+  live plan = await Server.plans.mine()
+
+  task send_on {
+    run while @plan is none
+
+    router.replace("/register")
+  }
+
+  if @plan is some(plan) { <PlanView plan={plan} map={@map} me={@me}/> }
+}
+
+view HouseholdScreen(id: Text) at "/households/{id}" in Shell {
+  live me = await Server.account.me()
+  live map = await Server.blocks.map()
+  live plan = await Server.plans.of(id)
+
+  <PlanView plan={@plan} map={@map} me={@me}/>
+}
+
+view PlanView(plan: Plan, map: SettlementMap, me: Me) {
+  live details = plan.profile.details
+
+  <title>{@details.name}</title>
+  <header>
+    <hgroup>
+      <h1>{@details.name}</h1>
+      <p>"{people(@details.people)} in {settlement.block_name(map, @details.block)}"</p>
+    </hgroup>
+  </header>
+  if not plan.profile.is_confirmed {
+    <Unconfirmed profile={plan.profile} may_confirm={me.is_warden}/>
+  }
+  <DetailsCard plan={plan} is_own={me.household_id == plan.profile.id}/>
+}
+
+view Unconfirmed(profile: Profile, may_confirm: Bool) {
+  <div class="alert warning row">
+    if may_confirm {
+      <span>"Check that this household lives here. Until then it can't ask or be asked."</span>
+      <ConfirmButton profile={profile}/>
+    } else {
+      <span>
+        "A warden will check that you live here. After that, hosts will be suggested to you."
+      </span>
+    }
+  </div>
+}
+
+pub view ConfirmButton(profile: Profile) {
+  live decision = calls.deciding_on(profile)
+
+  <button
+    class="end"
+    aria-label="Confirm {profile.details.name}"
+    on.click={await Server.households.confirm(@decision.seen)}
+  >
+    <Icon name={icons.check}/>
+    "Confirm"
+  </button>
+}
+
+view DetailsCard(plan: Plan, is_own: Bool) {
+  live details = plan.profile.details
+
+  <div class="card stack own-details">
+    <h2>"Details"</h2>
+    <ContactLines door={@details.door} phone={@details.phone} needs={@details.needs}/>
+    if not plan.profile.has_account {
+      <p class="muted">"They have no account. Talk to them before you ask or answer for them."</p>
+    } else if not is_own {
+      <p class="muted">"They have an account, so they ask and answer for themselves."</p>
+    }
+    <div class="row no-print">
+      if plan.may_speak {
+        <a class="button small" href="/households/{plan.profile.id}/edit">"Change details"</a>
+      }
+      <RemoveButton profile={plan.profile} is_own={is_own}/>
+    </div>
+  </div>
+}
