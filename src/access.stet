@@ -1,5 +1,5 @@
-// Who may see and do what. The tables about households are private to this module, so queries and
-// mutations get their rows from these functions, and don't test the caller themselves.
+// Who may see and do what. The tables of households and arrangements are private to this module, so
+// queries and mutations get their rows from these functions, and don't test the caller themselves.
 part of state
 
 // Who is asking. Only this module can make one, so a query can't ask as someone else.
@@ -46,13 +46,91 @@ pub fn State.is_lived_in(self, block: BlockId) -> Bool {
   @households.count_by(it => it.block, block) > 0
 }
 
+// ## Arrangements
+
+// An arrangement, with its two households as they are now. One that has left is none.
+pub data Pairing {
+  id: Text,
+  guest_id: Text,
+  host_id: Text,
+  guest: Household?,
+  host: Household?,
+  beds: People,
+  status: Status,
+  changed_at: Moment,
+  agreed: Circumstances,
+}
+
+// Every arrangement that leaves this module goes through here.
+fn State.find_pairing(self, viewer: Viewer, id: Str) -> Pairing? {
+  claim (result is not none)
+    == (@arrangements.row(id) is some(saved)
+      and (viewer.is_warden or viewer.id == saved.guest_id or viewer.id == saved.host_id))
+
+  arrangement = try @arrangements.get(id)
+  if not (viewer.is_warden or arrangement.involves(viewer.id)) { return none }
+  Arrangement { guest_id, host_id, beds, status, changed_at, agreed } = arrangement
+  (guest, host) = (@households.get(guest_id), @households.get(host_id))
+  Pairing { id, guest_id, host_id, guest, host, beds, status, changed_at, agreed }
+}
+
+// A stranger gets the same answer whether or not the arrangement exists.
+pub fn State.pairing(self, viewer: Viewer, id: Str) -> Pairing {
+  claim if succeeds {
+    viewer.is_warden or viewer.id == result.guest_id or viewer.id == result.host_id
+  }
+
+  @find_pairing(viewer, id) else fail calls.not_found("There's no such arrangement.")
+}
+
+// Those of a household's arrangements that the viewer may see, whether it's the guest or the host.
+pub fn State.pairings_of(self, viewer: Viewer, household_id: Str) -> List<Pairing> {
+  claim every it in result {
+    viewer.is_warden or viewer.id == it.guest_id or viewer.id == it.host_id
+  }
+
+  ids = @arrangements.all_with_key(it => it.household, household_id).keys()
+  ids.filter_map(id => @find_pairing(viewer, id))
+}
+
+fn State.open_arrangement(self, viewer: Viewer, id: Str) -> Arrangement {
+  _ = @pairing(viewer, id)
+  if @arrangements.get(id) is some(arrangement) and arrangement.status.is_open() {
+    return arrangement
+  }
+
+  fail calls.invalid("That arrangement is already over.")
+}
+
+fn State.is_spoken_for(self, viewer: Viewer, household_id: Str) -> Bool {
+  @households.get(household_id) is some(household) and viewer.speaks_for(household_id, household)
+}
+
+fn State.check_speaks_for(self, viewer: Viewer, household_id: Str, refusal: Literal) {
+  if not @is_spoken_for(viewer, household_id) { fail calls.forbidden(refusal) }
+}
+
 // ## Contact details
 
 // This is the only way to look inside a saved Contact.
 pub fn State.contact(self, viewer: Viewer, id: Str) -> Contact? {
-  claim if result is not none { viewer.is_warden or id == viewer.id }
+  claim if result is not none and not viewer.is_warden and id != viewer.id {
+    any key: Text {
+      @arrangements.row(key) is some(it)
+        and ((it.guest_id == id and it.host_id == viewer.id and it.status is :asked | :accepted)
+          or (it.host_id == id and it.guest_id == viewer.id and it.status is :accepted))
+    }
+  }
 
-  if not (viewer.is_warden or id == viewer.id) { return none }
+  if not (viewer.is_warden or id == viewer.id or @has_shared_contact(id, viewer.id)) { return none }
   stored = try @contacts.get(id)
   copy try stored.read(private_rows.read_as(id))
+}
+
+// A guest shares their details by asking, and a host by accepting.
+fn State.has_shared_contact(self, owner_id: Str, reader_id: Str) -> Bool {
+  @arrangements.all_with_key(it => it.open, reader_id).values().any(it => {
+    (it.guest_id == owner_id and it.host_id == reader_id and it.status.is_open())
+      or (it.host_id == owner_id and it.guest_id == reader_id and it.status is :accepted)
+  })
 }

@@ -1,6 +1,6 @@
 // Registering a household, and keeping its details up to date.
 import calls { Edit, Seen }
-import server/backend { Tx, User }
+import server/backend { Now, Tx, User }
 import ./state { Contact, Details, Household, State, Viewer, viewer }
 
 // A household, as it and the wardens see it.
@@ -47,8 +47,8 @@ export mutation confirm(user: User, edit db: State, seen: Seen<Profile>) {
   db.confirm_household(viewer(user), id)
 }
 
-export mutation remove(user: User, edit db: State, seen: Seen<Profile>) {
+export mutation remove(user: User, edit db: State, now: Now, seen: Seen<Profile>) {
   id = seen.value.id
   seen.check_unchanged(profile(db, viewer(user), id))
-  db.remove_household(viewer(user), id)
+  db.remove_household(viewer(user), now, id)
 }

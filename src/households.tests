@@ -25,6 +25,19 @@ pub fn registered(name: Str, block: Int, people: Int, beds: Int) -> Resident {
   Resident { id: client.send(Server.account.me()).household_id else panic("it's saved"), client }
 }
 
+// The same, once the warden has confirmed them.
+pub fn confirmed(warden: TestClient, name: Str, block: Int, people: Int, beds: Int) -> Resident {
+  resident = registered(name, block, people, beds)
+  warden.send(Server.households.confirm(Seen.of(resident.profile())))
+  resident
+}
+
+// A household with no account, for which the warden speaks.
+pub fn at_door(warden: TestClient, name: Str, block: Int, people: Int, beds: Int) -> Resident {
+  id = warden.send(Server.households.register_at_door(details_of(name, block, people, beds)))
+  Resident { client: copy warden, id }
+}
+
 pub fn Resident.profile(self) -> Profile { @client.send(Server.households.to_edit(@id)) }
 
 pub fn Resident.change(self, make_edit: fn(edit Details)) {
@@ -66,9 +79,9 @@ test "a warden speaks for a household with no account, and for no other" with sc
       (with_four_blocks(), registered("ann", 1, 3, 0), details_of("gogo", 2, 1, 2))
     expect ann.client.send(Server.households.register_at_door(gogo)) fails e
       and e.kind is :forbidden
-    at_door = Resident { client: warden, id: warden.send(Server.households.register_at_door(gogo)) }
-    at_door.change(details => details.beds = 3)
-    expect at_door.profile().is_confirmed and at_door.profile().details.beds == 3
+    nomsa = at_door(warden, "gogo", 2, 1, 2)
+    nomsa.change(details => details.beds = 3)
+    expect nomsa.profile().is_confirmed and nomsa.profile().details.beds == 3
 
     change = Edit.of(ann.profile().details, gogo)
     expect warden.send(Server.households.update(ann.id, change)) fails e

@@ -40,8 +40,9 @@ pub fn State.confirm_household(edit self, viewer: Viewer, id: Str) {
 }
 
 // A household may leave, and a warden may remove any.
-pub fn State.remove_household(edit self, viewer: Viewer, id: Str) {
+pub fn State.remove_household(edit self, viewer: Viewer, now: Moment, id: Str) {
   _ = @household(viewer, id)
   @households.remove(id)
   @contacts.remove(id)
+  @close_all_of(id, now)
 }

@@ -9,7 +9,7 @@ pub State is saved_state.Stored {
 
   fn rules(before: State, after: State, edit tx: saved_state.Tx) {
     // A new table won't compile until it's listed here.
-    State { names, blocks, links, last_block_id: _, households, contacts } = after
+    State { names, blocks, links, last_block_id: _, households, contacts, arrangements } = after
     is_warden = roles.is_warden(tx.role)
     author = Viewer { id: tx.user_id, is_warden }
 
@@ -39,11 +39,28 @@ pub State is saved_state.Stored {
     kept_confirming =
       tx.keeps_rule("only a warden confirms a household", is_warden or none_confirmed)
     proved require kept_confirming
+
+    only_own_word = arrangements.all_changes(before.arrangements, (_, was, now) => {
+      may_change_arrangement(before, after, author, was, now)
+    })
+
+    kept_word = tx.keeps_rule("nobody asks or answers in another household's name", only_own_word)
+    proved require kept_word
+
+    // A later link or move may put an open arrangement within one cluster, and it's then flagged.
+    only_apart = arrangements.all_changes(before.arrangements, (_, _, now) => {
+      arrangement = now else return true
+      not arrangement.status.is_open() or after.could_be_matched(arrangement)
+    })
+
+    kept_apart =
+      tx.keeps_rule("only confirmed households in different clusters are matched", only_apart)
+    proved require kept_apart
   }
 
   // These are true of all the rows, so a new release also tests those that it starts with.
   fn invariants(before: State, after: State, edit checks: saved_state.Checks) {
-    State { blocks, households, .. } = after
+    State { blocks, households, arrangements, .. } = after
 
     blocks_exist = households.all_new_values(
       before.households,
@@ -56,6 +73,18 @@ pub State is saved_state.Stored {
       )
     kept_blocks = checks.keeps_rule("every household's block is on the map", blocks_exist)
     proved require kept_blocks
+
+    households_exist = arrangements.all_changes(before.arrangements, (_, _, now) => {
+      arrangement = now else return true
+      not arrangement.status.is_open() or after.has_both_households(arrangement)
+    })
+      and households.all_changes(before.households, (id, _, _) => {
+        households.has(id) or not after.has_open_arrangements(id)
+      })
+
+    kept_households =
+      checks.keeps_rule("an open arrangement has both its households", households_exist)
+    proved require kept_households
   }
 }
 
@@ -65,4 +94,41 @@ fn may_change_household(author: Viewer, id: Str, was: Household?, now: Household
   earlier = was else return author.speaks_for(id, household)
   household == Household { ..earlier, is_confirmed: true }
     or (author.speaks_for(id, earlier) and household.has_account == earlier.has_account)
+}
+
+// An arrangement begins as the guest's request. Its households never change, its beds never grow,
+// and once it's closed it stays so.
+fn may_change_arrangement(
+  before: State,
+  after: State,
+  author: Viewer,
+  was: Arrangement?,
+  now: Arrangement?,
+) -> Bool {
+  arrangement = now else return false
+  is_guest = before.is_spoken_for(author, arrangement.guest_id)
+  earlier = was else return is_guest and arrangement.status is :asked
+
+  is_same_request = arrangement.guest_id == earlier.guest_id
+    and arrangement.host_id == earlier.host_id
+    and arrangement.beds <= earlier.beds
+  is_own_word = match arrangement.status {
+    :asked => false
+    :accepted | :declined | :withdrawn => before.is_spoken_for(author, arrangement.host_id)
+    :cancelled => is_guest
+    :ended => author.is_warden
+    :left => not after.has_both_households(arrangement)
+  }
+
+  earlier.status.is_open() and is_same_request and is_own_word
+}
+
+fn State.has_both_households(self, arrangement: Arrangement) -> Bool {
+  @households.has(arrangement.guest_id) and @households.has(arrangement.host_id)
+}
+
+fn State.could_be_matched(self, arrangement: Arrangement) -> Bool {
+  guest = @households.get(arrangement.guest_id) else return false
+  host = @households.get(arrangement.host_id) else return false
+  guest.is_confirmed and host.is_confirmed and not @clusters().are_together(guest.block, host.block)
 }

@@ -1,6 +1,6 @@
 // What the server saves. rules.stet has the rules that every change has to follow, and
 // access.stet says who may see and do what.
-part access, register, rules
+part access, ledger, register, rules
 
 import calls
 import server/backend { User }
@@ -73,6 +73,52 @@ pub data Details {
   needs: Needs,
 }
 
+pub type Status =
+  | asked
+  | accepted
+  | declined   // The host said no.
+  | withdrawn  // The host had said yes, and took it back.
+  | cancelled  // by the guest
+  | ended      // by a warden
+  | left       // One of the households was removed.
+
+pub fn Status.is_open(self) -> Bool { self is :asked | :accepted }
+
+// How things stood when the guest asked, or when the host last said yes.
+pub data Circumstances { guest_block: BlockId, host_block: BlockId, people: People }
+
+pub fn Circumstances.new(guest: Household, host: Household) -> Circumstances {
+  Circumstances { guest_block: guest.block, host_block: host.block, people: guest.people }
+}
+
+// A request for beds, and what became of it.
+pub data Arrangement {
+  guest_id: Text,
+  host_id: Text,
+  beds: People,
+  status: Status,
+  changed_at: Moment,
+  agreed: Circumstances,
+}
+
+fn Arrangement.involves(self, household_id: Str) -> Bool {
+  @guest_id == household_id or @host_id == household_id
+}
+
+// Each is by the id of either household.
+pub data ArrangementIndexes { household: store.Index<Text>, open: store.Index<Text> }
+
+pub ArrangementIndexes is store.Indexes<Text, Arrangement> {
+  fn add_keys(edit self, _id: Text, arrangement: Arrangement) {
+    @household.add(arrangement.guest_id)
+    @household.add(arrangement.host_id)
+    if arrangement.status.is_open() {
+      @open.add(arrangement.guest_id)
+      @open.add(arrangement.host_id)
+    }
+  }
+}
+
 pub type State {
   pub names: store.Table<Text, UserName> = store.Table(),  // by account id
   pub blocks: store.Table<BlockId, Block> = store.Table(),
@@ -82,6 +128,8 @@ pub type State {
   // These are by household id, which is the account's id if it has one.
   households: store.Table<Text, Household, store.InMemory, HouseholdIndexes> = store.Table(),
   contacts: store.Table<Text, Private<Contact>> = store.Table(),
+
+  arrangements: store.Table<Text, Arrangement, store.InMemory, ArrangementIndexes> = store.Table(),
 }
 
 pub State is store.Tables

@@ -5,7 +5,7 @@ const resident = Role.resident.rank()
 const warden = Role.warden.rank()
 
 // Blocks 1 and 2 are linked. Ann and Bo live in them, and Cy in block 3 with Gogo, who has no
-// account. Di hasn't been confirmed. Each has three people and four beds.
+// account. Di hasn't been confirmed. Each has three people and four beds. Ann has asked Cy.
 fn sample_state() -> State {
   var sample = State {}
   for id in 1..=4 { sample.blocks.insert(id, some_block()) }
@@ -20,7 +20,18 @@ fn sample_state() -> State {
     sample.households.insert(id, household)
   }
 
+  sample.arrangements.insert("ann-cy", between("ann", "cy", :asked))
   sample
+}
+
+fn between(guest_id: Str, host_id: Str, status: Status, beds: People = 3) -> Arrangement {
+  agreed = Circumstances { guest_block: 1, host_block: 3, people: 3 }
+  Arrangement { guest_id, host_id, beds, status, changed_at: Moment.epoch(), agreed }
+}
+
+// Saves an arrangement without any of the mutations' checks.
+fn force(edit db: State, guest_id: Str, host_id: Str, status: Status, beds: People = 3) {
+  db.arrangements.put("{guest_id}-{host_id}", between(guest_id, host_id, status, beds))
 }
 
 fn living_in(block: BlockId) -> Household {
@@ -93,4 +104,41 @@ test "every household's block is on the map" {
   rule = "every household's block is on the map"
   expect broken_rule("ann", resident, db => change(edit db, "ann", it => it.block = 9)) == rule
   expect broken_rule("wes", warden, db => db.blocks.remove(3)) == rule
+}
+
+test "nobody asks or answers in another household's name" {
+  rule = "nobody asks or answers in another household's name"
+  expect broken_rule("bo", resident, db => force(edit db, "bo", "cy", :asked)) is none
+  expect broken_rule("wes", warden, db => force(edit db, "gogo", "bo", :asked)) is none
+  expect broken_rule("wes", warden, db => force(edit db, "bo", "cy", :asked)) == rule
+  expect broken_rule("bo", resident, db => force(edit db, "bo", "cy", :accepted)) == rule
+  expect broken_rule("ann", resident, db => db.arrangements.remove("ann-cy")) == rule
+  expect broken_rule("cy", resident, db => force(edit db, "ann", "cy", :accepted, 4)) == rule
+
+  (user, role) = each(("ann", resident), ("bo", resident), ("cy", resident), ("wes", warden))
+  (status, whose_word) = each(
+    (Status.accepted, "cy"),
+    (Status.declined, "cy"),
+    (Status.cancelled, "ann"),
+    (Status.ended, "wes"),
+    (Status.left, ""),
+  )
+  expect broken_rule(user, role, db => force(edit db, "ann", "cy", status))
+    == if user == whose_word { none } else { some(rule) }
+}
+
+test "only confirmed households in different clusters are matched" {
+  rule = "only confirmed households in different clusters are matched"
+  expect broken_rule("ann", resident, db => force(edit db, "ann", each("ann", "bo", "di"), :asked))
+    == rule
+  expect broken_rule("di", resident, db => force(edit db, "di", "ann", :asked)) == rule
+  expect broken_rule("cy", warden, db => {
+    db.links.put((2, 3), some_link())
+    force(edit db, "ann", "cy", :accepted)
+  }) == rule
+}
+
+test "an open arrangement has both its households" {
+  expect broken_rule("wes", warden, db => db.households.remove(each("ann", "cy")))
+    == "an open arrangement has both its households"
 }
