@@ -2,8 +2,9 @@ import server/access_test { Customer }
 import server/scenarios { anonymous }
 import server/two_worlds
 import ./account { joined, signed_in }
+import ./arrangements { asks, stays_with }
 import ./blocks { add_block }
-import ./households { details_of }
+import ./households { confirmed }
 import ./main { play }
 import ./people { invited }
 
@@ -15,6 +16,7 @@ test "each route keeps users apart" with scenarios {
     :shared("/_calls/account/join"),
     :shared("/_calls/reset/*"),
     :shared("/_calls/blocks/map"),
+    :shared_input("/_calls/arrangements/ask", "host_id"),  // Any confirmed host may be asked.
   ])
 }
 
@@ -43,7 +45,7 @@ const only_for_admins = """
 // This is called for each of two users, on one server. If the test can't make an export work, it
 // prints a line to add here, and a release waits for that.
 fn set_up_users(name: Str) -> Customer {
-  (user, signed_out, admin) = (joined(name), joined("old-{name}"), signed_in("admin"))
+  (signed_out, admin) = (joined("old-{name}"), signed_in("admin"))
   expect signed_out.post("/_calls/sign_out", "").status() == 204
   ((clerk, _), (leaver, leaver_id)) =
     (invited("clerk-{name}", :warden), invited("left-{name}", :warden))
@@ -51,12 +53,17 @@ fn set_up_users(name: Str) -> Customer {
   (home, next_door) =
     (add_block(admin, "Home {row}", 0, row), add_block(admin, "Next {row}", 1, row))
   admin.send(Server.blocks.link(home, next_door))
-  user.send(Server.households.register(details_of(name, home, 2, 3)))
+  across = add_block(admin, "Across {row}", 3, row)
+  (own, partner) =
+    (confirmed(admin, name, home, 2, 3), confirmed(admin, "partner-{name}", across, 2, 3))
+  stays_with(own, partner, 1)
+  _ = (asks(own, partner, 1), asks(partner, own, 2))
   Customer {
-    people: [user],
+    people: [own.client, partner.client],
     staff: [copy admin, copy clerk],  // They may see every user's data.
     staff_only: [
       "/_calls/people/*",
+      "/_calls/arrangements/end",
       "/_calls/blocks/* except /_calls/blocks/map",
       "/_calls/households/confirm",
       "/_calls/households/register_at_door",

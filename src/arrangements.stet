@@ -41,6 +41,18 @@ export mutation ask(
   db.ask(viewer(user), now, guest_id, host_id, beds)
 }
 
+export mutation accept(user: User, edit db: State, now: Now, seen: Seen<Terms>, beds: People) {
+  db.accept(viewer(user), now, unchanged_id(db, viewer(user), seen), beds)
+}
+
+export mutation decline(user: User, edit db: State, now: Now, seen: Seen<Terms>) {
+  db.decline(viewer(user), now, unchanged_id(db, viewer(user), seen))
+}
+
+export mutation end(user: User, edit db: State, now: Now, seen: Seen<Terms>) {
+  db.end(viewer(user), now, unchanged_id(db, viewer(user), seen))
+}
+
 export mutation cancel(user: User, edit db: State, now: Now, seen: Seen<Terms>) {
   db.cancel(viewer(user), now, unchanged_id(db, viewer(user), seen))
 }

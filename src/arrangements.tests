@@ -1,6 +1,7 @@
-import server/scenarios
+import tasks
+import server/scenarios { kill, start }
 import ./blocks { with_four_blocks }
-import ./households { Resident, at_door, confirmed, registered }
+import ./households { Resident, at_door, confirmed, details_of, registered }
 import ./main { play }
 import ./plans { Plan }
 
@@ -10,6 +11,19 @@ pub fn plan_of(resident: Resident) -> Plan { resident.client.send(Server.plans.o
 pub fn asks(guest: Resident, host: Resident, beds: Int) -> Terms {
   guest.client.send(Server.arrangements.ask(guest.id, host.id, beds))
   terms_of(guest, host)
+}
+
+pub fn accepts(host: Resident, guest: Resident, beds: Int) {
+  host.client.send(Server.arrangements.accept(Seen.of(terms_of(guest, host)), beds))
+}
+
+pub fn declines(host: Resident, guest: Resident) {
+  host.client.send(Server.arrangements.decline(Seen.of(terms_of(guest, host))))
+}
+
+pub fn stays_with(guest: Resident, host: Resident, beds: Int) {
+  _ = asks(guest, host, beds)
+  accepts(host, guest, beds)
 }
 
 // The terms of the newest arrangement between these two, as they are now.
@@ -69,5 +83,147 @@ test "a third household can't ask for a guest, or see or cancel its request" wit
     request = asks(ann, bo, 3)
     expect cy.send(Server.plans.of(each(ann.id, bo.id))) fails e and e.kind is :not_found
     expect cy.send(Server.arrangements.cancel(Seen.of(request))) fails e and e.kind is :not_found
+  })
+}
+
+test "only the host answers, and only a warden ends an arrangement for others" with scenarios {
+  play(() => {
+    warden = with_four_blocks()
+    (ann, bo) = (confirmed(warden, "ann", 1, 3, 0), confirmed(warden, "bo", 2, 1, 4))
+    seen = Seen.of(asks(ann, bo, 3))
+    for other in [copy ann.client, copy warden] {
+      expect other.send(Server.arrangements.accept(seen, 3)) fails e
+        and e.message == "Only the host can answer."
+      expect other.send(Server.arrangements.decline(seen)) fails e and e.kind is :forbidden
+    }
+
+    expect bo.client.send(Server.arrangements.end(seen)) fails e and e.kind is :forbidden
+    warden.send(Server.arrangements.end(seen))
+    expect terms_of(ann, bo).status is :ended
+    expect accepts(bo, ann, 3) fails e and e.message == "That arrangement is already over."
+  })
+}
+
+test "a host can't promise more beds than are left, but can promise those" with scenarios {
+  play(() => {
+    warden = with_four_blocks()
+    (ann, bo, host) = (
+      at_door(warden, "ann", 1, 3, 0),
+      at_door(warden, "bo", 1, 3, 0),
+      confirmed(warden, "cy", 2, 1, 5),
+    )
+    _ = (asks(ann, host, 3), asks(bo, host, 3))
+    expect accepts(host, ann, 4) fails e and e.message == "That's more beds than were asked for."
+    accepts(host, ann, 3)
+    expect accepts(host, bo, 3) fails e and e.message == "cy has 2 beds left, and can't promise 3."
+    accepts(host, bo, 2)
+    expect terms_of(bo, host).beds == 2
+    expect asks(bo, host, 1) fails e and e.message == "cy doesn't have room for that many."
+    expect host.change(it => it.beds = 4) fails e and e.message.starts_with("5 beds are promised")
+  })
+}
+
+test "beds are free again however an arrangement ends" with scenarios {
+  play(() => {
+    warden = with_four_blocks()
+    (ann, bo, host) = (
+      at_door(warden, "ann", 1, 3, 0),
+      at_door(warden, "bo", 1, 3, 0),
+      at_door(warden, "cy", 2, 1, 3),
+    )
+    stays_with(ann, host, 3)
+    (seen, ending) = (
+      Seen.of(terms_of(ann, host)),
+      each(Status.withdrawn, Status.cancelled, Status.ended, Status.left),
+    )
+    warden.send(match ending {
+      :withdrawn => Server.arrangements.decline(seen)
+      :cancelled => Server.arrangements.cancel(seen)
+      :ended => Server.arrangements.end(seen)
+      else => Server.households.remove(Seen.of(ann.profile()))
+    })
+
+    expect plan_of(host).guests[0].terms.status == ending
+    stays_with(bo, host, 3)
+  })
+}
+
+test "a host who leaves and comes back has no promises, and the guest is shown why" with scenarios {
+  play(() => {
+    warden = with_four_blocks()
+    (ann, bo) = (at_door(warden, "ann", 1, 3, 0), confirmed(warden, "bo", 2, 1, 4))
+    stays_with(ann, bo, 3)
+    bo.client.send(Server.households.remove(Seen.of(bo.profile())))
+    expect plan_of(ann).hosts[0].terms is Terms { status: :left, host: none, .. }
+    bo.client.send(Server.households.register(details_of("bo", 2, 1, 0)))
+    expect not bo.profile().is_confirmed
+  })
+}
+
+test "an answer from a screen that's out of date is refused" with scenarios {
+  play(() => {
+    warden = with_four_blocks()
+    (ann, bo) = (at_door(warden, "ann", 1, 3, 0), at_door(warden, "bo", 2, 1, 4))
+    seen = Seen.of(asks(ann, bo, 3))
+    if each(true, false) {
+      ann.change(it => it.block = 3)
+    } else {
+      warden.send(Server.arrangements.cancel(seen))
+    }
+
+    expect warden.send(Server.arrangements.accept(seen, 3)) fails e
+      and e.code == "changed_elsewhere"
+  })
+}
+
+test "of five requests accepted at once, just as many succeed as there are beds for"
+    with scenarios {
+  play(() => {
+    simulate(only: [], () => {
+      warden = with_four_blocks()
+      host = at_door(warden, "host", 2, 1, 5)
+      requests =
+        ["a", "b", "c", "d", "e"].map(name => asks(at_door(warden, name, 1, 2, 0), host, 2))
+      replies = tasks.map_index(
+        5,
+        i => warden.post_call(Server.arrangements.accept(Seen.of(requests[i]), 2)),
+      )
+      expect replies.count(reply => reply.status() == 200) == 2
+      expect plan_of(host).guests.count(it => it.terms.status is :accepted) == 2
+    })
+  })
+}
+
+test "a promise is saved once, even if the server crashes or its disk fails" with scenarios {
+  play(() => {
+    warden = with_four_blocks()
+    (ann, bo, host) = (
+      at_door(warden, "ann", 1, 2, 0),
+      at_door(warden, "bo", 1, 3, 0),
+      at_door(warden, "cy", 2, 1, 4),
+    )
+    accepting = Server.arrangements.accept(Seen.of(asks(ann, host, 2)), 2)
+    _ = asks(bo, host, 3)
+    same_call = warden.with_header("idempotency-key", "first-promise")
+    _ = simulate(() => same_call.post_call(accepting))
+    same_call.send(accepting)
+    kill()
+    start([])
+    expect accepts(host, bo, 3) fails e and e.message == "cy has 2 beds left, and can't promise 3."
+  })
+}
+
+test "a guest shares their details by asking, and a host by accepting, until it's over"
+    with scenarios {
+  play(() => {
+    warden = with_four_blocks()
+    (ann, bo) = (confirmed(warden, "ann", 1, 3, 0), confirmed(warden, "bo", 2, 1, 4))
+    _ = asks(ann, bo, 3)
+    expect plan_of(bo).guests[0].contact?.door == "The door of ann"
+    expect plan_of(ann).hosts[0].contact is none
+    accepts(bo, ann, 3)
+    expect plan_of(ann).hosts[0].contact?.door == "The door of bo"
+    declines(bo, ann)
+    expect plan_of(ann).hosts[0].contact is none and plan_of(bo).guests[0].contact is none
   })
 }

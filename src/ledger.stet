@@ -16,7 +16,7 @@ pub fn State.ask(
     fail calls.forbidden("A warden has to confirm this household first.")
   }
 
-  host = @confirmed_host(host_id)
+  host = @confirmed(host_id)
   @check_apart(guest, host)
 
   earlier =
@@ -25,7 +25,7 @@ pub fn State.ask(
     fail calls.invalid("{host.name} has already been asked.")
   }
 
-  if beds > host.beds {
+  if beds > host.beds - @beds_promised(host_id) {
     fail calls.invalid("{host.name} doesn't have room for that many.")
   }
 
@@ -34,8 +34,8 @@ pub fn State.ask(
   @arrangements.insert("{guest_id}-{host_id}-{earlier.size + 1}", request)
 }
 
-fn State.confirmed_host(self, id: Str) -> Household {
-  if @households.get(id) is some(host) and host.is_confirmed { return host }
+fn State.confirmed(self, id: Str) -> Household {
+  if @households.get(id) is some(household) and household.is_confirmed { return household }
   fail calls.not_found("That household isn't on the list.")
 }
 
@@ -47,27 +47,76 @@ fn State.check_apart(self, guest: Household, host: Household) {
   }
 }
 
+// The host promises some or all of the beds that were asked for, or confirms an earlier promise.
+pub fn State.accept(edit self, viewer: Viewer, now: Moment, id: Str, offered: People) {
+  arrangement = @open_arrangement(viewer, id)
+  @check_speaks_for(viewer, arrangement.host_id, "Only the host can answer.")
+  (guest, host) = (@confirmed(arrangement.guest_id), @confirmed(arrangement.host_id))
+  @check_apart(guest, host)
+  if offered > arrangement.beds { fail calls.invalid("That's more beds than were asked for.") }
+
+  beds = min(offered, guest.people)
+  free = host.beds - @beds_promised(arrangement.host_id) + arrangement.beds_held()
+  if beds > free {
+    fail calls.invalid(
+      "{host.name} has {free.with_noun("bed", "beds")} left, and can't promise {beds}."
+    )
+  }
+
+  agreed = Circumstances(guest, host)
+  @replace(id, arrangement, Arrangement {
+    ..arrangement,
+    beds,
+    status: :accepted,
+    changed_at: now,
+    agreed,
+  })
+}
+
+// The host turns a request down, or takes a promise back.
+pub fn State.decline(edit self, viewer: Viewer, now: Moment, id: Str) {
+  arrangement = @open_arrangement(viewer, id)
+  @check_speaks_for(viewer, arrangement.host_id, "Only the host can answer.")
+  @close(id, arrangement, if arrangement.status is :asked { :declined } else { :withdrawn }, now)
+}
+
 // The guest no longer wants the beds.
 pub fn State.cancel(edit self, viewer: Viewer, now: Moment, id: Str) {
   arrangement = @open_arrangement(viewer, id)
   @check_speaks_for(viewer, arrangement.guest_id, "Only the household that asked can cancel.")
-  @set_status(id, arrangement, :cancelled, now)
+  @close(id, arrangement, :cancelled, now)
 }
 
-fn State.set_status(edit self, id: Str, arrangement: Arrangement, status: Status, now: Moment) {
-  @arrangements.put(id, Arrangement { ..arrangement, status, changed_at: now })
+pub fn State.end(edit self, viewer: Viewer, now: Moment, id: Str) {
+  arrangement = @open_arrangement(viewer, id)
+  if not viewer.is_warden { fail calls.forbidden("Only a warden can do that.") }
+  @close(id, arrangement, :ended, now)
+}
+
+fn State.close(edit self, id: Str, arrangement: Arrangement, status: Status, now: Moment) {
+  @replace(id, arrangement, Arrangement { ..arrangement, status, changed_at: now })
+}
+
+// Saves a change to an arrangement, and keeps its host's total in step.
+fn State.replace(edit self, id: Str, was: Arrangement, now: Arrangement) {
+  @arrangements.put(id, now)
+  @promised.put(was.host_id, @beds_promised(was.host_id) - was.beds_held() + now.beds_held())
 }
 
 // Closes the open arrangements of a household that's being removed.
 fn State.close_all_of(edit self, household_id: Str, now: Moment) {
   for id in @arrangements.all_with_key(it => it.open, household_id).keys() {
+    invariant every host_id: Text { @beds_promised(host_id) <= (old self).beds_promised(host_id) }
+
     arrangement = @arrangements.get(id) else continue
     if arrangement.status.is_open() and arrangement.involves(household_id) {
-      @set_status(id, arrangement, :left, now)
+      @close(id, arrangement, :left, now)
     }
   }
 
-  if @has_open_arrangements(household_id) { panic("they've all been closed") }
+  if @has_open_arrangements(household_id) or @beds_promised(household_id) > 0 {
+    panic("they've all been closed")
+  }
 }
 
 fn State.has_open_arrangements(self, household_id: Str) -> Bool {

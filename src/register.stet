@@ -27,6 +27,13 @@ pub fn State.change_details(edit self, viewer: Viewer, id: Str, details: Details
 fn State.save_details(edit self, id: Str, details: Details, has_account: Bool, is_confirmed: Bool) {
   Details { name, block, people, beds, door, phone, needs } = details
   if not @blocks.has(block) { fail calls.invalid("That block is no longer on the map.") }
+  promised = @beds_promised(id)
+  if beds < promised {
+    fail calls.invalid(
+      "{promised.with_noun("bed is", "beds are")} promised already. To offer fewer, withdraw a promise first."
+    )
+  }
+
   @households.put(id, Household { name, block, people, beds, has_account, is_confirmed })
   @contacts.put(id, Private(id, Contact { door, phone, needs }))
 }

@@ -9,7 +9,17 @@ pub State is saved_state.Stored {
 
   fn rules(before: State, after: State, edit tx: saved_state.Tx) {
     // A new table won't compile until it's listed here.
-    State { names, blocks, links, last_block_id: _, households, contacts, arrangements } = after
+    State {
+      names,
+      blocks,
+      links,
+      last_block_id: _,
+      households,
+      contacts,
+      arrangements,
+      promised: _,
+    } = after
+
     is_warden = roles.is_warden(tx.role)
     author = Viewer { id: tx.user_id, is_warden }
 
@@ -60,7 +70,7 @@ pub State is saved_state.Stored {
 
   // These are true of all the rows, so a new release also tests those that it starts with.
   fn invariants(before: State, after: State, edit checks: saved_state.Checks) {
-    State { blocks, households, arrangements, .. } = after
+    State { blocks, households, arrangements, promised, .. } = after
 
     blocks_exist = households.all_new_values(
       before.households,
@@ -85,6 +95,30 @@ pub State is saved_state.Stored {
     kept_households =
       checks.keeps_rule("an open arrangement has both its households", households_exist)
     proved require kept_households
+
+    // A limit on a group of rows takes two rules: one keeps the total right, and one limits it.
+    totals_add_up = arrangements.totals_match(
+      before.arrangements,
+      key: it => it.host_id,
+      amount: it => it.beds_held(),
+      totals: promised,
+      totals_before: before.promised,
+      total: total => total,
+    )
+    kept_totals = checks.keeps_rule("a host's total is the sum of their promises", totals_add_up)
+    proved require kept_totals
+
+    // Nobody is overbooked in an empty State, so if no change overbooks a host, none ever is.
+    within_beds = promised.all_changes(
+      before.promised,
+      (id, _, _) => before.is_overbooked(id) or not after.is_overbooked(id),
+    )
+      and households.all_changes(
+        before.households,
+        (id, _, _) => before.is_overbooked(id) or not after.is_overbooked(id),
+      )
+    kept_beds = checks.keeps_rule("no host has promised more beds than they have", within_beds)
+    proved require kept_beds
   }
 }
 
@@ -131,4 +165,9 @@ fn State.could_be_matched(self, arrangement: Arrangement) -> Bool {
   guest = @households.get(arrangement.guest_id) else return false
   host = @households.get(arrangement.host_id) else return false
   guest.is_confirmed and host.is_confirmed and not @clusters().are_together(guest.block, host.block)
+}
+
+// This reads the tables itself, so that it shares no mistake with the mutations.
+fn State.is_overbooked(self, host_id: Str) -> Bool {
+  (@promised.get(host_id) else 0) > (@households.get(host_id)?.beds else 0)
 }

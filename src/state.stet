@@ -101,6 +101,13 @@ pub data Arrangement {
   agreed: Circumstances,
 }
 
+// A request holds no beds until it's accepted.
+fn Arrangement.beds_held(self) -> Int {
+  claim if @status is :accepted { result == @beds } else { result == 0 }
+
+  if @status is :accepted { @beds } else { 0 }
+}
+
 fn Arrangement.involves(self, household_id: Str) -> Bool {
   @guest_id == household_id or @host_id == household_id
 }
@@ -130,12 +137,15 @@ pub type State {
   contacts: store.Table<Text, Private<Contact>> = store.Table(),
 
   arrangements: store.Table<Text, Arrangement, store.InMemory, ArrangementIndexes> = store.Table(),
+  promised: store.Table<Text, Size> = store.Table(),  // the total of accepted beds, by host id
 }
 
 pub State is store.Tables
 
 // Clusters are never saved, so they can't fall behind the links.
 pub fn State.clusters(self) -> Clusters { Clusters(@links.all().keys()) }
+
+fn State.beds_promised(self, host_id: Str) -> Int { @promised.get(host_id) else 0 }
 
 pub const database = saved_state.Database<State>.new()
 

@@ -5,7 +5,8 @@ const resident = Role.resident.rank()
 const warden = Role.warden.rank()
 
 // Blocks 1 and 2 are linked. Ann and Bo live in them, and Cy in block 3 with Gogo, who has no
-// account. Di hasn't been confirmed. Each has three people and four beds. Ann has asked Cy.
+// account. Di hasn't been confirmed. Each has three people and four beds. Ann has asked Cy, and Bo
+// has asked Gogo, who has promised two beds to Ann.
 fn sample_state() -> State {
   var sample = State {}
   for id in 1..=4 { sample.blocks.insert(id, some_block()) }
@@ -20,7 +21,9 @@ fn sample_state() -> State {
     sample.households.insert(id, household)
   }
 
-  sample.arrangements.insert("ann-cy", between("ann", "cy", :asked))
+  force(edit sample, "ann", "cy", :asked)
+  force(edit sample, "ann", "gogo", :accepted, 2)
+  force(edit sample, "bo", "gogo", :asked)
   sample
 }
 
@@ -32,6 +35,7 @@ fn between(guest_id: Str, host_id: Str, status: Status, beds: People = 3) -> Arr
 // Saves an arrangement without any of the mutations' checks.
 fn force(edit db: State, guest_id: Str, host_id: Str, status: Status, beds: People = 3) {
   db.arrangements.put("{guest_id}-{host_id}", between(guest_id, host_id, status, beds))
+  if status is :accepted { db.promised.put(host_id, db.beds_promised(host_id) + beds) }
 }
 
 fn living_in(block: BlockId) -> Household {
@@ -141,4 +145,17 @@ test "only confirmed households in different clusters are matched" {
 test "an open arrangement has both its households" {
   expect broken_rule("wes", warden, db => db.households.remove(each("ann", "cy")))
     == "an open arrangement has both its households"
+}
+
+test "a host's total is the sum of their promises" {
+  expect broken_rule("wes", warden, db => db.promised.put("gogo", each(1, 3)))
+    == "a host's total is the sum of their promises"
+}
+
+test "no host has promised more beds than they have" {
+  rule = "no host has promised more beds than they have"
+  expect broken_rule("wes", warden, db => force(edit db, "bo", "gogo", :accepted, 2)) is none
+  expect broken_rule("wes", warden, db => force(edit db, "bo", "gogo", :accepted, 3)) == rule
+  expect broken_rule("wes", warden, db => change(edit db, "gogo", it => it.beds = 2)) is none
+  expect broken_rule("wes", warden, db => change(edit db, "gogo", it => it.beds = 1)) == rule
 }
