@@ -93,6 +93,23 @@ pub fn State.pairings_of(self, viewer: Viewer, household_id: Str) -> List<Pairin
   ids.filter_map(id => @find_pairing(viewer, id))
 }
 
+// The ones in which that household is the guest.
+pub fn State.stays_of(self, viewer: Viewer, guest_id: Str) -> List<Pairing> {
+  claim every it in result {
+    viewer.is_warden or viewer.id == it.guest_id or viewer.id == it.host_id
+  }
+
+  @pairings_of(viewer, guest_id).filter(it => it.guest_id == guest_id)
+}
+
+pub fn State.all_pairings(self, viewer: Viewer) -> List<Pairing> {
+  claim every it in result {
+    viewer.is_warden or viewer.id == it.guest_id or viewer.id == it.host_id
+  }
+
+  @arrangements.all().keys().filter_map(id => @find_pairing(viewer, id))
+}
+
 fn State.open_arrangement(self, viewer: Viewer, id: Str) -> Arrangement {
   _ = @pairing(viewer, id)
   if @arrangements.get(id) is some(arrangement) and arrangement.status.is_open() {

@@ -52,7 +52,7 @@ fn set_up_users(name: Str) -> Customer {
   row = if name == access_test.names[0] { 0 } else { 2 }
   (home, next_door) =
     (add_block(admin, "Home {row}", 0, row), add_block(admin, "Next {row}", 1, row))
-  admin.send(Server.blocks.link(home, next_door))
+  _ = admin.send(Server.blocks.link(home, next_door))
   across = add_block(admin, "Across {row}", 3, row)
   (own, partner) =
     (confirmed(admin, name, home, 2, 3), confirmed(admin, "partner-{name}", across, 2, 3))

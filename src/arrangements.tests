@@ -53,8 +53,8 @@ test "a request is shown to both households, and only the guest can cancel it" w
 test "nobody asks in their own cluster, even at the far end of a chain of links" with scenarios {
   play(() => {
     warden = with_four_blocks()
-    warden.send(Server.blocks.link(1, 2))
-    warden.send(Server.blocks.link(2, 3))
+    _ = warden.send(Server.blocks.link(1, 2))
+    _ = warden.send(Server.blocks.link(2, 3))
     (ann, bo) = (confirmed(warden, "ann", 1, 3, 4), at_door(warden, "bo", each(1, 2, 3), 1, 4))
     expect asks(ann, bo, 3) fails e
       and e.message == "ann and bo are in the same cluster, so one fire could reach both."

@@ -36,7 +36,7 @@ test "links join clusters, which split again only when no chain is left" with sc
   play(() => {
     warden = with_four_blocks()
     for (one, other) in [(3, 2), (3, 4), (2, 4), (2, 3)] {
-      warden.send(Server.blocks.link(one, other))
+      _ = warden.send(Server.blocks.link(one, other))
     }
 
     expect warden.send(Server.blocks.map()).links.size == 3
@@ -62,8 +62,8 @@ test "a block is removed with its links, but not with one that the warden hasn't
     with scenarios {
   play(() => {
     warden = with_four_blocks()
-    warden.send(Server.blocks.link(1, 2))
-    warden.send(Server.blocks.link(2, 3))
+    _ = warden.send(Server.blocks.link(1, 2))
+    _ = warden.send(Server.blocks.link(2, 3))
     expect warden.send(Server.blocks.remove(2, Seen.of([1]))) fails e
       and e.code == "changed_elsewhere"
     warden.send(Server.blocks.remove(2, Seen.of([1, 3])))
@@ -106,8 +106,8 @@ test "every resident sees the blocks and links, tinted and listed by cluster"
     with scenarios, test_tabs {
   play(() => {
     warden = with_four_blocks()
-    warden.send(Server.blocks.link(2, 1))
-    warden.send(Server.blocks.link(2, 4))
+    _ = warden.send(Server.blocks.link(2, 1))
+    _ = warden.send(Server.blocks.link(2, 4))
     tab = joined("ann").open_tab("/map")
     expect tab.is_visible("4 blocks in 2 clusters")
     expect tab.texts(css(".clusters .cluster-name")) == ["Taps cluster", "Clinic cluster"]
@@ -145,8 +145,8 @@ test "a warden draws a map from nothing, and links two blocks" with scenarios, t
 test "a warden unlinks, renames, moves and removes a block" with scenarios, test_tabs {
   play(() => {
     warden = with_four_blocks()
-    warden.send(Server.blocks.link(1, 2))
-    warden.send(Server.blocks.link(2, 3))
+    _ = warden.send(Server.blocks.link(1, 2))
+    _ = warden.send(Server.blocks.link(2, 3))
     tab = warden.open_tab("/map")
     tab.click("Block Church")
     tab.click("Unlink Taps")
@@ -169,7 +169,7 @@ test "a warden unlinks, renames, moves and removes a block" with scenarios, test
 
 test "a resident can read a block's links, and is offered no changes" with scenarios, test_tabs {
   play(() => {
-    with_four_blocks().send(Server.blocks.link(1, 2))
+    _ = with_four_blocks().send(Server.blocks.link(1, 2))
     tab = joined("ann").open_tab("/map")
     tab.click("Block Church")
     expect tab.texts(css(".neighbours span")) == ["Taps"]

@@ -19,12 +19,13 @@ pub fn State.ask(
   host = @confirmed(host_id)
   @check_apart(guest, host)
 
-  earlier =
-    @pairings_of(viewer, guest_id).filter(it => it.guest_id == guest_id and it.host_id == host_id)
+  stays = @stays_of(viewer, guest_id)
+  earlier = stays.filter(it => it.host_id == host_id)
   if earlier.any(it => it.status is :asked) {
     fail calls.invalid("{host.name} has already been asked.")
   }
 
+  check_needed(guest, Cover(guest.people, stays, @clusters()), beds)
   if beds > host.beds - @beds_promised(host_id) {
     fail calls.invalid("{host.name} doesn't have room for that many.")
   }
@@ -32,6 +33,19 @@ pub fn State.ask(
   agreed = Circumstances(guest, host)
   request = Arrangement { guest_id, host_id, beds, status: :asked, changed_at: now, agreed }
   @arrangements.insert("{guest_id}-{host_id}-{earlier.size + 1}", request)
+}
+
+// This keeps one household from holding beds that others need.
+fn check_needed(guest: Household, cover: Cover, beds: Int) {
+  if cover.without == 0 {
+    fail calls.invalid("Everyone in {guest.name} already has a bed or a request.")
+  }
+
+  if beds > cover.without {
+    fail calls.invalid(
+      "{guest.name} needs only {cover.without.with_noun("more bed", "more beds")}."
+    )
+  }
 }
 
 fn State.confirmed(self, id: Str) -> Household {

@@ -1,40 +1,62 @@
 // A household's own page: where it would go, and whom it would take in.
-import server/backend { User }
+import server/backend { Now, User }
 import ./arrangements { Terms }
+import ./clusters { Clusters }
 import ./households { Profile, profile }
+import ./review { Concern, Cover }
 import ./state { Pairing, State, Viewer, viewer }
 
 // A warden can read any household's plan, and `may_speak` says whether they can act for it too.
-pub data Plan { profile: Profile, may_speak: Bool, hosts: List<Entry>, guests: List<Entry> }
+pub data Plan {
+  profile: Profile,
+  may_speak: Bool,
+  cover: Cover,
+  hosts: List<Entry>,
+  guests: List<Entry>,
+}
 
 // An arrangement, as one of its households sees it. `contact` is the other's, if it's been shared.
-pub data Entry { terms: Terms, changed_at: Moment, contact: ContactDetails? }
+pub data Entry {
+  terms: Terms,
+  changed_at: Moment,
+  concerns: List<Concern>,
+  contact: ContactDetails?,
+}
 
 pub data ContactDetails { door: Text, phone: Text, needs: Text }
 
-export query mine(user: User, db: State) -> Plan? {
-  if db.has_household(viewer(user)) { plan(db, viewer(user), user.id) } else { none }
+export query mine(user: User, db: State, now: Now) -> Plan? {
+  if db.has_household(viewer(user)) { plan(db, viewer(user), now, user.id) } else { none }
 }
 
-export query of(user: User, db: State, id: Text) -> Plan { plan(db, viewer(user), id) }
+export query of(user: User, db: State, now: Now, id: Text) -> Plan {
+  plan(db, viewer(user), now, id)
+}
 
-fn plan(db: State, asker: Viewer, id: Str) -> Plan {
-  household = db.household(asker, id)
-  pairings = db.pairings_of(asker, id).sorted_by(it => it.changed_at)
+fn plan(db: State, asker: Viewer, now: Moment, id: Str) -> Plan {
+  (household, clusters) = (db.household(asker, id), db.clusters())
+  pairings = db.pairings_of(asker, id)
+    .filter(it => review.is_current(it, now))
+    .sorted_by(it => it.changed_at)
+  (stays, visits) =
+    (pairings.filter(it => it.guest_id == id), pairings.filter(it => it.host_id == id))
   Plan {
     profile: profile(db, asker, id),
     may_speak: asker.speaks_for(id, household),
-    hosts: pairings.filter(it => it.guest_id == id).map(it => entry(db, asker, it, it.host_id)),
-    guests: pairings.filter(it => it.host_id == id).map(it => entry(db, asker, it, it.guest_id)),
+    cover: Cover(household.people, stays, clusters),
+    hosts: stays.map(it => Entry(it, clusters, now, contact_details(db, asker, it.host_id))),
+    guests: visits.map(it => Entry(it, clusters, now, contact_details(db, asker, it.guest_id))),
   }
 }
 
-fn entry(db: State, asker: Viewer, pairing: Pairing, other_id: Str) -> Entry {
-  Entry {
-    terms: Terms(pairing),
-    changed_at: pairing.changed_at,
-    contact: contact_details(db, asker, other_id),
-  }
+pub fn Entry.new(
+  pairing: Pairing,
+  clusters: Clusters,
+  now: Moment,
+  contact: ContactDetails?,
+) -> Entry {
+  concerns = review.concerns(pairing, clusters, now)
+  Entry { terms: Terms(pairing), changed_at: pairing.changed_at, concerns, contact }
 }
 
 pub fn contact_details(db: State, asker: Viewer, id: Str) -> ContactDetails? {

@@ -11,6 +11,7 @@ import server/store
 import ../share/grid { Square }
 import ../share/phone_numbers
 import ./clusters { Clusters }
+import ./review { Cover }
 import ./roles
 import ./roles { Role }
 
@@ -143,7 +144,18 @@ pub type State {
 pub State is store.Tables
 
 // Clusters are never saved, so they can't fall behind the links.
-pub fn State.clusters(self) -> Clusters { Clusters(@links.all().keys()) }
+pub fn State.clusters(self) -> Clusters {
+  claim every a: Int {
+    every b: Int { result.are_together(a, b) == @is_connected(a, b) }
+  }
+
+  Clusters(@links.all().keys())
+}
+
+// Whether a chain of the saved links leads from one block to the other.
+pub spec fn State.is_connected(self, a: Int, b: Int) -> Bool {
+  clusters.are_connected(@links.all().keys(), a, b)
+}
 
 fn State.beds_promised(self, host_id: Str) -> Int { @promised.get(host_id) else 0 }
 

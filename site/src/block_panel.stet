@@ -94,8 +94,17 @@ view LinkForm(map: SettlementMap, block: MapBlock) {
     .sorted_by(other => grid.distance_squared(block.square, other.square))
 
   fn link(other: Int) {
-    await Server.blocks.link(block.id, other)
-    toasts.show("The link is recorded.", kind: :success)
+    flagged = await Server.blocks.link(block.id, other)
+    if flagged == 0 {
+      toasts.show("The link is recorded. No arrangement is affected.", kind: :success)
+    } else {
+      affected = flagged.with_noun("arrangement needs", "arrangements need")
+      toasts.show(
+        "That joins two clusters, so {affected} another look.",
+        kind: :warning,
+        duration: 0s,
+      )
+    }
   }
 
   if not @others.is_empty() {

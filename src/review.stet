@@ -1,0 +1,72 @@
+// Which arrangements need another look, and how well a household is covered. None of this is saved.
+// It's worked out from the links at each read, so no change to the map can leave it behind.
+import ./clusters { Clusters }
+import ./state { Pairing }
+
+// The most serious is first.
+pub type Concern = same_cluster | moved | size_changed | unanswered | overdue
+
+const time_to_answer = 24h * 7
+const time_to_confirm_again = 24h * 180
+const time_remembered = 24h * 30
+
+pub fn concerns(pairing: Pairing, clusters: Clusters, now: Moment) -> List<Concern> {
+  claim result.has(:same_cluster)
+    == (pairing.status is :asked | :accepted
+      and pairing.guest is some(guest)
+      and pairing.host is some(host)
+      and clusters.are_together(guest.block, host.block))
+
+  var found = List<Concern>()
+  (some(guest), some(host)) = (pairing.guest, pairing.host) else return found
+  if not pairing.status.is_open() { return found }
+
+  (agreed, age) = (pairing.agreed, now - pairing.changed_at)
+  if clusters.are_together(guest.block, host.block) { found.push(:same_cluster) }
+  if guest.block != agreed.guest_block or host.block != agreed.host_block { found.push(:moved) }
+  if guest.people != agreed.people { found.push(:size_changed) }
+  if pairing.status is :asked and age >= time_to_answer { found.push(:unanswered) }
+  if pairing.status is :accepted and age >= time_to_confirm_again { found.push(:overdue) }
+  found
+}
+
+// A closed arrangement is remembered for a while, so that both households see what became of it.
+pub fn is_current(pairing: Pairing, now: Moment) -> Bool {
+  pairing.status.is_open() or now - pairing.changed_at < time_remembered
+}
+
+pub fn is_across_firebreak(pairing: Pairing, clusters: Clusters) -> Bool {
+  pairing.guest is some(guest)
+    and pairing.host is some(host)
+    and not clusters.are_together(guest.block, host.block)
+}
+
+// The beds that the guests can count on.
+pub fn safe_beds(pairing: Pairing, clusters: Clusters) -> Int {
+  claim if pairing.guest is some(guest) and pairing.host is some(host) {
+    is_safe = pairing.status is :accepted and not clusters.are_together(guest.block, host.block)
+    result == if is_safe { Int(pairing.beds) } else { 0 }
+  } else {
+    result == 0
+  }
+
+  if pairing.status is :accepted and is_across_firebreak(pairing, clusters) {
+    pairing.beds
+  } else {
+    0
+  }
+}
+
+// A household's people, divided into those with a safe bed, those in a request, and the rest.
+pub data Cover { safe: Int, asked: Int, without: Int }
+
+// `stays` are the arrangements in which the household is the guest.
+pub fn Cover.new(people: state.People, stays: [Pairing], clusters: Clusters) -> Cover {
+  claim result.safe + result.asked + result.without == people and result.without >= 0
+  claim result.safe == min(people, stays.sum(it => safe_beds(it, clusters)))
+
+  requests = stays.filter(it => it.status is :asked and is_across_firebreak(it, clusters))
+  safe = min(people, stays.sum(it => safe_beds(it, clusters)))
+  asked = min(people - safe, requests.sum(it => Int(it.beds)))
+  Cover { safe, asked, without: people - safe - asked }
+}

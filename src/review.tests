@@ -1,0 +1,143 @@
+import calls { Seen }
+import tasks
+import server/scenarios { kill, start }
+import ./arrangements { accepts, asks, plan_of, stays_with, terms_of }
+import ./blocks { with_four_blocks }
+import ./households { Resident, at_door, confirmed }
+import ./main { play }
+import ./state { Circumstances, Household, Status }
+
+const day = 24h
+
+// Three people in block 1 have an arrangement for two beds in block 2, from the epoch.
+pub fn sample_pairing(status: Status) -> Pairing {
+  guest = Household {
+    name: "A",
+    block: 1,
+    people: 3,
+    beds: 0,
+    has_account: true,
+    is_confirmed: true,
+  }
+
+  host = Household { ..guest, block: 2, beds: 4 }
+  agreed = Circumstances(guest, host)
+  Pairing {
+    id: "1",
+    guest_id: "a",
+    host_id: "b",
+    guest,
+    host,
+    beds: 2,
+    status,
+    changed_at: Moment.epoch(),
+    agreed,
+  }
+}
+
+fn concerns_after(status: Status, age: Duration) -> List<Concern> {
+  concerns(sample_pairing(status), Clusters([]), Moment.epoch() + age)
+}
+
+expect concerns_after(:asked, day * 7 - 1s).is_empty()
+expect concerns_after(:asked, each(day * 7, day * 9_000)) == [:unanswered]
+expect concerns_after(:accepted, each(day * -1, day * 180 - 1s)).is_empty()
+expect concerns_after(:accepted, day * 180) == [:overdue]
+expect concerns_after(:declined, day * 180).is_empty()
+
+expect is_current(sample_pairing(:declined), Moment.epoch() + day * 30 - 1s)
+expect not is_current(sample_pairing(:declined), Moment.epoch() + day * 30)
+expect is_current(sample_pairing(each(:asked, :accepted)), Moment.epoch() + day * 900)
+
+test "spare beds and requests don't count for more people than there are" {
+  stays = [Status.accepted, Status.asked, Status.asked, Status.declined].map(sample_pairing)
+  expect Cover(1, stays, Clusters([])) == Cover { safe: 1, asked: 0, without: 0 }
+  expect Cover(5, stays, Clusters([])) == Cover { safe: 2, asked: 3, without: 0 }
+  expect Cover(9, stays, Clusters([])) == Cover { safe: 2, asked: 4, without: 3 }
+  expect Cover(9, stays, Clusters([(1, 2)])) == Cover { safe: 0, asked: 0, without: 9 }
+}
+
+fn flags(guest: Resident) -> List<List<Concern>> { plan_of(guest).hosts.map(it => it.concerns) }
+
+test "a link between other blocks flags just the arrangements whose clusters it joins"
+    with scenarios {
+  play(() => {
+    warden = with_four_blocks()
+    _ = (warden.send(Server.blocks.link(1, 2)), blocks.add_block(warden, "Far", 9, 9))
+    _ = warden.send(Server.blocks.link(3, 4))
+    (ann, bo, cy) = (
+      confirmed(warden, "ann", 1, 3, 2),
+      at_door(warden, "bo", 4, 2, 2),
+      at_door(warden, "cy", 5, 1, 4),
+    )
+    stays_with(ann, bo, 2)
+    stays_with(ann, cy, 1)
+    _ = asks(bo, ann, 2)
+
+    expect warden.send(Server.blocks.link(2, 3)) == 2
+    kill()
+    start([])
+    expect flags(ann) == [[:same_cluster], []] and flags(bo) == [[:same_cluster]]
+    expect plan_of(ann).cover == Cover { safe: 1, asked: 0, without: 2 }
+    expect accepts(ann, bo, 2) fails e and e.message.contains("are in the same cluster")
+    expect accepts(bo, ann, 2) fails e and e.message.contains("are in the same cluster")
+    expect warden.send(Server.blocks.link(1, 4)) == 0
+
+    warden.send(Server.blocks.unlink(2, 3))
+    expect flags(ann)[0] == [:same_cluster]
+    warden.send(Server.blocks.unlink(1, 4))
+    expect flags(ann) == [[], []] and plan_of(ann).cover.safe == 3
+  })
+}
+
+test "a link and a promise at the same moment leave no unflagged promise" with scenarios {
+  play(() => {
+    simulate(only: [], () => {
+      warden = with_four_blocks()
+      (ann, bo) = (at_door(warden, "ann", 1, 3, 0), at_door(warden, "bo", 2, 1, 4))
+      accepting = Server.arrangements.accept(Seen.of(asks(ann, bo, 3)), 3)
+      _ = tasks.map_index(2, i => if i == 0 {
+        warden.post_call(accepting)
+      } else {
+        warden.post_call(Server.blocks.link(1, 2))
+      })
+
+      expect flags(ann) == [[:same_cluster]] and plan_of(ann).cover.safe == 0
+    })
+  })
+}
+
+test "a move or a change of size is flagged until the host confirms again" with scenarios {
+  play(() => {
+    warden = with_four_blocks()
+    (ann, bo) = (at_door(warden, "ann", 1, 3, 0), at_door(warden, "bo", 2, 1, 3))
+    stays_with(ann, bo, 3)
+    each(copy ann, copy bo).change(it => it.block = 3)
+    ann.change(it => it.people = 2)
+    expect flags(ann) == [[:moved, :size_changed]] and plan_of(ann).cover.safe == 2
+    accepts(bo, ann, 3)
+    expect flags(ann) == [[]] and terms_of(ann, bo).beds == 2
+    bo.change(it => it.block = ann.profile().details.block)
+    expect flags(ann) == [[:same_cluster, :moved]]
+  })
+}
+
+test "a household asks only for those who have no safe bed and aren't in a request" with scenarios {
+  play(() => {
+    warden = with_four_blocks()
+    ann = at_door(warden, "ann", 1, 5, 0)
+    (bo, cy, di) = (
+      at_door(warden, "bo", 2, 1, 9),
+      at_door(warden, "cy", 3, 1, 9),
+      at_door(warden, "di", 4, 1, 9),
+    )
+    stays_with(ann, bo, 2)
+    _ = asks(ann, cy, 2)
+    expect asks(ann, di, 2) fails e and e.message == "ann needs only 1 more bed."
+    _ = asks(ann, bo, 1)
+    expect asks(ann, di, 1) fails e
+      and e.message == "Everyone in ann already has a bed or a request."
+    _ = warden.send(Server.blocks.link(1, 2))
+    _ = asks(ann, di, 3)
+  })
+}
