@@ -46,6 +46,36 @@ pub fn State.is_lived_in(self, block: BlockId) -> Bool {
   @households.count_by(it => it.block, block) > 0
 }
 
+// What a household may learn of a possible host.
+pub data Candidate { id: Text, name: Text, block: BlockId, free: Int }
+
+// The confirmed households that have a bed free, in any cluster. A household that hasn't been
+// confirmed itself is told of none.
+pub fn State.hosts_for(self, viewer: Viewer, guest_id: Str) -> List<Candidate> {
+  if not @household(viewer, guest_id).is_confirmed { return [] }
+  @households.all().keys().filter_map(id => @candidate(id))
+}
+
+fn State.candidate(self, id: Str) -> Candidate? {
+  host = try @households.get(id)
+  free = host.beds - @beds_promised(id)
+  if host.is_confirmed and free > 0 {
+    Candidate { id, name: host.name, block: host.block, free }
+  } else {
+    none
+  }
+}
+
+// What has to be true of every suggestion, in terms of the saved rows.
+pub spec fn State.may_be_suggested(self, guest_id: Str, host_id: Str, beds: Int) -> Bool {
+  @households.row(guest_id) is some(guest)
+    and @households.row(host_id) is some(host)
+    and guest.is_confirmed
+    and host.is_confirmed
+    and not @is_connected(guest.block, host.block)
+    and 1 <= beds <= host.beds - (@promised.row(host_id) else 0)
+}
+
 // ## Arrangements
 
 // An arrangement, with its two households as they are now. One that has left is none.

@@ -16,6 +16,7 @@ test "each route keeps users apart" with scenarios {
     :shared("/_calls/account/join"),
     :shared("/_calls/reset/*"),
     :shared("/_calls/blocks/map"),
+    :shared_reply("/_calls/matching/search"),              // It names the hosts that it suggests.
     :shared_input("/_calls/arrangements/ask", "host_id"),  // Any confirmed host may be asked.
   ])
 }

@@ -38,7 +38,7 @@ test "a request is shown to both households, and only the guest can cancel it" w
     (ann, bo) = (confirmed(warden, "ann", 1, 3, 0), confirmed(warden, "bo", 2, 1, 4))
     request = asks(ann, bo, 3)
     expect plan_of(bo).guests.map(it => it.terms) == [request]
-    expect asks(ann, bo, 1) fails e and e.message == "bo has already been asked."
+    expect asks(ann, bo, 1) fails e and e.message == "They've already been asked."
 
     cancelling = Server.arrangements.cancel(Seen.of(request))
     expect bo.client.send(cancelling) fails e and e.kind is :forbidden

@@ -20,11 +20,7 @@ pub fn State.ask(
   @check_apart(guest, host)
 
   stays = @stays_of(viewer, guest_id)
-  earlier = stays.filter(it => it.host_id == host_id)
-  if earlier.any(it => it.status is :asked) {
-    fail calls.invalid("{host.name} has already been asked.")
-  }
-
+  if review.reason_not_to_ask(stays, host_id, now) is some(reason) { fail calls.invalid(reason) }
   check_needed(guest, Cover(guest.people, stays, @clusters()), beds)
   if beds > host.beds - @beds_promised(host_id) {
     fail calls.invalid("{host.name} doesn't have room for that many.")
@@ -32,7 +28,8 @@ pub fn State.ask(
 
   agreed = Circumstances(guest, host)
   request = Arrangement { guest_id, host_id, beds, status: :asked, changed_at: now, agreed }
-  @arrangements.insert("{guest_id}-{host_id}-{earlier.size + 1}", request)
+  number = stays.count(it => it.host_id == host_id) + 1
+  @arrangements.insert("{guest_id}-{host_id}-{number}", request)
 }
 
 // This keeps one household from holding beds that others need.

@@ -35,6 +35,21 @@ pub fn is_current(pairing: Pairing, now: Moment) -> Bool {
   pairing.status.is_open() or now - pairing.changed_at < time_remembered
 }
 
+// Keeps a host from being pestered. `stays` are the arrangements of the household that would ask.
+pub fn reason_not_to_ask(stays: [Pairing], host_id: Str, now: Moment) -> Literal? {
+  recent = stays.filter(it => it.host_id == host_id and is_current(it, now)).map(it => it.status)
+  if recent.has(:asked) { return "They've already been asked." }
+  if recent.has(:declined) or recent.has(:withdrawn) {
+    return "They've said no in the last 30 days."
+  }
+
+  if recent.count(it => not it.is_open()) >= 3 {
+    return "They've been asked three times in the last 30 days."
+  }
+
+  none
+}
+
 pub fn is_across_firebreak(pairing: Pairing, clusters: Clusters) -> Bool {
   pairing.guest is some(guest)
     and pairing.host is some(host)

@@ -6,6 +6,7 @@ import ./account_mail
 import ./arrangements
 import ./blocks
 import ./households
+import ./matching
 import ./people
 import ./plans
 import ./reset
@@ -24,6 +25,7 @@ pub fn add(edit router: backend.Router) {
   arrangements.add_routes(edit router)
   blocks.add_routes(edit router)
   households.add_routes(edit router)
+  matching.add_routes(edit router)
   people.add_routes(edit router)
   plans.add_routes(edit router)
   reset.add_routes(edit router)

@@ -1,0 +1,57 @@
+// Suggests hosts to a household that still needs beds.
+import text_search
+import server/backend { Now, User }
+import ../share/grid
+import ./review { Cover }
+import ./state { BlockId, Candidate, State, viewer }
+
+// `beds` is how many of the people who still need one the host has room for. It's never more, so
+// that it says as little as it can about the host's other guests.
+pub data Suggestion { key id: Text, name: Text, block: BlockId, beds: Int }
+
+// `best` is the start of the `total` that were found.
+pub data Suggestions { best: List<Suggestion>, total: Int }
+
+pub type Limit = Int where 1 <= it <= 30
+
+// Finds the hosts whose names contain `name`. Those who can take everyone come first, and then the
+// nearest.
+export query search(
+  user: User,
+  db: State,
+  now: Now,
+  guest_id: Text,
+  name: Text,
+  limit: Limit,
+) -> Suggestions {
+  claim if succeeds {
+    every host in result.best { db.may_be_suggested(guest_id, host.id, host.beds) }
+  }
+
+  asker = viewer(user)
+  (guest, clusters) = (db.household(asker, guest_id), db.clusters())
+  stays = db.stays_of(asker, guest_id)
+  needed = Cover(guest.people, stays, clusters).without
+  if needed == 0 { return Suggestions { best: [], total: 0 } }
+
+  hosts = db.hosts_for(asker, guest_id).filter(host => {
+    not clusters.are_together(guest.block, host.block)
+      and review.reason_not_to_ask(stays, host.id, now) is none
+      and text_search.contains(host.name, name)
+  })
+
+  ranked =
+    hosts.sorted_by(host => (host.free < needed, distance(db, guest.block, host.block), -host.free))
+  best = ranked[..min(limit, ranked.size)].map(host => suggestion(host, needed))
+  Suggestions { best, total: ranked.size }
+}
+
+fn suggestion(host: Candidate, needed: Int) -> Suggestion {
+  Suggestion { id: host.id, name: host.name, block: host.block, beds: min(host.free, needed) }
+}
+
+fn distance(db: State, from: BlockId, to: BlockId) -> Int {
+  (some(start), some(end)) =
+    (db.blocks.get(from), db.blocks.get(to)) else panic("households live on the map")
+  grid.distance_squared(start.square, end.square)
+}

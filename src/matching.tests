@@ -1,0 +1,92 @@
+import calls { Seen }
+import server/scenarios { wait }
+import ./arrangements { asks, declines, plan_of, stays_with }
+import ./blocks { with_four_blocks }
+import ./households { Resident, at_door, confirmed, registered }
+import ./main { play }
+import ./account
+
+fn offers(guest: Resident, name: Str = "") -> List<Text> {
+  found = guest.client.send(Server.matching.search(guest.id, name, 30))
+  found.best.map(host => "{host.name} {host.beds}")
+}
+
+test "hosts who can take everyone come first, then the nearest, then the roomiest" with scenarios {
+  play(() => {
+    warden = with_four_blocks()
+    for (name, block, beds) in [
+      ("small", 2, 2), ("far", 4, 9), ("near", 3, 3), ("roomy", 3, 4), ("full", 2, 0),
+    ] {
+      _ = at_door(warden, name, block, 1, beds)
+    }
+
+    ann = confirmed(warden, "ann", 1, 3, 5)
+    expect offers(ann) == ["roomy 3", "near 3", "far 3", "small 2"]
+    expect offers(ann, "AR") == ["near 3", "far 3"]
+    first = ann.client.send(Server.matching.search(ann.id, "", 1))
+    expect first.best.map(host => host.name) == ["roomy"] and first.total == 4
+  })
+}
+
+test "nobody is suggested from the same cluster, however it came to be joined" with scenarios {
+  play(() => {
+    warden = with_four_blocks()
+    for block in 1..=4 { _ = at_door(warden, "in-{block}", block, 1, 4) }
+    ann = confirmed(warden, "ann", 1, 3, 5)
+    _ = warden.send(Server.blocks.link(3, 4))
+    expect offers(ann) == ["in-2 3", "in-3 3", "in-4 3"]
+    _ = warden.send(Server.blocks.link(1, 4))
+    expect offers(ann) == ["in-2 3"]
+  })
+}
+
+test "a suggestion is for the beds that the host has left, and the guest still needs"
+    with scenarios {
+  play(() => {
+    warden = with_four_blocks()
+    (ann, bo) = (at_door(warden, "ann", 1, 4, 0), at_door(warden, "bo", 1, 3, 0))
+    (cy, di) = (at_door(warden, "cy", 2, 1, 5), at_door(warden, "di", 3, 1, 4))
+    stays_with(bo, cy, 3)
+    expect offers(bo).is_empty() and offers(ann) == ["di 4", "cy 2"]
+    _ = asks(ann, di, 3)
+    expect offers(ann) == ["cy 1"]
+  })
+}
+
+test "a household that isn't confirmed is neither suggested nor shown any names" with scenarios {
+  play(() => {
+    warden = with_four_blocks()
+    (ann, stranger) = (confirmed(warden, "ann", 1, 3, 4), registered("mal", 2, 1, 4))
+    expect offers(ann).is_empty() and offers(stranger).is_empty()
+    expect stranger.client.send(Server.matching.search(ann.id, "", 30)) fails e
+      and e.kind is :not_found
+  })
+}
+
+test "a host who said no, or was asked three times, is left alone for 30 days" with scenarios {
+  set_time_limit(2m)
+  play(() => {
+    warden = with_four_blocks()
+    (ann, bo, cy) = (
+      at_door(warden, "ann", 1, 3, 0),
+      at_door(warden, "bo", 2, 1, 4),
+      at_door(warden, "cy", 3, 1, 4),
+    )
+    _ = asks(ann, bo, 3)
+    declines(bo, ann)
+    for _ in 0..3 {
+      expect offers(ann) == ["cy 3"]
+      warden.send(Server.arrangements.cancel(Seen.of(asks(ann, cy, 3))))
+    }
+
+    expect offers(ann).is_empty()
+    expect asks(ann, bo, 3) fails e and e.message == "They've said no in the last 30 days."
+    expect asks(ann, cy, 3) fails e
+      and e.message == "They've been asked three times in the last 30 days."
+
+    wait(24h * 30)
+    later = Resident { client: account.signed_in("admin"), id: ann.id }
+    expect offers(later) == ["bo 3", "cy 3"] and plan_of(later).hosts.is_empty()
+    _ = asks(later, bo, 3)
+  })
+}
