@@ -39,3 +39,9 @@ fieldset[name=code] { display: contents }
 .contact svg { flex: none; margin-top: 0.2em; color: var(--muted-foreground) }
 
 @media print { .no-print { display: none } }
+
+:root { --safe: #2b8256; --waiting: #d99a20; --fire: #cc3d25 }
+.arrangement { --gap: 0.75rem; break-inside: avoid }
+.arrangement.unsafe { border-color: var(--fire) }
+.plan { --gap: 2.25rem }
+.plan > * { --gap: 1rem }

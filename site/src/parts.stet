@@ -2,8 +2,6 @@
 import icons { Icon }
 import ../../share/phone_numbers
 
-pub fn people(count: Int) -> Text { count.with_noun("person", "people") }
-
 pub view ContactLines(door: Str, phone: Str, needs: Str) {
   <ul class="contact">
     <li><Icon name={icons.door_open}/><span>{door}</span></li>

@@ -9,8 +9,10 @@ import ../../src/households { Profile }
 import ../../src/plans { Plan }
 import ./household_forms { RemoveButton }
 import ./layout { Shell }
-import ./parts { ContactLines, people }
+import ./parts { ContactLines }
+import ./plan_sections { AsGuest, AsHost, CoverBanner }
 import ./settlement
+import ./wording
 
 view HomeScreen() at "/" in Shell {
   live me = await Server.account.me()
@@ -36,18 +38,34 @@ view HouseholdScreen(id: Text) at "/households/{id}" in Shell {
 
 view PlanView(plan: Plan, map: SettlementMap, me: Me) {
   live details = plan.profile.details
+  live requests = plan.guests.count(it => it.terms.status is :asked)
 
   <title>{@details.name}</title>
   <header>
     <hgroup>
       <h1>{@details.name}</h1>
-      <p>"{people(@details.people)} in {settlement.block_name(map, @details.block)}"</p>
+      <p>"{wording.people(@details.people)} in {settlement.block_name(map, @details.block)}"</p>
     </hgroup>
   </header>
   if not plan.profile.is_confirmed {
     <Unconfirmed profile={plan.profile} may_confirm={me.is_warden}/>
   }
-  <DetailsCard plan={plan} is_own={me.household_id == plan.profile.id}/>
+  if @requests > 0 {
+    <div class="alert primary row no-print">
+      <span>"{@requests.with_noun("request is", "requests are")} waiting for an answer."</span>
+      <a class="end" href="#guests">"Go there"</a>
+    </div>
+  }
+  <CoverBanner cover={plan.cover}/>
+  <div class="with-panel">
+    <div class="stack plan">
+      <AsGuest plan={plan} map={map} is_warden={me.is_warden}/>
+      <AsHost plan={plan} map={map} is_warden={me.is_warden}/>
+    </div>
+    <aside class="stack">
+      <DetailsCard plan={plan} is_own={me.household_id == plan.profile.id}/>
+    </aside>
+  </div>
 }
 
 view Unconfirmed(profile: Profile, may_confirm: Bool) {

@@ -1,0 +1,42 @@
+// How the screens put things into words.
+import ../../src/arrangements { Party }
+import ../../src/review { Concern, Cover }
+import ../../src/state { Status }
+
+pub fn people(count: Int) -> Text { count.with_noun("person", "people") }
+pub fn beds(count: Int) -> Text { count.with_noun("bed", "beds") }
+
+pub fn party_name(party: Party?) -> Text { party?.name else "A household that has left" }
+
+pub table status(of: Status) -> Str {
+  :asked     => "Waiting for an answer"
+  :accepted  => "Promised"
+  :declined  => "Declined"
+  :withdrawn => "Withdrawn by the host"
+  :cancelled => "Cancelled by the guest"
+  :ended     => "Ended by a warden"
+  :left      => "Ended when a household left"
+}
+
+pub table concern(of: Concern) -> Str {
+  :same_cluster => "Same cluster"
+  :moved        => "Moved"
+  :size_changed => "Size changed"
+  :unanswered   => "No answer"
+  :overdue      => "Due for a check"
+}
+
+pub table advice(on: Concern) -> Str {
+  :same_cluster => "These homes are now in the same cluster, so one fire could reach both. Don't count on these beds."
+  :moved        => "One of the households has moved to another block. The host should confirm again."
+  :size_changed => "The number of people has changed. The host should confirm again."
+  :unanswered   => "This request has waited a week or more."
+  :overdue      => "This was promised six months ago or more. The host should confirm that it still stands."
+}
+
+pub fn headline(cover: Cover) -> Text {
+  everyone = cover.safe + cover.asked + cover.without
+  if cover.safe == everyone { return "Everyone has a bed across a firebreak" }
+  if cover.safe > 0 { return "A safe bed for {cover.safe} of {people(everyone)}" }
+  if cover.asked > 0 { "Waiting for a host to answer" } else { "No place to go yet" }
+}

@@ -1,0 +1,161 @@
+// A household's page, as guests and hosts use it.
+import test_tabs { BrowserTab, css }
+import server/scenarios { becomes_true, kill, start, wait }
+import ./arrangements { asks, plan_of, stays_with }
+import ./blocks { with_four_blocks }
+import ./households { Resident, at_door, confirmed }
+import ./main { play }
+import ./account
+
+with scenarios, test_tabs
+
+fn headline(tab: BrowserTab) -> Text { tab.texts(css(".cover h2")).join("") }
+
+test "a household asks a suggested host, who accepts, and both see it" {
+  play(() => {
+    warden = with_four_blocks()
+    (ann, bo) = (confirmed(warden, "ann", 1, 3, 0), confirmed(warden, "bo", 2, 1, 4))
+    (guest, host) = (ann.client.open_tab("/"), bo.client.open_tab("/"))
+    expect headline(guest) == "No place to go yet" and guest.is_visible("No beds are offered.")
+    expect host.has_text(css(".suggestions"), "Nobody in another cluster has beds to offer")
+
+    guest.click("Ask bo")
+    expect headline(guest) == "Waiting for a host to answer"
+      and not guest.is_visible("The door of bo")
+    expect becomes_true(15s, () => host.is_visible("1 request is waiting for an answer."))
+    expect host.is_visible("0 of 4 beds promised") and host.is_visible("The door of ann")
+
+    host.click("Promise 3 beds to ann")
+    expect host.is_visible("3 of 4 beds promised")
+    expect becomes_true(15s, () => headline(guest) == "Everyone has a bed across a firebreak")
+    expect guest.is_visible("3 beds · Church") and guest.is_visible("The door of bo")
+    expect guest.count(css(".suggestions")) == 0
+  })
+}
+
+test "a large household is split between hosts, and each person is drawn as they stand" {
+  play(() => {
+    warden = with_four_blocks()
+    ann = confirmed(warden, "ann", 1, 7, 0)
+    stays_with(ann, at_door(warden, "bo", 2, 1, 2), 2)
+    _ = asks(ann, at_door(warden, "cy", 3, 1, 1), 1)
+    for (name, beds) in [("di", 3), ("ed", 4), ("flo", 2), ("gus", 1)] {
+      _ = at_door(warden, name, 4, 1, beds)
+    }
+
+    tab = ann.client.open_tab("/")
+    expect headline(tab) == "A safe bed for 2 of 7 people"
+    expect [".figures span", ".figures .safe", ".figures .asked"].map(it => tab.count(css(it)))
+      == [7, 2, 1]
+    expect tab.texts(css(".suggestions small"))
+      == ["Field · Room for everyone", "Field · Room for 3 of 4", "Field · Room for 2 of 4"]
+    tab.click("See more of the 4 hosts")
+    tab.type("Find a host by name", "gu")
+    expect tab.texts(css(".suggestions strong")) == ["gus"]
+    tab.click("Ask gus")
+    expect tab.is_visible("Suggested hosts for 3 people")
+  })
+}
+
+test "a host who is filling up is offered just the beds that are left" {
+  play(() => {
+    warden = with_four_blocks()
+    host = confirmed(warden, "host", 2, 1, 4)
+    for name in ["ann", "bo", "cy"] { _ = asks(at_door(warden, name, 1, 3, 0), host, 3) }
+    tab = host.client.open_tab("/")
+    tab.click("Promise 3 beds to ann")
+    tab.click("Promise 1 bed to bo")
+    expect tab.is_visible("4 of 4 beds promised")
+      and tab.is_visible("There are no beds left to promise.")
+
+    tab.click("Decline cy")
+    tab.click("Say no")
+    tab.click("Withdraw ann")
+    tab.click("Take it back")
+    expect tab.is_visible("1 of 4 beds promised")
+    expect tab.texts(css(".closed small"))
+      == ["Withdrawn by the host, Mar 1, 2027", "Declined, Mar 1, 2027"]
+
+    tab.click("Change details")
+    tab.type("People you could shelter", "0")
+    tab.click("Save")
+    expect tab.has_text(css("form"), "1 bed is promised already.")
+  })
+}
+
+test "a new link flags the arrangement on both households' open pages" {
+  play(() => {
+    warden = with_four_blocks()
+    (ann, bo) = (confirmed(warden, "ann", 1, 3, 0), confirmed(warden, "bo", 2, 1, 4))
+    _ = at_door(warden, "cy", 3, 1, 4)
+    stays_with(ann, bo, 3)
+    (guest, host, office) =
+      (ann.client.open_tab("/"), bo.client.open_tab("/"), warden.open_tab("/map?block=1"))
+    office.type("Which other block does it touch?", "Church")
+    office.click("Record the link")
+    expect office.is_visible("That joins two clusters, so 1 arrangement needs another look.")
+
+    expect becomes_true(15s, () => guest.is_visible("Not safe") and host.is_visible("Not safe"))
+    expect headline(guest) == "No place to go yet" and not host.is_visible("Confirm 3 beds to ann")
+    expect guest.texts(css(".suggestions strong")) == ["cy"]
+    guest.click("Cancel with bo")
+    guest.click("Yes, cancel")
+    expect becomes_true(15s, () => host.is_visible("0 of 4 beds promised"))
+  })
+}
+
+test "a promise that's six months old is flagged until the host confirms it" {
+  set_time_limit(2m)
+  play(() => {
+    warden = with_four_blocks()
+    host = at_door(warden, "bo", 2, 1, 4)
+    stays_with(at_door(warden, "ann", 1, 3, 0), host, 3)
+    kill()
+    wait(24h * 180)
+    start([])
+    tab = account.signed_in("admin").open_tab("/households/{host.id}")
+    expect tab.has_text(css("#guests"), "promised six months ago")
+    tab.click("Confirm 3 beds to ann")
+    expect not tab.has_text(css("#guests"), "six months")
+      and tab.is_visible("Promised Aug 28, 2027")
+  })
+}
+
+test "a host is asked once, whatever the network does" {
+  play(() => {
+    warden = with_four_blocks()
+    (ann, _) = (confirmed(warden, "ann", 1, 3, 0), at_door(warden, "bo", 2, 1, 4))
+    tab = ann.client.open_tab("/")
+    tab.set_network(each(:lost_request(1), :lost_reply(1), :repeat(5s)))
+    tab.click("Ask bo")
+    wait(45s)
+    expect plan_of(ann).hosts.size == 1 and headline(tab) == "Waiting for a host to answer"
+    expect not tab.has_text(css("body"), "already been asked")
+  })
+}
+
+test "a request that's overtaken by a new link is refused, with the reason" {
+  play(() => {
+    warden = with_four_blocks()
+    (ann, _) = (confirmed(warden, "ann", 1, 3, 0), at_door(warden, "bo", 2, 1, 4))
+    tab = ann.client.open_tab("/")
+    tab.set_network(:late_request(2s))
+    tab.click("Ask bo")
+    _ = warden.send(Server.blocks.link(1, 2))
+    expect becomes_true(10s, () => tab.has_text(css("body"), "ann and bo are in the same cluster"))
+    expect plan_of(ann).hosts.is_empty()
+  })
+}
+
+test "a warden can end an arrangement between two accounts, but can't answer for them" {
+  play(() => {
+    warden = with_four_blocks()
+    (ann, bo) = (confirmed(warden, "ann", 1, 3, 0), confirmed(warden, "bo", 2, 1, 4))
+    _ = asks(ann, bo, 3)
+    tab = warden.open_tab("/households/{bo.id}")
+    expect not tab.is_visible("Promise 3 beds to ann") and not tab.is_visible("Decline ann")
+    tab.click("End ann with bo")
+    tab.click("End it")
+    expect ann.client.open_tab("/").is_visible("Ended by a warden, Mar 1, 2027")
+  })
+}
