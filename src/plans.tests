@@ -159,3 +159,19 @@ test "a warden can end an arrangement between two accounts, but can't answer for
     expect ann.client.open_tab("/").is_visible("Ended by a warden, Mar 1, 2027")
   })
 }
+
+test "a household's map shows the way to its safe beds, and to no others" {
+  play(() => {
+    warden = with_four_blocks()
+    ann = confirmed(warden, "ann", 1, 9, 0)
+    for (name, block, beds) in [("bo", 2, 1), ("cy", 2, 2), ("di", 3, 2)] {
+      stays_with(ann, at_door(warden, name, block, 1, beds), beds)
+    }
+
+    _ = asks(ann, at_door(warden, "ed", 4, 1, 4), 4)
+    _ = warden.send(Server.blocks.link(1, 3))
+    tab = ann.client.open_tab("/")
+    expect tab.texts(css(".tag")) == ["Home", "3 beds"]
+    expect tab.attribute(css(".route"), "d") == "M60 46Q120 46 180 46"
+  })
+}

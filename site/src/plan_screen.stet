@@ -7,11 +7,13 @@ import ../../src/account { Me }
 import ../../src/blocks { SettlementMap }
 import ../../src/households { Profile }
 import ../../src/plans { Plan }
+import ./entries { safe_beds_by_block }
 import ./household_forms { RemoveButton }
 import ./layout { Shell }
-import ./parts { ContactLines }
+import ./parts { ContactLines, PhoneLink, PrintButton }
 import ./plan_sections { AsGuest, AsHost, CoverBanner }
 import ./settlement
+import ./sketch_map { SketchMap, Tag }
 import ./wording
 
 view HomeScreen() at "/" in Shell {
@@ -46,6 +48,7 @@ view PlanView(plan: Plan, map: SettlementMap, me: Me) {
       <h1>{@details.name}</h1>
       <p>"{wording.people(@details.people)} in {settlement.block_name(map, @details.block)}"</p>
     </hgroup>
+    <PrintButton/>
   </header>
   if not plan.profile.is_confirmed {
     <Unconfirmed profile={plan.profile} may_confirm={me.is_warden}/>
@@ -63,6 +66,8 @@ view PlanView(plan: Plan, map: SettlementMap, me: Me) {
       <AsHost plan={plan} map={map} is_warden={me.is_warden}/>
     </div>
     <aside class="stack">
+      <WayThere plan={plan} map={map}/>
+      <EmergencyCard/>
       <DetailsCard plan={plan} is_own={me.household_id == plan.profile.id}/>
     </aside>
   </div>
@@ -92,6 +97,34 @@ pub view ConfirmButton(profile: Profile) {
     <Icon name={icons.check}/>
     "Confirm"
   </button>
+}
+
+// The household's block, and those where it has a safe bed.
+view WayThere(plan: Plan, map: SettlementMap) {
+  live home = plan.profile.details.block
+  live beds = safe_beds_by_block(plan.hosts)
+  live tags = [Tag { block: @home, text: "Home" }]
+    + @beds.map((block, count) => Tag { block, text: wording.beds(count) })
+
+  <SketchMap
+    map={map}
+    tags={@tags}
+    routes={@beds.keys().map(block => (@home, block))}
+    is_close_up={true}
+    on.block={router.push("/map?block={value}")}
+  />
+}
+
+view EmergencyCard() {
+  <div class="card stack">
+    <h2>"If there's a fire"</h2>
+    <p>
+      "Get everyone out first, and warn your neighbours. Then call "
+      <PhoneLink phone="112"/>
+      " from a cellphone, or the City on "
+      <PhoneLink phone="021 480 7700"/> "."
+    </p>
+  </div>
 }
 
 view DetailsCard(plan: Plan, is_own: Bool) {

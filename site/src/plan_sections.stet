@@ -4,6 +4,7 @@ import ../../src/blocks { SettlementMap }
 import ../../src/plans { Entry, Plan }
 import ../../src/review { Cover }
 import ./arrangement_card { ArrangementCard, ClosedList, Side }
+import ./entries { is_open }
 import ./suggestions { Suggestions }
 import ./wording
 
@@ -78,5 +79,3 @@ view OpenCards(entries: [Entry], side: Side, plan: Plan, map: SettlementMap, is_
     </ul>
   }
 }
-
-pub fn is_open(entry: Entry) -> Bool { entry.terms.status is :asked | :accepted }

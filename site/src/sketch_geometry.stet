@@ -36,7 +36,7 @@ pub fn Frame.squares(self) -> List<Square> {
 pub fn Frame.view_box(self) -> (Int, Int, Int, Int) {
   (width, height) = ((@right - @left + 1) * square_width, (@bottom - @top + 1) * square_height)
   pad_x = max(12, (5 * square_width - width) / 2)
-  pad_y = max(12, (3 * square_height - height) / 2)
+  pad_y = max(36, (3 * square_height - height) / 2)
   (
     @left * square_width - pad_x,
     @top * square_height - pad_y,

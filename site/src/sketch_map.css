@@ -11,6 +11,11 @@ path { fill: none }
 .block[aria-pressed=true] rect { fill: var(--foreground); stroke: var(--foreground) }
 .block[aria-pressed=true] text { fill: var(--background) }
 
+.route { stroke: var(--foreground); stroke-width: 4; stroke-dasharray: 0.1 9; stroke-linecap: round }
+.tag { pointer-events: none }
+.tag rect { fill: var(--primary) }
+.tag text { fill: var(--primary-foreground); font-size: 12px; font-weight: 700; text-anchor: middle }
+
 .vacant { stroke: var(--muted-foreground); stroke-width: 1.5 }
 .vacant rect { fill: transparent; stroke-dasharray: 5 5 }
 .vacant:is(:hover, :focus-visible) rect { fill: var(--card); stroke: var(--primary); stroke-width: 3 }

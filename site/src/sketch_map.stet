@@ -5,16 +5,27 @@ import ../../src/blocks { MapBlock, SettlementMap }
 import ./settlement
 import ./sketch_geometry { Curve, Frame, center_x, center_y, font_size, name_lines }
 
-// With `is_placing`, the empty squares around the blocks can be chosen too.
+// A few words on a block's corner.
+pub data Tag { key block: Int, text: Text }
+
+// The way from a guest's block to a host's.
+pub type Route = (Int, Int)
+
+// With `is_placing`, the empty squares around the blocks can be chosen too. With `is_close_up`, it
+// takes in only the blocks that have a tag.
 pub view SketchMap(
   map: SettlementMap,
   selected: Int? = none,
+  tags: [Tag] = [],
+  routes: [Route] = [],
   is_placing: Bool = false,
+  is_close_up: Bool = false,
   on.block: Int,
   on.square: Square,
 ) {
   live taken = map.blocks.map(block => block.square)
-  live frame = Frame(@taken, if is_placing { 1 } else { 0 })
+  live tagged = tags.filter_map(tag => settlement.block(map, tag.block)?.square)
+  live frame = Frame(if is_close_up { @tagged } else { @taken }, if is_placing { 1 } else { 0 })
 
   (x, y, width, height) = @frame.view_box()
 
@@ -40,6 +51,11 @@ pub view SketchMap(
           <Line from={first.square} to={second.square} class="bar"/>
         </g>
       }
+      for (from, to) in Set.of(routes).keys() key (from, to) {
+        (some(start), some(end)) =
+          (settlement.block(map, from), settlement.block(map, to)) else continue
+        <Line from={start.square} to={end.square} class="route"/>
+      }
       for block in map.blocks {
         <BlockShape
           block={block}
@@ -47,6 +63,10 @@ pub view SketchMap(
           is_selected={selected == block.id}
           on.choose={on.block(block.id)}
         />
+      }
+      for tag in tags {
+        block = settlement.block(map, tag.block) else continue
+        <TagShape square={block.square} text={tag.text}/>
       }
     </svg>
   </Zoomable>
@@ -74,6 +94,21 @@ view BlockShape(block: MapBlock, tint: Int, is_selected: Bool, on.choose) {
         {line}
       </text>
     }
+  </g>
+}
+
+view TagShape(square: Square, text: Str) {
+  width = 16 + 7 * text.char_count()
+
+  <g class="tag">
+    <rect
+      x={center_x(square) - width / 2}
+      y={center_y(square) - 40}
+      width={width}
+      height="20"
+      rx="10"
+    />
+    <text x={center_x(square)} y={center_y(square) - 26}>{text}</text>
   </g>
 }
 
