@@ -45,3 +45,7 @@ fieldset[name=code] { display: contents }
 .arrangement.unsafe { border-color: var(--fire) }
 .plan { --gap: 2.25rem }
 .plan > * { --gap: 1rem }
+
+.badges { display: inline-flex; flex-wrap: wrap; gap: 0.25rem }
+.readiness progress { display: block; width: 100%; margin-block: 0.4rem }
+.readiness small.danger { color: var(--destructive) }

@@ -33,6 +33,10 @@ pub fn State.household(self, viewer: Viewer, id: Str) -> Household {
   fail calls.not_found("That household isn't on the list.")
 }
 
+pub fn State.household_ids(self, viewer: Viewer) -> List<Text> {
+  @households.all().keys().filter(id => viewer.is_warden or id == viewer.id)
+}
+
 pub fn State.household_to_speak_for(self, viewer: Viewer, id: Str) -> Household {
   household = @household(viewer, id)
   if not viewer.speaks_for(id, household) {

@@ -64,6 +64,7 @@ fn set_up_users(name: Str) -> Customer {
     staff: [copy admin, copy clerk],  // They may see every user's data.
     staff_only: [
       "/_calls/people/*",
+      "/_calls/survey/*",
       "/_calls/arrangements/end",
       "/_calls/blocks/* except /_calls/blocks/map",
       "/_calls/households/confirm",

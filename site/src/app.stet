@@ -5,6 +5,7 @@ import ./layout { Layout }
 import ./account_screen
 import ./household_forms
 import ./map_screen
+import ./overview_screen
 import ./people_screen
 import ./plan_screen
 import ./reset_screens

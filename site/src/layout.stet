@@ -34,14 +34,16 @@ pub view Shell(children: view()) in Layout {
     <header>
       <a class="brand" href="/"><Icon name={icons.bed}/>"Across the Firebreak"</a>
       <nav>
-        if @me.household_id is none {
-          <a href="/register" aria-current={current("register")}>
-            <Icon name={icons.house}/>"My home"
-          </a>
-        } else {
-          <a href="/" aria-current={current("")}><Icon name={icons.house}/>"My home"</a>
+        if @me.is_warden {
+          <NavLink section="overview" icon={icons.gauge}>"Overview"</NavLink>
         }
-        <a href="/map" aria-current={current("map")}><Icon name={icons.map}/>"Map"</a>
+        <NavLink
+          section={if @me.household_id is none { "register" } else { "" }}
+          icon={icons.house}
+        >
+          "My home"
+        </NavLink>
+        <NavLink section="map" icon={icons.map}>"Map"</NavLink>
       </nav>
       <a class="button ghost" href="/account"><Icon name={icons.circle_user}/>"Account"</a>
     </header>
@@ -49,9 +51,13 @@ pub view Shell(children: view()) in Layout {
   </div>
 }
 
-// The `aria-current` for a link to the addresses that begin with this segment.
-fn current(segment: Str) -> Literal? {
-  if (router.segments().first() else "") == segment { "page" } else { none }
+// `section` is the first segment of an address.
+view NavLink(section: Str, icon: icons.Drawing, children: view()) {
+  live is_current = (router.segments().first() else "") == section
+
+  <a href="/{section}" aria-current={if @is_current { "page" }}>
+    <Icon name={icon}/>children()
+  </a>
 }
 
 // An input and its label. If what's typed is refused, Stet puts the reason after the label, inside

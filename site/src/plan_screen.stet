@@ -24,7 +24,7 @@ view HomeScreen() at "/" in Shell {
   task send_on {
     run while @plan is none
 
-    router.replace("/register")
+    if @me.is_warden { router.replace("/overview") } else { router.replace("/register") }
   }
 
   if @plan is some(plan) { <PlanView plan={plan} map={@map} me={@me}/> }

@@ -2,6 +2,7 @@
 import ../../src/arrangements { Party }
 import ../../src/review { Concern, Cover }
 import ../../src/state { Status }
+import ../../src/survey { Standing }
 
 pub fn people(count: Int) -> Text { count.with_noun("person", "people") }
 pub fn beds(count: Int) -> Text { count.with_noun("bed", "beds") }
@@ -16,6 +17,14 @@ pub table status(of: Status) -> Str {
   :cancelled => "Cancelled by the guest"
   :ended     => "Ended by a warden"
   :left      => "Ended when a household left"
+}
+
+pub table standing(of: Standing) -> Str {
+  :no_arrangement => "No arrangement"
+  :waiting        => "Waiting"
+  :partly_covered => "Partly covered"
+  :unconfirmed    => "Not confirmed"
+  :covered        => "Covered"
 }
 
 pub table concern(of: Concern) -> Str {

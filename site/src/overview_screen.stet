@@ -1,0 +1,159 @@
+// A warden's first screen: how ready the settlement is, and whom to visit next.
+import icons { Icon }
+import router
+import ../../src/blocks { SettlementMap }
+import ../../src/households { Profile }
+import ../../src/plans { Entry }
+import ../../src/survey { Excerpt, HouseholdRow, Overview, Tally }
+import ./arrangement_card { EndButton }
+import ./badges { ConcernBadges, StandingBadge }
+import ./layout { Shell }
+import ./plan_screen { ConfirmButton }
+import ./settlement
+import ./sketch_map { ClusterName, SketchMap, Tag }
+import ./wording
+
+view OverviewScreen() at "/overview" in Shell {
+  live map = await Server.blocks.map()
+  live overview = await Server.survey.overview()
+
+  <title>"Overview"</title>
+  <header>
+    <h1>"Who has a bed?"</h1>
+    <a class="button" href="/households/new"><Icon name={icons.plus}/>"Register a household"</a>
+  </header>
+  if @map.blocks.is_empty() {
+    <div class="empty">
+      <p>"Begin by drawing the settlement's blocks, and linking those that touch."</p>
+      <a class="button primary" href="/map">"Draw the map"</a>
+    </div>
+  } else {
+    <Totals overview={@overview}/>
+    <div class="columns">
+      <Uncovered rows={@overview.uncovered} map={@map}/>
+      <div class="stack">
+        <Flagged entries={@overview.flagged}/>
+        <Newcomers profiles={@overview.newcomers} map={@map}/>
+      </div>
+    </div>
+    <ByCluster tallies={@overview.tallies} map={@map}/>
+  }
+}
+
+view Totals(overview: Overview) {
+  tallies = overview.tallies
+
+  <dl class="stats">
+    <div>
+      <dt>"People with a safe bed"</dt>
+      <dd>"{tallies.sum(it => it.safe)} of {tallies.sum(it => it.people)}"</dd>
+    </div>
+    <div><dt>"Households short of beds"</dt><dd>"{overview.uncovered.total}"</dd></div>
+    <div><dt>"Need another look"</dt><dd>"{overview.flagged.total}"</dd></div>
+    <div><dt>"Beds still on offer"</dt><dd>"{tallies.sum(it => it.beds_free)}"</dd></div>
+  </dl>
+}
+
+view Uncovered(rows: Excerpt<HouseholdRow>, map: SettlementMap) {
+  <div class="card stack uncovered">
+    <h2>"Still need a place to go"</h2>
+    if rows.total == 0 {
+      <p class="muted">"No confirmed household is short of a bed."</p>
+    }
+    <ul class="list">
+      for row in rows.first {
+        <li>
+          <div>
+            <a href="/households/{row.id}">{row.name}</a>
+            <small>
+              "{settlement.block_name(map, row.block)} · needs {wording.beds(row.people - row.safe)}"
+            </small>
+          </div>
+          <StandingBadge standing={row.standing}/>
+        </li>
+      }
+    </ul>
+  </div>
+}
+
+view Flagged(entries: Excerpt<Entry>) {
+  <div class="card stack flagged">
+    <h2>"Arrangements to look at again"</h2>
+    if entries.total == 0 { <p class="muted">"Nothing is flagged."</p> }
+    <ul class="list">
+      for entry in entries.first key entry.terms.id {
+        (some(guest), some(host)) = (entry.terms.guest, entry.terms.host) else continue
+        <li tabindex="-1">
+          <div>
+            <span>
+              <a href="/households/{guest.id}">{guest.name}</a>
+              " with "
+              <a href="/households/{host.id}">{host.name}</a>
+            </span>
+            <small><ConcernBadges concerns={entry.concerns}/></small>
+          </div>
+          if entry.concerns.has(:same_cluster) { <EndButton terms={entry.terms}/> }
+        </li>
+      }
+    </ul>
+  </div>
+}
+
+view Newcomers(profiles: Excerpt<Profile>, map: SettlementMap) {
+  if profiles.total > 0 {
+    <div class="card stack newcomers">
+      <h2>"Do they live here?"</h2>
+      <ul class="list">
+        for profile in profiles.first {
+          details = profile.details
+          <li tabindex="-1">
+            <div>
+              <a href="/households/{profile.id}">{details.name}</a>
+              <small>"{settlement.block_name(map, details.block)} · {details.door}"</small>
+            </div>
+            <ConfirmButton profile={profile}/>
+          </li>
+        }
+      </ul>
+    </div>
+  }
+}
+
+view ByCluster(tallies: [Tally], map: SettlementMap) {
+  live tags = tallies
+    .filter(it => it.safe < it.people)
+    .map(it => Tag { block: it.block, text: "needs {it.people - it.safe}" })
+
+  <section>
+    <h2>"Cluster by cluster"</h2>
+    <div class="with-panel">
+      <SketchMap map={map} tags={@tags} on.block={router.push("/map?block={value}")}/>
+      <ul class="list readiness">
+        for cluster in settlement.clusters(map) {
+          <ClusterRow cluster={cluster} tallies={tallies} map={map}/>
+        }
+      </ul>
+    </div>
+  </section>
+}
+
+view ClusterRow(cluster: Int, tallies: [Tally], map: SettlementMap) {
+  live block_ids = settlement.blocks_in(map, cluster).map(block => block.id)
+  live inside = tallies.filter(it => @block_ids.has(it.block))
+  live people = @inside.sum(it => it.people)
+  live safe = @inside.sum(it => it.safe)
+  live free_elsewhere = tallies.sum(it => it.beds_free) - @inside.sum(it => it.beds_free)
+
+  <li>
+    <div>
+      <ClusterName map={map} cluster={cluster}/>
+      <progress aria-label="People with a safe bed" max={max(1, @people)} value={@safe}></progress>
+      <small>"A safe bed for {@safe} of {wording.people(@people)}"</small>
+      if @people - @safe > @free_elsewhere {
+        <small class="danger">
+          "Hosts are needed: other clusters have only {wording.beds(@free_elsewhere)} on offer."
+        </small>
+      }
+    </div>
+  </li>
+}

@@ -1,0 +1,94 @@
+// What wardens see of the whole settlement.
+import server/backend { Now, Staff, User }
+import ./clusters { Clusters }
+import ./households { Profile, profile }
+import ./plans { Entry }
+import ./review { Cover }
+import ./state { BlockId, Household, State, Viewer }
+
+// The most worrying is first.
+pub type Standing = no_arrangement | waiting | partly_covered | unconfirmed | covered
+
+pub data HouseholdRow {
+  key id: Text,
+  name: Text,
+  block: BlockId,
+  people: Int,
+  safe: Int,
+  beds: Int,
+  promised: Int,
+  standing: Standing,
+}
+
+// The confirmed households of one block, added up.
+pub data Tally { key block: BlockId, households: Int, people: Int, safe: Int, beds_free: Int }
+
+// The start of a list, and the size of all of it.
+pub data Excerpt<T> { first: List<T>, total: Int }
+
+pub data Overview {
+  tallies: List<Tally>,
+  uncovered: Excerpt<HouseholdRow>,
+  flagged: Excerpt<Entry>,
+  newcomers: Excerpt<Profile>,
+}
+
+const excerpt_size = 6
+
+export query overview(warden: Staff, db: State, now: Now) -> Overview {
+  asker = state.viewer(User.of_staff(warden))
+  rows = household_rows(db, asker)
+  confirmed = rows.filter(row => row.standing is not :unconfirmed)
+  uncovered = confirmed.filter(row => row.standing is not :covered)
+  flagged = entries(db, asker, now).filter(entry => not entry.concerns.is_empty())
+  newcomers =
+    rows.filter(row => row.standing is :unconfirmed).map(row => profile(db, asker, row.id))
+  Overview {
+    tallies: db.blocks.all().keys().map(block => tally(block, confirmed)),
+    uncovered: excerpt(uncovered.sorted_by(row => (Int(row.standing), row.safe - row.people))),
+    flagged: excerpt(flagged.sorted_by(entry => (Int(entry.concerns[0]), entry.changed_at))),
+    newcomers: excerpt(newcomers),
+  }
+}
+
+fn excerpt<T: Copy + Owned>(items: [T]) -> Excerpt<T> {
+  Excerpt { first: copy items[..min(excerpt_size, items.size)], total: items.size }
+}
+
+fn tally(block: BlockId, rows: [HouseholdRow]) -> Tally {
+  here = rows.filter(row => row.block == block)
+  Tally {
+    block,
+    households: here.size,
+    people: here.sum(row => row.people),
+    safe: here.sum(row => row.safe),
+    beds_free: here.sum(row => row.beds - row.promised),
+  }
+}
+
+fn entries(db: State, asker: Viewer, now: Moment) -> List<Entry> {
+  clusters = db.clusters()
+  current = db.all_pairings(asker).filter(it => review.is_current(it, now))
+  current.map(it => Entry(it, clusters, now, none))
+}
+
+fn household_rows(db: State, asker: Viewer) -> List<HouseholdRow> {
+  clusters = db.clusters()
+  db.household_ids(asker).map(id => household_row(db, asker, clusters, id))
+}
+
+fn household_row(db: State, asker: Viewer, clusters: Clusters, id: Str) -> HouseholdRow {
+  Household { name, block, people, beds, is_confirmed, .. } = db.household(asker, id)
+  pairings = db.pairings_of(asker, id)
+  cover = Cover(people, pairings.filter(it => it.guest_id == id), clusters)
+  promised =
+    pairings.filter(it => it.host_id == id and it.status is :accepted).sum(it => Int(it.beds))
+  standing = if is_confirmed { standing_of(cover) } else { :unconfirmed }
+  HouseholdRow { id, name, block, people, safe: cover.safe, beds, promised, standing }
+}
+
+fn standing_of(cover: Cover) -> Standing {
+  if cover.asked == 0 and cover.without == 0 { return :covered }
+  if cover.safe > 0 { return :partly_covered }
+  if cover.asked > 0 { :waiting } else { :no_arrangement }
+}
