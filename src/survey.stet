@@ -51,6 +51,14 @@ export query overview(warden: Staff, db: State, now: Now) -> Overview {
   }
 }
 
+export query all_households(warden: Staff, db: State) -> List<HouseholdRow> {
+  household_rows(db, state.viewer(User.of_staff(warden)))
+}
+
+export query all_arrangements(warden: Staff, db: State, now: Now) -> List<Entry> {
+  entries(db, state.viewer(User.of_staff(warden)), now)
+}
+
 fn excerpt<T: Copy + Owned>(items: [T]) -> Excerpt<T> {
   Excerpt { first: copy items[..min(excerpt_size, items.size)], total: items.size }
 }

@@ -1,5 +1,5 @@
 // The figures here are worked out by hand from the lists in sample_settlement.tests.
-import test_tabs { css }
+import test_tabs { BrowserTab, css }
 import server/scenarios { becomes_true }
 import ./account { joined, signed_in }
 import ./main { play }
@@ -55,5 +55,56 @@ test "a new warden is sent to draw the map, and a resident is kept out" {
     ann = joined("ann")
     expect not ann.open_tab("/map").is_visible("Overview")
     expect ann.send(Server.survey.overview()) fails e and e.kind is :forbidden
+    expect ann.send(Server.survey.all_households()) fails e and e.kind is :forbidden
+    expect ann.send(Server.survey.all_arrangements()) fails e and e.kind is :forbidden
+  })
+}
+
+// Each row of the table, with a bar between its cells.
+fn table_rows(tab: BrowserTab, width: Size) -> List<Text> {
+  tab.texts(css("tbody td, tbody th")).chunks(width).map(cells => cells.join(" | "))
+}
+
+test "the table of households has each one's beds, as a guest and as a host" {
+  play(() => {
+    tab = sample_settlement.build().open_tab("/households")
+    expect table_rows(tab, 8) == [
+      "Jacobs family | No arrangement | Old Bus Stop | Water Taps | 4 | 0 | 0 | 0",
+      "Mama Zodwa | No arrangement | Hilltop | Hilltop | 2 | 0 | 7 | 5",
+      "Moyo family | No arrangement | Spaza Corner | Water Taps | 6 | 0 | 0 | 0",
+      "Ndlovu sisters | No arrangement | Vlei | Clinic | 3 | 0 | 0 | 0",
+      "Adams family | Waiting | Soccer Field | Clinic | 2 | 0 | 4 | 0",
+      "Dlamini family | Partly covered | Water Taps | Water Taps | 5 | 3 | 2 | 0",
+      "Khumalo family | Not confirmed | Hilltop | Hilltop | 4 | 0 | 1 | 0",
+      "Banda family | Covered | Taxi Rank | Water Taps | 2 | 2 | 2 | 0",
+      "Gogo Nomsa | Covered | Zion Church | Water Taps | 1 | 1 | 3 | 3",
+      "Mokoena family | Covered | Clinic | Clinic | 3 | 3 | 6 | 5",
+      "Petersen family | Covered | Railway | Water Taps | 4 | 4 | 4 | 4",
+    ]
+  })
+}
+
+test "a long list on the overview leads to the rest of it" {
+  play(() => {
+    tab = sample_settlement.build().open_tab("/overview")
+    tab.click("Confirm Khumalo family")
+    tab.click("See all 7 households")
+    expect table_rows(tab, 8).size == 7 and not tab.is_visible("Covered")
+  })
+}
+
+test "the table of arrangements puts the flagged ones first" {
+  play(() => {
+    tab = sample_settlement.build().open_tab("/arrangements")
+    rows = table_rows(tab, 7)
+    expect rows.size == 8
+    expect rows[0]
+      == "Jacobs family | Old Bus Stop | Petersen family | Railway | 4 | Same cluster | Mar 1, 2027"
+    expect rows[1]
+      == "Adams family | Soccer Field | Dlamini family | Water Taps | 2 | Waiting | Mar 1, 2027"
+    expect rows[7]
+      == "Petersen family | Railway | Mama Zodwa | Hilltop | 4 | Promised | Mar 1, 2027"
+    tab.visit("/arrangements?filter=stage:flagged")
+    expect table_rows(tab, 7) == rows[..1]
   })
 }

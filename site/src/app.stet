@@ -3,7 +3,9 @@ import calls { CallError }
 import site
 import ./layout { Layout }
 import ./account_screen
+import ./arrangements_screen
 import ./household_forms
+import ./households_screen
 import ./map_screen
 import ./overview_screen
 import ./people_screen

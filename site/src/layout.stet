@@ -36,6 +36,8 @@ pub view Shell(children: view()) in Layout {
       <nav>
         if @me.is_warden {
           <NavLink section="overview" icon={icons.gauge}>"Overview"</NavLink>
+          <NavLink section="households" icon={icons.users}>"Households"</NavLink>
+          <NavLink section="arrangements" icon={icons.handshake}>"Arrangements"</NavLink>
         }
         <NavLink
           section={if @me.household_id is none { "register" } else { "" }}

@@ -73,6 +73,11 @@ view Uncovered(rows: Excerpt<HouseholdRow>, map: SettlementMap) {
         </li>
       }
     </ul>
+    if rows.total > rows.first.size {
+      <a href="/households?filter=standing:no_arrangement,standing:waiting,standing:partly_covered">
+        "See all {rows.total} households"
+      </a>
+    }
   </div>
 }
 
@@ -96,6 +101,9 @@ view Flagged(entries: Excerpt<Entry>) {
         </li>
       }
     </ul>
+    if entries.total > entries.first.size {
+      <a href="/arrangements?filter=stage:flagged">"See all {entries.total} arrangements"</a>
+    }
   </div>
 }
 
@@ -115,6 +123,9 @@ view Newcomers(profiles: Excerpt<Profile>, map: SettlementMap) {
           </li>
         }
       </ul>
+      if profiles.total > profiles.first.size {
+        <a href="/households?filter=standing:unconfirmed">"See all {profiles.total} newcomers"</a>
+      }
     </div>
   }
 }
