@@ -21,6 +21,7 @@ fieldset[name=code] { display: contents }
 /* The map. No cluster is red, since that's the colour of a fire. */
 :root { --ground: light-dark(#f3eee4, #24211c) }
 .sketch { overflow: hidden; border: 1px solid var(--border); border-radius: var(--radius); background: var(--ground) }
+.burning { --tint: var(--fire) }
 .tint-0 { --tint: #23899c }
 .tint-1 { --tint: #b98a1b }
 .tint-2 { --tint: #8363c4 }

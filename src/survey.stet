@@ -1,8 +1,9 @@
 // What wardens see of the whole settlement.
+import calls
 import server/backend { Now, Staff, User }
 import ./clusters { Clusters }
 import ./households { Profile, profile }
-import ./plans { Entry }
+import ./plans { ContactDetails, Entry, contact_details }
 import ./review { Cover }
 import ./state { BlockId, Household, State, Viewer }
 
@@ -57,6 +58,25 @@ export query all_households(warden: Staff, db: State) -> List<HouseholdRow> {
 
 export query all_arrangements(warden: Staff, db: State, now: Now) -> List<Entry> {
   entries(db, state.viewer(User.of_staff(warden)), now)
+}
+
+// A household that a fire could reach, and the hosts with whom it has safe beds.
+pub data Evacuee { household: HouseholdRow, contact: ContactDetails, hosts: List<Entry> }
+
+// Lists the whole of this block's cluster. That includes households that haven't been confirmed,
+// since someone may well be living there.
+export query roll_call(warden: Staff, db: State, now: Now, block: BlockId) -> List<Evacuee> {
+  if not db.blocks.has(block) { fail calls.not_found("That block is no longer on the map.") }
+  (asker, clusters) = (state.viewer(User.of_staff(warden)), db.clusters())
+  at_risk = household_rows(db, asker).filter(row => clusters.are_together(row.block, block))
+  at_risk.sorted_by(row => row.name.lower_ascii()).map(household => {
+    stays = db.stays_of(asker, household.id).filter(it => review.safe_beds(it, clusters) > 0)
+    Evacuee {
+      household,
+      contact: contact_details(db, asker, household.id) else panic("a warden may see them"),
+      hosts: stays.map(it => Entry(it, clusters, now, contact_details(db, asker, it.host_id))),
+    }
+  })
 }
 
 fn excerpt<T: Copy + Owned>(items: [T]) -> Excerpt<T> {

@@ -55,6 +55,7 @@ test "a new warden is sent to draw the map, and a resident is kept out" {
     ann = joined("ann")
     expect not ann.open_tab("/map").is_visible("Overview")
     expect ann.send(Server.survey.overview()) fails e and e.kind is :forbidden
+    expect ann.send(Server.survey.roll_call(1)) fails e and e.kind is :forbidden
     expect ann.send(Server.survey.all_households()) fails e and e.kind is :forbidden
     expect ann.send(Server.survey.all_arrangements()) fails e and e.kind is :forbidden
   })
@@ -106,5 +107,42 @@ test "the table of arrangements puts the flagged ones first" {
       == "Petersen family | Railway | Mama Zodwa | Hilltop | 4 | Promised | Mar 1, 2027"
     tab.visit("/arrangements?filter=stage:flagged")
     expect table_rows(tab, 7) == rows[..1]
+  })
+}
+
+test "a roll call has the whole cluster, and sends nobody to a host inside it" {
+  play(() => {
+    tab = sample_settlement.build().open_tab("/overview")
+    tab.click("Roll call for the Water Taps cluster")
+    expect tab.texts(css(".stats dd")) == ["6", "22", "10", "12"]
+    expect tab.texts(css(".roll h3 a")) == [
+      "Dlamini family", "Gogo Nomsa", "Jacobs family", "Moyo family", "Petersen family",
+      "Banda family",
+    ]
+    expect tab.texts(css(".where p")) == [
+      "3 beds with Mokoena family in Clinic",
+      "No bed for 2 people",
+      "1 bed with Mama Zodwa in Hilltop",
+      "No bed for 4 people",
+      "No bed for 6 people",
+      "4 beds with Mama Zodwa in Hilltop",
+      "2 beds with Mokoena family in Clinic",
+    ]
+    expect tab.texts(css(".where .contact span"))[..2]
+      == ["E2, yellow gate by the clinic", "K1, the crèche"]
+    expect tab.is_visible("One wheelchair")
+    expect tab.texts(css(".tag")) == ["takes 5", "takes 5"]
+    expect tab.count(css(".block.burning")) == 6 and tab.count(css(".route")) == 4
+  })
+}
+
+test "a roll call counts households that haven't been confirmed" {
+  play(() => {
+    tab = sample_settlement.build().open_tab("/map/10/roll-call")
+    expect tab.texts(css(".roll h3"))
+      == ["Khumalo family, 4 people (not confirmed)", "Mama Zodwa, 2 people"]
+    expect tab.texts(css(".stats dd")) == ["2", "6", "0", "6"]
+    tab.visit("/map/99/roll-call")
+    expect tab.is_visible("That block is no longer on the map.")
   })
 }

@@ -11,6 +11,7 @@ import ./overview_screen
 import ./people_screen
 import ./plan_screen
 import ./reset_screens
+import ./roll_call_screen
 import ./welcome { Welcome }
 
 // The page's settings, which an ordinary app leaves as they are.

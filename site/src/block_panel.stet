@@ -47,6 +47,7 @@ pub view BlockPanel(map: SettlementMap, block: MapBlock, may_edit: Bool, on.move
     </ul>
     if may_edit {
       <LinkForm map={map} block={block}/>
+      <a href="/map/{block.id}/roll-call">"Who would go where if a fire started here?"</a>
       <div class="row">
         <button class="small" on.click={@is_renaming = true}>"Rename"</button>
         <button class="small" on.click={on.move()}>"Move"</button>

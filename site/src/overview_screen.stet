@@ -138,7 +138,7 @@ view ByCluster(tallies: [Tally], map: SettlementMap) {
   <section>
     <h2>"Cluster by cluster"</h2>
     <div class="with-panel">
-      <SketchMap map={map} tags={@tags} on.block={router.push("/map?block={value}")}/>
+      <SketchMap map={map} tags={@tags} on.block={router.push("/map/{value}/roll-call")}/>
       <ul class="list readiness">
         for cluster in settlement.clusters(map) {
           <ClusterRow cluster={cluster} tallies={tallies} map={map}/>
@@ -166,5 +166,12 @@ view ClusterRow(cluster: Int, tallies: [Tally], map: SettlementMap) {
         </small>
       }
     </div>
+    <a
+      class="button small"
+      href="/map/{cluster}/roll-call"
+      aria-label="Roll call for the {settlement.cluster_name(map, cluster)}"
+    >
+      "Roll call"
+    </a>
   </li>
 }

@@ -12,10 +12,11 @@ pub data Tag { key block: Int, text: Text }
 pub type Route = (Int, Int)
 
 // With `is_placing`, the empty squares around the blocks can be chosen too. With `is_close_up`, it
-// takes in only the blocks that have a tag.
+// takes in only the blocks that have a tag. The cluster that's `burning` is drawn in red.
 pub view SketchMap(
   map: SettlementMap,
   selected: Int? = none,
+  burning: Int? = none,
   tags: [Tag] = [],
   routes: [Route] = [],
   is_placing: Bool = false,
@@ -27,6 +28,10 @@ pub view SketchMap(
   live tagged = tags.filter_map(tag => settlement.block(map, tag.block)?.square)
   live frame = Frame(if is_close_up { @tagged } else { @taken }, if is_placing { 1 } else { 0 })
 
+  fn tint(cluster: Int) -> HtmlName {
+    if burning == cluster { "burning" } else { "tint-{settlement.tint(map, cluster)}" }
+  }
+
   (x, y, width, height) = @frame.view_box()
 
   <Zoomable label="Map of the settlement" class="sketch">
@@ -37,16 +42,12 @@ pub view SketchMap(
         }
       }
       for block in map.blocks {
-        <Tile
-          square={block.square}
-          pad={8}
-          class="halo tint-{settlement.tint(map, block.cluster)}"
-        />
+        <Tile square={block.square} pad={8} class="halo {tint(block.cluster)}"/>
       }
       for link in map.links key (link.first, link.second) {
         first = settlement.block(map, link.first) else continue
         second = settlement.block(map, link.second) else continue
-        <g class="tint-{settlement.tint(map, first.cluster)}">
+        <g class={tint(first.cluster)}>
           <Line from={first.square} to={second.square} class="bridge"/>
           <Line from={first.square} to={second.square} class="bar"/>
         </g>
@@ -59,7 +60,7 @@ pub view SketchMap(
       for block in map.blocks {
         <BlockShape
           block={block}
-          tint={settlement.tint(map, block.cluster)}
+          tint={tint(block.cluster)}
           is_selected={selected == block.id}
           on.choose={on.block(block.id)}
         />
@@ -72,11 +73,11 @@ pub view SketchMap(
   </Zoomable>
 }
 
-view BlockShape(block: MapBlock, tint: Int, is_selected: Bool, on.choose) {
+view BlockShape(block: MapBlock, tint: HtmlName, is_selected: Bool, on.choose) {
   live lines = name_lines(block.name)
 
   <g
-    class="block tint-{tint}"
+    class="block {tint}"
     role="button"
     tabindex="0"
     aria-label="Block {block.name}"
