@@ -42,3 +42,4 @@
 - A suggestion shows how many of your people the host has room for. So a neighbour can tell that a host is filling up, but not with whom.
 - A cluster is named after its oldest block. A block can't be removed while a household lives in it.
 - Removing a household ends its arrangements and erases its details.
+- A household with an account is mailed when it's confirmed or asked, and when someone else changes one of its arrangements or makes it unsafe. A mail names nobody. None is sent for a flag that comes with time.

@@ -1,6 +1,7 @@
 // Asking a host for beds, and what each side can do afterward.
 import calls { Seen }
-import server/backend { Now, User }
+import server/backend { Tx, User }
+import ./notices
 import ./state { BlockId, Household, Pairing, People, State, Status, Viewer, viewer }
 
 // What someone was shown when they answered. If any of it has changed since, they're asked again.
@@ -33,31 +34,41 @@ fn party(id: Str, household: Household?) -> Party? {
 export mutation ask(
   user: User,
   edit db: State,
-  now: Now,
+  edit tx: Tx,
   guest_id: Text,
   host_id: Text,
   beds: People,
 ) {
-  db.ask(viewer(user), now, guest_id, host_id, beds)
+  db.ask(viewer(user), tx.now, guest_id, host_id, beds)
+  notices.tell(edit tx, host_id, :asked)
 }
 
-export mutation accept(user: User, edit db: State, now: Now, seen: Seen<Terms>, beds: People) {
-  db.accept(viewer(user), now, unchanged_id(db, viewer(user), seen), beds)
+export mutation accept(user: User, edit db: State, edit tx: Tx, seen: Seen<Terms>, beds: People) {
+  pairing = unchanged(db, viewer(user), seen)
+  db.accept(viewer(user), tx.now, pairing.id, beds)
+  notices.tell_both(edit tx, pairing, :changed)
 }
 
-export mutation decline(user: User, edit db: State, now: Now, seen: Seen<Terms>) {
-  db.decline(viewer(user), now, unchanged_id(db, viewer(user), seen))
+export mutation decline(user: User, edit db: State, edit tx: Tx, seen: Seen<Terms>) {
+  pairing = unchanged(db, viewer(user), seen)
+  db.decline(viewer(user), tx.now, pairing.id)
+  notices.tell_both(edit tx, pairing, :changed)
 }
 
-export mutation end(user: User, edit db: State, now: Now, seen: Seen<Terms>) {
-  db.end(viewer(user), now, unchanged_id(db, viewer(user), seen))
+export mutation cancel(user: User, edit db: State, edit tx: Tx, seen: Seen<Terms>) {
+  pairing = unchanged(db, viewer(user), seen)
+  db.cancel(viewer(user), tx.now, pairing.id)
+  notices.tell_both(edit tx, pairing, :changed)
 }
 
-export mutation cancel(user: User, edit db: State, now: Now, seen: Seen<Terms>) {
-  db.cancel(viewer(user), now, unchanged_id(db, viewer(user), seen))
+export mutation end(user: User, edit db: State, edit tx: Tx, seen: Seen<Terms>) {
+  pairing = unchanged(db, viewer(user), seen)
+  db.end(viewer(user), tx.now, pairing.id)
+  notices.tell_both(edit tx, pairing, :changed)
 }
 
-fn unchanged_id(db: State, asker: Viewer, seen: Seen<Terms>) -> Text {
-  seen.check_unchanged(Terms(db.pairing(asker, seen.value.id)))
-  seen.value.id
+fn unchanged(db: State, asker: Viewer, seen: Seen<Terms>) -> Pairing {
+  pairing = db.pairing(asker, seen.value.id)
+  seen.check_unchanged(Terms(pairing))
+  pairing
 }

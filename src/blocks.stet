@@ -1,9 +1,10 @@
 // The settlement's map. Everyone who is signed in may read it, and wardens draw it.
 import calls { Edit, Seen }
 import unicode
-import server/backend { Now, Staff, User }
+import server/backend { Staff, Tx, User }
 import ../share/grid { Square }
 import ./account
+import ./notices
 import ./review
 import ./state { Block, BlockId, BlockName, Link, State }
 
@@ -71,21 +72,31 @@ export mutation remove(_: Staff, edit db: State, id: BlockId, neighbours: Seen<L
 }
 
 // Returns how many open arrangements the link has put within one cluster.
-export mutation link(warden: Staff, edit db: State, now: Now, one: BlockId, other: BlockId) -> Int {
+export mutation link(
+  warden: Staff,
+  edit db: State,
+  edit tx: Tx,
+  one: BlockId,
+  other: BlockId,
+) -> Int {
   _ = (find(db, one), find(db, other))
   if one == other { fail calls.invalid("Choose two different blocks.") }
 
   // If another warden has just recorded it, their name stays on it.
   key = link_key(one, other)
   if db.links.has(key) { return 0 }
-  safe_before = count_across_firebreaks(db, warden)
-  db.links.insert(key, Link { warden_id: warden.id, recorded_at: now })
-  safe_before - count_across_firebreaks(db, warden)
-}
+  before = db.clusters()
+  db.links.insert(key, Link { warden_id: warden.id, recorded_at: tx.now })
+  after = db.clusters()
 
-fn count_across_firebreaks(db: State, warden: Staff) -> Int {
-  (pairings, clusters) = (db.all_pairings(state.viewer(User.of_staff(warden))), db.clusters())
-  pairings.count(it => it.status.is_open() and review.is_across_firebreak(it, clusters))
+  affected = db.all_pairings(state.viewer(User.of_staff(warden))).filter(it => {
+    it.status.is_open()
+      and review.is_across_firebreak(it, before)
+      and not review.is_across_firebreak(it, after)
+  })
+
+  for pairing in affected { notices.tell_both(edit tx, pairing, :same_cluster) }
+  affected.size
 }
 
 export mutation unlink(_: Staff, edit db: State, one: BlockId, other: BlockId) {

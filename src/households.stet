@@ -1,6 +1,8 @@
 // Registering a household, and keeping its details up to date.
 import calls { Edit, Seen }
-import server/backend { Now, Tx, User }
+import server/backend { Tx, User }
+import ./notices
+import ./review
 import ./state { Contact, Details, Household, State, Viewer, viewer }
 
 // A household, as it and the wardens see it.
@@ -34,21 +36,62 @@ export mutation register_at_door(
   id
 }
 
-export mutation update(user: User, edit db: State, id: Text, change: Edit<Details>) -> Details {
-  details = change.over(profile(db, viewer(user), id).details)
+export mutation update(
+  user: User,
+  edit db: State,
+  edit tx: Tx,
+  id: Text,
+  change: Edit<Details>,
+) -> Details {
+  was = profile(db, viewer(user), id).details
+  details = change.over(was)
   db.change_details(viewer(user), id, details)
+  tell_of_change(
+    db,
+    edit tx,
+    viewer(user),
+    id,
+    has_moved: details.block != was.block,
+    has_resized: details.people != was.people,
+  )
   details
 }
 
+// A move matters to this household's hosts and guests, and a change of size only to its hosts.
+fn tell_of_change(
+  db: State,
+  edit tx: Tx,
+  author: Viewer,
+  id: Str,
+  has_moved: Bool,
+  has_resized: Bool,
+) {
+  clusters = db.clusters()
+  for pairing in db.pairings_of(author, id).filter(it => it.status.is_open()) {
+    if has_moved and not review.is_across_firebreak(pairing, clusters) {
+      notices.tell_both(edit tx, pairing, :same_cluster)
+    } else if has_moved or (has_resized and pairing.guest_id == id) {
+      notices.tell_both(edit tx, pairing, :changed)
+    }
+  }
+}
+
 // The warden vouches for the details that they were shown.
-export mutation confirm(user: User, edit db: State, seen: Seen<Profile>) {
+export mutation confirm(user: User, edit db: State, edit tx: Tx, seen: Seen<Profile>) {
   id = seen.value.id
   seen.check_unchanged(profile(db, viewer(user), id))
   db.confirm_household(viewer(user), id)
+  notices.tell(edit tx, id, :confirmed)
 }
 
-export mutation remove(user: User, edit db: State, now: Now, seen: Seen<Profile>) {
+export mutation remove(user: User, edit db: State, edit tx: Tx, seen: Seen<Profile>) {
   id = seen.value.id
   seen.check_unchanged(profile(db, viewer(user), id))
-  db.remove_household(viewer(user), now, id)
+  take_off_list(edit db, edit tx, viewer(user), id)
+}
+
+pub fn take_off_list(edit db: State, edit tx: Tx, author: Viewer, id: Str) {
+  ending = db.pairings_of(author, id).filter(it => it.status.is_open())
+  db.remove_household(author, tx.now, id)
+  for pairing in ending { notices.tell_both(edit tx, pairing, :changed) }
 }

@@ -118,6 +118,11 @@ fn State.replace(edit self, id: Str, was: Arrangement, now: Arrangement) {
 fn State.close_all_of(edit self, household_id: Str, now: Moment) {
   for id in @arrangements.all_with_key(it => it.open, household_id).keys() {
     invariant every host_id: Text { @beds_promised(host_id) <= (old self).beds_promised(host_id) }
+    invariant every key: Text {
+      if @arrangements.row(key) is some(it) and it.status.is_open() {
+        (old @arrangements).row(key) == some(it)
+      }
+    }
 
     arrangement = @arrangements.get(id) else continue
     if arrangement.status.is_open() and arrangement.involves(household_id) {

@@ -1,0 +1,67 @@
+// Mails a household when something has happened that it should look at. A mail names nobody, since
+// phones and mailboxes are often shared.
+import error
+import json { Json }
+import smtp
+import server/backend { Tx }
+import server/jobs
+import server/mail
+import ./mail_settings { Mailer }
+import ./state { Pairing, database }
+
+pub table Notice | subject: Str {
+  confirmed      | "You can now ask for a host"
+  asked          | "A household has asked to shelter with you"
+  changed        | "One of your arrangements has changed"
+  same_cluster   | "One of your arrangements is no longer safe"
+}
+
+pub Notice is Json { is_saved = true }
+
+data Job { account_id: Text, notice: Notice }
+Job is Json { is_saved = true }
+
+data Notices {}
+
+Notices is jobs.Queue {
+  name = "notices"
+  Value = Job
+}
+
+// Nobody is mailed about what they've just done themselves.
+pub fn tell(edit tx: Tx, household_id: Str, notice: Notice) {
+  if household_id != tx.user_id and tx.members.get(household_id) is not none {
+    Notices {}.add(edit tx, household_id, Job { account_id: household_id, notice })
+  }
+}
+
+pub fn tell_both(edit tx: Tx, pairing: Pairing, notice: Notice) {
+  tell(edit tx, pairing.guest_id, notice)
+  tell(edit tx, pairing.host_id, notice)
+}
+
+// Sends the notices until the server stops. account_mail.stet logs what's wrong with the settings.
+pub fn send_all() {
+  (mailer, site_url) = (mail_settings.mailer(), mail_settings.site_url()) catch _ { return }
+  Notices {}.run_calls(
+    database,
+    :one_peer,
+    job => send(mailer, site_url, job.value, job.idempotency_key),
+  )
+}
+
+// If this fails, it's called again later.
+fn send(mailer: Mailer, site_url: Href, job: Job, key: Str) {
+  member = database.members().get(job.account_id) else return
+  if member.disabled { return }
+  address =
+    smtp.Address.parse_international(member.name) else fail jobs.give_up(error.other("bad address"))
+  message = smtp.Mail {
+    sender: smtp.Mailbox { name: "A Bed Across the Firebreak", address: mailer.sender },
+    to: [smtp.Mailbox { name: "", address }],
+    subject: job.notice.subject,
+    text: "{job.notice.subject}.\n\nSign in to see more: {site_url}\n",
+  }
+
+  with mail.Transport = mailer.relay { jobs.require_sent(mail.try_send(key, message)) }
+}

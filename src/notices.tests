@@ -1,0 +1,84 @@
+import calls { Seen }
+import server/scenarios { checkpoint, kill, last_as_reply, start, wait }
+import ./arrangements { accepts, asks, declines, stays_with, terms_of }
+import ./blocks { with_four_blocks }
+import ./households { at_door, confirmed }
+import ./main { play }
+
+with scenarios
+
+// Returns the first line of the mail that Ann and Bo each get because of `step`, or "" for none.
+fn mail_after(step: fn()) -> List<Text> {
+  wait(1m)
+  since = checkpoint()
+  step()
+  wait(1m)
+  ["ann", "bo"].map(name => {
+    sent = since.outgoing_calls("MAIL {name}@example.com")
+    expect sent.size <= 1
+    if sent.is_empty() { "" } else { copy last_as_reply(sent).body.lines()[0] }
+  })
+}
+
+const changed = "One of your arrangements has changed."
+const unsafe = "One of your arrangements is no longer safe."
+
+test "each household is mailed about what the other does" {
+  play(() => {
+    warden = with_four_blocks()
+    (ann, bo) = (confirmed(warden, "ann", 1, 3, 0), confirmed(warden, "bo", 2, 1, 4))
+    expect mail_after(() => _ = asks(ann, bo, 3))
+      == ["", "A household has asked to shelter with you."]
+    expect mail_after(() => ann.client.send(Server.arrangements.cancel(Seen.of(terms_of(ann, bo)))))
+      == ["", changed]
+    _ = asks(ann, bo, 3)
+    expect mail_after(() => accepts(bo, ann, 3)) == [changed, ""]
+    expect mail_after(() => bo.change(it => it.beds = 5)) == ["", ""]
+    expect mail_after(() => bo.change(it => it.block = 3)) == [changed, ""]
+    expect mail_after(() => bo.change(it => it.block = 1)) == [unsafe, ""]
+    expect mail_after(() => {
+      if each(true, false) {
+        declines(bo, ann)
+      } else {
+        bo.client.send(Server.households.remove(Seen.of(bo.profile())))
+      }
+    }) == [changed, ""]
+  })
+}
+
+test "both are mailed when a link makes their arrangement unsafe" {
+  play(() => {
+    warden = with_four_blocks()
+    (ann, bo) = (confirmed(warden, "ann", 1, 3, 0), confirmed(warden, "bo", 2, 1, 4))
+    stays_with(ann, bo, 3)
+    expect mail_after(() => _ = warden.send(Server.blocks.link(1, 3))) == ["", ""]
+    expect mail_after(() => _ = warden.send(Server.blocks.link(3, 2))) == [unsafe, unsafe]
+
+    expect mail_after(() => _ = warden.send(Server.blocks.link(1, 2))) == ["", ""]
+    expect mail_after(() => warden.send(Server.arrangements.end(Seen.of(terms_of(ann, bo)))))
+      == [changed, changed]
+  })
+}
+
+test "a newcomer is mailed once they're confirmed" {
+  play(() => {
+    (warden, ann) = (with_four_blocks(), households.registered("ann", 1, 3, 0))
+    expect mail_after(() => warden.send(Server.households.confirm(Seen.of(ann.profile()))))
+      == ["You can now ask for a host.", ""]
+  })
+}
+
+// It may come twice, if the server dies after the relay has taken it.
+test "a warning still arrives if the server is killed just after the link is saved" {
+  play(() => {
+    warden = with_four_blocks()
+    stays_with(confirmed(warden, "ann", 1, 3, 0), at_door(warden, "bo", 2, 1, 4), 3)
+    wait(1m)
+    since = checkpoint()
+    _ = warden.send(Server.blocks.link(1, 2))
+    kill()
+    start([])
+    wait(1m)
+    expect last_as_reply(since.outgoing_calls("MAIL ann@example.com")).body.starts_with(unsafe)
+  })
+}
