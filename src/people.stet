@@ -4,12 +4,13 @@
 //
 // Nothing here sets a password or an address, since whoever can do that can sign in as anyone, and
 // read what's private to them. People choose their own passwords, by a link that's mailed to them.
-import server/backend { After, Staff, Tx }
+import server/backend { After, Staff, Tx, User }
 import server/members
 import server/password_reset
 import ./account
 import ./account { UserName }
 import ./account_mail
+import ./households
 import ./roles
 import ./roles { Role }
 import ./state { database, State }
@@ -81,16 +82,19 @@ export mutation set_role(staff: Staff, edit _db: State, edit tx: Tx, id: Text, r
   members.set_role(edit tx, id, role.rank(), members.as_staff(staff), database)
 }
 
-// For someone who has left. They're signed out and can't sign in, and their rows stay.
+// For someone who has left. They're signed out and can't sign in. Their household goes too, or it
+// would still be suggested, and relied on, with nobody to answer for it.
 export mutation set_disabled(
   staff: Staff,
-  edit _db: State,
+  edit db: State,
   edit tx: Tx,
   id: Text,
   is_disabled: Bool,
 ) {
   if is_disabled {
     members.disable(edit tx, id, members.as_staff(staff), database)
+    warden = state.viewer(User.of_staff(staff))
+    if db.household_ids(warden).has(id) { households.take_off_list(edit db, edit tx, warden, id) }
   } else {
     members.enable(edit tx, id, members.as_staff(staff), database)
   }

@@ -1,10 +1,14 @@
 import test_tabs { open_tab }
 import server/scenarios { TestClient, anonymous, checkpoint }
 import ./account { mailed_code, signed_in }
+import ./arrangements { plan_of, stays_with }
+import ./blocks { with_four_blocks }
+import ./households { at_door, confirmed }
 import ./main { play }
 import ./people
 import ./reset
 import ./roles { Role }
+import ./matching
 
 // Returns someone whom the admin has invited, and their account's id.
 pub fn invited(name: Str, role: Role = :resident) -> (TestClient, Text) {
@@ -35,6 +39,7 @@ test "a coordinator invites someone as a warden, demotes them, and disables them
     office.click("Make ann@example.com resident")
     expect ann.send(Server.people.list()) fails e and e.kind is :forbidden
     office.click("Disable ann@example.com")
+    office.click("Yes, disable")
     expect ann.send(Server.people.list()) fails e and e.kind is :signed_out
   })
 }
@@ -56,5 +61,16 @@ test "a coordinator can disable another, even the first, but not themselves" wit
     ann.send(Server.people.set_disabled(id_of(ann, "admin"), true))
     expect first.send(Server.people.list()) fails e and e.kind is :signed_out
     expect ann.send(Server.people.set_disabled(ann_id, true)) fails e and e.kind is :forbidden
+  })
+}
+
+test "nobody is left relying on a host whose account is disabled" with scenarios {
+  play(() => {
+    warden = with_four_blocks()
+    (ann, bo) = (at_door(warden, "ann", 1, 3, 0), confirmed(warden, "bo", 2, 1, 9))
+    stays_with(ann, bo, 3)
+    warden.send(Server.people.set_disabled(bo.id, true))
+    expect plan_of(ann).cover.safe == 0 and plan_of(ann).hosts[0].terms.status is :left
+    expect warden.send(Server.matching.search(ann.id, "", 3)).total == 0
   })
 }

@@ -1,4 +1,5 @@
 // The wardens' list of accounts. For anyone else the query is refused, and they get the error page.
+import widgets/dialog
 import ../../src/account
 import ../../src/people { Person }
 import ../../src/roles { Role }
@@ -43,12 +44,26 @@ view PeopleScreen() at "/people" in Shell {
 }
 
 view PersonRow(person: Person, is_coordinator: Bool) {
+  fn disable() {
+    detail =
+      "They can't sign in, and their household is taken off the list, which ends its arrangements."
+    if await dialog.confirm(
+      "Disable {person.name}?",
+      detail: detail,
+      accept: "Yes, disable",
+      is_destructive: true,
+    ) {
+      await Server.people.set_disabled(person.id, true)
+    }
+  }
+
   <li tabindex="-1">
     <div>
       "{person.name} ({person.email})"
       <small>
         {person.role.name}
         if person.is_invited { ", invited" }
+        if person.is_disabled { ", disabled" }
       </small>
     </div>
     if person.may_change {
@@ -60,13 +75,16 @@ view PersonRow(person: Person, is_coordinator: Bool) {
           "Make {role.name}"
         </button>
       }
-      verb = if person.is_disabled { "Enable" } else { "Disable" }
-      <button
-        aria-label="{verb} {person.email}"
-        on.click={await Server.people.set_disabled(person.id, not person.is_disabled)}
-      >
-        {verb}
-      </button>
+      if person.is_disabled {
+        <button
+          aria-label="Enable {person.email}"
+          on.click={await Server.people.set_disabled(person.id, false)}
+        >
+          "Enable"
+        </button>
+      } else {
+        <button aria-label="Disable {person.email}" on.click={await disable()}>"Disable"</button>
+      }
       if person.is_invited {
         <button
           aria-label="Delete {person.email}"
