@@ -1,12 +1,14 @@
+import calls { Edit, ExportCall, Seen }
 import server/access_test { Customer }
-import server/scenarios { anonymous }
+import server/scenarios { TestClient, anonymous }
 import server/two_worlds
 import ./account { joined, signed_in }
-import ./arrangements { asks, stays_with }
-import ./blocks { add_block }
-import ./households { confirmed }
+import ./arrangements { Terms, asks, stays_with, terms_of }
+import ./blocks { add_block, with_four_blocks }
+import ./households { Profile, Resident, at_door, confirmed }
 import ./main { play }
 import ./people { invited }
+import ./matching
 
 // This fails if a user can see or change what's another's, or use what's only for staff. It finds
 // each export by itself. What the app is meant to share is listed here.
@@ -21,10 +23,86 @@ test "each route keeps users apart" with scenarios {
   ])
 }
 
-// The test above lets a `:shared` route send anything. This one plays a scene twice, changing only
-// a secret, and fails if any route then sends an outsider something different. Copy it for each
-// thing that your app hides, such as a private title or a bid.
-test "only staff can tell what a member's email address is" with scenarios {
+// ## Secrets
+// Each of these plays a scene twice, changing only a secret, and fails if any route then sends an
+// outsider something different. That covers the routes that are listed as shared above.
+
+test "a neighbour can't tell that a household has asked a host" with scenarios {
+  set_time_limit(5m)
+  two_worlds.run(play, worlds => {
+    warden = with_four_blocks()
+    (ann, host) = (confirmed(warden, "ann", 1, 2, 2), at_door(warden, "host", 2, 1, 6))
+    nosy = confirmed(warden, "nosy", 3, 9, 2)
+    _ = worlds.secretly(owner: ann.client, outsiders: [nosy.client], () => {
+      ann.client.post_call(Server.arrangements.ask(ann.id, host.id, 2))
+    })
+
+    _ = asks(nosy, host, 6)
+    try_everything_on(nosy, terms_of(nosy, host), "{ann.id}-{host.id}-1")
+  })
+}
+
+test "a host's other guest can't tell who has been promised beds" with scenarios {
+  set_time_limit(5m)
+  two_worlds.run(play, worlds => {
+    warden = with_four_blocks()
+    (ann, bo, host) = (
+      at_door(warden, "ann", 1, 2, 2),
+      at_door(warden, "bo", 1, 2, 2),
+      at_door(warden, "host", 2, 1, 6),
+    )
+    nosy = confirmed(warden, "nosy", 3, 9, 2)
+    stays_with(nosy, host, 1)
+    (first, second) = (asks(ann, host, 2), asks(bo, host, 2))
+    _ = worlds.secretly_either(
+      owner: warden,
+      outsiders: [nosy.client],
+      () => warden.post_call(Server.arrangements.accept(Seen.of(first), 2)),
+      () => warden.post_call(Server.arrangements.accept(Seen.of(second), 2)),
+    )
+
+    try_everything_on(nosy, first, first.id)
+  })
+}
+
+test "a guest who is still waiting can't tell what the host's phone number is" with scenarios {
+  set_time_limit(5m)
+  two_worlds.run(play, worlds => {
+    warden = with_four_blocks()
+    (ann, host) = (confirmed(warden, "ann", 1, 2, 0), at_door(warden, "host", 2, 1, 6))
+    (request, was) = (asks(ann, host, 2), host.profile())
+    _ = worlds.secretly_either(
+      owner: warden,
+      outsiders: [ann.client],
+      () => warden.post_call(new_phone(was, "082 555 0001")),
+      () => warden.post_call(new_phone(was, "082 555 0002")),
+    )
+
+    // A right guess mustn't be answered differently from a wrong one.
+    guess = Profile { ..was, details: Details { ..was.details, phone: "082 555 0001" } }
+    _ = ann.client.post_call(Server.households.confirm(Seen.of(guess)))
+    _ = ann.client.post_call(Server.households.remove(Seen.of(guess)))
+    _ = ann.client.post_call(new_phone(guess, ""))
+    try_everything_on(ann, request, request.id)
+  })
+}
+
+fn new_phone(was: Profile, phone: Str) -> ExportCall<Details> {
+  Server.households.update(was.id, Edit.of(was.details, Details { ..was.details, phone }))
+}
+
+// Has an outsider send each call that takes an arrangement, aimed at the one that has this id,
+// and then look for hosts.
+fn try_everything_on(outsider: Resident, guess: Terms, id: Str) {
+  seen = Seen.of(Terms { ..guess, id })
+  _ = outsider.client.post_call(Server.arrangements.accept(seen, 1))
+  _ = outsider.client.post_call(Server.arrangements.decline(seen))
+  _ = outsider.client.post_call(Server.arrangements.end(seen))
+  _ = outsider.client.post_call(Server.arrangements.cancel(seen))
+  _ = outsider.client.post_call(Server.matching.search(outsider.id, "", 30))
+}
+
+test "only wardens can tell what a member's email address is" with scenarios {
   set_time_limit(5m)
   two_worlds.run(play, worlds => {
     (admin, (bo, _)) = (signed_in("admin"), invited("bo"))
@@ -37,31 +115,25 @@ test "only staff can tell what a member's email address is" with scenarios {
   })
 }
 
-// List what a lower role may use after `except`, so that a route that's added later is refused too.
-const only_for_admins = """
+// ## Setting up
+
+// What a warden may use follows `except`, so that a route that's added later is refused too.
+const only_for_coordinators = """
   /_calls/people/* except /_calls/people/list /_calls/people/invite /_calls/people/withdraw
   /_calls/people/set_disabled
   """
 
-// This is called for each of two users, on one server. If the test can't make an export work, it
-// prints a line to add here, and a release waits for that.
+// This is called for each of two customers, on one server. A customer is two households that have
+// arrangements with each other.
 fn set_up_users(name: Str) -> Customer {
   (signed_out, admin) = (joined("old-{name}"), signed_in("admin"))
   expect signed_out.post("/_calls/sign_out", "").status() == 204
-  ((clerk, _), (leaver, leaver_id)) =
-    (invited("clerk-{name}", :warden), invited("left-{name}", :warden))
-  row = if name == access_test.names[0] { 0 } else { 2 }
-  (home, next_door) =
-    (add_block(admin, "Home {row}", 0, row), add_block(admin, "Next {row}", 1, row))
-  _ = admin.send(Server.blocks.link(home, next_door))
-  across = add_block(admin, "Across {row}", 3, row)
-  (own, partner) =
-    (confirmed(admin, name, home, 2, 3), confirmed(admin, "partner-{name}", across, 2, 3))
-  stays_with(own, partner, 1)
-  _ = (asks(own, partner, 1), asks(partner, own, 2))
+  ((warden, _), (leaver, leaver_id)) =
+    (invited("warden-{name}", :warden), invited("left-{name}", :warden))
+  (own, partner) = set_up_households(admin, name)
   Customer {
     people: [own.client, partner.client],
-    staff: [copy admin, copy clerk],  // They may see every user's data.
+    staff: [copy admin, copy warden],  // They may see every user's data.
     staff_only: [
       "/_calls/people/*",
       "/_calls/survey/*",
@@ -70,7 +142,19 @@ fn set_up_users(name: Str) -> Customer {
       "/_calls/households/confirm",
       "/_calls/households/register_at_door",
     ],
-    refused: [(signed_out, "/_calls/account/me"), (clerk, only_for_admins)],
+    refused: [(signed_out, "/_calls/account/me"), (warden, only_for_coordinators)],
     leavers: [(leaver, admin.new_call(Server.people.set_disabled(leaver_id, true)))],
   }
+}
+
+fn set_up_households(warden: TestClient, name: Str) -> (Resident, Resident) {
+  row = if name == access_test.names[0] { 0 } else { 2 }
+  (home, across) =
+    (add_block(warden, "Home {row}", 0, row), add_block(warden, "Across {row}", 3, row))
+  (own, partner) =
+    (confirmed(warden, name, home, 2, 3), confirmed(warden, "partner-{name}", across, 2, 3))
+  stays_with(own, partner, 1)
+  _ = (asks(own, partner, 1), asks(partner, own, 2))
+  _ = warden.send(Server.blocks.link(home, add_block(warden, "Next {row}", 1, row)))
+  (own, partner)
 }

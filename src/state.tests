@@ -1,8 +1,8 @@
 // These tests break each rule on purpose. The mutations never do, so nothing else would notice if a
 // rule were weakened or removed.
 
-const resident = Role.resident.rank()
-const warden = Role.warden.rank()
+const as_resident = Role.resident.rank()
+const as_warden = Role.warden.rank()
 
 // Blocks 1 and 2 are linked. Ann and Bo live in them, and Cy in block 3 with Gogo, who has no
 // account. Di hasn't been confirmed. Each has three people and four beds. Ann has asked Cy, and Bo
@@ -62,64 +62,65 @@ fn broken_rule(user_id: Str, role: Int, make_edit: fn(edit State)) -> Text? {
 }
 
 test "only a warden can set someone else's name" {
-  expect broken_rule("ann", resident, db => db.names.put("ann", "Ann")) is none
-  expect broken_rule("wes", warden, db => db.names.put("ann", "Ann")) is none
-  expect broken_rule("bo", resident, db => db.names.put("ann", "Ann"))
+  expect broken_rule("ann", as_resident, db => db.names.put("ann", "Ann")) is none
+  expect broken_rule("wes", as_warden, db => db.names.put("ann", "Ann")) is none
+  expect broken_rule("bo", as_resident, db => db.names.put("ann", "Ann"))
     == "only a warden can set someone else's name"
 }
 
 test "only wardens change the map" {
   rule = "only wardens change the map"
-  expect broken_rule("wes", warden, db => db.blocks.put(5, some_block())) is none
-  expect broken_rule("ann", resident, db => db.blocks.put(5, some_block())) == rule
-  expect broken_rule("ann", resident, db => db.blocks.remove(4)) == rule
-  expect broken_rule("ann", resident, db => db.links.put((1, 3), some_link())) == rule
-  expect broken_rule("ann", resident, db => db.links.remove((1, 2))) == rule
+  expect broken_rule("wes", as_warden, db => db.blocks.put(5, some_block())) is none
+  expect broken_rule("ann", as_resident, db => db.blocks.put(5, some_block())) == rule
+  expect broken_rule("ann", as_resident, db => db.blocks.remove(4)) == rule
+  expect broken_rule("ann", as_resident, db => db.links.put((1, 3), some_link())) == rule
+  expect broken_rule("ann", as_resident, db => db.links.remove((1, 2))) == rule
 }
 
 test "only whoever speaks for a household changes it" {
   rule = "only whoever speaks for a household changes it"
-  expect broken_rule("ann", resident, db => change(edit db, "ann", it => it.people = 5)) is none
-  expect broken_rule("wes", warden, db => change(edit db, "gogo", it => it.people = 5)) is none
-  expect broken_rule("wes", warden, db => change(edit db, "ann", it => it.people = 5)) == rule
-  expect broken_rule("wes", warden, db => change(edit db, "ann", it => it.has_account = false))
+  expect broken_rule("ann", as_resident, db => change(edit db, "ann", it => it.people = 5)) is none
+  expect broken_rule("wes", as_warden, db => change(edit db, "gogo", it => it.people = 5)) is none
+  expect broken_rule("wes", as_warden, db => change(edit db, "ann", it => it.people = 5)) == rule
+  expect broken_rule("wes", as_warden, db => change(edit db, "ann", it => it.has_account = false))
     == rule
   expect broken_rule(
     "bo",
-    resident,
+    as_resident,
     db => change(edit db, each("ann", "gogo"), it => it.people = 5),
   ) == rule
-  expect broken_rule("bo", resident, db => db.households.put("ed", living_in(1))) == rule
-  expect broken_rule("bo", resident, db => db.households.remove("di")) == rule
+  expect broken_rule("bo", as_resident, db => db.households.put("ed", living_in(1))) == rule
+  expect broken_rule("bo", as_resident, db => db.households.remove("di")) == rule
 
   contact = Private("ann", Contact { door: "Blue", phone: "", needs: "" })
-  expect broken_rule("ann", resident, db => db.contacts.put("ann", contact)) is none
-  expect broken_rule("wes", warden, db => db.contacts.put("ann", contact)) == rule
+  expect broken_rule("ann", as_resident, db => db.contacts.put("ann", contact)) is none
+  expect broken_rule("wes", as_warden, db => db.contacts.put("ann", contact)) == rule
 }
 
 test "only a warden confirms a household" {
-  expect broken_rule("wes", warden, db => change(edit db, "di", it => it.is_confirmed = true))
+  expect broken_rule("wes", as_warden, db => change(edit db, "di", it => it.is_confirmed = true))
     is none
-  expect broken_rule("di", resident, db => change(edit db, "di", it => it.is_confirmed = true))
+  expect broken_rule("di", as_resident, db => change(edit db, "di", it => it.is_confirmed = true))
     == "only a warden confirms a household"
 }
 
 test "every household's block is on the map" {
   rule = "every household's block is on the map"
-  expect broken_rule("ann", resident, db => change(edit db, "ann", it => it.block = 9)) == rule
-  expect broken_rule("wes", warden, db => db.blocks.remove(3)) == rule
+  expect broken_rule("ann", as_resident, db => change(edit db, "ann", it => it.block = 9)) == rule
+  expect broken_rule("wes", as_warden, db => db.blocks.remove(3)) == rule
 }
 
 test "nobody asks or answers in another household's name" {
   rule = "nobody asks or answers in another household's name"
-  expect broken_rule("bo", resident, db => force(edit db, "bo", "cy", :asked)) is none
-  expect broken_rule("wes", warden, db => force(edit db, "gogo", "bo", :asked)) is none
-  expect broken_rule("wes", warden, db => force(edit db, "bo", "cy", :asked)) == rule
-  expect broken_rule("bo", resident, db => force(edit db, "bo", "cy", :accepted)) == rule
-  expect broken_rule("ann", resident, db => db.arrangements.remove("ann-cy")) == rule
-  expect broken_rule("cy", resident, db => force(edit db, "ann", "cy", :accepted, 4)) == rule
+  expect broken_rule("bo", as_resident, db => force(edit db, "bo", "cy", :asked)) is none
+  expect broken_rule("wes", as_warden, db => force(edit db, "gogo", "bo", :asked)) is none
+  expect broken_rule("wes", as_warden, db => force(edit db, "bo", "cy", :asked)) == rule
+  expect broken_rule("bo", as_resident, db => force(edit db, "bo", "cy", :accepted)) == rule
+  expect broken_rule("ann", as_resident, db => db.arrangements.remove("ann-cy")) == rule
+  expect broken_rule("cy", as_resident, db => force(edit db, "ann", "cy", :accepted, 4)) == rule
 
-  (user, role) = each(("ann", resident), ("bo", resident), ("cy", resident), ("wes", warden))
+  (user, role) =
+    each(("ann", as_resident), ("bo", as_resident), ("cy", as_resident), ("wes", as_warden))
   (status, whose_word) = each(
     (Status.accepted, "cy"),
     (Status.declined, "cy"),
@@ -133,29 +134,32 @@ test "nobody asks or answers in another household's name" {
 
 test "only confirmed households in different clusters are matched" {
   rule = "only confirmed households in different clusters are matched"
-  expect broken_rule("ann", resident, db => force(edit db, "ann", each("ann", "bo", "di"), :asked))
-    == rule
-  expect broken_rule("di", resident, db => force(edit db, "di", "ann", :asked)) == rule
-  expect broken_rule("cy", warden, db => {
+  expect broken_rule(
+    "ann",
+    as_resident,
+    db => force(edit db, "ann", each("ann", "bo", "di"), :asked),
+  ) == rule
+  expect broken_rule("di", as_resident, db => force(edit db, "di", "ann", :asked)) == rule
+  expect broken_rule("cy", as_warden, db => {
     db.links.put((2, 3), some_link())
     force(edit db, "ann", "cy", :accepted)
   }) == rule
 }
 
 test "an open arrangement has both its households" {
-  expect broken_rule("wes", warden, db => db.households.remove(each("ann", "cy")))
+  expect broken_rule("wes", as_warden, db => db.households.remove(each("ann", "cy")))
     == "an open arrangement has both its households"
 }
 
 test "a host's total is the sum of their promises" {
-  expect broken_rule("wes", warden, db => db.promised.put("gogo", each(1, 3)))
+  expect broken_rule("wes", as_warden, db => db.promised.put("gogo", each(1, 3)))
     == "a host's total is the sum of their promises"
 }
 
 test "no host has promised more beds than they have" {
   rule = "no host has promised more beds than they have"
-  expect broken_rule("wes", warden, db => force(edit db, "bo", "gogo", :accepted, 2)) is none
-  expect broken_rule("wes", warden, db => force(edit db, "bo", "gogo", :accepted, 3)) == rule
-  expect broken_rule("wes", warden, db => change(edit db, "gogo", it => it.beds = 2)) is none
-  expect broken_rule("wes", warden, db => change(edit db, "gogo", it => it.beds = 1)) == rule
+  expect broken_rule("wes", as_warden, db => force(edit db, "bo", "gogo", :accepted, 2)) is none
+  expect broken_rule("wes", as_warden, db => force(edit db, "bo", "gogo", :accepted, 3)) == rule
+  expect broken_rule("wes", as_warden, db => change(edit db, "gogo", it => it.beds = 2)) is none
+  expect broken_rule("wes", as_warden, db => change(edit db, "gogo", it => it.beds = 1)) == rule
 }
