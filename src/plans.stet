@@ -34,6 +34,14 @@ export query of(user: User, db: State, now: Now, id: Text) -> Plan {
 }
 
 fn plan(db: State, asker: Viewer, now: Moment, id: Str) -> Plan {
+  claim if succeeds {
+    every entry in result.hosts { is_rightly_flagged(db, entry) }
+  }
+
+  claim if succeeds {
+    every entry in result.guests { is_rightly_flagged(db, entry) }
+  }
+
   (household, clusters) = (db.household(asker, id), db.clusters())
   pairings = db.pairings_of(asker, id)
     .filter(it => review.is_current(it, now))
@@ -57,6 +65,15 @@ pub fn Entry.new(
 ) -> Entry {
   concerns = review.concerns(pairing, clusters, now)
   Entry { terms: Terms(pairing), changed_at: pairing.changed_at, concerns, contact }
+}
+
+// An open arrangement is flagged just when a chain of saved links joins its households' blocks.
+pub spec fn is_rightly_flagged(db: State, entry: Entry) -> Bool {
+  entry.concerns.has(:same_cluster)
+    == (entry.terms.status is :asked | :accepted
+      and entry.terms.guest is some(guest)
+      and entry.terms.host is some(host)
+      and db.is_connected(guest.block, host.block))
 }
 
 pub fn contact_details(db: State, asker: Viewer, id: Str) -> ContactDetails? {

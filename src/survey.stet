@@ -95,6 +95,8 @@ fn tally(block: BlockId, rows: [HouseholdRow]) -> Tally {
 }
 
 fn entries(db: State, asker: Viewer, now: Moment) -> List<Entry> {
+  claim every entry in result { plans.is_rightly_flagged(db, entry) }
+
   clusters = db.clusters()
   current = db.all_pairings(asker).filter(it => review.is_current(it, now))
   current.map(it => Entry(it, clusters, now, none))
