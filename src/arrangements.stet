@@ -2,7 +2,7 @@
 import calls { Seen }
 import server/backend { Tx, User }
 import ./notices
-import ./state { BlockId, Household, Pairing, People, State, Status, Viewer, viewer }
+import ./state { BlockId, Pairing, People, State, Status, Viewer, viewer }
 
 // What someone was shown when they answered. If any of it has changed since, they're asked again.
 pub data Terms {
@@ -11,24 +11,38 @@ pub data Terms {
   beds: Int,
   guest: Party?,  // none once that household has left
   host: Party?,
-  guest_people: Int?,
+  guest_people: Int,
 }
 
 pub data Party { id: Text, name: Text, block: BlockId }
 
+// Once it's closed, neither household learns where the other moves to, or how it changes.
 pub fn Terms.new(pairing: Pairing) -> Terms {
+  (is_open, agreed) = (pairing.status.is_open(), pairing.agreed)
   Terms {
     id: pairing.id,
     status: pairing.status,
     beds: pairing.beds,
-    guest: party(pairing.guest_id, pairing.guest),
-    host: party(pairing.host_id, pairing.host),
-    guest_people: pairing.guest.map(guest => Int(guest.people)),
+    guest: pairing.guest.map(it => {
+      Party {
+        id: pairing.guest_id,
+        name: it.name,
+        block: if is_open { it.block } else { agreed.guest_block },
+      }
+    }),
+    host: pairing.host.map(it => {
+      Party {
+        id: pairing.host_id,
+        name: it.name,
+        block: if is_open { it.block } else { agreed.host_block },
+      }
+    }),
+    guest_people: if is_open and pairing.guest is some(guest) {
+      guest.people
+    } else {
+      agreed.people
+    },
   }
-}
-
-fn party(id: Str, household: Household?) -> Party? {
-  household.map(it => Party { id, name: it.name, block: it.block })
 }
 
 export mutation ask(

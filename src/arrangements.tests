@@ -227,3 +227,16 @@ test "a guest shares their details by asking, and a host by accepting, until it'
     expect plan_of(ann).hosts[0].contact is none and plan_of(bo).guests[0].contact is none
   })
 }
+
+test "a guest isn't sent their host's needs, or where a former host has moved to" with scenarios {
+  play(() => {
+    warden = with_four_blocks()
+    (ann, bo) = (confirmed(warden, "ann", 1, 3, 0), confirmed(warden, "bo", 2, 1, 4))
+    bo.change(it => it.needs = "Insulin")
+    stays_with(ann, bo, 3)
+    expect plan_of(ann).hosts[0].contact?.needs == ""
+    declines(bo, ann)
+    bo.change(it => it.block = 3)
+    expect terms_of(ann, bo).host?.block == 2
+  })
+}

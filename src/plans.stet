@@ -52,7 +52,7 @@ fn plan(db: State, asker: Viewer, now: Moment, id: Str) -> Plan {
     profile: profile(db, asker, id),
     may_speak: asker.speaks_for(id, household),
     cover: Cover(household.people, stays, clusters),
-    hosts: stays.map(it => Entry(it, clusters, now, contact_details(db, asker, it.host_id))),
+    hosts: stays.map(it => Entry(it, clusters, now, host_details(db, asker, it.host_id))),
     guests: visits.map(it => Entry(it, clusters, now, contact_details(db, asker, it.guest_id))),
   }
 }
@@ -79,4 +79,9 @@ pub spec fn is_rightly_flagged(db: State, entry: Entry) -> Bool {
 pub fn contact_details(db: State, asker: Viewer, id: Str) -> ContactDetails? {
   db.contact(asker, id)
     .map(it => ContactDetails { door: it.door, phone: it.phone, needs: it.needs })
+}
+
+// A household's needs are for its hosts, and not for its guests.
+pub fn host_details(db: State, asker: Viewer, id: Str) -> ContactDetails? {
+  contact_details(db, asker, id).map(it => ContactDetails { ..it, needs: "" })
 }

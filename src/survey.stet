@@ -3,7 +3,7 @@ import calls
 import server/backend { Now, Staff, User }
 import ./clusters { Clusters }
 import ./households { Profile, profile }
-import ./plans { ContactDetails, Entry, contact_details }
+import ./plans { ContactDetails, Entry, contact_details, host_details }
 import ./review { Cover }
 import ./state { BlockId, Household, State, Viewer }
 
@@ -74,7 +74,7 @@ export query roll_call(warden: Staff, db: State, now: Now, block: BlockId) -> Li
     Evacuee {
       household,
       contact: contact_details(db, asker, household.id) else panic("a warden may see them"),
-      hosts: stays.map(it => Entry(it, clusters, now, contact_details(db, asker, it.host_id))),
+      hosts: stays.map(it => Entry(it, clusters, now, host_details(db, asker, it.host_id))),
     }
   })
 }

@@ -42,11 +42,7 @@ pub view ArrangementCard(
     </div>
     for concern in entry.concerns { <Advice concern={concern}/> }
     if entry.contact is some(contact) {
-      <ContactLines
-        door={contact.door}
-        phone={contact.phone}
-        needs={if side is :guest { "" } else { contact.needs }}
-      />
+      <ContactLines door={contact.door} phone={contact.phone} needs={contact.needs}/>
     }
     <div class="row no-print">
       if may_speak {
@@ -90,7 +86,7 @@ view HostButtons(entry: Entry, free: Int) {
   live decision = calls.deciding_on(@terms)
   live guest = wording.party_name(@terms.guest)
   live is_request = @terms.status is :asked
-  live wanted = min(@terms.beds, @terms.guest_people else 0)
+  live wanted = min(@terms.beds, @terms.guest_people)
   live beds = if @is_request { min(@wanted, free) } else { @wanted }
 
   fn decline() {
