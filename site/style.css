@@ -18,6 +18,12 @@
 .sign-in-again::backdrop { background: var(--background) }
 fieldset[name=code] { display: contents }
 
+/* A warden's links leave no room for the rest of the bar on a tablet. */
+@media screen and (48rem < width < 68rem) {
+  .shell > header:has(nav > :nth-child(3)) .brand span { display: none }
+}
+@media screen and (48rem < width < 56rem) { .shell > header nav svg { display: none } }
+
 /* The map. No cluster is red, since that's the colour of a fire. */
 :root { --ground: light-dark(#f3eee4, #24211c) }
 .sketch { overflow: hidden; border: 1px solid var(--border); border-radius: var(--radius); background: var(--ground) }
@@ -39,14 +45,15 @@ fieldset[name=code] { display: contents }
 .contact li { display: flex; gap: 0.6rem; margin: 0 }
 .contact svg { flex: none; margin-top: 0.2em; color: var(--muted-foreground) }
 
-@media print { .no-print { display: none } }
+@media print { .no-print, .sketch button { display: none } }
 
 :root { --safe: #2b8256; --waiting: #d99a20; --fire: #cc3d25 }
 .arrangement { --gap: 0.75rem; break-inside: avoid }
+.arrangement .alert { max-width: none }
 .arrangement.unsafe { border-color: var(--fire) }
 .plan { --gap: 2.25rem }
 .plan > * { --gap: 1rem }
 
-.badges { display: inline-flex; flex-wrap: wrap; gap: 0.25rem }
+.badge + .badge { margin-inline-start: 0.25rem }
 .readiness progress { display: block; width: 100%; margin-block: 0.4rem }
 .readiness small.danger { color: var(--destructive) }

@@ -172,6 +172,6 @@ test "a household's map shows the way to its safe beds, and to no others" {
     _ = warden.send(Server.blocks.link(1, 3))
     tab = ann.client.open_tab("/")
     expect tab.texts(css(".tag")) == ["Home", "3 beds"]
-    expect tab.attribute(css(".route"), "d") == "M60 46Q120 46 180 46"
+    expect tab.attribute(css(".route"), "d") == "M106 46Q120 46 134 46"
   })
 }

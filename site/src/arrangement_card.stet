@@ -36,7 +36,10 @@ pub view ArrangementCard(
             {@name}
           }
         </h3>
-        <p>"{wording.beds(@terms.beds)} · {settlement.block_name(map, @other?.block else 0)}"</p>
+        <p>
+          "{wording.beds(@terms.beds)} · {settlement.block_name(map, @other?.block else 0)}"
+          if side is :host(_) { " · household of {@terms.guest_people}" }
+        </p>
       </hgroup>
       <StatusBadge entry={entry}/>
     </div>
@@ -171,7 +174,7 @@ pub view EndButton(terms: Terms) {
 // The arrangements that have closed lately, so that neither household is left counting on one.
 pub view ClosedList(entries: [Entry], side: Side) {
   if not entries.is_empty() {
-    <ul class="list closed no-print">
+    <ul class="list closed no-print muted" aria-label="Ended lately">
       for entry in entries.reversed() key entry.terms.id {
         <li>
           <div>

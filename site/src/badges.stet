@@ -15,15 +15,13 @@ pub view StandingBadge(standing: Standing) {
 }
 
 pub view ConcernBadges(concerns: [Concern]) {
-  <span class="badges">
-    for concern in concerns {
-      <span
-        class="badge"
-        class.danger={concern is :same_cluster}
-        class.warning={concern is not :same_cluster}
-      >
-        {wording.concern(concern)}
-      </span>
-    }
-  </span>
+  for concern in concerns {
+    <span
+      class="badge"
+      class.danger={concern is :same_cluster}
+      class.warning={concern is not :same_cluster}
+    >
+      {wording.concern(concern)}
+    </span>
+  }
 }

@@ -146,7 +146,7 @@ pub view RemoveButton(profile: households.Profile, is_own: Bool) {
     detail = "All of its arrangements end, as a guest and as a host, and its details are erased."
     if await dialog.confirm(question, detail: detail, accept: "Remove", is_destructive: true) {
       await Server.households.remove(@decision.seen)
-      router.replace("/")
+      if is_own { router.replace("/") } else { router.replace("/households") }
     }
   }
 

@@ -32,7 +32,9 @@ pub view Shell(children: view()) in Layout {
 
   <div class="shell">
     <header>
-      <a class="brand" href="/"><Icon name={icons.bed}/>"Across the Firebreak"</a>
+      <a class="brand" href="/" aria-label="Across the Firebreak">
+        <Icon name={icons.bed}/><span>"Across the Firebreak"</span>
+      </a>
       <nav>
         if @me.is_warden {
           <NavLink section="overview" icon={icons.gauge}>"Overview"</NavLink>
@@ -47,7 +49,7 @@ pub view Shell(children: view()) in Layout {
         </NavLink>
         <NavLink section="map" icon={icons.map}>"Map"</NavLink>
       </nav>
-      <a class="button ghost" href="/account"><Icon name={icons.circle_user}/>"Account"</a>
+      <a class="button ghost no-print" href="/account"><Icon name={icons.circle_user}/>"Account"</a>
     </header>
     <main class="flow">children()</main>
   </div>

@@ -45,11 +45,11 @@ view Totals(overview: Overview) {
 
   <dl class="stats">
     <div>
-      <dt>"People with a safe bed"</dt>
+      <dt>"Have a safe bed"</dt>
       <dd>"{tallies.sum(it => it.safe)} of {tallies.sum(it => it.people)}"</dd>
     </div>
-    <div><dt>"Households short of beds"</dt><dd>"{overview.uncovered.total}"</dd></div>
-    <div><dt>"Need another look"</dt><dd>"{overview.flagged.total}"</dd></div>
+    <div><dt>"Households in need"</dt><dd>"{overview.uncovered.total}"</dd></div>
+    <div><dt>"To look at again"</dt><dd>"{overview.flagged.total}"</dd></div>
     <div><dt>"Beds still on offer"</dt><dd>"{tallies.sum(it => it.beds_free)}"</dd></div>
   </dl>
 }

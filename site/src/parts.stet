@@ -15,8 +15,8 @@ pub view ContactLines(door: Str, phone: Str, needs: Str) {
 pub view PhoneLink(phone: Str) { <a href="tel:{phone_numbers.dialled(phone)}">{phone}</a> }
 
 // Paper still works when a phone is flat or has been lost.
-pub view PrintButton() {
-  <button class="ghost no-print" on.click={Window.print()}>
+pub view PrintButton(...button) {
+  <button class="no-print" on.click={Window.print()} ...>
     <Icon name={icons.printer}/>"Print"
   </button>
 }

@@ -48,7 +48,6 @@ view PlanView(plan: Plan, map: SettlementMap, me: Me) {
       <h1>{@details.name}</h1>
       <p>"{wording.people(@details.people)} in {settlement.block_name(map, @details.block)}"</p>
     </hgroup>
-    <PrintButton/>
   </header>
   if not plan.profile.is_confirmed {
     <Unconfirmed profile={plan.profile} may_confirm={me.is_warden}/>
@@ -117,7 +116,7 @@ view WayThere(plan: Plan, map: SettlementMap) {
 
 view EmergencyCard() {
   <div class="card stack">
-    <h2>"If there's a fire"</h2>
+    <div class="row"><h2>"If there's a fire"</h2><PrintButton class="small end"/></div>
     <p>
       "Get everyone out first, and warn your neighbours. Then call "
       <PhoneLink phone="112"/>

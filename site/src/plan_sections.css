@@ -1,4 +1,4 @@
-.cover { display: flex; flex-wrap: wrap; gap: 0.75rem 1.5rem; align-items: center; justify-content: space-between; padding: 1.25rem 1.5rem; border-radius: calc(var(--radius) * 1.5); background: color-mix(in oklab, var(--waiting) 16%, var(--card)) }
+.cover { margin-bottom: 1.5rem; display: flex; flex-wrap: wrap; gap: 0.75rem 1.5rem; align-items: center; justify-content: space-between; padding: 1.25rem 1.5rem; border-radius: calc(var(--radius) * 1.5); background: color-mix(in oklab, var(--waiting) 16%, var(--card)) }
 .cover.complete { background: color-mix(in oklab, var(--safe) 16%, var(--card)) }
 .cover h2 { margin: 0; font-size: 1.35rem }
 

@@ -58,7 +58,7 @@ pub view AsHost(plan: Plan, map: SettlementMap, is_warden: Bool) {
     </hgroup>
     <OpenCards entries={plan.guests} side={@side} plan={plan} map={map} is_warden={is_warden}/>
     if @beds > 0 and not plan.guests.any(is_open) {
-      <p class="empty">"When a household asks for these beds, it will show here."</p>
+      <p class="muted">"When a household asks for these beds, it will show here."</p>
     }
     <ClosedList entries={plan.guests.filter(it => not is_open(it))} side={@side}/>
   </div>

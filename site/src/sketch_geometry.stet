@@ -2,8 +2,10 @@
 import ../../share/grid
 import ../../share/grid { Square }
 
-pub const square_width = 120
-pub const square_height = 92
+const square_width = 120
+const square_height = 92
+pub const block_width = 92
+pub const block_height = 56
 
 pub fn center_x(square: Square) -> Int { square.column * square_width + square_width / 2 }
 pub fn center_y(square: Square) -> Int { square.row * square_height + square_height / 2 }
@@ -32,11 +34,12 @@ pub fn Frame.squares(self) -> List<Square> {
   squares
 }
 
-// The drawing's x, y, width and height. A small map gets space around it, and isn't blown up.
-pub fn Frame.view_box(self) -> (Int, Int, Int, Int) {
+// The drawing's x, y, width and height. It's at least `least_columns` wide, so that a small map
+// isn't blown up.
+pub fn Frame.view_box(self, least_columns: Int) -> (Int, Int, Int, Int) {
   (width, height) = ((@right - @left + 1) * square_width, (@bottom - @top + 1) * square_height)
-  pad_x = max(12, (5 * square_width - width) / 2)
-  pad_y = max(36, (3 * square_height - height) / 2)
+  pad_x = max(12, (least_columns * square_width - width) / 2)
+  pad_y = max(28, (least_columns * square_height / 2 - height) / 2)
   (
     @left * square_width - pad_x,
     @top * square_height - pad_y,
@@ -59,6 +62,20 @@ pub fn Curve.new(from: Square, to: Square) -> Curve {
   }
 
   Curve { x1, y1, bend_x: (x1 + x2) / 2 + bow_x, bend_y: (y1 + y2) / 2 + bow_y, x2, y2 }
+}
+
+// The same curve, but between the two blocks' edges and not their middles.
+pub fn Curve.trimmed(self) -> Curve {
+  ((x1, y1), (x2, y2)) = (@edge_from(@x1, @y1), @edge_from(@x2, @y2))
+  Curve { ..self, x1, y1, x2, y2 }
+}
+
+// Where a line from this block's middle to the bend leaves the block.
+fn Curve.edge_from(self, x: Int, y: Int) -> (Int, Int) {
+  (across, down) = (@bend_x - x, @bend_y - y)
+  (reach_x, reach_y) = (block_width / 2, block_height / 2)
+  scale = max(1, max(across.abs() * reach_y, down.abs() * reach_x))
+  (x + across * reach_x * reach_y / scale, y + down * reach_x * reach_y / scale)
 }
 
 // Breaks a name at the space nearest its middle, if it's too long for one line of a block.

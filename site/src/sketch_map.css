@@ -1,4 +1,5 @@
-svg { display: block; width: 100%; user-select: none }
+/* The padding keeps the blocks clear of the zoom buttons. */
+svg { display: block; width: 100%; max-height: 80vh; padding-bottom: 2.25rem; overflow: visible; user-select: none }
 path { fill: none }
 .halo { fill: color-mix(in oklab, var(--tint) 26%, var(--ground)) }
 .bridge { stroke: color-mix(in oklab, var(--tint) 26%, var(--ground)); stroke-width: 24 }
@@ -11,7 +12,8 @@ path { fill: none }
 .block[aria-pressed=true] rect { fill: var(--foreground); stroke: var(--foreground) }
 .block[aria-pressed=true] text { fill: var(--background) }
 
-.route { stroke: var(--foreground); stroke-width: 4; stroke-dasharray: 0.1 9; stroke-linecap: round }
+.route { stroke: var(--primary-text); stroke-width: 3; stroke-dasharray: 0.1 7; stroke-linecap: round; pointer-events: none }
+.route-end { fill: var(--primary-text); pointer-events: none }
 .tag { pointer-events: none }
 .tag rect { fill: var(--primary) }
 .tag text { fill: var(--primary-foreground); font-size: 12px; font-weight: 700; text-anchor: middle }

@@ -3,9 +3,11 @@ import extra/zoomable { Zoomable }
 import ../../share/grid { Square }
 import ../../src/blocks { MapBlock, SettlementMap }
 import ./settlement
-import ./sketch_geometry { Curve, Frame, center_x, center_y, font_size, name_lines }
+import ./sketch_geometry {
+  Curve, Frame, block_height, block_width, center_x, center_y, font_size, name_lines,
+}
 
-// A few words on a block's corner.
+// A few words on a block's top edge.
 pub data Tag { key block: Int, text: Text }
 
 // The way from a guest's block to a host's.
@@ -32,7 +34,7 @@ pub view SketchMap(
     if burning == cluster { "burning" } else { "tint-{settlement.tint(map, cluster)}" }
   }
 
-  (x, y, width, height) = @frame.view_box()
+  (x, y, width, height) = @frame.view_box(if is_close_up { 3 } else { 6 })
 
   <Zoomable label="Map of the settlement" class="sketch">
     <svg viewBox="{x} {y} {width} {height}">
@@ -48,14 +50,9 @@ pub view SketchMap(
         first = settlement.block(map, link.first) else continue
         second = settlement.block(map, link.second) else continue
         <g class={tint(first.cluster)}>
-          <Line from={first.square} to={second.square} class="bridge"/>
-          <Line from={first.square} to={second.square} class="bar"/>
+          <Line curve={Curve(first.square, second.square)} class="bridge"/>
+          <Line curve={Curve(first.square, second.square)} class="bar"/>
         </g>
-      }
-      for (from, to) in Set.of(routes).keys() key (from, to) {
-        (some(start), some(end)) =
-          (settlement.block(map, from), settlement.block(map, to)) else continue
-        <Line from={start.square} to={end.square} class="route"/>
       }
       for block in map.blocks {
         <BlockShape
@@ -64,6 +61,11 @@ pub view SketchMap(
           is_selected={selected == block.id}
           on.choose={on.block(block.id)}
         />
+      }
+      for (from, to) in Set.of(routes).keys() key (from, to) {
+        (some(start), some(end)) =
+          (settlement.block(map, from), settlement.block(map, to)) else continue
+        <RouteLine from={start.square} to={end.square}/>
       }
       for tag in tags {
         block = settlement.block(map, tag.block) else continue
@@ -84,6 +86,7 @@ view BlockShape(block: MapBlock, tint: HtmlName, is_selected: Bool, on.choose) {
     aria-pressed={is_selected}
     on.click={on.choose()}
     on.keydown.enter={on.choose()}
+    on.keydown.space={on.choose()}
   >
     <Tile square={block.square}/>
     for i, line in @lines key i {
@@ -121,6 +124,7 @@ view EmptySquare(square: Square, on.choose) {
     aria-label="Empty square, column {square.column + 1}, row {square.row + 1}"
     on.click={on.choose()}
     on.keydown.enter={on.choose()}
+    on.keydown.space={on.choose()}
   >
     <Tile square={square}/>
     <path d="M{center_x(square) - 7} {center_y(square)}h14m-7-7v14"/>
@@ -129,17 +133,25 @@ view EmptySquare(square: Square, on.choose) {
 
 view Tile(square: Square, pad: Int = 0, ...rect) {
   <rect
-    x={center_x(square) - 46 - pad}
-    y={center_y(square) - 28 - pad}
-    width={92 + 2 * pad}
-    height={56 + 2 * pad}
+    x={center_x(square) - block_width / 2 - pad}
+    y={center_y(square) - block_height / 2 - pad}
+    width={block_width + 2 * pad}
+    height={block_height + 2 * pad}
     rx={8 + pad}
     ...
   />
 }
 
-view Line(from: Square, to: Square, ...path) {
-  Curve { x1, y1, bend_x, bend_y, x2, y2 } = Curve(from, to)
+// This is drawn over the blocks, so that it doesn't seem to end at one that it passes.
+view RouteLine(from: Square, to: Square) {
+  curve = Curve(from, to).trimmed()
+
+  <Line curve={curve} class="route"/>
+  <circle class="route-end" cx={curve.x2} cy={curve.y2} r="6"/>
+}
+
+view Line(curve: Curve, ...path) {
+  Curve { x1, y1, bend_x, bend_y, x2, y2 } = curve
   <path d="M{x1} {y1}Q{bend_x} {bend_y} {x2} {y2}" .../>
 }
 
