@@ -36,9 +36,11 @@ test "a coordinator invites someone as a warden, demotes them, and disables them
 
     ann = signed_in("ann")
     expect ann.send(Server.people.list()).size == 2
-    office.click("Make ann@example.com resident")
+    office.click("Change ann@example.com")
+    office.click("Make a resident")
     expect ann.send(Server.people.list()) fails e and e.kind is :forbidden
-    office.click("Disable ann@example.com")
+    office.click("Change ann@example.com")
+    office.click("Disable")
     office.click("Yes, disable")
     expect ann.send(Server.people.list()) fails e and e.kind is :signed_out
   })

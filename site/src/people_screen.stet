@@ -1,49 +1,51 @@
 // The wardens' list of accounts. For anyone else the query is refused, and they get the error page.
+import icons { Icon }
+import extra/data_table { DataTable }
 import widgets/dialog
+import widgets/menus
 import ../../src/account
 import ../../src/people { Person }
 import ../../src/roles { Role }
 import ./layout { Field, Shell }
 
+fn columns() -> List<data_table.Column> {
+  [
+    data_table.column("name", "Name"),
+    data_table.column("email", "Email"),
+    data_table.column("role", "Role", filter: true),
+    data_table.actions_column("Changes"),
+  ]
+}
+
 view PeopleScreen() at "/people" in Shell {
   live everyone = await Server.people.list()
   live me = await Server.account.me()
+  live table = data_table.table(@everyone, person => person.id, columns(), default_sort: "name")
 
   <title>"People"</title>
-  <hgroup><h1>"People"</h1><p>"Everyone who can sign in."</p></hgroup>
-  <ul class="list">
-    for person in @everyone {
-      <PersonRow person={person} is_coordinator={@me.is_coordinator}/>
-    }
-  </ul>
-  <h2>"Invite someone"</h2>
-  <form
-    class="card slim"
-    on.submit={
-      await Server.people.invite(form)
-      form.reset()
-    }
-  >
-    <Field label="Their name" name="name" required autocomplete="off"/>
-    <Field label="Their email" name="email" type="email" required autocomplete="off"/>
-    <label>
-      "Their role"
-      <select name="role">
-        for role in Role.all.filter(it => @me.is_coordinator or it is :resident) key role {
-          <option value={role}>{role.name}</option>
+  <hgroup><h1>"People"</h1><p>"Everyone who has an account."</p></hgroup>
+  <DataTable table={@table} label="People">
+    view cell(person, field) {
+      match field {
+        "role" => <RoleCell person={person}/>
+        "actions" => if person.may_change {
+          <PersonMenu person={person} is_coordinator={@me.is_coordinator}/>
         }
-      </select>
-    </label>
-    if @me.is_coordinator {
-      <p class="muted">
-        "A coordinator can demote or disable any other coordinator, including you."
-      </p>
+        else => "{@table.cell_text(person, field)}"
+      }
     }
-    <button class="primary">"Invite"</button>
-  </form>
+  </DataTable>
+  <h2>"Invite someone"</h2>
+  <InviteForm is_coordinator={@me.is_coordinator}/>
 }
 
-view PersonRow(person: Person, is_coordinator: Bool) {
+view RoleCell(person: Person) {
+  <span class="badge" class.primary={person.role is not :resident}>{person.role.name}</span>
+  if person.is_invited { <span class="badge warning">"invited"</span> }
+  if person.is_disabled { <span class="badge danger">"disabled"</span> }
+}
+
+view PersonMenu(person: Person, is_coordinator: Bool) {
   fn disable() {
     detail =
       "They can't sign in, and their household is taken off the list, which ends its arrangements."
@@ -57,42 +59,51 @@ view PersonRow(person: Person, is_coordinator: Bool) {
     }
   }
 
-  <li tabindex="-1">
-    <div>
-      "{person.name} ({person.email})"
-      <small>
-        {person.role.name}
-        if person.is_invited { ", invited" }
-        if person.is_disabled { ", disabled" }
-      </small>
-    </div>
-    if person.may_change {
-      for role in Role.all.filter(it => is_coordinator and it != person.role) key role {
-        <button
-          aria-label="Make {person.email} {role.name}"
-          on.click={await Server.people.set_role(person.id, role)}
-        >
-          "Make {role.name}"
-        </button>
-      }
-      if person.is_disabled {
-        <button
-          aria-label="Enable {person.email}"
-          on.click={await Server.people.set_disabled(person.id, false)}
-        >
-          "Enable"
-        </button>
-      } else {
-        <button aria-label="Disable {person.email}" on.click={await disable()}>"Disable"</button>
-      }
-      if person.is_invited {
-        <button
-          aria-label="Delete {person.email}"
-          on.click={await Server.people.withdraw(person.id)}
-        >
-          "Delete"
-        </button>
-      }
+  <menus.Menu class="icon ghost small" aria-label="Change {person.email}">
+    view label() { <Icon name={icons.ellipsis}/> }
+    for role in Role.all.filter(it => is_coordinator and it != person.role) key role {
+      <menus.MenuItem on.click={await Server.people.set_role(person.id, role)}>
+        "Make a {role.name}"
+      </menus.MenuItem>
     }
-  </li>
+    if person.is_disabled {
+      <menus.MenuItem on.click={await Server.people.set_disabled(person.id, false)}>
+        "Enable"
+      </menus.MenuItem>
+    } else {
+      <menus.MenuItem on.click={await disable()}>"Disable"</menus.MenuItem>
+    }
+    if person.is_invited {
+      <menus.MenuItem on.click={await Server.people.withdraw(person.id)}>
+        "Withdraw the invitation"
+      </menus.MenuItem>
+    }
+  </menus.Menu>
+}
+
+view InviteForm(is_coordinator: Bool) {
+  <form
+    class="card slim"
+    on.submit={
+      await Server.people.invite(form)
+      form.reset()
+    }
+  >
+    <Field label="Their name" name="name" required autocomplete="off"/>
+    <Field label="Their email" name="email" type="email" required autocomplete="off"/>
+    <label>
+      "Their role"
+      <select name="role">
+        for role in Role.all.filter(it => is_coordinator or it is :resident) key role {
+          <option value={role}>{role.name}</option>
+        }
+      </select>
+    </label>
+    if is_coordinator {
+      <p class="muted">
+        "A warden sees every household. A coordinator can also demote or disable any other coordinator, including you."
+      </p>
+    }
+    <button class="primary">"Invite"</button>
+  </form>
 }
