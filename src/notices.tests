@@ -34,6 +34,8 @@ test "each household is mailed about what the other does" {
     _ = asks(ann, bo, 3)
     expect mail_after(() => accepts(bo, ann, 3)) == [changed, ""]
     expect mail_after(() => bo.change(it => it.beds = 5)) == ["", ""]
+    expect mail_after(() => bo.change(it => it.people = 2)) == ["", ""]
+    expect mail_after(() => ann.change(it => it.people = 4)) == ["", changed]
     expect mail_after(() => bo.change(it => it.block = 3)) == [changed, ""]
     expect mail_after(() => bo.change(it => it.block = 1)) == [unsafe, ""]
     expect mail_after(() => {

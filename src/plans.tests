@@ -175,3 +175,18 @@ test "a household's map shows the way to its safe beds, and to no others" {
     expect tab.attribute(css(".route"), "d") == "M106 46Q120 46 134 46"
   })
 }
+
+test "a host whose guests are now fewer is told, and confirms just the beds they need" {
+  play(() => {
+    warden = with_four_blocks()
+    (ann, bo) = (at_door(warden, "ann", 1, 4, 0), confirmed(warden, "bo", 2, 1, 5))
+    stays_with(ann, bo, 4)
+    ann.change(it => it.people = 2)
+    tab = bo.client.open_tab("/")
+    expect tab.is_visible("4 beds · Taps · household of 2")
+    expect tab.has_text(css("#guests"), "The number of people has changed.")
+    expect not tab.has_text(css("main"), "waiting for an answer")
+    tab.click("Confirm 2 beds to ann")
+    expect tab.is_visible("2 of 5 beds promised") and tab.count(css(".arrangement .alert")) == 0
+  })
+}

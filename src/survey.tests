@@ -2,8 +2,11 @@
 import test_tabs { BrowserTab, css }
 import server/scenarios { becomes_true }
 import ./account { joined, signed_in }
+import ./arrangements { stays_with }
+import ./blocks { with_four_blocks }
 import ./main { play }
 import ./sample_settlement
+import ./households { at_door }
 
 with scenarios, test_tabs
 
@@ -144,5 +147,29 @@ test "a roll call counts households that haven't been confirmed" {
     expect tab.texts(css(".stats dd")) == ["2", "6", "0", "6"]
     tab.visit("/map/99/roll-call")
     expect tab.is_visible("That block is no longer on the map.")
+  })
+}
+
+test "an unsafe arrangement is listed before an older, milder flag, and last once it's over" {
+  play(() => {
+    warden = with_four_blocks()
+    (ann, bo, cy) = (
+      at_door(warden, "ann", 1, 1, 0),
+      at_door(warden, "bo", 2, 1, 0),
+      at_door(warden, "cy", 3, 1, 4),
+    )
+    stays_with(ann, cy, 1)
+    stays_with(bo, cy, 1)
+    ann.change(it => it.people = 2)
+    _ = warden.send(Server.blocks.link(2, 3))
+    tab = warden.open_tab("/overview")
+    expect tab.texts(css(".flagged .badge")) == ["Same cluster", "Size changed"]
+    tab.click("End bo with cy")
+    tab.click("End it")
+    tab.click("Arrangements")
+    expect table_rows(tab, 7) == [
+      "ann | Taps | cy | Clinic | 1 | Size changed | Mar 1, 2027",
+      "bo | Church | cy | Clinic | 1 | Ended by a warden | Mar 1, 2027",
+    ]
   })
 }
