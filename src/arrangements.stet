@@ -16,7 +16,7 @@ pub data Terms {
 
 pub data Party { id: Text, name: Text, block: BlockId }
 
-// Once it's closed, neither household learns where the other moves to, or how it changes.
+// Once it's closed, it shows the blocks and the size that were agreed, and no later changes.
 pub fn Terms.new(pairing: Pairing) -> Terms {
   (is_open, agreed) = (pairing.status.is_open(), pairing.agreed)
   Terms {

@@ -109,12 +109,13 @@ fn State.close(edit self, id: Str, arrangement: Arrangement, status: Status, now
 }
 
 // Saves a change to an arrangement, and keeps its host's total in step.
-fn State.replace(edit self, id: Str, was: Arrangement, now: Arrangement) {
-  @arrangements.put(id, now)
-  @promised.put(was.host_id, @beds_promised(was.host_id) - was.beds_held() + now.beds_held())
+fn State.replace(edit self, id: Str, was: Arrangement, became: Arrangement) {
+  @arrangements.put(id, became)
+  @promised.put(was.host_id, @beds_promised(was.host_id) - was.beds_held() + became.beds_held())
 }
 
-// Closes the open arrangements of a household that's being removed.
+// Closes the open arrangements of a household that's being removed. The tests that repeat what the
+// index says are there for the rules' proofs.
 fn State.close_all_of(edit self, household_id: Str, now: Moment) {
   for id in @arrangements.all_with_key(it => it.open, household_id).keys() {
     invariant every host_id: Text { @beds_promised(host_id) <= (old self).beds_promised(host_id) }

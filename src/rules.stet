@@ -31,8 +31,8 @@ pub State is saved_state.Stored {
     kept_map = tx.keeps_rule("only wardens change the map", is_warden or is_same_map)
     proved require kept_map
 
-    only_own_details = households.all_changes(before.households, (id, was, now) => {
-      may_change_household(author, id, was, now)
+    only_own_details = households.all_changes(before.households, (id, was, became) => {
+      may_change_household(author, id, was, became)
     })
       and contacts.all_changes(before.contacts, (id, _, contact) => {
         household = households.get(id) else return contact is none
@@ -42,24 +42,24 @@ pub State is saved_state.Stored {
     kept_details = tx.keeps_rule("only whoever speaks for a household changes it", only_own_details)
     proved require kept_details
 
-    none_confirmed = households.all_changes(before.households, (_, was, now) => {
-      was?.is_confirmed == true or now?.is_confirmed != true
+    none_confirmed = households.all_changes(before.households, (_, was, became) => {
+      was?.is_confirmed == true or became?.is_confirmed != true
     })
 
     kept_confirming =
       tx.keeps_rule("only a warden confirms a household", is_warden or none_confirmed)
     proved require kept_confirming
 
-    only_own_word = arrangements.all_changes(before.arrangements, (_, was, now) => {
-      may_change_arrangement(before, after, author, was, now)
+    only_own_word = arrangements.all_changes(before.arrangements, (_, was, became) => {
+      may_change_arrangement(before, after, author, was, became)
     })
 
     kept_word = tx.keeps_rule("nobody asks or answers in another household's name", only_own_word)
     proved require kept_word
 
     // A later link or move may put an open arrangement within one cluster, and it's then flagged.
-    only_apart = arrangements.all_changes(before.arrangements, (_, _, now) => {
-      arrangement = now else return true
+    only_apart = arrangements.all_changes(before.arrangements, (_, _, became) => {
+      arrangement = became else return true
       not arrangement.status.is_open() or after.could_be_matched(arrangement)
     })
 
@@ -84,8 +84,8 @@ pub State is saved_state.Stored {
     kept_blocks = checks.keeps_rule("every household's block is on the map", blocks_exist)
     proved require kept_blocks
 
-    households_exist = arrangements.all_changes(before.arrangements, (_, _, now) => {
-      arrangement = now else return true
+    households_exist = arrangements.all_changes(before.arrangements, (_, _, became) => {
+      arrangement = became else return true
       not arrangement.status.is_open() or after.has_both_households(arrangement)
     })
       and households.all_changes(before.households, (id, _, _) => {
@@ -109,22 +109,16 @@ pub State is saved_state.Stored {
     proved require kept_totals
 
     // Nobody is overbooked in an empty State, so if no change overbooks a host, none ever is.
-    within_beds = promised.all_changes(
-      before.promised,
-      (id, _, _) => before.is_overbooked(id) or not after.is_overbooked(id),
-    )
-      and households.all_changes(
-        before.households,
-        (id, _, _) => before.is_overbooked(id) or not after.is_overbooked(id),
-      )
+    within_beds = promised.all_changes(before.promised, (id, _, _) => still_fits(before, after, id))
+      and households.all_changes(before.households, (id, _, _) => still_fits(before, after, id))
     kept_beds = checks.keeps_rule("no host has promised more beds than they have", within_beds)
     proved require kept_beds
   }
 }
 
 // All that a warden can do to a household that speaks for itself is to confirm or remove it.
-fn may_change_household(author: Viewer, id: Str, was: Household?, now: Household?) -> Bool {
-  household = now else return author.is_warden or id == author.id
+fn may_change_household(author: Viewer, id: Str, was: Household?, became: Household?) -> Bool {
+  household = became else return author.is_warden or id == author.id
   earlier = was else return author.speaks_for(id, household)
   household == Household { ..earlier, is_confirmed: true }
     or (author.speaks_for(id, earlier) and household.has_account == earlier.has_account)
@@ -137,9 +131,9 @@ fn may_change_arrangement(
   after: State,
   author: Viewer,
   was: Arrangement?,
-  now: Arrangement?,
+  became: Arrangement?,
 ) -> Bool {
-  arrangement = now else return false
+  arrangement = became else return false
   is_guest = before.is_spoken_for(author, arrangement.guest_id)
   earlier = was else return is_guest and arrangement.status is :asked
 
@@ -165,6 +159,10 @@ fn State.could_be_matched(self, arrangement: Arrangement) -> Bool {
   guest = @households.get(arrangement.guest_id) else return false
   host = @households.get(arrangement.host_id) else return false
   guest.is_confirmed and host.is_confirmed and not @clusters().are_together(guest.block, host.block)
+}
+
+fn still_fits(before: State, after: State, host_id: Str) -> Bool {
+  before.is_overbooked(host_id) or not after.is_overbooked(host_id)
 }
 
 // This reads the tables itself, so that it shares no mistake with the mutations.
