@@ -1,8 +1,8 @@
 # Notes
 
 ## Open questions
-- **Is any other cluster far enough?** The brief asks only for a different cluster, so the nearest hosts come first, even if they're just across the road. Wind can carry a fire over a road. A warden who expects that can link the two blocks.
-- **May a household be split between hosts?** We assumed so, since few homes have room for a large family. Hosts who can take everyone come first.
+- **Is any other cluster far enough?** The brief asks only for a different cluster, so among hosts with the same room the nearest come first, even if they're just across the road. Wind can carry a fire over a road. A warden who expects that can link the two blocks.
+- **May a household be split between hosts?** We assumed so, since few homes have room for a large family. Hosts who can take the most of it come first.
 - **Who may join?** Anyone with an email address. So that a stranger can't collect names, a household takes no part in matching until a warden has confirmed that it lives here.
 - **What about households without email?** A warden registers them at the door and speaks for them. If one gets an account later, a warden removes the old entry, and its arrangements have to be made again.
 

@@ -14,8 +14,8 @@ pub data Suggestions { best: List<Suggestion>, total: Int }
 
 pub type Limit = Int where 1 <= it <= 30
 
-// Finds the hosts whose names contain `name`. Those who can take everyone come first, and then the
-// nearest.
+// Finds the hosts whose names contain `name`. Those who can take the most of the household come
+// first, so that it's split as little as it can be, and then the nearest.
 export query search(
   user: User,
   db: State,
@@ -40,10 +40,10 @@ export query search(
       and text_search.contains(host.name, name)
   })
 
-  ranked =
-    hosts.sorted_by(host => (host.free < needed, distance(db, guest.block, host.block), -host.free))
-  best = ranked[..min(limit, ranked.size)].map(host => suggestion(host, needed))
-  Suggestions { best, total: ranked.size }
+  ranked = hosts
+    .map(host => suggestion(host, needed))
+    .sorted_by(host => (-host.beds, distance(db, guest.block, host.block)))
+  Suggestions { best: copy ranked[..min(limit, ranked.size)], total: ranked.size }
 }
 
 fn suggestion(host: Candidate, needed: Int) -> Suggestion {

@@ -11,20 +11,20 @@ fn offers(guest: Resident, name: Str = "") -> List<Text> {
   found.best.map(host => "{host.name} {host.beds}")
 }
 
-test "hosts who can take everyone come first, then the nearest, then the roomiest" with scenarios {
+test "hosts who can take the most of a household come first, and then the nearest" with scenarios {
   play(() => {
     warden = with_four_blocks()
     for (name, block, beds) in [
-      ("small", 2, 2), ("far", 4, 9), ("near", 3, 3), ("roomy", 3, 4), ("full", 2, 0),
+      ("tiny", 2, 1), ("small", 4, 2), ("far", 4, 9), ("near", 3, 3), ("full", 2, 0),
     ] {
       _ = at_door(warden, name, block, 1, beds)
     }
 
     ann = confirmed(warden, "ann", 1, 3, 5)
-    expect offers(ann) == ["roomy 3", "near 3", "far 3", "small 2"]
+    expect offers(ann) == ["near 3", "far 3", "small 2", "tiny 1"]
     expect offers(ann, "AR") == ["near 3", "far 3"]
     first = ann.client.send(Server.matching.search(ann.id, "", 1))
-    expect first.best.map(host => host.name) == ["roomy"] and first.total == 4
+    expect first.best.map(host => host.name) == ["near"] and first.total == 4
   })
 }
 
