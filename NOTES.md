@@ -40,6 +40,7 @@
 - A host clears those flags by confirming the promise again. If the guests are now fewer than the beds, the rest are freed.
 - A flag for sharing a cluster goes only when the arrangement is ended, a household moves or the link is removed. Until then the beds stay promised.
 - A suggestion shows how many of your people the host has room for. So a neighbour can tell that a host is filling up, but not with whom.
+- A block with no links is a cluster of its own, so wardens should link a new block before its households are confirmed.
 - A cluster is named after its oldest block. A block can't be removed while a household lives in it.
 - Removing a household ends its arrangements and erases its details. Disabling an account removes its household.
 - A household with an account is mailed when it's confirmed or asked, and when someone else changes one of its arrangements or makes it unsafe. A mail names nobody. None is sent for a flag that comes with time.

@@ -6,6 +6,8 @@
 /* Most people will read this on a phone, outdoors. */
 :root { --font-size: 1rem; --radius: 0.6rem }
 
+.brand { white-space: nowrap }
+.shell > header > .button { padding-inline: 0.4rem }
 .slim { max-width: 36rem }
 .pair { --column-width: 12rem; --gap: 1rem }
 .list small { white-space: normal }

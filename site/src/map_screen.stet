@@ -31,7 +31,9 @@ view MapScreen(edit block: Int? = none) at "/map" in Shell {
   <header>
     <hgroup>
       <h1>"The settlement"</h1>
-      <p>"A bar joins blocks that touch. Each colour is a cluster that one fire could reach."</p>
+      <p>
+        "A bar joins blocks that touch. Joined blocks are a cluster, which one fire could reach."
+      </p>
     </hgroup>
     if @me.is_warden and @step is :looking {
       <button on.click={@step = :placing}><Icon name={icons.plus}/>"Add a block"</button>
