@@ -179,11 +179,10 @@ test "an answer from a screen that's out of date is refused" with scenarios {
 test "of five requests accepted at once, just as many succeed as there are beds for"
     with scenarios {
   play(() => {
+    warden = with_four_blocks()
+    host = at_door(warden, "host", 2, 1, 5)
+    requests = ["a", "b", "c", "d", "e"].map(name => asks(at_door(warden, name, 1, 2, 0), host, 2))
     simulate(only: [], () => {
-      warden = with_four_blocks()
-      host = at_door(warden, "host", 2, 1, 5)
-      requests =
-        ["a", "b", "c", "d", "e"].map(name => asks(at_door(warden, name, 1, 2, 0), host, 2))
       replies = tasks.map_index(
         5,
         i => warden.post_call(Server.arrangements.accept(Seen.of(requests[i]), 2)),

@@ -92,10 +92,10 @@ test "a link between other blocks flags just the arrangements whose clusters it 
 
 test "a link and a promise at the same moment leave no unflagged promise" with scenarios {
   play(() => {
+    warden = with_four_blocks()
+    (ann, bo) = (at_door(warden, "ann", 1, 3, 0), at_door(warden, "bo", 2, 1, 4))
+    accepting = Server.arrangements.accept(Seen.of(asks(ann, bo, 3)), 3)
     simulate(only: [], () => {
-      warden = with_four_blocks()
-      (ann, bo) = (at_door(warden, "ann", 1, 3, 0), at_door(warden, "bo", 2, 1, 4))
-      accepting = Server.arrangements.accept(Seen.of(asks(ann, bo, 3)), 3)
       _ = tasks.map_index(2, i => if i == 0 {
         warden.post_call(accepting)
       } else {
