@@ -163,25 +163,45 @@ fn State.check_speaks_for(self, viewer: Viewer, household_id: Str, refusal: Lite
 
 // ## Contact details
 
-// This is the only way to look inside a saved Contact.
+// This is the only way to look inside a saved Contact. A guest shares all their details by asking,
+// and a host shares all but their needs by accepting.
 pub fn State.contact(self, viewer: Viewer, id: Str) -> Contact? {
-  claim if result is not none and not viewer.is_warden and id != viewer.id {
-    any key: Text {
-      @arrangements.row(key) is some(it)
-        and ((it.guest_id == id and it.host_id == viewer.id and it.status is :asked | :accepted)
-          or (it.host_id == id and it.guest_id == viewer.id and it.status is :accepted))
-    }
-  }
+  claim if result is not none { @may_see_door(viewer, id) }
+  claim if result is some(contact) and contact.needs != "" { @may_see_needs(viewer, id) }
 
-  if not (viewer.is_warden or id == viewer.id or @has_shared_contact(id, viewer.id)) { return none }
+  sees_all = viewer.is_warden
+    or id == viewer.id
+    or @own_open_arrangements(viewer).any(it => it.guest_id == id and it.host_id == viewer.id)
+  sees_door = sees_all
+    or @own_open_arrangements(viewer)
+      .any(it => it.host_id == id and it.guest_id == viewer.id and it.status is :accepted)
+  if not sees_door { return none }
+
   stored = try @contacts.get(id)
-  copy try stored.read(private_rows.read_as(id))
+  contact = try stored.read(private_rows.read_as(id))
+  if sees_all { copy contact } else { Contact { ..contact, needs: "" } }
 }
 
-// A guest shares their details by asking, and a host by accepting.
-fn State.has_shared_contact(self, owner_id: Str, reader_id: Str) -> Bool {
-  @arrangements.all_with_key(it => it.open, reader_id).values().any(it => {
-    (it.guest_id == owner_id and it.host_id == reader_id and it.status.is_open())
-      or (it.host_id == owner_id and it.guest_id == reader_id and it.status is :accepted)
-  })
+fn State.own_open_arrangements(self, viewer: Viewer) -> List<Arrangement> {
+  @arrangements.all_with_key(it => it.open, viewer.id).values()
+}
+
+// Rule 10 in NOTES.md, in terms of the saved rows.
+pub spec fn State.may_see_needs(self, viewer: Viewer, id: Str) -> Bool {
+  viewer.is_warden or viewer.id == id or any key: Text {
+    @arrangements.row(key) is some(it)
+      and it.guest_id == id
+      and it.host_id == viewer.id
+      and it.status is :asked | :accepted
+  }
+}
+
+// The phone number goes with the door.
+pub spec fn State.may_see_door(self, viewer: Viewer, id: Str) -> Bool {
+  @may_see_needs(viewer, id) or any key: Text {
+    @arrangements.row(key) is some(it)
+      and it.host_id == id
+      and it.guest_id == viewer.id
+      and it.status is :accepted
+  }
 }

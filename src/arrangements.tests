@@ -239,3 +239,18 @@ test "a guest isn't sent their host's needs, or where a former host has moved to
     expect terms_of(ann, bo).host?.block == 2
   })
 }
+
+test "a guest isn't sent their host's needs with a request that the host once made of them"
+    with scenarios {
+  play(() => {
+    warden = with_four_blocks()
+    (ann, bo) = (confirmed(warden, "ann", 1, 3, 2), confirmed(warden, "bo", 2, 1, 4))
+    bo.change(it => it.needs = "Insulin")
+    stays_with(ann, bo, 3)
+    _ = asks(bo, ann, 1)
+    expect plan_of(ann).guests[0].contact?.needs == "Insulin"
+    declines(ann, bo)
+    expect not ann.client.post_call(Server.plans.mine()).contains("Insulin")
+    expect plan_of(ann).hosts[0].contact?.door == "The door of bo"
+  })
+}

@@ -81,7 +81,7 @@ pub fn contact_details(db: State, asker: Viewer, id: Str) -> ContactDetails? {
     .map(it => ContactDetails { door: it.door, phone: it.phone, needs: it.needs })
 }
 
-// A household's needs are for its hosts, and not for its guests.
+// A host's needs don't belong on its guests' plan or roll call, even for a reader who may see them.
 pub fn host_details(db: State, asker: Viewer, id: Str) -> ContactDetails? {
   contact_details(db, asker, id).map(it => ContactDetails { ..it, needs: "" })
 }
