@@ -35,7 +35,7 @@
 - A request holds no beds. Whoever the host accepts first gets them.
 - A household can ask only for the people who have no safe bed and aren't in another request.
 - A host can't lower their spare beds below what they've promised. They have to withdraw a promise first.
-- A host who declines or withdraws can't be asked by that household for 30 days, and nor can one whom it has asked three times in that while. A closed arrangement is shown for as long.
+- A host who declines or withdraws can't be asked by that household for 30 days, and nor can one whom it has asked three times in that while. A request counts whatever became of it, and from when it last changed. A closed arrangement is shown for as long.
 - An arrangement also needs another look if either household has moved to another block, if the guests' number has changed, if a request has waited 7 days, or if the host last confirmed it 180 days ago. Its beds still count as safe.
 - A host clears those flags by confirming the promise again. If the guests are now fewer than the beds, the rest are freed.
 - A flag for sharing a cluster goes only when the arrangement is ended, a household moves or the link is removed. Until then the beds stay promised.

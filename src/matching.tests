@@ -90,3 +90,19 @@ test "a host who said no, or was asked three times, is left alone for 30 days" w
     _ = asks(later, bo, 3)
   })
 }
+
+test "requests that the host accepted count toward the three" with scenarios {
+  play(() => {
+    warden = with_four_blocks()
+    (ann, bo) = (at_door(warden, "ann", 1, 5, 0), at_door(warden, "bo", 2, 1, 9))
+    cancelled = each(0..=2)
+    for _ in 0..cancelled {
+      warden.send(Server.arrangements.cancel(Seen.of(asks(ann, bo, 1))))
+    }
+
+    for _ in cancelled..3 { stays_with(ann, bo, 1) }
+    expect offers(ann).is_empty()
+    expect asks(ann, bo, 1) fails e
+      and e.message == "They've been asked three times in the last 30 days."
+  })
+}

@@ -37,16 +37,15 @@ pub fn is_current(pairing: Pairing, now: Moment) -> Bool {
 
 // Keeps a host from being pestered. `stays` are the arrangements of the household that would ask.
 pub fn reason_not_to_ask(stays: [Pairing], host_id: Str, now: Moment) -> Literal? {
-  recent = stays.filter(it => it.host_id == host_id and is_current(it, now)).map(it => it.status)
-  if recent.has(:asked) { return "They've already been asked." }
-  if recent.has(:declined) or recent.has(:withdrawn) {
+  theirs = stays.filter(it => it.host_id == host_id)
+  if theirs.any(it => it.status is :asked) { return "They've already been asked." }
+
+  recent = theirs.filter(it => now - it.changed_at < time_remembered)
+  if recent.any(it => it.status is :declined | :withdrawn) {
     return "They've said no in the last 30 days."
   }
 
-  if recent.count(it => not it.is_open()) >= 3 {
-    return "They've been asked three times in the last 30 days."
-  }
-
+  if recent.size >= 3 { return "They've been asked three times in the last 30 days." }
   none
 }
 

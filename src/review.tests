@@ -49,6 +49,15 @@ expect is_current(sample_pairing(:declined), Moment.epoch() + day * 30 - 1s)
 expect not is_current(sample_pairing(:declined), Moment.epoch() + day * 30)
 expect is_current(sample_pairing(each(:asked, :accepted)), Moment.epoch() + day * 900)
 
+fn may_ask_after(statuses: [Status], age: Duration) -> Bool {
+  reason_not_to_ask(statuses.map(sample_pairing), "b", Moment.epoch() + age) is none
+}
+
+expect may_ask_after([:accepted, :cancelled], 0s)
+expect not may_ask_after([:accepted, :cancelled, :accepted], day * 30 - 1s)
+expect may_ask_after([:accepted, :declined, :accepted, :accepted], day * 30)
+expect not may_ask_after([:asked], day * 900)
+
 test "spare beds and requests don't count for more people than there are" {
   stays = [Status.accepted, Status.asked, Status.asked, Status.declined].map(sample_pairing)
   expect Cover(1, stays, Clusters([])) == Cover { safe: 1, asked: 0, without: 0 }
