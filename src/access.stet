@@ -100,6 +100,7 @@ fn State.find_pairing(self, viewer: Viewer, id: Str) -> Pairing? {
   claim (result is not none)
     == (@arrangements.row(id) is some(saved)
       and (viewer.is_warden or viewer.id == saved.guest_id or viewer.id == saved.host_id))
+  claim if result is some(pairing) { pairing.id == id and @has_pairing(pairing) }
 
   arrangement = try @arrangements.get(id)
   if not (viewer.is_warden or arrangement.involves(viewer.id)) { return none }
@@ -123,6 +124,15 @@ pub fn State.pairings_of(self, viewer: Viewer, household_id: Str) -> List<Pairin
     viewer.is_warden or viewer.id == it.guest_id or viewer.id == it.host_id
   }
 
+  claim every it in result { @has_pairing(it) }
+  claim every key: Text {
+    if (viewer.is_warden or viewer.id == household_id)
+        and @arrangements.row(key) is some(saved)
+        and (saved.guest_id == household_id or saved.host_id == household_id) {
+      result.any(it => it.id == key)
+    }
+  }
+
   ids = @arrangements.all_with_key(it => it.household, household_id).keys()
   ids.filter_map(id => @find_pairing(viewer, id))
 }
@@ -140,6 +150,13 @@ pub fn State.all_pairings(self, viewer: Viewer) -> List<Pairing> {
   claim every it in result {
     viewer.is_warden or viewer.id == it.guest_id or viewer.id == it.host_id
   }
+
+  claim every it in result { @has_pairing(it) }
+  claim every key: Text {
+    if viewer.is_warden and @arrangements.row(key) is not none { result.any(it => it.id == key) }
+  }
+
+  claim if viewer.is_warden { result.map(it => it.id) == @arrangements.all().keys() }
 
   @arrangements.all().keys().filter_map(id => @find_pairing(viewer, id))
 }

@@ -1,10 +1,10 @@
 // A household's own page: where it would go, and whom it would take in.
 import server/backend { Now, User }
-import ./arrangements { Terms }
+import ./arrangements { Party, Terms }
 import ./clusters { Clusters }
 import ./households { Profile, profile }
 import ./review { Concern, Cover }
-import ./state { Pairing, State, Viewer, viewer }
+import ./state { Pairing, State, Status, Viewer, viewer }
 
 // A warden can read any household's plan, and `may_speak` says whether they can act for it too.
 pub data Plan {
@@ -26,26 +26,37 @@ pub data Entry {
 pub data ContactDetails { door: Text, phone: Text, needs: Text }
 
 export query mine(user: User, db: State, now: Now) -> Plan? {
+  claim if succeeds and result is some(own) { is_true_plan(db, now, user.id, own) }
+
   if db.has_household(viewer(user)) { plan(db, viewer(user), now, user.id) } else { none }
 }
 
 export query of(user: User, db: State, now: Now, id: Text) -> Plan {
+  claim if succeeds { is_true_plan(db, now, id, result) }
+
   plan(db, viewer(user), now, id)
 }
 
-fn plan(db: State, asker: Viewer, now: Moment, id: Str) -> Plan {
-  claim if succeeds {
-    every entry in result.hosts { is_rightly_flagged(db, entry) }
-  }
+// The page has each of the household's open arrangements, and shows every one as it's saved.
+spec fn is_true_plan(db: State, now: Moment, id: Str, shown: Plan) -> Bool {
+  (every entry in shown.hosts { is_true_entry(db, now, entry) })
+    and (every entry in shown.guests { is_true_entry(db, now, entry) })
+    and every key: Text {
+      if db.saved_arrangement(key) is some(saved) and saved.status is :asked | :accepted {
+        (saved.guest_id != id or shown.hosts.any(it => it.terms.id == key))
+          and (saved.host_id != id or shown.guests.any(it => it.terms.id == key))
+      }
+    }
+}
 
-  claim if succeeds {
-    every entry in result.guests { is_rightly_flagged(db, entry) }
-  }
+fn plan(db: State, asker: Viewer, now: Moment, id: Str) -> Plan {
+  claim if succeeds { is_true_plan(db, now, id, result) }
 
   (household, clusters) = (db.household(asker, id), db.clusters())
   pairings = db.pairings_of(asker, id)
     .filter(it => review.is_current(it, now))
     .sorted_by(it => it.changed_at)
+  prove every it in pairings { is_true_entry(db, now, Entry(it, clusters, now, none)) }
   (stays, visits) =
     (pairings.filter(it => it.guest_id == id), pairings.filter(it => it.host_id == id))
   Plan {
@@ -67,13 +78,26 @@ pub fn Entry.new(
   Entry { terms: Terms(pairing), changed_at: pairing.changed_at, concerns, contact }
 }
 
-// An open arrangement is flagged just when a chain of saved links joins its households' blocks.
-pub spec fn is_rightly_flagged(db: State, entry: Entry) -> Bool {
-  entry.concerns.has(:same_cluster)
-    == (entry.terms.status is :asked | :accepted
-      and entry.terms.guest is some(guest)
-      and entry.terms.host is some(host)
-      and db.is_connected(guest.block, host.block))
+// An entry has the saved status and beds. It's flagged just when it needs another look, and marked
+// :same_cluster, ahead of any other flag, just when it's unsafe.
+pub spec fn is_true_entry(db: State, now: Moment, entry: Entry) -> Bool {
+  db.saved_arrangement(entry.terms.id) is some(saved)
+    and entry.terms.status == saved.status
+    and entry.terms.beds == saved.beds
+    and is_true_party(db, entry.terms.guest, saved.guest_id, saved.status)
+    and is_true_party(db, entry.terms.host, saved.host_id, saved.status)
+    and entry.concerns.is_empty() != db.needs_another_look(saved, now)
+    and entry.concerns.has(:same_cluster) == db.is_unsafe(entry.terms.id)
+    and (entry.concerns.first() is some(:same_cluster)) == db.is_unsafe(entry.terms.id)
+}
+
+// While an arrangement is open, it says where each household lives now.
+spec fn is_true_party(db: State, shown: Party?, id: Str, status: Status) -> Bool {
+  household = db.saved_household(id) else return shown is none
+  shown is some(party)
+    and party.id == id
+    and party.name == household.name
+    and (party.block == household.block or status is not (:asked | :accepted))
 }
 
 pub fn contact_details(db: State, asker: Viewer, id: Str) -> ContactDetails? {

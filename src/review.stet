@@ -16,6 +16,7 @@ pub fn concerns(pairing: Pairing, clusters: Clusters, now: Moment) -> List<Conce
       and pairing.guest is some(guest)
       and pairing.host is some(host)
       and clusters.are_together(guest.block, host.block))
+  claim if result.has(:same_cluster) { result[0] is :same_cluster }
 
   var found = List<Concern>()
   (some(guest), some(host)) = (pairing.guest, pairing.host) else return found

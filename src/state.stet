@@ -1,6 +1,6 @@
 // What the server saves. rules.stet has the rules that every change has to follow, and
 // access.stet says who may see and do what.
-part access, ledger, register, rules
+part access, facts, ledger, register, rules
 
 import calls
 import server/backend { User }
@@ -150,11 +150,6 @@ pub fn State.clusters(self) -> Clusters {
   }
 
   Clusters(@links.all().keys())
-}
-
-// Whether a chain of the saved links leads from one block to the other.
-pub spec fn State.is_connected(self, a: Int, b: Int) -> Bool {
-  clusters.are_connected(@links.all().keys(), a, b)
 }
 
 fn State.beds_promised(self, host_id: Str) -> Int { @promised.get(host_id) else 0 }

@@ -37,19 +37,40 @@ pub data Overview {
 const excerpt_size = 6
 
 export query overview(warden: Staff, db: State, now: Now) -> Overview {
+  claim if succeeds and warden.role >= 1 { is_true_summary_of_flags(db, now, result.flagged) }
+
   asker = state.viewer(User.of_staff(warden))
   rows = household_rows(db, asker)
   confirmed = rows.filter(row => row.standing is not :unconfirmed)
   uncovered = confirmed.filter(row => row.standing is not :covered)
-  flagged = entries(db, asker, now).filter(entry => not entry.concerns.is_empty())
   newcomers =
     rows.filter(row => row.standing is :unconfirmed).map(row => profile(db, asker, row.id))
   Overview {
     tallies: db.blocks.all().keys().map(block => tally(block, confirmed)),
     uncovered: excerpt(uncovered.sorted_by(row => (Int(row.standing), row.safe - row.people))),
-    flagged: excerpt(flagged.sorted_by(entry => (Int(entry.concerns[0]), entry.changed_at))),
+    flagged: worst_flags(db, asker, now),
     newcomers: excerpt(newcomers),
   }
+}
+
+fn worst_flags(db: State, asker: Viewer, now: Moment) -> Excerpt<Entry> {
+  claim if asker.is_warden { is_true_summary_of_flags(db, now, result) }
+
+  flagged = entries(db, asker, now).filter(entry => not entry.concerns.is_empty())
+  excerpt(flagged.sorted_by(entry => (Int(entry.concerns[0]), entry.changed_at)))
+}
+
+// Every flag is counted, and a milder one never takes an unsafe arrangement's place in the list.
+spec fn is_true_summary_of_flags(db: State, now: Moment, shown: Excerpt<Entry>) -> Bool {
+  shown.total == db.count_needing_another_look(now)
+    and shown.first.size == min(6, shown.total)
+    and (every entry in shown.first { plans.is_true_entry(db, now, entry) })
+    and every key: Text {
+      if db.is_unsafe(key) {
+        shown.first.any(it => it.terms.id == key)
+          or (shown.first.size == 6 and shown.first.all(it => it.concerns.has(:same_cluster)))
+      }
+    }
 }
 
 export query all_households(warden: Staff, db: State) -> List<HouseholdRow> {
@@ -57,6 +78,9 @@ export query all_households(warden: Staff, db: State) -> List<HouseholdRow> {
 }
 
 export query all_arrangements(warden: Staff, db: State, now: Now) -> List<Entry> {
+  claim succeeds and every entry in result { plans.is_true_entry(db, now, entry) }
+  claim succeeds and if warden.role >= 1 { has_every_open_arrangement(db, result) }
+
   entries(db, state.viewer(User.of_staff(warden)), now)
 }
 
@@ -94,11 +118,29 @@ fn tally(block: BlockId, rows: [HouseholdRow]) -> Tally {
   }
 }
 
+spec fn has_every_open_arrangement(db: State, shown: [Entry]) -> Bool {
+  every key: Text {
+    if db.saved_arrangement(key)?.status is some(:asked | :accepted) {
+      shown.any(it => it.terms.id == key)
+    }
+  }
+}
+
 fn entries(db: State, asker: Viewer, now: Moment) -> List<Entry> {
-  claim every entry in result { plans.is_rightly_flagged(db, entry) }
+  claim every entry in result { plans.is_true_entry(db, now, entry) }
+  claim if asker.is_warden { has_every_open_arrangement(db, result) }
+  claim if asker.is_warden {
+    result.count(it => not it.concerns.is_empty()) == db.count_needing_another_look(now)
+  }
 
   clusters = db.clusters()
-  current = db.all_pairings(asker).filter(it => review.is_current(it, now))
+  all = db.all_pairings(asker)
+  prove every it in all {
+    (db.saved_arrangement(it.id) is some(saved) and db.needs_another_look(saved, now))
+      == (review.is_current(it, now) and not review.concerns(it, clusters, now).is_empty())
+  }
+
+  current = all.filter(it => review.is_current(it, now))
   current.map(it => Entry(it, clusters, now, none))
 }
 
