@@ -34,6 +34,8 @@ pub fn State.household(self, viewer: Viewer, id: Str) -> Household {
 }
 
 pub fn State.household_ids(self, viewer: Viewer) -> List<Text> {
+  claim if viewer.is_warden { result == @households.entries().map(row => row.0) }
+
   @households.all().keys().filter(id => viewer.is_warden or id == viewer.id)
 }
 
@@ -44,6 +46,11 @@ pub fn State.household_to_speak_for(self, viewer: Viewer, id: Str) -> Household 
   }
 
   household
+}
+
+pub fn State.beds_promised_by(self, viewer: Viewer, id: Str) -> Int {
+  _ = @household(viewer, id)
+  @beds_promised(id)
 }
 
 pub fn State.is_lived_in(self, block: BlockId) -> Bool {
@@ -133,8 +140,50 @@ pub fn State.pairings_of(self, viewer: Viewer, household_id: Str) -> List<Pairin
     }
   }
 
+  claim if viewer.is_warden or viewer.id == household_id {
+    @safe_beds_in(result, household_id) == @safe_beds_of(household_id)
+  }
+
+  pairings = @arrangement_ids(household_id).filter_map(id => @find_pairing(viewer, id))
+  spec rows = @arrangements.entries().filter(row => row.1.involves(household_id))
+  prove if viewer.is_warden or viewer.id == household_id {
+    pairings.size == rows.size and every i in 0..rows.size { pairings[i].id == rows[i].0 }
+  }
+
+  prove if viewer.is_warden or viewer.id == household_id {
+    @safe_beds_in(pairings, household_id)
+      == rows.sum(((_, it)) => if it.guest_id == household_id and @is_safe(it) {
+        Int(it.beds)
+      } else {
+        0
+      })
+  }
+
+  pairings
+}
+
+fn State.arrangement_ids(self, household_id: Str) -> List<Text> {
+  spec in_table =
+    @arrangements.entries().filter(row => row.1.involves(household_id)).map(row => row.0)
+  claim identical(result, in_table)
+
   ids = @arrangements.all_with_key(it => it.household, household_id).keys()
-  ids.filter_map(id => @find_pairing(viewer, id))
+  prove every key in ids {
+    @arrangements.row(key) is some(it) and it.involves(household_id)
+  }
+
+  prove every key in ids {
+    any row in @arrangements.entries() { row.0 == key and row.1.involves(household_id) }
+  }
+
+  prove every row in @arrangements.entries() {
+    if row.1.involves(household_id) { in_table.has(row.0) }
+  }
+
+  prove every key in ids { in_table.has(key) }
+  prove every key in in_table { ids.has(key) }
+  proof same_members_sorted(ids, in_table, (a, b) => a < b)
+  ids
 }
 
 // The ones in which that household is the guest.
@@ -144,6 +193,19 @@ pub fn State.stays_of(self, viewer: Viewer, guest_id: Str) -> List<Pairing> {
   }
 
   @pairings_of(viewer, guest_id).filter(it => it.guest_id == guest_id)
+}
+
+// How well a household is provided for. The caller passes the clusters, which are slow to work out.
+pub fn State.cover(self, viewer: Viewer, id: Str, clusters: Clusters) -> Cover {
+  proved require @has_clusters(clusters)
+  claim succeeds == (@households.row(id) is not none and (viewer.is_warden or id == viewer.id))
+  claim if succeeds { @has_cover(id, result) }
+
+  people = @household(viewer, id).people
+  pairings = @pairings_of(viewer, id)
+  stays = pairings.filter(it => it.guest_id == id)
+  prove stays.sum(it => review.safe_beds(it, clusters)) == @safe_beds_in(pairings, id)
+  Cover(people, stays, clusters)
 }
 
 pub fn State.all_pairings(self, viewer: Viewer) -> List<Pairing> {

@@ -7,7 +7,13 @@ pub spec fn State.saved_arrangement(self, key: Str) -> Arrangement? { @arrangeme
 
 // Whether a chain of the saved links leads from one block to the other.
 pub spec fn State.is_connected(self, a: Int, b: Int) -> Bool {
-  clusters.are_connected(@links.all().keys(), a, b)
+  clusters.are_connected(@links.entries().map(row => row.0), a, b)
+}
+
+pub spec fn State.has_clusters(self, clusters: Clusters) -> Bool {
+  every a: Int {
+    every b: Int { clusters.are_together(a, b) == @is_connected(a, b) }
+  }
 }
 
 // Whether this arrangement is open, and one fire could reach both of its households.
@@ -36,6 +42,49 @@ pub spec fn State.count_needing_another_look(self, now: Moment) -> Int {
   @arrangements.all()
     .keys()
     .count(key => @arrangements.row(key) is some(it) and @needs_another_look(it, now))
+}
+
+// Whether its guests can count on its beds: they're promised, and in another cluster.
+pub spec fn State.is_safe(self, it: Arrangement) -> Bool {
+  it.status is :accepted
+    and @households.row(it.guest_id) is some(guest)
+    and @households.row(it.host_id) is some(host)
+    and not @is_connected(guest.block, host.block)
+}
+
+// All the safe beds that have been promised to this household.
+pub spec fn State.safe_beds_of(self, id: Str) -> Int {
+  @arrangements.entries()
+    .sum(((_, it)) => if it.guest_id == id and @is_safe(it) { Int(it.beds) } else { 0 })
+}
+
+// A person counts as safe just when there's a safe bed for them.
+pub spec fn State.has_cover(self, id: Str, cover: Cover) -> Bool {
+  @households.row(id) is some(saved)
+    and cover.safe == min(saved.people, @safe_beds_of(id))
+    and cover.safe + cover.asked + cover.without == saved.people
+    and cover.asked >= 0
+    and cover.without >= 0
+}
+
+// How many confirmed households have someone without a safe bed.
+pub spec fn State.count_short_of_beds(self) -> Int {
+  @households.entries().count(((id, it)) => it.is_confirmed and @safe_beds_of(id) < it.people)
+}
+
+// The same, of a list that was read from the rows.
+pub spec fn State.safe_beds_in(self, pairings: [Pairing], id: Str) -> Int {
+  pairings.sum(it => {
+    if it.guest_id == id
+        and it.status is :accepted
+        and it.guest is some(guest)
+        and it.host is some(host)
+        and not @is_connected(guest.block, host.block) {
+      Int(it.beds)
+    } else {
+      0
+    }
+  })
 }
 
 // Whether this is a saved arrangement, with its households as they are now.

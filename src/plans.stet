@@ -27,12 +27,14 @@ pub data ContactDetails { door: Text, phone: Text, needs: Text }
 
 export query mine(user: User, db: State, now: Now) -> Plan? {
   claim if succeeds and result is some(own) { is_true_plan(db, now, user.id, own) }
+  claim if succeeds and result is some(own) { db.has_cover(user.id, own.cover) }
 
   if db.has_household(viewer(user)) { plan(db, viewer(user), now, user.id) } else { none }
 }
 
 export query of(user: User, db: State, now: Now, id: Text) -> Plan {
   claim if succeeds { is_true_plan(db, now, id, result) }
+  claim if succeeds { db.has_cover(id, result.cover) }
 
   plan(db, viewer(user), now, id)
 }
@@ -51,6 +53,7 @@ spec fn is_true_plan(db: State, now: Moment, id: Str, shown: Plan) -> Bool {
 
 fn plan(db: State, asker: Viewer, now: Moment, id: Str) -> Plan {
   claim if succeeds { is_true_plan(db, now, id, result) }
+  claim if succeeds { db.has_cover(id, result.cover) }
 
   (household, clusters) = (db.household(asker, id), db.clusters())
   pairings = db.pairings_of(asker, id)
@@ -62,7 +65,7 @@ fn plan(db: State, asker: Viewer, now: Moment, id: Str) -> Plan {
   Plan {
     profile: profile(db, asker, id),
     may_speak: asker.speaks_for(id, household),
-    cover: Cover(household.people, stays, clusters),
+    cover: db.cover(asker, id, clusters),
     hosts: stays.map(it => Entry(it, clusters, now, host_details(db, asker, it.host_id))),
     guests: visits.map(it => Entry(it, clusters, now, contact_details(db, asker, it.guest_id))),
   }

@@ -145,9 +145,7 @@ pub State is store.Tables
 
 // Clusters are never saved, so they can't fall behind the links.
 pub fn State.clusters(self) -> Clusters {
-  claim every a: Int {
-    every b: Int { result.are_together(a, b) == @is_connected(a, b) }
-  }
+  claim @has_clusters(result)
 
   Clusters(@links.all().keys())
 }

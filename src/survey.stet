@@ -37,21 +37,29 @@ pub data Overview {
 const excerpt_size = 6
 
 export query overview(warden: Staff, db: State, now: Now) -> Overview {
+  claim if succeeds and warden.role >= 1 { result.uncovered.total == db.count_short_of_beds() }
   claim if succeeds and warden.role >= 1 { is_true_summary_of_flags(db, now, result.flagged) }
 
   asker = state.viewer(User.of_staff(warden))
   rows = household_rows(db, asker)
   confirmed = rows.filter(row => row.standing is not :unconfirmed)
-  uncovered = confirmed.filter(row => row.standing is not :covered)
   newcomers =
     rows.filter(row => row.standing is :unconfirmed).map(row => profile(db, asker, row.id))
   Overview {
     tallies: db.blocks.all().keys().map(block => tally(block, confirmed)),
-    uncovered: excerpt(uncovered.sorted_by(row => (Int(row.standing), row.safe - row.people))),
+    uncovered: neediest(rows),
     flagged: worst_flags(db, asker, now),
     newcomers: excerpt(newcomers),
   }
 }
+
+fn neediest(rows: [HouseholdRow]) -> Excerpt<HouseholdRow> {
+  claim result.total == rows.count(is_in_need)
+
+  excerpt(rows.filter(is_in_need).sorted_by(row => (Int(row.standing), row.safe - row.people)))
+}
+
+fn is_in_need(row: HouseholdRow) -> Bool { row.standing is not (:unconfirmed | :covered) }
 
 fn worst_flags(db: State, asker: Viewer, now: Moment) -> Excerpt<Entry> {
   claim if asker.is_warden { is_true_summary_of_flags(db, now, result) }
@@ -74,6 +82,8 @@ spec fn is_true_summary_of_flags(db: State, now: Moment, shown: Excerpt<Entry>) 
 }
 
 export query all_households(warden: Staff, db: State) -> List<HouseholdRow> {
+  claim if warden.role >= 1 { succeeds and is_true_list(db, result) }
+
   household_rows(db, state.viewer(User.of_staff(warden)))
 }
 
@@ -144,17 +154,43 @@ fn entries(db: State, asker: Viewer, now: Moment) -> List<Entry> {
   current.map(it => Entry(it, clusters, now, none))
 }
 
+// Every household has one row.
+spec fn is_true_list(db: State, rows: [HouseholdRow]) -> Bool {
+  rows.all_distinct(row => row.id)
+    and (every row in rows { is_true_row(db, row) })
+    and every id: Text {
+      db.saved_household(id) is none or rows.any(row => row.id == id)
+    }
+}
+
+// A confirmed household is "Covered" just when each of its people has a safe bed.
+spec fn is_true_row(db: State, row: HouseholdRow) -> Bool {
+  db.saved_household(row.id) is some(saved)
+    and (row.name, row.block, row.people) == (saved.name, saved.block, saved.people)
+    and row.safe == min(saved.people, db.safe_beds_of(row.id))
+    and (row.standing is :unconfirmed) != saved.is_confirmed
+    and (row.standing is :covered)
+      == (saved.is_confirmed and db.safe_beds_of(row.id) >= saved.people)
+}
+
 fn household_rows(db: State, asker: Viewer) -> List<HouseholdRow> {
+  claim if asker.is_warden { succeeds and is_true_list(db, result) }
+  claim if asker.is_warden {
+    succeeds and result.count(is_in_need) == db.count_short_of_beds()
+  }
+
   clusters = db.clusters()
   db.household_ids(asker).map(id => household_row(db, asker, clusters, id))
 }
 
 fn household_row(db: State, asker: Viewer, clusters: Clusters, id: Str) -> HouseholdRow {
+  proved require db.has_clusters(clusters)
+  claim if asker.is_warden and db.saved_household(id) is not none {
+    succeeds and result.id == id and is_true_row(db, result)
+  }
+
   Household { name, block, people, beds, is_confirmed, .. } = db.household(asker, id)
-  pairings = db.pairings_of(asker, id)
-  cover = Cover(people, pairings.filter(it => it.guest_id == id), clusters)
-  promised =
-    pairings.filter(it => it.host_id == id and it.status is :accepted).sum(it => Int(it.beds))
+  (cover, promised) = (db.cover(asker, id, clusters), db.beds_promised_by(asker, id))
   standing = if is_confirmed { standing_of(cover) } else { :unconfirmed }
   HouseholdRow { id, name, block, people, safe: cover.safe, beds, promised, standing }
 }
