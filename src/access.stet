@@ -192,6 +192,15 @@ pub fn State.stays_of(self, viewer: Viewer, guest_id: Str) -> List<Pairing> {
     viewer.is_warden or viewer.id == it.guest_id or viewer.id == it.host_id
   }
 
+  claim every it in result { @has_pairing(it) and it.guest_id == guest_id }
+  claim every key: Text {
+    if (viewer.is_warden or viewer.id == guest_id)
+        and @arrangements.row(key) is some(saved)
+        and saved.guest_id == guest_id {
+      result.any(it => it.id == key)
+    }
+  }
+
   @pairings_of(viewer, guest_id).filter(it => it.guest_id == guest_id)
 }
 
@@ -218,7 +227,9 @@ pub fn State.all_pairings(self, viewer: Viewer) -> List<Pairing> {
     if viewer.is_warden and @arrangements.row(key) is not none { result.any(it => it.id == key) }
   }
 
-  claim if viewer.is_warden { result.map(it => it.id) == @arrangements.all().keys() }
+  claim if viewer.is_warden {
+    result.map(it => it.id) == @arrangements.entries().map(row => row.0)
+  }
 
   @arrangements.all().keys().filter_map(id => @find_pairing(viewer, id))
 }

@@ -39,9 +39,7 @@ pub spec fn State.needs_another_look(self, it: Arrangement, now: Moment) -> Bool
 }
 
 pub spec fn State.count_needing_another_look(self, now: Moment) -> Int {
-  @arrangements.all()
-    .keys()
-    .count(key => @arrangements.row(key) is some(it) and @needs_another_look(it, now))
+  @arrangements.entries().count(((_, it)) => @needs_another_look(it, now))
 }
 
 // Whether its guests can count on its beds: they're promised, and in another cluster.

@@ -100,17 +100,93 @@ pub data Evacuee { household: HouseholdRow, contact: ContactDetails, hosts: List
 // Lists the whole of this block's cluster. That includes households that haven't been confirmed,
 // since someone may well be living there.
 export query roll_call(warden: Staff, db: State, now: Now, block: BlockId) -> List<Evacuee> {
+  claim if warden.role >= 1 { succeeds == db.blocks.has(block) }
+  claim if succeeds and warden.role >= 1 {
+    is_whole_cluster(db, block, result.map(line => line.household))
+  }
+
+  claim if succeeds and warden.role >= 1 {
+    every line in result { is_true_line(db, now, line) }
+  }
+
+  // The harm: nobody is sent to a home that this same fire could reach.
+  claim if succeeds and warden.role >= 1 {
+    every line in result {
+      every entry in line.hosts {
+        entry.terms.host is some(host) and not db.is_connected(block, host.block)
+      }
+    }
+  }
+
   if not db.blocks.has(block) { fail calls.not_found("That block is no longer on the map.") }
   (asker, clusters) = (state.viewer(User.of_staff(warden)), db.clusters())
+  at_risk = households_at_risk(db, asker, clusters, block)
+  roll = at_risk.map(row => evacuee(db, asker, clusters, now, row))
+  prove roll.map(line => line.household) == at_risk
+  roll
+}
+
+fn households_at_risk(
+  db: State,
+  asker: Viewer,
+  clusters: Clusters,
+  block: BlockId,
+) -> List<HouseholdRow> {
+  proved require db.has_clusters(clusters)
+  claim if asker.is_warden { succeeds and is_whole_cluster(db, block, result) }
+
   at_risk = household_rows(db, asker).filter(row => clusters.are_together(row.block, block))
-  at_risk.sorted_by(row => row.name.lower_ascii()).map(household => {
-    stays = db.stays_of(asker, household.id).filter(it => review.safe_beds(it, clusters) > 0)
-    Evacuee {
-      household,
-      contact: contact_details(db, asker, household.id) else panic("a warden may see them"),
-      hosts: stays.map(it => Entry(it, clusters, now, host_details(db, asker, it.host_id))),
+  at_risk.sorted_by(row => row.name.lower_ascii())
+}
+
+fn evacuee(
+  db: State,
+  asker: Viewer,
+  clusters: Clusters,
+  now: Moment,
+  household: HouseholdRow,
+) -> Evacuee {
+  proved require db.has_clusters(clusters)
+  claim result.household == household
+  claim if asker.is_warden { is_true_line(db, now, result) }
+
+  all = db.stays_of(asker, household.id)
+  prove every it in all {
+    (review.safe_beds(it, clusters) > 0) == is_safe_stay(db, household.id, it.id)
+  }
+
+  stays = all.filter(it => review.safe_beds(it, clusters) > 0)
+  prove every it in stays { plans.is_true_entry(db, now, Entry(it, clusters, now, none)) }
+  Evacuee {
+    household,
+    contact: contact_details(db, asker, household.id) else panic("a warden may see them"),
+    hosts: stays.map(it => Entry(it, clusters, now, host_details(db, asker, it.host_id))),
+  }
+}
+
+// Each household that a fire in this block could reach is listed once, and no other is.
+spec fn is_whole_cluster(db: State, block: BlockId, rows: [HouseholdRow]) -> Bool {
+  rows.all_distinct(row => row.id)
+    and (every row in rows { is_true_row(db, row) and db.is_connected(row.block, block) })
+    and every id: Text {
+      if db.saved_household(id) is some(saved) and db.is_connected(saved.block, block) {
+        rows.any(row => row.id == id)
+      }
     }
+}
+
+// A household is sent to just those hosts with whom it has safe beds.
+spec fn is_true_line(db: State, now: Moment, line: Evacuee) -> Bool {
+  (every entry in line.hosts {
+    plans.is_true_entry(db, now, entry) and is_safe_stay(db, line.household.id, entry.terms.id)
   })
+    and every key: Text {
+      if is_safe_stay(db, line.household.id, key) { line.hosts.any(it => it.terms.id == key) }
+    }
+}
+
+spec fn is_safe_stay(db: State, guest_id: Str, key: Str) -> Bool {
+  db.saved_arrangement(key) is some(saved) and saved.guest_id == guest_id and db.is_safe(saved)
 }
 
 fn excerpt<T: Copy + Owned>(items: [T]) -> Excerpt<T> {
