@@ -20,7 +20,7 @@
 8. A household's details are changed only by whoever speaks for it, and only a warden confirms it.
 9. Only confirmed households are suggested, ask or are asked.
 10. A household's phone number, door and needs are seen only by itself, wardens, and a host that it's asking or staying with. A guest that it has accepted sees the phone number and the door.
-11. Every household lives in a block that's on the map, and every open arrangement has both its households.
+11. Every household lives in a block that's on the map and has its contact details saved, and every open arrangement has both its households.
 
 ### Who may see and do what
 | Who | Sees | Does |

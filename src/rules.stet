@@ -70,7 +70,7 @@ pub State is saved_state.Stored {
 
   // These are true of all the rows, so a new release also tests those that it starts with.
   fn invariants(before: State, after: State, edit checks: saved_state.Checks) {
-    State { blocks, households, arrangements, promised, .. } = after
+    State { blocks, households, contacts, arrangements, promised, .. } = after
 
     blocks_exist = households.all_new_values(
       before.households,
@@ -83,6 +83,15 @@ pub State is saved_state.Stored {
       )
     kept_blocks = checks.keeps_rule("every household's block is on the map", blocks_exist)
     proved require kept_blocks
+
+    // One household without them would stop its whole cluster's roll call from being shown.
+    contacts_match = households.all_changes(
+      before.households,
+      (id, _, _) => after.has_own_contact(id),
+    ) and contacts.all_changes(before.contacts, (id, _, _) => after.has_own_contact(id))
+    kept_contacts =
+      checks.keeps_rule("contact details come and go with their household", contacts_match)
+    proved require kept_contacts
 
     households_exist = arrangements.all_changes(before.arrangements, (_, _, became) => {
       arrangement = became else return true
@@ -149,6 +158,10 @@ fn may_change_arrangement(
   }
 
   earlier.status.is_open() and is_same_request and is_own_word
+}
+
+fn State.has_own_contact(self, id: Str) -> Bool {
+  if @households.has(id) { @contacts.get(id)?.owner == id } else { not @contacts.has(id) }
 }
 
 fn State.has_both_households(self, arrangement: Arrangement) -> Bool {

@@ -19,6 +19,7 @@ fn sample_state() -> State {
     }
 
     sample.households.insert(id, household)
+    sample.contacts.insert(id, contact_of(id))
   }
 
   force(edit sample, "ann", "cy", :asked)
@@ -44,6 +45,10 @@ fn living_in(block: BlockId) -> Household {
 
 fn change(edit db: State, id: Str, make_edit: fn(edit Household)) {
   expect db.households.update(id, household => make_edit(edit household))
+}
+
+fn contact_of(id: Str, door: Door = "Green") -> Private<Contact> {
+  Private(id, Contact { door, phone: "", needs: "" })
 }
 
 fn some_link() -> Link { Link { warden_id: "wes", recorded_at: Moment.epoch() } }
@@ -92,7 +97,7 @@ test "only whoever speaks for a household changes it" {
   expect broken_rule("bo", as_resident, db => db.households.put("ed", living_in(1))) == rule
   expect broken_rule("bo", as_resident, db => db.households.remove("di")) == rule
 
-  contact = Private("ann", Contact { door: "Blue", phone: "", needs: "" })
+  contact = contact_of("ann", door: "Blue")
   expect broken_rule("ann", as_resident, db => db.contacts.put("ann", contact)) is none
   expect broken_rule("wes", as_warden, db => db.contacts.put("ann", contact)) == rule
 }
@@ -146,8 +151,20 @@ test "only confirmed households in different clusters are matched" {
   }) == rule
 }
 
+fn erase(edit db: State, id: Str) {
+  db.households.remove(id)
+  db.contacts.remove(id)
+}
+
+test "contact details come and go with their household" {
+  rule = "contact details come and go with their household"
+  expect broken_rule("di", as_resident, db => erase(edit db, "di")) is none
+  expect broken_rule("di", as_resident, db => db.households.remove("di")) == rule
+  expect broken_rule("ed", as_resident, db => db.households.put("ed", living_in(1))) == rule
+}
+
 test "an open arrangement has both its households" {
-  expect broken_rule("wes", as_warden, db => db.households.remove(each("ann", "cy")))
+  expect broken_rule("wes", as_warden, db => erase(edit db, each("ann", "cy")))
     == "an open arrangement has both its households"
 }
 
