@@ -111,6 +111,10 @@ fn State.find_pairing(self, viewer: Viewer, id: Str) -> Pairing? {
 
   arrangement = try @arrangements.get(id)
   if not (viewer.is_warden or arrangement.involves(viewer.id)) { return none }
+  @pair_up(id, arrangement)
+}
+
+fn State.pair_up(self, id: Str, arrangement: Arrangement) -> Pairing {
   Arrangement { guest_id, host_id, beds, status, changed_at, agreed } = arrangement
   (guest, host) = (@households.get(guest_id), @households.get(host_id))
   Pairing { id, guest_id, host_id, guest, host, beds, status, changed_at, agreed }
@@ -142,6 +146,10 @@ pub fn State.pairings_of(self, viewer: Viewer, household_id: Str) -> List<Pairin
 
   claim if viewer.is_warden or viewer.id == household_id {
     @safe_beds_in(result, household_id) == @safe_beds_of(household_id)
+  }
+
+  claim if viewer.is_warden or viewer.id == household_id {
+    identical(result, @rows_of(household_id).map(row => @pair_up(row.0, row.1)))
   }
 
   pairings = @arrangement_ids(household_id).filter_map(id => @find_pairing(viewer, id))
@@ -256,6 +264,7 @@ fn State.check_speaks_for(self, viewer: Viewer, household_id: Str, refusal: Lite
 // This is the only way to look inside a saved Contact. A guest shares all their details by asking,
 // and a host shares all but their needs by accepting.
 pub fn State.contact(self, viewer: Viewer, id: Str) -> Contact? {
+  claim identical(result, @contact_for(viewer, id))
   claim if result is not none { @may_see_door(viewer, id) }
   claim if result is some(contact) and contact.needs != "" { @may_see_needs(viewer, id) }
 
@@ -274,24 +283,4 @@ pub fn State.contact(self, viewer: Viewer, id: Str) -> Contact? {
 
 fn State.own_open_arrangements(self, viewer: Viewer) -> List<Arrangement> {
   @arrangements.all_with_key(it => it.open, viewer.id).values()
-}
-
-// Rule 10 in NOTES.md, in terms of the saved rows.
-pub spec fn State.may_see_needs(self, viewer: Viewer, id: Str) -> Bool {
-  viewer.is_warden or viewer.id == id or any key: Text {
-    @arrangements.row(key) is some(it)
-      and it.guest_id == id
-      and it.host_id == viewer.id
-      and it.status is :asked | :accepted
-  }
-}
-
-// The phone number goes with the door.
-pub spec fn State.may_see_door(self, viewer: Viewer, id: Str) -> Bool {
-  @may_see_needs(viewer, id) or any key: Text {
-    @arrangements.row(key) is some(it)
-      and it.host_id == id
-      and it.guest_id == viewer.id
-      and it.status is :accepted
-  }
 }

@@ -97,3 +97,105 @@ pub spec fn State.has_pairing(self, pairing: Pairing) -> Bool {
     and pairing.changed_at == saved.changed_at
     and pairing.agreed == saved.agreed
 }
+
+// ## Secrets
+
+// Rule 10 in NOTES.md.
+pub spec fn State.may_see_needs(self, viewer: Viewer, id: Str) -> Bool {
+  viewer.is_warden or viewer.id == id or any key: Text {
+    @arrangements.row(key) is some(it)
+      and it.guest_id == id
+      and it.host_id == viewer.id
+      and it.status is :asked | :accepted
+  }
+}
+
+// The phone number goes with the door.
+pub spec fn State.may_see_door(self, viewer: Viewer, id: Str) -> Bool {
+  @may_see_needs(viewer, id) or any key: Text {
+    @arrangements.row(key) is some(it)
+      and it.host_id == id
+      and it.guest_id == viewer.id
+      and it.status is :accepted
+  }
+}
+
+// All that this viewer may know of a household's contact details.
+pub spec fn State.contact_for(self, viewer: Viewer, id: Str) -> Contact? {
+  if @contacts.row(id) is some(stored)
+      and stored.read(private_rows.read_as(id)) is some(saved)
+      and @may_see_door(viewer, id) {
+    if @may_see_needs(viewer, id) {
+      saved
+    } else {
+      Contact { door: saved.door, phone: saved.phone, needs: "" }
+    }
+  } else {
+    none
+  }
+}
+
+// Whether two States differ only in what rules 5 and 10 hide from this viewer, and in the totals.
+pub spec fn State.differs_only_in_secrets(self, other: State, viewer: Viewer) -> Bool {
+  identical(other, State {
+    ..self,
+    contacts: other.contacts,
+    arrangements: other.arrangements,
+    promised: other.promised,
+  })
+    and (every key: Text {
+      identical(@arrangement_for(viewer, key), other.arrangement_for(viewer, key))
+    })
+    and every id: Text {
+      identical(@contact_for(viewer, id), other.contact_for(viewer, id))
+    }
+}
+
+// Rule 5 in NOTES.md.
+pub spec fn State.arrangement_for(self, viewer: Viewer, key: Str) -> Arrangement? {
+  if @arrangements.row(key) is some(it)
+      and (viewer.is_warden or viewer.id == it.guest_id or viewer.id == it.host_id) {
+    some(it)
+  } else {
+    none
+  }
+}
+
+pub spec fn State.has_same_totals(self, other: State) -> Bool {
+  identical(@promised, other.promised)
+}
+
+// The arrangements in which this household is the guest or the host.
+pub spec fn State.rows_of(self, id: Str) -> [(Text, Arrangement)] {
+  @arrangements.entries().filter(((_, it)) => it.guest_id == id or it.host_id == id)
+}
+
+pub proof fn State.shows_same_rows(self, other: State, viewer: Viewer, id: Str) {
+  require @differs_only_in_secrets(other, viewer), viewer.is_warden or viewer.id == id
+  claim identical(@rows_of(id), other.rows_of(id))
+
+  prove every row in @rows_of(id) { identical(other.arrangement_for(viewer, row.0), some(row.1)) }
+  prove every row in other.rows_of(id) { identical(@arrangement_for(viewer, row.0), some(row.1)) }
+  prove every row in @rows_of(id) {
+    any same in other.arrangements.entries() { identical(same, row) }
+  }
+
+  prove every row in other.rows_of(id) {
+    any same in @arrangements.entries() { identical(same, row) }
+  }
+
+  same_members_sorted(@rows_of(id), other.rows_of(id), (a, b) => a.0 < b.0)
+}
+
+pub proof fn State.shows_same_pairings(self, other: State, viewer: Viewer, id: Str) {
+  require @differs_only_in_secrets(other, viewer)
+  claim if viewer.is_warden or viewer.id == id {
+    identical(@pairings_of(viewer, id), other.pairings_of(viewer, id))
+  }
+
+  claim if viewer.is_warden or viewer.id == id {
+    identical(@stays_of(viewer, id), other.stays_of(viewer, id))
+  }
+
+  if viewer.is_warden or viewer.id == id { @shows_same_rows(other, viewer, id) }
+}

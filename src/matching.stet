@@ -1,9 +1,10 @@
 // Suggests hosts to a household that still needs beds.
 import text_search
 import server/backend { Now, User }
+import server/store
 import ../share/grid
 import ./review { Cover }
-import ./state { BlockId, Candidate, State, viewer }
+import ./state { Block, BlockId, Candidate, State, viewer }
 
 // `beds` is how many of the people who still need one the host has room for. It's never more, so
 // that it says as little as it can about the host's other guests.
@@ -40,9 +41,7 @@ export query search(
       and text_search.contains(host.name, name)
   })
 
-  ranked = hosts
-    .map(host => suggestion(host, needed))
-    .sorted_by(host => (-host.beds, distance(db, guest.block, host.block)))
+  ranked = rank(hosts.map(host => suggestion(host, needed)), db.blocks, guest.block)
   Suggestions { best: copy ranked[..min(limit, ranked.size)], total: ranked.size }
 }
 
@@ -50,8 +49,16 @@ fn suggestion(host: Candidate, needed: Int) -> Suggestion {
   Suggestion { id: host.id, name: host.name, block: host.block, beds: min(host.free, needed) }
 }
 
-fn distance(db: State, from: BlockId, to: BlockId) -> Int {
+fn rank(
+  hosts: [Suggestion],
+  blocks: store.Table<BlockId, Block>,
+  home: BlockId,
+) -> List<Suggestion> {
+  hosts.sorted_by(host => (-host.beds, distance(blocks, home, host.block)))
+}
+
+fn distance(blocks: store.Table<BlockId, Block>, from: BlockId, to: BlockId) -> Int {
   (some(start), some(end)) =
-    (db.blocks.get(from), db.blocks.get(to)) else panic("households live on the map")
+    (blocks.get(from), blocks.get(to)) else panic("households live on the map")
   grid.distance_squared(start.square, end.square)
 }

@@ -56,9 +56,7 @@ fn plan(db: State, asker: Viewer, now: Moment, id: Str) -> Plan {
   claim if succeeds { db.has_cover(id, result.cover) }
 
   (household, clusters) = (db.household(asker, id), db.clusters())
-  pairings = db.pairings_of(asker, id)
-    .filter(it => review.is_current(it, now))
-    .sorted_by(it => it.changed_at)
+  pairings = current(db.pairings_of(asker, id), now)
   prove every it in pairings { is_true_entry(db, now, Entry(it, clusters, now, none)) }
   (stays, visits) =
     (pairings.filter(it => it.guest_id == id), pairings.filter(it => it.host_id == id))
@@ -69,6 +67,11 @@ fn plan(db: State, asker: Viewer, now: Moment, id: Str) -> Plan {
     hosts: stays.map(it => Entry(it, clusters, now, host_details(db, asker, it.host_id))),
     guests: visits.map(it => Entry(it, clusters, now, contact_details(db, asker, it.guest_id))),
   }
+}
+
+// Those that are open or have closed lately, in the order that they last changed.
+fn current(pairings: [Pairing], now: Moment) -> List<Pairing> {
+  pairings.filter(it => review.is_current(it, now)).sorted_by(it => it.changed_at)
 }
 
 pub fn Entry.new(
