@@ -63,6 +63,17 @@ pub data Candidate { id: Text, name: Text, block: BlockId, free: Int }
 // The confirmed households that have a bed free, in any cluster. A household that hasn't been
 // confirmed itself is told of none.
 pub fn State.hosts_for(self, viewer: Viewer, guest_id: Str) -> List<Candidate> {
+  claim if succeeds { result.all_distinct(it => it.id) }
+  claim if succeeds and @households.row(guest_id)?.is_confirmed == true {
+    every id: Text {
+      if @households.row(id) is some(host)
+          and host.is_confirmed
+          and host.beds > (@promised.row(id) else 0) {
+        result.any(it => it.id == id and it.block == host.block)
+      }
+    }
+  }
+
   if not @household(viewer, guest_id).is_confirmed { return [] }
   @households.all().keys().filter_map(id => @candidate(id))
 }
@@ -75,16 +86,6 @@ fn State.candidate(self, id: Str) -> Candidate? {
   } else {
     none
   }
-}
-
-// What has to be true of every suggestion, in terms of the saved rows.
-pub spec fn State.may_be_suggested(self, guest_id: Str, host_id: Str, beds: Int) -> Bool {
-  @households.row(guest_id) is some(guest)
-    and @households.row(host_id) is some(host)
-    and guest.is_confirmed
-    and host.is_confirmed
-    and not @is_connected(guest.block, host.block)
-    and 1 <= beds <= host.beds - (@promised.row(host_id) else 0)
 }
 
 // ## Arrangements
@@ -145,29 +146,10 @@ pub fn State.pairings_of(self, viewer: Viewer, household_id: Str) -> List<Pairin
   }
 
   claim if viewer.is_warden or viewer.id == household_id {
-    @safe_beds_in(result, household_id) == @safe_beds_of(household_id)
-  }
-
-  claim if viewer.is_warden or viewer.id == household_id {
     identical(result, @rows_of(household_id).map(row => @pair_up(row.0, row.1)))
   }
 
-  pairings = @arrangement_ids(household_id).filter_map(id => @find_pairing(viewer, id))
-  spec rows = @arrangements.entries().filter(row => row.1.involves(household_id))
-  prove if viewer.is_warden or viewer.id == household_id {
-    pairings.size == rows.size and every i in 0..rows.size { pairings[i].id == rows[i].0 }
-  }
-
-  prove if viewer.is_warden or viewer.id == household_id {
-    @safe_beds_in(pairings, household_id)
-      == rows.sum(((_, it)) => if it.guest_id == household_id and @is_safe(it) {
-        Int(it.beds)
-      } else {
-        0
-      })
-  }
-
-  pairings
+  @arrangement_ids(household_id).filter_map(id => @find_pairing(viewer, id))
 }
 
 fn State.arrangement_ids(self, household_id: Str) -> List<Text> {
@@ -209,6 +191,8 @@ pub fn State.stays_of(self, viewer: Viewer, guest_id: Str) -> List<Pairing> {
     }
   }
 
+  claim if viewer.is_warden or viewer.id == guest_id { @are_stays_of(guest_id, result) }
+
   @pairings_of(viewer, guest_id).filter(it => it.guest_id == guest_id)
 }
 
@@ -218,10 +202,8 @@ pub fn State.cover(self, viewer: Viewer, id: Str, clusters: Clusters) -> Cover {
   claim succeeds == (@households.row(id) is not none and (viewer.is_warden or id == viewer.id))
   claim if succeeds { @has_cover(id, result) }
 
-  people = @household(viewer, id).people
-  pairings = @pairings_of(viewer, id)
-  stays = pairings.filter(it => it.guest_id == id)
-  prove stays.sum(it => review.safe_beds(it, clusters)) == @safe_beds_in(pairings, id)
+  (people, stays) = (@household(viewer, id).people, @stays_of(viewer, id))
+  proof @stays_add_up(id, stays, clusters)
   Cover(people, stays, clusters)
 }
 

@@ -50,6 +50,21 @@ pub spec fn State.is_safe(self, it: Arrangement) -> Bool {
     and not @is_connected(guest.block, host.block)
 }
 
+// All the beds that this household is waiting to hear about, from hosts in another cluster.
+pub spec fn State.requested_beds_of(self, id: Str) -> Int {
+  @arrangements.entries().sum(((_, it)) => {
+    if it.guest_id == id
+        and it.status is :asked
+        and @households.row(it.guest_id) is some(guest)
+        and @households.row(it.host_id) is some(host)
+        and not @is_connected(guest.block, host.block) {
+      Int(it.beds)
+    } else {
+      0
+    }
+  })
+}
+
 // All the safe beds that have been promised to this household.
 pub spec fn State.safe_beds_of(self, id: Str) -> Int {
   @arrangements.entries()
@@ -61,28 +76,12 @@ pub spec fn State.has_cover(self, id: Str, cover: Cover) -> Bool {
   @households.row(id) is some(saved)
     and cover.safe == min(saved.people, @safe_beds_of(id))
     and cover.safe + cover.asked + cover.without == saved.people
-    and cover.asked >= 0
-    and cover.without >= 0
+    and cover.without == max(0, saved.people - @safe_beds_of(id) - @requested_beds_of(id))
 }
 
 // How many confirmed households have someone without a safe bed.
 pub spec fn State.count_short_of_beds(self) -> Int {
   @households.entries().count(((id, it)) => it.is_confirmed and @safe_beds_of(id) < it.people)
-}
-
-// The same, of a list that was read from the rows.
-pub spec fn State.safe_beds_in(self, pairings: [Pairing], id: Str) -> Int {
-  pairings.sum(it => {
-    if it.guest_id == id
-        and it.status is :accepted
-        and it.guest is some(guest)
-        and it.host is some(host)
-        and not @is_connected(guest.block, host.block) {
-      Int(it.beds)
-    } else {
-      0
-    }
-  })
 }
 
 // Whether this is a saved arrangement, with its households as they are now.
@@ -96,6 +95,44 @@ pub spec fn State.has_pairing(self, pairing: Pairing) -> Bool {
     and pairing.status == saved.status
     and pairing.changed_at == saved.changed_at
     and pairing.agreed == saved.agreed
+}
+
+// ## Hosts
+
+// What has to be true of every suggestion, in terms of the saved rows.
+pub spec fn State.may_be_suggested(self, guest_id: Str, host_id: Str, beds: Int) -> Bool {
+  @households.row(guest_id) is some(guest)
+    and @households.row(host_id) is some(host)
+    and guest.is_confirmed
+    and host.is_confirmed
+    and not @is_connected(guest.block, host.block)
+    and 1 <= beds <= host.beds - (@promised.row(host_id) else 0)
+}
+
+// How many beds the guest may ask this host for, which is 0 if they may not ask.
+pub spec fn State.room_for(self, guest_id: Str, host_id: Str, now: Moment) -> Int {
+  if @households.row(guest_id) is some(guest)
+      and @households.row(host_id) is some(host)
+      and guest.is_confirmed
+      and host.is_confirmed
+      and not @is_connected(guest.block, host.block)
+      and not @is_left_alone(guest_id, host_id, now) {
+    free = host.beds - (@promised.row(host_id) else 0)
+    needed = guest.people - @safe_beds_of(guest_id) - @requested_beds_of(guest_id)
+    max(0, min(free, needed))
+  } else {
+    0
+  }
+}
+
+// Whether the host has yet to answer this guest, or has lately said no or been asked three times.
+pub spec fn State.is_left_alone(self, guest_id: Str, host_id: Str, now: Moment) -> Bool {
+  theirs =
+    @arrangements.entries().filter(((_, it)) => it.guest_id == guest_id and it.host_id == host_id)
+  recent = theirs.filter(((_, it)) => now - it.changed_at < 24h * 30)
+  theirs.count(((_, it)) => it.status is :asked) > 0
+    or recent.count(((_, it)) => it.status is :declined | :withdrawn) > 0
+    or recent.size >= 3
 }
 
 // ## Secrets
@@ -163,39 +200,4 @@ pub spec fn State.arrangement_for(self, viewer: Viewer, key: Str) -> Arrangement
 
 pub spec fn State.has_same_totals(self, other: State) -> Bool {
   identical(@promised, other.promised)
-}
-
-// The arrangements in which this household is the guest or the host.
-pub spec fn State.rows_of(self, id: Str) -> [(Text, Arrangement)] {
-  @arrangements.entries().filter(((_, it)) => it.guest_id == id or it.host_id == id)
-}
-
-pub proof fn State.shows_same_rows(self, other: State, viewer: Viewer, id: Str) {
-  require @differs_only_in_secrets(other, viewer), viewer.is_warden or viewer.id == id
-  claim identical(@rows_of(id), other.rows_of(id))
-
-  prove every row in @rows_of(id) { identical(other.arrangement_for(viewer, row.0), some(row.1)) }
-  prove every row in other.rows_of(id) { identical(@arrangement_for(viewer, row.0), some(row.1)) }
-  prove every row in @rows_of(id) {
-    any same in other.arrangements.entries() { identical(same, row) }
-  }
-
-  prove every row in other.rows_of(id) {
-    any same in @arrangements.entries() { identical(same, row) }
-  }
-
-  same_members_sorted(@rows_of(id), other.rows_of(id), (a, b) => a.0 < b.0)
-}
-
-pub proof fn State.shows_same_pairings(self, other: State, viewer: Viewer, id: Str) {
-  require @differs_only_in_secrets(other, viewer)
-  claim if viewer.is_warden or viewer.id == id {
-    identical(@pairings_of(viewer, id), other.pairings_of(viewer, id))
-  }
-
-  claim if viewer.is_warden or viewer.id == id {
-    identical(@stays_of(viewer, id), other.stays_of(viewer, id))
-  }
-
-  if viewer.is_warden or viewer.id == id { @shows_same_rows(other, viewer, id) }
 }

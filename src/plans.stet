@@ -58,6 +58,16 @@ fn plan(db: State, asker: Viewer, now: Moment, id: Str) -> Plan {
   (household, clusters) = (db.household(asker, id), db.clusters())
   pairings = current(db.pairings_of(asker, id), now)
   prove every it in pairings { is_true_entry(db, now, Entry(it, clusters, now, none)) }
+  prove every key: Text {
+    if db.saved_arrangement(key) is some(saved)
+        and saved.status.is_open()
+        and (saved.guest_id == id or saved.host_id == id) {
+      pairings.any(
+        it => it.id == key and it.guest_id == saved.guest_id and it.host_id == saved.host_id
+      )
+    }
+  }
+
   (stays, visits) =
     (pairings.filter(it => it.guest_id == id), pairings.filter(it => it.host_id == id))
   Plan {
@@ -71,6 +81,9 @@ fn plan(db: State, asker: Viewer, now: Moment, id: Str) -> Plan {
 
 // Those that are open or have closed lately, in the order that they last changed.
 fn current(pairings: [Pairing], now: Moment) -> List<Pairing> {
+  claim every it in result { pairings.has(it) }
+  claim every it in pairings { not it.status.is_open() or result.has(it) }
+
   pairings.filter(it => review.is_current(it, now)).sorted_by(it => it.changed_at)
 }
 

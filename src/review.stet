@@ -38,11 +38,12 @@ pub fn is_current(pairing: Pairing, now: Moment) -> Bool {
 
 // Keeps a host from being pestered. `stays` are the arrangements of the household that would ask.
 pub fn reason_not_to_ask(stays: [Pairing], host_id: Str, now: Moment) -> Literal? {
-  theirs = stays.filter(it => it.host_id == host_id)
-  if theirs.any(it => it.status is :asked) { return "They've already been asked." }
+  if stays.count(it => it.host_id == host_id and it.status is :asked) > 0 {
+    return "They've already been asked."
+  }
 
-  recent = theirs.filter(it => now - it.changed_at < time_remembered)
-  if recent.any(it => it.status is :declined | :withdrawn) {
+  recent = stays.filter(it => it.host_id == host_id and now - it.changed_at < time_remembered)
+  if recent.count(it => it.status is :declined | :withdrawn) > 0 {
     return "They've said no in the last 30 days."
   }
 

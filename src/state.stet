@@ -1,6 +1,6 @@
 // What the server saves. rules.stet has the rules that every change has to follow, and
 // access.stet says who may see and do what.
-part access, facts, ledger, register, rules
+part access, facts, ledger, lemmas, register, rules
 
 import calls
 import server/backend { User }

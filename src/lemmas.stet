@@ -1,0 +1,73 @@
+// Steps of proofs, which lead from the lists that access.stet reads to the words in facts.stet.
+part of state
+
+// The arrangements in which this household is the guest or the host.
+pub spec fn State.rows_of(self, id: Str) -> [(Text, Arrangement)] {
+  @arrangements.entries().filter(((_, it)) => it.guest_id == id or it.host_id == id)
+}
+
+pub proof fn State.shows_same_rows(self, other: State, viewer: Viewer, id: Str) {
+  require @differs_only_in_secrets(other, viewer), viewer.is_warden or viewer.id == id
+  claim identical(@rows_of(id), other.rows_of(id))
+
+  prove every row in @rows_of(id) { identical(other.arrangement_for(viewer, row.0), some(row.1)) }
+  prove every row in other.rows_of(id) { identical(@arrangement_for(viewer, row.0), some(row.1)) }
+  prove every row in @rows_of(id) {
+    any same in other.arrangements.entries() { identical(same, row) }
+  }
+
+  prove every row in other.rows_of(id) {
+    any same in @arrangements.entries() { identical(same, row) }
+  }
+
+  same_members_sorted(@rows_of(id), other.rows_of(id), (a, b) => a.0 < b.0)
+}
+
+pub proof fn State.shows_same_pairings(self, other: State, viewer: Viewer, id: Str) {
+  require @differs_only_in_secrets(other, viewer)
+  claim if viewer.is_warden or viewer.id == id {
+    identical(@pairings_of(viewer, id), other.pairings_of(viewer, id))
+  }
+
+  claim if viewer.is_warden or viewer.id == id {
+    identical(@stays_of(viewer, id), other.stays_of(viewer, id))
+  }
+
+  if viewer.is_warden or viewer.id == id { @shows_same_rows(other, viewer, id) }
+}
+
+// Whether these are just the arrangements in which that household is the guest.
+pub spec fn State.are_stays_of(self, id: Str, stays: [Pairing]) -> Bool {
+  identical(stays, @rows_of(id).map(row => @pair_up(row.0, row.1)).filter(it => it.guest_id == id))
+}
+
+pub proof fn State.stays_add_up(self, id: Str, stays: [Pairing], clusters: Clusters) {
+  require @are_stays_of(id, stays), @has_clusters(clusters)
+  claim stays.sum(it => review.safe_beds(it, clusters)) == @safe_beds_of(id)
+  claim stays
+      .filter(it => it.status is :asked and review.is_across_firebreak(it, clusters))
+      .sum(it => Int(it.beds))
+    == @requested_beds_of(id)
+}
+
+pub proof fn State.stays_tell_whom_to_leave(
+  self,
+  id: Str,
+  stays: [Pairing],
+  host_id: Str,
+  now: Moment,
+) {
+  require @are_stays_of(id, stays)
+  claim (review.reason_not_to_ask(stays, host_id, now) is not none)
+    == @is_left_alone(id, host_id, now)
+
+  spec rows =
+    @arrangements.entries().filter(((_, it)) => it.guest_id == id and it.host_id == host_id)
+  spec recent_rows = rows.filter(((_, it)) => now - it.changed_at < 24h * 30)
+  spec recent = stays.filter(it => it.host_id == host_id and now - it.changed_at < 24h * 30)
+  prove stays.count(it => it.host_id == host_id and it.status is :asked)
+    == rows.count(((_, it)) => it.status is :asked)
+  prove recent.count(it => it.status is :declined | :withdrawn)
+    == recent_rows.count(((_, it)) => it.status is :declined | :withdrawn)
+  prove recent.size == recent_rows.size
+}
