@@ -4,6 +4,7 @@ import unicode
 import server/backend { Staff, Tx, User }
 import ../share/grid { Square }
 import ./account
+import ./clusters { Clusters, link_joins }
 import ./notices
 import ./review
 import ./state { Block, BlockId, BlockName, Link, State }
@@ -15,6 +16,12 @@ pub data MapLink { first: BlockId, second: BlockId, warden: Text, recorded_at: M
 pub data SettlementMap { blocks: List<MapBlock>, links: List<MapLink> }
 
 export query map(_: User, db: State) -> SettlementMap {
+  claim succeeds and every a in result.blocks {
+    every b in result.blocks { (a.cluster == b.cluster) == db.is_connected(a.id, b.id) }
+  }
+
+  claim succeeds and every id: BlockId { db.blocks.has(id) == result.blocks.any(it => it.id == id) }
+
   clusters = db.clusters()
   blocks = db.blocks.all().map(row => {
     Block { name, square } = row.value()
@@ -79,16 +86,33 @@ export mutation link(
   one: BlockId,
   other: BlockId,
 ) -> Int {
+  claim succeeds == (one != other and old db.blocks.has(one) and old db.blocks.has(other))
+
+  // A fire that could reach one of the two blocks can now reach all that the other can.
+  claim if succeeds {
+    every a: Int {
+      every b: Int {
+        if (old db).is_connected(a, one) and (old db).is_connected(other, b) {
+          db.is_connected(a, b)
+        }
+      }
+    }
+  }
+
   _ = (find(db, one), find(db, other))
   if one == other { fail calls.invalid("Choose two different blocks.") }
 
   // If another warden has just recorded it, their name stays on it.
   key = link_key(one, other)
-  if db.links.has(key) { return 0 }
-  before = db.clusters()
-  db.links.insert(key, Link { warden_id: warden.id, recorded_at: tx.now })
-  after = db.clusters()
+  earlier = db.links.all().keys()
+  if not db.links.has(key) {
+    db.links.insert(key, Link { warden_id: warden.id, recorded_at: tx.now })
+  }
 
+  later = db.links.all().keys()
+  proof link_joins(earlier, later, one, other)
+
+  (before, after) = (Clusters(earlier), Clusters(later))
   affected = db.all_pairings(state.viewer(User.of_staff(warden))).filter(it => {
     it.status.is_open()
       and review.is_across_firebreak(it, before)

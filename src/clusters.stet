@@ -68,6 +68,53 @@ pub proof fn fire_stays_in_its_cluster(links: [Pair], path: [Int]) {
   }
 }
 
+// A link joins all of one block's cluster to all of the other's.
+pub proof fn link_joins(before: [Pair], after: [Pair], one: Int, other: Int) {
+  require every link in before { after.has(link) }
+  require after.has((one, other)) or after.has((other, one))
+  claim every a: Int {
+    every b: Int {
+      if are_connected(before, a, one) and are_connected(before, other, b) {
+        are_connected(after, a, b)
+      }
+    }
+  }
+
+  link_connects(after, one, other)
+  more_links_only_join(before, after)
+  chains_join(after)
+}
+
+// Adding links, in any order, never parts two blocks.
+proof fn more_links_only_join(fewer: [Pair], more: [Pair]) {
+  require every link in fewer { more.has(link) }
+  claim every a: Int {
+    every b: Int { not are_connected(fewer, a, b) or are_connected(more, a, b) }
+  }
+
+  chains_join(more)
+  if fewer.last() is some((first, second)) {
+    link_connects(more, first, second)
+    link_connects(more, second, first)
+    more_links_only_join(fewer[..fewer.size - 1], more)
+  } else {
+    prove every a: Int { are_connected(more, a, a) } by { link_connects(more, a, a) }
+  }
+}
+
+proof fn chains_join(links: [Pair]) {
+  claim every a: Int {
+    every b: Int {
+      every c: Int {
+        not (are_connected(links, a, b) and are_connected(links, b, c))
+          or are_connected(links, a, c)
+      }
+    }
+  }
+
+  if links.size > 0 { chains_join(links[..links.size - 1]) }
+}
+
 proof fn link_connects(links: [Pair], a: Int, b: Int) {
   claim if a == b or links.has((a, b)) or links.has((b, a)) { are_connected(links, a, b) }
 

@@ -125,6 +125,27 @@ pub spec fn State.room_for(self, guest_id: Str, host_id: Str, now: Moment) -> In
   }
 }
 
+// Whether this person may promise that many beds, or all that the guests now need if that's fewer.
+pub spec fn State.may_accept(self, viewer: Viewer, key: Str, offered: Int) -> Bool {
+  @arrangements.row(key) is some(it)
+    and it.status is :asked | :accepted
+    and @may_speak_for(viewer, it.host_id)
+    and @households.row(it.guest_id) is some(guest)
+    and @households.row(it.host_id) is some(host)
+    and guest.is_confirmed
+    and host.is_confirmed
+    and not @is_connected(guest.block, host.block)
+    and offered <= it.beds
+    and (@promised.row(it.host_id) else 0) + min(offered, guest.people)
+      <= host.beds + if it.status is :accepted { Int(it.beds) } else { 0 }
+}
+
+// Rule 7 in NOTES.md.
+pub spec fn State.may_speak_for(self, viewer: Viewer, id: Str) -> Bool {
+  @households.row(id) is some(it)
+    and if it.has_account { viewer.id == id } else { viewer.is_warden }
+}
+
 // Whether the host has yet to answer this guest, or has lately said no or been asked three times.
 pub spec fn State.is_left_alone(self, guest_id: Str, host_id: Str, now: Moment) -> Bool {
   theirs =

@@ -11,6 +11,21 @@ pub fn State.ask(
   host_id: Str,
   beds: People,
 ) {
+  // The rules would all hold if every request were refused, so this says just which are taken.
+  claim succeeds
+    == ((old self).may_speak_for(viewer, guest_id)
+      and beds <= (old self).room_for(guest_id, host_id, now))
+  claim if succeeds {
+    any key: Text {
+      (old @arrangements).row(key) is none
+        and @arrangements.row(key) is some(it)
+        and it.guest_id == guest_id
+        and it.host_id == host_id
+        and it.beds == beds
+        and it.status is :asked
+    }
+  }
+
   guest = @household_to_speak_for(viewer, guest_id)
   if not guest.is_confirmed {
     fail calls.forbidden("A warden has to confirm this household first.")
@@ -20,8 +35,13 @@ pub fn State.ask(
   @check_apart(guest, host)
 
   stays = @stays_of(viewer, guest_id)
+  proof @stays_tell_whom_to_leave(guest_id, stays, host_id, now)
   if review.reason_not_to_ask(stays, host_id, now) is some(reason) { fail calls.invalid(reason) }
-  check_needed(guest, Cover(guest.people, stays, @clusters()), beds)
+  clusters = @clusters()
+  proof @stays_add_up(guest_id, stays, clusters)
+  cover = Cover(guest.people, stays, clusters)
+  prove @has_cover(guest_id, cover)
+  check_needed(guest, cover, beds)
   if beds > host.beds - @beds_promised(host_id) {
     fail calls.invalid("{host.name} doesn't have room for that many.")
   }
@@ -60,6 +80,15 @@ fn State.check_apart(self, guest: Household, host: Household) {
 
 // The host promises some or all of the beds that were asked for, or confirms an earlier promise.
 pub fn State.accept(edit self, viewer: Viewer, now: Moment, id: Str, offered: People) {
+  claim succeeds == (old self).may_accept(viewer, id, offered)
+  claim if succeeds {
+    @arrangements.row(id) is some(it)
+      and @is_safe(it)
+      and not @needs_another_look(it, now)
+      and @households.row(it.guest_id) is some(guest)
+      and it.beds == min(offered, guest.people)
+  }
+
   arrangement = @open_arrangement(viewer, id)
   @check_speaks_for(viewer, arrangement.host_id, "Only the host can answer.")
   (guest, host) = (@confirmed(arrangement.guest_id), @confirmed(arrangement.host_id))

@@ -44,10 +44,7 @@ pub spec fn State.are_stays_of(self, id: Str, stays: [Pairing]) -> Bool {
 pub proof fn State.stays_add_up(self, id: Str, stays: [Pairing], clusters: Clusters) {
   require @are_stays_of(id, stays), @has_clusters(clusters)
   claim stays.sum(it => review.safe_beds(it, clusters)) == @safe_beds_of(id)
-  claim stays
-      .filter(it => it.status is :asked and review.is_across_firebreak(it, clusters))
-      .sum(it => Int(it.beds))
-    == @requested_beds_of(id)
+  claim stays.sum(it => review.requested_beds(it, clusters)) == @requested_beds_of(id)
 }
 
 pub proof fn State.stays_tell_whom_to_leave(

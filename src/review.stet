@@ -73,6 +73,11 @@ pub fn safe_beds(pairing: Pairing, clusters: Clusters) -> Int {
   }
 }
 
+// The beds that would be safe if the host said yes.
+pub fn requested_beds(pairing: Pairing, clusters: Clusters) -> Int {
+  if pairing.status is :asked and is_across_firebreak(pairing, clusters) { pairing.beds } else { 0 }
+}
+
 // A household's people, divided into those with a safe bed, those in a request, and the rest.
 pub data Cover { safe: Int, asked: Int, without: Int }
 
@@ -80,9 +85,14 @@ pub data Cover { safe: Int, asked: Int, without: Int }
 pub fn Cover.new(people: state.People, stays: [Pairing], clusters: Clusters) -> Cover {
   claim result.safe + result.asked + result.without == people and result.without >= 0
   claim result.safe == min(people, stays.sum(it => safe_beds(it, clusters)))
+  claim result.without == max(
+    0,
+    people
+      - stays.sum(it => safe_beds(it, clusters))
+      - stays.sum(it => requested_beds(it, clusters)),
+  )
 
-  requests = stays.filter(it => it.status is :asked and is_across_firebreak(it, clusters))
   safe = min(people, stays.sum(it => safe_beds(it, clusters)))
-  asked = min(people - safe, requests.sum(it => Int(it.beds)))
+  asked = min(people - safe, stays.sum(it => requested_beds(it, clusters)))
   Cover { safe, asked, without: people - safe - asked }
 }
