@@ -1,141 +1,355 @@
-// Plays random steps against the server and against a slow, plain model of the brief, and compares
-// what every household is shown after each. The model shares no code with the server.
-import calls { Seen }
-import server/scenarios { TestClient }
-import ./arrangements { accepts, asks, declines, plan_of }
+// Plays random steps, by random people, against the server and against plain_model.tests. After
+// each, it compares what was refused, who was mailed, and what each household and a warden is
+// shown.
+import calls { Edit, ExportCall, Seen }
+import server/scenarios { TestClient, checkpoint, kill, start, wait }
+import ./account { signed_in }
+import ./arrangements { Terms }
 import ./blocks { with_four_blocks }
-import ./households { Resident, at_door }
+import ./households { Profile, details_of }
 import ./main { play }
 import ./matching
+import ./people { invited }
+import ./plain_model { Deal, Home, Model, Person }
+import ./plans { ContactDetails, Entry }
+import ./review { Concern }
+import ./state { Details }
+import ./survey { Tally }
+
+// Ann and Bo are residents, and Wes is a warden with a household of his own. The other two
+// households have no account.
+type Slot = ann | bo | wes | gogo | oupa
+
+// Half of the steps are taken by whoever has the right to, and the rest by a fixed person.
+type Actor = rightful | other(Account)
+type Account = ann | bo | wes | admin
 
 type Block = Int where 1 <= it <= 4
-type Home = Int where 0 <= it <= 3
-type Count = Int where 1 <= it <= 3
+type Count = Int where 1 <= it <= 4
+type Beds = Int where 0 <= it <= 5
+type Pick = Int where 0 <= it <= 7  // a deal, counted back from the newest
+
+// Sums of these fall on each time limit, and a day short of it.
+table Wait         | days: Int {
+  a_day            | 1
+  under_a_week     | 6
+  under_a_month    | 29
+  under_six_months | 179
+}
 
 type Step =
-  | link(Block, Block)
-  | unlink(Block, Block)
-  | move(Home, Block)
-  | offer(Home, Count)
-  | ask(Home, Home, Count)
-  | accept(Home, Home)
-  | decline(Home, Home)
+  | link(Actor, Block, Block)
+  | unlink(Actor, Block, Block)
+  | move(Actor, Slot, Block)
+  | resize(Actor, Slot, Count)
+  | offer(Actor, Slot, Beds)
+  | register(Slot, Block)
+  | confirm(Actor, Slot)
+  | remove(Actor, Slot)
+  | ask(Actor, Slot, Slot, Count)
+  | answer(Actor, Pick, Answer)
+  | wait(Wait)
 
-data Deal { guest: Int, host: Int, beds: Int, is_accepted: Bool = false, is_over: Bool = false }
+type Answer = accept(Count) | decline | cancel | end
 
-// Each household has three people, and each pair of them makes at most one deal.
-data Model {
-  links: List<(Int, Int)> = [],
-  block_of: List<Int> = [1, 2, 3, 4],
-  beds: List<Int> = [3, 3, 3, 3],
-  deals: List<Deal> = [],
+// `clients` and `people` are by Account. `last_known` is by Slot, and outlasts a removal.
+data Game {
+  clients: List<TestClient>,
+  people: List<Person>,
+  last_known: List<Home>,
+  last_sender: Int = 0,
+  model: Model = Model {},
 }
 
-fn Model.can_spread(self, from: Int, to: Int, hops: Int) -> Bool {
-  from == to or (hops > 0 and @links.any(((a, b)) => a == from and @can_spread(b, to, hops - 1)))
+fn Game.new() -> Game {
+  _ = with_four_blocks()
+  ids = [invited("ann").1, invited("bo").1, invited("wes", :warden).1, "the coordinator"]
+  Game {
+    clients: Account.all.map(it => signed_in(it.name)),
+    people: Account.all.map(it => Person { id: ids[Int(it)], is_warden: it is :wes | :admin }),
+    last_known: Slot.all.map(it => {
+      has_account = it is :ann | :bo | :wes
+      Home {
+        id: if has_account { ids[Int(it)] } else { "" },
+        name: it.name,
+        block: 1,
+        people: 2 + Int(it) % 3,
+        beds: 4,
+        has_account,
+        is_confirmed: it is not (:ann | :bo),
+      }
+    }),
+  }
 }
 
-fn Model.share_a_fire(self, a: Int, b: Int) -> Bool { @can_spread(@block_of[a], @block_of[b], 3) }
-
-fn Model.free(self, host: Int) -> Int {
-  @beds[host]
-    - @deals.filter(it => it.host == host and it.is_accepted and not it.is_over).sum(it => it.beds)
+fn details(home: Home) -> Details {
+  Details {
+    ..details_of(home.name, home.block, home.people, home.beds),
+    needs: "The needs of {home.name}",
+  }
 }
 
-fn Model.good_deals(self, guest: Int) -> List<Deal> {
-  @deals.filter(it => it.guest == guest and not it.is_over and not @share_a_fire(guest, it.host))
+fn profile(home: Home) -> Profile {
+  Profile {
+    id: home.id,
+    details: details(home),
+    has_account: home.has_account,
+    is_confirmed: home.is_confirmed,
+  }
 }
 
-fn Model.find(self, guest: Int, host: Int) -> Size? {
-  @deals.find_where(it => it.guest == guest and it.host == host)
+fn Game.home(self, slot: Slot) -> Home {
+  copy (@model.homes.get(@last_known[Int(slot)].id) else @last_known[Int(slot)])
 }
 
-// How many beds the guest could ask this host for, if they have no deal yet.
-fn Model.room(self, guest: Int, host: Int) -> Int {
-  if @share_a_fire(guest, host) { return 0 }
-  min(@free(host), max(0, 3 - @good_deals(guest).sum(it => it.beds)))
+// The Account that takes a step for this household. If there's no such account, Wes does.
+fn Game.who(self, actor: Actor, household_id: Str = "") -> Int {
+  if actor is :other(account) { return Int(account) }
+  @people.find_where(it => it.id == household_id) else Int(Account.wes)
 }
 
-// Takes the step on both, and checks that the server refuses just what the model does.
-fn Model.take_step(edit self, warden: TestClient, homes: [Resident], step: Step) {
+fn Game.warden(self) -> TestClient { copy @clients[Int(Account.wes)] }
+
+// ## Taking a step
+
+// A refusal has to be the route's own. A 500 would mean that only a rule had stopped it.
+fn Game.is_accepted<T: Owned>(edit self, who: Int, call: ExportCall<T>) -> Bool {
+  @last_sender = who
+  status = @clients[who].post_call(call).status()
+  expect status is 200 | 400 | 403 | 404 | 422
+  status == 200
+}
+
+fn Game.take_step(edit self, step: Step) {
   match step {
-    :link(a, b) => {
-      expect (warden.send(Server.blocks.link(a, b)) fails _) == (a == b)
-      if not @links.has((a, b)) { @links.extend([(Int(a), Int(b)), (Int(b), Int(a))]) }
+    :link(actor, a, b) => {
+      who = @who(actor)
+      expect @is_accepted(who, Server.blocks.link(a, b)) == @model.link(@people[who], a, b)
     }
-    :unlink(a, b) => {
-      warden.send(Server.blocks.unlink(a, b))
-      @links.retain(it => it != (a, b) and it != (b, a))
+    :unlink(actor, a, b) => {
+      who = @who(actor)
+      expect @is_accepted(who, Server.blocks.unlink(a, b)) == @model.unlink(@people[who], a, b)
     }
-    :move(home, block) => {
-      homes[home].change(it => it.block = block)
-      @block_of[home] = block
+    :move(actor, slot, block) => @update(actor, slot, Home { ..@home(slot), block })
+    :resize(actor, slot, people) => @update(actor, slot, Home { ..@home(slot), people })
+    :offer(actor, slot, beds) => @update(actor, slot, Home { ..@home(slot), beds })
+    :register(slot, block) => @register(slot, block)
+    :confirm(actor, slot) => {
+      (who, home) = (@who(actor), @home(slot))
+      call = Server.households.confirm(Seen.of(profile(home)))
+      expect @is_accepted(who, call) == @model.confirm(@people[who], home.id)
     }
-    :offer(home, beds) => {
-      is_allowed = beds >= @beds[home] - @free(home)
-      expect (homes[home].change(it => it.beds = beds) fails _) != is_allowed
-      if is_allowed { @beds[home] = beds }
+    :remove(actor, slot) => {
+      home = @home(slot)
+      (who, call) =
+        (@who(actor, household_id: home.id), Server.households.remove(Seen.of(profile(home))))
+      expect @is_accepted(who, call) == @model.remove(@people[who], home.id)
     }
-    :ask(guest, host, beds) => @ask(homes, guest, host, beds)
-    :accept(guest, host) => @accept(homes, guest, host)
-    :decline(guest, host) => {
-      at = @find(guest, host) else return
-      expect (declines(homes[host], homes[guest]) fails _) == @deals[at].is_over
-      @deals[at].is_over = true
-    }
-  }
-}
-
-fn Model.ask(edit self, homes: [Resident], guest: Int, host: Int, beds: Int) {
-  if @find(guest, host) is not none { return }
-  is_allowed = beds <= @room(guest, host)
-  expect (asks(homes[guest], homes[host], beds) fails _) != is_allowed
-  if is_allowed { @deals.push(Deal { guest, host, beds }) }
-}
-
-fn Model.accept(edit self, homes: [Resident], guest: Int, host: Int) {
-  at = @find(guest, host) else return
-  Deal { beds, is_accepted, is_over, .. } = @deals[at]
-  is_allowed =
-    not is_over and not @share_a_fire(guest, host) and (is_accepted or beds <= @free(host))
-  expect (accepts(homes[host], homes[guest], beds) fails _) != is_allowed
-  if is_allowed { @deals[at].is_accepted = true }
-}
-
-fn Model.compare(self, homes: [Resident], guest: Int) {
-  plan = plan_of(homes[guest])
-  expect plan.cover.safe
-    == min(3, @good_deals(guest).filter(it => it.is_accepted).sum(it => it.beds))
-  found = homes[guest].client.send(Server.matching.search(homes[guest].id, "", 30)).best
-  for host, home in homes {
-    offered = found.first_where(it => it.id == home.id)?.beds else 0
-    if @find(guest, host) is some(at) {
-      entry =
-        plan.hosts.first_where(it => it.terms.host?.id == home.id) else panic("it isn't shown")
-      deal = @deals[at]
-      expect entry.concerns.has(:same_cluster) == (not deal.is_over and @share_a_fire(guest, host))
-      expect offered == if deal.is_accepted and not deal.is_over { @room(guest, host) } else { 0 }
-    } else {
-      expect offered == @room(guest, host)
+    :ask(actor, guest, host, beds) => @ask(actor, @home(guest).id, @home(host).id, beds)
+    :answer(actor, pick, answer) => @answer(actor, pick, answer)
+    :wait(time) => {
+      kill()
+      wait(24h * time.days)
+      start([])
+      @clients = Account.all.map(it => signed_in(it.name))
+      @model.today += time.days
     }
   }
 }
 
-// These give the random steps some deals to work on.
-const opening: List<Step> = [
-  :ask(0, 1, 2), :ask(2, 1, 2), :ask(1, 3, 3), :ask(3, 0, 1), :accept(1, 3), :accept(3, 0),
-]
+fn Game.update(edit self, actor: Actor, slot: Slot, home: Home) {
+  who = @who(actor, household_id: home.id)
+  call = Server.households.update(home.id, Edit.of(details(@home(slot)), details(home)))
+  expect @is_accepted(who, call) == @model.update(@people[who], home)
+}
 
-test "the server agrees with a plain model" (steps: [Step; 14]) with scenarios {
-  set_time_limit(5m)
-  play(() => {
-    warden = with_four_blocks()
-    homes = [1, 2, 3, 4].map(block => at_door(warden, "home {block}", block, 3, 3))
-    var model = Model {}
-    for step in opening { model.take_step(warden, homes, step) }
-    for step in steps {
-      model.take_step(warden, homes, step)
-      for guest in 0..homes.size { model.compare(homes, guest) }
+// One with an account comes back under the same id, and any other as a stranger.
+fn Game.register(edit self, slot: Slot, block: Int) {
+  var home = Home { ..@last_known[Int(slot)], block }
+  is_new = not @model.homes.has(home.id)
+  if home.has_account {
+    expect @is_accepted(Int(slot), Server.households.register(details(home))) == is_new
+  } else if is_new {
+    home.id = @warden().send(Server.households.register_at_door(details(home)))
+  }
+
+  if is_new {
+    @model.homes[home.id] = home
+    @last_known[Int(slot)] = home
+  }
+}
+
+fn Game.ask(edit self, actor: Actor, guest_id: Text, host_id: Text, beds: Int) {
+  who = @who(actor, household_id: guest_id)
+  is_allowed = @model.ask(@people[who], guest_id, host_id, beds)
+  expect @is_accepted(who, Server.arrangements.ask(guest_id, host_id, beds)) == is_allowed
+  if not is_allowed { return }
+
+  ids = @warden().send(Server.survey.all_arrangements()).map(it => copy it.terms.id)
+  [id] = ids.filter(id => not @model.deals.any(it => it.id == id)) else panic("it adds just one")
+  @model.deals[@model.deals.size - 1].id = id
+}
+
+fn Game.answer(edit self, actor: Actor, pick: Pick, answer: Answer) {
+  at = @model.deals.size - 1 - pick % @model.deals.size
+  deal = copy @model.deals[at]
+  seen = Seen.of(@model.terms(deal))
+  who = @who(actor, household_id: match answer {
+    :accept(_) | :decline => deal.host.id
+    :cancel => deal.guest.id
+    :end => ""
+  })
+
+  person = copy @people[who]
+  (call, is_allowed) = match answer {
+    :accept(beds) => (Server.arrangements.accept(seen, beds), @model.accept(person, at, beds))
+    :decline => (Server.arrangements.decline(seen), @model.decline(person, at))
+    :cancel => (Server.arrangements.cancel(seen), @model.cancel(person, at))
+    :end => (Server.arrangements.end(seen), @model.end(person, at))
+  }
+
+  expect @is_accepted(who, call) == is_allowed
+}
+
+// Nobody is mailed about what they've done themselves.
+fn Game.take_step_and_compare_mail(edit self, step: Step) {
+  since = checkpoint()
+  @model.mailed.clear()
+  @take_step(step)
+  wait(5s)
+  for who, person in @people {
+    is_due = @model.mailed.has(person.id) and who != @last_sender
+    expect since.outgoing_calls("MAIL {Account.all[who].name}@example.com").is_empty() != is_due
+  }
+}
+
+// ## Comparing what's shown
+
+fn Game.compare_plan(self, home: Home) {
+  who = @who(:rightful, household_id: home.id)
+  (plan, model) = (@clients[who].send(Server.plans.of(home.id)), @model)
+  expect plan.profile == profile(home) and plan.cover == model.cover(home)
+
+  deals = model.shown_deals()
+  expect plan.hosts.map(Shown.of).sorted_by(it => it.terms.id[..])
+    == deals.filter(it => it.guest.id == home.id).map(it => @shown(it, @host_contact(who, it)))
+  expect plan.guests.map(Shown.of).sorted_by(it => it.terms.id[..])
+    == deals.filter(it => it.host.id == home.id).map(it => @shown(it, @contact(who, it.guest.id)))
+
+  found = @clients[who].send(Server.matching.search(home.id, "", 30))
+  rooms = model.homes.keys().map(id => (id, model.room(home.id, id))).filter(it => it.1 > 0)
+  expect found.best.map(it => (it.id, it.beds)).sorted() == rooms.sorted()
+    and found.total == rooms.size
+}
+
+// An Entry without its time, which the model doesn't know.
+data Shown { terms: Terms, concerns: List<Concern>, contact: ContactDetails? }
+
+fn Shown.of(entry: Entry) -> Shown {
+  Shown { terms: entry.terms, concerns: entry.concerns, contact: entry.contact }
+}
+
+fn Game.shown(self, deal: Deal, contact: ContactDetails?) -> Shown {
+  Shown { terms: @model.terms(deal), concerns: @model.flags(deal), contact }
+}
+
+fn Game.contact(self, who: Int, id: Str) -> ContactDetails? {
+  Details { door, phone, needs, .. } = details(try @model.homes.get(id))
+  if not @model.may_see_door(@people[who], id) { return none }
+  ContactDetails {
+    door,
+    phone,
+    needs: if @model.may_see_needs(@people[who], id) { needs } else { "" },
+  }
+}
+
+fn Game.host_contact(self, who: Int, deal: Deal) -> ContactDetails? {
+  @contact(who, deal.host.id).map(it => ContactDetails { ..it, needs: "" })
+}
+
+fn Game.compare_survey(self) {
+  (warden, model) = (@warden(), @model)
+  expect warden.send(Server.survey.all_arrangements())
+      .map(Shown.of)
+      .sorted_by(it => it.terms.id[..])
+    == model.shown_deals().map(it => @shown(it, none))
+  expect warden.send(Server.survey.all_households()).sorted_by(it => it.id[..])
+    == model.homes.values().map(it => model.row(it)).sorted_by(it => it.id[..])
+
+  overview = warden.send(Server.survey.overview())
+  confirmed = model.homes.values().filter(it => it.is_confirmed)
+  expect overview.flagged.total == model.deals.count(it => not model.flags(it).is_empty())
+  expect overview.uncovered.total == confirmed.count(it => model.cover(it).safe < it.people)
+  expect overview.newcomers.total == model.homes.size - confirmed.size
+  expect overview.tallies == [1, 2, 3, 4].map(block => {
+    here = confirmed.filter(it => it.block == block)
+    Tally {
+      block,
+      households: here.size,
+      people: here.sum(it => it.people),
+      safe: here.sum(it => model.cover(it).safe),
+      beds_free: here.sum(it => it.beds - model.promised(it.id)),
     }
   })
+}
+
+fn Game.compare_roll_call(self, block: Int) {
+  roll = @warden().send(Server.survey.roll_call(block))
+  at_risk = @model.homes.values()
+    .filter(it => @model.can_spread(block, it.block))
+    .sorted_by(it => it.name[..])
+  expect roll.map(it => it.household) == at_risk.map(it => @model.row(it))
+  for line in roll {
+    stays = @model.good_deals(line.household.id, :accepted).sorted_by(it => it.id[..])
+    expect line.contact == @contact(Int(Account.wes), line.household.id)
+    expect line.hosts.map(Shown.of).sorted_by(it => it.terms.id[..])
+      == stays.map(it => @shown(it, @host_contact(Int(Account.wes), it)))
+  }
+}
+
+// These give the random steps something to work on: promises and requests, in both directions
+// between Ann and Bo, and more asked of Gogo than she has room for.
+const opening: List<Step> = [
+  :register(:ann, 1), :register(:bo, 2), :register(:wes, 3), :register(:gogo, 4),
+  :register(:oupa, 1),
+  :confirm(:rightful, :ann), :confirm(:rightful, :bo),
+  :ask(:rightful, :ann, :bo, 1), :answer(:rightful, 0, :accept(1)),
+  :ask(:rightful, :wes, :gogo, 3), :answer(:rightful, 0, :accept(2)),
+  :ask(:rightful, :oupa, :gogo, 2), :ask(:rightful, :bo, :gogo, 1), :ask(:rightful, :bo, :ann, 2),
+]
+
+fn compare_with_model(set_up: [Step], steps: [Step]) {
+  play(() => {
+    var game = Game()
+    for step in set_up { game.take_step(step) }
+    wait(5s)
+    for number, step in steps {
+      game.take_step_and_compare_mail(step)
+      for home in game.model.homes.values() { game.compare_plan(home) }
+      game.compare_survey()
+      game.compare_roll_call(1 + number % 4)
+    }
+  })
+}
+
+test "the server agrees with a plain model" (steps: [Step; 24]) with scenarios {
+  set_time_limit(5m)
+  compare_with_model(opening, steps)
+}
+
+// Random steps seldom get this far: Gogo is full, Wes has fewer people than beds, and Oupa has
+// asked Wes three times.
+const to_the_limits: List<Step> = [
+  :ask(:rightful, :oupa, :wes, 1), :answer(:rightful, 0, :cancel),
+  :ask(:rightful, :oupa, :wes, 1), :answer(:rightful, 0, :cancel),
+  :ask(:rightful, :oupa, :wes, 1), :answer(:rightful, 0, :accept(1)),
+  :answer(:rightful, 5, :accept(2)), :resize(:rightful, :oupa, 4), :resize(:rightful, :wes, 1),
+]
+
+test "the server agrees with a plain model at each limit" (steps: [Step; 12]) with scenarios {
+  set_time_limit(5m)
+  confirming_again: List<Step> = [
+    :answer(:rightful, 5, :accept(2)), :answer(:rightful, 6, :accept(2)),
+  ]
+  compare_with_model(opening + to_the_limits, steps + confirming_again)
 }

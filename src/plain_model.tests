@@ -1,0 +1,222 @@
+// A slow, plain model of SPEC.md and NOTES.md, which shares no logic with the server. model.tests
+// compares the two. Each change returns whether it's allowed, and does nothing if it isn't.
+import ./arrangements { Party, Terms }
+import ./review { Concern, Cover }
+import ./state { Status }
+import ./survey { HouseholdRow, Standing }
+
+pub data Person { id: Text, is_warden: Bool }
+
+pub data Home {
+  id: Text,
+  name: Text,
+  block: Int,
+  people: Int,
+  beds: Int,
+  has_account: Bool,
+  is_confirmed: Bool,
+}
+
+// `guest` and `host` are the households as they were when it was last asked for or promised.
+pub data Deal { id: Text, guest: Home, host: Home, beds: Int, status: Status, day: Int }
+
+// `mailed` has the households that have had news since it was last cleared.
+pub data Model {
+  links: List<(Int, Int)> = [],
+  homes: Map<Text, Home> = Map(),
+  deals: List<Deal> = [],
+  today: Int = 0,
+  mailed: Set<Text> = Set(),
+}
+
+// ## Questions
+
+pub fn Deal.is_open(self) -> Bool { @status is :asked | :accepted }
+pub fn Deal.involves(self, id: Str) -> Bool { @guest.id == id or @host.id == id }
+
+pub fn Model.can_spread(self, from: Int, to: Int, hops: Int = 3) -> Bool {
+  from == to or (hops > 0 and @links.any(((a, b)) => a == from and @can_spread(b, to, hops: hops - 1)))
+}
+
+fn Model.share_a_fire(self, a: Str, b: Str) -> Bool {
+  @homes.get(a) is some(one) and @homes.get(b) is some(other) and @can_spread(one.block, other.block)
+}
+
+pub fn Model.is_unsafe(self, deal: Deal) -> Bool {
+  deal.is_open() and @share_a_fire(deal.guest.id, deal.host.id)
+}
+
+pub fn Model.promised(self, host: Str) -> Int {
+  @deals.filter(it => it.host.id == host and it.status is :accepted).sum(it => it.beds)
+}
+
+pub fn Model.good_deals(self, guest: Str, status: Status) -> List<Deal> {
+  @deals.filter(it => it.guest.id == guest and it.status == status and not @is_unsafe(it))
+}
+
+pub fn Model.cover(self, home: Home) -> Cover {
+  safe = min(home.people, @good_deals(home.id, :accepted).sum(it => it.beds))
+  asked = min(home.people - safe, @good_deals(home.id, :asked).sum(it => it.beds))
+  Cover { safe, asked, without: home.people - safe - asked }
+}
+
+pub fn Model.row(self, home: Home) -> HouseholdRow {
+  Home { id, name, block, people, beds, is_confirmed, .. } = home
+  Cover { safe, asked, .. } = @cover(home)
+  standing: Standing = if not is_confirmed {
+    :unconfirmed
+  } else if safe == people {
+    :covered
+  } else if safe > 0 {
+    :partly_covered
+  } else if asked > 0 {
+    :waiting
+  } else {
+    :no_arrangement
+  }
+
+  HouseholdRow { id, name, block, people, safe, beds, promised: @promised(id), standing }
+}
+
+// How many beds the guest could ask this host for.
+pub fn Model.room(self, guest_id: Str, host_id: Str) -> Int {
+  (some(guest), some(host)) = (@homes.get(guest_id), @homes.get(host_id)) else return 0
+  theirs = @deals.filter(it => it.guest.id == guest_id and it.host.id == host_id)
+  recent = theirs.filter(it => @today - it.day < 30)
+  is_left_alone = theirs.any(it => it.status is :asked)
+    or recent.any(it => it.status is :declined | :withdrawn)
+    or recent.size >= 3
+  if is_left_alone or not (guest.is_confirmed and host.is_confirmed) or @share_a_fire(guest_id, host_id) { return 0 }
+  min(host.beds - @promised(host_id), @cover(guest).without)
+}
+
+pub fn Model.shown_deals(self) -> List<Deal> {
+  @deals.filter(it => it.is_open() or @today - it.day < 30).sorted_by(it => it.id[..])
+}
+
+pub fn Model.terms(self, deal: Deal) -> Terms {
+  Terms {
+    id: deal.id,
+    status: deal.status,
+    beds: deal.beds,
+    guest: @party(deal, deal.guest),
+    host: @party(deal, deal.host),
+    guest_people: if deal.is_open() { @homes[deal.guest.id].people } else { deal.guest.people },
+  }
+}
+
+fn Model.party(self, deal: Deal, agreed: Home) -> Party? {
+  home = try @homes.get(agreed.id)
+  Party { id: home.id, name: home.name, block: if deal.is_open() { home.block } else { agreed.block } }
+}
+
+pub fn Model.flags(self, deal: Deal) -> List<Concern> {
+  if not deal.is_open() { return [] }
+  (guest, host, age) = (@homes[deal.guest.id], @homes[deal.host.id], @today - deal.day)
+  Concern.all.filter(concern => match concern {
+    :same_cluster => @is_unsafe(deal)
+    :moved => (guest.block, host.block) != (deal.guest.block, deal.host.block)
+    :size_changed => guest.people != deal.guest.people
+    :unanswered => deal.status is :asked and age >= 7
+    :overdue => deal.status is :accepted and age >= 180
+  })
+}
+
+pub fn Model.may_see_needs(self, who: Person, id: Str) -> Bool {
+  who.is_warden or @deals.any(it => it.is_open() and it.guest.id == id and it.host.id == who.id)
+}
+
+pub fn Model.may_see_door(self, who: Person, id: Str) -> Bool {
+  @may_see_needs(who, id)
+    or @deals.any(it => it.status is :accepted and it.host.id == id and it.guest.id == who.id)
+}
+
+fn Model.speaks_for(self, who: Person, id: Str) -> Bool {
+  @homes.get(id) is some(home) and if home.has_account { who.id == id } else { who.is_warden }
+}
+
+// ## Changes
+
+fn Model.mail_both(edit self, deal: Deal) {
+  @mailed.add(deal.guest.id)
+  @mailed.add(deal.host.id)
+}
+
+pub fn Model.link(edit self, who: Person, a: Int, b: Int) -> Bool {
+  if not who.is_warden or a == b { return false }
+  were_apart = @deals.filter(it => not @is_unsafe(it))
+  if not @links.has((a, b)) { @links.extend([(a, b), (b, a)]) }
+  for deal in were_apart.filter(it => @is_unsafe(it)) { @mail_both(deal) }
+  true
+}
+
+pub fn Model.unlink(edit self, who: Person, a: Int, b: Int) -> Bool {
+  if who.is_warden { @links.retain(it => it != (a, b) and it != (b, a)) }
+  who.is_warden
+}
+
+pub fn Model.update(edit self, who: Person, home: Home) -> Bool {
+  if not @speaks_for(who, home.id) or home.beds < @promised(home.id) { return false }
+  was = copy @homes[home.id]
+  for deal in @deals.filter(it => it.is_open() and it.involves(home.id)) {
+    if home.block != was.block or (home.people != was.people and deal.guest.id == home.id) { @mail_both(deal) }
+  }
+
+  @homes[home.id] = home
+  true
+}
+
+pub fn Model.confirm(edit self, who: Person, id: Str) -> Bool {
+  if not who.is_warden or not @homes.has(id) { return false }
+  @homes[id].is_confirmed = true
+  @mailed.add(id)
+  true
+}
+
+pub fn Model.remove(edit self, who: Person, id: Str) -> Bool {
+  if not (who.is_warden or who.id == id) or not @homes.has(id) { return false }
+  for at in 0..@deals.size {
+    if @deals[at].involves(id) { _ = @close(at, :left, is_allowed: true) }
+  }
+
+  _ = @homes.swap_remove(id)
+  true
+}
+
+// The server chooses the deal's id, which the caller fills in.
+pub fn Model.ask(edit self, who: Person, guest: Str, host: Str, beds: Int) -> Bool {
+  if not @speaks_for(who, guest) or beds > @room(guest, host) { return false }
+  @deals.push(Deal { id: "", guest: @homes[guest], host: @homes[host], beds, status: :asked, day: @today })
+  @mailed.add(host)
+  true
+}
+
+pub fn Model.accept(edit self, who: Person, at: Int, offered: Int) -> Bool {
+  deal = copy @deals[at]
+  if not deal.is_open() or not @speaks_for(who, deal.host.id) { return false }
+  (guest, host) = (copy @homes[deal.guest.id], copy @homes[deal.host.id])
+  beds = min(offered, guest.people)
+  promised_to_others = @promised(host.id) - if deal.status is :accepted { deal.beds } else { 0 }
+  if @is_unsafe(deal) or offered > deal.beds or promised_to_others + beds > host.beds { return false }
+  @deals[at] = Deal { id: deal.id, guest, host, beds, status: :accepted, day: @today }
+  @mail_both(deal)
+  true
+}
+
+pub fn Model.decline(edit self, who: Person, at: Int) -> Bool {
+  status: Status = if @deals[at].status is :asked { :declined } else { :withdrawn }
+  @close(at, status, is_allowed: @speaks_for(who, @deals[at].host.id))
+}
+
+pub fn Model.cancel(edit self, who: Person, at: Int) -> Bool {
+  @close(at, :cancelled, is_allowed: @speaks_for(who, @deals[at].guest.id))
+}
+
+pub fn Model.end(edit self, who: Person, at: Int) -> Bool { @close(at, :ended, is_allowed: who.is_warden) }
+
+fn Model.close(edit self, at: Int, status: Status, is_allowed: Bool) -> Bool {
+  if not is_allowed or not @deals[at].is_open() { return false }
+  @deals[at] = Deal { ..@deals[at], status, day: @today }
+  @mail_both(copy @deals[at])
+  true
+}
