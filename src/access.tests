@@ -2,19 +2,21 @@ import calls { Edit, ExportCall, Seen }
 import server/access_test { Customer }
 import server/scenarios { TestClient, anonymous }
 import server/two_worlds
+import ../share/grid { Square }
 import ./account { joined, signed_in }
 import ./arrangements { Terms, asks, stays_with, terms_of }
 import ./blocks { add_block, with_four_blocks }
-import ./households { Profile, Resident, at_door, confirmed }
+import ./households { Profile, Resident, at_door, confirmed, details_of, moves_in }
 import ./main { play }
 import ./people { invited }
 import ./matching
+import ./reset
 
 // This fails if a user can see or change what's another's, or use what's only for staff. It finds
 // each export by itself. What the app is meant to share is listed here.
 test "each route keeps users apart" with scenarios {
   set_time_limit(5m)
-  access_test.run(play, set_up_users, [
+  access_test.run(play_on_a_map, set_up_users, [
     :shared("/_calls/account/join"),
     :shared("/_calls/reset/*"),
     :shared("/_calls/blocks/map"),
@@ -25,20 +27,22 @@ test "each route keeps users apart" with scenarios {
 
 // ## Secrets
 // Each of these plays a scene twice, changing only a secret, and fails if any route then sends an
-// outsider something different. That covers the routes that are listed as shared above.
+// outsider something different. That covers the routes that are listed as shared above. Each
+// outsider is invited, and doesn't join, so that the scene has a working call of set_password.
 
 test "a neighbour can't tell that a household has asked a host" with scenarios {
   set_time_limit(5m)
   two_worlds.run(play, worlds => {
     warden = with_four_blocks()
     (ann, host) = (confirmed(warden, "ann", 1, 2, 2), at_door(warden, "host", 2, 1, 6))
-    nosy = confirmed(warden, "nosy", 3, 9, 2)
+    nosy = moves_in(warden, invited("nosy").0, "nosy", 3, 9, 2)
     _ = worlds.secretly(owner: ann.client, outsiders: [nosy.client], () => {
       ann.client.post_call(Server.arrangements.ask(ann.id, host.id, 2))
     })
 
     _ = asks(nosy, host, 6)
     try_everything_on(nosy, terms_of(nosy, host), "{ann.id}-{host.id}-1")
+    try_the_rest(nosy.client)
   })
 }
 
@@ -51,7 +55,7 @@ test "a host's other guest can't tell who has been promised beds" with scenarios
       at_door(warden, "bo", 1, 2, 2),
       at_door(warden, "host", 2, 1, 6),
     )
-    nosy = confirmed(warden, "nosy", 3, 9, 2)
+    nosy = moves_in(warden, invited("nosy").0, "nosy", 3, 9, 2)
     stays_with(nosy, host, 1)
     (first, second) = (asks(ann, host, 2), asks(bo, host, 2))
     _ = worlds.secretly_either(
@@ -62,6 +66,7 @@ test "a host's other guest can't tell who has been promised beds" with scenarios
     )
 
     try_everything_on(nosy, first, first.id)
+    try_the_rest(nosy.client)
   })
 }
 
@@ -69,7 +74,8 @@ test "a guest who is still waiting can't tell what the host's phone number is" w
   set_time_limit(5m)
   two_worlds.run(play, worlds => {
     warden = with_four_blocks()
-    (ann, host) = (confirmed(warden, "ann", 1, 2, 0), at_door(warden, "host", 2, 1, 6))
+    (ann, host) =
+      (moves_in(warden, invited("ann").0, "ann", 1, 2, 0), at_door(warden, "host", 2, 1, 6))
     (request, was) = (asks(ann, host, 2), host.profile())
     _ = worlds.secretly_either(
       owner: warden,
@@ -84,6 +90,7 @@ test "a guest who is still waiting can't tell what the host's phone number is" w
     _ = ann.client.post_call(Server.households.remove(Seen.of(guess)))
     _ = ann.client.post_call(new_phone(guess, ""))
     try_everything_on(ann, request, request.id)
+    try_the_rest(ann.client)
   })
 }
 
@@ -102,6 +109,13 @@ fn try_everything_on(outsider: Resident, guess: Terms, id: Str) {
   _ = outsider.client.post_call(Server.matching.search(outsider.id, "", 30))
 }
 
+// Has an outsider send the calls that `two_worlds` can't make up.
+fn try_the_rest(outsider: TestClient) {
+  square = Square { column: 9, row: 9 }
+  _ = outsider.post_call(Server.blocks.move(1, square))
+  _ = outsider.post_call(Server.blocks.remove(4, Seen.of([])))
+}
+
 test "only wardens can tell what a member's email address is" with scenarios {
   set_time_limit(5m)
   two_worlds.run(play, worlds => {
@@ -112,6 +126,8 @@ test "only wardens can tell what a member's email address is" with scenarios {
       () => admin.post_call(Server.people.invite("Ann", "ann@example.com", :resident)),
       () => admin.post_call(Server.people.invite("Ann", "amy@example.com", :resident)),
     )
+
+    try_the_rest(bo)
   })
 }
 
@@ -147,14 +163,31 @@ fn set_up_users(name: Str) -> Customer {
   }
 }
 
-fn set_up_households(warden: TestClient, name: Str) -> (Resident, Resident) {
-  row = if name == access_test.names[0] { 0 } else { 2 }
-  (home, across) =
-    (add_block(warden, "Home {row}", 0, row), add_block(warden, "Across {row}", 3, row))
+fn play_on_a_map(scene: fn()) {
+  play(() => {
+    _ = with_four_blocks()
+    scene()
+  })
+}
+
+// The test has these two try a request that works only once, such as confirming a household or
+// adding a block, just before the set-up sends it. So those have to come last.
+fn set_up_households(admin: TestClient, name: Str) -> (Resident, Resident) {
+  home = if name == access_test.names[0] { 1 } else { 3 }
   (own, partner) =
-    (confirmed(warden, name, home, 2, 3), confirmed(warden, "partner-{name}", across, 2, 3))
+    (former_warden(admin, name, home), former_warden(admin, "partner-{name}", home + 1))
   stays_with(own, partner, 1)
   _ = (asks(own, partner, 1), asks(partner, own, 2))
-  _ = warden.send(Server.blocks.link(home, add_block(warden, "Next {row}", 1, row)))
+
+  _ = confirmed(admin, "new-{name}", home, 1, 0)
+  _ = admin.send(Server.blocks.link(home, add_block(admin, "Next {home}", home, 1)))
   (own, partner)
+}
+
+// A resident whose household needed no confirming, since they registered it as a warden.
+fn former_warden(admin: TestClient, name: Str, block: Int) -> Resident {
+  (client, id) = invited(name, :warden)
+  client.send(Server.households.register(details_of(name, block, 2, 3)))
+  admin.send(Server.people.set_role(id, :resident))
+  Resident { client, id }
 }

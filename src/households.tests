@@ -20,14 +20,22 @@ pub fn details_of(name: Str, block: Int, people: Int, beds: Int) -> Details {
 pub data Resident { client: TestClient, id: Text }
 
 pub fn registered(name: Str, block: Int, people: Int, beds: Int) -> Resident {
-  client = joined(name)
+  registers(joined(name), name, block, people, beds)
+}
+
+fn registers(client: TestClient, name: Str, block: Int, people: Int, beds: Int) -> Resident {
   client.send(Server.households.register(details_of(name, block, people, beds)))
   Resident { id: client.send(Server.account.me()).household_id else panic("it's saved"), client }
 }
 
 // The same, once the warden has confirmed them.
 pub fn confirmed(warden: TestClient, name: Str, block: Int, people: Int, beds: Int) -> Resident {
-  resident = registered(name, block, people, beds)
+  moves_in(warden, joined(name), name, block, people, beds)
+}
+
+// The same, for someone who has an account already.
+pub fn moves_in(warden: TestClient, client: TestClient, name: Str, block: Int, people: Int, beds: Int) -> Resident {
+  resident = registers(client, name, block, people, beds)
   warden.send(Server.households.confirm(Seen.of(resident.profile())))
   resident
 }
