@@ -152,6 +152,7 @@ pub fn State.pairings_of(self, viewer: Viewer, household_id: Str) -> List<Pairin
   @arrangement_ids(household_id).filter_map(id => @find_pairing(viewer, id))
 }
 
+// The index finds just the rows that a walk of the whole table would, and in the same order.
 fn State.arrangement_ids(self, household_id: Str) -> List<Text> {
   spec in_table =
     @arrangements.entries().filter(row => row.1.involves(household_id)).map(row => row.0)

@@ -10,7 +10,6 @@ import ./households { Profile, Resident, at_door, confirmed, details_of, moves_i
 import ./main { play }
 import ./people { invited }
 import ./matching
-import ./reset
 
 // This fails if a user can see or change what's another's, or use what's only for staff. It finds
 // each export by itself. What the app is meant to share is listed here.

@@ -62,6 +62,12 @@ export mutation move(_: Staff, edit db: State, id: BlockId, square: Square) {
 
 // The block's links go with it, which may split a cluster. So the warden has to have seen them all.
 export mutation remove(_: Staff, edit db: State, id: BlockId, neighbours: Seen<List<BlockId>>) {
+  claim if succeeds {
+    every pair: (BlockId, BlockId) {
+      db.links.has(pair) == (old db.links.has(pair) and pair.0 != id and pair.1 != id)
+    }
+  }
+
   block = find(db, id)
   if db.is_lived_in(id) {
     fail calls.invalid("Households live in {block.name}. They have to move or be removed first.")
@@ -124,6 +130,10 @@ export mutation link(
 }
 
 export mutation unlink(_: Staff, edit db: State, one: BlockId, other: BlockId) {
+  claim every pair: (BlockId, BlockId) {
+    pair == (one, other) or pair == (other, one) or db.links.has(pair) == old db.links.has(pair)
+  }
+
   db.links.remove(link_key(one, other))
 }
 

@@ -1,5 +1,5 @@
-// What the saved rows say, for claims to compare a reply with. None of this runs, and it calls none
-// of the code that it judges.
+// What the saved rows say, for claims to compare a reply with. None of this runs. Keep it apart
+// from the code that it judges, however alike they look, or one slip would change both.
 part of state
 
 pub spec fn State.saved_household(self, id: Str) -> Household? { @households.row(id) }

@@ -34,7 +34,14 @@ pub fn confirmed(warden: TestClient, name: Str, block: Int, people: Int, beds: I
 }
 
 // The same, for someone who has an account already.
-pub fn moves_in(warden: TestClient, client: TestClient, name: Str, block: Int, people: Int, beds: Int) -> Resident {
+pub fn moves_in(
+  warden: TestClient,
+  client: TestClient,
+  name: Str,
+  block: Int,
+  people: Int,
+  beds: Int,
+) -> Resident {
   resident = registers(client, name, block, people, beds)
   warden.send(Server.households.confirm(Seen.of(resident.profile())))
   resident

@@ -6,7 +6,7 @@ pub spec fn State.rows_of(self, id: Str) -> [(Text, Arrangement)] {
   @arrangements.entries().filter(((_, it)) => it.guest_id == id or it.host_id == id)
 }
 
-pub proof fn State.shows_same_rows(self, other: State, viewer: Viewer, id: Str) {
+proof fn State.shows_same_rows(self, other: State, viewer: Viewer, id: Str) {
   require @differs_only_in_secrets(other, viewer), viewer.is_warden or viewer.id == id
   claim identical(@rows_of(id), other.rows_of(id))
 
@@ -23,6 +23,7 @@ pub proof fn State.shows_same_rows(self, other: State, viewer: Viewer, id: Str) 
   same_members_sorted(@rows_of(id), other.rows_of(id), (a, b) => a.0 < b.0)
 }
 
+// Other people's arrangements make no difference to a household's own lists.
 pub proof fn State.shows_same_pairings(self, other: State, viewer: Viewer, id: Str) {
   require @differs_only_in_secrets(other, viewer)
   claim if viewer.is_warden or viewer.id == id {

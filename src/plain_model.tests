@@ -35,11 +35,14 @@ pub fn Deal.is_open(self) -> Bool { @status is :asked | :accepted }
 pub fn Deal.involves(self, id: Str) -> Bool { @guest.id == id or @host.id == id }
 
 pub fn Model.can_spread(self, from: Int, to: Int, hops: Int = 3) -> Bool {
-  from == to or (hops > 0 and @links.any(((a, b)) => a == from and @can_spread(b, to, hops: hops - 1)))
+  from == to
+    or (hops > 0 and @links.any(((a, b)) => a == from and @can_spread(b, to, hops: hops - 1)))
 }
 
 fn Model.share_a_fire(self, a: Str, b: Str) -> Bool {
-  @homes.get(a) is some(one) and @homes.get(b) is some(other) and @can_spread(one.block, other.block)
+  @homes.get(a) is some(one)
+    and @homes.get(b) is some(other)
+    and @can_spread(one.block, other.block)
 }
 
 pub fn Model.is_unsafe(self, deal: Deal) -> Bool {
@@ -86,7 +89,12 @@ pub fn Model.room(self, guest_id: Str, host_id: Str) -> Int {
   is_left_alone = theirs.any(it => it.status is :asked)
     or recent.any(it => it.status is :declined | :withdrawn)
     or recent.size >= 3
-  if is_left_alone or not (guest.is_confirmed and host.is_confirmed) or @share_a_fire(guest_id, host_id) { return 0 }
+  if is_left_alone
+      or not (guest.is_confirmed and host.is_confirmed)
+      or @share_a_fire(guest_id, host_id) {
+    return 0
+  }
+
   min(host.beds - @promised(host_id), @cover(guest).without)
 }
 
@@ -107,7 +115,11 @@ pub fn Model.terms(self, deal: Deal) -> Terms {
 
 fn Model.party(self, deal: Deal, agreed: Home) -> Party? {
   home = try @homes.get(agreed.id)
-  Party { id: home.id, name: home.name, block: if deal.is_open() { home.block } else { agreed.block } }
+  Party {
+    id: home.id,
+    name: home.name,
+    block: if deal.is_open() { home.block } else { agreed.block },
+  }
 }
 
 pub fn Model.flags(self, deal: Deal) -> List<Concern> {
@@ -159,7 +171,9 @@ pub fn Model.update(edit self, who: Person, home: Home) -> Bool {
   if not @speaks_for(who, home.id) or home.beds < @promised(home.id) { return false }
   was = copy @homes[home.id]
   for deal in @deals.filter(it => it.is_open() and it.involves(home.id)) {
-    if home.block != was.block or (home.people != was.people and deal.guest.id == home.id) { @mail_both(deal) }
+    if home.block != was.block or (home.people != was.people and deal.guest.id == home.id) {
+      @mail_both(deal)
+    }
   }
 
   @homes[home.id] = home
@@ -186,7 +200,15 @@ pub fn Model.remove(edit self, who: Person, id: Str) -> Bool {
 // The server chooses the deal's id, which the caller fills in.
 pub fn Model.ask(edit self, who: Person, guest: Str, host: Str, beds: Int) -> Bool {
   if not @speaks_for(who, guest) or beds > @room(guest, host) { return false }
-  @deals.push(Deal { id: "", guest: @homes[guest], host: @homes[host], beds, status: :asked, day: @today })
+  @deals.push(Deal {
+    id: "",
+    guest: @homes[guest],
+    host: @homes[host],
+    beds,
+    status: :asked,
+    day: @today,
+  })
+
   @mailed.add(host)
   true
 }
@@ -197,7 +219,10 @@ pub fn Model.accept(edit self, who: Person, at: Int, offered: Int) -> Bool {
   (guest, host) = (copy @homes[deal.guest.id], copy @homes[deal.host.id])
   beds = min(offered, guest.people)
   promised_to_others = @promised(host.id) - if deal.status is :accepted { deal.beds } else { 0 }
-  if @is_unsafe(deal) or offered > deal.beds or promised_to_others + beds > host.beds { return false }
+  if @is_unsafe(deal) or offered > deal.beds or promised_to_others + beds > host.beds {
+    return false
+  }
+
   @deals[at] = Deal { id: deal.id, guest, host, beds, status: :accepted, day: @today }
   @mail_both(deal)
   true
@@ -212,7 +237,9 @@ pub fn Model.cancel(edit self, who: Person, at: Int) -> Bool {
   @close(at, :cancelled, is_allowed: @speaks_for(who, @deals[at].guest.id))
 }
 
-pub fn Model.end(edit self, who: Person, at: Int) -> Bool { @close(at, :ended, is_allowed: who.is_warden) }
+pub fn Model.end(edit self, who: Person, at: Int) -> Bool {
+  @close(at, :ended, is_allowed: who.is_warden)
+}
 
 fn Model.close(edit self, at: Int, status: Status, is_allowed: Bool) -> Bool {
   if not is_allowed or not @deals[at].is_open() { return false }
