@@ -130,6 +130,7 @@ export mutation link(
 }
 
 export mutation unlink(_: Staff, edit db: State, one: BlockId, other: BlockId) {
+  claim succeeds and not db.links.has((min(one, other), max(one, other)))
   claim every pair: (BlockId, BlockId) {
     pair == (one, other) or pair == (other, one) or db.links.has(pair) == old db.links.has(pair)
   }

@@ -26,6 +26,7 @@ pub data Entry {
 pub data ContactDetails { door: Text, phone: Text, needs: Text }
 
 export query mine(user: User, db: State, now: Now) -> Plan? {
+  claim succeeds and (result is none) == (db.saved_household(user.id) is none)
   claim if succeeds and result is some(own) { is_true_plan(db, now, user.id, own) }
   claim if succeeds and result is some(own) { db.has_cover(user.id, own.cover) }
 
@@ -33,6 +34,7 @@ export query mine(user: User, db: State, now: Now) -> Plan? {
 }
 
 export query of(user: User, db: State, now: Now, id: Text) -> Plan {
+  claim succeeds == (db.saved_household(id) is not none and (user.role >= 1 or user.id == id))
   claim if succeeds { is_true_plan(db, now, id, result) }
   claim if succeeds { db.has_cover(id, result.cover) }
 

@@ -37,6 +37,7 @@ pub data Overview {
 const excerpt_size = 6
 
 export query overview(warden: Staff, db: State, now: Now) -> Overview {
+  claim if warden.role >= 1 { succeeds }
   claim if succeeds and warden.role >= 1 { result.uncovered.total == db.count_short_of_beds() }
   claim if succeeds and warden.role >= 1 { is_true_summary_of_flags(db, now, result.flagged) }
 
