@@ -106,3 +106,16 @@ test "requests that the host accepted count toward the three" with scenarios {
       and e.message == "They've been asked three times in the last 30 days."
   })
 }
+
+test "a search for more than the longest name is refused before any host is looked at"
+    with scenarios {
+  play(() => {
+    warden = with_four_blocks()
+    (ann, longest) = (at_door(warden, "ann", 1, 3, 0), "é".repeat(60))
+    _ = at_door(warden, longest, 2, 1, 4)
+    expect offers(ann, longest) == ["{longest} 3"]
+
+    body = `{"guest_id": "` + ann.id + `", "limit": 3, "name": "` + longest + `é"}`
+    expect warden.post("/_calls/matching/search", body).status() == 400
+  })
+}
