@@ -15,6 +15,9 @@ pub data Suggestions { best: List<Suggestion>, total: Int }
 
 pub type Limit = Int where 1 <= it <= 30
 
+// It's compared with every host's name, so it can't be longer than one of those.
+pub type PartOfName = Text where it.char_count() <= 60, "Enter up to 60 characters."
+
 // Finds the hosts whose names contain `name`. Those who can take the most of the household come
 // first, so that it's split as little as it can be, and then the nearest.
 export query search(
@@ -22,7 +25,7 @@ export query search(
   db: State,
   now: Now,
   guest_id: Text,
-  name: Text,
+  name: PartOfName,
   limit: Limit,
 ) -> Suggestions {
   claim succeeds

@@ -50,6 +50,8 @@ test "a large household is split between hosts, and each person is drawn as they
     expect tab.texts(css(".suggestions small"))
       == ["Field · Room for everyone", "Field · Room for 3 of 4", "Field · Room for 2 of 4"]
     tab.click("See more of the 4 hosts")
+    tab.type("Find a host by name", "g".repeat(61))
+    expect tab.is_visible("No host of that name has room in another cluster.")
     tab.type("Find a host by name", "gu")
     expect tab.texts(css(".suggestions strong")) == ["gus"]
     tab.click("Ask gus")

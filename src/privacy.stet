@@ -10,7 +10,7 @@ import ./account
 import ./arrangements { Terms }
 import ./blocks
 import ./households { Profile }
-import ./matching { Limit }
+import ./matching { Limit, PartOfName }
 import ./plans
 import ./state { Details, People, State, viewer }
 
@@ -76,7 +76,7 @@ pub fn search(
   b: State,
   now: Now,
   guest_id: Text,
-  name: Text,
+  name: PartOfName,
   limit: Limit,
 ) -> ProofOnly<Bool> fails nothing {
   proved require look_alike(user, a, b) and a.has_same_totals(b)

@@ -83,6 +83,7 @@ def check(warden):
     assert len(warden.timed("survey/roll_call", block=1)) == pairs
     assert warden.timed("plans/of", id=guest)["cover"]["safe"] == 4
     assert warden.timed("matching/search", guest_id=host, name="", limit=30)["total"] == pairs // 2
+    assert warden.timed("matching/search", guest_id=host, name="é" * 60, limit=30)["total"] == 0
     assert sum(tally["safe"] for tally in warden.timed("survey/overview")["tallies"]) == 4 * pairs
 
     across = dict(one=blocks[SIDE // 2 - 1, 0], other=blocks[SIDE // 2, 0])

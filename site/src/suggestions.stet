@@ -1,12 +1,12 @@
 // The hosts that a household could ask.
 import ../../src/arrangements
 import ../../src/blocks { SettlementMap }
-import ../../src/matching { Suggestion }
+import ../../src/matching { PartOfName, Suggestion }
 import ./settlement
 import ./wording
 
 pub view Suggestions(guest_id: Text, needed: Int, map: SettlementMap, may_ask: Bool) {
-  var name = ""
+  var name: PartOfName = ""
   var is_long = false
   live found = Server.matching.search(guest_id, @name, if @is_long { 30 } else { 3 })
 
@@ -20,6 +20,7 @@ pub view Suggestions(guest_id: Text, needed: Int, map: SettlementMap, may_ask: B
         type="search"
         aria-label="Find a host by name"
         placeholder="Find a host by name"
+        maxlength="60"
         value={edit @name}
       />
     }
