@@ -84,3 +84,18 @@ test "a warning still arrives if the server is killed just after the link is sav
     expect last_as_reply(since.outgoing_calls("MAIL ann@example.com")).body.starts_with(unsafe)
   })
 }
+
+test "a host who confirms one promise over and over can't fill their guest's mailbox" {
+  play(() => {
+    warden = with_four_blocks()
+    (ann, bo) = (confirmed(warden, "ann", 1, 3, 0), confirmed(warden, "bo", 2, 1, 4))
+    stays_with(ann, bo, 3)
+    (since, confirming) = (checkpoint(), Server.arrangements.accept(Seen.of(terms_of(ann, bo)), 3))
+    for _ in 0..60 {
+      bo.client.send(confirming)
+      wait(1s)
+    }
+
+    expect since.outgoing_calls("MAIL ann@example.com").size <= 30
+  })
+}
