@@ -1,8 +1,10 @@
 import calls { Seen }
-import server/scenarios { checkpoint, kill, last_as_reply, start, wait }
+import server/scenarios {
+  TestClient, checkpoint, kill, last_as_reply, set_peer, start, stored_rows, wait,
+}
 import ./arrangements { accepts, asks, declines, stays_with, terms_of }
 import ./blocks { with_four_blocks }
-import ./households { at_door, confirmed }
+import ./households { Resident, at_door, confirmed }
 import ./main { play }
 
 with scenarios
@@ -97,5 +99,82 @@ test "a host who confirms one promise over and over can't fill their guest's mai
     }
 
     expect since.outgoing_calls("MAIL ann@example.com").size <= 30
+  })
+}
+
+// What can be done again and again to have Ann mailed. Each leaves things as they were.
+type Pestering = promise_again | resize | move_away | move_next_door | confirm_again
+
+// Ann and Bo stay with each other.
+data Neighbours { warden: TestClient, ann: Resident, bo: Resident }
+
+fn Neighbours.new() -> Neighbours {
+  warden = with_four_blocks()
+  (ann, bo) = (confirmed(warden, "ann", 1, 3, 4), confirmed(warden, "bo", 2, 1, 4))
+  stays_with(ann, bo, 3)
+  stays_with(bo, ann, 1)
+  wait(1m)
+  Neighbours { warden, ann, bo }
+}
+
+fn Neighbours.pester(self, how: Pestering) {
+  match how {
+    :promise_again => accepts(@bo, @ann, 3)
+    :resize => for people in [2, 1] { @bo.change(it => it.people = people) }
+    :move_away => for block in [3, 2] { @bo.change(it => it.block = block) }
+    :move_next_door => for block in [1, 2] { @bo.change(it => it.block = block) }
+    :confirm_again => @warden.send(Server.households.confirm(Seen.of(@ann.profile())))
+  }
+
+  wait(1s)
+}
+
+test "whatever others do, a household gets 30 mails of a kind at once, and still gets the last news" (
+  pattern: [Pestering; 2],
+) {
+  set_time_limit(3m)
+  play(() => {
+    (pair, since) = (Neighbours(), checkpoint())
+    for _ in 0..35 {
+      for how in pattern { pair.pester(how) }
+    }
+
+    sent = since.outgoing_calls("MAIL ann@example.com")
+    for notice in Notice.all { expect sent.count(it => it.contains(notice.subject)) <= 30 }
+
+    last_news = checkpoint()
+    declines(pair.bo, pair.ann)
+    wait(75m)
+    expect last_news.outgoing_calls("MAIL ann@example.com").any(it => it.contains(changed))
+  })
+}
+
+test "mail that can't be sent yet doesn't pile up" {
+  play(() => {
+    (pair, how) = (Neighbours(), each(Pestering.all))
+    set_peer("smtp", :down)
+    for _ in 0..10 { pair.pester(how) }
+    expect 1 <= stored_rows("kit_jobs").size <= Notice.all.size
+  })
+}
+
+test "a warning isn't held up by other mail" {
+  play(() => {
+    pair = Neighbours()
+    for _ in 0..35 { pair.pester(:promise_again) }
+    expect mail_after(() => _ = pair.warden.send(Server.blocks.link(1, 2))) == [unsafe, unsafe]
+  })
+}
+
+test "the largest host is mailed at once about a request for each of their beds" {
+  play(() => {
+    warden = with_four_blocks()
+    (bo, since) = (confirmed(warden, "bo", 2, 1, 30), checkpoint())
+    for number in 1..=30 {
+      _ = asks(at_door(warden, "guest {number}", 1, 1, 0), bo, 1)
+      wait(1s)
+      expect since.outgoing_calls("MAIL bo@example.com").count(it => it.contains("has asked"))
+        == number
+    }
   })
 }
