@@ -44,3 +44,4 @@
 - A cluster is named after its oldest block. A block can't be removed while a household lives in it.
 - Removing a household ends its arrangements and erases its details. Disabling an account removes its household.
 - A household with an account is mailed when it's confirmed or asked, and when someone else changes one of its arrangements or makes it unsafe. A mail names nobody. None is sent for a flag that comes with time.
+- A household gets up to 30 mails of one kind at once, and then one an hour. Those that have to wait are sent as one. A restart begins the count again.

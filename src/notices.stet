@@ -6,6 +6,7 @@ import smtp
 import server/backend { Tx }
 import server/jobs
 import server/mail
+import server/rate
 import ./mail_settings { Mailer }
 import ./state { Pairing, database }
 
@@ -21,6 +22,14 @@ pub Notice is Json { is_saved = true }
 data Job { account_id: Text, notice: Notice }
 Job is Json { is_saved = true }
 
+// Each kind of mail to each household is queued and counted by itself, so that a warning never
+// waits behind lesser news.
+fn Job.line(self) -> Text { "{@account_id} {@notice.name}" }
+
+// This keeps one household from flooding another, and still lets a host hear at once of a request
+// for each of 30 beds.
+const allowance = rate.Rate { name: "notices", n: 1, per: 1h, burst: 30 }
+
 data Notices {}
 
 Notices is jobs.Queue {
@@ -31,7 +40,11 @@ Notices is jobs.Queue {
 // Nobody is mailed about what they've just done themselves.
 pub fn tell(edit tx: Tx, household_id: Str, notice: Notice) {
   if household_id != tx.user_id and tx.members.get(household_id) is not none {
-    Notices {}.add(edit tx, household_id, Job { account_id: household_id, notice })
+    job = Job { account_id: household_id, notice }
+
+    // One that's still waiting would say just the same.
+    Notices {}.remove_for(edit tx, job.line())
+    Notices {}.add(edit tx, job.line(), job)
   }
 }
 
@@ -46,8 +59,19 @@ pub fn send_all() {
   Notices {}.run_calls(
     database,
     :one_peer,
-    job => send(mailer, site_url, job.value, job.idempotency_key),
+    job => send_if_allowed(mailer, site_url, job.value, job.idempotency_key),
   )
+}
+
+// A mail that's over the allowance is put off, and never dropped.
+fn send_if_allowed(mailer: Mailer, site_url: Href, job: Job, key: Str) {
+  receipt = rate.try_charge(allowance, job.line(), 1) else fail jobs.again_in(10m)
+  send(mailer, site_url, job, key) catch problem {
+    rate.refund(allowance, take receipt)
+    fail problem
+  }
+
+  rate.commit(take receipt)
 }
 
 // If this fails, it's called again later.

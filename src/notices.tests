@@ -93,11 +93,13 @@ test "a host who confirms one promise over and over can't fill their guest's mai
     (ann, bo) = (confirmed(warden, "ann", 1, 3, 0), confirmed(warden, "bo", 2, 1, 4))
     stays_with(ann, bo, 3)
     (since, confirming) = (checkpoint(), Server.arrangements.accept(Seen.of(terms_of(ann, bo)), 3))
+    set_peer("smtp", each(:ok, :slow(3s)))
     for _ in 0..60 {
       bo.client.send(confirming)
       wait(1s)
     }
 
+    wait(5m)
     expect since.outgoing_calls("MAIL ann@example.com").size <= 30
   })
 }
