@@ -1,6 +1,6 @@
 import calls { Seen }
 import server/scenarios {
-  TestClient, checkpoint, kill, last_as_reply, set_peer, start, stored_rows, wait,
+  TestClient, checkpoint, kill, last_as_reply, move_clock, set_peer, start, stored_rows, wait,
 }
 import ./arrangements { accepts, asks, declines, stays_with, terms_of }
 import ./blocks { with_four_blocks }
@@ -178,5 +178,26 @@ test "the largest host is mailed at once about a request for each of their beds"
       expect since.outgoing_calls("MAIL bo@example.com").count(it => it.contains("has asked"))
         == number
     }
+  })
+}
+
+// A relay that's over its quota, or a mailbox that's full, may say that the mail is refused for
+// good.
+test "a warning arrives once the relay works again, however it failed and for however long" {
+  set_time_limit(2m)
+  play(() => {
+    warden = with_four_blocks()
+    stays_with(confirmed(warden, "ann", 1, 3, 0), at_door(warden, "bo", 2, 1, 4), 3)
+    wait(1m)
+    set_peer("smtp", each(:status(550), :status(554), :status(452), :down))
+    _ = warden.send(Server.blocks.link(1, 2))
+    wait(20m)
+    move_clock(each(1h, 24h * 40))
+    wait(20m)
+
+    since = checkpoint()
+    set_peer("smtp", :ok)
+    wait(20m)
+    expect since.outgoing_calls("MAIL ann@example.com").count(it => it.contains(unsafe)) == 1
   })
 }
