@@ -45,3 +45,4 @@
 - Removing a household ends its arrangements and erases its details. Disabling an account removes its household.
 - A household with an account is mailed when it's confirmed or asked, and when someone else changes one of its arrangements or makes it unsafe. A mail names nobody. None is sent for a flag that comes with time.
 - A household gets up to 30 mails of one kind at once, and then one an hour. Those that have to wait are sent as one. A restart begins the count again.
+- A mail to a household is tried until the relay takes it, or the account is disabled.

@@ -60,6 +60,9 @@ pub fn send_all() {
     database,
     :one_peer,
     job => send_if_allowed(mailer, site_url, job.value, job.idempotency_key),
+
+    // A full mailbox or a sending limit can look like a refusal that's final.
+    options: jobs.Options { give_up: :not_ever },
   )
 }
 
