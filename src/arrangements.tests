@@ -254,3 +254,26 @@ test "a guest isn't sent their host's needs with a request that the host once ma
     expect plan_of(ann).hosts[0].contact?.door == "The door of bo"
   })
 }
+
+test "asking doesn't show where a household that isn't suggested lives, or what it's called"
+    with scenarios {
+  play(() => {
+    warden = with_four_blocks()
+    (ann, bo) = (confirmed(warden, "ann", 1, 3, 0), confirmed(warden, "bo", 2, 1, 4))
+    if each(true, false) {
+      _ = asks(ann, bo, 3)
+      declines(bo, ann)
+    } else {
+      bo.change(it => it.beds = 0)
+    }
+
+    // Ann still has Bo's id, and tries it from each block in turn.
+    bo.change(it => (it.name, it.block) = ("Zanele", 3))
+    refusals = [1, 2, 3, 4].map(block => {
+      ann.change(it => it.block = block)
+      ann.client.post_call(Server.arrangements.ask(ann.id, bo.id, 1)).text_at("message")
+    })
+
+    expect refusals.all(it => it == refusals[0] and not it.contains("Zanele"))
+  })
+}
