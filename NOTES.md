@@ -21,6 +21,7 @@
 9. Only confirmed households are suggested, ask or are asked.
 10. A household's phone number, door and needs are seen only by itself, wardens, and a host that it's asking or staying with. A guest that it has accepted sees the phone number and the door.
 11. Every household lives in a block that's on the map and has its contact details saved, and every open arrangement has both its households.
+12. A resident is told nothing of another household, unless they've had an arrangement with it, or both are confirmed and it has a bed free.
 
 ### Who may see and do what
 | Who | Sees | Does |

@@ -75,17 +75,20 @@ pub fn State.hosts_for(self, viewer: Viewer, guest_id: Str) -> List<Candidate> {
   }
 
   if not @household(viewer, guest_id).is_confirmed { return [] }
-  @households.all().keys().filter_map(id => @candidate(id))
+  @ids_on_offer().map(id => @candidate(id))
 }
 
-fn State.candidate(self, id: Str) -> Candidate? {
-  host = try @households.get(id)
-  free = host.beds - @beds_promised(id)
-  if host.is_confirmed and free > 0 {
-    Candidate { id, name: host.name, block: host.block, free }
-  } else {
-    none
-  }
+fn State.ids_on_offer(self) -> List<Text> {
+  @households.all().keys().filter(id => @offers_a_bed(id))
+}
+
+fn State.offers_a_bed(self, id: Str) -> Bool {
+  @households.get(id) is some(host) and host.is_confirmed and host.beds > @beds_promised(id)
+}
+
+fn State.candidate(self, id: Str) -> Candidate {
+  host = @households.get(id) else panic("it offers a bed")
+  Candidate { id, name: host.name, block: host.block, free: host.beds - @beds_promised(id) }
 }
 
 // ## Arrangements

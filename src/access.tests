@@ -4,7 +4,7 @@ import server/scenarios { TestClient, anonymous }
 import server/two_worlds
 import ../share/grid { Square }
 import ./account { joined, signed_in }
-import ./arrangements { Terms, asks, stays_with, terms_of }
+import ./arrangements { Terms, asks, declines, stays_with, terms_of }
 import ./blocks { add_block, with_four_blocks }
 import ./households { Profile, Resident, at_door, confirmed, details_of, moves_in }
 import ./main { play }
@@ -91,6 +91,31 @@ test "a guest who is still waiting can't tell what the host's phone number is" w
     try_everything_on(ann, request, request.id)
     try_the_rest(ann.client)
   })
+}
+
+test "a guest who was turned down can't tell where the host has moved to" with scenarios {
+  set_time_limit(5m)
+  two_worlds.run(play, worlds => {
+    warden = with_four_blocks()
+    (ann, host) =
+      (moves_in(warden, invited("ann").0, "ann", 1, 2, 0), at_door(warden, "host", 2, 1, 6))
+    (request, was) = (asks(ann, host, 2), host.profile())
+    declines(host, ann)
+    _ = worlds.secretly_either(
+      owner: warden,
+      outsiders: [ann.client],
+      () => warden.post_call(new_block(was, 1)),
+      () => warden.post_call(new_block(was, 3)),
+    )
+
+    _ = ann.client.post_call(Server.arrangements.ask(ann.id, host.id, 1))
+    try_everything_on(ann, request, request.id)
+    try_the_rest(ann.client)
+  })
+}
+
+fn new_block(was: Profile, block: Int) -> ExportCall<Details> {
+  Server.households.update(was.id, Edit.of(was.details, Details { ..was.details, block }))
 }
 
 fn new_phone(was: Profile, phone: Str) -> ExportCall<Details> {

@@ -193,14 +193,34 @@ pub spec fn State.contact_for(self, viewer: Viewer, id: Str) -> Contact? {
   }
 }
 
-// Whether two States differ only in what rules 5 and 10 hide from this viewer, and in the totals.
+// Rule 12 in NOTES.md. A confirmed household could be shown any host who has a bed free, if it
+// moved.
+pub spec fn State.may_know_of(self, viewer: Viewer, id: Str) -> Bool {
+  is_on_offer = @households.row(id) is some(host)
+    and host.is_confirmed
+    and host.beds > (@promised.row(id) else 0)
+  viewer.is_warden
+    or viewer.id == id
+    or (is_on_offer and @households.row(viewer.id)?.is_confirmed == true)
+    or any key: Text {
+      @arrangement_for(viewer, key) is some(it) and (it.guest_id == id or it.host_id == id)
+    }
+}
+
+// Whether two States differ only in what rules 5, 10 and 12 hide from this viewer, and in the
+// totals.
 pub spec fn State.differs_only_in_secrets(self, other: State, viewer: Viewer) -> Bool {
   identical(other, State {
     ..self,
+    households: other.households,
     contacts: other.contacts,
     arrangements: other.arrangements,
     promised: other.promised,
   })
+    and (every id: Text {
+      identical(@households.row(id), other.households.row(id))
+        or not (@may_know_of(viewer, id) or other.may_know_of(viewer, id))
+    })
     and (every key: Text {
       identical(@arrangement_for(viewer, key), other.arrangement_for(viewer, key))
     })

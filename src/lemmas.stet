@@ -37,6 +37,24 @@ pub proof fn State.shows_same_pairings(self, other: State, viewer: Viewer, id: S
   if viewer.is_warden or viewer.id == id { @shows_same_rows(other, viewer, id) }
 }
 
+// Households that are hidden from a resident make no difference to the hosts that they're told of.
+pub proof fn State.shows_same_hosts(self, other: State, viewer: Viewer, id: Str) {
+  require @differs_only_in_secrets(other, viewer), @has_same_totals(other), not viewer.is_warden
+  claim if @hosts_for(viewer, id) returns hosts {
+    other.hosts_for(viewer, id) returns same and identical(hosts, same)
+  }
+
+  prove identical(@households.row(viewer.id), other.households.row(viewer.id))
+
+  if @households.row(viewer.id)?.is_confirmed != true { return }
+  prove every key: Text { @offers_a_bed(key) == other.offers_a_bed(key) }
+  prove every key in @ids_on_offer() { other.ids_on_offer().has(key) }
+  prove every key in other.ids_on_offer() { @ids_on_offer().has(key) }
+  same_members_sorted(@ids_on_offer(), other.ids_on_offer(), (a, b) => a < b)
+  prove every key in @ids_on_offer() { identical(@households.row(key), other.households.row(key)) }
+  prove every key in @ids_on_offer() { identical(@candidate(key), other.candidate(key)) }
+}
+
 // Whether these are just the arrangements in which that household is the guest.
 pub spec fn State.are_stays_of(self, id: Str, stays: [Pairing]) -> Bool {
   identical(stays, @rows_of(id).map(row => @pair_up(row.0, row.1)).filter(it => it.guest_id == id))

@@ -1,4 +1,4 @@
-// Proves rules 5 and 10 of what a resident is sent. Each function calls an export on two States
+// Proves rules 5, 10 and 12 of what a resident is sent. Each function calls an export on two States
 // that differ only in what's hidden from the caller, and claims that it's answered or refused
 // alike. Nothing calls this code. Add a function here for each new export that takes a `User`.
 //
@@ -83,10 +83,7 @@ pub fn search(
   claim result
 
   proof a.shows_same_pairings(b, viewer(user), guest_id)
-  prove if a.hosts_for(viewer(user), guest_id) returns hosts {
-    b.hosts_for(viewer(user), guest_id) returns same and identical(hosts, same)
-  }
-
+  proof a.shows_same_hosts(b, viewer(user), guest_id)
   prove identical(a.clusters(), b.clusters())
   agree(
     () => matching.search(user, a, now, guest_id, name, limit),
@@ -111,6 +108,9 @@ pub fn ask(
 
   proof a.shows_same_pairings(b, viewer(user), guest_id)
   prove identical(a.clusters(), b.clusters())
+  prove identical(a.saved_household(user.id), b.saved_household(user.id))
+  prove identical(a.saved_household(host_id), b.saved_household(host_id))
+    or not (a.may_know_of(viewer(user), host_id) or b.may_know_of(viewer(user), host_id))
   agree(
     () => arrangements.ask(user, edit a, edit tx_a, guest_id, host_id, beds),
     () => arrangements.ask(user, edit b, edit tx_b, guest_id, host_id, beds),

@@ -17,7 +17,8 @@ import ./survey
 // To keep one user from filling the server, add `calls_per_tenant` (`stet doc OVERLOAD`).
 pub fn config() -> http.Config {
   http.Config {
-    max_body: 65_536,  // The largest call, which changes a household's details, is under 5 KB.
+    // The largest call, which changes a household's details, is under 5 KB.
+    max_body: 65_536,
     logged_params: ["id"],  // The log shows each mutation's id, so it mustn't be a secret.
   }
 }
