@@ -99,8 +99,9 @@ test "a guest who was turned down can't tell where the host has moved to" with s
     warden = with_four_blocks()
     (ann, host) =
       (moves_in(warden, invited("ann").0, "ann", 1, 2, 0), at_door(warden, "host", 2, 1, 6))
-    (request, was) = (asks(ann, host, 2), host.profile())
+    _ = asks(ann, host, 2)
     declines(host, ann)
+    (request, was) = (asks(ann, at_door(warden, "another", 4, 1, 1), 1), host.profile())
     _ = worlds.secretly_either(
       owner: warden,
       outsiders: [ann.client],
@@ -109,6 +110,7 @@ test "a guest who was turned down can't tell where the host has moved to" with s
     )
 
     _ = ann.client.post_call(Server.arrangements.ask(ann.id, host.id, 1))
+    try_everything_on(ann, terms_of(ann, host), "{ann.id}-{host.id}-1")
     try_everything_on(ann, request, request.id)
     try_the_rest(ann.client)
   })

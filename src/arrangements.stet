@@ -16,7 +16,7 @@ pub data Terms {
 
 pub data Party { id: Text, name: Text, block: BlockId }
 
-// Once it's closed, it shows the blocks and the size that were agreed, and no later changes.
+// Once it's closed, it shows the blocks and the size that were agreed. The names are today's.
 pub fn Terms.new(pairing: Pairing) -> Terms {
   (is_open, agreed) = (pairing.status.is_open(), pairing.agreed)
   Terms {

@@ -116,9 +116,11 @@ test "a host can't promise more beds than are left, but can promise those" with 
     expect accepts(host, ann, 4) fails e and e.message == "That's more beds than were asked for."
     accepts(host, ann, 3)
     expect accepts(host, bo, 3) fails e and e.message == "cy has 2 beds left, and can't promise 3."
+    expect asks(at_door(warden, "di", 1, 3, 0), host, 3) fails e
+      and e.message == "cy doesn't have room for that many."
     accepts(host, bo, 2)
     expect terms_of(bo, host).beds == 2
-    expect asks(bo, host, 1) fails e and e.message == "cy doesn't have room for that many."
+    expect asks(bo, host, 1) fails e and e.message == "That household has no beds to offer."
     expect host.change(it => it.beds = 4) fails e and e.message.starts_with("5 beds are promised")
   })
 }

@@ -31,12 +31,14 @@ pub fn State.ask(
     fail calls.forbidden("A warden has to confirm this household first.")
   }
 
-  host = @confirmed(host_id)
-  @check_apart(guest, host)
-
+  // These refusals come first, since the later ones tell of the host's name and cluster.
   stays = @stays_of(viewer, guest_id)
   proof @stays_tell_whom_to_leave(guest_id, stays, host_id, now)
   if review.reason_not_to_ask(stays, host_id, now) is some(reason) { fail calls.invalid(reason) }
+  if not @offers_a_bed(host_id) { fail calls.not_found("That household has no beds to offer.") }
+
+  host = @confirmed(host_id)
+  @check_apart(guest, host)
   clusters = @clusters()
   proof @stays_add_up(guest_id, stays, clusters)
   cover = Cover(guest.people, stays, clusters)
