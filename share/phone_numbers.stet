@@ -15,3 +15,4 @@ pub fn is_valid(phone: Str) -> Bool {
 expect is_valid(each("073 555 0142", "+27 (73) 555-0142"))
 expect not is_valid(each("", "073 555 014", "call 073 555 0142"))
 expect dialled("+27 (73) 555-0142") == "+27735550142"
+expect dialled("+27 (0)73 555 0142") == "+27735550142"
