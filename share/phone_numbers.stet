@@ -1,9 +1,16 @@
 // Phone numbers, as people write them.
 
-// The number without its spaces and punctuation, for a link that calls it.
+// What to dial, for a link that calls the number. After a country's code, people often still write
+// the 0 that's only for calls inside it, as in +27 (0)73 or +27 073.
 pub fn dialled(phone: Str) -> Text {
-  phone.bytes.filter(byte => byte.is_digit() or byte == '+').utf8_lossy()
+  has_plus = phone.bytes.first_where(byte => byte.is_digit() or byte == '+') == '+'
+  if not (has_plus or digits(phone).starts_with("00")) { return digits(phone) }
+
+  number = "{if has_plus { "+" } else { "" }}{digits(phone.replace("(0)", ""))}"
+  number.replace("+270", "+27")
 }
+
+fn digits(phone: Str) -> Text { phone.bytes.filter(byte => byte.is_digit()).utf8_lossy() }
 
 // A South African number has ten digits, and one from abroad has up to fifteen.
 pub fn is_valid(phone: Str) -> Bool {
