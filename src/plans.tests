@@ -1,7 +1,7 @@
 // A household's page, as guests and hosts use it.
 import test_tabs { BrowserTab, css }
 import server/scenarios { becomes_true, kill, start, wait }
-import ./arrangements { asks, plan_of, stays_with }
+import ./arrangements { asks, declines, plan_of, stays_with }
 import ./blocks { with_four_blocks }
 import ./households { Resident, at_door, confirmed }
 import ./main { play }
@@ -190,5 +190,16 @@ test "a host whose guests are now fewer is told, and confirms just the beds they
     expect not tab.has_text(css("main"), "waiting for an answer")
     tab.click("Confirm 2 beds to ann")
     expect tab.is_visible("2 of 5 beds promised") and tab.count(css(".arrangement .alert")) == 0
+  })
+}
+
+test "a household that has asked the only host isn't told that nobody offers beds" {
+  play(() => {
+    warden = with_four_blocks()
+    (ann, bo) = (confirmed(warden, "ann", 1, 5, 0), at_door(warden, "bo", 2, 1, 3))
+    _ = asks(ann, bo, 3)
+    if each(true, false) { declines(bo, ann) }
+    expect ann.client.open_tab("/").texts(css(".suggestions .empty"))
+      == ["There's no host left to ask for now. Wardens can see who is still looking."]
   })
 }
