@@ -17,7 +17,7 @@ test "a household asks a suggested host, who accepts, and both see it" {
     (ann, bo) = (confirmed(warden, "ann", 1, 3, 0), confirmed(warden, "bo", 2, 1, 4))
     (guest, host) = (ann.client.open_tab("/"), bo.client.open_tab("/"))
     expect headline(guest) == "No place to go yet" and guest.is_visible("No beds are offered.")
-    expect host.has_text(css(".suggestions"), "Nobody in another cluster has beds to offer")
+    expect host.has_text(css(".suggestions"), "There's no host left to ask")
 
     guest.click("Ask bo")
     expect headline(guest) == "Waiting for a host to answer"
@@ -51,7 +51,7 @@ test "a large household is split between hosts, and each person is drawn as they
       == ["Field · Room for everyone", "Field · Room for 3 of 4", "Field · Room for 2 of 4"]
     tab.click("See more of the 4 hosts")
     tab.type("Find a host by name", "g".repeat(61))
-    expect tab.is_visible("No host of that name has room in another cluster.")
+    expect tab.is_visible("No host of that name can be asked for now.")
     tab.type("Find a host by name", "gu")
     expect tab.texts(css(".suggestions strong")) == ["gus"]
     tab.click("Ask gus")

@@ -38,10 +38,10 @@ pub view Suggestions(guest_id: Text, needed: Int, map: SettlementMap, may_ask: B
       </ul>
       if found.total == 0 and @name.is_empty() {
         <p class="empty">
-          "Nobody in another cluster has beds to offer yet. Wardens can see who is still looking."
+          "There's no host left to ask for now. Wardens can see who is still looking."
         </p>
       } else if found.total == 0 {
-        <p class="empty">"No host of that name has room in another cluster."</p>
+        <p class="empty">"No host of that name can be asked for now."</p>
       } else if found.total > found.best.size and not @is_long {
         <button class="link" on.click={@is_long = true}>
           "See more of the {found.total} hosts"
