@@ -37,6 +37,8 @@ export query map(_: User, db: State) -> SettlementMap {
 }
 
 export mutation add(_: Staff, edit db: State, square: Square, name: BlockName) -> BlockId {
+  claim identical(db.links, old db.links)
+
   id = db.last_block_id + 1
   check_name_is_free(db, id, name)
   check_square_is_free(db, id, square)
@@ -46,6 +48,8 @@ export mutation add(_: Staff, edit db: State, square: Square, name: BlockName) -
 }
 
 export mutation rename(_: Staff, edit db: State, id: BlockId, name: Edit<BlockName>) -> BlockName {
+  claim identical(db.links, old db.links)
+
   block = find(db, id)
   new_name = name.over(block.name)
   check_name_is_free(db, id, new_name)
@@ -55,6 +59,8 @@ export mutation rename(_: Staff, edit db: State, id: BlockId, name: Edit<BlockNa
 
 // This only redraws the block. Its links stay as they are.
 export mutation move(_: Staff, edit db: State, id: BlockId, square: Square) {
+  claim identical(db.links, old db.links)
+
   block = find(db, id)
   check_square_is_free(db, id, square)
   db.blocks.put(id, Block { ..block, square })
@@ -93,6 +99,9 @@ export mutation link(
   other: BlockId,
 ) -> Int {
   claim succeeds == (one != other and old db.blocks.has(one) and old db.blocks.has(other))
+  claim every pair: (BlockId, BlockId) {
+    pair == (one, other) or pair == (other, one) or db.links.has(pair) == old db.links.has(pair)
+  }
 
   // A fire that could reach one of the two blocks can now reach all that the other can.
   claim if succeeds {
