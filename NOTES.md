@@ -1,9 +1,18 @@
 # Notes
 
 ## Open questions
+Please decide the first five before a release. In each, the rules as they stand allow a harm.
+
+- **Should a household that moves or changes its name be confirmed again?** It stays confirmed now. So one can take a trusted neighbour's name, say that it's in another cluster, and be sent the door, phone and needs of whoever asks it. Those guests then count as covered. Confirming again would stop that, and would hold up every real move until a warden calls.
+- **Who tells a household without email that its plan has changed?** Nobody does. If its host moves and confirms again, the flag goes before a warden may have seen it, and the printed plan leads to the wrong door. A host's new door or phone raises no flag or mail for any guest. A request to such a household is flagged only after 7 days. Wardens could be given a list of whom to visit.
+- **Should a new block wait for its links?** A block with no links is a cluster of its own, and a confirmed household can move into it at once. Its next-door neighbours are then suggested to it, nearest first, until a warden records the link. Likewise, removing a link or an empty block takes the flags off unsafe arrangements, and tells nobody. Wardens could have to mark a block as surveyed.
+- **May a household hold more beds than it has people?** Six people with three beds at each of two hosts can become three, and keep all six beds with no flag once both confirm. Removing a link can have the same result. Those beds are lost to others. Freeing them as a host confirms would tell that host of the other arrangement, so it would have to be a note to the guest and the wardens.
+- **May neighbours see a host fill up?** A resident who says that they're 30 people sees each host's free beds fall as they're promised, and might guess to whom from the number. Hiding the number would leave a large family guessing how many beds to ask for.
+- **Should a household that leaves and comes back start afresh?** It keeps its id, so a host's no still holds. But for 30 days its closed arrangements show its new name to the other households, and theirs to it, even before it's confirmed.
+- **Is there a limit on how many hosts a household may ask?** There's none. By asking and cancelling, one could send six mails a month to every host. Closed arrangements are kept for good.
 - **Is any other cluster far enough?** The brief asks only for a different cluster, so among hosts with the same room the nearest come first, even if they're just across the road. Wind can carry a fire over a road. A warden who expects that can link the two blocks.
 - **May a household be split between hosts?** We assumed so, since few homes have room for a large family. Hosts who can take the most of it come first.
-- **Who may join?** Anyone with an email address. So that a stranger can't collect names, a household takes no part in matching until a warden has confirmed that it lives here.
+- **Who may join?** Anyone with an email address. So that a stranger can't collect names, a household takes no part in matching until a warden has confirmed that it lives here. A stranger does see the map, with the name of the warden who recorded each link, and is on the roll call as not confirmed.
 - **What about households without email?** A warden registers them at the door and speaks for them. If one gets an account later, a warden removes the old entry, and its arrangements have to be made again.
 
 ## Rules that must always hold
@@ -38,10 +47,9 @@
 - A host can't lower their spare beds below what they've promised. They have to withdraw a promise first.
 - A host who declines or withdraws can't be asked by that household for 30 days, and nor can one whom it has asked three times in that while. A request counts whatever became of it, and from when it last changed. A closed arrangement is shown for as long.
 - An arrangement also needs another look if either household has moved to another block, if the guests' number has changed, if a request has waited 7 days, or if the host last confirmed it 180 days ago. Its beds still count as safe.
-- A host clears those flags by confirming the promise again. If the guests are now fewer than the beds, the rest are freed.
+- A host clears those flags by confirming the promise again. If the guests are now fewer than that host's beds for them, the rest are freed.
 - A flag for sharing a cluster goes only when the arrangement is ended, a household moves or the link is removed. Until then the beds stay promised.
 - A suggestion shows how many of your people the host has room for. So a neighbour can tell that a host is filling up, but not with whom.
-- A block with no links is a cluster of its own, so wardens should link a new block before its households are confirmed.
 - A cluster is named after its oldest block. A block can't be removed while a household lives in it.
 - Removing a household ends its arrangements and erases its details. Disabling an account removes its household.
 - A household with an account is mailed when it's confirmed or asked, and when someone else changes one of its arrangements or makes it unsafe. A mail names nobody. None is sent for a flag that comes with time.
