@@ -211,7 +211,8 @@ fn Game.answer(edit self, actor: Actor, pick: Pick, answer: Answer) {
   expect @is_accepted(who, call) == is_allowed
 }
 
-// Nobody is mailed about what they've done themselves.
+// Nobody is mailed about what they've done themselves. The model has no allowance of mail, so a
+// game has to be too short to send anyone over 30 of a kind.
 fn Game.take_step_and_compare_mail(edit self, step: Step) {
   since = checkpoint()
   @model.mailed.clear()
