@@ -43,8 +43,12 @@ pub fn moves_in(
   beds: Int,
 ) -> Resident {
   resident = registers(client, name, block, people, beds)
-  warden.send(Server.households.confirm(Seen.of(resident.profile())))
+  confirms(warden, resident)
   resident
+}
+
+pub fn confirms(warden: TestClient, resident: Resident) {
+  warden.send(Server.households.confirm(Seen.of(resident.profile())))
 }
 
 // A household with no account, for which the warden speaks.

@@ -2,7 +2,7 @@ import calls { Seen }
 import server/scenarios { wait }
 import ./arrangements { asks, declines, plan_of, stays_with }
 import ./blocks { with_four_blocks }
-import ./households { Resident, at_door, confirmed, registered }
+import ./households { Resident, at_door, confirmed, confirms, registered }
 import ./main { play }
 import ./account
 
@@ -60,6 +60,22 @@ test "a household that isn't confirmed is neither suggested nor shown any names"
     expect offers(ann).is_empty() and offers(stranger).is_empty()
     expect stranger.client.send(Server.matching.search(ann.id, "", 30)) fails e
       and e.kind is :not_found
+  })
+}
+
+test "a host who takes another name and block isn't matched until a warden has confirmed them"
+    with scenarios {
+  play(() => {
+    warden = with_four_blocks()
+    (ann, mal) = (confirmed(warden, "ann", 1, 4, 0), confirmed(warden, "mal", 1, 1, 4))
+    mal.change(it => (it.name, it.block) = ("Zanele", 2))
+    expect offers(ann).is_empty()
+    expect asks(ann, mal, 4) fails e and e.message == "That household has no beds to offer."
+
+    confirms(warden, mal)
+    expect offers(ann) == ["Zanele 4"]
+    mal.change(it => it.phone = "082 555 0001")
+    expect mal.profile().is_confirmed and offers(ann) == ["Zanele 4"]
   })
 }
 
