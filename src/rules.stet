@@ -43,11 +43,14 @@ pub State is saved_state.Stored {
     proved require kept_details
 
     none_confirmed = households.all_changes(before.households, (_, was, became) => {
-      was?.is_confirmed == true or became?.is_confirmed != true
+      household = became else return true
+      not household.is_confirmed or (was is some(earlier) and vouches_for(earlier, household))
     })
 
-    kept_confirming =
-      tx.keeps_rule("only a warden confirms a household", is_warden or none_confirmed)
+    kept_confirming = tx.keeps_rule(
+      "only a warden confirms a household's name and block",
+      is_warden or none_confirmed,
+    )
     proved require kept_confirming
 
     only_own_word = arrangements.all_changes(before.arrangements, (_, was, became) => {
@@ -131,6 +134,11 @@ fn may_change_household(author: Viewer, id: Str, was: Household?, became: Househ
   earlier = was else return author.speaks_for(id, household)
   household == Household { ..earlier, is_confirmed: true }
     or (author.speaks_for(id, earlier) and household.has_account == earlier.has_account)
+}
+
+// A warden's word for a household covers only the name and the block that it had then.
+fn vouches_for(earlier: Household, later: Household) -> Bool {
+  earlier.is_confirmed and earlier.name == later.name and earlier.block == later.block
 }
 
 // An arrangement begins as the guest's request. Its households never change, its beds never grow,

@@ -102,16 +102,20 @@ test "only whoever speaks for a household changes it" {
   expect broken_rule("wes", as_warden, db => db.contacts.put("ann", contact)) == rule
 }
 
-test "only a warden confirms a household" {
+test "only a warden confirms a household's name and block" {
+  rule = "only a warden confirms a household's name and block"
   expect broken_rule("wes", as_warden, db => change(edit db, "di", it => it.is_confirmed = true))
     is none
   expect broken_rule("di", as_resident, db => change(edit db, "di", it => it.is_confirmed = true))
-    == "only a warden confirms a household"
+    == rule
+  expect broken_rule("ann", as_resident, db => change(edit db, "ann", it => it.name = "Cy")) == rule
+  expect broken_rule("ann", as_resident, db => change(edit db, "ann", it => it.block = 4)) == rule
+  expect broken_rule("wes", as_warden, db => change(edit db, "gogo", it => it.block = 4)) is none
 }
 
 test "every household's block is on the map" {
   rule = "every household's block is on the map"
-  expect broken_rule("ann", as_resident, db => change(edit db, "ann", it => it.block = 9)) == rule
+  expect broken_rule("di", as_resident, db => change(edit db, "di", it => it.block = 9)) == rule
   expect broken_rule("wes", as_warden, db => db.blocks.remove(3)) == rule
 }
 
