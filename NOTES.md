@@ -1,9 +1,8 @@
 # Notes
 
 ## Open questions
-Please decide the first five before a release. In each, the rules as they stand allow a harm.
+Please decide the first four before a release. In each, the rules as they stand allow a harm.
 
-- **Should a household that moves or changes its name be confirmed again?** It stays confirmed now. So one can take a trusted neighbour's name, say that it's in another cluster, and be sent the door, phone and needs of whoever asks it. Those guests then count as covered. Confirming again would stop that, and would hold up every real move until a warden calls.
 - **Who tells a household without email that its plan has changed?** Nobody does. If its host moves and confirms again, the flag goes before a warden may have seen it, and the printed plan leads to the wrong door. A host's new door or phone raises no flag or mail for any guest. A request to such a household is flagged only after 7 days. Wardens could be given a list of whom to visit.
 - **Should a new block wait for its links?** A block with no links is a cluster of its own, and a confirmed household can move into it at once. Its next-door neighbours are then suggested to it, nearest first, until a warden records the link. Likewise, removing a link or an empty block takes the flags off unsafe arrangements, and tells nobody. Wardens could have to mark a block as surveyed.
 - **May a household hold more beds than it has people?** Six people with three beds at each of two hosts can become three, and keep all six beds with no flag once both confirm. Removing a link can have the same result. Those beds are lost to others. Freeing them as a host confirms would tell that host of the other arrangement, so it would have to be a note to the guest and the wardens.
@@ -26,8 +25,8 @@ Please decide the first five before a release. In each, the rules as they stand 
 ### Ours
 6. Only wardens change the map.
 7. Nobody asks or answers in another household's name, except a warden for a household that has no account.
-8. A household's details are changed only by whoever speaks for it, and only a warden confirms it.
-9. Only confirmed households are suggested, ask or are asked.
+8. A household's details are changed only by whoever speaks for it, and only a warden confirms it. When a resident who isn't a warden changes its name or block, it has to be confirmed again, even if they change it back.
+9. Only confirmed households are suggested, ask, are asked, or have a promise made or confirmed. So a household is matched only under a name and block that a warden has confirmed.
 10. A household's phone number, door and needs are seen only by itself, wardens, and a host that it's asking or staying with. A guest that it has accepted sees the phone number and the door.
 11. Every household lives in a block that's on the map and has its contact details saved, and every open arrangement has both its households.
 12. A resident is told nothing of another household, unless they've had an arrangement with it, or both are confirmed and it has a bed free.
@@ -42,6 +41,7 @@ Please decide the first five before a release. In each, the rules as they stand 
 
 ## Other rules
 - A household has 1 to 30 people, and 0 to 30 spare beds. A bed is a place for one person to sleep.
+- While a household waits to be confirmed again, its open arrangements stand. They keep their flags and safe beds, stay on the roll call, and can be closed. Like any unconfirmed household, it's left out of the overview's totals.
 - A request holds no beds. Whoever the host accepts first gets them.
 - A household can ask only for the people who have no safe bed and aren't in another request.
 - A host can't lower their spare beds below what they've promised. They have to withdraw a promise first.

@@ -1,9 +1,10 @@
 import tasks
 import server/scenarios { kill, start }
 import ./blocks { with_four_blocks }
-import ./households { Resident, at_door, confirmed, details_of, registered }
+import ./households { Resident, at_door, confirmed, confirms, details_of, registered }
 import ./main { play }
 import ./plans { Plan }
+import ./survey
 
 pub fn plan_of(resident: Resident) -> Plan { resident.client.send(Server.plans.of(resident.id)) }
 
@@ -69,6 +70,32 @@ test "a household that isn't confirmed can't ask or be asked" with scenarios {
     expect asks(stranger, ann, 1) fails e
       and e.message == "A warden has to confirm this household first."
     expect asks(ann, stranger, 1) fails e and e.kind is :not_found
+  })
+}
+
+test "while either household waits to be confirmed again, their arrangements stand but none is made"
+    with scenarios {
+  play(() => {
+    warden = with_four_blocks()
+    (ann, bo) = (confirmed(warden, "ann", 1, 3, 0), confirmed(warden, "bo", 2, 1, 4))
+    stays_with(ann, bo, 2)
+    promise = terms_of(ann, bo).id
+    _ = asks(ann, bo, 1)
+    each(copy ann, copy bo).change(it => (it.name, it.block) = ("Zanele", 3))
+
+    plan = plan_of(ann)
+    expect plan.cover.safe == 2 and plan.hosts.map(it => it.concerns) == [[:moved], [:moved]]
+    expect warden.send(Server.survey.roll_call(plan.profile.details.block))[0].hosts
+        .map(it => it.terms.id)
+      == [promise]
+    for entry in plan.hosts {
+      expect bo.client.send(Server.arrangements.accept(Seen.of(entry.terms), 1)) fails e
+        and e.message == "A warden has to confirm Zanele first."
+    }
+
+    bo.client.send(Server.arrangements.decline(Seen.of(plan.hosts[1].terms)))
+    ann.client.send(Server.arrangements.cancel(Seen.of(plan.hosts[0].terms)))
+    expect plan_of(ann).hosts.map(it => it.terms.status) == [:declined, :cancelled]
   })
 }
 
@@ -271,8 +298,10 @@ test "asking doesn't show where a household that isn't suggested lives, or what 
 
     // Ann still has Bo's id, and tries it from each block in turn.
     bo.change(it => (it.name, it.block) = ("Zanele", 3))
+    if each(true, false) { confirms(warden, bo) }
     refusals = [1, 2, 3, 4].map(block => {
       ann.change(it => it.block = block)
+      confirms(warden, ann)
       ann.client.post_call(Server.arrangements.ask(ann.id, bo.id, 1)).text_at("message")
     })
 

@@ -3,16 +3,23 @@ import calls { Edit, Seen }
 import server/backend { Tx, User }
 import ./notices
 import ./review
-import ./state { Contact, Details, Household, State, Viewer, viewer }
+import ./state { Contact, Details, Household, Identity, State, Viewer, viewer }
 
 // A household, as it and the wardens see it.
-pub data Profile { key id: Text, details: Details, has_account: Bool, is_confirmed: Bool }
+pub data Profile {
+  key id: Text,
+  details: Details,
+  has_account: Bool,
+  is_confirmed: Bool,
+  last_confirmed: Identity?,
+}
 
 pub fn profile(db: State, asker: Viewer, id: Str) -> Profile {
-  Household { name, block, people, beds, has_account, is_confirmed } = db.household(asker, id)
+  Household { name, block, people, beds, has_account, is_confirmed, last_confirmed } =
+    db.household(asker, id)
   Contact { door, phone, needs } = db.contact(asker, id) else panic("they're saved together")
   details = Details { name, block, people, beds, door, phone, needs }
-  Profile { id, details, has_account, is_confirmed }
+  Profile { id, details, has_account, is_confirmed, last_confirmed }
 }
 
 export query to_edit(user: User, db: State, id: Text) -> Profile {

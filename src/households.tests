@@ -92,6 +92,35 @@ test "only a warden confirms a household, and only as they saw it" with scenario
   })
 }
 
+test "a new name or block has to be confirmed, even once it's changed back" with scenarios {
+  play(() => {
+    warden = with_four_blocks()
+    mal = confirmed(warden, "mal", 1, 1, 4)
+    (name, block) = each(("Zanele", 1), ("mal", 2))
+    mal.change(it => (it.name, it.block) = (name, block))
+    mal.change(it => (it.name, it.block) = ("Sipho", 3))
+    mal.change(it => (it.name, it.block) = ("mal", 1))
+    expect not mal.profile().is_confirmed
+    expect mal.profile().last_confirmed == Identity { name: "mal", block: 1 }
+    confirms(warden, mal)
+    expect mal.profile().is_confirmed and mal.profile().last_confirmed is none
+  })
+}
+
+test "a household that a warden renames and moves stays confirmed" with scenarios {
+  play(() => {
+    warden = with_four_blocks()
+    home = if each(true, false) {
+      registers(warden, "wes", 1, 1, 0)
+    } else {
+      at_door(warden, "gogo", 1, 1, 0)
+    }
+
+    home.change(it => (it.name, it.block) = ("Zanele", 2))
+    expect home.profile().is_confirmed
+  })
+}
+
 test "a warden speaks for a household with no account, and for no other" with scenarios {
   play(() => {
     (warden, ann, gogo) =

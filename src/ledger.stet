@@ -68,8 +68,12 @@ fn check_needed(guest: Household, cover: Cover, beds: Int) {
 }
 
 fn State.confirmed(self, id: Str) -> Household {
-  if @households.get(id) is some(household) and household.is_confirmed { return household }
-  fail calls.not_found("That household isn't on the list.")
+  household = @households.get(id) else fail calls.not_found("That household isn't on the list.")
+  if not household.is_confirmed {
+    fail calls.invalid("A warden has to confirm {household.name} first.")
+  }
+
+  household
 }
 
 fn State.check_apart(self, guest: Household, host: Household) {

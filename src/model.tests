@@ -41,6 +41,7 @@ type Step =
   | link(Actor, Block, Block)
   | unlink(Actor, Block, Block)
   | move(Actor, Slot, Block)
+  | rename(Actor, Slot, Count)
   | resize(Actor, Slot, Count)
   | offer(Actor, Slot, Beds)
   | register(Slot, Block)
@@ -95,6 +96,7 @@ fn profile(home: Home) -> Profile {
     details: details(home),
     has_account: home.has_account,
     is_confirmed: home.is_confirmed,
+    last_confirmed: home.last_confirmed,
   }
 }
 
@@ -131,6 +133,8 @@ fn Game.take_step(edit self, step: Step) {
       expect @is_accepted(who, Server.blocks.unlink(a, b)) == @model.unlink(@people[who], a, b)
     }
     :move(actor, slot, block) => @update(actor, slot, Home { ..@home(slot), block })
+    :rename(actor, slot, number) =>
+      @update(actor, slot, Home { ..@home(slot), name: "{slot.name} {number}" })
     :resize(actor, slot, people) => @update(actor, slot, Home { ..@home(slot), people })
     :offer(actor, slot, beds) => @update(actor, slot, Home { ..@home(slot), beds })
     :register(slot, block) => @register(slot, block)

@@ -4,7 +4,7 @@ import server/scenarios {
 }
 import ./arrangements { accepts, asks, declines, stays_with, terms_of }
 import ./blocks { with_four_blocks }
-import ./households { Resident, at_door, confirmed }
+import ./households { Resident, at_door, confirmed, confirms }
 import ./main { play }
 
 with scenarios
@@ -128,6 +128,7 @@ fn Neighbours.pester(self, how: Pestering) {
     :confirm_again => @warden.send(Server.households.confirm(Seen.of(@ann.profile())))
   }
 
+  if how is :move_away | :move_next_door { confirms(@warden, @bo) }
   wait(1s)
 }
 

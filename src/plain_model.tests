@@ -2,7 +2,7 @@
 // compares the two. Each change returns whether it's allowed, and does nothing if it isn't.
 import ./arrangements { Party, Terms }
 import ./review { Concern, Cover }
-import ./state { Status }
+import ./state { Identity, Status }
 import ./survey { HouseholdRow, Standing }
 
 pub data Person { id: Text, is_warden: Bool }
@@ -15,6 +15,7 @@ pub data Home {
   beds: Int,
   has_account: Bool,
   is_confirmed: Bool,
+  last_confirmed: Identity? = none,
 }
 
 // `guest` and `host` are the households as they were when it was last asked for or promised.
@@ -177,12 +178,20 @@ pub fn Model.update(edit self, who: Person, home: Home) -> Bool {
   }
 
   @homes[home.id] = home
+  if not who.is_warden and (home.name, home.block) != (was.name, was.block) {
+    @homes[home.id].is_confirmed = false
+    if was.is_confirmed {
+      @homes[home.id].last_confirmed = Identity { name: was.name, block: was.block }
+    }
+  }
+
   true
 }
 
 pub fn Model.confirm(edit self, who: Person, id: Str) -> Bool {
   if not who.is_warden or not @homes.has(id) { return false }
   @homes[id].is_confirmed = true
+  @homes[id].last_confirmed = none
   @mailed.add(id)
   true
 }
@@ -217,6 +226,7 @@ pub fn Model.accept(edit self, who: Person, at: Int, offered: Int) -> Bool {
   deal = copy @deals[at]
   if not deal.is_open() or not @speaks_for(who, deal.host.id) { return false }
   (guest, host) = (copy @homes[deal.guest.id], copy @homes[deal.host.id])
+  if not (guest.is_confirmed and host.is_confirmed) { return false }
   beds = min(offered, guest.people)
   promised_to_others = @promised(host.id) - if deal.status is :accepted { deal.beds } else { 0 }
   if @is_unsafe(deal) or offered > deal.beds or promised_to_others + beds > host.beds {

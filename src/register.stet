@@ -7,7 +7,8 @@ pub fn State.register_own(edit self, viewer: Viewer, details: Details) {
     fail calls.invalid("You've already registered your household.")
   }
 
-  @save_details(viewer.id, details, has_account: true, is_confirmed: viewer.is_warden)
+  household = Household(details, has_account: true, is_confirmed: viewer.is_warden)
+  @save_household(viewer.id, household, details)
 }
 
 pub fn State.register_at_door(edit self, viewer: Viewer, id: Str, details: Details) {
@@ -16,16 +17,29 @@ pub fn State.register_at_door(edit self, viewer: Viewer, id: Str, details: Detai
   }
 
   if @households.has(id) { panic("the id is new") }
-  @save_details(id, details, has_account: false, is_confirmed: true)
+  @save_household(id, Household(details, has_account: false, is_confirmed: true), details)
 }
 
+fn Household.new(details: Details, has_account: Bool, is_confirmed: Bool) -> Household {
+  Details { name, block, people, beds, .. } = details
+  Household { name, block, people, beds, has_account, is_confirmed, last_confirmed: none }
+}
+
+// A resident's new name or block has to be confirmed, or they could pose as a trusted neighbour.
 pub fn State.change_details(edit self, viewer: Viewer, id: Str, details: Details) {
-  Household { has_account, is_confirmed, .. } = @household_to_speak_for(viewer, id)
-  @save_details(id, details, has_account: has_account, is_confirmed: is_confirmed)
+  was = @household_to_speak_for(viewer, id)
+  Details { name, block, people, beds, .. } = details
+  var household = Household { ..was, name, block, people, beds }
+  if was.is_confirmed and not viewer.is_warden and (name != was.name or block != was.block) {
+    household.is_confirmed = false
+    household.last_confirmed = Identity { name: was.name, block: was.block }
+  }
+
+  @save_household(id, household, details)
 }
 
-fn State.save_details(edit self, id: Str, details: Details, has_account: Bool, is_confirmed: Bool) {
-  Details { name, block, people, beds, door, phone, needs } = details
+fn State.save_household(edit self, id: Str, household: Household, details: Details) {
+  (Household { block, beds, .. }, Details { door, phone, needs, .. }) = (household, details)
   if not @blocks.has(block) { fail calls.invalid("That block is no longer on the map.") }
   promised = @beds_promised(id)
   if beds < promised {
@@ -34,7 +48,7 @@ fn State.save_details(edit self, id: Str, details: Details, has_account: Bool, i
     )
   }
 
-  @households.put(id, Household { name, block, people, beds, has_account, is_confirmed })
+  @households.put(id, household)
   @contacts.put(id, Private(id, Contact { door, phone, needs }))
 }
 
@@ -43,7 +57,11 @@ pub fn State.confirm_household(edit self, viewer: Viewer, id: Str) {
     fail calls.forbidden("Only a warden can confirm a household.")
   }
 
-  @households.put(id, Household { ..@household(viewer, id), is_confirmed: true })
+  @households.put(id, Household {
+    ..@household(viewer, id),
+    is_confirmed: true,
+    last_confirmed: none,
+  })
 }
 
 // A household may leave, and a warden may remove any.

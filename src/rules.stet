@@ -132,7 +132,7 @@ pub State is saved_state.Stored {
 fn may_change_household(author: Viewer, id: Str, was: Household?, became: Household?) -> Bool {
   household = became else return author.is_warden or id == author.id
   earlier = was else return author.speaks_for(id, household)
-  household == Household { ..earlier, is_confirmed: true }
+  household == Household { ..earlier, is_confirmed: true, last_confirmed: none }
     or (author.speaks_for(id, earlier) and household.has_account == earlier.has_account)
 }
 

@@ -36,6 +36,9 @@ pub type HouseholdName = Text
 pub type People = Int where 1 <= it <= 30, "Enter a number from 1 to 30."
 pub type Beds = Int where 0 <= it <= 30, "Enter a number from 0 to 30."
 
+// What a warden vouches for by confirming a household.
+pub data Identity { name: HouseholdName, block: BlockId }
+
 // `beds` is how many other people it could shelter.
 pub data Household {
   name: HouseholdName,
@@ -44,6 +47,7 @@ pub data Household {
   beds: Beds,
   has_account: Bool,
   is_confirmed: Bool,
+  last_confirmed: Identity? = none,  // only while it waits to be confirmed again
 }
 
 pub data HouseholdIndexes { block: store.Index<BlockId> }
