@@ -188,6 +188,30 @@ test "a newcomer joins, registers, and is confirmed by a warden" with scenarios,
   })
 }
 
+test "a resident is warned before a change of name, and a warden sees who they were"
+    with scenarios, test_tabs {
+  play(() => {
+    warden = with_four_blocks()
+    mal = confirmed(warden, "mal", 1, 1, 4)
+    tab = mal.client.open_tab("/")
+    tab.click("Change details")
+    expect tab.has_text(css("form"), "a warden has to confirm your household again")
+    tab.type("Household name", "Zanele")
+    tab.type("Block", "Church")
+    tab.click("Save")
+    expect tab.has_text(css("main"), "A warden will check your name and block again.")
+
+    office = warden.open_tab("/households/{mal.id}")
+    expect office.is_visible("1 person in Church")
+    expect office.has_text(css("main"), "Last confirmed as mal in Taps.")
+    office.click("Overview")
+    expect office.texts(css(".newcomers li a, .newcomers small"))
+      == ["Zanele", "Church · The door of mal", "Last confirmed as mal in Taps"]
+    office.click("Confirm Zanele")
+    expect mal.profile().is_confirmed
+  })
+}
+
 test "a mistake in the form is explained, and what was typed stays" with scenarios, test_tabs {
   play(() => {
     (_, tab) = (with_four_blocks(), joined("ann").open_tab("/"))
@@ -209,6 +233,7 @@ test "a warden registers a household at its door, corrects it and removes it"
     tab.click("Register")
     address = tab.address()
     tab.click("Change details")
+    expect not tab.has_text(css("form"), "confirm your household again")
     tab.type("People who live here", "1")
     tab.click("Save")
     expect tab.address() == address and tab.is_visible("1 person in Church")

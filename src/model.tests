@@ -248,14 +248,20 @@ fn Game.compare_plan(self, home: Home) {
 }
 
 // An Entry without its time, which the model doesn't know.
-data Shown { terms: Terms, concerns: List<Concern>, contact: ContactDetails? }
+data Shown { terms: Terms, concerns: List<Concern>, contact: ContactDetails?, awaits_warden: Bool }
 
 fn Shown.of(entry: Entry) -> Shown {
-  Shown { terms: entry.terms, concerns: entry.concerns, contact: entry.contact }
+  Shown {
+    terms: entry.terms,
+    concerns: entry.concerns,
+    contact: entry.contact,
+    awaits_warden: entry.awaits_warden,
+  }
 }
 
 fn Game.shown(self, deal: Deal, contact: ContactDetails?) -> Shown {
-  Shown { terms: @model.terms(deal), concerns: @model.flags(deal), contact }
+  awaits_warden = deal.is_open() and not @model.are_confirmed(deal)
+  Shown { terms: @model.terms(deal), concerns: @model.flags(deal), contact, awaits_warden }
 }
 
 fn Game.contact(self, who: Int, id: Str) -> ContactDetails? {

@@ -50,6 +50,10 @@ pub fn Model.is_unsafe(self, deal: Deal) -> Bool {
   deal.is_open() and @share_a_fire(deal.guest.id, deal.host.id)
 }
 
+pub fn Model.are_confirmed(self, deal: Deal) -> Bool {
+  @homes[deal.guest.id].is_confirmed and @homes[deal.host.id].is_confirmed
+}
+
 pub fn Model.promised(self, host: Str) -> Int {
   @deals.filter(it => it.host.id == host and it.status is :accepted).sum(it => it.beds)
 }
@@ -226,7 +230,7 @@ pub fn Model.accept(edit self, who: Person, at: Int, offered: Int) -> Bool {
   deal = copy @deals[at]
   if not deal.is_open() or not @speaks_for(who, deal.host.id) { return false }
   (guest, host) = (copy @homes[deal.guest.id], copy @homes[deal.host.id])
-  if not (guest.is_confirmed and host.is_confirmed) { return false }
+  if not @are_confirmed(deal) { return false }
   beds = min(offered, guest.people)
   promised_to_others = @promised(host.id) - if deal.status is :accepted { deal.beds } else { 0 }
   if @is_unsafe(deal) or offered > deal.beds or promised_to_others + beds > host.beds {

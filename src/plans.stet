@@ -21,6 +21,7 @@ pub data Entry {
   changed_at: Moment,
   concerns: List<Concern>,
   contact: ContactDetails?,
+  awaits_warden: Bool,  // It's open, and one of its households has to be confirmed again.
 }
 
 pub data ContactDetails { door: Text, phone: Text, needs: Text }
@@ -96,7 +97,9 @@ pub fn Entry.new(
   contact: ContactDetails?,
 ) -> Entry {
   concerns = review.concerns(pairing, clusters, now)
-  Entry { terms: Terms(pairing), changed_at: pairing.changed_at, concerns, contact }
+  awaits_warden = pairing.status.is_open()
+    and (pairing.guest?.is_confirmed == false or pairing.host?.is_confirmed == false)
+  Entry { terms: Terms(pairing), changed_at: pairing.changed_at, concerns, contact, awaits_warden }
 }
 
 // An entry has the saved status and beds. It's flagged just when it needs another look, and marked

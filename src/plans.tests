@@ -3,7 +3,7 @@ import test_tabs { BrowserTab, css }
 import server/scenarios { becomes_true, kill, start, wait }
 import ./arrangements { asks, declines, plan_of, stays_with }
 import ./blocks { with_four_blocks }
-import ./households { Resident, at_door, confirmed }
+import ./households { Resident, at_door, confirmed, confirms }
 import ./main { play }
 import ./account
 
@@ -201,5 +201,20 @@ test "a household that has asked the only host isn't told that nobody offers bed
     if each(true, false) { declines(bo, ann) }
     expect ann.client.open_tab("/").texts(css(".suggestions .empty"))
       == ["There's no host left to ask for now. Wardens can see who is still looking."]
+  })
+}
+
+test "a host is offered no yes until a warden has confirmed the household that moved" {
+  play(() => {
+    warden = with_four_blocks()
+    (ann, bo) = (confirmed(warden, "ann", 1, 3, 0), confirmed(warden, "bo", 2, 1, 4))
+    stays_with(ann, bo, 3)
+    mover = each(copy ann, copy bo)
+    mover.change(it => it.block = 3)
+    tab = bo.client.open_tab("/")
+    expect tab.is_visible("You can say yes once a warden has confirmed both households.")
+    expect not tab.is_visible("Confirm 3 beds to ann") and tab.is_visible("Withdraw ann")
+    confirms(warden, mover)
+    expect becomes_true(15s, () => tab.is_visible("Confirm 3 beds to ann"))
   })
 }

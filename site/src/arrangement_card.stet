@@ -106,7 +106,9 @@ view HostButtons(entry: Entry, free: Int) {
   }
 
   if not entry.concerns.has(:same_cluster) and (@is_request or not entry.concerns.is_empty()) {
-    if @beds == 0 {
+    if entry.awaits_warden {
+      <span class="muted">"You can say yes once a warden has confirmed both households."</span>
+    } else if @beds == 0 {
       <span class="muted">"There are no beds left to promise."</span>
     } else {
       label = if @is_request {

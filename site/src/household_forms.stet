@@ -77,6 +77,12 @@ view EditScreen(id: Text) at "/households/{id}/edit" in Shell {
       go_back()
     }
   >
+    if @profile.is_confirmed and not @me.is_warden {
+      <p class="alert warning">
+        "If you change the name or the block, a warden has to confirm your household again. "
+        "Your arrangements stand until then, but you can't make new ones."
+      </p>
+    }
     <HouseholdFields map={@map} details={edit @draft}/>
     <footer>
       <button type="button" on.click={go_back()}>"Cancel"</button>

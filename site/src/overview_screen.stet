@@ -118,6 +118,9 @@ view Newcomers(profiles: Excerpt<Profile>, map: SettlementMap) {
             <div>
               <a href="/households/{profile.id}">{details.name}</a>
               <small>"{settlement.block_name(map, details.block)} · {details.door}"</small>
+              if profile.last_confirmed is some(earlier) {
+                <small><strong>{wording.last_confirmed(earlier, map)}</strong></small>
+              }
             </div>
             <ConfirmButton profile={profile}/>
           </li>

@@ -50,7 +50,7 @@ view PlanView(plan: Plan, map: SettlementMap, me: Me) {
     </hgroup>
   </header>
   if not plan.profile.is_confirmed {
-    <Unconfirmed profile={plan.profile} may_confirm={me.is_warden}/>
+    <Unconfirmed profile={plan.profile} map={map} may_confirm={me.is_warden}/>
   }
   if @requests > 0 {
     <div class="alert primary row no-print">
@@ -72,11 +72,21 @@ view PlanView(plan: Plan, map: SettlementMap, me: Me) {
   </div>
 }
 
-view Unconfirmed(profile: Profile, may_confirm: Bool) {
+view Unconfirmed(profile: Profile, map: SettlementMap, may_confirm: Bool) {
   <div class="alert warning row">
     if may_confirm {
-      <span>"Check that this household lives here. Until then it can't ask or be asked."</span>
+      <span>
+        if profile.last_confirmed is some(earlier) {
+          <strong>"{wording.last_confirmed(earlier, map)}. "</strong>
+        }
+        "Check that this household lives here. Until then it can't ask or be asked."
+      </span>
       <ConfirmButton profile={profile}/>
+    } else if profile.last_confirmed is not none {
+      <span>
+        "A warden will check your name and block again. "
+        "Your arrangements stand until then, but you can't make new ones."
+      </span>
     } else {
       <span>
         "A warden will check that you live here. After that, hosts will be suggested to you."

@@ -1,13 +1,19 @@
 // How the screens put things into words.
 import ../../src/arrangements { Party }
+import ../../src/blocks { SettlementMap }
 import ../../src/review { Concern, Cover }
-import ../../src/state { Status }
+import ../../src/state { Identity, Status }
 import ../../src/survey { Standing }
+import ./settlement
 
 pub fn people(count: Int) -> Text { count.with_noun("person", "people") }
 pub fn beds(count: Int) -> Text { count.with_noun("bed", "beds") }
 
 pub fn party_name(party: Party?) -> Text { party?.name else "A household that has left" }
+
+pub fn last_confirmed(as_whom: Identity, map: SettlementMap) -> Text {
+  "Last confirmed as {as_whom.name} in {settlement.block_name(map, as_whom.block)}"
+}
 
 pub table status(of: Status) -> Str {
   :asked     => "Waiting for an answer"
