@@ -13,6 +13,7 @@ import ./plans
 import ./reset
 import ./state { database }
 import ./survey
+import ./visits
 
 // To keep one user from filling the server, add `calls_per_tenant` (`stet doc OVERLOAD`).
 pub fn config() -> http.Config {
