@@ -245,6 +245,22 @@ fn State.check_speaks_for(self, viewer: Viewer, household_id: Str, refusal: Lite
   if not @is_spoken_for(viewer, household_id) { fail calls.forbidden(refusal) }
 }
 
+// ## Visits
+
+// Each is with its household's id.
+pub fn State.all_visits(self, viewer: Viewer) -> List<(Text, Visit)> {
+  claim if viewer.is_warden { result == @visits.entries() } else { result.is_empty() }
+
+  if viewer.is_warden { @visits.all().to_list() } else { [] }
+}
+
+pub fn State.visit(self, viewer: Viewer, id: Str) -> Visit {
+  claim if succeeds { viewer.is_warden }
+
+  if viewer.is_warden and @visits.get(id) is some(visit) { return visit }
+  fail calls.not_found("That household is no longer waiting for a visit.")
+}
+
 // ## Contact details
 
 // This is the only way to look inside a saved Contact. A guest shares all their details by asking,

@@ -179,6 +179,7 @@ fn set_up_users(name: Str) -> Customer {
     staff_only: [
       "/_calls/people/*",
       "/_calls/survey/*",
+      "/_calls/visits/*",
       "/_calls/arrangements/end",
       "/_calls/blocks/* except /_calls/blocks/map",
       "/_calls/households/confirm",

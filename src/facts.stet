@@ -207,7 +207,7 @@ pub spec fn State.may_know_of(self, viewer: Viewer, id: Str) -> Bool {
     }
 }
 
-// Whether two States differ only in what rules 5, 10 and 12 hide from this viewer, and in the
+// Whether two States differ only in what rules 5, 10, 12 and 13 hide from this viewer, and in the
 // totals.
 pub spec fn State.differs_only_in_secrets(self, other: State, viewer: Viewer) -> Bool {
   identical(other, State {
@@ -216,6 +216,8 @@ pub spec fn State.differs_only_in_secrets(self, other: State, viewer: Viewer) ->
     contacts: other.contacts,
     arrangements: other.arrangements,
     promised: other.promised,
+    visits: other.visits,
+    last_news_number: other.last_news_number,
   })
     and (every id: Text {
       identical(@households.row(id), other.households.row(id))

@@ -15,6 +15,7 @@ import ./plans { ContactDetails, Entry }
 import ./review { Concern }
 import ./state { Details }
 import ./survey { Tally }
+import ./visits { News }
 
 // Ann and Bo are residents, and Wes is a warden with a household of his own. The other two
 // households have no account.
@@ -49,6 +50,7 @@ type Step =
   | remove(Actor, Slot)
   | ask(Actor, Slot, Slot, Count)
   | answer(Actor, Pick, Answer)
+  | mark_told(Actor, Slot, looks_first: Bool)
   | wait(Wait)
 
 type Answer = accept(Count) | decline | cancel | end
@@ -59,6 +61,7 @@ data Game {
   people: List<Person>,
   last_known: List<Home>,
   last_sender: Int = 0,
+  news_shown: Map<Text, Int> = Map(),
   model: Model = Model {},
 }
 
@@ -123,6 +126,7 @@ fn Game.is_accepted<T: Owned>(edit self, who: Int, call: ExportCall<T>) -> Bool 
 }
 
 fn Game.take_step(edit self, step: Step) {
+  @model.step += 1
   match step {
     :link(actor, a, b) => {
       who = @who(actor)
@@ -151,6 +155,7 @@ fn Game.take_step(edit self, step: Step) {
     }
     :ask(actor, guest, host, beds) => @ask(actor, @home(guest).id, @home(host).id, beds)
     :answer(actor, pick, answer) => @answer(actor, pick, answer)
+    :mark_told(actor, slot, looks_first) => @mark_told(actor, @home(slot).id, looks_first)
     :wait(time) => {
       kill()
       wait(24h * time.days)
@@ -213,6 +218,18 @@ fn Game.answer(edit self, actor: Actor, pick: Pick, answer: Answer) {
   }
 
   expect @is_accepted(who, call) == is_allowed
+}
+
+fn Game.mark_told(edit self, actor: Actor, id: Text, looks_first: Bool) {
+  if looks_first {
+    rows = @warden().send(Server.visits.list())
+    @news_shown = Map.of(rows, it => (it.news.household_id, it.news.number))
+    @model.look_at_visits()
+  }
+
+  (who, news) = (@who(actor), News { household_id: id, number: @news_shown.get(id) else 0 })
+  expect @is_accepted(who, Server.visits.mark_told(Seen.of(news)))
+    == @model.mark_told(@people[who], id)
 }
 
 // Nobody is mailed about what they've done themselves. The model has no allowance of mail, so a
@@ -304,6 +321,16 @@ fn Game.compare_survey(self) {
   })
 }
 
+fn Game.compare_visits(self) {
+  rows = @warden().send(Server.visits.list())
+  expect rows.map(it => it.news.household_id) == @model.to_visit()
+  for row in rows {
+    Details { name, block, door, phone, .. } = details(@model.homes[row.news.household_id])
+    expect (row.name, row.block, row.door, row.phone) == (name, block, door, phone)
+    expect row.has_warning == @model.errands[row.news.household_id].is_urgent
+  }
+}
+
 fn Game.compare_roll_call(self, block: Int) {
   roll = @warden().send(Server.survey.roll_call(block))
   at_risk = @model.homes.values()
@@ -332,12 +359,17 @@ const opening: List<Step> = [
 fn compare_with_model(set_up: [Step], steps: [Step]) {
   play(() => {
     var game = Game()
-    for step in set_up { game.take_step(step) }
+    for step in set_up {
+      game.take_step(step)
+      wait(1s)
+    }
+
     wait(5s)
     for number, step in steps {
       game.take_step_and_compare_mail(step)
       for home in game.model.homes.values() { game.compare_plan(home) }
       game.compare_survey()
+      game.compare_visits()
       game.compare_roll_call(1 + number % 4)
     }
   })
@@ -363,4 +395,17 @@ test "the server agrees with a plain model at each limit" (steps: [Step; 12]) wi
     :answer(:rightful, 5, :accept(2)), :answer(:rightful, 6, :accept(2)),
   ]
   compare_with_model(opening + to_the_limits, steps + confirming_again)
+}
+
+// Random steps seldom take anyone off the list of visits, and then it hides who would join it. So
+// here both households without an account have been told, and have arrangements on each side.
+const all_told: List<Step> = [
+  :resize(:rightful, :gogo, 4), :ask(:rightful, :gogo, :oupa, 2), :answer(:rightful, 0, :accept(2)),
+  :ask(:rightful, :gogo, :bo, 1), :answer(:rightful, 0, :accept(1)),
+  :mark_told(:rightful, :gogo, true), :mark_told(:rightful, :oupa, true),
+]
+
+test "the server agrees with a plain model on whom to visit" (steps: [Step; 4]) with scenarios {
+  set_time_limit(5m)
+  compare_with_model(opening + all_told, steps)
 }

@@ -21,6 +21,9 @@ pub data Home {
 // `guest` and `host` are the households as they were when it was last asked for or promised.
 pub data Deal { id: Text, guest: Home, host: Home, beds: Int, status: Status, day: Int }
 
+// A household that's to be visited, since this step of the game.
+pub data Errand { step: Int, is_urgent: Bool = false, has_unseen_news: Bool = true }
+
 // `mailed` has the households that have had news since it was last cleared.
 pub data Model {
   links: List<(Int, Int)> = [],
@@ -28,6 +31,8 @@ pub data Model {
   deals: List<Deal> = [],
   today: Int = 0,
   mailed: Set<Text> = Set(),
+  errands: Map<Text, Errand> = Map(),
+  step: Int = 0,
 }
 
 // ## Questions
@@ -152,18 +157,39 @@ fn Model.speaks_for(self, who: Person, id: Str) -> Bool {
   @homes.get(id) is some(home) and if home.has_account { who.id == id } else { who.is_warden }
 }
 
+pub fn Model.to_visit(self) -> List<Text> {
+  by_wait = @errands.keys().sorted().sorted_by(id => @errands[id].step)
+  by_wait.filter(id => @errands[id].is_urgent) + by_wait.filter(id => not @errands[id].is_urgent)
+}
+
 // ## Changes
 
-fn Model.mail_both(edit self, deal: Deal) {
-  @mailed.add(deal.guest.id)
-  @mailed.add(deal.host.id)
+fn Model.tell_both(edit self, deal: Deal, in_name_of: Str = "", is_urgent: Bool = false) {
+  for id in [copy deal.guest.id, copy deal.host.id] {
+    @mailed.add(id)
+    if id != in_name_of and not @homes[id].has_account {
+      edit errand = @errands.get_or_insert(id, Errand { step: @step })
+      errand.has_unseen_news = true
+      if is_urgent { errand.is_urgent = true }
+    }
+  }
+}
+
+pub fn Model.look_at_visits(edit self) {
+  for _, edit errand in @errands { errand.has_unseen_news = false }
+}
+
+pub fn Model.mark_told(edit self, who: Person, id: Str) -> Bool {
+  if not who.is_warden or @errands.get(id)?.has_unseen_news != false { return false }
+  _ = @errands.swap_remove(id)
+  true
 }
 
 pub fn Model.link(edit self, who: Person, a: Int, b: Int) -> Bool {
   if not who.is_warden or a == b { return false }
   were_apart = @deals.filter(it => not @is_unsafe(it))
   if not @links.has((a, b)) { @links.extend([(a, b), (b, a)]) }
-  for deal in were_apart.filter(it => @is_unsafe(it)) { @mail_both(deal) }
+  for deal in were_apart.filter(it => @is_unsafe(it)) { @tell_both(deal, is_urgent: true) }
   true
 }
 
@@ -175,13 +201,15 @@ pub fn Model.unlink(edit self, who: Person, a: Int, b: Int) -> Bool {
 pub fn Model.update(edit self, who: Person, home: Home) -> Bool {
   if not @speaks_for(who, home.id) or home.beds < @promised(home.id) { return false }
   was = copy @homes[home.id]
+  @homes[home.id] = home
   for deal in @deals.filter(it => it.is_open() and it.involves(home.id)) {
-    if home.block != was.block or (home.people != was.people and deal.guest.id == home.id) {
-      @mail_both(deal)
+    if home.block != was.block {
+      @tell_both(deal, in_name_of: home.id, is_urgent: @is_unsafe(deal))
+    } else if home.people != was.people and deal.guest.id == home.id {
+      @tell_both(deal, in_name_of: home.id)
     }
   }
 
-  @homes[home.id] = home
   if not who.is_warden and (home.name, home.block) != (was.name, was.block) {
     @homes[home.id].is_confirmed = false
     if was.is_confirmed {
@@ -206,7 +234,7 @@ pub fn Model.remove(edit self, who: Person, id: Str) -> Bool {
     if @deals[at].involves(id) { _ = @close(at, :left, is_allowed: true) }
   }
 
-  _ = @homes.swap_remove(id)
+  _ = (@homes.swap_remove(id), @errands.swap_remove(id))
   true
 }
 
@@ -222,7 +250,7 @@ pub fn Model.ask(edit self, who: Person, guest: Str, host: Str, beds: Int) -> Bo
     day: @today,
   })
 
-  @mailed.add(host)
+  @tell_both(copy @deals[@deals.size - 1], in_name_of: guest)
   true
 }
 
@@ -238,7 +266,7 @@ pub fn Model.accept(edit self, who: Person, at: Int, offered: Int) -> Bool {
   }
 
   @deals[at] = Deal { id: deal.id, guest, host, beds, status: :accepted, day: @today }
-  @mail_both(deal)
+  @tell_both(deal, in_name_of: host.id)
   true
 }
 
@@ -258,6 +286,12 @@ pub fn Model.end(edit self, who: Person, at: Int) -> Bool {
 fn Model.close(edit self, at: Int, status: Status, is_allowed: Bool) -> Bool {
   if not is_allowed or not @deals[at].is_open() { return false }
   @deals[at] = Deal { ..@deals[at], status, day: @today }
-  @mail_both(copy @deals[at])
+  deal = copy @deals[at]
+  @tell_both(deal, in_name_of: match status {
+    :declined | :withdrawn => deal.host.id
+    :cancelled => deal.guest.id
+    else => ""
+  })
+
   true
 }

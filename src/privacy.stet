@@ -1,6 +1,7 @@
-// Proves rules 5, 10 and 12 of what a resident is sent. Each function calls an export on two States
-// that differ only in what's hidden from the caller, and claims that it's answered or refused
-// alike. Nothing calls this code. Add a function here for each new export that takes a `User`.
+// Proves rules 5, 10, 12 and 13 of what a resident is sent. Each function calls an export on two
+// States that differ only in what's hidden from the caller, and claims that it's answered or
+// refused alike. Nothing calls this code. Add a function here for each new export that takes a
+// `User`.
 //
 // Those that require `has_same_totals` read how many beds a host has promised in all, which
 // NOTES.md lets a neighbour tell.

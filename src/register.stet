@@ -69,5 +69,6 @@ pub fn State.remove_household(edit self, viewer: Viewer, now: Moment, id: Str) {
   _ = @household(viewer, id)
   @households.remove(id)
   @contacts.remove(id)
+  @visits.remove(id)
   @close_all_of(id, now)
 }

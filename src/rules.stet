@@ -18,6 +18,8 @@ pub State is saved_state.Stored {
       contacts,
       arrangements,
       promised: _,
+      visits,
+      last_news_number: _,
     } = after
 
     is_warden = roles.is_warden(tx.role)
@@ -69,11 +71,23 @@ pub State is saved_state.Stored {
     kept_apart =
       tx.keeps_rule("only confirmed households in different clusters are matched", only_apart)
     proved require kept_apart
+
+    none_dropped = visits.all_changes(before.visits, (id, was, became) => {
+      earlier = was else return true
+      visit = became else return is_warden or not households.has(id)
+      visit.since == earlier.since and (visit.has_warning or not earlier.has_warning)
+    })
+
+    kept_visits = tx.keeps_rule(
+      "a household keeps its turn for a visit until a warden has told it",
+      none_dropped,
+    )
+    proved require kept_visits
   }
 
   // These are true of all the rows, so a new release also tests those that it starts with.
   fn invariants(before: State, after: State, edit checks: saved_state.Checks) {
-    State { blocks, households, contacts, arrangements, promised, .. } = after
+    State { blocks, households, contacts, arrangements, promised, visits, .. } = after
 
     blocks_exist = households.all_new_values(
       before.households,
@@ -107,6 +121,17 @@ pub State is saved_state.Stored {
     kept_households =
       checks.keeps_rule("an open arrangement has both its households", households_exist)
     proved require kept_households
+
+    visited_exist = visits.all_changes(
+      before.visits,
+      (id, _, _) => households.has(id) or not visits.has(id),
+    )
+      and households.all_changes(
+        before.households,
+        (id, _, _) => households.has(id) or not visits.has(id),
+      )
+    kept_visited = checks.keeps_rule("a visit goes with its household", visited_exist)
+    proved require kept_visited
 
     // A limit on a group of rows takes two rules: one keeps the total right, and one limits it.
     totals_add_up = arrangements.totals_match(

@@ -1,6 +1,6 @@
 // What the server saves. rules.stet has the rules that every change has to follow, and
 // access.stet says who may see and do what.
-part access, facts, ledger, lemmas, register, rules
+part access, facts, ledger, lemmas, news, register, rules
 
 import calls
 import server/backend { User }
@@ -131,6 +131,13 @@ pub ArrangementIndexes is store.Indexes<Text, Arrangement> {
   }
 }
 
+// News of its arrangements that a household without an account has yet to be told.
+pub data Visit {
+  since: Moment,      // when the first of it came
+  has_warning: Bool,  // Some of it is that an arrangement is unsafe.
+  news_number: Int,   // That of the latest. A number is never used again.
+}
+
 pub type State {
   pub names: store.Table<Text, UserName> = store.Table(),  // by account id
   pub blocks: store.Table<BlockId, Block> = store.Table(),
@@ -143,6 +150,9 @@ pub type State {
 
   arrangements: store.Table<Text, Arrangement, store.InMemory, ArrangementIndexes> = store.Table(),
   promised: store.Table<Text, Size> = store.Table(),  // the total of accepted beds, by host id
+
+  visits: store.Table<Text, Visit> = store.Table(),  // by household id
+  last_news_number: Int = 0,
 }
 
 pub State is store.Tables

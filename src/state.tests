@@ -6,7 +6,7 @@ const as_warden = Role.warden.rank()
 
 // Blocks 1 and 2 are linked. Ann and Bo live in them, and Cy in block 3 with Gogo, who has no
 // account. Di hasn't been confirmed. Each has three people and four beds. Ann has asked Cy, and Bo
-// has asked Gogo, who has promised two beds to Ann.
+// has asked Gogo, who has promised two beds to Ann and is to be visited.
 fn sample_state() -> State {
   var sample = State {}
   for id in 1..=4 { sample.blocks.insert(id, some_block()) }
@@ -25,6 +25,7 @@ fn sample_state() -> State {
   force(edit sample, "ann", "cy", :asked)
   force(edit sample, "ann", "gogo", :accepted, 2)
   force(edit sample, "bo", "gogo", :asked)
+  sample.visits.insert("gogo", some_visit())
   sample
 }
 
@@ -52,6 +53,10 @@ fn contact_of(id: Str, door: Door = "Green") -> Private<Contact> {
 }
 
 fn some_link() -> Link { Link { warden_id: "wes", recorded_at: Moment.epoch() } }
+
+fn some_visit() -> Visit {
+  Visit { since: Moment.epoch(), has_warning: true, news_number: 1 }
+}
 
 fn some_block() -> Block {
   Block { name: "A block", square: Square { column: 0, row: 0 } }
@@ -155,6 +160,20 @@ test "only confirmed households in different clusters are matched" {
   }) == rule
 }
 
+test "a household keeps its turn for a visit until a warden has told it" {
+  rule = "a household keeps its turn for a visit until a warden has told it"
+  more_news = Visit { ..some_visit(), news_number: 2 }
+  expect broken_rule("ann", as_resident, db => db.visits.put("gogo", more_news)) is none
+  expect broken_rule("wes", as_warden, db => db.visits.remove("gogo")) is none
+  expect broken_rule("ann", as_resident, db => db.visits.remove("gogo")) == rule
+
+  put_back = each(
+    Visit { ..more_news, has_warning: false },
+    Visit { ..more_news, since: Moment.epoch() + 1s },
+  )
+  expect broken_rule("wes", as_warden, db => db.visits.put("gogo", put_back)) == rule
+}
+
 fn erase(edit db: State, id: Str) {
   db.households.remove(id)
   db.contacts.remove(id)
@@ -170,6 +189,11 @@ test "contact details come and go with their household" {
 test "an open arrangement has both its households" {
   expect broken_rule("wes", as_warden, db => erase(edit db, each("ann", "cy")))
     == "an open arrangement has both its households"
+}
+
+test "a visit goes with its household" {
+  expect broken_rule("wes", as_warden, db => db.visits.put("ed", some_visit()))
+    == "a visit goes with its household"
 }
 
 test "a host's total is the sum of their promises" {
