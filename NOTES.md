@@ -1,9 +1,8 @@
 # Notes
 
 ## Open questions
-Please decide the first four before a release. In each, the rules as they stand allow a harm.
+Please decide the first three before a release. In each, the rules as they stand allow a harm.
 
-- **Who tells a household without email that its plan has changed?** Nobody does. If its host moves and confirms again, the flag goes before a warden may have seen it, and the printed plan leads to the wrong door. A host's new door or phone raises no flag or mail for any guest. A request to such a household is flagged only after 7 days. Wardens could be given a list of whom to visit.
 - **Should a new block wait for its links?** A block with no links is a cluster of its own, and a confirmed household can move into it at once. Its next-door neighbours are then suggested to it, nearest first, until a warden records the link. Likewise, removing a link or an empty block takes the flags off unsafe arrangements, and tells nobody. Wardens could have to mark a block as surveyed.
 - **May a household hold more beds than it has people?** Six people with three beds at each of two hosts can become three, and keep all six beds with no flag once both confirm. Removing a link can have the same result. Those beds are lost to others. Freeing them as a host confirms would tell that host of the other arrangement, so it would have to be a note to the guest and the wardens.
 - **May neighbours see a host fill up?** A resident who says that they're 30 people sees each host's free beds fall as they're promised, and might guess to whom from the number. Hiding the number would leave a large family guessing how many beds to ask for.
@@ -30,13 +29,14 @@ Please decide the first four before a release. In each, the rules as they stand 
 10. A household's phone number, door and needs are seen only by itself, wardens, and a host that it's asking or staying with. A guest that it has accepted sees the phone number and the door.
 11. Every household lives in a block that's on the map and has its contact details saved, and every open arrangement has both its households.
 12. A resident is told nothing of another household, unless they've had an arrangement with it, or both are confirmed and it has a bed free.
+13. Only a warden sees the list of visits, or marks a household as told.
 
 ### Who may see and do what
 | Who | Sees | Does |
 |-|-|-|
 | A visitor | The sign-in form | Joins, signs in |
 | A resident | The map, their own household and its arrangements. Once confirmed, the name and block of each suggested host | Registers one household, asks hosts, answers requests, ends their own arrangements, leaves |
-| A warden | Every household, arrangement and account | All that a resident does. Draws the map, confirms and removes households, speaks for those without an account, ends any arrangement, invites and disables residents |
+| A warden | Every household, arrangement and account, and the list of visits | All that a resident does. Draws the map, confirms and removes households, speaks for those without an account and marks them as told, ends any arrangement, invites and disables residents |
 | A coordinator | The same as a warden | All that a warden does. Gives out roles, and can demote or disable another coordinator |
 
 ## Other rules
@@ -53,5 +53,7 @@ Please decide the first four before a release. In each, the rules as they stand 
 - A cluster is named after its oldest block. A block can't be removed while a household lives in it.
 - Removing a household ends its arrangements and erases its details. Disabling an account removes its household.
 - A household with an account is mailed when it's confirmed or asked, and when someone else changes one of its arrangements or makes it unsafe. A mail names nobody. None is sent for a flag that comes with time.
+- A household without an account is to be visited whenever one with an account would be mailed about an arrangement, except for a step taken in its own name. It's listed once, until a warden marks it as told or it's removed. Marking is refused if there's been more news since the warden was shown it.
+- Those with news of an unsafe arrangement are visited first, even if milder news has followed, and then those that have waited longest since their first untold news.
 - A household gets up to 30 mails of one kind at once, and then one an hour. Those that have to wait are sent as one. A restart begins the count again.
 - A mail to a household is tried until the relay takes it, or the account is disabled.

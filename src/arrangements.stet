@@ -54,31 +54,31 @@ export mutation ask(
   beds: People,
 ) {
   db.ask(viewer(user), tx.now, guest_id, host_id, beds)
-  notices.tell(edit tx, host_id, :asked)
+  notices.tell(edit db, edit tx, host_id, :asked)
 }
 
 export mutation accept(user: User, edit db: State, edit tx: Tx, seen: Seen<Terms>, beds: People) {
   pairing = unchanged(db, viewer(user), seen)
   db.accept(viewer(user), tx.now, pairing.id, beds)
-  notices.tell_both(edit tx, pairing, :changed)
+  notices.tell(edit db, edit tx, pairing.guest_id, :changed)
 }
 
 export mutation decline(user: User, edit db: State, edit tx: Tx, seen: Seen<Terms>) {
   pairing = unchanged(db, viewer(user), seen)
   db.decline(viewer(user), tx.now, pairing.id)
-  notices.tell_both(edit tx, pairing, :changed)
+  notices.tell(edit db, edit tx, pairing.guest_id, :changed)
 }
 
 export mutation cancel(user: User, edit db: State, edit tx: Tx, seen: Seen<Terms>) {
   pairing = unchanged(db, viewer(user), seen)
   db.cancel(viewer(user), tx.now, pairing.id)
-  notices.tell_both(edit tx, pairing, :changed)
+  notices.tell(edit db, edit tx, pairing.host_id, :changed)
 }
 
 export mutation end(user: User, edit db: State, edit tx: Tx, seen: Seen<Terms>) {
   pairing = unchanged(db, viewer(user), seen)
   db.end(viewer(user), tx.now, pairing.id)
-  notices.tell_both(edit tx, pairing, :changed)
+  notices.tell_both(edit db, edit tx, pairing, :changed)
 }
 
 fn unchanged(db: State, asker: Viewer, seen: Seen<Terms>) -> Pairing {

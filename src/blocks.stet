@@ -134,7 +134,7 @@ export mutation link(
       and not review.is_across_firebreak(it, after)
   })
 
-  for pairing in affected { notices.tell_both(edit tx, pairing, :same_cluster) }
+  for pairing in affected { notices.tell_both(edit db, edit tx, pairing, :same_cluster) }
   affected.size
 }
 

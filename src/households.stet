@@ -54,7 +54,7 @@ export mutation update(
   details = change.over(was)
   db.change_details(viewer(user), id, details)
   tell_of_change(
-    db,
+    edit db,
     edit tx,
     viewer(user),
     id,
@@ -66,7 +66,7 @@ export mutation update(
 
 // A move matters to this household's hosts and guests, and a change of size only to its hosts.
 fn tell_of_change(
-  db: State,
+  edit db: State,
   edit tx: Tx,
   author: Viewer,
   id: Str,
@@ -75,10 +75,12 @@ fn tell_of_change(
 ) {
   clusters = db.clusters()
   for pairing in db.pairings_of(author, id).filter(it => it.status.is_open()) {
+    is_guest = pairing.guest_id == id
+    other_id = if is_guest { pairing.host_id } else { pairing.guest_id }
     if has_moved and not review.is_across_firebreak(pairing, clusters) {
-      notices.tell_both(edit tx, pairing, :same_cluster)
-    } else if has_moved or (has_resized and pairing.guest_id == id) {
-      notices.tell_both(edit tx, pairing, :changed)
+      notices.tell(edit db, edit tx, other_id, :same_cluster)
+    } else if has_moved or (has_resized and is_guest) {
+      notices.tell(edit db, edit tx, other_id, :changed)
     }
   }
 }
@@ -88,7 +90,7 @@ export mutation confirm(user: User, edit db: State, edit tx: Tx, seen: Seen<Prof
   id = seen.value.id
   seen.check_unchanged(profile(db, viewer(user), id))
   db.confirm_household(viewer(user), id)
-  notices.tell(edit tx, id, :confirmed)
+  notices.mail_to(edit tx, id, :confirmed)
 }
 
 export mutation remove(user: User, edit db: State, edit tx: Tx, seen: Seen<Profile>) {
@@ -100,5 +102,5 @@ export mutation remove(user: User, edit db: State, edit tx: Tx, seen: Seen<Profi
 pub fn take_off_list(edit db: State, edit tx: Tx, author: Viewer, id: Str) {
   ending = db.pairings_of(author, id).filter(it => it.status.is_open())
   db.remove_household(author, tx.now, id)
-  for pairing in ending { notices.tell_both(edit tx, pairing, :changed) }
+  for pairing in ending { notices.tell_both(edit db, edit tx, pairing, :changed) }
 }

@@ -1,5 +1,5 @@
 // Mails a household when something has happened that it should look at. A mail names nobody, since
-// phones and mailboxes are often shared.
+// phones and mailboxes are often shared. A household without an account is visited instead.
 import error
 import json { Json }
 import smtp
@@ -8,7 +8,7 @@ import server/jobs
 import server/mail
 import server/rate
 import ./mail_settings { Mailer }
-import ./state { Pairing, database }
+import ./state { Pairing, State, database }
 
 pub table Notice | subject: Str {
   confirmed      | "You can now ask for a host"
@@ -38,7 +38,7 @@ Notices is jobs.Queue {
 }
 
 // Nobody is mailed about what they've just done themselves.
-pub fn tell(edit tx: Tx, household_id: Str, notice: Notice) {
+pub fn mail_to(edit tx: Tx, household_id: Str, notice: Notice) {
   if household_id != tx.user_id and tx.members.get(household_id) is not none {
     job = Job { account_id: household_id, notice }
 
@@ -48,9 +48,16 @@ pub fn tell(edit tx: Tx, household_id: Str, notice: Notice) {
   }
 }
 
-pub fn tell_both(edit tx: Tx, pairing: Pairing, notice: Notice) {
-  tell(edit tx, pairing.guest_id, notice)
-  tell(edit tx, pairing.host_id, notice)
+// Gives a household news of an arrangement, by mail if it has an account, and else by a visit.
+// Leave out the household in whose name the step was taken.
+pub fn tell(edit db: State, edit tx: Tx, household_id: Str, notice: Notice) {
+  mail_to(edit tx, household_id, notice)
+  db.add_news(tx.now, household_id, is_warning: notice is :same_cluster)
+}
+
+pub fn tell_both(edit db: State, edit tx: Tx, pairing: Pairing, notice: Notice) {
+  tell(edit db, edit tx, pairing.guest_id, notice)
+  tell(edit db, edit tx, pairing.host_id, notice)
 }
 
 // Sends the notices until the server stops. account_mail.stet logs what's wrong with the settings.

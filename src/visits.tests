@@ -1,11 +1,116 @@
+import tasks
 import test_tabs { css }
-import server/scenarios
-import ./arrangements { accepts, plan_of, stays_with }
+import server/scenarios { TestClient, kill, start, wait }
+import ./arrangements { accepts, asks, plan_of, stays_with, terms_of }
 import ./blocks { with_four_blocks }
-import ./households { at_door, confirmed, confirms }
+import ./households { Resident, at_door, confirmed, confirms }
 import ./main { play }
 
 with scenarios, test_tabs
+
+fn names_to_visit(warden: TestClient) -> List<Text> {
+  warden.send(Server.visits.list()).map(it => it.name)
+}
+
+fn news_for(warden: TestClient, home: Resident) -> Seen<News> {
+  rows = warden.send(Server.visits.list())
+  Seen.of(
+    (rows.first_where(it => it.news.household_id == home.id) else panic("it isn't listed")).news
+  )
+}
+
+fn tells(warden: TestClient, home: Resident) {
+  warden.send(Server.visits.mark_told(news_for(warden, home)))
+}
+
+test "a household whose host has moved is to be visited until a warden has told it" {
+  play(() => {
+    warden = with_four_blocks()
+    (gogo, zanele) = (at_door(warden, "Gogo", 1, 2, 0), confirmed(warden, "zanele", 2, 1, 2))
+    stays_with(gogo, zanele, 2)
+    tells(warden, gogo)
+    zanele.change(it => it.block = 3)
+    expect plan_of(gogo).cover.safe == 2 and plan_of(gogo).hosts[0].concerns == [:moved]
+    expect names_to_visit(warden) == ["Gogo"]
+    expect accepts(zanele, gogo, 2) fails e and e.message == "A warden has to confirm zanele first."
+
+    confirms(warden, zanele)
+    accepts(zanele, gogo, 2)
+    kill()
+    start([])
+    expect plan_of(gogo).hosts[0].concerns.is_empty() and names_to_visit(warden) == ["Gogo"]
+    tells(warden, gogo)
+    expect names_to_visit(warden).is_empty()
+  })
+}
+
+test "a step in a household's own name is news only to the other, and only wardens see that" {
+  play(() => {
+    warden = with_four_blocks()
+    (gogo, themba) = (at_door(warden, "Gogo", 1, 2, 0), at_door(warden, "Themba", 2, 1, 2))
+    confirms(warden, gogo)
+    _ = asks(gogo, themba, 2)
+    expect names_to_visit(warden) == ["Themba"]
+    tells(warden, themba)
+    accepts(themba, gogo, 2)
+    expect names_to_visit(warden) == ["Gogo"]
+
+    ann = confirmed(warden, "ann", 1, 1, 0).client
+    expect ann.send(Server.visits.list()) fails e and e.kind is :forbidden
+    expect ann.send(Server.visits.mark_told(news_for(warden, gogo))) fails e
+      and e.kind is :forbidden
+    warden.send(Server.households.remove(Seen.of(gogo.profile())))
+    expect names_to_visit(warden) == ["Themba"]
+  })
+}
+
+test "news of an unsafe arrangement comes first, and then whoever has waited longest" {
+  play(() => {
+    warden = with_four_blocks()
+    host = confirmed(warden, "host", 4, 1, 9)
+    guests =
+      [("a", 1), ("b", 2), ("c", 1)].map(((name, block)) => at_door(warden, name, block, 1, 0))
+    for guest in guests.reversed() {
+      stays_with(guest, host, 1)
+      wait(1m)
+    }
+
+    accepts(host, guests[2], 1)
+    expect names_to_visit(warden) == ["c", "b", "a"]
+    _ = warden.send(Server.blocks.link(2, 4))
+    warden.send(Server.arrangements.end(Seen.of(terms_of(guests[1], host))))
+    expect names_to_visit(warden) == ["b", "c", "a"]
+  })
+}
+
+test "a warden can't mark news that came after another warden's visit" {
+  play(() => {
+    warden = with_four_blocks()
+    (gogo, host) = (at_door(warden, "Gogo", 1, 2, 0), confirmed(warden, "host", 2, 1, 2))
+    stays_with(gogo, host, 2)
+    marking = Server.visits.mark_told(news_for(warden, gogo))
+    tells(warden, gogo)
+    expect warden.send(marking) fails e and e.kind is :not_found
+    accepts(host, gogo, 2)
+    expect warden.send(marking) fails e and e.code == "changed_elsewhere"
+  })
+}
+
+test "news that comes just as a household is marked as told isn't lost" {
+  play(() => {
+    warden = with_four_blocks()
+    (gogo, host) = (at_door(warden, "Gogo", 1, 2, 0), at_door(warden, "host", 2, 1, 2))
+    stays_with(gogo, host, 2)
+    calls = [
+      Server.visits.mark_told(news_for(warden, gogo)),
+      Server.arrangements.decline(Seen.of(terms_of(gogo, host))),
+    ]
+    simulate(only: [], () => {
+      _ = tasks.map_index(2, i => warden.post_call(calls[i]))
+      expect names_to_visit(warden).has("Gogo")
+    })
+  })
+}
 
 test "the overview still shows a household without email once its host's move is unflagged" {
   play(() => {
