@@ -308,6 +308,7 @@ fn Game.compare_survey(self) {
   confirmed = model.homes.values().filter(it => it.is_confirmed)
   expect overview.flagged.total == model.deals.count(it => not model.flags(it).is_empty())
   expect overview.uncovered.total == confirmed.count(it => model.cover(it).safe < it.people)
+  expect overview.to_visit.first.map(it => it.news.household_id) == model.to_visit()
   expect overview.newcomers.total == model.homes.size - confirmed.size
   expect overview.tallies == [1, 2, 3, 4].map(block => {
     here = confirmed.filter(it => it.block == block)

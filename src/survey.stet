@@ -6,6 +6,7 @@ import ./households { Profile, profile }
 import ./plans { ContactDetails, Entry, contact_details, host_details }
 import ./review { Cover }
 import ./state { BlockId, Household, State, Viewer }
+import ./visits { VisitRow }
 
 // The most worrying is first.
 pub type Standing = no_arrangement | waiting | partly_covered | unconfirmed | covered
@@ -32,6 +33,7 @@ pub data Overview {
   uncovered: Excerpt<HouseholdRow>,
   flagged: Excerpt<Entry>,
   newcomers: Excerpt<Profile>,
+  to_visit: Excerpt<VisitRow>,
 }
 
 const excerpt_size = 6
@@ -51,6 +53,7 @@ export query overview(warden: Staff, db: State, now: Now) -> Overview {
     uncovered: neediest(rows),
     flagged: worst_flags(db, asker, now),
     newcomers: excerpt(newcomers),
+    to_visit: excerpt(visits.waiting(db, asker)),
   }
 }
 

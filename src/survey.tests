@@ -65,7 +65,7 @@ test "a new warden is sent to draw the map, and a resident is kept out" {
 }
 
 // Each row of the table, with a bar between its cells.
-fn table_rows(tab: BrowserTab, width: Size) -> List<Text> {
+pub fn table_rows(tab: BrowserTab, width: Size) -> List<Text> {
   tab.texts(css("tbody td, tbody th")).chunks(width).map(cells => cells.join(" | "))
 }
 

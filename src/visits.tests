@@ -5,6 +5,8 @@ import ./arrangements { accepts, asks, plan_of, stays_with, terms_of }
 import ./blocks { with_four_blocks }
 import ./households { Resident, at_door, confirmed, confirms }
 import ./main { play }
+import ./sample_settlement
+import ./survey { table_rows }
 
 with scenarios, test_tabs
 
@@ -112,6 +114,8 @@ test "news that comes just as a household is marked as told isn't lost" {
   })
 }
 
+// ## Through the page
+
 test "the overview still shows a household without email once its host's move is unflagged" {
   play(() => {
     warden = with_four_blocks()
@@ -122,5 +126,46 @@ test "the overview still shows a household without email once its host's move is
     accepts(zanele, gogo, 2)
     expect plan_of(gogo).hosts[0].concerns.is_empty()
     expect warden.open_tab("/overview").has_text(css("main"), "Gogo")
+  })
+}
+
+test "a warden works through the visits, on the overview and in the full list" {
+  play(() => {
+    tab = sample_settlement.build().open_tab("/overview")
+    expect tab.texts(css(".visits li span > a")) == [
+      "Petersen family", "Jacobs family", "Mama Zodwa", "Gogo Nomsa", "Banda family",
+      "Adams family",
+    ]
+    expect tab.count(css(".visits .badge")) == 2
+    expect tab.texts(css(".visits small"))[0] == "Railway · H11, by the footbridge · 073 555 0108"
+    tab.click("Mark Petersen family as told")
+    tab.click("See the full list of 5")
+    expect table_rows(tab, 6)[..2] == [
+      "Jacobs family Unsafe arrangement | Old Bus Stop | C22, green roof | 073 555 0103 | Mar 1, 2027 | Told",
+      "Mama Zodwa | Hilltop | K1, the crèche | 073 555 0110 | Mar 1, 2027 | Told",
+    ]
+    for name in ["Jacobs family", "Mama Zodwa", "Gogo Nomsa", "Banda family", "Adams family"] {
+      tab.click("Mark {name} as told")
+    }
+
+    expect tab.is_visible("Nobody is waiting for a visit.")
+    tab.click("Overview")
+    expect tab.is_visible("Nobody is waiting for a visit.")
+  })
+}
+
+test "news that comes while the list is open stops the warden's next press" {
+  play(() => {
+    warden = with_four_blocks()
+    (gogo, host) = (at_door(warden, "Gogo", 1, 2, 0), confirmed(warden, "host", 2, 1, 2))
+    stays_with(gogo, host, 2)
+    tab = warden.open_tab(each("/overview", "/visits"))
+    accepts(host, gogo, 2)
+    wait(each(0s, 20s))
+    tab.click("Mark Gogo as told")
+    expect names_to_visit(warden) == ["Gogo"]
+    wait(5s)
+    tab.click("Mark Gogo as told")
+    expect names_to_visit(warden).is_empty()
   })
 }

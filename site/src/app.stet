@@ -12,6 +12,7 @@ import ./people_screen
 import ./plan_screen
 import ./reset_screens
 import ./roll_call_screen
+import ./visits_screen
 import ./welcome { Welcome }
 
 // The page's settings, which an ordinary app leaves as they are.

@@ -5,12 +5,15 @@ import ../../src/blocks { SettlementMap }
 import ../../src/households { Profile }
 import ../../src/plans { Entry }
 import ../../src/survey { Excerpt, HouseholdRow, Overview, Tally }
+import ../../src/visits { VisitRow }
 import ./arrangement_card { EndButton }
 import ./badges { ConcernBadges, StandingBadge }
 import ./layout { Shell }
+import ./parts { PhoneLink }
 import ./plan_screen { ConfirmButton }
 import ./settlement
 import ./sketch_map { ClusterName, SketchMap, Tag }
+import ./visits_screen { ToldButton, VisitName }
 import ./wording
 
 view OverviewScreen() at "/overview" in Shell {
@@ -30,7 +33,10 @@ view OverviewScreen() at "/overview" in Shell {
   } else {
     <Totals overview={@overview}/>
     <div class="columns">
-      <Uncovered rows={@overview.uncovered} map={@map}/>
+      <div class="stack">
+        <ToVisit rows={@overview.to_visit} map={@map}/>
+        <Uncovered rows={@overview.uncovered} map={@map}/>
+      </div>
       <div class="stack">
         <Flagged entries={@overview.flagged}/>
         <Newcomers profiles={@overview.newcomers} map={@map}/>
@@ -52,6 +58,28 @@ view Totals(overview: Overview) {
     <div><dt>"To look at again"</dt><dd>"{overview.flagged.total}"</dd></div>
     <div><dt>"Beds still on offer"</dt><dd>"{tallies.sum(it => it.beds_free)}"</dd></div>
   </dl>
+}
+
+view ToVisit(rows: Excerpt<VisitRow>, map: SettlementMap) {
+  <div class="card stack visits">
+    <h2>"Households to visit"</h2>
+    if rows.total == 0 { <p class="muted">"Nobody is waiting for a visit."</p> }
+    <ul class="list">
+      for row in rows.first key row.news.household_id {
+        <li tabindex="-1">
+          <div>
+            <VisitName row={row}/>
+            <small>
+              "{settlement.block_name(map, row.block)} · {row.door}"
+              if not row.phone.is_empty() { " · " <PhoneLink phone={row.phone}/> }
+            </small>
+          </div>
+          <ToldButton row={row}/>
+        </li>
+      }
+    </ul>
+    if rows.total > 0 { <a href="/visits">"See the full list of {rows.total}"</a> }
+  </div>
 }
 
 view Uncovered(rows: Excerpt<HouseholdRow>, map: SettlementMap) {
