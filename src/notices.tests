@@ -2,7 +2,7 @@ import calls { Seen }
 import server/scenarios {
   TestClient, checkpoint, kill, last_as_reply, move_clock, set_peer, start, stored_rows, wait,
 }
-import ./arrangements { accepts, asks, declines, stays_with, terms_of }
+import ./arrangements { accepts, asks, declines, plan_of, stays_with, terms_of }
 import ./blocks { with_four_blocks }
 import ./households { Resident, at_door, confirmed, confirms }
 import ./main { play }
@@ -10,19 +10,21 @@ import ./main { play }
 with scenarios
 
 // Returns the first line of the mail that Ann and Bo each get because of `step`, or "" for none.
-fn mail_after(step: fn()) -> List<Text> {
+fn mail_after(step: fn()) -> List<Text> { mail_for(["ann", "bo"], step) }
+
+pub fn mail_for(names: [Str], step: fn()) -> List<Text> {
   wait(1m)
   since = checkpoint()
   step()
   wait(1m)
-  ["ann", "bo"].map(name => {
+  names.map(name => {
     sent = since.outgoing_calls("MAIL {name}@example.com")
     expect sent.size <= 1
     if sent.is_empty() { "" } else { copy last_as_reply(sent).body.lines()[0] }
   })
 }
 
-const changed = "One of your arrangements has changed."
+pub const changed = "One of your arrangements has changed."
 const unsafe = "One of your arrangements is no longer safe."
 
 test "each household is mailed about what the other does" {
@@ -61,6 +63,48 @@ test "both are mailed when a link makes their arrangement unsafe" {
     expect mail_after(() => _ = warden.send(Server.blocks.link(1, 2))) == ["", ""]
     expect mail_after(() => warden.send(Server.arrangements.end(Seen.of(terms_of(ann, bo)))))
       == [changed, changed]
+  })
+}
+
+test "a host's new name, door or phone is news for a guest only once they've been accepted" {
+  play(() => {
+    warden = with_four_blocks()
+    (ann, bo) = (confirmed(warden, "ann", 1, 3, 0), confirmed(warden, "bo", 2, 1, 4))
+    (is_accepted, detail) = (each(true, false), each("name", "door", "phone"))
+    _ = asks(ann, bo, 3)
+    if is_accepted { accepts(bo, ann, 3) }
+    expect mail_after(() => bo.change(it => it.needs = "Insulin")) == ["", ""]
+    for (home, mail) in [(copy ann, ""), (copy bo, if is_accepted { changed } else { "" })] {
+      expect mail_after(() => home.change(it => match detail {
+        "name" => it.name = "Zanele"
+        "door" => it.door = "Blue"
+        else => it.phone = ""
+      })) == [mail, ""]
+    }
+
+    expect plan_of(ann).hosts[0].concerns.is_empty()
+  })
+}
+
+test "both are mailed when the last link or block between their homes is removed" {
+  play(() => {
+    warden = with_four_blocks()
+    (ann, bo) = (confirmed(warden, "ann", 1, 3, 0), confirmed(warden, "bo", 2, 1, 4))
+    _ = asks(ann, bo, 3)
+    if each(true, false) { accepts(bo, ann, 3) }
+    for (one, other) in [(1, 3), (3, 2), (1, 4), (4, 2)] {
+      _ = warden.send(Server.blocks.link(one, other))
+    }
+
+    for (block, mail) in [(3, ""), (4, changed)] {
+      expect mail_after(() => if each(true, false) {
+        warden.send(Server.blocks.unlink(1, block))
+      } else {
+        warden.send(Server.blocks.remove(block, Seen.of([1, 2])))
+      }) == [mail, mail]
+    }
+
+    expect plan_of(ann).hosts[0].concerns.is_empty()
   })
 }
 

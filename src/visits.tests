@@ -5,6 +5,7 @@ import ./arrangements { accepts, asks, plan_of, stays_with, terms_of }
 import ./blocks { with_four_blocks }
 import ./households { Resident, at_door, confirmed, confirms }
 import ./main { play }
+import ./notices { changed, mail_for }
 import ./sample_settlement
 import ./survey { table_rows }
 
@@ -41,6 +42,21 @@ test "a household whose host has moved is to be visited until a warden has told 
     kill()
     start([])
     expect plan_of(gogo).hosts[0].concerns.is_empty() and names_to_visit(warden) == ["Gogo"]
+    tells(warden, gogo)
+    expect names_to_visit(warden).is_empty()
+  })
+}
+
+test "a host's new door is news that a warden has to have seen before marking its guest as told" {
+  play(() => {
+    warden = with_four_blocks()
+    (gogo, ann) = (at_door(warden, "Gogo", 1, 2, 0), confirmed(warden, "ann", 1, 2, 0))
+    zanele = confirmed(warden, "zanele", 2, 1, 4)
+    for guest in [copy gogo, copy ann] { stays_with(guest, zanele, 2) }
+    shown = news_for(warden, gogo)
+    expect mail_for(["ann"], () => zanele.change(it => it.door = "Blue")) == [changed]
+    expect warden.send(Server.survey.overview()).flagged.total == 0
+    expect warden.send(Server.visits.mark_told(shown)) fails e and e.code == "changed_elsewhere"
     tells(warden, gogo)
     expect names_to_visit(warden).is_empty()
   })
