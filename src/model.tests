@@ -6,7 +6,7 @@ import server/scenarios { TestClient, checkpoint, kill, start, wait }
 import ./account { signed_in }
 import ./arrangements { Terms }
 import ./blocks { with_four_blocks }
-import ./households { Profile, details_of }
+import ./households { Profile }
 import ./main { play }
 import ./matching
 import ./people { invited }
@@ -43,6 +43,8 @@ type Step =
   | unlink(Actor, Block, Block)
   | move(Actor, Slot, Block)
   | rename(Actor, Slot, Count)
+  | new_door(Actor, Slot, Count)
+  | new_phone(Actor, Slot, Count)
   | resize(Actor, Slot, Count)
   | offer(Actor, Slot, Beds)
   | register(Slot, Block)
@@ -79,6 +81,8 @@ fn Game.new() -> Game {
         block: 1,
         people: 2 + Int(it) % 3,
         beds: 4,
+        door: "The door of {it.name}",
+        phone: "",
         has_account,
         is_confirmed: it is not (:ann | :bo),
       }
@@ -87,10 +91,8 @@ fn Game.new() -> Game {
 }
 
 fn details(home: Home) -> Details {
-  Details {
-    ..details_of(home.name, home.block, home.people, home.beds),
-    needs: "The needs of {home.name}",
-  }
+  Home { name, block, people, beds, door, phone, .. } = home
+  Details { name, block, people, beds, door, phone, needs: "The needs of {name}" }
 }
 
 fn profile(home: Home) -> Profile {
@@ -139,6 +141,10 @@ fn Game.take_step(edit self, step: Step) {
     :move(actor, slot, block) => @update(actor, slot, Home { ..@home(slot), block })
     :rename(actor, slot, number) =>
       @update(actor, slot, Home { ..@home(slot), name: "{slot.name} {number}" })
+    :new_door(actor, slot, number) =>
+      @update(actor, slot, Home { ..@home(slot), door: "Door {number} of {slot.name}" })
+    :new_phone(actor, slot, number) =>
+      @update(actor, slot, Home { ..@home(slot), phone: "073 555 01{Int(slot)}{number}" })
     :resize(actor, slot, people) => @update(actor, slot, Home { ..@home(slot), people })
     :offer(actor, slot, beds) => @update(actor, slot, Home { ..@home(slot), beds })
     :register(slot, block) => @register(slot, block)
@@ -408,5 +414,8 @@ const all_told: List<Step> = [
 
 test "the server agrees with a plain model on whom to visit" (steps: [Step; 4]) with scenarios {
   set_time_limit(5m)
-  compare_with_model(opening + all_told, steps)
+  joining_and_parting: List<Step> = [
+    :link(:rightful, 1, 4), :mark_told(:rightful, :gogo, true), :unlink(:rightful, 1, 4),
+  ]
+  compare_with_model(opening + all_told, steps + joining_and_parting)
 }

@@ -13,6 +13,8 @@ pub data Home {
   block: Int,
   people: Int,
   beds: Int,
+  door: Text,
+  phone: Text,
   has_account: Bool,
   is_confirmed: Bool,
   last_confirmed: Identity? = none,
@@ -194,8 +196,11 @@ pub fn Model.link(edit self, who: Person, a: Int, b: Int) -> Bool {
 }
 
 pub fn Model.unlink(edit self, who: Person, a: Int, b: Int) -> Bool {
-  if who.is_warden { @links.retain(it => it != (a, b) and it != (b, a)) }
-  who.is_warden
+  if not who.is_warden { return false }
+  were_unsafe = @deals.filter(it => @is_unsafe(it))
+  @links.retain(it => it != (a, b) and it != (b, a))
+  for deal in were_unsafe.filter(it => not @is_unsafe(it)) { @tell_both(deal) }
+  true
 }
 
 pub fn Model.update(edit self, who: Person, home: Home) -> Bool {
@@ -206,6 +211,9 @@ pub fn Model.update(edit self, who: Person, home: Home) -> Bool {
     if home.block != was.block {
       @tell_both(deal, in_name_of: home.id, is_urgent: @is_unsafe(deal))
     } else if home.people != was.people and deal.guest.id == home.id {
+      @tell_both(deal, in_name_of: home.id)
+    } else if deal.host.id == home.id and deal.status is :accepted
+        and (home.name, home.door, home.phone) != (was.name, was.door, was.phone) {
       @tell_both(deal, in_name_of: home.id)
     }
   }
