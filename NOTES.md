@@ -3,7 +3,7 @@
 ## Open questions
 Please decide the first three before a release. In each, the rules as they stand allow a harm.
 
-- **Should a new block wait for its links?** A block with no links is a cluster of its own, and a confirmed household can move into it at once. Its next-door neighbours are then suggested to it, nearest first, until a warden records the link. Likewise, removing a link or an empty block takes the flags off unsafe arrangements, and tells nobody. Wardens could have to mark a block as surveyed.
+- **Should a new block wait for its links?** A block with no links is a cluster of its own, and a confirmed household can move into it at once. Its next-door neighbours are then suggested to it, nearest first, until a warden records the link. Wardens could have to mark a block as surveyed.
 - **May a household hold more beds than it has people?** Six people with three beds at each of two hosts can become three, and keep all six beds with no flag once both confirm. Removing a link can have the same result. Those beds are lost to others. Freeing them as a host confirms would tell that host of the other arrangement, so it would have to be a note to the guest and the wardens.
 - **May neighbours see a host fill up?** A resident who says that they're 30 people sees each host's free beds fall as they're promised, and might guess to whom from the number. Hiding the number would leave a large family guessing how many beds to ask for.
 - **Should a household that leaves and comes back start afresh?** It keeps its id, so a host's no still holds. But for 30 days its closed arrangements show its new name to the other households, and theirs to it, even before it's confirmed.
@@ -53,6 +53,7 @@ Please decide the first three before a release. In each, the rules as they stand
 - A cluster is named after its oldest block. A block can't be removed while a household lives in it.
 - Removing a household ends its arrangements and erases its details. Disabling an account removes its household.
 - A household with an account is mailed when it's confirmed or asked, and when someone else changes one of its arrangements or makes it unsafe. A mail names nobody. None is sent for a flag that comes with time.
+- Two more things count as a change to an arrangement, and raise no flag. A host's new name, door or phone is news for the guests that it has accepted. An open arrangement that stops sharing a cluster, because a link or a block is removed, is news for both households.
 - A household without an account is to be visited whenever one with an account would be mailed about an arrangement, except for a step taken in its own name. It's listed once, until a warden marks it as told or it's removed. Marking is refused if there's been more news since the warden was shown it.
 - Those with news of an unsafe arrangement are visited first, even if milder news has followed, and then those that have waited longest since their first untold news.
 - A household gets up to 30 mails of one kind at once, and then one an hour. Those that have to wait are sent as one. A restart begins the count again.

@@ -7,7 +7,7 @@ import ./account
 import ./clusters { Clusters, link_joins }
 import ./notices
 import ./review
-import ./state { Block, BlockId, BlockName, Link, State }
+import ./state { Block, BlockId, BlockName, Link, Pairing, State }
 
 // `cluster` is the id of the oldest block in this one's cluster.
 pub data MapBlock { key id: BlockId, name: BlockName, square: Square, cluster: BlockId }
@@ -67,7 +67,13 @@ export mutation move(_: Staff, edit db: State, id: BlockId, square: Square) {
 }
 
 // The block's links go with it, which may split a cluster. So the warden has to have seen them all.
-export mutation remove(_: Staff, edit db: State, id: BlockId, neighbours: Seen<List<BlockId>>) {
+export mutation remove(
+  warden: Staff,
+  edit db: State,
+  edit tx: Tx,
+  id: BlockId,
+  neighbours: Seen<List<BlockId>>,
+) {
   claim if succeeds {
     every pair: (BlockId, BlockId) {
       db.links.has(pair) == (old db.links.has(pair) and pair.0 != id and pair.1 != id)
@@ -86,8 +92,10 @@ export mutation remove(_: Staff, edit db: State, id: BlockId, neighbours: Seen<L
     first
   }))
 
+  before = db.clusters()
   for pair in pairs { db.links.remove(pair) }
   db.blocks.remove(id)
+  tell_of_split(edit db, edit tx, warden, before)
 }
 
 // Returns how many open arrangements the link has put within one cluster.
@@ -127,24 +135,37 @@ export mutation link(
   later = db.links.all().keys()
   proof link_joins(earlier, later, one, other)
 
-  (before, after) = (Clusters(earlier), Clusters(later))
-  affected = db.all_pairings(state.viewer(User.of_staff(warden))).filter(it => {
-    it.status.is_open()
-      and review.is_across_firebreak(it, before)
-      and not review.is_across_firebreak(it, after)
-  })
-
+  affected = only_apart_in(db, warden, Clusters(earlier), Clusters(later))
   for pairing in affected { notices.tell_both(edit db, edit tx, pairing, :same_cluster) }
   affected.size
 }
 
-export mutation unlink(_: Staff, edit db: State, one: BlockId, other: BlockId) {
+export mutation unlink(warden: Staff, edit db: State, edit tx: Tx, one: BlockId, other: BlockId) {
   claim succeeds and not db.links.has((min(one, other), max(one, other)))
   claim every pair: (BlockId, BlockId) {
     pair == (one, other) or pair == (other, one) or db.links.has(pair) == old db.links.has(pair)
   }
 
+  before = db.clusters()
   db.links.remove(link_key(one, other))
+  tell_of_split(edit db, edit tx, warden, before)
+}
+
+// Tells both households of each open arrangement that was within one cluster, and no longer is.
+fn tell_of_split(edit db: State, edit tx: Tx, warden: Staff, before: Clusters) {
+  for pairing in only_apart_in(db, warden, db.clusters(), before) {
+    notices.tell_both(edit db, edit tx, pairing, :changed)
+  }
+}
+
+// The open arrangements that cross a firebreak in the first grouping of blocks, and not in the
+// second.
+fn only_apart_in(db: State, warden: Staff, first: Clusters, second: Clusters) -> List<Pairing> {
+  db.all_pairings(state.viewer(User.of_staff(warden))).filter(it => {
+    it.status.is_open()
+      and review.is_across_firebreak(it, first)
+      and not review.is_across_firebreak(it, second)
+  })
 }
 
 fn link_key(one: BlockId, other: BlockId) -> (BlockId, BlockId) {

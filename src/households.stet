@@ -53,33 +53,30 @@ export mutation update(
   was = profile(db, viewer(user), id).details
   details = change.over(was)
   db.change_details(viewer(user), id, details)
-  tell_of_change(
-    edit db,
-    edit tx,
-    viewer(user),
-    id,
-    has_moved: details.block != was.block,
-    has_resized: details.people != was.people,
-  )
+  tell_of_change(edit db, edit tx, viewer(user), id, was, details)
   details
 }
 
-// A move matters to this household's hosts and guests, and a change of size only to its hosts.
+// A move matters to this household's hosts and guests, a change of size only to its hosts, and a
+// new name, door or phone only to the guests that it has accepted.
 fn tell_of_change(
   edit db: State,
   edit tx: Tx,
   author: Viewer,
   id: Str,
-  has_moved: Bool,
-  has_resized: Bool,
+  was: Details,
+  became: Details,
 ) {
+  (has_moved, has_resized) = (became.block != was.block, became.people != was.people)
+  has_new_contact = became.name != was.name or became.door != was.door or became.phone != was.phone
   clusters = db.clusters()
   for pairing in db.pairings_of(author, id).filter(it => it.status.is_open()) {
     is_guest = pairing.guest_id == id
     other_id = if is_guest { pairing.host_id } else { pairing.guest_id }
+    matters = if is_guest { has_resized } else { has_new_contact and pairing.status is :accepted }
     if has_moved and not review.is_across_firebreak(pairing, clusters) {
       notices.tell(edit db, edit tx, other_id, :same_cluster)
-    } else if has_moved or (has_resized and is_guest) {
+    } else if has_moved or matters {
       notices.tell(edit db, edit tx, other_id, :changed)
     }
   }

@@ -212,7 +212,8 @@ pub fn Model.update(edit self, who: Person, home: Home) -> Bool {
       @tell_both(deal, in_name_of: home.id, is_urgent: @is_unsafe(deal))
     } else if home.people != was.people and deal.guest.id == home.id {
       @tell_both(deal, in_name_of: home.id)
-    } else if deal.host.id == home.id and deal.status is :accepted
+    } else if deal.host.id == home.id
+        and deal.status is :accepted
         and (home.name, home.door, home.phone) != (was.name, was.door, was.phone) {
       @tell_both(deal, in_name_of: home.id)
     }
