@@ -1,6 +1,7 @@
 import test_tabs { css }
 import server/scenarios { TestClient, anonymous }
 import ./account { joined, signed_in }
+import ./households { at_door, confirmed, details_of }
 import ./main { play }
 
 pub fn add_block(warden: TestClient, name: BlockName, column: Int, row: Int) -> BlockId {
@@ -83,6 +84,22 @@ test "a block is renamed or moved, but not onto another" with scenarios {
     warden.send(Server.blocks.move(1, Square { column: 1, row: 5 }))
     expect warden.send(Server.blocks.map()).blocks[0]
       == MapBlock { id: 1, name: "TAPS", square: Square { column: 1, row: 5 }, cluster: 1 }
+  })
+}
+
+test "nobody registers in a new block or moves to it before it's surveyed" with scenarios {
+  play(() => {
+    warden = with_four_blocks()
+    (ann, gogo, bo) =
+      (confirmed(warden, "ann", 1, 4, 0), at_door(warden, "gogo", 1, 1, 4), joined("bo"))
+    block = warden.send(Server.blocks.add(Square { column: 0, row: 1 }, "Next door"))
+    refusal = "Nobody can live in Next door until a warden has surveyed it."
+    expect bo.send(Server.households.register(details_of("bo", block, 1, 4))) fails e
+      and e.message == refusal
+    expect at_door(warden, "cy", block, 1, 4) fails e and e.message == refusal
+    for home in [copy ann, copy gogo] {
+      expect home.change(it => it.block = block) fails e and e.message == refusal
+    }
   })
 }
 
