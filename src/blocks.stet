@@ -10,7 +10,13 @@ import ./review
 import ./state { Block, BlockId, BlockName, Link, Pairing, State }
 
 // `cluster` is the id of the oldest block in this one's cluster.
-pub data MapBlock { key id: BlockId, name: BlockName, square: Square, cluster: BlockId }
+pub data MapBlock {
+  key id: BlockId,
+  name: BlockName,
+  square: Square,
+  cluster: BlockId,
+  is_surveyed: Bool,
+}
 
 pub data MapLink { first: BlockId, second: BlockId, warden: Text, recorded_at: Moment }
 pub data SettlementMap { blocks: List<MapBlock>, links: List<MapLink> }
@@ -24,8 +30,8 @@ export query map(_: User, db: State) -> SettlementMap {
 
   clusters = db.clusters()
   blocks = db.blocks.all().map(row => {
-    Block { name, square } = row.value()
-    MapBlock { id: row.key(), name, square, cluster: clusters.id_of(row.key()) }
+    Block { name, square, is_surveyed } = row.value()
+    MapBlock { id: row.key(), name, square, cluster: clusters.id_of(row.key()), is_surveyed }
   })
 
   links = db.links.all().map(row => {
@@ -43,7 +49,7 @@ export mutation add(_: Staff, edit db: State, square: Square, name: BlockName) -
   check_name_is_free(db, id, name)
   check_square_is_free(db, id, square)
   db.last_block_id = id
-  db.blocks.insert(id, Block { name, square })
+  db.blocks.insert(id, Block { name, square, is_surveyed: false })
   id
 }
 
@@ -66,6 +72,20 @@ export mutation move(_: Staff, edit db: State, id: BlockId, square: Square) {
   db.blocks.put(id, Block { ..block, square })
 }
 
+// The warden vouches that the links that they were shown are all that the block has.
+export mutation mark_surveyed(
+  _: Staff,
+  edit db: State,
+  id: BlockId,
+  neighbours: Seen<List<BlockId>>,
+) {
+  claim identical(db.links, old db.links)
+
+  block = find(db, id)
+  _ = links_as_seen(db, id, neighbours)
+  db.blocks.put(id, Block { ..block, is_surveyed: true })
+}
+
 // The block's links go with it, which may split a cluster. So the warden has to have seen them all.
 export mutation remove(
   warden: Staff,
@@ -85,13 +105,7 @@ export mutation remove(
     fail calls.invalid("Households live in {block.name}. They have to move or be removed first.")
   }
 
-  pairs = db.links.all().keys().filter(((first, second)) => first == id or second == id)
-  neighbours.check_unchanged(pairs.map(((first, second)) => if first == id {
-    second
-  } else {
-    first
-  }))
-
+  pairs = links_as_seen(db, id, neighbours)
   before = db.clusters()
   for pair in pairs { db.links.remove(pair) }
   db.blocks.remove(id)
@@ -166,6 +180,22 @@ fn only_apart_in(db: State, warden: Staff, first: Clusters, second: Clusters) ->
       and review.is_across_firebreak(it, first)
       and not review.is_across_firebreak(it, second)
   })
+}
+
+// The keys of a block's links. It fails unless they lead to just the neighbours that were seen.
+fn links_as_seen(
+  db: State,
+  id: BlockId,
+  neighbours: Seen<List<BlockId>>,
+) -> List<(BlockId, BlockId)> {
+  pairs = db.links.all().keys().filter(((first, second)) => first == id or second == id)
+  neighbours.check_unchanged(pairs.map(((first, second)) => if first == id {
+    second
+  } else {
+    first
+  }))
+
+  pairs
 }
 
 fn link_key(one: BlockId, other: BlockId) -> (BlockId, BlockId) {

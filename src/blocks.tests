@@ -4,8 +4,11 @@ import ./account { joined, signed_in }
 import ./households { at_door, confirmed, details_of }
 import ./main { play }
 
+// Draws a block, and marks it as surveyed.
 pub fn add_block(warden: TestClient, name: BlockName, column: Int, row: Int) -> BlockId {
-  warden.send(Server.blocks.add(Square { column, row }, name))
+  id = warden.send(Server.blocks.add(Square { column, row }, name))
+  warden.send(Server.blocks.mark_surveyed(id, Seen.of([])))
+  id
 }
 
 test "two blocks can't share a name or a square" with scenarios {
@@ -82,8 +85,13 @@ test "a block is renamed or moved, but not onto another" with scenarios {
       and e.kind is :invalid
     _ = warden.send(Server.blocks.rename(1, Edit.of("Taps", "TAPS")))
     warden.send(Server.blocks.move(1, Square { column: 1, row: 5 }))
-    expect warden.send(Server.blocks.map()).blocks[0]
-      == MapBlock { id: 1, name: "TAPS", square: Square { column: 1, row: 5 }, cluster: 1 }
+    expect warden.send(Server.blocks.map()).blocks[0] == MapBlock {
+      id: 1,
+      name: "TAPS",
+      square: Square { column: 1, row: 5 },
+      cluster: 1,
+      is_surveyed: true,
+    }
   })
 }
 
@@ -112,6 +120,7 @@ test "a resident can't change the map" with scenarios {
       and e.kind is :forbidden
     expect ann.send(Server.blocks.move(1, square)) fails e and e.kind is :forbidden
     expect ann.send(Server.blocks.remove(1, Seen.of([]))) fails e and e.kind is :forbidden
+    expect ann.send(Server.blocks.mark_surveyed(1, Seen.of([]))) fails e and e.kind is :forbidden
     expect ann.send(Server.blocks.link(1, 2)) fails e and e.kind is :forbidden
     expect ann.send(Server.blocks.unlink(1, 2)) fails e and e.kind is :forbidden
   })
@@ -175,8 +184,13 @@ test "a warden unlinks, renames, moves and removes a block" with scenarios, test
     tab.click("Save")
     tab.click("Move")
     tab.click("Empty square, column 3, row 2")
-    expect warden.send(Server.blocks.map()).blocks[1]
-      == MapBlock { id: 2, name: "Hall", square: Square { column: 2, row: 1 }, cluster: 2 }
+    expect warden.send(Server.blocks.map()).blocks[1] == MapBlock {
+      id: 2,
+      name: "Hall",
+      square: Square { column: 2, row: 1 },
+      cluster: 2,
+      is_surveyed: true,
+    }
 
     tab.click("Remove block")
     tab.click("Remove")

@@ -33,6 +33,16 @@ pub State is saved_state.Stored {
     kept_map = tx.keeps_rule("only wardens change the map", is_warden or is_same_map)
     proved require kept_map
 
+    marks_in_order = blocks.all_changes(before.blocks, (_, was, became) => {
+      block = became else return true
+      earlier = was else return not block.is_surveyed
+      block.is_surveyed or not earlier.is_surveyed
+    })
+
+    kept_marks =
+      tx.keeps_rule("a new block waits to be surveyed, and then stays so", marks_in_order)
+    proved require kept_marks
+
     only_own_details = households.all_changes(before.households, (id, was, became) => {
       may_change_household(author, id, was, became)
     })
@@ -100,6 +110,20 @@ pub State is saved_state.Stored {
       )
     kept_blocks = checks.keeps_rule("every household's block is on the map", blocks_exist)
     proved require kept_blocks
+
+    homes_surveyed = households.all_new_values(
+      before.households,
+      it => it.block,
+      id => after.is_surveyed(id),
+    )
+      and blocks.all_changes(
+        before.blocks,
+        (id, _, _) => after.is_surveyed(id)
+          or not before.is_surveyed(id)
+          or not after.is_lived_in(id),
+      )
+    kept_surveyed = checks.keeps_rule("every household's block is surveyed", homes_surveyed)
+    proved require kept_surveyed
 
     // One household without them would stop its whole cluster's roll call from being shown.
     contacts_match = households.all_changes(
@@ -192,6 +216,8 @@ fn may_change_arrangement(
 
   earlier.status.is_open() and is_same_request and is_own_word
 }
+
+fn State.is_surveyed(self, id: BlockId) -> Bool { @blocks.get(id)?.is_surveyed == true }
 
 fn State.has_own_contact(self, id: Str) -> Bool {
   if @households.has(id) { @contacts.get(id)?.owner == id } else { not @contacts.has(id) }

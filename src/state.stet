@@ -25,7 +25,9 @@ pub type BlockName = Text
 // Blocks are numbered in the order that they're added, and a number is never used again.
 pub type BlockId = Int
 
-pub data Block { name: BlockName, square: Square }
+// A warden marks a block as surveyed once all its links are recorded. The default is for blocks
+// that were saved before there was a mark.
+pub data Block { name: BlockName, square: Square, is_surveyed: Bool = true }
 
 // Says that two blocks adjoin, with no road or open ground between them.
 pub data Link { warden_id: Text, recorded_at: Moment }

@@ -4,12 +4,12 @@
 const as_resident = Role.resident.rank()
 const as_warden = Role.warden.rank()
 
-// Blocks 1 and 2 are linked. Ann and Bo live in them, and Cy in block 3 with Gogo, who has no
-// account. Di hasn't been confirmed. Each has three people and four beds. Ann has asked Cy, and Bo
-// has asked Gogo, who has promised two beds to Ann and is to be visited.
+// Block 5 isn't surveyed. Blocks 1 and 2 are linked. Ann and Bo live in them, and Cy in block 3
+// with Gogo, who has no account. Di hasn't been confirmed. Each has three people and four beds. Ann
+// has asked Cy, and Bo has asked Gogo, who has promised two beds to Ann and is to be visited.
 fn sample_state() -> State {
   var sample = State {}
-  for id in 1..=4 { sample.blocks.insert(id, some_block()) }
+  for id in 1..=5 { sample.blocks.insert(id, some_block(is_surveyed: id != 5)) }
   sample.links.insert((1, 2), some_link())
   for (id, block) in [("ann", 1), ("bo", 2), ("cy", 3), ("gogo", 3), ("di", 3)] {
     household = Household {
@@ -58,8 +58,8 @@ fn some_visit() -> Visit {
   Visit { since: Moment.epoch(), has_warning: true, news_number: 1 }
 }
 
-fn some_block() -> Block {
-  Block { name: "A block", square: Square { column: 0, row: 0 } }
+fn some_block(is_surveyed: Bool = false) -> Block {
+  Block { name: "A block", square: Square { column: 0, row: 0 }, is_surveyed }
 }
 
 // Returns the name of the rule that stops this user's edit of the sample, or none if it's allowed.
@@ -80,11 +80,21 @@ test "only a warden can set someone else's name" {
 
 test "only wardens change the map" {
   rule = "only wardens change the map"
-  expect broken_rule("wes", as_warden, db => db.blocks.put(5, some_block())) is none
-  expect broken_rule("ann", as_resident, db => db.blocks.put(5, some_block())) == rule
+  expect broken_rule("wes", as_warden, db => db.blocks.put(6, some_block())) is none
+  expect broken_rule("ann", as_resident, db => db.blocks.put(6, some_block())) == rule
   expect broken_rule("ann", as_resident, db => db.blocks.remove(4)) == rule
   expect broken_rule("ann", as_resident, db => db.links.put((1, 3), some_link())) == rule
   expect broken_rule("ann", as_resident, db => db.links.remove((1, 2))) == rule
+}
+
+test "a new block waits to be surveyed, and then stays so" {
+  rule = "a new block waits to be surveyed, and then stays so"
+  expect broken_rule("wes", as_warden, db => db.blocks.put(5, some_block(is_surveyed: true)))
+    is none
+  expect broken_rule("wes", as_warden, db => db.blocks.put(6, some_block(is_surveyed: true)))
+    == rule
+  expect broken_rule("wes", as_warden, db => db.blocks.put(4, some_block(is_surveyed: false)))
+    == rule
 }
 
 test "only whoever speaks for a household changes it" {
@@ -122,6 +132,12 @@ test "every household's block is on the map" {
   rule = "every household's block is on the map"
   expect broken_rule("di", as_resident, db => change(edit db, "di", it => it.block = 9)) == rule
   expect broken_rule("wes", as_warden, db => db.blocks.remove(3)) == rule
+}
+
+test "every household's block is surveyed" {
+  expect broken_rule("di", as_resident, db => change(edit db, "di", it => it.block = 4)) is none
+  expect broken_rule("di", as_resident, db => change(edit db, "di", it => it.block = 5))
+    == "every household's block is surveyed"
 }
 
 test "nobody asks or answers in another household's name" {

@@ -60,6 +60,10 @@ def draw_map(warden):
             warden.call("blocks/link", one=block, other=blocks[column + 1, row])
         if (column, row + 1) in blocks:
             warden.call("blocks/link", one=block, other=blocks[column, row + 1])
+    links = [(link["first"], link["second"]) for link in warden.call("blocks/map")["links"]]
+    for block in blocks.values():
+        neighbours = [first + second - block for first, second in links if block in (first, second)]
+        warden.call("blocks/mark_surveyed", id=block, neighbours=neighbours)
     return blocks
 
 
