@@ -1,9 +1,8 @@
 # Notes
 
 ## Open questions
-Please decide the first three before a release. In each, the rules as they stand allow a harm.
+Please decide the first two before a release. In each, the rules as they stand allow a harm.
 
-- **Should a new block wait for its links?** A block with no links is a cluster of its own, and a confirmed household can move into it at once. Its next-door neighbours are then suggested to it, nearest first, until a warden records the link. Wardens could have to mark a block as surveyed.
 - **May a household hold more beds than it has people?** Six people with three beds at each of two hosts can become three, and keep all six beds with no flag once both confirm. Removing a link can have the same result. Those beds are lost to others. Freeing them as a host confirms would tell that host of the other arrangement, so it would have to be a note to the guest and the wardens.
 - **May neighbours see a host fill up?** A resident who says that they're 30 people sees each host's free beds fall as they're promised, and might guess to whom from the number. Hiding the number would leave a large family guessing how many beds to ask for.
 - **Should a household that leaves and comes back start afresh?** It keeps its id, so a host's no still holds. But for 30 days its closed arrangements show its new name to the other households, and theirs to it, even before it's confirmed.
@@ -27,7 +26,7 @@ Please decide the first three before a release. In each, the rules as they stand
 8. A household's details are changed only by whoever speaks for it, and only a warden confirms it. When a resident who isn't a warden changes its name or block, it has to be confirmed again, even if they change it back.
 9. Only confirmed households are suggested, ask, are asked, or have a promise made or confirmed. So a household is matched only under a name and block that a warden has confirmed.
 10. A household's phone number, door and needs are seen only by itself, wardens, and a host that it's asking or staying with. A guest that it has accepted sees the phone number and the door.
-11. Every household lives in a block that's on the map and has its contact details saved, and every open arrangement has both its households.
+11. Every household lives in a surveyed block that's on the map and has its contact details saved, and every open arrangement has both its households.
 12. A resident is told nothing of another household, unless they've had an arrangement with it, or both are confirmed and it has a bed free.
 13. Only a warden sees the list of visits, or marks a household as told.
 
@@ -36,7 +35,7 @@ Please decide the first three before a release. In each, the rules as they stand
 |-|-|-|
 | A visitor | The sign-in form | Joins, signs in |
 | A resident | The map, their own household and its arrangements. Once confirmed, the name and block of each suggested host | Registers one household, asks hosts, answers requests, ends their own arrangements, leaves |
-| A warden | Every household, arrangement and account, and the list of visits | All that a resident does. Draws the map, confirms and removes households, speaks for those without an account and marks them as told, ends any arrangement, invites and disables residents |
+| A warden | Every household, arrangement and account, and the list of visits | All that a resident does. Draws the map and marks blocks as surveyed, confirms and removes households, speaks for those without an account and marks them as told, ends any arrangement, invites and disables residents |
 | A coordinator | The same as a warden | All that a warden does. Gives out roles, and can demote or disable another coordinator |
 
 ## Other rules
@@ -50,6 +49,7 @@ Please decide the first three before a release. In each, the rules as they stand
 - A host clears those flags by confirming the promise again. If the guests are now fewer than that host's beds for them, the rest are freed.
 - A flag for sharing a cluster goes only when the arrangement is ended, a household moves or the link is removed. Until then the beds stay promised.
 - A suggestion shows how many of your people the host has room for. So a neighbour can tell that a host is filling up, but not with whom.
+- Nobody can register in a new block or move to it until a warden marks it as surveyed, meaning that all its links are recorded. That's refused if its links have changed since the warden was shown them. The mark is permanent, and links can still be added and removed. Blocks that were saved before there was a mark count as surveyed.
 - A cluster is named after its oldest block. A block can't be removed while a household lives in it.
 - Removing a household ends its arrangements and erases its details. Disabling an account removes its household.
 - A household with an account is mailed when it's confirmed or asked, and when someone else changes one of its arrangements or makes it unsafe. A mail names nobody. None is sent for a flag that comes with time.

@@ -108,6 +108,30 @@ test "nobody registers in a new block or moves to it before it's surveyed" with 
     for home in [copy ann, copy gogo] {
       expect home.change(it => it.block = block) fails e and e.message == refusal
     }
+
+    marking = Server.blocks.mark_surveyed(block, Seen.of([]))
+    expect ann.client.send(marking) fails e and e.kind is :forbidden
+    warden.send(marking)
+    bo.send(Server.households.register(details_of("bo", block, 1, 4)))
+    _ = at_door(warden, "cy", block, 1, 4)
+    for home in [copy ann, copy gogo] { home.change(it => it.block = block) }
+  })
+}
+
+test "a block is surveyed with the links that the warden saw, and stays so as they change"
+    with scenarios {
+  play(() => {
+    warden = with_four_blocks()
+    block = warden.send(Server.blocks.add(Square { column: 0, row: 1 }, "Next door"))
+    _ = warden.send(Server.blocks.link(1, block))
+    expect warden.send(Server.blocks.mark_surveyed(block, Seen.of([1, 2]))) fails e
+      and e.code == "changed_elsewhere"
+    warden.send(Server.blocks.mark_surveyed(block, Seen.of([1])))
+
+    warden.send(Server.blocks.unlink(1, block))
+    _ = warden.send(Server.blocks.link(2, block))
+    expect clusters_seen_by(warden) == [1, 2, 3, 4, 2]
+    expect warden.send(Server.blocks.map()).blocks.all(it => it.is_surveyed)
   })
 }
 

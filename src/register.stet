@@ -40,7 +40,11 @@ pub fn State.change_details(edit self, viewer: Viewer, id: Str, details: Details
 
 fn State.save_household(edit self, id: Str, household: Household, details: Details) {
   (Household { block, beds, .. }, Details { door, phone, needs, .. }) = (household, details)
-  if not @blocks.has(block) { fail calls.invalid("That block is no longer on the map.") }
+  place = @blocks.get(block) else fail calls.invalid("That block is no longer on the map.")
+  if not place.is_surveyed {
+    fail calls.invalid("Nobody can live in {place.name} until a warden has surveyed it.")
+  }
+
   promised = @beds_promised(id)
   if beds < promised {
     fail calls.invalid(
