@@ -1,5 +1,5 @@
 import test_tabs { css }
-import server/scenarios { TestClient, anonymous }
+import server/scenarios { TestClient, anonymous, becomes_true }
 import ./account { joined, signed_in }
 import ./households { at_door, confirmed, details_of }
 import ./main { play }
@@ -229,5 +229,29 @@ test "a resident can read a block's links, and is offered no changes" with scena
     tab.click("Block Church")
     expect tab.texts(css(".neighbours span")) == ["Taps"]
     expect not tab.is_visible(each("Add a block", "Unlink Taps", "Record the link", "Remove block"))
+  })
+}
+
+test "the map shows which blocks are waiting, and the form offers one once it's surveyed"
+    with scenarios, test_tabs {
+  play(() => {
+    (warden, ann) = (with_four_blocks(), joined("ann"))
+    _ = warden.send(Server.blocks.add(Square { column: 0, row: 1 }, "Vlei"))
+    tab = ann.open_tab("/map?block=5")
+    expect tab.texts(css(".block.unsurveyed")) == ["Vlei"]
+      and tab.texts(css(".tag")) == ["not surveyed"]
+    expect tab.has_text(css("aside"), "Nobody can register here")
+      and not tab.is_visible("Mark as surveyed")
+    tab.visit("/register")
+    expect tab.texts(css("option[disabled]")) == ["Vlei (not surveyed yet)"]
+
+    office = warden.open_tab("/map?block=5")
+    office.type("Which other block does it touch?", "Taps")
+    office.click("Record the link")
+    office.click("Mark as surveyed")
+    office.click("Yes, it's surveyed")
+    expect office.count(css(".unsurveyed, .tag")) == 0 and not office.is_visible("Mark as surveyed")
+    expect becomes_true(15s, () => tab.texts(css("option")).last() == "Vlei")
+    expect tab.count(css("option[disabled]")) == 0
   })
 }

@@ -1,5 +1,6 @@
 import test_tabs { BrowserTab, css, open_tab }
 import server/scenarios { TestClient, becomes_true }
+import ../share/grid { Square }
 import ./account { join_by_form, joined, signed_in }
 import ./blocks { with_four_blocks }
 import ./main { play }
@@ -244,8 +245,13 @@ test "a warden registers a household at its door, corrects it and removes it"
   })
 }
 
-test "before there's a map, a newcomer is told why they can't register" with scenarios, test_tabs {
+test "before a block is surveyed, a newcomer is told why they can't register"
+    with scenarios, test_tabs {
   play(() => {
+    if each(true, false) {
+      _ = signed_in("admin").send(Server.blocks.add(Square { column: 0, row: 0 }, "Taps"))
+    }
+
     expect joined("ann").open_tab("/").has_text(css(".empty"), "once a warden has put")
   })
 }

@@ -28,6 +28,14 @@ pub view BlockPanel(map: SettlementMap, block: MapBlock, may_edit: Bool, on.move
     }
   }
 
+  fn mark_surveyed() {
+    question = "Are all the links of {block.name} recorded?"
+    detail = "Households can then live there, and be offered hosts in any other cluster. This can't be undone."
+    if await dialog.confirm(question, detail: detail, accept: "Yes, it's surveyed") {
+      await Server.blocks.mark_surveyed(block.id, @decision.seen)
+    }
+  }
+
   <aside class="card stack" aria-label="The chosen block">
     <div class="row">
       <hgroup><h2>{block.name}</h2><p><ClusterName map={map} cluster={block.cluster}/></p></hgroup>
@@ -35,6 +43,11 @@ pub view BlockPanel(map: SettlementMap, block: MapBlock, may_edit: Bool, on.move
         <Icon name={icons.x}/>
       </button>
     </div>
+    if not block.is_surveyed {
+      <p class="alert warning">
+        "Nobody can register here or move here until a warden has recorded all its links, and marked it as surveyed."
+      </p>
+    }
     <h3>"Adjoins"</h3>
     if @neighbours.is_empty() {
       <p class="muted">"No other block is recorded as touching it."</p>
@@ -47,6 +60,11 @@ pub view BlockPanel(map: SettlementMap, block: MapBlock, may_edit: Bool, on.move
     </ul>
     if may_edit {
       <LinkForm map={map} block={block}/>
+      if not block.is_surveyed {
+        <button on.click={await mark_surveyed()}>
+          <Icon name={icons.check}/>"Mark as surveyed"
+        </button>
+      }
       <a href="/map/{block.id}/roll-call">"Who would go where if a fire started here?"</a>
       <div class="row">
         <button class="small" on.click={@is_renaming = true}>"Rename"</button>

@@ -46,8 +46,10 @@ view RegisterAtDoorScreen() at "/households/new" in Shell {
 view NewHouseholdForm(map: SettlementMap, on.add: Details) {
   var draft = Draft<Details>.blank()
 
-  if map.blocks.is_empty() {
-    <p class="empty">"Households can register once a warden has put their block on the map."</p>
+  if not map.blocks.any(it => it.is_surveyed) {
+    <p class="empty">
+      "Households can register once a warden has put their block on the map and surveyed it."
+    </p>
   } else {
     <form class="card slim" edits={edit @draft} key={1} on.submit={await on.add(form)}>
       <HouseholdFields map={map} details={edit @draft}/>
@@ -104,7 +106,9 @@ view HouseholdFields(map: SettlementMap, edit details: Draft<Details>) {
       <select value={edit @details.block} required>
         <option value="">"Choose a block"</option>
         for block in map.blocks.sorted_by(it => it.name.lower_ascii()) {
-          <option value={block.id}>{block.name}</option>
+          <option value={block.id} disabled={not block.is_surveyed}>
+            if block.is_surveyed { {block.name} } else { "{block.name} (not surveyed yet)" }
+          </option>
         }
       </select>
     </label>

@@ -7,7 +7,7 @@ import ../../src/blocks { SettlementMap }
 import ./block_panel { BlockPanel }
 import ./layout { Field, Shell }
 import ./settlement
-import ./sketch_map { ClusterName, SketchMap }
+import ./sketch_map { ClusterName, SketchMap, Tag }
 
 // What a warden is in the middle of.
 type Step = looking | placing | naming(Square) | moving(Int)
@@ -16,6 +16,9 @@ view MapScreen(edit block: Int? = none) at "/map" in Shell {
   live map = await Server.blocks.map()
   live me = await Server.account.me()
   live chosen = settlement.block(@map, @block else 0)
+  live tags = @map.blocks
+    .filter(it => not it.is_surveyed)
+    .map(it => Tag { block: it.id, text: "not surveyed" })
   var step = Step.looking
 
   fn choose_square(square: Square) {
@@ -52,6 +55,7 @@ view MapScreen(edit block: Int? = none) at "/map" in Shell {
       <SketchMap
         map={@map}
         selected={@block}
+        tags={@tags}
         is_placing={@step is not :looking}
         on.block={@block = value}
         on.square={await choose_square(value)}

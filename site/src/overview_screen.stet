@@ -27,7 +27,9 @@ view OverviewScreen() at "/overview" in Shell {
   </header>
   if @map.blocks.is_empty() {
     <div class="empty">
-      <p>"Begin by drawing the settlement's blocks, and linking those that touch."</p>
+      <p>
+        "Begin by drawing the settlement's blocks, linking those that touch, and marking each as surveyed."
+      </p>
       <a class="button primary" href="/map">"Draw the map"</a>
     </div>
   } else {

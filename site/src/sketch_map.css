@@ -7,6 +7,7 @@ path { fill: none }
 
 .block, .vacant { cursor: pointer; outline: none }
 .block rect { fill: var(--card); stroke: var(--tint); stroke-width: 2 }
+.block.unsurveyed rect { stroke-dasharray: 6 4 }
 .block text { fill: var(--foreground); font-weight: 600; text-anchor: middle }
 .block:is(:hover, :focus-visible) rect { stroke: var(--foreground); stroke-width: 3 }
 .block[aria-pressed=true] rect { fill: var(--foreground); stroke: var(--foreground) }

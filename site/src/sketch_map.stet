@@ -80,6 +80,7 @@ view BlockShape(block: MapBlock, tint: HtmlName, is_selected: Bool, on.choose) {
 
   <g
     class="block {tint}"
+    class.unsurveyed={not block.is_surveyed}
     role="button"
     tabindex="0"
     aria-label="Block {block.name}"
