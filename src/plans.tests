@@ -218,3 +218,19 @@ test "a host is offered no yes until a warden has confirmed the household that m
     expect becomes_true(15s, () => tab.is_visible("Confirm 3 beds to ann"))
   })
 }
+
+test "a household that has shrunk is told of the beds that it doesn't need, and so are wardens" {
+  play(() => {
+    warden = with_four_blocks()
+    ann = confirmed(warden, "ann", 1, 6, 0)
+    hosts = [confirmed(warden, "zanele", 2, 1, 3), confirmed(warden, "sipho", 3, 1, 3)]
+    for host in hosts { stays_with(ann, host, 3) }
+    ann.change(it => it.people = 4)
+    expect ann.client.open_tab("/").has_text(css("main"), "2 beds too many")
+    expect warden.open_tab("/overview").texts(css(".surplus li a, .surplus small"))
+      == ["ann", "Taps · 2 beds too many"]
+    for host in hosts {
+      expect not host.client.open_tab("/").has_text(css("main"), "too many")
+    }
+  })
+}
