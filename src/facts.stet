@@ -71,10 +71,12 @@ pub spec fn State.safe_beds_of(self, id: Str) -> Int {
     .sum(((_, it)) => if it.guest_id == id and @is_safe(it) { Int(it.beds) } else { 0 })
 }
 
-// A person counts as safe just when there's a safe bed for them.
+// A person counts as safe just when there's a safe bed for them, and every other safe bed is
+// surplus.
 pub spec fn State.has_cover(self, id: Str, cover: Cover) -> Bool {
   @households.row(id) is some(saved)
     and cover.safe == min(saved.people, @safe_beds_of(id))
+    and cover.safe + cover.surplus == @safe_beds_of(id)
     and cover.safe + cover.asked + cover.without == saved.people
     and cover.without == max(0, saved.people - @safe_beds_of(id) - @requested_beds_of(id))
 }

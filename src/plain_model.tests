@@ -72,7 +72,8 @@ pub fn Model.good_deals(self, guest: Str, status: Status) -> List<Deal> {
 pub fn Model.cover(self, home: Home) -> Cover {
   safe = min(home.people, @good_deals(home.id, :accepted).sum(it => it.beds))
   asked = min(home.people - safe, @good_deals(home.id, :asked).sum(it => it.beds))
-  Cover { safe, asked, without: home.people - safe - asked }
+  surplus = max(0, @good_deals(home.id, :accepted).sum(it => it.beds) - home.people)
+  Cover { safe, asked, without: home.people - safe - asked, surplus }
 }
 
 pub fn Model.row(self, home: Home) -> HouseholdRow {

@@ -79,12 +79,14 @@ pub fn requested_beds(pairing: Pairing, clusters: Clusters) -> Int {
 }
 
 // A household's people, divided into those with a safe bed, those in a request, and the rest.
-pub data Cover { safe: Int, asked: Int, without: Int }
+// `surplus` is how many more safe beds it's been promised than it has people.
+pub data Cover { safe: Int, asked: Int, without: Int, surplus: Int = 0 }
 
 // `stays` are the arrangements in which the household is the guest.
 pub fn Cover.new(people: state.People, stays: [Pairing], clusters: Clusters) -> Cover {
   claim result.safe + result.asked + result.without == people and result.without >= 0
   claim result.safe == min(people, stays.sum(it => safe_beds(it, clusters)))
+  claim result.safe + result.surplus == stays.sum(it => safe_beds(it, clusters))
   claim result.without == max(
     0,
     people
