@@ -315,6 +315,8 @@ fn Game.compare_survey(self) {
   expect overview.flagged.total == model.deals.count(it => not model.flags(it).is_empty())
   expect overview.uncovered.total == confirmed.count(it => model.cover(it).safe < it.people)
   expect overview.to_visit.first.map(it => it.news.household_id) == model.to_visit()
+  expect overview.with_surplus.map(it => it.id).sorted()
+    == model.homes.keys().filter(id => model.cover(model.homes[id]).surplus > 0).sorted()
   expect overview.newcomers.total == model.homes.size - confirmed.size
   expect overview.tallies == [1, 2, 3, 4].map(block => {
     here = confirmed.filter(it => it.block == block)

@@ -78,7 +78,7 @@ pub fn Model.cover(self, home: Home) -> Cover {
 
 pub fn Model.row(self, home: Home) -> HouseholdRow {
   Home { id, name, block, people, beds, is_confirmed, .. } = home
-  Cover { safe, asked, .. } = @cover(home)
+  Cover { safe, asked, surplus, .. } = @cover(home)
   standing: Standing = if not is_confirmed {
     :unconfirmed
   } else if safe == people {
@@ -91,7 +91,7 @@ pub fn Model.row(self, home: Home) -> HouseholdRow {
     :no_arrangement
   }
 
-  HouseholdRow { id, name, block, people, safe, beds, promised: @promised(id), standing }
+  HouseholdRow { id, name, block, people, safe, surplus, beds, promised: @promised(id), standing }
 }
 
 // How many beds the guest could ask this host for.

@@ -80,7 +80,7 @@ pub fn requested_beds(pairing: Pairing, clusters: Clusters) -> Int {
 
 // A household's people, divided into those with a safe bed, those in a request, and the rest.
 // `surplus` is how many more safe beds it's been promised than it has people.
-pub data Cover { safe: Int, asked: Int, without: Int, surplus: Int = 0 }
+pub data Cover { safe: Int, asked: Int, without: Int, surplus: Int }
 
 // `stays` are the arrangements in which the household is the guest.
 pub fn Cover.new(people: state.People, stays: [Pairing], clusters: Clusters) -> Cover {
@@ -94,7 +94,8 @@ pub fn Cover.new(people: state.People, stays: [Pairing], clusters: Clusters) -> 
       - stays.sum(it => requested_beds(it, clusters)),
   )
 
-  safe = min(people, stays.sum(it => safe_beds(it, clusters)))
+  promised = stays.sum(it => safe_beds(it, clusters))
+  safe = min(people, promised)
   asked = min(people - safe, stays.sum(it => requested_beds(it, clusters)))
-  Cover { safe, asked, without: people - safe - asked }
+  Cover { safe, asked, without: people - safe - asked, surplus: promised - safe }
 }

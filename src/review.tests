@@ -60,10 +60,11 @@ expect not may_ask_after([:asked], day * 900)
 
 test "spare beds and requests don't count for more people than there are" {
   stays = [Status.accepted, Status.asked, Status.asked, Status.declined].map(sample_pairing)
-  expect Cover(1, stays, Clusters([])) == Cover { safe: 1, asked: 0, without: 0 }
-  expect Cover(5, stays, Clusters([])) == Cover { safe: 2, asked: 3, without: 0 }
-  expect Cover(9, stays, Clusters([])) == Cover { safe: 2, asked: 4, without: 3 }
-  expect Cover(9, stays, Clusters([(1, 2)])) == Cover { safe: 0, asked: 0, without: 9 }
+  expect Cover(1, stays, Clusters([])) == Cover { safe: 1, asked: 0, without: 0, surplus: 1 }
+  expect Cover(5, stays, Clusters([])) == Cover { safe: 2, asked: 3, without: 0, surplus: 0 }
+  expect Cover(9, stays, Clusters([])) == Cover { safe: 2, asked: 4, without: 3, surplus: 0 }
+  expect Cover(9, stays, Clusters([(1, 2)])) == Cover { safe: 0, asked: 0, without: 9, surplus: 0 }
+  expect Cover(1, stays, Clusters([(1, 2)])).surplus == 0
 }
 
 fn flags(guest: Resident) -> List<List<Concern>> { plan_of(guest).hosts.map(it => it.concerns) }
@@ -87,7 +88,7 @@ test "a link between other blocks flags just the arrangements whose clusters it 
     kill()
     start([])
     expect flags(ann) == [[:same_cluster], []] and flags(bo) == [[:same_cluster]]
-    expect plan_of(ann).cover == Cover { safe: 1, asked: 0, without: 2 }
+    expect plan_of(ann).cover == Cover { safe: 1, asked: 0, without: 2, surplus: 0 }
     expect accepts(ann, bo, 2) fails e and e.message.contains("are in the same cluster")
     expect accepts(bo, ann, 2) fails e and e.message.contains("are in the same cluster")
     expect warden.send(Server.blocks.link(1, 4)) == 0

@@ -17,6 +17,7 @@ pub data HouseholdRow {
   block: BlockId,
   people: Int,
   safe: Int,
+  surplus: Int,
   beds: Int,
   promised: Int,
   standing: Standing,
@@ -34,6 +35,7 @@ pub data Overview {
   flagged: Excerpt<Entry>,
   newcomers: Excerpt<Profile>,
   to_visit: Excerpt<VisitRow>,
+  with_surplus: List<HouseholdRow>,  // The largest is first.
 }
 
 const excerpt_size = 6
@@ -42,6 +44,7 @@ export query overview(warden: Staff, db: State, now: Now) -> Overview {
   claim if warden.role >= 1 { succeeds }
   claim if succeeds and warden.role >= 1 { result.uncovered.total == db.count_short_of_beds() }
   claim if succeeds and warden.role >= 1 { is_true_summary_of_flags(db, now, result.flagged) }
+  claim if succeeds and warden.role >= 1 { has_every_surplus(db, result.with_surplus) }
 
   asker = state.viewer(User.of_staff(warden))
   rows = household_rows(db, asker)
@@ -54,6 +57,7 @@ export query overview(warden: Staff, db: State, now: Now) -> Overview {
     flagged: worst_flags(db, asker, now),
     newcomers: excerpt(newcomers),
     to_visit: excerpt(visits.waiting(db, asker)),
+    with_surplus: rows.filter(row => row.surplus > 0).sorted_by(row => -row.surplus),
   }
 }
 
@@ -83,6 +87,15 @@ spec fn is_true_summary_of_flags(db: State, now: Moment, shown: Excerpt<Entry>) 
           or (shown.first.size == 6 and shown.first.all(it => it.concerns.has(:same_cluster)))
       }
     }
+}
+
+// Just those households are listed that have more safe beds than people.
+spec fn has_every_surplus(db: State, rows: [HouseholdRow]) -> Bool {
+  (every row in rows { is_true_row(db, row) and row.surplus > 0 }) and every id: Text {
+    if db.saved_household(id) is some(saved) and db.safe_beds_of(id) > saved.people {
+      rows.any(row => row.id == id)
+    }
+  }
 }
 
 export query all_households(warden: Staff, db: State) -> List<HouseholdRow> {
@@ -248,6 +261,7 @@ spec fn is_true_row(db: State, row: HouseholdRow) -> Bool {
   db.saved_household(row.id) is some(saved)
     and (row.name, row.block, row.people) == (saved.name, saved.block, saved.people)
     and row.safe == min(saved.people, db.safe_beds_of(row.id))
+    and row.surplus == max(0, db.safe_beds_of(row.id) - saved.people)
     and (row.standing is :unconfirmed) != saved.is_confirmed
     and (row.standing is :covered)
       == (saved.is_confirmed and db.safe_beds_of(row.id) >= saved.people)
@@ -272,7 +286,17 @@ fn household_row(db: State, asker: Viewer, clusters: Clusters, id: Str) -> House
   Household { name, block, people, beds, is_confirmed, .. } = db.household(asker, id)
   (cover, promised) = (db.cover(asker, id, clusters), db.beds_promised_by(asker, id))
   standing = if is_confirmed { standing_of(cover) } else { :unconfirmed }
-  HouseholdRow { id, name, block, people, safe: cover.safe, beds, promised, standing }
+  HouseholdRow {
+    id,
+    name,
+    block,
+    people,
+    safe: cover.safe,
+    surplus: cover.surplus,
+    beds,
+    promised,
+    standing,
+  }
 }
 
 fn standing_of(cover: Cover) -> Standing {

@@ -173,3 +173,24 @@ test "an unsafe arrangement is listed before an older, milder flag, and last onc
     ]
   })
 }
+
+test "every household with too many beds can be seen, and the largest surplus is first" {
+  play(() => {
+    warden = with_four_blocks()
+    host = at_door(warden, "host", 2, 1, 30)
+    for (name, people) in [
+      ("a", 2), ("b", 2), ("c", 4), ("d", 1), ("e", 2), ("f", 3), ("g", 2), ("h", 2),
+    ] {
+      guest = at_door(warden, name, 1, people, 0)
+      stays_with(guest, host, people)
+      guest.change(it => it.people = 1)
+    }
+
+    tab = warden.open_tab("/overview")
+    expect tab.texts(css(".surplus li a")) == ["c", "f", "a", "b", "e", "g"]
+    tab.click("See all 7 with too many")
+    expect tab.texts(css(".surplus small"))[1..3]
+      == ["Taps · 2 beds too many", "Taps · 1 bed too many"]
+    expect tab.texts(css(".surplus li a")).last() == "h"
+  })
+}

@@ -42,6 +42,7 @@ view OverviewScreen() at "/overview" in Shell {
       <div class="stack">
         <Flagged entries={@overview.flagged}/>
         <Newcomers profiles={@overview.newcomers} map={@map}/>
+        <Surplus rows={@overview.with_surplus} map={@map}/>
       </div>
     </div>
     <ByCluster tallies={@overview.tallies} map={@map}/>
@@ -158,6 +159,32 @@ view Newcomers(profiles: Excerpt<Profile>, map: SettlementMap) {
       </ul>
       if profiles.total > profiles.first.size {
         <a href="/households?filter=standing:unconfirmed">"See all {profiles.total} newcomers"</a>
+      }
+    </div>
+  }
+}
+
+view Surplus(rows: [HouseholdRow], map: SettlementMap) {
+  var is_long = false
+  live shown = if @is_long { rows.size } else { min(6, rows.size) }
+
+  if not rows.is_empty() {
+    <div class="card stack surplus">
+      <h2>"More beds than people"</h2>
+      <ul class="list">
+        for row in rows[..@shown] {
+          <li>
+            <div>
+              <a href="/households/{row.id}">{row.name}</a>
+              <small>
+                "{settlement.block_name(map, row.block)} · {wording.surplus(row.surplus)}"
+              </small>
+            </div>
+          </li>
+        }
+      </ul>
+      if rows.size > @shown {
+        <button class="link" on.click={@is_long = true}>"See all {rows.size} with too many"</button>
       }
     </div>
   }

@@ -25,6 +25,11 @@ pub view CoverBanner(cover: Cover) {
 pub view AsGuest(plan: Plan, map: SettlementMap, is_warden: Bool) {
   <div class="stack" id="hosts">
     <h2>"Where to go after a fire"</h2>
+    if plan.cover.surplus > 0 {
+      <p class="alert warning no-print">
+        "This household has been promised {wording.surplus(plan.cover.surplus)}."
+      </p>
+    }
     <OpenCards entries={plan.hosts} side={:guest} plan={plan} map={map} is_warden={is_warden}/>
     if not plan.profile.is_confirmed {
       <p class="muted">"Hosts are suggested once the household is confirmed."</p>

@@ -9,6 +9,8 @@ import ./settlement
 pub fn people(count: Int) -> Text { count.with_noun("person", "people") }
 pub fn beds(count: Int) -> Text { count.with_noun("bed", "beds") }
 
+pub fn surplus(count: Int) -> Text { "{beds(count)} too many" }
+
 pub fn party_name(party: Party?) -> Text { party?.name else "A household that has left" }
 
 pub fn last_confirmed(as_whom: Identity, map: SettlementMap) -> Text {
