@@ -1,9 +1,8 @@
 # Notes
 
 ## Open questions
-Please decide the first two before a release. In each, the rules as they stand allow a harm.
+Please decide the first before a release. The rules as they stand allow a harm.
 
-- **May a household hold more beds than it has people?** Six people with three beds at each of two hosts can become three, and keep all six beds with no flag once both confirm. Removing a link can have the same result. Those beds are lost to others. Freeing them as a host confirms would tell that host of the other arrangement, so it would have to be a note to the guest and the wardens.
 - **May neighbours see a host fill up?** A resident who says that they're 30 people sees each host's free beds fall as they're promised, and might guess to whom from the number. Hiding the number would leave a large family guessing how many beds to ask for.
 - **Should a household that leaves and comes back start afresh?** It keeps its id, so a host's no still holds. But for 30 days its closed arrangements show its new name to the other households, and theirs to it, even before it's confirmed.
 - **Is there a limit on how many hosts a household may ask?** There's none. By asking and cancelling, one could send six mails a month to every host. Closed arrangements are kept for good.
@@ -29,12 +28,13 @@ Please decide the first two before a release. In each, the rules as they stand a
 11. Every household lives in a surveyed block that's on the map and has its contact details saved, and every open arrangement has both its households.
 12. A resident is told nothing of another household, unless they've had an arrangement with it, or both are confirmed and it has a bed free.
 13. Only a warden sees the list of visits, or marks a household as told.
+14. Giving beds back never costs anyone a safe bed, and no host is shown a guest's surplus or other hosts.
 
 ### Who may see and do what
 | Who | Sees | Does |
 |-|-|-|
 | A visitor | The sign-in form | Joins, signs in |
-| A resident | The map, their own household and its arrangements. Once confirmed, the name and block of each suggested host | Registers one household, asks hosts, answers requests, ends their own arrangements, leaves |
+| A resident | The map, their own household and its arrangements. Once confirmed, the name and block of each suggested host | Registers one household, asks hosts, answers requests, gives back beds they don't need, ends their own arrangements, leaves |
 | A warden | Every household, arrangement and account, and the list of visits | All that a resident does. Draws the map and marks blocks as surveyed, confirms and removes households, speaks for those without an account and marks them as told, ends any arrangement, invites and disables residents |
 | A coordinator | The same as a warden | All that a warden does. Gives out roles, and can demote or disable another coordinator |
 
@@ -47,6 +47,8 @@ Please decide the first two before a release. In each, the rules as they stand a
 - A host who declines or withdraws can't be asked by that household for 30 days, and nor can one whom it has asked three times in that while. A request counts whatever became of it, and from when it last changed. A closed arrangement is shown for as long.
 - An arrangement also needs another look if either household has moved to another block, if the guests' number has changed, if a request has waited 7 days, or if the host last confirmed it 180 days ago. Its beds still count as safe.
 - A host clears those flags by confirming the promise again. If the guests are now fewer than that host's beds for them, the rest are freed.
+- A household with more safe beds promised than people is shown how many too many, and is listed on the overview, even if it isn't confirmed. Whoever speaks for it can give back up to that many from any safe promise, also while either household waits to be confirmed again. The beds are free at once, and the host is told of a change. Nothing is given back automatically.
+- Giving back all of a promise cancels it. Giving back part clears no flag, and restarts neither the 180 days nor the 30.
 - A flag for sharing a cluster goes only when the arrangement is ended, a household moves or the link is removed. Until then the beds stay promised.
 - A suggestion shows how many of your people the host has room for. So a neighbour can tell that a host is filling up, but not with whom.
 - Nobody can register in a new block or move to it until a warden marks it as surveyed, meaning that all its links are recorded. That's refused if its links have changed since the warden was shown them. The mark is permanent, and links can still be added and removed. Blocks that were saved before there was a mark count as surveyed.

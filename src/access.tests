@@ -4,7 +4,7 @@ import server/scenarios { TestClient, anonymous }
 import server/two_worlds
 import ../share/grid { Square }
 import ./account { joined, signed_in }
-import ./arrangements { Terms, asks, declines, stays_with, terms_of }
+import ./arrangements { Terms, asks, declines, gives_back, stays_with, terms_of }
 import ./blocks { add_block, with_four_blocks }
 import ./households { Profile, Resident, at_door, confirmed, details_of, moves_in }
 import ./main { play }
@@ -69,6 +69,26 @@ test "a host's other guest can't tell who has been promised beds" with scenarios
   })
 }
 
+test "a host can't tell that their guest has too many beds, or another host" with scenarios {
+  set_time_limit(5m)
+  two_worlds.run(play, worlds => {
+    warden = with_four_blocks()
+    (ann, other) = (at_door(warden, "ann", 1, 6, 0), at_door(warden, "other", 2, 1, 9))
+    host = moves_in(warden, invited("host").0, "host", 3, 1, 3)
+    stays_with(ann, host, 3)
+    request = asks(ann, other, 3)
+    ann.change(it => it.people = 4)
+    (promise, answer) = (terms_of(ann, host), Seen.of(terms_of(ann, other)))
+    _ = worlds.secretly(owner: warden, outsiders: [host.client], () => {
+      warden.post_call(Server.arrangements.accept(answer, 3))
+    })
+
+    try_everything_on(host, request, request.id)
+    _ = host.client.post_call(Server.arrangements.give_back(Seen.of(promise), 2))
+    try_the_rest(host.client)
+  })
+}
+
 test "a guest who is still waiting can't tell what the host's phone number is" with scenarios {
   set_time_limit(5m)
   two_worlds.run(play, worlds => {
@@ -88,6 +108,7 @@ test "a guest who is still waiting can't tell what the host's phone number is" w
     _ = ann.client.post_call(Server.households.confirm(Seen.of(guess)))
     _ = ann.client.post_call(Server.households.remove(Seen.of(guess)))
     _ = ann.client.post_call(new_phone(guess, ""))
+    try_everything_on(ann, request, "{host.id}-{ann.id}-1")
     try_everything_on(ann, request, request.id)
     try_the_rest(ann.client)
   })
@@ -111,6 +132,7 @@ test "a guest who was turned down can't tell where the host has moved to" with s
 
     _ = ann.client.post_call(Server.arrangements.ask(ann.id, host.id, 1))
     try_everything_on(ann, terms_of(ann, host), "{ann.id}-{host.id}-1")
+    try_everything_on(ann, request, "{host.id}-{ann.id}-1")
     try_everything_on(ann, request, request.id)
     try_the_rest(ann.client)
   })
@@ -130,6 +152,7 @@ fn try_everything_on(outsider: Resident, guess: Terms, id: Str) {
   seen = Seen.of(Terms { ..guess, id })
   _ = outsider.client.post_call(Server.arrangements.accept(seen, 1))
   _ = outsider.client.post_call(Server.arrangements.decline(seen))
+  _ = outsider.client.post_call(Server.arrangements.give_back(seen, 1))
   _ = outsider.client.post_call(Server.arrangements.end(seen))
   _ = outsider.client.post_call(Server.arrangements.cancel(seen))
   _ = outsider.client.post_call(Server.matching.search(outsider.id, "", 30))
@@ -203,7 +226,15 @@ fn set_up_households(admin: TestClient, name: Str) -> (Resident, Resident) {
   home = if name == access_test.names[0] { 1 } else { 3 }
   (own, partner) =
     (former_warden(admin, name, home), former_warden(admin, "partner-{name}", home + 1))
-  stays_with(own, partner, 1)
+  stays_with(own, partner, 2)
+
+  // A second host steps in while the first is unsafe, which leaves beds to give back.
+  stand_in = at_door(admin, "stand-in-{name}", 4 - home, 1, 2)
+  _ = admin.send(Server.blocks.link(home, home + 1))
+  stays_with(own, stand_in, 2)
+  admin.send(Server.blocks.unlink(home, home + 1))
+  gives_back(own, partner, 1)
+  declines(stand_in, own)
   _ = (asks(own, partner, 1), asks(partner, own, 2))
 
   _ = confirmed(admin, "new-{name}", home, 1, 0)

@@ -75,6 +75,18 @@ export mutation cancel(user: User, edit db: State, edit tx: Tx, seen: Seen<Terms
   notices.tell(edit db, edit tx, pairing.host_id, :changed)
 }
 
+export mutation give_back(
+  user: User,
+  edit db: State,
+  edit tx: Tx,
+  seen: Seen<Terms>,
+  beds: People,
+) {
+  pairing = unchanged(db, viewer(user), seen)
+  db.give_back(viewer(user), tx.now, pairing.id, beds)
+  notices.tell(edit db, edit tx, pairing.host_id, :changed)
+}
+
 export mutation end(user: User, edit db: State, edit tx: Tx, seen: Seen<Terms>) {
   pairing = unchanged(db, viewer(user), seen)
   db.end(viewer(user), tx.now, pairing.id)

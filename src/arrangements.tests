@@ -1,9 +1,11 @@
 import tasks
-import server/scenarios { kill, start }
+import server/scenarios { TestClient, kill, start }
 import ./blocks { with_four_blocks }
 import ./households { Resident, at_door, confirmed, confirms, details_of, registered }
 import ./main { play }
+import ./notices { changed, mail_for }
 import ./plans { Plan }
+import ./review { Cover }
 import ./survey
 
 pub fn plan_of(resident: Resident) -> Plan { resident.client.send(Server.plans.of(resident.id)) }
@@ -20,6 +22,10 @@ pub fn accepts(host: Resident, guest: Resident, beds: Int) {
 
 pub fn declines(host: Resident, guest: Resident) {
   host.client.send(Server.arrangements.decline(Seen.of(terms_of(guest, host))))
+}
+
+pub fn gives_back(guest: Resident, host: Resident, beds: Int) {
+  guest.client.send(Server.arrangements.give_back(Seen.of(terms_of(guest, host)), beds))
 }
 
 pub fn stays_with(guest: Resident, host: Resident, beds: Int) {
@@ -306,5 +312,92 @@ test "asking doesn't show where a household that isn't suggested lives, or what 
     })
 
     expect refusals.all(it => it == refusals[0] and not it.contains("Zanele"))
+  })
+}
+
+// ## Giving beds back
+
+// Ann was six people, and is now four. Returns her and the two hosts who each promised her three
+// beds.
+pub fn with_two_too_many(warden: TestClient) -> (Resident, Resident, Resident) {
+  ann = confirmed(warden, "ann", 1, 6, 0)
+  (zanele, sipho) = (confirmed(warden, "zanele", 2, 1, 3), confirmed(warden, "sipho", 3, 1, 3))
+  stays_with(ann, zanele, 3)
+  stays_with(ann, sipho, 3)
+  ann.change(it => it.people = 4)
+  (ann, zanele, sipho)
+}
+
+test "a household gives back up to its surplus, which is free at once and clears no flag"
+    with scenarios {
+  play(() => {
+    warden = with_four_blocks()
+    (ann, zanele, _) = with_two_too_many(warden)
+    promised_at = plan_of(ann).hosts.map(it => it.changed_at)
+    refusal = "That would leave someone without a safe bed."
+    expect gives_back(ann, zanele, 3) fails e and e.message == refusal
+    expect mail_for(["ann", "zanele", "sipho"], () => gives_back(ann, zanele, 2))
+      == ["", changed, ""]
+
+    plan = plan_of(ann)
+    expect plan.hosts.map(it => (it.terms.beds, it.concerns))
+      == [(1, [:size_changed]), (3, [:size_changed])]
+    expect plan.hosts.map(it => it.changed_at) == promised_at
+    expect plan.cover == Cover { safe: 4, asked: 0, without: 0, surplus: 0 }
+    expect gives_back(ann, zanele, 1) fails e and e.message == refusal
+    stays_with(at_door(warden, "bo", 1, 2, 0), zanele, 2)
+  })
+}
+
+test "a promise that's safe again can be surplus, and giving all of it back cancels it"
+    with scenarios {
+  play(() => {
+    warden = with_four_blocks()
+    ann = confirmed(warden, "ann", 1, 4, 0)
+    (zanele, sipho) = (confirmed(warden, "zanele", 2, 1, 4), confirmed(warden, "sipho", 3, 1, 4))
+    stays_with(ann, zanele, 4)
+    _ = warden.send(Server.blocks.link(1, 2))
+    stays_with(ann, sipho, 4)
+    expect plan_of(ann).cover.surplus == 0
+    expect gives_back(ann, zanele, 4) fails e and e.message == "Only safe beds can be given back."
+    expect gives_back(ann, sipho, 4) fails e and e.kind is :invalid
+
+    expect mail_for(["ann", "zanele", "sipho"], () => warden.send(Server.blocks.unlink(1, 2)))
+      == [changed, changed, ""]
+    expect plan_of(ann).cover.surplus == 4
+    gives_back(ann, zanele, 4)
+    expect terms_of(ann, zanele).status is :cancelled
+    expect plan_of(ann).cover == Cover { safe: 4, asked: 0, without: 0, surplus: 0 }
+  })
+}
+
+test "only the guest gives beds back, even while a household waits to be confirmed again"
+    with scenarios {
+  play(() => {
+    warden = with_four_blocks()
+    (ann, zanele, _) = with_two_too_many(warden)
+    each(copy ann, copy zanele).change(it => it.name = "Thandi")
+    for other in [copy zanele.client, copy warden] {
+      expect other.send(
+        Server.arrangements.give_back(Seen.of(terms_of(ann, zanele)), each(1, 3))
+      ) fails e and e.message == "Only the household that asked can give beds back."
+    }
+
+    expect gives_back(ann, zanele, 4) fails e
+      and e.message == "That's more beds than this host has promised."
+    gives_back(ann, zanele, 2)
+    expect terms_of(ann, zanele).beds == 1
+  })
+}
+
+test "a surplus that's given back to two hosts at once goes to just one" with scenarios {
+  play(() => {
+    (ann, _, _) = with_two_too_many(with_four_blocks())
+    promises = plan_of(ann).hosts.map(it => Seen.of(it.terms))
+    simulate(only: [], () => {
+      replies =
+        tasks.map_index(2, i => ann.client.post_call(Server.arrangements.give_back(promises[i], 2)))
+      expect replies.count(reply => reply.status() == 200) == 1 and plan_of(ann).cover.safe == 4
+    })
   })
 }

@@ -142,6 +142,16 @@ pub spec fn State.may_accept(self, viewer: Viewer, key: Str, offered: Int) -> Bo
       <= host.beds + if it.status is :accepted { Int(it.beds) } else { 0 }
 }
 
+// Whether this person may give back that many beds of a promise.
+pub spec fn State.may_give_back(self, viewer: Viewer, key: Str, beds: Int) -> Bool {
+  @arrangements.row(key) is some(it)
+    and @is_safe(it)
+    and @may_speak_for(viewer, it.guest_id)
+    and @households.row(it.guest_id) is some(guest)
+    and beds <= it.beds
+    and beds <= @safe_beds_of(it.guest_id) - guest.people
+}
+
 // Rule 7 in NOTES.md.
 pub spec fn State.may_speak_for(self, viewer: Viewer, id: Str) -> Bool {
   @households.row(id) is some(it)

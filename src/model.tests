@@ -55,7 +55,7 @@ type Step =
   | mark_told(Actor, Slot, looks_first: Bool)
   | wait(Wait)
 
-type Answer = accept(Count) | decline | cancel | end
+type Answer = accept(Count) | decline | cancel | give_back(Count) | end
 
 // `clients` and `people` are by Account. `last_known` is by Slot, and outlasts a removal.
 data Game {
@@ -211,7 +211,7 @@ fn Game.answer(edit self, actor: Actor, pick: Pick, answer: Answer) {
   seen = Seen.of(@model.terms(deal))
   who = @who(actor, household_id: match answer {
     :accept(_) | :decline => deal.host.id
-    :cancel => deal.guest.id
+    :cancel | :give_back(_) => deal.guest.id
     :end => ""
   })
 
@@ -220,6 +220,8 @@ fn Game.answer(edit self, actor: Actor, pick: Pick, answer: Answer) {
     :accept(beds) => (Server.arrangements.accept(seen, beds), @model.accept(person, at, beds))
     :decline => (Server.arrangements.decline(seen), @model.decline(person, at))
     :cancel => (Server.arrangements.cancel(seen), @model.cancel(person, at))
+    :give_back(beds) =>
+      (Server.arrangements.give_back(seen, beds), @model.give_back(person, at, beds))
     :end => (Server.arrangements.end(seen), @model.end(person, at))
   }
 
@@ -420,4 +422,20 @@ test "the server agrees with a plain model on whom to visit" (steps: [Step; 4]) 
     :link(:rightful, 1, 4), :mark_told(:rightful, :gogo, true), :unlink(:rightful, 1, 4),
   ]
   compare_with_model(opening + all_told, steps + joining_and_parting)
+}
+
+// Random steps seldom leave a surplus. Here Gogo, who has no account, and Ann each have one, from
+// promises that are a day short of being overdue.
+const too_many_beds: List<Step> = [
+  :resize(:rightful, :ann, 4), :ask(:rightful, :ann, :wes, 3), :answer(:rightful, 0, :accept(3)),
+  :resize(:rightful, :ann, 2), :resize(:rightful, :gogo, 1), :wait(:under_six_months),
+]
+
+test "the server agrees with a plain model on beds that are given back" (
+  steps: [Step; 3],
+  gifts: [(Pick, Count); 4],
+) with scenarios {
+  set_time_limit(5m)
+  giving_back = gifts.map(((pick, beds)) => Step.answer(:rightful, pick % 3, :give_back(beds)))
+  compare_with_model(opening + all_told + too_many_beds, steps + giving_back + [:wait(:a_day)])
 }

@@ -289,6 +289,20 @@ pub fn Model.cancel(edit self, who: Person, at: Int) -> Bool {
   @close(at, :cancelled, is_allowed: @speaks_for(who, @deals[at].guest.id))
 }
 
+pub fn Model.give_back(edit self, who: Person, at: Int, beds: Int) -> Bool {
+  deal = copy @deals[at]
+  if not @speaks_for(who, deal.guest.id)
+      or not @good_deals(deal.guest.id, :accepted).has(deal)
+      or beds > min(deal.beds, @cover(@homes[deal.guest.id]).surplus) {
+    return false
+  }
+
+  if beds == deal.beds { return @cancel(who, at) }
+  @deals[at].beds -= beds
+  @tell_both(deal, in_name_of: deal.guest.id)
+  true
+}
+
 pub fn Model.end(edit self, who: Person, at: Int) -> Bool {
   @close(at, :ended, is_allowed: who.is_warden)
 }

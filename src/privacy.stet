@@ -170,6 +170,25 @@ pub fn cancel(
   )
 }
 
+pub fn give_back(
+  user: User,
+  edit a: State,
+  edit b: State,
+  edit tx_a: Tx,
+  edit tx_b: Tx,
+  seen: Seen<Terms>,
+  beds: People,
+) -> ProofOnly<Bool> fails nothing {
+  proved require look_alike(user, a, b) and identical(tx_a, tx_b)
+  claim result
+
+  proof a.shows_same_pairings(b, viewer(user), user.id)
+  agree(
+    () => arrangements.give_back(user, edit a, edit tx_a, seen, beds),
+    () => arrangements.give_back(user, edit b, edit tx_b, seen, beds),
+  )
+}
+
 pub fn end(
   user: User,
   edit a: State,

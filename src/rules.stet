@@ -73,9 +73,11 @@ pub State is saved_state.Stored {
     proved require kept_word
 
     // A later link or move may put an open arrangement within one cluster, and it's then flagged.
-    only_apart = arrangements.all_changes(before.arrangements, (_, _, became) => {
+    only_apart = arrangements.all_changes(before.arrangements, (_, was, became) => {
       arrangement = became else return true
-      not arrangement.status.is_open() or after.could_be_matched(arrangement)
+      not arrangement.status.is_open()
+        or after.could_be_matched(arrangement)
+        or (was is some(earlier) and is_given_back(earlier, arrangement))
     })
 
     kept_apart =
@@ -201,6 +203,7 @@ fn may_change_arrangement(
 ) -> Bool {
   arrangement = became else return false
   is_guest = before.is_spoken_for(author, arrangement.guest_id)
+  is_host = before.is_spoken_for(author, arrangement.host_id)
   earlier = was else return is_guest and arrangement.status is :asked
 
   is_same_request = arrangement.guest_id == earlier.guest_id
@@ -208,13 +211,22 @@ fn may_change_arrangement(
     and arrangement.beds <= earlier.beds
   is_own_word = match arrangement.status {
     :asked => false
-    :accepted | :declined | :withdrawn => before.is_spoken_for(author, arrangement.host_id)
+    :accepted => is_host or (is_guest and is_given_back(earlier, arrangement))
+    :declined | :withdrawn => is_host
     :cancelled => is_guest
     :ended => author.is_warden
     :left => not after.has_both_households(arrangement)
   }
 
   earlier.status.is_open() and is_same_request and is_own_word
+}
+
+// Whether a promise has fewer beds, and is otherwise just as it was. That neither makes nor
+// confirms one.
+fn is_given_back(earlier: Arrangement, later: Arrangement) -> Bool {
+  earlier.status is :accepted
+    and later.beds < earlier.beds
+    and later == Arrangement { ..earlier, beds: later.beds }
 }
 
 fn State.is_surveyed(self, id: BlockId) -> Bool { @blocks.get(id)?.is_surveyed == true }

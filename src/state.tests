@@ -162,6 +162,25 @@ test "nobody asks or answers in another household's name" {
     == if user == whose_word { none } else { some(rule) }
 }
 
+// Takes one bed off Gogo's promise to Ann, with any other edit of it.
+fn shrink_promise(edit db: State, make_edit: fn(edit Arrangement)) {
+  var promise = between("ann", "gogo", :accepted, 1)
+  make_edit(edit promise)
+  db.arrangements.put("ann-gogo", promise)
+  db.promised.put("gogo", 1)
+}
+
+test "a guest may take beds off a promise, but not renew it or clear its flags" {
+  rule = "nobody asks or answers in another household's name"
+  expect broken_rule("ann", as_resident, db => shrink_promise(edit db, _ => {})) is none
+  expect broken_rule("bo", as_resident, db => shrink_promise(edit db, _ => {})) == rule
+  expect broken_rule("ann", as_resident, db => shrink_promise(edit db, it => it.changed_at += 1s))
+    == rule
+  expect broken_rule("ann", as_resident, db => shrink_promise(edit db, it => it.agreed.people = 1))
+    == rule
+  expect broken_rule("ann", as_resident, db => force(edit db, "ann", "cy", :accepted, 1)) == rule
+}
+
 test "only confirmed households in different clusters are matched" {
   rule = "only confirmed households in different clusters are matched"
   expect broken_rule(
