@@ -53,6 +53,8 @@ fieldset[name=code] { display: contents }
 .arrangement { --gap: 0.75rem; break-inside: avoid }
 .arrangement .alert { max-width: none }
 .arrangement.unsafe { border-color: var(--fire) }
+.give-back { --gap: 0.5rem; flex-wrap: nowrap }
+.give-back select { width: auto }
 .plan { --gap: 2.25rem }
 .plan > * { --gap: 1rem }
 

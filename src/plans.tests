@@ -1,7 +1,7 @@
 // A household's page, as guests and hosts use it.
 import test_tabs { BrowserTab, css }
 import server/scenarios { becomes_true, kill, start, wait }
-import ./arrangements { asks, declines, plan_of, stays_with }
+import ./arrangements { asks, declines, plan_of, stays_with, with_two_too_many }
 import ./blocks { with_four_blocks }
 import ./households { Resident, at_door, confirmed, confirms }
 import ./main { play }
@@ -222,15 +222,51 @@ test "a host is offered no yes until a warden has confirmed the household that m
 test "a household that has shrunk is told of the beds that it doesn't need, and so are wardens" {
   play(() => {
     warden = with_four_blocks()
-    ann = confirmed(warden, "ann", 1, 6, 0)
-    hosts = [confirmed(warden, "zanele", 2, 1, 3), confirmed(warden, "sipho", 3, 1, 3)]
-    for host in hosts { stays_with(ann, host, 3) }
-    ann.change(it => it.people = 4)
+    (ann, zanele, sipho) = with_two_too_many(warden)
     expect ann.client.open_tab("/").has_text(css("main"), "2 beds too many")
     expect warden.open_tab("/overview").texts(css(".surplus li a, .surplus small"))
       == ["ann", "Taps · 2 beds too many"]
-    for host in hosts {
+    for host in [zanele, sipho] {
       expect not host.client.open_tab("/").has_text(css("main"), "too many")
     }
+  })
+}
+
+test "a household gives beds back a few at a time, until it has none too many" {
+  play(() => {
+    warden = with_four_blocks()
+    (ann, zanele, _) = with_two_too_many(warden)
+    expect warden.open_tab("/households/{ann.id}").count(css(".give-back")) == 0
+    tab = ann.client.open_tab("/")
+    expect tab.texts(css(".give-back option")) == ["2 beds", "1 bed", "2 beds", "1 bed"]
+    tab.type("Beds to give back to sipho", "1 bed")
+    tab.click("Give back to sipho")
+    expect tab.is_visible("You'll keep 2 beds with them.")
+    tab.click("Yes, give back")
+    expect tab.has_text(css("main"), "1 bed too many")
+    tab.click("Give back to zanele")
+    tab.click("Yes, give back")
+    expect tab.texts(css(".arrangement hgroup p")) == ["2 beds · Church", "2 beds · Clinic"]
+    expect tab.count(css(".give-back")) == 0 and not tab.has_text(css("main"), "too many")
+    expect zanele.client.open_tab("/").is_visible("2 of 3 beds promised")
+  })
+}
+
+test "a warden gives back a whole promise for a household without an account, but no unsafe one" {
+  play(() => {
+    warden = with_four_blocks()
+    gogo = at_door(warden, "gogo", 1, 5, 0)
+    for (name, block, beds) in [("bo", 2, 1), ("cy", 3, 3), ("di", 4, 1)] {
+      stays_with(gogo, at_door(warden, name, block, 1, beds), beds)
+    }
+
+    gogo.change(it => it.people = 2)
+    _ = warden.send(Server.blocks.link(1, 4))
+    tab = warden.open_tab("/households/{gogo.id}")
+    expect tab.texts(css(".give-back option")) == ["1 bed", "2 beds", "1 bed"]
+    tab.click("Give back to bo")
+    expect tab.is_visible("That's all that they promised, so it cancels this arrangement.")
+    tab.click("Yes, give back")
+    expect tab.is_visible("Cancelled by the guest, Mar 1, 2027")
   })
 }

@@ -7,12 +7,14 @@ import ../../src/arrangements { Terms }
 import ../../src/blocks { SettlementMap }
 import ../../src/plans { Entry }
 import ../../src/review { Concern }
+import ./entries { is_safe }
 import ./parts { ContactLines }
 import ./settlement
 import ./wording
 
-// Which of the two households the page belongs to. A host's has its number of free beds.
-pub type Side = guest | host(free: Int)
+// Which of the two households the page belongs to. A guest's has how many beds it has too many, and
+// a host's its number of free beds.
+pub type Side = guest(surplus: Int) | host(free: Int)
 
 pub view ArrangementCard(
   entry: Entry,
@@ -22,7 +24,7 @@ pub view ArrangementCard(
   is_warden: Bool,
 ) {
   live terms = entry.terms
-  live other = if side is :guest { @terms.host } else { @terms.guest }
+  live other = if side is :guest(_) { @terms.host } else { @terms.guest }
   live name = wording.party_name(@other)
   live is_unsafe = entry.concerns.has(:same_cluster)
 
@@ -50,7 +52,13 @@ pub view ArrangementCard(
     <div class="row no-print">
       if may_speak {
         match side {
-          :guest => <CancelButton terms={@terms}/>
+          :guest(surplus) => {
+            if surplus > 0 and is_safe(entry) {
+              most = min(surplus, @terms.beds)
+              <GiveBackForm key={most} terms={@terms} most={most}/>
+            }
+            <CancelButton terms={@terms}/>
+          }
           :host(free) => <HostButtons entry={entry} free={free}/>
         }
       }
@@ -133,6 +141,31 @@ view HostButtons(entry: Entry, free: Int) {
   </button>
 }
 
+view GiveBackForm(terms: Terms, most: Int) {
+  live decision = calls.deciding_on(terms)
+  live host = wording.party_name(terms.host)
+
+  fn give_back(beds: Int) {
+    question = "Give {wording.beds(beds)} back to {@host}?"
+    detail = if beds == terms.beds {
+      "That's all that they promised, so it cancels this arrangement."
+    } else {
+      "You'll keep {wording.beds(terms.beds - beds)} with them."
+    }
+
+    if await dialog.confirm(question, detail: detail, accept: "Yes, give back") {
+      await Server.arrangements.give_back(@decision.seen, beds)
+    }
+  }
+
+  <form class="row give-back" on.submit={await give_back(form)}>
+    <select name="beds" aria-label="Beds to give back to {@host}">
+      for count in reverse 1..=most { <option value={count}>{wording.beds(count)}</option> }
+    </select>
+    <button class="small" aria-label="Give back to {@host}">"Give back"</button>
+  </form>
+}
+
 view CancelButton(terms: Terms) {
   live decision = calls.deciding_on(terms)
   live host = wording.party_name(terms.host)
@@ -182,7 +215,7 @@ pub view ClosedList(entries: [Entry], side: Side) {
           <div>
             <span>
               {wording.party_name(
-                if side is :guest { entry.terms.host } else { entry.terms.guest }
+                if side is :guest(_) { entry.terms.host } else { entry.terms.guest }
               )}
             </span>
             <small>

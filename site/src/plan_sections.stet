@@ -23,14 +23,19 @@ pub view CoverBanner(cover: Cover) {
 }
 
 pub view AsGuest(plan: Plan, map: SettlementMap, is_warden: Bool) {
+  live side = Side.guest(plan.cover.surplus)
+
   <div class="stack" id="hosts">
     <h2>"Where to go after a fire"</h2>
     if plan.cover.surplus > 0 {
       <p class="alert warning no-print">
         "This household has been promised {wording.surplus(plan.cover.surplus)}."
+        if plan.may_speak {
+          " Please give back what it doesn't need, so that others can ask."
+        }
       </p>
     }
-    <OpenCards entries={plan.hosts} side={:guest} plan={plan} map={map} is_warden={is_warden}/>
+    <OpenCards entries={plan.hosts} side={@side} plan={plan} map={map} is_warden={is_warden}/>
     if not plan.profile.is_confirmed {
       <p class="muted">"Hosts are suggested once the household is confirmed."</p>
     } else if plan.cover.without > 0 {
@@ -41,7 +46,7 @@ pub view AsGuest(plan: Plan, map: SettlementMap, is_warden: Bool) {
         may_ask={plan.may_speak}
       />
     }
-    <ClosedList entries={plan.hosts.filter(it => not is_open(it))} side={:guest}/>
+    <ClosedList entries={plan.hosts.filter(it => not is_open(it))} side={@side}/>
   </div>
 }
 
