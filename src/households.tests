@@ -2,7 +2,7 @@ import test_tabs { BrowserTab, css, open_tab }
 import server/scenarios { TestClient, becomes_true }
 import ../share/grid { Square }
 import ./account { join_by_form, joined, signed_in }
-import ./blocks { with_four_blocks }
+import ./blocks { add_block, with_four_blocks }
 import ./main { play }
 
 pub fn details_of(name: Str, block: Int, people: Int, beds: Int) -> Details {
@@ -75,6 +75,24 @@ test "a household registers once, in a block that's on the map" with scenarios {
     ann.send(Server.households.register(details_of("ann", 1, 3, 0)))
     expect ann.send(Server.households.register(details_of("ann", 2, 3, 0))) fails e
       and e.message == "You've already registered your household."
+  })
+}
+
+test "a household or a block whose name has nothing visible in it is refused" with scenarios {
+  play(() => {
+    warden = with_four_blocks()
+    (ann, bo) = (confirmed(warden, "ann", 1, 3, 0), joined("bo"))
+    name = each("\u{200e}", "\u{200f}\u{200e}", "\u{3164}")
+    refusal = "Enter a name of up to 60 characters."
+    expect registers(bo, name, 1, 3, 0) fails e and e.message == refusal
+    expect at_door(warden, name, 1, 3, 0) fails e and e.message == refusal
+    expect ann.change(it => it.name = name) fails e and e.message == refusal
+    expect add_block(warden, name, 9, 9) fails e
+      and e.message == "Enter a name of up to 24 characters."
+    expect warden.send(Server.blocks.rename(1, Edit.of("Taps", name))) fails e
+      and e.message == "Enter a name of up to 24 characters."
+
+    _ = (registers(bo, "Ann\u{200e}", 1, 3, 0), add_block(warden, "Ann\u{200e}", 9, 9))
   })
 }
 
