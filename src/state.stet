@@ -14,6 +14,7 @@ import ./clusters { Clusters }
 import ./review { Cover }
 import ./roles
 import ./roles { Role }
+import ./visible
 
 // A form shows the message that follows each `where`.
 pub type UserName = Text
