@@ -40,6 +40,7 @@ Please decide the first before a release. The rules as they stand allow a harm.
 
 ## Other rules
 - A household has 1 to 30 people, and 0 to 30 spare beds. A bed is a place for one person to sleep.
+- A name with nothing visible in it is refused as a blank one is, for a household, a block or an account, and so is such a door. Saved ones still open, and a household may keep its saved name when it changes other details.
 - While a household waits to be confirmed again, its open arrangements stand. They keep their flags and safe beds, stay on the roll call, and can be closed. Like any unconfirmed household, it's left out of the overview's totals.
 - A request holds no beds. Whoever the host accepts first gets them.
 - A household can ask only for the people who have no safe bed and aren't in another request.

@@ -5,10 +5,15 @@ import ../share/joining { anyone_may_join }
 import ./account_mail
 import ./roles { Role }
 import ./state { database, State }
+import ./visible
 
 pub type UserName = state.UserName
 
 pub fn name_of(db: State, user_id: Str) -> Text { db.names.get(user_id) else "" }
+
+pub fn check_name(name: Str) {
+  visible.check(name, "name", "Enter a name of up to 100 characters.")
+}
 
 pub data Me { name: Text, is_warden: Bool, is_coordinator: Bool, household_id: Text? }
 
@@ -35,6 +40,7 @@ export mutation join(
   safe to repeat
 
   if not anyone_may_join { fail calls.forbidden("You need an invitation to join.") }
+  check_name(name)
   account_mail.check_can_send()
   backend.sign_up_with_code(edit session, email, password, code, database, (draft, user) => {
     draft.state.names.insert(user.id, name)

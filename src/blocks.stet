@@ -8,6 +8,7 @@ import ./clusters { Clusters, link_joins }
 import ./notices
 import ./review
 import ./state { Block, BlockId, BlockName, Link, Pairing, State }
+import ./visible
 
 // `cluster` is the id of the oldest block in this one's cluster.
 pub data MapBlock {
@@ -46,7 +47,7 @@ export mutation add(_: Staff, edit db: State, square: Square, name: BlockName) -
   claim identical(db.links, old db.links)
 
   id = db.last_block_id + 1
-  check_name_is_free(db, id, name)
+  check_name(db, id, name)
   check_square_is_free(db, id, square)
   db.last_block_id = id
   db.blocks.insert(id, Block { name, square, is_surveyed: false })
@@ -58,7 +59,7 @@ export mutation rename(_: Staff, edit db: State, id: BlockId, name: Edit<BlockNa
 
   block = find(db, id)
   new_name = name.over(block.name)
-  check_name_is_free(db, id, new_name)
+  check_name(db, id, new_name)
   db.blocks.put(id, Block { ..block, name: new_name })
   new_name
 }
@@ -206,7 +207,8 @@ fn find(db: State, id: BlockId) -> Block {
   db.blocks.get(id) else fail calls.not_found("That block is no longer on the map.")
 }
 
-fn check_name_is_free(db: State, id: BlockId, name: Str) {
+fn check_name(db: State, id: BlockId, name: Str) {
+  visible.check(name, "name", "Enter a name of up to 24 characters.")
   for row in db.blocks.all() {
     taken = row.value().name
     if row.key() != id and unicode.name_key(taken) == unicode.name_key(name) {

@@ -244,6 +244,21 @@ test "a mistake in the form is explained, and what was typed stays" with scenari
   })
 }
 
+test "a name or a door with nothing visible in it gets the same words as a blank one"
+    with scenarios, test_tabs {
+  play(() => {
+    (_, tab) = (with_four_blocks(), joined("ann").open_tab("/"))
+    (field, refusal) = each(
+      ("Household name", "Enter a name of up to 60 characters."),
+      ("How to find the door", "Say how to find it, in up to 200 characters."),
+    )
+    fill_in(tab, "Dlamini family")
+    tab.type(field, each("\u{200b}", "\u{200e}"))
+    tab.click("Register")
+    expect tab.is_visible(refusal) and tab.attribute(field, "aria-invalid") == "true"
+  })
+}
+
 test "a warden registers a household at its door, corrects it and removes it"
     with scenarios, test_tabs {
   play(() => {

@@ -39,7 +39,14 @@ pub fn State.change_details(edit self, viewer: Viewer, id: Str, details: Details
 }
 
 fn State.save_household(edit self, id: Str, household: Household, details: Details) {
-  (Household { block, beds, .. }, Details { door, phone, needs, .. }) = (household, details)
+  (Household { name, block, beds, .. }, Details { door, phone, needs, .. }) = (household, details)
+
+  // A saved name may stay as it is, since a new one would have to be confirmed.
+  if @households.get(id)?.name != name {
+    visible.check(name, "name", "Enter a name of up to 60 characters.")
+  }
+
+  visible.check(door, "door", "Say how to find it, in up to 200 characters.")
   place = @blocks.get(block) else fail calls.invalid("That block is no longer on the map.")
   if not place.is_surveyed {
     fail calls.invalid("Nobody can live in {place.name} until a warden has surveyed it.")

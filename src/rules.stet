@@ -28,9 +28,17 @@ pub State is saved_state.Stored {
     only_own_name = names.all_changes(before.names, (id, _, _) => id == tx.user_id)
     tx.guard_rule("only a warden can set someone else's name", only_own_name or is_warden)
 
-    names_show = names.all_new_values(before.names, name => name, name => visible.has_something(name))
+    names_show = names.all_new_values(
+      before.names,
+      name => name,
+      name => visible.has_something(name),
+    )
       and blocks.all_new_values(before.blocks, it => it.name, name => visible.has_something(name))
-      and households.all_new_values(before.households, it => it.name, name => visible.has_something(name))
+      and households.all_new_values(
+        before.households,
+        it => it.name,
+        name => visible.has_something(name),
+      )
     kept_visible = tx.keeps_rule("a new name has something visible in it", names_show)
     proved require kept_visible
 

@@ -81,7 +81,8 @@ test "only a warden can set someone else's name" {
 test "a new name has something visible in it" {
   (rule, name) = ("a new name has something visible in it", "\u{200e}")
   expect broken_rule("wes", as_warden, db => db.names.put("ann", name)) == rule
-  expect broken_rule("wes", as_warden, db => db.blocks.put(6, Block { ..some_block(), name })) == rule
+  expect broken_rule("wes", as_warden, db => db.blocks.put(6, Block { ..some_block(), name }))
+    == rule
   expect broken_rule("wes", as_warden, db => change(edit db, "gogo", it => it.name = name)) == rule
 }
 

@@ -1,6 +1,12 @@
 // Whether people can see anything of a text. The types of saved names can't ask this, since a name
 // that was saved earlier has to open whatever is in it.
+import calls
 import unicode
+
+// Refuses a field that has nothing visible in it. Pass the words with which a blank one is refused.
+pub fn check(text: Str, field: Literal, refusal: Literal) {
+  if not has_something(text) { fail calls.invalid(refusal, field: field) }
+}
 
 pub fn has_something(text: Str) -> Bool {
   for c in text.chars {
