@@ -3,48 +3,9 @@
 
 The map is two halves with a road between them, until a last link flags every arrangement.
 """
-import http.client
-import json
-import os
-import subprocess
-import time
+import built_server
 
 SIDE = 24
-SLOWEST_READ = 5.0  # in seconds, which leaves room for a busy machine
-
-
-class Client:
-    def __init__(self):
-        self.connection = http.client.HTTPConnection("127.0.0.1", int(os.environ["PORT"]), timeout=30)
-        self.headers = {"content-type": "application/json", "origin": os.environ["URL"]}
-
-    def call(self, export, /, **arguments):
-        self.connection.request("POST", f"/_calls/{export}", json.dumps(arguments), self.headers)
-        reply = self.connection.getresponse()
-        body = reply.read()
-        assert reply.status == 200, f"{export} got {reply.status}: {body}"
-        if cookie := reply.getheader("set-cookie"):
-            self.headers["cookie"] = cookie.split(";")[0]
-        return json.loads(body)
-
-    def timed(self, export, /, **arguments):
-        start = time.monotonic()
-        result = self.call(export, **arguments)
-        seconds = time.monotonic() - start
-        print(f"{export}: {seconds * 1000:.0f} ms")
-        assert seconds < SLOWEST_READ, f"{export} took {seconds:.1f} s"
-        return result
-
-
-def sign_in():
-    for _ in range(300):
-        try:
-            client = Client()
-            client.call("account/sign_in", email="admin@example.com", password="a-long-password")
-            return client
-        except ConnectionError:
-            time.sleep(0.1)
-    raise SystemExit("The server didn't start.")
 
 
 def draw_map(warden):
@@ -90,20 +51,24 @@ def check(warden):
     assert warden.timed("matching/search", guest_id=host, name="é" * 60, limit=30)["total"] == 0
     assert sum(tally["safe"] for tally in warden.timed("survey/overview")["tallies"]) == 4 * pairs
 
+    was = warden.call("households/to_edit", id=guest)["details"]
+    warden.timed("households/update", id=guest, change=dict(was=was, now=dict(was, people=1)))
+    assert [row["surplus"] for row in warden.call("survey/overview")["with_surplus"]] == [3]
+    promise = warden.call("plans/of", id=guest)["hosts"][0]["terms"]
+    warden.timed("arrangements/give_back", seen=promise, beds=3)
+
     across = dict(one=blocks[SIDE // 2 - 1, 0], other=blocks[SIDE // 2, 0])
     assert warden.timed("blocks/link", **across) == pairs
     assert warden.call("survey/overview")["flagged"]["total"] == pairs
 
-
-def main():
-    settings = dict(os.environ, ADMIN_EMAIL="admin@example.com", ADMIN_PASSWORD="a-long-password")
-    with open("server.log", "w") as log:
-        server = subprocess.Popen([os.environ["PROGRAM"]], env=settings, stdout=log, stderr=log)
-    try:
-        check(sign_in())
-    finally:
-        server.terminate()
-        server.wait()
+    visits = warden.timed("visits/list")
+    assert len(visits) == 2 * pairs and all(visit["has_warning"] for visit in visits)
+    for visit in visits:
+        warden.call("visits/mark_told", seen=visit["news"])
+    assert warden.call("visits/list") == []
+    warden.timed("blocks/unlink", **across)
+    assert warden.timed("survey/overview")["to_visit"]["total"] == 2 * pairs
 
 
-main()
+with built_server.running() as client:
+    check(client)

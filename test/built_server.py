@@ -1,0 +1,55 @@
+"""Starts the built server for a script, and calls it as the coordinator."""
+import contextlib
+import http.client
+import json
+import os
+import subprocess
+import time
+
+SLOWEST_READ = 5.0  # in seconds, which leaves room for a busy machine
+
+
+class Client:
+    def __init__(self):
+        self.connection = http.client.HTTPConnection("127.0.0.1", int(os.environ["PORT"]), timeout=30)
+        self.headers = {"content-type": "application/json", "origin": os.environ["URL"]}
+
+    def call(self, export, /, **arguments):
+        self.connection.request("POST", f"/_calls/{export}", json.dumps(arguments), self.headers)
+        reply = self.connection.getresponse()
+        body = reply.read()
+        assert reply.status == 200, f"{export} got {reply.status}: {body}"
+        if cookie := reply.getheader("set-cookie"):
+            self.headers["cookie"] = cookie.split(";")[0]
+        return json.loads(body)
+
+    def timed(self, export, /, **arguments):
+        start = time.monotonic()
+        result = self.call(export, **arguments)
+        seconds = time.monotonic() - start
+        print(f"{export}: {seconds * 1000:.0f} ms")
+        assert seconds < SLOWEST_READ, f"{export} took {seconds:.1f} s"
+        return result
+
+
+def sign_in():
+    for _ in range(300):
+        try:
+            client = Client()
+            client.call("account/sign_in", email="admin@example.com", password="a-long-password")
+            return client
+        except ConnectionError:
+            time.sleep(0.1)
+    raise SystemExit("The server didn't start.")
+
+
+@contextlib.contextmanager
+def running():
+    settings = dict(os.environ, ADMIN_EMAIL="admin@example.com", ADMIN_PASSWORD="a-long-password")
+    with open("server.log", "w") as log:
+        server = subprocess.Popen([os.environ["PROGRAM"]], env=settings, stdout=log, stderr=log)
+    try:
+        yield sign_in()
+    finally:
+        server.terminate()
+        server.wait()
