@@ -90,7 +90,7 @@ export mutation give_back(
 export mutation end(user: User, edit db: State, edit tx: Tx, seen: Seen<Terms>) {
   pairing = unchanged(db, viewer(user), seen)
   db.end(viewer(user), tx.now, pairing.id)
-  notices.tell_both(edit db, edit tx, pairing, :changed)
+  notices.tell_both(edit db, edit tx, [pairing], :changed)
 }
 
 fn unchanged(db: State, asker: Viewer, seen: Seen<Terms>) -> Pairing {

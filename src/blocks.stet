@@ -151,7 +151,7 @@ export mutation link(
   proof link_joins(earlier, later, one, other)
 
   affected = only_apart_in(db, warden, Clusters(earlier), Clusters(later))
-  for pairing in affected { notices.tell_both(edit db, edit tx, pairing, :same_cluster) }
+  notices.tell_both(edit db, edit tx, affected, :same_cluster)
   affected.size
 }
 
@@ -168,9 +168,8 @@ export mutation unlink(warden: Staff, edit db: State, edit tx: Tx, one: BlockId,
 
 // Tells both households of each open arrangement that was within one cluster, and no longer is.
 fn tell_of_split(edit db: State, edit tx: Tx, warden: Staff, before: Clusters) {
-  for pairing in only_apart_in(db, warden, db.clusters(), before) {
-    notices.tell_both(edit db, edit tx, pairing, :changed)
-  }
+  parted = only_apart_in(db, warden, db.clusters(), before)
+  notices.tell_both(edit db, edit tx, parted, :changed)
 }
 
 // The open arrangements that cross a firebreak in the first grouping of blocks, and not in the

@@ -4,6 +4,7 @@ part of state
 
 pub spec fn State.saved_household(self, id: Str) -> Household? { @households.row(id) }
 pub spec fn State.saved_arrangement(self, key: Str) -> Arrangement? { @arrangements.row(key) }
+pub spec fn State.saved_visit(self, id: Str) -> Visit? { @visits.row(id) }
 
 // Whether a chain of the saved links leads from one block to the other.
 pub spec fn State.is_connected(self, a: Int, b: Int) -> Bool {
@@ -166,6 +167,19 @@ pub spec fn State.is_left_alone(self, guest_id: Str, host_id: Str, now: Moment) 
   theirs.count(((_, it)) => it.status is :asked) > 0
     or recent.count(((_, it)) => it.status is :declined | :withdrawn) > 0
     or recent.size >= 3
+}
+
+// ## Visits
+
+// Whether each household that was waiting for a visit still is, and is no further back in the list.
+pub spec fn State.keeps_turns_of(self, earlier: State) -> Bool {
+  every id: Text {
+    if earlier.visits.row(id) is some(was) {
+      @visits.row(id) is some(it)
+        and it.since == was.since
+        and (it.has_warning or not was.has_warning)
+    }
+  }
 }
 
 // ## Secrets

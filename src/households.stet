@@ -99,5 +99,5 @@ export mutation remove(user: User, edit db: State, edit tx: Tx, seen: Seen<Profi
 pub fn take_off_list(edit db: State, edit tx: Tx, author: Viewer, id: Str) {
   ending = db.pairings_of(author, id).filter(it => it.status.is_open())
   db.remove_household(author, tx.now, id)
-  for pairing in ending { notices.tell_both(edit db, edit tx, pairing, :changed) }
+  notices.tell_both(edit db, edit tx, ending, :changed)
 }

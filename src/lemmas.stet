@@ -37,6 +37,16 @@ pub proof fn State.shows_same_pairings(self, other: State, viewer: Viewer, id: S
   if viewer.is_warden or viewer.id == id { @shows_same_rows(other, viewer, id) }
 }
 
+// An arrangement that someone may see is the same in both, and so are its households.
+pub proof fn State.shows_same_arrangement(self, other: State, viewer: Viewer, key: Str) {
+  require @differs_only_in_secrets(other, viewer)
+  claim identical(@arrangement_for(viewer, key), other.arrangement_for(viewer, key))
+  claim if @arrangement_for(viewer, key) is some(it) {
+    identical(@households.row(it.guest_id), other.households.row(it.guest_id))
+      and identical(@households.row(it.host_id), other.households.row(it.host_id))
+  }
+}
+
 // Households that are hidden from a resident make no difference to the hosts that they're told of.
 pub proof fn State.shows_same_hosts(self, other: State, viewer: Viewer, id: Str) {
   require @differs_only_in_secrets(other, viewer), @has_same_totals(other), not viewer.is_warden

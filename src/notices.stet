@@ -55,9 +55,14 @@ pub fn tell(edit db: State, edit tx: Tx, household_id: Str, notice: Notice) {
   db.add_news(tx.now, household_id, is_warning: notice is :same_cluster)
 }
 
-pub fn tell_both(edit db: State, edit tx: Tx, pairing: Pairing, notice: Notice) {
-  tell(edit db, edit tx, pairing.guest_id, notice)
-  tell(edit db, edit tx, pairing.host_id, notice)
+// Tells both households of each of these arrangements.
+pub fn tell_both(edit db: State, edit tx: Tx, pairings: [Pairing], notice: Notice) {
+  for pairing in pairings {
+    invariant db.keeps_turns_of(old db)
+
+    tell(edit db, edit tx, pairing.guest_id, notice)
+    tell(edit db, edit tx, pairing.host_id, notice)
+  }
 }
 
 // Sends the notices until the server stops. account_mail.stet logs what's wrong with the settings.

@@ -130,6 +130,8 @@ pub fn accept(
   proved require look_alike(user, a, b) and a.has_same_totals(b) and identical(tx_a, tx_b)
   claim result
 
+  prove identical(a.clusters(), b.clusters())
+  proof a.shows_same_arrangement(b, viewer(user), seen.value.id)
   agree(
     () => arrangements.accept(user, edit a, edit tx_a, seen, beds),
     () => arrangements.accept(user, edit b, edit tx_b, seen, beds),
@@ -183,6 +185,8 @@ pub fn give_back(
   claim result
 
   proof a.shows_same_pairings(b, viewer(user), user.id)
+  prove identical(a.clusters(), b.clusters())
+  proof a.shows_same_arrangement(b, viewer(user), seen.value.id)
   agree(
     () => arrangements.give_back(user, edit a, edit tx_a, seen, beds),
     () => arrangements.give_back(user, edit b, edit tx_b, seen, beds),

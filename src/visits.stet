@@ -18,11 +18,36 @@ pub data VisitRow {
 }
 
 export query list(warden: Staff, db: State) -> List<VisitRow> {
+  claim if warden.role >= 1 { succeeds and is_true_list(db, result) }
+
   waiting(db, state.viewer(User.of_staff(warden)))
 }
 
-// Those with news of an unsafe arrangement come first, and then the longest waiting.
+// Each household that has untold news is listed once. Those with news of an unsafe arrangement come
+// first, and then the longest waiting.
+spec fn is_true_list(db: State, rows: [VisitRow]) -> Bool {
+  rows.all_distinct(row => row.news.household_id)
+    and (every row in rows {
+      db.saved_visit(row.news.household_id) is some(saved)
+        and saved.since == row.since
+        and saved.has_warning == row.has_warning
+        and saved.news_number == row.news.number
+    })
+    and (every id: Text {
+      db.saved_visit(id) is none or rows.any(row => row.news.household_id == id)
+    })
+    and every i in 1..rows.size {
+      if rows[i - 1].has_warning == rows[i].has_warning {
+        rows[i - 1].since <= rows[i].since
+      } else {
+        rows[i - 1].has_warning
+      }
+    }
+}
+
 pub fn waiting(db: State, asker: Viewer) -> List<VisitRow> {
+  claim if asker.is_warden { is_true_list(db, result) }
+
   rows = db.all_visits(asker).map(((id, visit)) => visit_row(db, asker, id, visit))
   rows.sorted_by(row => (not row.has_warning, row.since))
 }
@@ -35,6 +60,17 @@ fn visit_row(db: State, asker: Viewer, id: Str, visit: Visit) -> VisitRow {
 }
 
 export mutation mark_told(warden: Staff, edit db: State, seen: Seen<News>) {
+  claim if succeeds {
+    (old db).saved_visit(seen.value.household_id)?.news_number == seen.value.number
+  }
+
+  claim if succeeds {
+    every other: Text {
+      db.saved_visit(other)
+        == if other == seen.value.household_id { none } else { (old db).saved_visit(other) }
+    }
+  }
+
   (asker, id) = (state.viewer(User.of_staff(warden)), seen.value.household_id)
   seen.check_unchanged(
     News { household_id: id, number: db.visit(asker, id).news_number },
