@@ -51,10 +51,11 @@ fieldset[name=code] { display: contents }
 
 :root { --safe: #2b8256; --waiting: #d99a20; --fire: #cc3d25 }
 .arrangement { --gap: 0.75rem; break-inside: avoid }
-.arrangement .alert { max-width: none }
+.plan .alert { max-width: none }
 .arrangement.unsafe { border-color: var(--fire) }
 .give-back { --gap: 0.5rem; flex-wrap: nowrap }
 .give-back select { width: auto }
+.give-back button { align-self: center }
 .plan { --gap: 2.25rem }
 .plan > * { --gap: 1rem }
 

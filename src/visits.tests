@@ -157,8 +157,8 @@ test "a warden works through the visits, on the overview and in the full list" {
     tab.click("Mark Petersen family as told")
     tab.click("See the full list of 5")
     expect table_rows(tab, 6)[..2] == [
-      "Jacobs family Unsafe arrangement | Old Bus Stop | C22, green roof | 073 555 0103 | Mar 1, 2027 | Told",
-      "Mama Zodwa | Hilltop | K1, the crèche | 073 555 0110 | Mar 1, 2027 | Told",
+      "Jacobs family Unsafe arrangement | Old Bus Stop | C22, green roof | 073 555 0103 | Mar 1, 2027 | Mark as told",
+      "Mama Zodwa | Hilltop | K1, the crèche | 073 555 0110 | Mar 1, 2027 | Mark as told",
     ]
     for name in ["Jacobs family", "Mama Zodwa", "Gogo Nomsa", "Banda family", "Adams family"] {
       tab.click("Mark {name} as told")

@@ -82,7 +82,7 @@ view EditScreen(id: Text) at "/households/{id}/edit" in Shell {
     if @profile.is_confirmed and not @me.is_warden {
       <p class="alert warning">
         "If you change the name or the block, a warden has to confirm your household again. "
-        "Your arrangements stand until then, but you can't make new ones."
+        "Meanwhile your arrangements stand, but you can't make new ones."
       </p>
     }
     <HouseholdFields map={@map} details={edit @draft}/>

@@ -85,7 +85,7 @@ view Unconfirmed(profile: Profile, map: SettlementMap, may_confirm: Bool) {
     } else if profile.last_confirmed is not none {
       <span>
         "A warden will check your name and block again. "
-        "Your arrangements stand until then, but you can't make new ones."
+        "Meanwhile your arrangements stand, but you can't make new ones."
       </span>
     } else {
       <span>

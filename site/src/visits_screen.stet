@@ -1,7 +1,6 @@
 // The wardens' table of every household that's waiting to be told its news.
 import calls
 import fields
-import icons { Icon }
 import locale
 import extra/data_table { DataTable, Query }
 import ../../src/blocks { SettlementMap }
@@ -27,7 +26,7 @@ fn columns() -> List<data_table.Column> {
     data_table.column("door", "Door", sortable: false),
     data_table.column("phone", "Phone", sortable: false),
     data_table.column("since", "Waiting since"),
-    data_table.actions_column("Mark as told", width: 110),
+    data_table.actions_column("Mark as told", width: 130),
   ]
 }
 
@@ -92,7 +91,6 @@ pub view ToldButton(row: VisitRow) {
     aria-label="Mark {row.name} as told"
     on.click={await Server.visits.mark_told(@decision.seen)}
   >
-    <Icon name={icons.check}/>
-    "Told"
+    "Mark as told"
   </button>
 }
