@@ -1,15 +1,7 @@
 # Notes
 
 ## Open questions
-Please decide the first before a release. The rules as they stand allow a harm.
-
-- **May neighbours see a host fill up?** A resident who says that they're 30 people sees each host's free beds fall as they're promised, and might guess to whom from the number. Hiding the number would leave a large family guessing how many beds to ask for.
-- **Should a household that leaves and comes back start afresh?** It keeps its id, so a host's no still holds. But for 30 days its closed arrangements show its new name to the other households, and theirs to it, even before it's confirmed.
-- **Is there a limit on how many hosts a household may ask?** There's none. By asking and cancelling, one could send six mails a month to every host. Closed arrangements are kept for good.
-- **Is any other cluster far enough?** The brief asks only for a different cluster, so among hosts with the same room the nearest come first, even if they're just across the road. Wind can carry a fire over a road. A warden who expects that can link the two blocks.
-- **May a household be split between hosts?** We assumed so, since few homes have room for a large family. Hosts who can take the most of it come first.
-- **Who may join?** Anyone with an email address. So that a stranger can't collect names, a household takes no part in matching until a warden has confirmed that it lives here. A stranger does see the map, with the name of the warden who recorded each link, and is on the roll call as not confirmed.
-- **What about households without email?** A warden registers them at the door and speaks for them. If one gets an account later, a warden removes the old entry, and its arrangements have to be made again.
+- **Should a move make an unsafe arrangement safe before a warden has confirmed it?** It does, since flags and safe beds go by where each household says that it lives now. So a host whom a new link has put in their guest's cluster can claim another block, and the guest counts as covered, and may even be shown a surplus. It stays flagged as moved, which the host can't clear until a warden has confirmed them. Going by the last confirmed block too would stop that, and would leave a real mover's guests without safe beds until a warden calls.
 
 ## Rules that must always hold
 ### The brief's
@@ -42,10 +34,13 @@ Please decide the first before a release. The rules as they stand allow a harm.
 - A household has 1 to 30 people, and 0 to 30 spare beds. A bed is a place for one person to sleep.
 - A name with nothing visible in it is refused as a blank one is, for a household, a block or an account, and so is such a door. Saved ones still open, and a household may keep its saved name when it changes other details.
 - While a household waits to be confirmed again, its open arrangements stand. They keep their flags and safe beds, stay on the roll call, and can be closed. Like any unconfirmed household, it's left out of the overview's totals.
+- Anyone with an email address may join. A stranger sees the map, with the name of the warden who recorded each link, and is on the roll call as not confirmed.
+- A warden registers a household without email at its door. If it gets an account later, a warden removes the old entry, and its arrangements have to be made again.
+- Any other cluster is far enough, and a household may be split between hosts. Those who can take the most of it are suggested first, and then the nearest.
 - A request holds no beds. Whoever the host accepts first gets them.
-- A household can ask only for the people who have no safe bed and aren't in another request.
+- A household can ask only for the people who have no safe bed and aren't in another request. There's no limit on how many hosts it asks.
 - A host can't lower their spare beds below what they've promised. They have to withdraw a promise first.
-- A host who declines or withdraws can't be asked by that household for 30 days, and nor can one whom it has asked three times in that while. A request counts whatever became of it, and from when it last changed. A closed arrangement is shown for as long.
+- A host who declines or withdraws can't be asked by that household for 30 days, and nor can one whom it has asked three times in that while. A request counts whatever became of it, even if the host said yes, and from when it last changed. A closed arrangement is shown for as long, and is kept for good.
 - An arrangement also needs another look if either household has moved to another block, if the guests' number has changed, if a request has waited 7 days, or if the host last confirmed it 180 days ago. Its beds still count as safe.
 - A host clears those flags by confirming the promise again. If the guests are now fewer than that host's beds for them, the rest are freed.
 - A household with more safe beds promised than people is shown how many too many, and is listed on the overview, even if it isn't confirmed. Whoever speaks for it can give back up to that many from any safe promise, also while either household waits to be confirmed again. The beds are free at once, and the host is told of a change. Nothing is given back automatically.
@@ -55,6 +50,7 @@ Please decide the first before a release. The rules as they stand allow a harm.
 - Nobody can register in a new block or move to it until a warden marks it as surveyed, meaning that all its links are recorded. That's refused if its links have changed since the warden was shown them. The mark is permanent, and links can still be added and removed. Blocks that were saved before there was a mark count as surveyed.
 - A cluster is named after its oldest block. A block can't be removed while a household lives in it.
 - Removing a household ends its arrangements and erases its details. Disabling an account removes its household.
+- A household that leaves and comes back keeps its id, so a host's no still holds. Its closed arrangements show both households' present names, even before it's confirmed.
 - A household with an account is mailed when it's confirmed or asked, and when someone else changes one of its arrangements or makes it unsafe. A mail names nobody. None is sent for a flag that comes with time.
 - Two more things count as a change to an arrangement, and raise no flag. A host's new name, door or phone is news for the guests that it has accepted. An open arrangement that stops sharing a cluster, because a link or a block is removed, is news for both households.
 - A household without an account is to be visited whenever one with an account would be mailed about an arrangement, except for a step taken in its own name. It's listed once, until a warden marks it as told or it's removed. Marking is refused if there's been more news since the warden was shown it.
