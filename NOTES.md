@@ -32,7 +32,7 @@
 
 ## Other rules
 - A household has 1 to 30 people, and 0 to 30 spare beds. A bed is a place for one person to sleep.
-- A name with nothing visible in it is refused as a blank one is, for a household, a block or an account, and so is such a door. Saved ones still open, and a household may keep its saved name when it changes other details.
+- A name with nothing visible in it is refused as a blank one is, for a household, a block or an account, and so is such a door. Saved ones still open. When a household changes its details, it may keep such a name, but has to mend such a door.
 - While a household waits to be confirmed again, its open arrangements stand. They keep their flags and safe beds, stay on the roll call, and can be closed. Like any unconfirmed household, it's left out of the overview's totals.
 - Anyone with an email address may join. A stranger sees the map, with the name of the warden who recorded each link, and is on the roll call as not confirmed.
 - A warden registers a household without email at its door. If it gets an account later, a warden removes the old entry, and its arrangements have to be made again.
