@@ -1,7 +1,8 @@
 # Notes
 
 ## Open questions
-- **Should a move make an unsafe arrangement safe before a warden has confirmed it?** It does, since flags and safe beds go by where each household says that it lives now. So a host whom a new link has put in their guest's cluster can claim another block, and the guest counts as covered, and may even be shown a surplus. It stays flagged as moved, which the host can't clear until a warden has confirmed them. Going by the last confirmed block too would stop that, and would leave a real mover's guests without safe beds until a warden calls.
+- **Should requests that were already waiting on a full host lapse when this release starts?** They don't, since only a promise or a change of spare beds makes one lapse. They wait until they're closed by hand, or until that host next promises, confirms a promise or changes its beds and is left full. Meanwhile their people count as asked for, so a round leaves them out.
+- **Should a block be removable while it's someone's last confirmed block?** It is, once nobody says that they live there. The mover is then judged by its new block alone, so its beds can count as safe before a warden has confirmed the move.
 
 ## Rules that must always hold
 ### The brief's
@@ -21,39 +22,53 @@
 12. A resident is told nothing of another household, unless they've had an arrangement with it, or both are confirmed and it has a bed free.
 13. Only a warden sees the list of visits, or marks a household as told.
 14. Giving beds back never costs anyone a safe bed, and no host is shown a guest's surplus or other hosts.
+15. A proposal places as many people as the rules allow, and a round never asks a host for more than its unasked beds.
+16. Only a warden sees or sends a round, and never in the name of a household with an account.
+17. No bed counts as safe on an unconfirmed move alone.
 
 ### Who may see and do what
 | Who | Sees | Does |
 |-|-|-|
 | A visitor | The sign-in form | Joins, signs in |
 | A resident | The map, their own household and its arrangements. Once confirmed, the name and block of each suggested host | Registers one household, asks hosts, answers requests, gives back beds they don't need, ends their own arrangements, leaves |
-| A warden | Every household, arrangement and account, and the list of visits | All that a resident does. Draws the map and marks blocks as surveyed, confirms and removes households, speaks for those without an account and marks them as told, ends any arrangement, invites and disables residents |
+| A warden | Every household, arrangement and account, the list of visits, and a round's proposal | All that a resident does. Draws the map and marks blocks as surveyed, confirms and removes households, speaks for those without an account and marks them as told, sends a round, ends any arrangement, invites and disables residents |
 | A coordinator | The same as a warden | All that a warden does. Gives out roles, and can demote or disable another coordinator |
 
 ## Other rules
 - A household has 1 to 30 people, and 0 to 30 spare beds. A bed is a place for one person to sleep.
 - A name with nothing visible in it is refused as a blank one is, for a household, a block or an account, and so is such a door. Saved ones still open. When a household changes its details, it may keep such a name, but has to mend such a door.
-- While a household waits to be confirmed again, its open arrangements stand. They keep their flags and safe beds, stay on the roll call, and can be closed. Like any unconfirmed household, it's left out of the overview's totals.
+- While a household waits to be confirmed again, its open arrangements stand. They stay on the roll call, which lists it under its present block, and can be closed. Like any unconfirmed household, it's left out of the overview's totals.
+- Meanwhile it counts as living in its last confirmed block too, if that's still on the map. An arrangement shares a cluster if any block of the guest's is in one cluster with any of the host's.
 - Anyone with an email address may join. A stranger sees the map, with the name of the warden who recorded each link, and is on the roll call as not confirmed.
 - A warden registers a household without email at its door. If it gets an account later, a warden removes the old entry, and its arrangements have to be made again.
-- Any other cluster is far enough, and a household may be split between hosts. Those who can take the most of it are suggested first, and then the nearest.
-- A request holds no beds. Whoever the host accepts first gets them.
+- Any other cluster is far enough, and a household may be split between hosts. First come those with unasked beds for the most of its people who need one, then those with room for the most, and then the nearest.
+- A host's unasked beds are its free beds less those in all its waiting requests, even flagged ones, and never below 0.
+- A request holds no beds, so beds that others have asked for can still be asked for. Whoever the host accepts first gets them.
+- When a promise, even one that's confirmed again, or a change of spare beds leaves a host with no bed free, its waiting requests lapse. Its page warns of that first. Each is closed, says that the host was full, and is news of a change for its guest. A lapse isn't a no.
 - A household can ask only for the people who have no safe bed and aren't in another request. There's no limit on how many hosts it asks.
 - A host can't lower their spare beds below what they've promised. They have to withdraw a promise first.
-- A host who declines or withdraws can't be asked by that household for 30 days, and nor can one whom it has asked three times in that while. A request counts whatever became of it, even if the host said yes, and from when it last changed. A closed arrangement is shown for as long, and is kept for good.
+- A host who declines or withdraws can't be asked by that household for 30 days, and nor can one whom it has asked three times in that while. A request counts whatever became of it, even if the host said yes or it lapsed, and from when it last changed. A closed arrangement is shown for as long, and is kept for good.
 - An arrangement also needs another look if either household has moved to another block, if the guests' number has changed, if a request has waited 7 days, or if the host last confirmed it 180 days ago. Its beds still count as safe.
 - A host clears those flags by confirming the promise again. If the guests are now fewer than that host's beds for them, the rest are freed.
 - A household with more safe beds promised than people is shown how many too many, and is listed on the overview, even if it isn't confirmed. Whoever speaks for it can give back up to that many from any safe promise, also while either household waits to be confirmed again. The beds are free at once, and the host is told of a change. Nothing is given back automatically.
 - Giving back all of a promise cancels it. Giving back part clears no flag, and restarts neither the 180 days nor the 30.
-- A flag for sharing a cluster goes only when the arrangement is ended, a household moves or the link is removed. Until then the beds stay promised.
-- A suggestion shows how many of your people the host has room for. So a neighbour can tell that a host is filling up, but not with whom.
+- A flag for sharing a cluster goes only when the arrangement is ended, a link or a block is removed, or a household moves. A move out of the cluster where it was last confirmed counts only once a warden has confirmed it. Until then the beds stay promised.
+- A suggestion shows how many of your people the host has room for, and has unasked beds for. Its button asks for the unasked ones, or for all that there's room for if there are none. So a neighbour can tell how many beds a host has promised and been asked for in all, but never to or by whom.
 - Nobody can register in a new block or move to it until a warden marks it as surveyed, meaning that all its links are recorded. That's refused if its links have changed since the warden was shown them. The mark is permanent, and links can still be added and removed. Blocks that were saved before there was a mark count as surveyed.
 - A cluster is named after its oldest block. A block can't be removed while a household lives in it.
 - Removing a household ends its arrangements and erases its details. Disabling an account removes its household.
 - A household that leaves and comes back keeps its id, so a host's no still holds. Its closed arrangements show both households' present names, even before it's confirmed.
 - A household with an account is mailed when it's confirmed or asked, and when someone else changes one of its arrangements or makes it unsafe. A mail names nobody. None is sent for a flag that comes with time.
-- Two more things count as a change to an arrangement, and raise no flag. A host's new name, door or phone is news for the guests that it has accepted. An open arrangement that stops sharing a cluster, because a link or a block is removed, is news for both households.
+- Two more things count as a change to an arrangement, and raise no flag. A host's new name, door or phone is news for the guests that it has accepted. An open arrangement that stops sharing a cluster, because a link or a block is removed or a household is confirmed, is news for both households.
 - A household without an account is to be visited whenever one with an account would be mailed about an arrangement, except for a step taken in its own name. It's listed once, until a warden marks it as told or it's removed. Marking is refused if there's been more news since the warden was shown it.
 - Those with news of an unsafe arrangement are visited first, even if milder news has followed, and then those that have waited longest since their first untold news.
 - A household gets up to 30 mails of one kind at once, and then one an hour. Those that have to wait are sent as one. A restart begins the count again.
 - A mail to a household is tried until the relay takes it, or the account is disabled.
+
+### A matching round
+- A proposal is for every confirmed household without an account that has people with no safe bed or request. Looking at one saves nothing and tells nobody, and the same data gives the same one.
+- Each line is a request that a warden could make by hand, of a host with or without an account. Together they stay within each host's unasked beds and each household's need.
+- No household is split if one host that it may ask could take all its placed people without moving anyone else. One that isn't split has no nearer such host.
+- Larger households are placed first, so where beds are too few, the smaller ones tend to be left short. Those left short are listed, with a total for each cluster that has any.
+- A proposal stays on the screen as it was drawn up, whatever changes meanwhile. Leaving a household out drops all its lines, and gives its beds to nobody else.
+- Each line that's sent becomes an ordinary request in its household's name, with the usual news for the host. They're taken in the proposal's order. One that's no longer allowed, or no longer fits the host's unasked beds, is skipped whole and shown with the reason. Nothing is asked in its place.
