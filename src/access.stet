@@ -93,13 +93,16 @@ fn State.candidate(self, id: Str) -> Candidate {
 
 // ## Arrangements
 
-// An arrangement, with its two households as they are now. One that has left is none.
+// An arrangement, with its two households as they are now. One that has left is none. One that
+// waits to be confirmed again also has its last confirmed block, if that's still on the map.
 pub data Pairing {
   id: Text,
   guest_id: Text,
   host_id: Text,
   guest: Household?,
   host: Household?,
+  guest_was_in: BlockId?,
+  host_was_in: BlockId?,
   beds: People,
   status: Status,
   changed_at: Moment,
@@ -121,7 +124,25 @@ fn State.find_pairing(self, viewer: Viewer, id: Str) -> Pairing? {
 fn State.pair_up(self, id: Str, arrangement: Arrangement) -> Pairing {
   Arrangement { guest_id, host_id, beds, status, changed_at, agreed } = arrangement
   (guest, host) = (@households.get(guest_id), @households.get(host_id))
-  Pairing { id, guest_id, host_id, guest, host, beds, status, changed_at, agreed }
+  (guest_was_in, host_was_in) = (@last_confirmed_block(guest), @last_confirmed_block(host))
+  Pairing {
+    id,
+    guest_id,
+    host_id,
+    guest,
+    host,
+    guest_was_in,
+    host_was_in,
+    beds,
+    status,
+    changed_at,
+    agreed,
+  }
+}
+
+fn State.last_confirmed_block(self, household: Household?) -> BlockId? {
+  block = try household?.last_confirmed?.block
+  if household?.is_confirmed == false and @blocks.has(block) { block } else { none }
 }
 
 // A stranger gets the same answer whether or not the arrangement exists.

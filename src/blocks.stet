@@ -4,7 +4,7 @@ import unicode
 import server/backend { Staff, Tx, User }
 import ../share/grid { Square }
 import ./account
-import ./clusters { Clusters, link_joins }
+import ./clusters { link_joins }
 import ./notices
 import ./review
 import ./state { Block, BlockId, BlockName, Link, Pairing, State }
@@ -107,10 +107,10 @@ export mutation remove(
   }
 
   pairs = links_as_seen(db, id, neighbours)
-  before = db.clusters()
+  were_unsafe = all_unsafe(db, warden)
   for pair in pairs { db.links.remove(pair) }
   db.blocks.remove(id)
-  tell_of_split(edit db, edit tx, warden, before)
+  tell_of_split(edit db, edit tx, warden, were_unsafe)
 }
 
 // Returns how many open arrangements the link has put within one cluster.
@@ -142,7 +142,7 @@ export mutation link(
 
   // If another warden has just recorded it, their name stays on it.
   key = link_key(one, other)
-  earlier = db.links.all().keys()
+  (earlier, were_unsafe) = (db.links.all().keys(), all_unsafe(db, warden))
   if not db.links.has(key) {
     db.links.insert(key, Link { warden_id: warden.id, recorded_at: tx.now })
   }
@@ -150,7 +150,7 @@ export mutation link(
   later = db.links.all().keys()
   proof link_joins(earlier, later, one, other)
 
-  affected = only_apart_in(db, warden, Clusters(earlier), Clusters(later))
+  affected = review.only_in(all_unsafe(db, warden), were_unsafe)
   notices.tell_both(edit db, edit tx, affected, :same_cluster)
   affected.size
 }
@@ -161,25 +161,19 @@ export mutation unlink(warden: Staff, edit db: State, edit tx: Tx, one: BlockId,
     pair == (one, other) or pair == (other, one) or db.links.has(pair) == old db.links.has(pair)
   }
 
-  before = db.clusters()
+  were_unsafe = all_unsafe(db, warden)
   db.links.remove(link_key(one, other))
-  tell_of_split(edit db, edit tx, warden, before)
+  tell_of_split(edit db, edit tx, warden, were_unsafe)
 }
 
 // Tells both households of each open arrangement that was within one cluster, and no longer is.
-fn tell_of_split(edit db: State, edit tx: Tx, warden: Staff, before: Clusters) {
-  parted = only_apart_in(db, warden, db.clusters(), before)
+fn tell_of_split(edit db: State, edit tx: Tx, warden: Staff, were_unsafe: [Pairing]) {
+  parted = review.only_in(were_unsafe, all_unsafe(db, warden))
   notices.tell_both(edit db, edit tx, parted, :changed)
 }
 
-// The open arrangements that cross a firebreak in the first grouping of blocks, and not in the
-// second.
-fn only_apart_in(db: State, warden: Staff, first: Clusters, second: Clusters) -> List<Pairing> {
-  db.all_pairings(state.viewer(User.of_staff(warden))).filter(it => {
-    it.status.is_open()
-      and review.is_across_firebreak(it, first)
-      and not review.is_across_firebreak(it, second)
-  })
+fn all_unsafe(db: State, warden: Staff) -> List<Pairing> {
+  review.unsafe_among(db.all_pairings(state.viewer(User.of_staff(warden))), db.clusters())
 }
 
 // The keys of a block's links. It fails unless they lead to just the neighbours that were seen.

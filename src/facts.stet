@@ -17,13 +17,36 @@ pub spec fn State.has_clusters(self, clusters: Clusters) -> Bool {
   }
 }
 
+// The other block that a household counts as living in, while it waits to be confirmed again.
+pub spec fn State.former_block(self, household: Household?) -> BlockId? {
+  if household is some(it)
+      and not it.is_confirmed
+      and it.last_confirmed is some(earlier)
+      and @blocks.row(earlier.block) is not none {
+    some(earlier.block)
+  } else {
+    none
+  }
+}
+
+// Whether one fire could reach both, going by every block that each counts as living in.
+pub spec fn State.share_a_fire(self, guest: Household, host: Household) -> Bool {
+  @could_reach(guest.block, host)
+    or (@former_block(guest) is some(block) and @could_reach(block, host))
+}
+
+pub spec fn State.could_reach(self, fire: BlockId, household: Household) -> Bool {
+  @is_connected(fire, household.block)
+    or (@former_block(household) is some(block) and @is_connected(fire, block))
+}
+
 // Whether this arrangement is open, and one fire could reach both of its households.
 pub spec fn State.is_unsafe(self, key: Str) -> Bool {
   @arrangements.row(key) is some(it)
     and it.status is :asked | :accepted
     and @households.row(it.guest_id) is some(guest)
     and @households.row(it.host_id) is some(host)
-    and @is_connected(guest.block, host.block)
+    and @share_a_fire(guest, host)
 }
 
 // Whether it's unsafe, or open with one of the milder flags in NOTES.md.
@@ -31,7 +54,7 @@ pub spec fn State.needs_another_look(self, it: Arrangement, now: Moment) -> Bool
   it.status is :asked | :accepted
     and @households.row(it.guest_id) is some(guest)
     and @households.row(it.host_id) is some(host)
-    and (@is_connected(guest.block, host.block)
+    and (@share_a_fire(guest, host)
       or guest.block != it.agreed.guest_block
       or host.block != it.agreed.host_block
       or guest.people != it.agreed.people
@@ -48,7 +71,7 @@ pub spec fn State.is_safe(self, it: Arrangement) -> Bool {
   it.status is :accepted
     and @households.row(it.guest_id) is some(guest)
     and @households.row(it.host_id) is some(host)
-    and not @is_connected(guest.block, host.block)
+    and not @share_a_fire(guest, host)
 }
 
 // All the beds that this household is waiting to hear about, from hosts in another cluster.
@@ -58,7 +81,7 @@ pub spec fn State.requested_beds_of(self, id: Str) -> Int {
         and it.status is :asked
         and @households.row(it.guest_id) is some(guest)
         and @households.row(it.host_id) is some(host)
-        and not @is_connected(guest.block, host.block) {
+        and not @share_a_fire(guest, host) {
       Int(it.beds)
     } else {
       0
@@ -94,6 +117,8 @@ pub spec fn State.has_pairing(self, pairing: Pairing) -> Bool {
     and pairing.host_id == saved.host_id
     and pairing.guest == @households.row(saved.guest_id)
     and pairing.host == @households.row(saved.host_id)
+    and pairing.guest_was_in == @former_block(pairing.guest)
+    and pairing.host_was_in == @former_block(pairing.host)
     and pairing.beds == saved.beds
     and pairing.status == saved.status
     and pairing.changed_at == saved.changed_at

@@ -82,12 +82,18 @@ fn tell_of_change(
   }
 }
 
-// The warden vouches for the details that they were shown.
+// The warden vouches for the details that they were shown. The household then no longer counts as
+// living in its last confirmed block, which may make some of its arrangements safe.
 export mutation confirm(user: User, edit db: State, edit tx: Tx, seen: Seen<Profile>) {
   id = seen.value.id
   seen.check_unchanged(profile(db, viewer(user), id))
+  clusters = db.clusters()
+  were_unsafe = review.unsafe_among(db.pairings_of(viewer(user), id), clusters)
   db.confirm_household(viewer(user), id)
   notices.mail_to(edit tx, id, :confirmed)
+
+  still_unsafe = review.unsafe_among(db.pairings_of(viewer(user), id), clusters)
+  notices.tell_both(edit db, edit tx, review.only_in(were_unsafe, still_unsafe), :changed)
 }
 
 export mutation remove(user: User, edit db: State, edit tx: Tx, seen: Seen<Profile>) {

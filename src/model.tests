@@ -439,3 +439,16 @@ test "the server agrees with a plain model on beds that are given back" (
   giving_back = gifts.map(((pick, beds)) => Step.answer(:rightful, pick % 3, :give_back(beds)))
   compare_with_model(opening + all_told + too_many_beds, steps + giving_back + [:wait(:a_day)])
 }
+
+// Random steps seldom move a household out of an unsafe arrangement. Here Ann and Bo both have, and
+// neither is confirmed again until the end.
+const moved_apart: List<Step> = [
+  :link(:rightful, 1, 2), :move(:rightful, :ann, 3), :move(:rightful, :bo, 4),
+]
+
+test "the server agrees with a plain model on moves that aren't confirmed" (steps: [Step; 4])
+    with scenarios {
+  set_time_limit(5m)
+  confirming: List<Step> = [:confirm(:rightful, :bo), :confirm(:rightful, :ann)]
+  compare_with_model(opening + all_told + moved_apart, steps + confirming)
+}

@@ -50,7 +50,12 @@ pub fn Model.can_spread(self, from: Int, to: Int, hops: Int = 3) -> Bool {
 fn Model.share_a_fire(self, a: Str, b: Str) -> Bool {
   @homes.get(a) is some(one)
     and @homes.get(b) is some(other)
-    and @can_spread(one.block, other.block)
+    and one.blocks().any(from => other.blocks().any(to => @can_spread(from, to)))
+}
+
+// The model never removes a block.
+fn Home.blocks(self) -> List<Int> {
+  if @last_confirmed is some(earlier) { [@block, earlier.block] } else { [@block] }
 }
 
 pub fn Model.is_unsafe(self, deal: Deal) -> Bool {
@@ -208,6 +213,13 @@ pub fn Model.update(edit self, who: Person, home: Home) -> Bool {
   if not @speaks_for(who, home.id) or home.beds < @promised(home.id) { return false }
   was = copy @homes[home.id]
   @homes[home.id] = home
+  if not who.is_warden and (home.name, home.block) != (was.name, was.block) {
+    @homes[home.id].is_confirmed = false
+    if was.is_confirmed {
+      @homes[home.id].last_confirmed = Identity { name: was.name, block: was.block }
+    }
+  }
+
   for deal in @deals.filter(it => it.is_open() and it.involves(home.id)) {
     if home.block != was.block {
       @tell_both(deal, in_name_of: home.id, is_urgent: @is_unsafe(deal))
@@ -220,21 +232,16 @@ pub fn Model.update(edit self, who: Person, home: Home) -> Bool {
     }
   }
 
-  if not who.is_warden and (home.name, home.block) != (was.name, was.block) {
-    @homes[home.id].is_confirmed = false
-    if was.is_confirmed {
-      @homes[home.id].last_confirmed = Identity { name: was.name, block: was.block }
-    }
-  }
-
   true
 }
 
 pub fn Model.confirm(edit self, who: Person, id: Str) -> Bool {
   if not who.is_warden or not @homes.has(id) { return false }
+  were_unsafe = @deals.filter(it => @is_unsafe(it))
   @homes[id].is_confirmed = true
   @homes[id].last_confirmed = none
   @mailed.add(id)
+  for deal in were_unsafe.filter(it => not @is_unsafe(it)) { @tell_both(deal) }
   true
 }
 

@@ -219,6 +219,22 @@ test "a host is offered no yes until a warden has confirmed the household that m
   })
 }
 
+test "a guest is told why a host who has moved away still isn't safe" {
+  play(() => {
+    warden = with_four_blocks()
+    (ann, bo) = (confirmed(warden, "ann", 1, 3, 0), confirmed(warden, "bo", 2, 1, 4))
+    stays_with(ann, bo, 3)
+    _ = warden.send(Server.blocks.link(1, 2))
+    bo.change(it => it.block = 4)
+    tab = ann.client.open_tab("/")
+    expect tab.is_visible("3 beds · Field") and tab.is_visible("Not safe")
+    expect tab.has_text(css("#hosts"), "counts in its old block too")
+    confirms(warden, bo)
+    expect becomes_true(15s, () => headline(tab) == "Everyone has a bed across a firebreak")
+    expect not tab.has_text(css("#hosts"), "old block")
+  })
+}
+
 test "a household that has shrunk is told of the beds that it doesn't need, and so are wardens" {
   play(() => {
     warden = with_four_blocks()

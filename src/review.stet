@@ -12,10 +12,7 @@ const time_remembered = 24h * 30
 
 pub fn concerns(pairing: Pairing, clusters: Clusters, now: Moment) -> List<Concern> {
   claim result.has(:same_cluster)
-    == (pairing.status is :asked | :accepted
-      and pairing.guest is some(guest)
-      and pairing.host is some(host)
-      and clusters.are_together(guest.block, host.block))
+    == (pairing.status is :asked | :accepted and shares_cluster(pairing, clusters))
   claim if result.has(:same_cluster) { result[0] is :same_cluster }
 
   var found = List<Concern>()
@@ -23,7 +20,7 @@ pub fn concerns(pairing: Pairing, clusters: Clusters, now: Moment) -> List<Conce
   if not pairing.status.is_open() { return found }
 
   (agreed, age) = (pairing.agreed, now - pairing.changed_at)
-  if clusters.are_together(guest.block, host.block) { found.push(:same_cluster) }
+  if shares_cluster(pairing, clusters) { found.push(:same_cluster) }
   if guest.block != agreed.guest_block or host.block != agreed.host_block { found.push(:moved) }
   if guest.people != agreed.people { found.push(:size_changed) }
   if pairing.status is :asked and age >= time_to_answer { found.push(:unanswered) }
@@ -51,16 +48,36 @@ pub fn reason_not_to_ask(stays: [Pairing], host_id: Str, now: Moment) -> Literal
   none
 }
 
+// Until a warden has confirmed a move, the household may be living at either end of it.
+pub fn shares_cluster(pairing: Pairing, clusters: Clusters) -> Bool {
+  (some(guest), some(host)) = (pairing.guest, pairing.host) else return false
+  guest_was_in = pairing.guest_was_in else guest.block
+  host_was_in = pairing.host_was_in else host.block
+  clusters.are_together(guest.block, host.block)
+    or clusters.are_together(guest.block, host_was_in)
+    or clusters.are_together(guest_was_in, host.block)
+    or clusters.are_together(guest_was_in, host_was_in)
+}
+
 pub fn is_across_firebreak(pairing: Pairing, clusters: Clusters) -> Bool {
-  pairing.guest is some(guest)
-    and pairing.host is some(host)
-    and not clusters.are_together(guest.block, host.block)
+  pairing.guest is not none and pairing.host is not none and not shares_cluster(pairing, clusters)
+}
+
+// The open arrangements whose two households one fire could reach.
+pub fn unsafe_among(pairings: [Pairing], clusters: Clusters) -> List<Pairing> {
+  pairings.filter(it => it.status.is_open() and shares_cluster(it, clusters))
+}
+
+// The arrangements in the first list that aren't in the second.
+pub fn only_in(first: [Pairing], second: [Pairing]) -> List<Pairing> {
+  ids = Set.of(second.map(it => it.id))
+  first.filter(it => not ids.has(it.id))
 }
 
 // The beds that the guests can count on.
 pub fn safe_beds(pairing: Pairing, clusters: Clusters) -> Int {
-  claim if pairing.guest is some(guest) and pairing.host is some(host) {
-    is_safe = pairing.status is :accepted and not clusters.are_together(guest.block, host.block)
+  claim if pairing.guest is not none and pairing.host is not none {
+    is_safe = pairing.status is :accepted and not shares_cluster(pairing, clusters)
     result == if is_safe { Int(pairing.beds) } else { 0 }
   } else {
     result == 0

@@ -1,11 +1,13 @@
 import calls { Seen }
 import tasks
-import server/scenarios { kill, start }
-import ./arrangements { accepts, asks, plan_of, stays_with, terms_of }
+import server/scenarios { checkpoint, kill, last_as_reply, start, wait }
+import ./arrangements { accepts, asks, gives_back, plan_of, stays_with, terms_of }
 import ./blocks { with_four_blocks }
-import ./households { Resident, at_door, confirmed }
+import ./households { Resident, at_door, confirmed, confirms }
 import ./main { play }
+import ./notices { changed, mail_for }
 import ./state { Circumstances, Household, Status }
+import ./survey
 
 const day = 24h
 
@@ -28,6 +30,8 @@ pub fn sample_pairing(status: Status) -> Pairing {
     host_id: "b",
     guest,
     host,
+    guest_was_in: none,
+    host_was_in: none,
     beds: 2,
     status,
     changed_at: Moment.epoch(),
@@ -149,5 +153,71 @@ test "a household asks only for those who have no safe bed and aren't in a reque
       and e.message == "Everyone in ann already has a bed or a request."
     _ = warden.send(Server.blocks.link(1, 2))
     _ = asks(ann, di, 3)
+  })
+}
+
+// ## Moves that aren't confirmed yet
+
+test "a host's move makes no bed safe until a warden has confirmed it" with scenarios {
+  play(() => {
+    warden = with_four_blocks()
+    ann = confirmed(warden, "ann", 1, 4, 0)
+    (zanele, sipho) = (confirmed(warden, "zanele", 2, 1, 4), confirmed(warden, "sipho", 3, 1, 4))
+    stays_with(ann, zanele, 4)
+    _ = warden.send(Server.blocks.link(1, 2))
+    stays_with(ann, sipho, 4)
+    zanele.change(it => it.block = 4)
+    expect flags(ann) == [[:same_cluster, :moved], []] and plan_of(ann).cover.surplus == 0
+    expect gives_back(ann, sipho, 1) fails e
+      and e.message == "That would leave someone without a safe bed."
+    expect [2, 4].map(
+      block => warden.send(Server.survey.roll_call(block)).map(it => it.household.name)
+    ) == [["ann"], ["zanele"]]
+
+    wait(1m)
+    since = checkpoint()
+    expect mail_for(["ann", "sipho"], () => confirms(warden, zanele)) == [changed, ""]
+    expect since.outgoing_calls("MAIL zanele@example.com")
+        .map(call => copy last_as_reply([call]).body.lines()[0])
+        .sorted()
+      == [changed, "You can now ask for a host."]
+    expect flags(ann) == [[:moved], []] and plan_of(ann).cover.surplus == 4
+  })
+}
+
+test "either household counts in its last confirmed block, however often it moves" with scenarios {
+  play(() => {
+    warden = with_four_blocks()
+    (ann, bo) = (confirmed(warden, "ann", 1, 3, 0), confirmed(warden, "bo", 2, 1, 3))
+    stays_with(ann, bo, 3)
+    (first, second) = each((copy ann, copy bo), (copy bo, copy ann))
+    vacated = first.profile().details.block
+    for block in [4, 3] { first.change(it => it.block = block) }
+    expect flags(ann) == [[:moved]]
+    second.change(it => it.block = vacated)
+    expect flags(ann) == [[:same_cluster, :moved]]
+    second.change(it => it.block = 4)
+    expect flags(ann) == [[:moved]]
+
+    // Neither says that it lives in these two any more.
+    expect warden.send(Server.blocks.link(1, 2)) == 1 and plan_of(ann).cover.safe == 0
+    confirms(warden, first)
+    expect plan_of(ann).cover.safe == 3
+  })
+}
+
+test "a last confirmed block stops counting once it's off the map, which is news" with scenarios {
+  play(() => {
+    warden = with_four_blocks()
+    (ann, bo) = (confirmed(warden, "ann", 1, 3, 0), confirmed(warden, "bo", 2, 1, 3))
+    stays_with(ann, bo, 3)
+    bo.change(it => it.block = 1)
+    expect mail_for(["ann"], () => confirms(warden, bo)) == [""]
+    ann.change(it => it.block = 3)
+    bo.change(it => it.block = 4)
+    expect flags(ann) == [[:same_cluster, :moved]]
+    expect mail_for(["ann", "bo"], () => warden.send(Server.blocks.remove(1, Seen.of([]))))
+      == [changed, changed]
+    expect flags(ann) == [[:moved]] and plan_of(ann).cover.safe == 3
   })
 }

@@ -79,6 +79,18 @@ pub State is saved_state.Stored {
     )
     proved require kept_confirming
 
+    // If it were lost, a move alone could make an arrangement safe.
+    all_remembered = households.all_changes(before.households, (_, was, became) => {
+      (some(earlier), some(household)) = (was, became) else return true
+      household.is_confirmed or household.last_confirmed == as_last_confirmed(earlier)
+    })
+
+    kept_last_confirmed = tx.keeps_rule(
+      "a household's last confirmed name and block are kept until it's confirmed again",
+      all_remembered,
+    )
+    proved require kept_last_confirmed
+
     only_own_word = arrangements.all_changes(before.arrangements, (_, was, became) => {
       may_change_arrangement(before, after, author, was, became)
     })
@@ -204,6 +216,11 @@ fn may_change_household(author: Viewer, id: Str, was: Household?, became: Househ
 // A warden's word for a household covers only the name and the block that it had then.
 fn vouches_for(earlier: Household, later: Household) -> Bool {
   earlier.is_confirmed and earlier.name == later.name and earlier.block == later.block
+}
+
+fn as_last_confirmed(household: Household) -> Identity? {
+  if not household.is_confirmed { return household.last_confirmed }
+  Identity { name: household.name, block: household.block }
 }
 
 // An arrangement begins as the guest's request. Its households never change, its beds never grow,

@@ -136,6 +136,17 @@ test "only a warden confirms a household's name and block" {
   expect broken_rule("wes", as_warden, db => change(edit db, "gogo", it => it.block = 4)) is none
 }
 
+test "a household's last confirmed name and block are kept until it's confirmed again" {
+  rule = "a household's last confirmed name and block are kept until it's confirmed again"
+  remembered: Identity? =
+    each(none, some(1), some(4)).map(block => Identity { name: "A name", block })
+  moved = Household { ..living_in(4), last_confirmed: remembered }
+  expect broken_rule("ann", as_resident, db => db.households.put("ann", moved))
+    == if remembered?.block == 1 { none } else { some(rule) }
+  expect broken_rule("di", as_resident, db => db.households.put("di", moved))
+    == if remembered is none { none } else { some(rule) }
+}
+
 test "every household's block is on the map" {
   rule = "every household's block is on the map"
   expect broken_rule("di", as_resident, db => change(edit db, "di", it => it.block = 9)) == rule

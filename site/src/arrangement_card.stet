@@ -46,6 +46,11 @@ pub view ArrangementCard(
       <StatusBadge entry={entry}/>
     </div>
     for concern in entry.concerns { <Advice concern={concern}/> }
+    if @is_unsafe and entry.awaits_warden {
+      <p class="muted">
+        "Until a warden confirms a move, the household counts in its old block too."
+      </p>
+    }
     if entry.contact is some(contact) {
       <ContactLines door={contact.door} phone={contact.phone} needs={contact.needs}/>
     }
