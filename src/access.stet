@@ -58,7 +58,7 @@ pub fn State.is_lived_in(self, block: BlockId) -> Bool {
 }
 
 // What a household may learn of a possible host.
-pub data Candidate { id: Text, name: Text, block: BlockId, free: Int }
+pub data Candidate { id: Text, name: Text, block: BlockId, free: Int, unasked: Int }
 
 // The confirmed households that have a bed free, in any cluster. A household that hasn't been
 // confirmed itself is told of none.
@@ -88,7 +88,8 @@ fn State.offers_a_bed(self, id: Str) -> Bool {
 
 fn State.candidate(self, id: Str) -> Candidate {
   host = @households.get(id) else panic("it offers a bed")
-  Candidate { id, name: host.name, block: host.block, free: host.beds - @beds_promised(id) }
+  (free, unasked) = (host.beds - @beds_promised(id), @beds_unasked(id, host))
+  Candidate { id, name: host.name, block: host.block, free, unasked }
 }
 
 // ## Arrangements

@@ -29,15 +29,19 @@ test "each route keeps users apart" with scenarios {
 // outsider something different. That covers the routes that are listed as shared above. Each
 // outsider is invited, and doesn't join, so that the scene has a working call of set_password.
 
-test "a neighbour can't tell that a household has asked a host" with scenarios {
+test "a neighbour can't tell which household has asked a host" with scenarios {
   set_time_limit(5m)
   two_worlds.run(play, worlds => {
     warden = with_four_blocks()
     (ann, host) = (confirmed(warden, "ann", 1, 2, 2), at_door(warden, "host", 2, 1, 6))
+    bo = confirmed(warden, "bo", 1, 2, 2)
     nosy = moves_in(warden, invited("nosy").0, "nosy", 3, 9, 2)
-    _ = worlds.secretly(owner: ann.client, outsiders: [nosy.client], () => {
-      ann.client.post_call(Server.arrangements.ask(ann.id, host.id, 2))
-    })
+    _ = worlds.secretly_either(
+      owner: warden,
+      outsiders: [nosy.client],
+      () => ann.client.post_call(Server.arrangements.ask(ann.id, host.id, 2)),
+      () => bo.client.post_call(Server.arrangements.ask(bo.id, host.id, 2)),
+    )
 
     _ = asks(nosy, host, 6)
     try_everything_on(nosy, terms_of(nosy, host), "{ann.id}-{host.id}-1")

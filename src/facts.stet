@@ -127,6 +127,17 @@ pub spec fn State.has_pairing(self, pairing: Pairing) -> Bool {
 
 // ## Hosts
 
+// The beds in all of this host's waiting requests, whether or not they're flagged.
+pub spec fn State.beds_asked_of(self, host_id: Str) -> Int {
+  @arrangements.entries()
+    .sum(((_, it)) => if it.host_id == host_id and it.status is :asked { Int(it.beds) } else { 0 })
+}
+
+pub spec fn State.unasked_beds_of(self, host_id: Str) -> Int {
+  free = (@households.row(host_id)?.beds else 0) - (@promised.row(host_id) else 0)
+  max(0, free - @beds_asked_of(host_id))
+}
+
 // What has to be true of every suggestion, in terms of the saved rows.
 pub spec fn State.may_be_suggested(self, guest_id: Str, host_id: Str, beds: Int) -> Bool {
   @households.row(guest_id) is some(guest)
@@ -151,6 +162,11 @@ pub spec fn State.room_for(self, guest_id: Str, host_id: Str, now: Moment) -> In
   } else {
     0
   }
+}
+
+// How many of those beds nobody else is waiting for.
+pub spec fn State.unasked_room_for(self, guest_id: Str, host_id: Str, now: Moment) -> Int {
+  min(@room_for(guest_id, host_id, now), @unasked_beds_of(host_id))
 }
 
 // Whether this person may promise that many beds, or all that the guests now need if that's fewer.
@@ -294,4 +310,8 @@ pub spec fn State.arrangement_for(self, viewer: Viewer, key: Str) -> Arrangement
 
 pub spec fn State.has_same_totals(self, other: State) -> Bool {
   identical(@promised, other.promised)
+}
+
+pub spec fn State.has_same_totals_asked(self, other: State) -> Bool {
+  every id: Text { @beds_asked_of(id) == other.beds_asked_of(id) }
 }

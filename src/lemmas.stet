@@ -49,7 +49,8 @@ pub proof fn State.shows_same_arrangement(self, other: State, viewer: Viewer, ke
 
 // Households that are hidden from a resident make no difference to the hosts that they're told of.
 pub proof fn State.shows_same_hosts(self, other: State, viewer: Viewer, id: Str) {
-  require @differs_only_in_secrets(other, viewer), @has_same_totals(other), not viewer.is_warden
+  require @differs_only_in_secrets(other, viewer), not viewer.is_warden
+  require @has_same_totals(other), @has_same_totals_asked(other)
   claim if @hosts_for(viewer, id) returns hosts {
     other.hosts_for(viewer, id) returns same and identical(hosts, same)
   }

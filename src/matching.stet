@@ -6,9 +6,10 @@ import ../share/grid
 import ./review { Cover }
 import ./state { Block, BlockId, Candidate, State, Viewer, viewer }
 
-// `beds` is how many of the people who still need one the host has room for. It's never more, so
-// that it says as little as it can about the host's other guests.
-pub data Suggestion { key id: Text, name: Text, block: BlockId, beds: Int }
+// `beds` is how many of the people who still need one the host has room for, and `unasked` how many
+// it has unasked beds for. They're never more, so that they say as little as they can about the
+// host's other guests.
+pub data Suggestion { key id: Text, name: Text, block: BlockId, beds: Int, unasked: Int }
 
 // `best` is the start of the `total` that were found.
 pub data Suggestions { best: List<Suggestion>, total: Int }
@@ -18,8 +19,9 @@ pub type Limit = Int where 1 <= it <= 30
 // It's compared with every host's name, so it can't be longer than one of those.
 pub type PartOfName = Text where it.char_count() <= 60, "Enter up to 60 characters."
 
-// Finds the hosts whose names contain `name`. Those who can take the most of the household come
-// first, so that it's split as little as it can be, and then the nearest.
+// Finds the hosts whose names contain `name`. Those with unasked beds for the most of the household
+// come first, so that requests are spread. Next come those with room for the most, so that it's
+// split as little as it can be, and then the nearest.
 export query search(
   user: User,
   db: State,
@@ -34,14 +36,16 @@ export query search(
     every host in result.best { db.may_be_suggested(guest_id, host.id, host.beds) }
   }
 
-  // Each is for as many beds as could be asked for.
+  // Each is for as many beds as could be asked for, and says how many of those are unasked.
   claim if succeeds {
     every host in result.best {
-      host.beds == db.room_for(guest_id, host.id, now) and text_search.contains(host.name, name)
+      host.beds == db.room_for(guest_id, host.id, now)
+        and host.unasked == db.unasked_room_for(guest_id, host.id, now)
+        and text_search.contains(host.name, name)
     }
   }
 
-  // A host is left out only if the list is full of others who have at least as much room.
+  // A host is left out only if the list is full of others who are at least as well placed.
   claim if succeeds {
     every id: Text {
       if db.room_for(guest_id, id, now) > 0
@@ -49,10 +53,18 @@ export query search(
           and text_search.contains(host.name, name) {
         result.best.any(it => it.id == id)
           or (result.best.size == limit
-            and result.best.all(it => it.beds >= db.room_for(guest_id, id, now)))
+            and result.best.all(
+              it => ranks_with(
+                it,
+                db.unasked_room_for(guest_id, id, now),
+                db.room_for(guest_id, id, now),
+              )
+            ))
       }
     }
   }
+
+  claim if succeeds { is_ranked(result.best) }
 
   claim if succeeds {
     result.best.all_distinct(it => it.id) and result.best.size == min(limit, result.total)
@@ -65,6 +77,15 @@ export query search(
   Suggestions { best: best_of(hosts, limit, db.blocks, home), total: hosts.size }
 }
 
+// Whether this host has more unasked beds than another, or as many and at least as much room.
+spec fn ranks_with(host: Suggestion, unasked: Int, room: Int) -> Bool {
+  host.unasked > unasked or (host.unasked == unasked and host.beds >= room)
+}
+
+spec fn is_ranked(hosts: [Suggestion]) -> Bool {
+  every i in 1..hosts.size { ranks_with(hosts[i - 1], hosts[i].unasked, hosts[i].beds) }
+}
+
 // Every host that the guest may ask, once.
 fn suitable_hosts(db: State, asker: Viewer, now: Moment, guest_id: Str) -> List<Suggestion> {
   claim succeeds
@@ -75,6 +96,7 @@ fn suitable_hosts(db: State, asker: Viewer, now: Moment, guest_id: Str) -> List<
       db.saved_household(host.id)?.name == host.name
         and host.beds > 0
         and host.beds == db.room_for(guest_id, host.id, now)
+        and host.unasked == db.unasked_room_for(guest_id, host.id, now)
     }
   }
 
@@ -110,7 +132,8 @@ fn suitable_hosts(db: State, asker: Viewer, now: Moment, guest_id: Str) -> List<
 }
 
 fn suggestion(host: Candidate, needed: Int) -> Suggestion {
-  Suggestion { id: host.id, name: host.name, block: host.block, beds: min(host.free, needed) }
+  (beds, unasked) = (min(host.free, needed), min(host.unasked, needed))
+  Suggestion { id: host.id, name: host.name, block: host.block, beds, unasked }
 }
 
 fn best_of(
@@ -123,10 +146,13 @@ fn best_of(
   claim every it in result { hosts.has(it) }
   claim if hosts.all_distinct(it => it.id) { result.all_distinct(it => it.id) }
   claim every host in hosts {
-    result.has(host) or (result.size == limit and result.all(it => it.beds >= host.beds))
+    result.has(host)
+      or (result.size == limit and result.all(it => ranks_with(it, host.unasked, host.beds)))
   }
 
-  ranked = hosts.sorted_by(host => (-host.beds, distance(blocks, home, host.block)))
+  claim is_ranked(result)
+
+  ranked = hosts.sorted_by(host => (-host.unasked, -host.beds, distance(blocks, home, host.block)))
   copy ranked[..min(limit, ranked.size)]
 }
 

@@ -28,6 +28,55 @@ test "hosts who can take the most of a household come first, and then the neares
   })
 }
 
+// Each host's name, its room for the guest, and its unasked beds.
+fn unasked_offers(guest: Resident) -> List<(Text, Int, Int)> {
+  found = guest.client.send(Server.matching.search(guest.id, "", 30))
+  found.best.map(host => (host.name, host.beds, host.unasked))
+}
+
+test "a host whose beds have been asked for is suggested last, and can still be asked"
+    with scenarios {
+  play(() => {
+    warden = with_four_blocks()
+    (ann, bo) = (confirmed(warden, "ann", 1, 4, 0), confirmed(warden, "bo", 1, 4, 0))
+    (zanele, _) = (confirmed(warden, "zanele", 2, 1, 4), confirmed(warden, "sipho", 3, 1, 3))
+    expect unasked_offers(bo) == [("zanele", 4, 4), ("sipho", 3, 3)]
+    _ = asks(ann, zanele, 4)
+    expect unasked_offers(bo) == [("sipho", 3, 3), ("zanele", 4, 0)]
+    reply = bo.client.post_call(Server.matching.search(bo.id, "", 30))
+    expect not reply.contains("ann") and not reply.contains(ann.id)
+    expect asks(bo, zanele, 4).status is :asked
+  })
+}
+
+test "unasked beds count every waiting request and no closed one, and ties go by room and distance"
+    with scenarios {
+  play(() => {
+    warden = with_four_blocks()
+    (ann, bo, cy) = (
+      at_door(warden, "ann", 1, 3, 0),
+      at_door(warden, "bo", 1, 30, 0),
+      at_door(warden, "cy", 1, 30, 0),
+    )
+    (near, far, small) = (
+      at_door(warden, "near", 2, 1, 5),
+      at_door(warden, "far", 4, 1, 9),
+      at_door(warden, "small", 2, 1, 2),
+    )
+    stays_with(bo, far, 4)
+    _ = (asks(bo, near, 3), asks(cy, far, 3), asks(cy, small, 2))
+    declines(small, cy)
+    expect unasked_offers(ann) == [("near", 3, 2), ("far", 3, 2), ("small", 2, 2)]
+
+    // This flags the request that's already waiting, and then asks for more beds than are left.
+    bo.change(it => it.block = 2)
+    _ = asks(cy, near, 5)
+    expect unasked_offers(ann) == [("far", 3, 2), ("small", 2, 2), ("near", 3, 0)]
+    declines(near, cy)
+    expect unasked_offers(ann)[0] == ("near", 3, 2)
+  })
+}
+
 test "nobody is suggested from the same cluster, however it came to be joined" with scenarios {
   play(() => {
     warden = with_four_blocks()

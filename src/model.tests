@@ -270,6 +270,12 @@ fn Game.compare_plan(self, home: Home) {
   rooms = model.homes.keys().map(id => (id, model.room(home.id, id))).filter(it => it.1 > 0)
   expect found.best.map(it => (it.id, it.beds)).sorted() == rooms.sorted()
     and found.total == rooms.size
+  for host in found.best {
+    expect host.unasked == min(model.unasked(host.id), plan.cover.without)
+  }
+
+  expect found.best
+    == found.best.sorted_by(it => (-it.unasked, -it.beds, (it.block - home.block).abs()))
 }
 
 // An Entry without its time, which the model doesn't know.

@@ -70,6 +70,11 @@ pub fn Model.promised(self, host: Str) -> Int {
   @deals.filter(it => it.host.id == host and it.status is :accepted).sum(it => it.beds)
 }
 
+pub fn Model.unasked(self, host: Str) -> Int {
+  waiting = @deals.filter(it => it.host.id == host and it.status is :asked)
+  max(0, (@homes.get(host)?.beds else 0) - @promised(host) - waiting.sum(it => it.beds))
+}
+
 pub fn Model.good_deals(self, guest: Str, status: Status) -> List<Deal> {
   @deals.filter(it => it.guest.id == guest and it.status == status and not @is_unsafe(it))
 }

@@ -47,8 +47,11 @@ test "a large household is split between hosts, and each person is drawn as they
     expect headline(tab) == "A safe bed for 2 of 7 people"
     expect [".figures span", ".figures .safe", ".figures .asked"].map(it => tab.count(css(it)))
       == [7, 2, 1]
-    expect tab.texts(css(".suggestions small"))
-      == ["Field · Room for everyone", "Field · Room for 3 of 4", "Field · Room for 2 of 4"]
+    expect tab.texts(css(".suggestions small")) == [
+      "Field · Room for everyone · 4 unasked beds",
+      "Field · Room for 3 of 4 · 3 unasked beds",
+      "Field · Room for 2 of 4 · 2 unasked beds",
+    ]
     tab.click("See more of the 4 hosts")
     tab.type("Find a host by name", "g".repeat(61))
     expect tab.is_visible("No host of that name can be asked for now.")
@@ -56,6 +59,26 @@ test "a large household is split between hosts, and each person is drawn as they
     expect tab.texts(css(".suggestions strong")) == ["gus"]
     tab.click("Ask gus")
     expect tab.is_visible("Suggested hosts for 3 people")
+  })
+}
+
+test "a suggestion's button asks for the unasked beds, and the rest can still be asked for" {
+  play(() => {
+    warden = with_four_blocks()
+    (ann, bo) = (at_door(warden, "ann", 1, 6, 0), confirmed(warden, "bo", 1, 4, 0))
+    (zanele, sipho) = (at_door(warden, "zanele", 2, 1, 4), at_door(warden, "sipho", 3, 1, 3))
+    _ = (asks(ann, zanele, 4), asks(ann, sipho, 2))
+    tab = bo.client.open_tab("/")
+    expect tab.texts(css(".suggestions small")) == [
+      "Clinic · Room for 3 of 4 · 1 unasked bed",
+      "Church · Room for everyone · No unasked beds",
+    ]
+    expect tab.texts(css(".suggestions button"))
+      == ["Ask for 3 beds anyway", "Ask for 1 bed", "Ask for 4 beds"]
+
+    (button, beds) = each(("Ask sipho", 1), ("Ask sipho for 3 beds anyway", 3), ("Ask zanele", 4))
+    tab.click(button)
+    expect plan_of(bo).hosts.map(it => it.terms.beds) == [beds]
   })
 }
 

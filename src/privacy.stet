@@ -4,7 +4,7 @@
 // `User`.
 //
 // Those that require `has_same_totals` read how many beds a host has promised in all, which
-// NOTES.md lets a neighbour tell.
+// NOTES.md lets a neighbour tell. A search also reads how many it has been asked for in all.
 import calls { Edit, Seen }
 import server/backend { Now, Tx, User }
 import ./account
@@ -80,7 +80,7 @@ pub fn search(
   name: PartOfName,
   limit: Limit,
 ) -> ProofOnly<Bool> fails nothing {
-  proved require look_alike(user, a, b) and a.has_same_totals(b)
+  proved require look_alike(user, a, b) and a.has_same_totals(b) and a.has_same_totals_asked(b)
   claim result
 
   proof a.shows_same_pairings(b, viewer(user), guest_id)

@@ -120,8 +120,12 @@ fn Arrangement.involves(self, household_id: Str) -> Bool {
   @guest_id == household_id or @host_id == household_id
 }
 
-// Each is by the id of either household.
-pub data ArrangementIndexes { household: store.Index<Text>, open: store.Index<Text> }
+// The first two are by the id of either household, and `waiting` is by the host's.
+pub data ArrangementIndexes {
+  household: store.Index<Text>,
+  open: store.Index<Text>,
+  waiting: store.Index<Text>,
+}
 
 pub ArrangementIndexes is store.Indexes<Text, Arrangement> {
   fn add_keys(edit self, _id: Text, arrangement: Arrangement) {
@@ -131,6 +135,8 @@ pub ArrangementIndexes is store.Indexes<Text, Arrangement> {
       @open.add(arrangement.guest_id)
       @open.add(arrangement.host_id)
     }
+
+    if arrangement.status is :asked { @waiting.add(arrangement.host_id) }
   }
 }
 
@@ -168,6 +174,12 @@ pub fn State.clusters(self) -> Clusters {
 }
 
 fn State.beds_promised(self, host_id: Str) -> Int { @promised.get(host_id) else 0 }
+
+// The free beds that no waiting request has asked for.
+fn State.beds_unasked(self, host_id: Str, host: Household) -> Int {
+  requests = @arrangements.all_with_key(it => it.waiting, host_id).values()
+  max(0, host.beds - @beds_promised(host_id) - requests.sum(it => Int(it.beds)))
+}
 
 pub const database = saved_state.Database<State>.new()
 

@@ -13,7 +13,9 @@ pub view Suggestions(guest_id: Text, needed: Int, map: SettlementMap, may_ask: B
   <div class="card stack suggestions no-print">
     <hgroup>
       <h3>"Suggested hosts for {wording.people(needed)}"</h3>
-      <p>"Each is in another cluster. The nearest with room for everyone come first."</p>
+      <p>
+        "Each is in another cluster. Those with the most beds that nobody has asked for come first."
+      </p>
     </hgroup>
     if @is_long {
       <input
@@ -60,20 +62,32 @@ view SuggestionRow(
   map: SettlementMap,
   may_ask: Bool,
 ) {
+  live wanted = if host.unasked > 0 { host.unasked } else { host.beds }
+
   <li tabindex="-1">
     <div>
       <strong>{host.name}</strong>
       <small>
         "{settlement.block_name(map, host.block)} · "
         if host.beds >= needed { "Room for everyone" } else { "Room for {host.beds} of {needed}" }
+        " · {wording.unasked(host.unasked)}"
       </small>
+      if may_ask and @wanted < host.beds {
+        <button
+          class="link small"
+          aria-label="Ask {host.name} for {wording.beds(host.beds)} anyway"
+          on.click={await Server.arrangements.ask(guest_id, host.id, host.beds)}
+        >
+          "Ask for {wording.beds(host.beds)} anyway"
+        </button>
+      }
     </div>
     if may_ask {
       <button
         aria-label="Ask {host.name}"
-        on.click={await Server.arrangements.ask(guest_id, host.id, host.beds)}
+        on.click={await Server.arrangements.ask(guest_id, host.id, @wanted)}
       >
-        "Ask for {wording.beds(host.beds)}"
+        "Ask for {wording.beds(@wanted)}"
       </button>
     }
   </li>

@@ -11,6 +11,10 @@ pub fn beds(count: Int) -> Text { count.with_noun("bed", "beds") }
 
 pub fn surplus(count: Int) -> Text { "{beds(count)} too many" }
 
+pub fn unasked(count: Int) -> Text {
+  if count == 0 { "No unasked beds" } else { count.with_noun("unasked bed", "unasked beds") }
+}
+
 pub fn party_name(party: Party?) -> Text { party?.name else "A household that has left" }
 
 pub fn last_confirmed(as_whom: Identity, map: SettlementMap) -> Text {
