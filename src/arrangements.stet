@@ -59,8 +59,9 @@ export mutation ask(
 
 export mutation accept(user: User, edit db: State, edit tx: Tx, seen: Seen<Terms>, beds: People) {
   pairing = unchanged(db, viewer(user), seen)
-  db.accept(viewer(user), tx.now, pairing.id, beds)
+  turned_away = db.accept(viewer(user), tx.now, pairing.id, beds)
   notices.tell(edit db, edit tx, pairing.guest_id, :changed)
+  notices.tell_each(edit db, edit tx, turned_away, :changed)
 }
 
 export mutation decline(user: User, edit db: State, edit tx: Tx, seen: Seen<Terms>) {

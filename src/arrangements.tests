@@ -7,6 +7,7 @@ import ./notices { changed, mail_for }
 import ./plans { Plan }
 import ./review { Cover }
 import ./survey
+import ./visits { names_to_visit, tells }
 
 pub fn plan_of(resident: Resident) -> Plan { resident.client.send(Server.plans.of(resident.id)) }
 
@@ -398,6 +399,71 @@ test "a surplus that's given back to two hosts at once goes to just one" with sc
       replies =
         tasks.map_index(2, i => ann.client.post_call(Server.arrangements.give_back(promises[i], 2)))
       expect replies.count(reply => reply.status() == 200) == 1 and plan_of(ann).cover.safe == 4
+    })
+  })
+}
+
+// ## Lapses
+
+test "requests lapse when a promise or fewer beds leave the host full, and count toward the three"
+    with scenarios {
+  play(() => {
+    warden = with_four_blocks()
+    (ann, bo) = (confirmed(warden, "ann", 1, 2, 0), confirmed(warden, "bo", 1, 4, 0))
+    (gogo, zanele) = (at_door(warden, "Gogo", 1, 2, 0), confirmed(warden, "zanele", 2, 1, 4))
+    _ = (asks(ann, zanele, 2), asks(gogo, zanele, 2), asks(bo, zanele, 4))
+    accepts(zanele, bo, 3)
+    expect terms_of(ann, zanele).status is :asked and terms_of(gogo, zanele).status is :asked
+    expect names_to_visit(warden).is_empty()
+
+    accepts(zanele, ann, 1)
+    kill()
+    start([])
+    expect terms_of(gogo, zanele).status is :lapsed and names_to_visit(warden) == ["Gogo"]
+    for _ in 0..2 {
+      tells(warden, gogo)
+      zanele.change(it => it.beds = 6)
+      _ = asks(gogo, zanele, 2)
+      zanele.change(it => it.beds = 4)
+      expect terms_of(gogo, zanele).status is :lapsed and names_to_visit(warden) == ["Gogo"]
+    }
+
+    zanele.change(it => it.beds = 6)
+    expect asks(gogo, zanele, 2) fails e
+      and e.message == "They've been asked three times in the last 30 days."
+  })
+}
+
+test "a lapse is news for just the host's waiting guests, who can ask elsewhere at once"
+    with scenarios {
+  play(() => {
+    warden = with_four_blocks()
+    (ann, bo) = (confirmed(warden, "ann", 1, 2, 0), confirmed(warden, "bo", 1, 2, 0))
+    (zanele, sipho) = (confirmed(warden, "zanele", 2, 1, 3), confirmed(warden, "sipho", 3, 1, 3))
+    stays_with(bo, zanele, 2)
+    _ = (asks(ann, zanele, 1), asks(ann, sipho, 1), asks(zanele, sipho, 1))
+    expect mail_for(["ann", "bo", "zanele", "sipho"], () => zanele.change(it => it.beds = 2))
+      == [changed, "", "", ""]
+    expect plan_of(sipho).guests.map(it => it.terms.status) == [:asked, :asked]
+    expect plan_of(zanele).guests.map(it => (it.terms.status, it.contact is none))
+      == [(:accepted, false), (:lapsed, true)]
+    _ = asks(ann, at_door(warden, "lindiwe", 4, 1, 1), 1)
+  })
+}
+
+test "a request that meets the promise of the last bed is refused or lapses" with scenarios {
+  play(() => {
+    warden = with_four_blocks()
+    (ann, bo) = (at_door(warden, "ann", 1, 2, 0), at_door(warden, "bo", 1, 2, 0))
+    host = at_door(warden, "host", 2, 1, 2)
+    racing = [
+      Server.arrangements.accept(Seen.of(asks(ann, host, 2)), 2),
+      Server.arrangements.ask(bo.id, host.id, 2),
+    ]
+    simulate(only: [], () => {
+      replies = tasks.map_index(2, i => warden.post_call(racing[i]))
+      expect plan_of(bo).hosts.map(it => it.terms.status)
+        == if replies[1].status() == 200 { [Status.lapsed] } else { [] }
     })
   })
 }

@@ -184,6 +184,26 @@ pub spec fn State.may_accept(self, viewer: Viewer, key: Str, offered: Int) -> Bo
       <= host.beds + if it.status is :accepted { Int(it.beds) } else { 0 }
 }
 
+// Whether this arrangement has lapsed if it was waiting on that host and no bed is now free, and is
+// otherwise just as it was.
+pub spec fn State.lapses_if_full(
+  self,
+  earlier: State,
+  key: Str,
+  host_id: Str,
+  now: Moment,
+) -> Bool {
+  if earlier.arrangements.row(key) is some(was)
+      and was.status is :asked
+      and was.host_id == host_id
+      and @households.row(host_id) is some(host)
+      and host.beds <= (@promised.row(host_id) else 0) {
+    @arrangements.row(key) == some(Arrangement { ..was, status: :lapsed, changed_at: now })
+  } else {
+    @arrangements.row(key) == earlier.arrangements.row(key)
+  }
+}
+
 // Whether this person may give back that many beds of a promise.
 pub spec fn State.may_give_back(self, viewer: Viewer, key: Str, beds: Int) -> Bool {
   @arrangements.row(key) is some(it)

@@ -52,7 +52,8 @@ export mutation update(
 ) -> Details {
   was = profile(db, viewer(user), id).details
   details = change.over(was)
-  db.change_details(viewer(user), id, details)
+  turned_away = db.change_details(viewer(user), tx.now, id, details)
+  notices.tell_each(edit db, edit tx, turned_away, :changed)
   tell_of_change(edit db, edit tx, viewer(user), id, was, details)
   details
 }

@@ -85,7 +85,14 @@ fn State.check_apart(self, guest: Household, host: Household) {
 }
 
 // The host promises some or all of the beds that were asked for, or confirms an earlier promise.
-pub fn State.accept(edit self, viewer: Viewer, now: Moment, id: Str, offered: People) {
+// Returns the households whose requests lapse because of it.
+pub fn State.accept(
+  edit self,
+  viewer: Viewer,
+  now: Moment,
+  id: Str,
+  offered: People,
+) -> List<Text> {
   claim succeeds == (old self).may_accept(viewer, id, offered)
   claim if succeeds {
     @arrangements.row(id) is some(it)
@@ -93,6 +100,12 @@ pub fn State.accept(edit self, viewer: Viewer, now: Moment, id: Str, offered: Pe
       and not @needs_another_look(it, now)
       and @households.row(it.guest_id) is some(guest)
       and it.beds == min(offered, guest.people)
+  }
+
+  claim if succeeds and @arrangements.row(id) is some(promise) {
+    every key: Text {
+      key == id or @lapses_if_full(old self, key, promise.host_id, now)
+    }
   }
 
   arrangement = @open_arrangement(viewer, id)
@@ -117,6 +130,26 @@ pub fn State.accept(edit self, viewer: Viewer, now: Moment, id: Str, offered: Pe
     changed_at: now,
     agreed,
   })
+
+  @lapse_if_full(arrangement.host_id, now)
+}
+
+// Closes the waiting requests of a host who has no bed free, and returns their households.
+fn State.lapse_if_full(edit self, host_id: Str, now: Moment) -> List<Text> {
+  var guest_ids = List<Text>()
+  if not @is_full(host_id) { return guest_ids }
+
+  for id in @arrangements.all_with_key(it => it.waiting, host_id).keys() {
+    request = @arrangements.get(id) else panic("the index has it")
+    @arrangements.put(id, Arrangement { ..request, status: :lapsed, changed_at: now })
+    guest_ids.push(request.guest_id)
+  }
+
+  guest_ids
+}
+
+fn State.is_full(self, host_id: Str) -> Bool {
+  @households.get(host_id) is some(host) and host.beds <= @beds_promised(host_id)
 }
 
 // The host turns a request down, or takes a promise back.

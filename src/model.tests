@@ -458,3 +458,11 @@ test "the server agrees with a plain model on moves that aren't confirmed" (step
   confirming: List<Step> = [:confirm(:rightful, :bo), :confirm(:rightful, :ann)]
   compare_with_model(opening + all_told + moved_apart, steps + confirming)
 }
+
+// Gogo has promised two of her four beds, and Oupa and Bo are waiting for hers.
+test "the server agrees with a plain model on requests that lapse" (steps: [Step; 3], beds: Beds)
+    with scenarios {
+  set_time_limit(5m)
+  filling_up: List<Step> = [:offer(:rightful, :gogo, beds), :answer(:rightful, 3, :accept(1))]
+  compare_with_model(opening + all_told, filling_up + steps)
+}

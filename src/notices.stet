@@ -55,6 +55,14 @@ pub fn tell(edit db: State, edit tx: Tx, household_id: Str, notice: Notice) {
   db.add_news(tx.now, household_id, is_warning: notice is :same_cluster)
 }
 
+pub fn tell_each(edit db: State, edit tx: Tx, household_ids: [Text], notice: Notice) {
+  for id in household_ids {
+    invariant db.keeps_turns_of(old db)
+
+    tell(edit db, edit tx, id, notice)
+  }
+}
+
 // Tells both households of each of these arrangements.
 pub fn tell_both(edit db: State, edit tx: Tx, pairings: [Pairing], notice: Notice) {
   for pairing in pairings {

@@ -225,6 +225,7 @@ pub fn Model.update(edit self, who: Person, home: Home) -> Bool {
     }
   }
 
+  if home.beds != was.beds { @lapse_if_full(home.id) }
   for deal in @deals.filter(it => it.is_open() and it.involves(home.id)) {
     if home.block != was.block {
       @tell_both(deal, in_name_of: home.id, is_urgent: @is_unsafe(deal))
@@ -289,7 +290,16 @@ pub fn Model.accept(edit self, who: Person, at: Int, offered: Int) -> Bool {
 
   @deals[at] = Deal { id: deal.id, guest, host, beds, status: :accepted, day: @today }
   @tell_both(deal, in_name_of: host.id)
+  @lapse_if_full(host.id)
   true
+}
+
+fn Model.lapse_if_full(edit self, host: Str) {
+  is_full = @promised(host) == @homes[host].beds
+  for at in 0..@deals.size {
+    is_waiting = @deals[at].host.id == host and @deals[at].status is :asked
+    _ = @close(at, :lapsed, is_allowed: is_full and is_waiting)
+  }
 }
 
 pub fn Model.decline(edit self, who: Person, at: Int) -> Bool {
@@ -324,7 +334,7 @@ fn Model.close(edit self, at: Int, status: Status, is_allowed: Bool) -> Bool {
   @deals[at] = Deal { ..@deals[at], status, day: @today }
   deal = copy @deals[at]
   @tell_both(deal, in_name_of: match status {
-    :declined | :withdrawn => deal.host.id
+    :declined | :withdrawn | :lapsed => deal.host.id
     :cancelled => deal.guest.id
     else => ""
   })

@@ -86,20 +86,22 @@ test "a host who is filling up is offered just the beds that are left" {
   play(() => {
     warden = with_four_blocks()
     host = confirmed(warden, "host", 2, 1, 4)
-    for name in ["ann", "bo", "cy"] { _ = asks(at_door(warden, name, 1, 3, 0), host, 3) }
+    for name in ["ann", "bo", "cy", "di"] { _ = asks(at_door(warden, name, 1, 3, 0), host, 3) }
     tab = host.client.open_tab("/")
     tab.click("Promise 3 beds to ann")
-    tab.click("Promise 1 bed to bo")
-    expect tab.is_visible("4 of 4 beds promised")
-      and tab.is_visible("There are no beds left to promise.")
-
-    tab.click("Decline cy")
+    tab.click("Decline di")
     tab.click("Say no")
+    tab.click("Promise 1 bed to bo")
+    expect tab.is_visible("4 of 4 beds promised") and not tab.is_visible("Decline cy")
+
     tab.click("Withdraw ann")
     tab.click("Take it back")
     expect tab.is_visible("1 of 4 beds promised")
-    expect tab.texts(css(".closed small"))
-      == ["Withdrawn by the host, Mar 1, 2027", "Declined, Mar 1, 2027"]
+    expect tab.texts(css(".closed small")) == [
+      "Withdrawn by the host, Mar 1, 2027",
+      "Lapsed because the host was full, Mar 1, 2027",
+      "Declined, Mar 1, 2027",
+    ]
 
     tab.click("Change details")
     tab.type("People you could shelter", "0")

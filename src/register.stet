@@ -26,7 +26,22 @@ fn Household.new(details: Details, has_account: Bool, is_confirmed: Bool) -> Hou
 }
 
 // A resident's new name or block has to be confirmed, or they could pose as a trusted neighbour.
-pub fn State.change_details(edit self, viewer: Viewer, id: Str, details: Details) {
+// Returns the households whose requests lapse because of the change.
+pub fn State.change_details(
+  edit self,
+  viewer: Viewer,
+  now: Moment,
+  id: Str,
+  details: Details,
+) -> List<Text> {
+  claim if succeeds {
+    if (old @households).row(id)?.beds == details.beds {
+      identical(@arrangements, old @arrangements)
+    } else {
+      every key: Text { @lapses_if_full(old self, key, id, now) }
+    }
+  }
+
   was = @household_to_speak_for(viewer, id)
   Details { name, block, people, beds, .. } = details
   var household = Household { ..was, name, block, people, beds }
@@ -36,6 +51,7 @@ pub fn State.change_details(edit self, viewer: Viewer, id: Str, details: Details
   }
 
   @save_household(id, household, details)
+  if beds == was.beds { [] } else { @lapse_if_full(id, now) }
 }
 
 fn State.save_household(edit self, id: Str, household: Household, details: Details) {

@@ -246,6 +246,7 @@ fn may_change_arrangement(
     :declined | :withdrawn => is_host
     :cancelled => is_guest
     :ended => author.is_warden
+    :lapsed => is_host and earlier.status is :asked and after.is_full(arrangement.host_id)
     :left => not after.has_both_households(arrangement)
   }
 

@@ -89,6 +89,7 @@ pub type Status =
   | cancelled  // by the guest
   | ended      // by a warden
   | left       // One of the households was removed.
+  | lapsed     // The host ran out of beds before answering.
 
 pub fn Status.is_open(self) -> Bool { self is :asked | :accepted }
 

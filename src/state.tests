@@ -176,9 +176,19 @@ test "nobody asks or answers in another household's name" {
     (Status.cancelled, "ann"),
     (Status.ended, "wes"),
     (Status.left, ""),
+    (Status.lapsed, ""),
   )
   expect broken_rule(user, role, db => force(edit db, "ann", "cy", status))
     == if user == whose_word { none } else { some(rule) }
+}
+
+test "only a request lapses, and only as its host is left with no bed free" {
+  rule = "nobody asks or answers in another household's name"
+  (beds, guest) = (each(2, 3), each("bo", "ann"))
+  expect broken_rule("wes", as_warden, db => {
+    change(edit db, "gogo", it => it.beds = beds)
+    force(edit db, guest, "gogo", :lapsed, 2)
+  }) == if beds == 2 and guest == "bo" { none } else { some(rule) }
 }
 
 // Takes one bed off Gogo's promise to Ann, with any other edit of it.

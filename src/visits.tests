@@ -11,7 +11,7 @@ import ./survey { table_rows }
 
 with scenarios, test_tabs
 
-fn names_to_visit(warden: TestClient) -> List<Text> {
+pub fn names_to_visit(warden: TestClient) -> List<Text> {
   warden.send(Server.visits.list()).map(it => it.name)
 }
 
@@ -22,7 +22,7 @@ fn news_for(warden: TestClient, home: Resident) -> Seen<News> {
   )
 }
 
-fn tells(warden: TestClient, home: Resident) {
+pub fn tells(warden: TestClient, home: Resident) {
   warden.send(Server.visits.mark_told(news_for(warden, home)))
 }
 

@@ -29,6 +29,7 @@ pub table status(of: Status) -> Str {
   :cancelled => "Cancelled by the guest"
   :ended     => "Ended by a warden"
   :left      => "Ended when a household left"
+  :lapsed    => "Lapsed because the host was full"
 }
 
 pub table standing(of: Standing) -> Str {
