@@ -92,6 +92,7 @@ test "a host who is filling up is offered just the beds that are left" {
     tab.click("Decline di")
     tab.click("Say no")
     tab.click("Promise 1 bed to bo")
+    tab.click("Yes, promise")
     expect tab.is_visible("4 of 4 beds promised") and not tab.is_visible("Decline cy")
 
     tab.click("Withdraw ann")
@@ -107,6 +108,65 @@ test "a host who is filling up is offered just the beds that are left" {
     tab.type("People you could shelter", "0")
     tab.click("Save")
     expect tab.has_text(css("form"), "1 bed is promised already.")
+  })
+}
+
+test "a host is warned before a promise makes other requests lapse, and the guest is shown why" {
+  play(() => {
+    warden = with_four_blocks()
+    (host, ann) = (confirmed(warden, "host", 2, 1, 3), confirmed(warden, "ann", 1, 2, 0))
+    _ = asks(at_door(warden, "bo", 1, 3, 0), host, 3)
+    _ = (asks(ann, host, 2), asks(at_door(warden, "cy", 1, 1, 0), host, 1))
+    tab = host.client.open_tab("/")
+    tab.click("Promise 3 beds to bo")
+    expect tab.has_text(
+      css("dialog"),
+      "No bed will be left free, so 2 waiting requests will lapse.",
+    )
+    tab.press("escape")
+    expect tab.is_visible("0 of 3 beds promised")
+    tab.click("Promise 3 beds to bo")
+    tab.click("Yes, promise")
+    expect tab.is_visible("3 of 3 beds promised") and tab.count(css(".arrangement")) == 1
+
+    guest = ann.client.open_tab("/")
+    expect headline(guest) == "No place to go yet"
+    expect guest.is_visible("Lapsed because the host was full, Mar 1, 2027")
+  })
+}
+
+test "the promise of a host's last beds needs no warning if nobody else is waiting" {
+  play(() => {
+    warden = with_four_blocks()
+    host = confirmed(warden, "host", 2, 1, 3)
+    _ = asks(at_door(warden, "bo", 1, 3, 0), host, 3)
+    tab = host.client.open_tab("/")
+    tab.click("Promise 3 beds to bo")
+    expect tab.is_visible("3 of 3 beds promised")
+  })
+}
+
+test "a host is warned before fewer spare beds make a request lapse" {
+  play(() => {
+    warden = with_four_blocks()
+    (host, ann) = (confirmed(warden, "host", 2, 1, 4), at_door(warden, "ann", 1, 2, 0))
+    stays_with(at_door(warden, "bo", 1, 2, 0), host, 2)
+    _ = asks(ann, host, 2)
+    tab = host.client.open_tab("/")
+    tab.click("Change details")
+    tab.type("People you could shelter", "3")
+    tab.click("Save")
+    expect tab.is_visible("2 of 3 beds promised")
+
+    tab.click("Change details")
+    tab.type("People you could shelter", "2")
+    tab.click("Save")
+    expect tab.has_text(css("dialog"), "1 waiting request will lapse.")
+    tab.press("escape")
+    expect plan_of(ann).cover.asked == 2 and tab.value("People you could shelter") == "2"
+    tab.click("Save")
+    tab.click("Yes, save")
+    expect tab.is_visible("2 of 2 beds promised") and plan_of(ann).hosts[0].terms.status is :lapsed
   })
 }
 

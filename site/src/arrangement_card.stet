@@ -13,8 +13,8 @@ import ./settlement
 import ./wording
 
 // Which of the two households the page belongs to. A guest's has how many beds it has too many, and
-// a host's its number of free beds.
-pub type Side = guest(surplus: Int) | host(free: Int)
+// a host's its numbers of free beds and waiting requests.
+pub type Side = guest(surplus: Int) | host(free: Int, waiting: Int)
 
 pub view ArrangementCard(
   entry: Entry,
@@ -40,7 +40,7 @@ pub view ArrangementCard(
         </h3>
         <p>
           "{wording.beds(@terms.beds)} · {settlement.block_name(map, @other?.block else 0)}"
-          if side is :host(_) { " · household of {@terms.guest_people}" }
+          if side is :host(_, _) { " · household of {@terms.guest_people}" }
         </p>
       </hgroup>
       <StatusBadge entry={entry}/>
@@ -64,7 +64,7 @@ pub view ArrangementCard(
             }
             <CancelButton terms={@terms}/>
           }
-          :host(free) => <HostButtons entry={entry} free={free}/>
+          :host(free, waiting) => <HostButtons entry={entry} free={free} waiting={waiting}/>
         }
       }
       if is_warden and (@is_unsafe or not may_speak) { <EndButton terms={@terms}/> }
@@ -97,13 +97,20 @@ view Advice(concern: Concern) {
   </p>
 }
 
-view HostButtons(entry: Entry, free: Int) {
+view HostButtons(entry: Entry, free: Int, waiting: Int) {
   live terms = entry.terms
   live decision = calls.deciding_on(@terms)
   live guest = wording.party_name(@terms.guest)
   live is_request = @terms.status is :asked
   live wanted = min(@terms.beds, @terms.guest_people)
   live beds = if @is_request { min(@wanted, free) } else { @wanted }
+
+  fn promise(count: Int) {
+    (left, others) = if @is_request { (free - count, waiting - 1) } else { (free + @terms.beds - count, waiting) }
+    if left > 0 or others == 0 or await dialog.confirm("Promise your last beds to {@guest}?", detail: wording.lapse_warning(others), accept: "Yes, promise") {
+      await Server.arrangements.accept(@decision.seen, count)
+    }
+  }
 
   fn decline() {
     (question, accept) = if @is_request {
@@ -132,7 +139,7 @@ view HostButtons(entry: Entry, free: Int) {
       <button
         class="primary"
         aria-label="{label} to {@guest}"
-        on.click={await Server.arrangements.accept(@decision.seen, @beds)}
+        on.click={await promise(@beds)}
       >
         {label}
       </button>

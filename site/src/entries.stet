@@ -7,6 +7,12 @@ pub fn is_safe(entry: Entry) -> Bool {
   entry.terms.status is :accepted and not entry.concerns.has(:same_cluster)
 }
 
+pub fn count_waiting(entries: [Entry]) -> Int { entries.count(it => it.terms.status is :asked) }
+
+pub fn beds_promised(entries: [Entry]) -> Int {
+  entries.filter(it => it.terms.status is :accepted).sum(it => it.terms.beds)
+}
+
 // Adds up the safe beds in each host's block.
 pub fn safe_beds_by_block(entries: [Entry]) -> Map<Int, Int> {
   var beds = Map<Int, Int>()

@@ -6,8 +6,11 @@ import widgets/dialog
 import ../../src/account
 import ../../src/blocks { SettlementMap }
 import ../../src/households
+import ../../src/plans
 import ../../src/state { Details }
+import ./entries { beds_promised, count_waiting }
 import ./layout { Field, Shell }
+import ./wording
 
 view RegisterScreen() at "/register" in Shell {
   live map = await Server.blocks.map()
@@ -62,7 +65,15 @@ view EditScreen(id: Text) at "/households/{id}/edit" in Shell {
   live map = await Server.blocks.map()
   live me = await Server.account.me()
   live profile = await Server.households.to_edit(id)
+  live plan = await Server.plans.of(id)
   var draft = Draft.of(@profile.details)
+
+  fn agrees_to_lapses() -> Bool {
+    (promised, waiting) = (beds_promised(@plan.guests), count_waiting(@plan.guests))
+    fills_up = @draft.beds.value() == promised and @profile.details.beds != promised
+    if not fills_up or waiting == 0 { return true }
+    await dialog.confirm("Offer no more beds?", detail: wording.lapse_warning(waiting), accept: "Yes, save")
+  }
 
   fn go_back() {
     if @me.household_id == id { router.push("/") } else { router.push("/households/{id}") }
@@ -75,8 +86,10 @@ view EditScreen(id: Text) at "/households/{id}/edit" in Shell {
     edits={edit @draft}
     key={id}
     on.submit={
-      await Server.households.update(id, form)
-      go_back()
+      if await agrees_to_lapses() {
+        await Server.households.update(id, form)
+        go_back()
+      }
     }
   >
     if @profile.is_confirmed and not @me.is_warden {

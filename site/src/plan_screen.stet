@@ -7,7 +7,7 @@ import ../../src/account { Me }
 import ../../src/blocks { SettlementMap }
 import ../../src/households { Profile }
 import ../../src/plans { Plan }
-import ./entries { safe_beds_by_block }
+import ./entries { count_waiting, safe_beds_by_block }
 import ./household_forms { RemoveButton }
 import ./layout { Shell }
 import ./parts { ContactLines, PhoneLink, PrintButton }
@@ -40,7 +40,7 @@ view HouseholdScreen(id: Text) at "/households/{id}" in Shell {
 
 view PlanView(plan: Plan, map: SettlementMap, me: Me) {
   live details = plan.profile.details
-  live requests = plan.guests.count(it => it.terms.status is :asked)
+  live requests = count_waiting(plan.guests)
 
   <title>{@details.name}</title>
   <header>

@@ -4,7 +4,7 @@ import ../../src/blocks { SettlementMap }
 import ../../src/plans { Entry, Plan }
 import ../../src/review { Cover }
 import ./arrangement_card { ArrangementCard, ClosedList, Side }
-import ./entries { is_open }
+import ./entries { beds_promised, count_waiting, is_open }
 import ./suggestions { Suggestions }
 import ./wording
 
@@ -52,8 +52,8 @@ pub view AsGuest(plan: Plan, map: SettlementMap, is_warden: Bool) {
 
 pub view AsHost(plan: Plan, map: SettlementMap, is_warden: Bool) {
   live beds = plan.profile.details.beds
-  live promised = plan.guests.filter(it => it.terms.status is :accepted).sum(it => it.terms.beds)
-  live side = Side.host(@beds - @promised)
+  live promised = beds_promised(plan.guests)
+  live side = Side.host(@beds - @promised, count_waiting(plan.guests))
 
   <div class="stack" id="guests">
     <hgroup>

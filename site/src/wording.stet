@@ -15,6 +15,10 @@ pub fn unasked(count: Int) -> Text {
   if count == 0 { "No unasked beds" } else { count.with_noun("unasked bed", "unasked beds") }
 }
 
+pub fn lapse_warning(requests: Int) -> Text {
+  "No bed will be left free, so {requests.with_noun("waiting request", "waiting requests")} will lapse. They'll be told that the host was full."
+}
+
 pub fn party_name(party: Party?) -> Text { party?.name else "A household that has left" }
 
 pub fn last_confirmed(as_whom: Identity, map: SettlementMap) -> Text {
