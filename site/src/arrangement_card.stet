@@ -106,8 +106,19 @@ view HostButtons(entry: Entry, free: Int, waiting: Int) {
   live beds = if @is_request { min(@wanted, free) } else { @wanted }
 
   fn promise(count: Int) {
-    (left, others) = if @is_request { (free - count, waiting - 1) } else { (free + @terms.beds - count, waiting) }
-    if left > 0 or others == 0 or await dialog.confirm("Promise your last beds to {@guest}?", detail: wording.lapse_warning(others), accept: "Yes, promise") {
+    (left, others) = if @is_request {
+      (free - count, waiting - 1)
+    } else {
+      (free + @terms.beds - count, waiting)
+    }
+
+    if left > 0
+        or others == 0
+        or await dialog.confirm(
+          "Promise your last beds to {@guest}?",
+          detail: wording.lapse_warning(others),
+          accept: "Yes, promise",
+        ) {
       await Server.arrangements.accept(@decision.seen, count)
     }
   }
@@ -136,11 +147,7 @@ view HostButtons(entry: Entry, free: Int, waiting: Int) {
       } else {
         "Confirm {wording.beds(@beds)}"
       }
-      <button
-        class="primary"
-        aria-label="{label} to {@guest}"
-        on.click={await promise(@beds)}
-      >
+      <button class="primary" aria-label="{label} to {@guest}" on.click={await promise(@beds)}>
         {label}
       </button>
     }

@@ -72,7 +72,11 @@ view EditScreen(id: Text) at "/households/{id}/edit" in Shell {
     (promised, waiting) = (beds_promised(@plan.guests), count_waiting(@plan.guests))
     fills_up = @draft.beds.value() == promised and @profile.details.beds != promised
     if not fills_up or waiting == 0 { return true }
-    await dialog.confirm("Offer no more beds?", detail: wording.lapse_warning(waiting), accept: "Yes, save")
+    await dialog.confirm(
+      "Offer no more beds?",
+      detail: wording.lapse_warning(waiting),
+      accept: "Yes, save",
+    )
   }
 
   fn go_back() {
