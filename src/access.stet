@@ -53,6 +53,10 @@ pub fn State.beds_promised_by(self, viewer: Viewer, id: Str) -> Int {
   @beds_promised(id)
 }
 
+pub fn State.unasked_beds(self, viewer: Viewer, id: Str) -> Int {
+  @beds_unasked(id, @household(viewer, id))
+}
+
 pub fn State.is_lived_in(self, block: BlockId) -> Bool {
   @households.count_by(it => it.block, block) > 0
 }

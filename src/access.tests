@@ -205,6 +205,7 @@ fn set_up_users(name: Str) -> Customer {
     staff: [copy admin, copy warden],  // They may see every user's data.
     staff_only: [
       "/_calls/people/*",
+      "/_calls/proposals/*",
       "/_calls/survey/*",
       "/_calls/visits/*",
       "/_calls/arrangements/end",

@@ -10,6 +10,7 @@ import ./matching
 import ./notices
 import ./people
 import ./plans
+import ./proposals
 import ./reset
 import ./state { database }
 import ./survey
@@ -33,6 +34,7 @@ pub fn add(edit router: backend.Router) {
   matching.add_routes(edit router)
   people.add_routes(edit router)
   plans.add_routes(edit router)
+  proposals.add_routes(edit router)
   reset.add_routes(edit router)
   survey.add_routes(edit router)
   visits.add_routes(edit router)
