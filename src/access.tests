@@ -206,6 +206,7 @@ fn set_up_users(name: Str) -> Customer {
     staff_only: [
       "/_calls/people/*",
       "/_calls/proposals/*",
+      "/_calls/rounds/*",
       "/_calls/survey/*",
       "/_calls/visits/*",
       "/_calls/arrangements/end",

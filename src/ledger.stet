@@ -1,8 +1,7 @@
 // The changes that can be made to arrangements.
 part of state
 
-// Asks a host for beds. The id counts only this pair's arrangements, so it tells neither household
-// how many others there are.
+// Asks a host for beds.
 pub fn State.ask(
   edit self,
   viewer: Viewer,
@@ -26,6 +25,50 @@ pub fn State.ask(
     }
   }
 
+  (id, request) = @new_request(viewer, now, guest_id, host_id, beds, @clusters())
+  @arrangements.insert(id, request)
+}
+
+// A round asks only for a household without an account, and only for unasked beds. The caller
+// passes the clusters, which are slow to work out.
+pub fn State.ask_in_round(
+  edit self,
+  viewer: Viewer,
+  now: Moment,
+  guest_id: Str,
+  host_id: Str,
+  beds: People,
+  clusters: Clusters,
+) {
+  proved require @has_clusters(clusters)
+
+  guest = @household(viewer, guest_id)
+  if guest.has_account {
+    fail calls.forbidden("{guest.name} has an account, and speaks for itself.")
+  }
+
+  (id, request) = @new_request(viewer, now, guest_id, host_id, beds, clusters)
+  host = @confirmed(host_id)
+  if beds > @beds_unasked(host_id, host) {
+    fail calls.invalid("{host.name} no longer has that many unasked beds.")
+  }
+
+  @arrangements.insert(id, request)
+}
+
+// Returns a request that may be saved, with its id. That counts only this pair's arrangements, so
+// it tells neither household how many others there are.
+fn State.new_request(
+  self,
+  viewer: Viewer,
+  now: Moment,
+  guest_id: Str,
+  host_id: Str,
+  beds: People,
+  clusters: Clusters,
+) -> (Text, Arrangement) {
+  proved require @has_clusters(clusters)
+
   guest = @household_to_speak_for(viewer, guest_id)
   if not guest.is_confirmed {
     fail calls.forbidden("A warden has to confirm this household first.")
@@ -38,8 +81,7 @@ pub fn State.ask(
   if not @offers_a_bed(host_id) { fail calls.not_found("That household has no beds to offer.") }
 
   host = @confirmed(host_id)
-  @check_apart(guest, host)
-  clusters = @clusters()
+  check_apart(guest, host, clusters)
   proof @stays_add_up(guest_id, stays, clusters)
   cover = Cover(guest.people, stays, clusters)
   prove @has_cover(guest_id, cover)
@@ -51,7 +93,7 @@ pub fn State.ask(
   agreed = Circumstances(guest, host)
   request = Arrangement { guest_id, host_id, beds, status: :asked, changed_at: now, agreed }
   number = stays.count(it => it.host_id == host_id) + 1
-  @arrangements.insert("{guest_id}-{host_id}-{number}", request)
+  ("{guest_id}-{host_id}-{number}", request)
 }
 
 // This keeps one household from holding beds that others need.
@@ -76,8 +118,8 @@ fn State.confirmed(self, id: Str) -> Household {
   household
 }
 
-fn State.check_apart(self, guest: Household, host: Household) {
-  if @clusters().are_together(guest.block, host.block) {
+fn check_apart(guest: Household, host: Household, clusters: Clusters) {
+  if clusters.are_together(guest.block, host.block) {
     fail calls.invalid(
       "{guest.name} and {host.name} are in the same cluster, so one fire could reach both."
     )
@@ -111,7 +153,7 @@ pub fn State.accept(
   arrangement = @open_arrangement(viewer, id)
   @check_speaks_for(viewer, arrangement.host_id, "Only the host can answer.")
   (guest, host) = (@confirmed(arrangement.guest_id), @confirmed(arrangement.host_id))
-  @check_apart(guest, host)
+  check_apart(guest, host, @clusters())
   if offered > arrangement.beds { fail calls.invalid("That's more beds than were asked for.") }
 
   beds = min(offered, guest.people)

@@ -38,6 +38,8 @@ test "no call takes much more than the largest that the page sends" with scenari
     paths = served_routes().map(it => it.1).filter(path => path.starts_with("/_calls/"))
     body = "\{{" ".repeat(65_536)}}"
     expect paths.has("/_calls/matching/search")
-    expect paths.filter(path => warden.post(path, body).status() != 413) == []
+    expect paths.filter(path => warden.post(path, body).status() != 413) == ["/_calls/rounds/send"]
+    expect warden.post("/_calls/rounds/send", "\{{" ".repeat(8 << 20)}}").status() == 413
+    expect joined("bo").post("/_calls/rounds/send", body).status() == 403
   })
 }

@@ -12,6 +12,7 @@ import ./people
 import ./plans
 import ./proposals
 import ./reset
+import ./rounds
 import ./state { database }
 import ./survey
 import ./visits
@@ -19,11 +20,15 @@ import ./visits
 // To keep one user from filling the server, add `calls_per_tenant` (`stet doc OVERLOAD`).
 pub fn config() -> http.Config {
   http.Config {
-    // The largest call, which changes a household's details, is under 5 KB.
+    // Apart from a round, the largest call, which changes a household's details, is under 5 KB.
     max_body: 65_536,
     logged_params: ["id"],  // The log shows each mutation's id, so it mustn't be a secret.
   }
 }
+
+// A round has a line of about 120 bytes for each request, and goes in one call. This is room for
+// more lines than a proposal could be drawn up with in the time that a call has.
+const round_options = http.Options { max_body: 8 << 20 }
 
 // A file's add_routes serves its queries and mutations.
 pub fn add(edit router: backend.Router) {
@@ -36,6 +41,7 @@ pub fn add(edit router: backend.Router) {
   plans.add_routes(edit router)
   proposals.add_routes(edit router)
   reset.add_routes(edit router)
+  router.with(round_options, group => rounds.add_routes(edit group))
   survey.add_routes(edit router)
   visits.add_routes(edit router)
   backend.add_sign_out(edit router, database)

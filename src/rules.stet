@@ -99,12 +99,10 @@ pub State is saved_state.Stored {
     proved require kept_word
 
     // A later link or move may put an open arrangement within one cluster, and it's then flagged.
-    only_apart = arrangements.all_changes(before.arrangements, (_, was, became) => {
-      arrangement = became else return true
-      not arrangement.status.is_open()
-        or after.could_be_matched(arrangement)
-        or (was is some(earlier) and is_given_back(earlier, arrangement))
-    })
+    only_apart = arrangements.all_changes(
+      before.arrangements,
+      (_, was, became) => not is_match(was, became),
+    ) or all_matches_allowed(before, after)
 
     kept_apart =
       tx.keeps_rule("only confirmed households in different clusters are matched", only_apart)
@@ -271,10 +269,26 @@ fn State.has_both_households(self, arrangement: Arrangement) -> Bool {
   @households.has(arrangement.guest_id) and @households.has(arrangement.host_id)
 }
 
-fn State.could_be_matched(self, arrangement: Arrangement) -> Bool {
+// Whether a change makes a request, or makes or renews a promise.
+fn is_match(was: Arrangement?, became: Arrangement?) -> Bool {
+  arrangement = became else return false
+  arrangement.status.is_open()
+    and not (was is some(earlier) and is_given_back(earlier, arrangement))
+}
+
+// The clusters are slow to work out, so that's done once however many requests a round makes.
+fn all_matches_allowed(before: State, after: State) -> Bool {
+  clusters = after.clusters()
+  after.arrangements.all_changes(before.arrangements, (_, was, became) => {
+    arrangement = became else return true
+    not is_match(was, became) or after.could_be_matched(arrangement, clusters)
+  })
+}
+
+fn State.could_be_matched(self, arrangement: Arrangement, clusters: Clusters) -> Bool {
   guest = @households.get(arrangement.guest_id) else return false
   host = @households.get(arrangement.host_id) else return false
-  guest.is_confirmed and host.is_confirmed and not @clusters().are_together(guest.block, host.block)
+  guest.is_confirmed and host.is_confirmed and not clusters.are_together(guest.block, host.block)
 }
 
 fn still_fits(before: State, after: State, host_id: Str) -> Bool {
