@@ -163,10 +163,12 @@ fn Packing.take_hosts_for(self, guest: Int, edit untried: Map<Int, List<Int>>) -
 // The mover at this position goes to the host, and each one before it takes the beds that are
 // freed.
 fn Packing.move_along(edit self, movers: [Mover], at: Int, host: Int, beds: Int) {
-  @lodge(movers[at].guest, host, beds)
-  if movers[at].leaves is some((vacated, next)) {
-    @lodge(movers[at].guest, vacated, -beds)
-    @move_along(movers, next, vacated, beds)
+  var next: (Int, Int)? = (host, at)
+  while next is some((to, position)) {
+    mover = movers[position]
+    @lodge(mover.guest, to, beds)
+    if mover.leaves is some((vacated, _)) { @lodge(mover.guest, vacated, -beds) }
+    next = mover.leaves
   }
 }
 
