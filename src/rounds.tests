@@ -1,6 +1,7 @@
 import calls { Seen }
 import tasks
-import server/scenarios { TestClient, kill, start }
+import test_tabs { BrowserTab, css }
+import server/scenarios { TestClient, kill, start, wait }
 import ./account { signed_in }
 import ./arrangements { asks, plan_of, terms_of }
 import ./blocks { with_four_blocks }
@@ -12,7 +13,7 @@ import ./survey
 import ./visits { names_to_visit }
 import ./people
 
-with scenarios
+with scenarios, test_tabs
 
 pub fn proposed(warden: TestClient) -> List<Request> {
   warden.send(Server.proposals.draw_up()).lines
@@ -144,5 +145,102 @@ test "a round is saved once and whole, even if the server crashes or its disk fa
     kill()
     start([])
     expect waiting(warden) == ["Gogo Oupa 2", "Oupa Gogo 1"]
+  })
+}
+
+// ## The page
+
+// The rows of the table in this section, with a bar between their cells.
+fn rows_in(tab: BrowserTab, section: Str, width: Size) -> List<Text> {
+  tab.texts(css(".{section} tbody td, .{section} tbody th"))
+    .chunks(width)
+    .map(cells => cells.join(" | "))
+}
+
+test "a warden opens a proposal from the overview, and sends it once whatever the network does" {
+  play(() => {
+    warden = with_four_blocks()
+    _ = with_two_to_match(warden)
+    tab = warden.open_tab("/overview")
+    tab.click("Matching round")
+    expect rows_in(tab, "proposed", 6) == [
+      "Gogo | Taps | sipho | Clinic | 2 | Include",
+      "Themba | Clinic | zanele | Church | 2 | Include",
+    ]
+    expect tab.texts(css(".stats dd")) == ["4", "0"] and tab.is_visible("Nobody is left short.")
+    expect waiting(warden) == []
+
+    tab.set_network(each(:ok, :lost_request(1), :lost_reply(1), :repeat(5s)))
+    tab.click("Send 2 requests")
+    wait(45s)
+    expect tab.is_visible("Sent 2 requests.")
+      and waiting(warden) == ["Gogo sipho 2", "Themba zanele 2"]
+    tab.click("New proposal")
+    wait(10s)
+    expect tab.is_visible("There's no request to propose.") and tab.is_disabled("Send 0 requests")
+  })
+}
+
+test "a proposal stays as it was shown, and the warden is told which lines were skipped" {
+  play(() => {
+    warden = with_four_blocks()
+    Neighbours { ann, sipho, .. } = with_two_to_match(warden)
+    tab = warden.open_tab("/round")
+    is_linked = each(false, true)
+    if is_linked { _ = warden.send(Server.blocks.link(2, 3)) } else { _ = asks(ann, sipho, 1) }
+    wait(15s)
+    tab.click("Send 2 requests")
+    expect tab.is_visible("Sent 1 request. Skipped 1, and asked nothing in their place.")
+    if is_linked {
+      expect rows_in(tab, "skipped", 6) == [
+        "Themba | Clinic | zanele | Church | 2 | Themba and zanele are in the same cluster, so one fire could reach both.",
+      ]
+      expect waiting(warden) == ["Gogo sipho 2"]
+    } else {
+      expect rows_in(tab, "skipped", 6)
+        == ["Gogo | Taps | sipho | Clinic | 2 | sipho no longer has that many unasked beds."]
+      expect waiting(warden) == ["Themba zanele 2", "ann sipho 1"]
+    }
+  })
+}
+
+test "a household that's left out isn't asked for" {
+  play(() => {
+    warden = with_four_blocks()
+    _ = with_two_to_match(warden)
+    tab = warden.open_tab("/round")
+    for name in ["Themba", "Gogo", "Themba"] { tab.click("Include {name}") }
+    expect tab.is_visible("With 1 household left out, this asks for 2 beds.")
+    tab.click("Send 1 request")
+    expect tab.is_visible("Sent 1 request.") and waiting(warden) == ["Themba zanele 2"]
+  })
+}
+
+test "a split household is left out whole, and those left short are listed with their clusters" {
+  play(() => {
+    warden = with_four_blocks()
+    _ = warden.send(Server.blocks.link(1, 2))
+    for (name, block, people, beds) in [("Gogo", 2, 9, 0), ("Oupa", 1, 5, 0), ("Themba", 3, 4, 0)] {
+      _ = at_door(warden, name, block, people, beds)
+    }
+
+    _ = (confirmed(warden, "zanele", 3, 1, 3), confirmed(warden, "sipho", 3, 1, 2))
+    tab = warden.open_tab("/round")
+    expect tab.texts(css(".stats dd")) == ["5", "13"]
+    expect tab.texts(css(".short .list div, .short .list strong"))
+      == ["Taps cluster", "9 beds short", "Clinic cluster", "4 beds short"]
+    expect rows_in(tab, "short", 4)
+      == ["Gogo | Church | Taps | 4", "Oupa | Taps | Taps | 5", "Themba | Clinic | Clinic | 4"]
+    expect tab.is_visible("Send 2 requests")
+    tab.click(css(".proposed tbody tr:first-child input"))
+    expect tab.count(css(".proposed tbody input:checked")) == 0
+      and tab.is_disabled("Send 0 requests")
+  })
+}
+
+test "a resident who opens the round's address is shown nothing of it" {
+  play(() => {
+    tab = with_two_to_match(with_four_blocks()).ann.client.open_tab("/round")
+    expect tab.count(css(".alert.danger")) == 1 and not tab.has_text(css("main"), "Gogo")
   })
 }

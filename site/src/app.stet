@@ -12,6 +12,7 @@ import ./people_screen
 import ./plan_screen
 import ./reset_screens
 import ./roll_call_screen
+import ./round_screen
 import ./visits_screen
 import ./welcome { Welcome }
 

@@ -23,6 +23,7 @@ view OverviewScreen() at "/overview" in Shell {
   <title>"Overview"</title>
   <header>
     <h1>"Who has a bed?"</h1>
+    <a class="button" href="/round"><Icon name={icons.handshake}/>"Matching round"</a>
     <a class="button" href="/households/new"><Icon name={icons.plus}/>"Register a household"</a>
   </header>
   if @map.blocks.is_empty() {

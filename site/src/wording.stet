@@ -8,6 +8,7 @@ import ./settlement
 
 pub fn people(count: Int) -> Text { count.with_noun("person", "people") }
 pub fn beds(count: Int) -> Text { count.with_noun("bed", "beds") }
+pub fn requests(count: Int) -> Text { count.with_noun("request", "requests") }
 
 pub fn surplus(count: Int) -> Text { "{beds(count)} too many" }
 
@@ -15,8 +16,8 @@ pub fn unasked(count: Int) -> Text {
   if count == 0 { "No unasked beds" } else { count.with_noun("unasked bed", "unasked beds") }
 }
 
-pub fn lapse_warning(requests: Int) -> Text {
-  "No bed will be left free, so {requests.with_noun("waiting request", "waiting requests")} will lapse. They'll be told that the host was full."
+pub fn lapse_warning(count: Int) -> Text {
+  "No bed will be left free, so {count.with_noun("waiting request", "waiting requests")} will lapse. They'll be told that the host was full."
 }
 
 pub fn party_name(party: Party?) -> Text { party?.name else "A household that has left" }
