@@ -48,9 +48,9 @@ test "a large household is split between hosts, and each person is drawn as they
     expect [".figures span", ".figures .safe", ".figures .asked"].map(it => tab.count(css(it)))
       == [7, 2, 1]
     expect tab.texts(css(".suggestions small")) == [
-      "Field · Room for everyone · 4 unasked beds",
-      "Field · Room for 3 of 4 · 3 unasked beds",
-      "Field · Room for 2 of 4 · 2 unasked beds",
+      "Field · Room for everyone", "4 unasked beds",
+      "Field · Room for 3 of 4", "3 unasked beds",
+      "Field · Room for 2 of 4", "2 unasked beds",
     ]
     tab.click("See more of the 4 hosts")
     tab.type("Find a host by name", "g".repeat(61))
@@ -70,8 +70,8 @@ test "a suggestion's button asks for the unasked beds, and the rest can still be
     _ = (asks(ann, zanele, 4), asks(ann, sipho, 2))
     tab = bo.client.open_tab("/")
     expect tab.texts(css(".suggestions small")) == [
-      "Clinic · Room for 3 of 4 · 1 unasked bed",
-      "Church · Room for everyone · No unasked beds",
+      "Clinic · Room for 3 of 4", "1 unasked bed",
+      "Church · Room for everyone", "No unasked beds",
     ]
     expect tab.texts(css(".suggestions button"))
       == ["Ask for 3 beds anyway", "Ask for 1 bed", "Ask for 4 beds"]

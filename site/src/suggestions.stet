@@ -70,8 +70,8 @@ view SuggestionRow(
       <small>
         "{settlement.block_name(map, host.block)} · "
         if host.beds >= needed { "Room for everyone" } else { "Room for {host.beds} of {needed}" }
-        " · {wording.unasked(host.unasked)}"
       </small>
+      <small>{wording.unasked(host.unasked)}</small>
       if may_ask and @wanted < host.beds {
         <button
           class="link small"
