@@ -11,11 +11,14 @@ import ./main { play }
 import ./matching
 import ./people { invited }
 import ./plain_model { Deal, Home, Model, Person }
+import ./placing { Request }
 import ./plans { ContactDetails, Entry }
 import ./review { Concern }
+import ./rounds { proposed }
 import ./state { Details }
 import ./survey { Tally }
 import ./visits { News }
+import ./proposals
 
 // Ann and Bo are residents, and Wes is a warden with a household of his own. The other two
 // households have no account.
@@ -52,6 +55,7 @@ type Step =
   | remove(Actor, Slot)
   | ask(Actor, Slot, Slot, Count)
   | answer(Actor, Pick, Answer)
+  | round(Actor, looks_first: Bool)
   | mark_told(Actor, Slot, looks_first: Bool)
   | wait(Wait)
 
@@ -64,6 +68,7 @@ data Game {
   last_known: List<Home>,
   last_sender: Int = 0,
   news_shown: Map<Text, Int> = Map(),
+  requests_shown: List<Request> = [],
   model: Model = Model {},
 }
 
@@ -161,6 +166,7 @@ fn Game.take_step(edit self, step: Step) {
     }
     :ask(actor, guest, host, beds) => @ask(actor, @home(guest).id, @home(host).id, beds)
     :answer(actor, pick, answer) => @answer(actor, pick, answer)
+    :round(actor, looks_first) => @send_round(actor, looks_first)
     :mark_told(actor, slot, looks_first) => @mark_told(actor, @home(slot).id, looks_first)
     :wait(time) => {
       kill()
@@ -203,6 +209,29 @@ fn Game.ask(edit self, actor: Actor, guest_id: Text, host_id: Text, beds: Int) {
   ids = @warden().send(Server.survey.all_arrangements()).map(it => copy it.terms.id)
   [id] = ids.filter(id => not @model.deals.any(it => it.id == id)) else panic("it adds just one")
   @model.deals[@model.deals.size - 1].id = id
+}
+
+fn Game.send_round(edit self, actor: Actor, looks_first: Bool) {
+  if looks_first { @requests_shown = proposed(@warden()) }
+  (who, call) = (@who(actor), Server.rounds.send(@requests_shown))
+  if not @people[who].is_warden {
+    expect not @is_accepted(who, call)
+    return
+  }
+
+  @last_sender = who
+  skipped = @clients[who].send(call).map(it => it.position)
+  saved = @warden().send(Server.survey.all_arrangements()).map(it => copy it.terms)
+  for position, request in copy @requests_shown {
+    Request { guest_id, host_id, beds } = request
+    expect @model.ask_in_round(guest_id, host_id, beds) != skipped.has(position)
+    if skipped.has(position) { continue }
+
+    [terms] = saved.filter(
+      it => it.status is :asked and it.guest?.id == guest_id and it.host?.id == host_id
+    ) else panic("just one is waiting")
+    @model.deals[@model.deals.size - 1].id = terms.id
+  }
 }
 
 fn Game.answer(edit self, actor: Actor, pick: Pick, answer: Answer) {
@@ -348,6 +377,21 @@ fn Game.compare_visits(self) {
   }
 }
 
+// Every line has to be one that the model would send, and together they place as many as it could.
+fn Game.compare_proposal(self) {
+  (proposal, ids) = (@warden().send(Server.proposals.draw_up()), @model.homes.keys())
+  var later = copy @model
+  for line in proposal.lines {
+    expect later.ask_in_round(line.guest.id, line.host.id, line.beds)
+  }
+
+  pairs = ids.flat_map(guest => ids.map(host => (copy guest, copy host)))
+  expect proposal.placed == proposal.lines.sum(it => Int(it.beds))
+  expect proposal.placed == @model.most_placed(pairs)
+  expect proposal.short.map(it => (it.household.id, it.people)).sorted()
+    == ids.map(id => (id, later.need_in_round(id))).filter(it => it.1 > 0).sorted()
+}
+
 fn Game.compare_roll_call(self, block: Int) {
   roll = @warden().send(Server.survey.roll_call(block))
   at_risk = @model.homes.values()
@@ -387,6 +431,7 @@ fn compare_with_model(set_up: [Step], steps: [Step]) {
       for home in game.model.homes.values() { game.compare_plan(home) }
       game.compare_survey()
       game.compare_visits()
+      game.compare_proposal()
       game.compare_roll_call(1 + number % 4)
     }
   })
@@ -465,4 +510,18 @@ test "the server agrees with a plain model on requests that lapse" (steps: [Step
   set_time_limit(5m)
   filling_up: List<Step> = [:offer(:rightful, :gogo, beds), :answer(:rightful, 3, :accept(1))]
   compare_with_model(opening + all_told, filling_up + steps)
+}
+
+// A round is sent and its requests are cancelled, which leaves the same lines to be sent again once
+// the random steps have changed what's allowed.
+const round_undone: List<Step> = [
+  :resize(:rightful, :oupa, 4), :round(:rightful, true), :answer(:rightful, 0, :cancel),
+  :answer(:rightful, 1, :cancel),
+]
+
+test "the server agrees with a plain model on a round that's out of date" (steps: [Step; 4])
+    with scenarios {
+  set_time_limit(5m)
+  sending: List<Step> = [:round(:rightful, false), :round(:rightful, true)]
+  compare_with_model(opening + round_undone, steps + sending)
 }

@@ -121,6 +121,26 @@ pub fn Model.room(self, guest_id: Str, host_id: Str) -> Int {
   min(host.beds - @promised(host_id), @cover(guest).without)
 }
 
+// How many people a round could ask for in this household's name.
+pub fn Model.need_in_round(self, id: Str) -> Int {
+  home = @homes.get(id) else return 0
+  if home.is_confirmed and not home.has_account { @cover(home).without } else { 0 }
+}
+
+// The most people that a round could place, by trying every number of beds for each of these pairs.
+pub fn Model.most_placed(self, pairs: [(Text, Text)]) -> Int {
+  max_depth 100
+
+  (guest, host) = pairs.first() else return 0
+  var most = @most_placed(pairs[1..])
+  for beds in 1..=4 {
+    var later = copy self
+    if later.ask_in_round(guest, host, beds) { most = max(most, beds + later.most_placed(pairs[1..])) }
+  }
+
+  most
+}
+
 pub fn Model.shown_deals(self) -> List<Deal> {
   @deals.filter(it => it.is_open() or @today - it.day < 30).sorted_by(it => it.id[..])
 }
@@ -275,6 +295,11 @@ pub fn Model.ask(edit self, who: Person, guest: Str, host: Str, beds: Int) -> Bo
 
   @tell_both(copy @deals[@deals.size - 1], in_name_of: guest)
   true
+}
+
+pub fn Model.ask_in_round(edit self, guest: Str, host: Str, beds: Int) -> Bool {
+  if beds > min(@need_in_round(guest), @unasked(host)) { return false }
+  @ask(Person { id: "any warden", is_warden: true }, guest, host, beds)
 }
 
 pub fn Model.accept(edit self, who: Person, at: Int, offered: Int) -> Bool {
