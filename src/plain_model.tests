@@ -135,7 +135,9 @@ pub fn Model.most_placed(self, pairs: [(Text, Text)]) -> Int {
   var most = @most_placed(pairs[1..])
   for beds in 1..=4 {
     var later = copy self
-    if later.ask_in_round(guest, host, beds) { most = max(most, beds + later.most_placed(pairs[1..])) }
+    if later.ask_in_round(guest, host, beds) {
+      most = max(most, beds + later.most_placed(pairs[1..]))
+    }
   }
 
   most

@@ -272,3 +272,22 @@ test "no host has promised more beds than they have" {
   expect broken_rule("wes", as_warden, db => change(edit db, "gogo", it => it.beds = 2)) is none
   expect broken_rule("wes", as_warden, db => change(edit db, "gogo", it => it.beds = 1)) == rule
 }
+
+// No change leaves such a request any more, but an earlier release may have saved one.
+test "a request that's already waiting on a full host lapses at its next promise, and no sooner" {
+  var db = sample_state()
+  change(edit db, "gogo", it => it.beds = 2)
+  (warden, now) = (Viewer { id: "wes", is_warden: true }, Moment.epoch())
+  details = Details {
+    name: "Gogo",
+    block: 3,
+    people: 3,
+    beds: 2,
+    door: "Red",
+    phone: "",
+    needs: "",
+  }
+
+  expect db.change_details(warden, now, "gogo", details) == []
+  expect db.accept(warden, now, "ann-gogo", 2) == ["bo"]
+}

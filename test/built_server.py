@@ -32,6 +32,13 @@ class Client:
         return result
 
 
+def requests_in(proposal):
+    return [
+        dict(guest_id=line["guest"]["id"], host_id=line["host"]["id"], beds=line["beds"])
+        for line in proposal["lines"]
+    ]
+
+
 def sign_in():
     for _ in range(300):
         try:

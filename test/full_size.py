@@ -69,6 +69,14 @@ def check(warden):
     warden.timed("blocks/unlink", **across)
     assert warden.timed("survey/overview")["to_visit"]["total"] == 2 * pairs
 
+    # Each host is four people too, and has two beds left. One has five, since three were given back.
+    proposal = warden.timed("proposals/draw_up")
+    assert proposal["placed"] == 2 * pairs + 3
+    assert warden.timed("rounds/send", requests=built_server.requests_in(proposal)) == []
+    was = warden.call("households/to_edit", id=host)["details"]
+    warden.timed("households/update", id=host, change=dict(was=was, now=dict(was, beds=1)))
+    assert {entry["terms"]["status"] for entry in warden.call("plans/of", id=host)["guests"]} == {"accepted", "lapsed"}
+
 
 with built_server.running() as client:
     check(client)
