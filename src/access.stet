@@ -54,6 +54,9 @@ pub fn State.beds_promised_by(self, viewer: Viewer, id: Str) -> Int {
 }
 
 pub fn State.unasked_beds(self, viewer: Viewer, id: Str) -> Int {
+  claim succeeds == (@households.row(id) is not none and (viewer.is_warden or id == viewer.id))
+  claim if succeeds { result == @unasked_beds_of(id) }
+
   @beds_unasked(id, @household(viewer, id))
 }
 

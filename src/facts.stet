@@ -40,6 +40,21 @@ pub spec fn State.could_reach(self, fire: BlockId, household: Household) -> Bool
     or (@former_block(household) is some(block) and @is_connected(fire, block))
 }
 
+// Whether the blocks that wardens last confirmed for its two households are on the map, in one
+// cluster.
+pub spec fn State.was_confirmed_together(self, it: Arrangement) -> Bool {
+  @confirmed_block(it.guest_id) is some(one)
+    and @confirmed_block(it.host_id) is some(other)
+    and @blocks.row(one) is not none
+    and @blocks.row(other) is not none
+    and @is_connected(one, other)
+}
+
+spec fn State.confirmed_block(self, id: Str) -> BlockId? {
+  household = @households.row(id) else return none
+  if household.is_confirmed { some(household.block) } else { household.last_confirmed?.block }
+}
+
 // Whether this arrangement is open, and one fire could reach both of its households.
 pub spec fn State.is_unsafe(self, key: Str) -> Bool {
   @arrangements.row(key) is some(it)
@@ -169,6 +184,15 @@ pub spec fn State.unasked_room_for(self, guest_id: Str, host_id: Str, now: Momen
   min(@room_for(guest_id, host_id, now), @unasked_beds_of(host_id))
 }
 
+// How many people a round may ask for in this household's name.
+pub spec fn State.need_in_round(self, id: Str) -> Int {
+  if @households.row(id) is some(it) and it.is_confirmed and not it.has_account {
+    max(0, it.people - @safe_beds_of(id) - @requested_beds_of(id))
+  } else {
+    0
+  }
+}
+
 // Whether this person may promise that many beds, or all that the guests now need if that's fewer.
 pub spec fn State.may_accept(self, viewer: Viewer, key: Str, offered: Int) -> Bool {
   @arrangements.row(key) is some(it)
@@ -228,6 +252,10 @@ pub spec fn State.is_left_alone(self, guest_id: Str, host_id: Str, now: Moment) 
   theirs.count(((_, it)) => it.status is :asked) > 0
     or recent.count(((_, it)) => it.status is :declined | :withdrawn) > 0
     or recent.size >= 3
+}
+
+pub spec fn State.differs_only_in_arrangements(self, earlier: State) -> Bool {
+  identical(self, State { ..earlier, arrangements: @arrangements })
 }
 
 // ## Visits

@@ -41,6 +41,19 @@ pub fn State.ask_in_round(
   clusters: Clusters,
 ) {
   proved require @has_clusters(clusters)
+  claim succeeds
+    == (viewer.is_warden
+      and (old @households).row(guest_id)?.has_account == false
+      and beds <= (old self).unasked_room_for(guest_id, host_id, now))
+  claim if fails { identical(self, old self) }
+  claim if succeeds {
+    any key: Text {
+      (old @arrangements).row(key) is none
+        and @arrangements.differs_only_at(old @arrangements, key)
+        and @arrangements.row(key) is some(it)
+        and (it.guest_id, it.host_id, it.beds, it.status) == (guest_id, host_id, beds, :asked)
+    }
+  }
 
   guest = @household(viewer, guest_id)
   if guest.has_account {
@@ -84,7 +97,6 @@ fn State.new_request(
   check_apart(guest, host, clusters)
   proof @stays_add_up(guest_id, stays, clusters)
   cover = Cover(guest.people, stays, clusters)
-  prove @has_cover(guest_id, cover)
   check_needed(guest, cover, beds)
   if beds > host.beds - @beds_promised(host_id) {
     fail calls.invalid("{host.name} doesn't have room for that many.")
@@ -178,11 +190,23 @@ pub fn State.accept(
 
 // Closes the waiting requests of a host who has no bed free, and returns their households.
 fn State.lapse_if_full(edit self, host_id: Str, now: Moment) -> List<Text> {
+  claim every key: Text { @lapses_if_full(old self, key, host_id, now) }
+
   var guest_ids = List<Text>()
   if not @is_full(host_id) { return guest_ids }
 
-  for id in @arrangements.all_with_key(it => it.waiting, host_id).keys() {
+  ids = @arrangements.all_with_key(it => it.waiting, host_id).keys()
+  for done, id in ids {
+    invariant every key: Text {
+      if ids[..done].has(key) {
+        @lapses_if_full(old self, key, host_id, now)
+      } else {
+        @arrangements.row(key) == (old @arrangements).row(key)
+      }
+    }
+
     request = @arrangements.get(id) else panic("the index has it")
+    if request.status is not :asked { panic("the index has only waiting requests") }
     @arrangements.put(id, Arrangement { ..request, status: :lapsed, changed_at: now })
     guest_ids.push(request.guest_id)
   }

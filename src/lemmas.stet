@@ -63,7 +63,6 @@ pub proof fn State.shows_same_hosts(self, other: State, viewer: Viewer, id: Str)
   prove every key in other.ids_on_offer() { @ids_on_offer().has(key) }
   same_members_sorted(@ids_on_offer(), other.ids_on_offer(), (a, b) => a < b)
   prove every key in @ids_on_offer() { identical(@households.row(key), other.households.row(key)) }
-  prove every key in @ids_on_offer() { identical(@candidate(key), other.candidate(key)) }
 }
 
 // Whether these are just the arrangements in which that household is the guest.
@@ -75,6 +74,27 @@ pub proof fn State.stays_add_up(self, id: Str, stays: [Pairing], clusters: Clust
   require @are_stays_of(id, stays), @has_clusters(clusters)
   claim stays.sum(it => review.safe_beds(it, clusters)) == @safe_beds_of(id)
   claim stays.sum(it => review.requested_beds(it, clusters)) == @requested_beds_of(id)
+
+  prove every row in @arrangements.entries() {
+    if @households.row(row.1.guest_id) is some(guest)
+        and @households.row(row.1.host_id) is some(host) {
+      review.shares_cluster(@pair_up(row.0, row.1), clusters) == @share_a_fire(guest, host)
+    }
+  }
+
+  spec rows = @arrangements.entries()
+  prove stays.sum(it => review.safe_beds(it, clusters)) == rows.sum(row => if row.1.guest_id == id {
+    review.safe_beds(@pair_up(row.0, row.1), clusters)
+  } else {
+    0
+  })
+
+  prove stays.sum(it => review.requested_beds(it, clusters))
+    == rows.sum(row => if row.1.guest_id == id {
+      review.requested_beds(@pair_up(row.0, row.1), clusters)
+    } else {
+      0
+    })
 }
 
 pub proof fn State.stays_tell_whom_to_leave(

@@ -42,6 +42,16 @@ pub fn State.change_details(
     }
   }
 
+  // The harm: nothing that a resident says makes a bed safe that wasn't where wardens last saw
+  // them.
+  claim if succeeds and not viewer.is_warden {
+    every key: Text {
+      if @arrangements.row(key) is some(it) and (old self).was_confirmed_together(it) {
+        not @is_safe(it)
+      }
+    }
+  }
+
   was = @household_to_speak_for(viewer, id)
   Details { name, block, people, beds, .. } = details
   var household = Household { ..was, name, block, people, beds }

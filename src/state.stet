@@ -121,6 +121,10 @@ fn Arrangement.involves(self, household_id: Str) -> Bool {
   @guest_id == household_id or @host_id == household_id
 }
 
+spec fn Arrangement.waits_on(self, host_id: Str) -> Bool {
+  @host_id == host_id and @status is :asked
+}
+
 // The first two are by the id of either household, and `waiting` is by the host's.
 pub data ArrangementIndexes {
   household: store.Index<Text>,
@@ -178,8 +182,34 @@ fn State.beds_promised(self, host_id: Str) -> Int { @promised.get(host_id) else 
 
 // The free beds that no waiting request has asked for.
 fn State.beds_unasked(self, host_id: Str, host: Household) -> Int {
-  requests = @arrangements.all_with_key(it => it.waiting, host_id).values()
-  max(0, host.beds - @beds_promised(host_id) - requests.sum(it => Int(it.beds)))
+  max(0, host.beds - @beds_promised(host_id) - @beds_waited_for(host_id))
+}
+
+fn State.beds_waited_for(self, host_id: Str) -> Int {
+  claim result == @beds_asked_of(host_id)
+
+  @waiting_ids(host_id).sum(id => Int(@arrangements.get(id)?.beds else panic("the index has it")))
+}
+
+// The index finds just the rows that a walk of the whole table would, and in the same order.
+fn State.waiting_ids(self, host_id: Str) -> List<Text> {
+  spec in_table = @arrangements.entries().filter(row => row.1.waits_on(host_id)).map(row => row.0)
+  claim identical(result, in_table)
+
+  ids = @arrangements.all_with_key(it => it.waiting, host_id).keys()
+  prove every key in ids { @arrangements.row(key) is some(it) and it.waits_on(host_id) }
+  prove every key in ids {
+    any row in @arrangements.entries() { row.0 == key and row.1.waits_on(host_id) }
+  }
+
+  prove every row in @arrangements.entries() {
+    if row.1.waits_on(host_id) { in_table.has(row.0) }
+  }
+
+  prove every key in ids { in_table.has(key) }
+  prove every key in in_table { ids.has(key) }
+  proof same_members_sorted(ids, in_table, (a, b) => a < b)
+  ids
 }
 
 pub const database = saved_state.Database<State>.new()
