@@ -244,3 +244,16 @@ test "a resident who opens the round's address is shown nothing of it" {
     expect tab.count(css(".alert.danger")) == 1 and not tab.has_text(css("main"), "Gogo")
   })
 }
+
+test "one press sends a proposal for 1,200 households" {
+  set_time_limit(5m)
+  play(() => {
+    warden = with_four_blocks()
+    for n in 0..1200 { _ = at_door(warden, "Home {n}", 1 + n % 4, 1 + n % 5, n % 7) }
+    (count, tab) =
+      (proposed(warden).size.with_noun("request", "requests"), warden.open_tab("/round"))
+    expect tab.texts(css(".stats dd")) == ["3594", "6"]
+    tab.click("Send {count}")
+    expect tab.is_visible("Sent {count}.")
+  })
+}
