@@ -44,7 +44,7 @@
 - Any other cluster is far enough, and a household may be split between hosts. First come those with unasked beds for the most of its people who need one, then those with room for the most, and then the nearest.
 - A host's unasked beds are its free beds less those in all its waiting requests, even flagged ones, and never below 0.
 - A request holds no beds, so beds that others have asked for can still be asked for. Whoever the host accepts first gets them.
-- When a promise, even one that's confirmed again, or a change of spare beds leaves a host with no bed free, its waiting requests lapse. Its page warns of that first. Each is closed, says that the host was full, and is news of a change for its guest. A lapse isn't a no.
+- When a promise, even one that's confirmed again, or a change of spare beds leaves a host with no bed free, its waiting requests lapse. Its page warns of that first, if it knows of any. Each is closed, says that the host was full, and is news of a change for its guest. A lapse isn't a no.
 - A household can ask only for the people who have no safe bed and aren't in another request. There's no limit on how many hosts it asks.
 - A host can't lower their spare beds below what they've promised. They have to withdraw a promise first.
 - A host who declines or withdraws can't be asked by that household for 30 days, and nor can one whom it has asked three times in that while. A request counts whatever became of it, even if the host said yes or it lapsed, and from when it last changed. A closed arrangement is shown for as long, and is kept for good.
@@ -69,6 +69,6 @@
 - A proposal is for every confirmed household without an account that has people with no safe bed or request. Looking at one saves nothing and tells nobody, and the same data gives the same one.
 - Each line is a request that a warden could make by hand, of a host with or without an account. Together they stay within each host's unasked beds and each household's need.
 - No household is split if one host that it may ask could take all its placed people without moving anyone else. One that isn't split has no nearer such host.
-- Larger households are placed first, so where beds are too few, the smaller ones tend to be left short. Those left short are listed, with a total for each cluster that has any.
+- Households that one host can take are placed first, the largest first, and the rest are then split over what's left, in the same order. Where beds are too few, that decides who is left short, and their needs don't. They're listed, with a total for each cluster that has any.
 - A proposal stays on the screen as it was drawn up, whatever changes meanwhile. Leaving a household out drops all its lines, and gives its beds to nobody else.
 - Each line that's sent becomes an ordinary request in its household's name, with the usual news for the host. They're taken in the proposal's order. One that's no longer allowed, or no longer fits the host's unasked beds, is skipped whole and shown with the reason. Nothing is asked in its place.
