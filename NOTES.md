@@ -1,8 +1,8 @@
 # Notes
 
 ## Open questions
-- **Should requests that were already waiting on a full host lapse when this release starts?** They don't, since only a promise or a change of spare beds makes one lapse. They wait until they're closed by hand, or until that host next promises, confirms a promise or changes its beds and is left full. Meanwhile their people count as asked for, so a round leaves them out.
-- **Should a block be removable while it's someone's last confirmed block?** It is, once nobody says that they live there. The mover is then judged by its new block alone, so its beds can count as safe before a warden has confirmed the move.
+- **Should a promise be put back while its households share a cluster, or while one waits to be confirmed again?** It's refused, since rules 2 and 9 let no promise be made then. A warden who mends the link or confirms the household within the 7 days can still put it back.
+- **Should a promise be put back for a household that has left since, and registered again?** It's refused. Leaving would have closed the promise had it been open, and putting it back would share the new door and phone on a word that was given before.
 
 ## Rules that must always hold
 ### The brief's
@@ -25,26 +25,30 @@
 15. A proposal places as many people as the rules allow, and a round never asks a host for more than its unasked beds.
 16. Only a warden sees or sends a round, and never in the name of a household with an account.
 17. No bed counts as safe on an unconfirmed move alone.
+18. Only a warden puts a promise back, and never one that a household closed itself.
+19. A promise that's put back has just the beds, date and agreed details that it had when it was ended.
+20. No block is removed while a household counts as living in it.
 
 ### Who may see and do what
 | Who | Sees | Does |
 |-|-|-|
 | A visitor | The sign-in form | Joins, signs in |
 | A resident | The map, their own household and its arrangements. Once confirmed, the name and block of each suggested host | Registers one household, asks hosts, answers requests, gives back beds they don't need, ends their own arrangements, leaves |
-| A warden | Every household, arrangement and account, the list of visits, and a round's proposal | All that a resident does. Draws the map and marks blocks as surveyed, confirms and removes households, speaks for those without an account and marks them as told, sends a round, ends any arrangement, invites and disables residents |
+| A warden | Every household, arrangement and account, the list of visits, and a round's proposal | All that a resident does. Draws the map and marks blocks as surveyed, confirms and removes households, speaks for those without an account and marks them as told, sends a round, ends any arrangement, puts back a promise that a warden ended, invites and disables residents |
 | A coordinator | The same as a warden | All that a warden does. Gives out roles, and can demote or disable another coordinator |
 
 ## Other rules
 - A household has 1 to 30 people, and 0 to 30 spare beds. A bed is a place for one person to sleep.
 - A name with nothing visible in it is refused as a blank one is, for a household, a block or an account, and so is such a door. Saved ones still open. When a household changes its details, it may keep such a name, but has to mend such a door.
 - While a household waits to be confirmed again, its open arrangements stand. They stay on the roll call, which lists it under its present block, and can be closed. Like any unconfirmed household, it's left out of the overview's totals.
-- Meanwhile it counts as living in its last confirmed block too, if that's still on the map. An arrangement shares a cluster if any block of the guest's is in one cluster with any of the host's.
+- Meanwhile it counts as living in its last confirmed block too, unless an earlier release removed that. An arrangement shares a cluster if any block of the guest's is in one cluster with any of the host's.
 - Anyone with an email address may join. A stranger sees the map, with the name of the warden who recorded each link, and is on the roll call as not confirmed.
 - A warden registers a household without email at its door. If it gets an account later, a warden removes the old entry, and its arrangements have to be made again.
 - Any other cluster is far enough, and a household may be split between hosts. First come those with unasked beds for the most of its people who need one, then those with room for the most, and then the nearest.
 - A host's unasked beds are its free beds less those in all its waiting requests, even flagged ones, and never below 0.
 - A request holds no beds, so beds that others have asked for can still be asked for. Whoever the host accepts first gets them.
-- When a promise, even one that's confirmed again, or a change of spare beds leaves a host with no bed free, its waiting requests lapse. Its page warns of that first, if it knows of any. Each is closed, says that the host was full, and is news of a change for its guest. A lapse isn't a no.
+- When a promise, even one that's confirmed again or put back, or a change of spare beds leaves a host with no bed free, its waiting requests lapse. Its page warns of that first, if it knows of any. Each is closed, says that the host was full, and is news of a change for its guest. A lapse isn't a no.
+- A request that an earlier release left waiting on a full host doesn't lapse on upgrade. It's flagged after 7 days, like any other.
 - A household can ask only for the people who have no safe bed and aren't in another request. There's no limit on how many hosts it asks.
 - A host can't lower their spare beds below what they've promised. They have to withdraw a promise first.
 - A host who declines or withdraws can't be asked by that household for 30 days, and nor can one whom it has asked three times in that while. A request counts whatever became of it, even if the host said yes or it lapsed, and from when it last changed. A closed arrangement is shown for as long, and is kept for good.
@@ -55,7 +59,7 @@
 - A flag for sharing a cluster goes only when the arrangement is ended, a link or a block is removed, or a household moves. A move out of the cluster where it was last confirmed counts only once a warden has confirmed it. Until then the beds stay promised.
 - A suggestion shows how many of your people the host has room for, and has unasked beds for. Its button asks for the unasked ones, or for all that there's room for if there are none. So a neighbour can tell how many beds a host has promised and been asked for in all, but never to or by whom.
 - Nobody can register in a new block or move to it until a warden marks it as surveyed, meaning that all its links are recorded. That's refused if its links have changed since the warden was shown them. The mark is permanent, and links can still be added and removed. Blocks that were saved before there was a mark count as surveyed.
-- A cluster is named after its oldest block. A block can't be removed while a household lives in it.
+- A cluster is named after its oldest block. A block can't be removed while a household lives in it, or while it's the last confirmed block of one that waits to be confirmed again. That household has to be confirmed or removed first, and the refusal names it.
 - Removing a household ends its arrangements and erases its details. Disabling an account removes its household.
 - A household that leaves and comes back keeps its id, so a host's no still holds. Its closed arrangements show both households' present names, even before it's confirmed.
 - A household with an account is mailed when it's confirmed or asked, and when someone else changes one of its arrangements or makes it unsafe. A mail names nobody. None is sent for a flag that comes with time.
@@ -64,6 +68,12 @@
 - Those with news of an unsafe arrangement are visited first, even if milder news has followed, and then those that have waited longest since their first untold news.
 - A household gets up to 30 mails of one kind at once, and then one an hour. Those that have to wait are sent as one. A restart begins the count again.
 - A mail to a household is tried until the relay takes it, or the account is disabled.
+
+### Putting a promise back
+- Any warden can put back a promise that a warden ended, for less than 7 days after it was last ended, unless the guests have asked that host again since or either household has left. A request from before it was ended doesn't count, whenever it's answered. One that an earlier release ended can't be put back. Just those that can have a button, in the table of arrangements.
+- It's the same promise, on the host's earlier word, so nobody answers. It clears no flag, doesn't restart the 180 days, and isn't a new request. Guests who have found other beds, or are now fewer, are shown how many too many they have.
+- It's refused whole if the host no longer has all its beds free, if the households share a cluster, or if either isn't confirmed. The button stays, since those can be mended. A refusal changes nothing, is news for nobody, and says why.
+- Putting it back is news of a change for both households. If it would make requests lapse, the warden is warned first, and it's refused if their number isn't the one that the warden was shown.
 
 ### A matching round
 - A proposal is for every confirmed household without an account that has people with no safe bed or request. Looking at one saves nothing and tells nobody, and the same data gives the same one.
