@@ -64,6 +64,11 @@ pub fn State.is_lived_in(self, block: BlockId) -> Bool {
   @households.count_by(it => it.block, block) > 0
 }
 
+// The households that still count as living in this block, until they're confirmed again.
+pub fn State.last_confirmed_in(self, block: BlockId) -> List<Text> {
+  @households.all_with_key(it => it.last_confirmed_block, block).keys()
+}
+
 // What a household may learn of a possible host.
 pub data Candidate { id: Text, name: Text, block: BlockId, free: Int, unasked: Int }
 

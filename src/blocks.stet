@@ -106,6 +106,13 @@ export mutation remove(
     fail calls.invalid("Households live in {block.name}. They have to move or be removed first.")
   }
 
+  if db.last_confirmed_in(id).first() is some(mover_id) {
+    mover = db.household(state.viewer(User.of_staff(warden)), mover_id)
+    fail calls.invalid(
+      "{mover.name} was last confirmed in {block.name}, and has to be confirmed or removed first."
+    )
+  }
+
   pairs = links_as_seen(db, id, neighbours)
   were_unsafe = all_unsafe(db, warden)
   for pair in pairs { db.links.remove(pair) }

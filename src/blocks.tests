@@ -1,7 +1,8 @@
+import tasks
 import test_tabs { css }
 import server/scenarios { TestClient, anonymous, becomes_true }
 import ./account { joined, signed_in }
-import ./households { at_door, confirmed, details_of }
+import ./households { at_door, confirmed, confirms, details_of }
 import ./main { play }
 
 // Draws a block, and marks it as surveyed.
@@ -73,6 +74,46 @@ test "a block is removed with its links, but not with one that the warden hasn't
     warden.send(Server.blocks.remove(2, Seen.of([1, 3])))
     expect clusters_seen_by(warden) == [1, 3, 4]
     expect warden.send(Server.blocks.map()).links.is_empty()
+  })
+}
+
+test "a block that a mover has left is removed only once she's confirmed or removed"
+    with scenarios {
+  play(() => {
+    warden = with_four_blocks()
+    zanele = confirmed(warden, "zanele", 2, 1, 4)
+    for block in [4, 3] { zanele.change(it => it.block = block) }
+    removing = Server.blocks.remove(2, Seen.of([]))
+    expect warden.send(removing) fails e
+      and e.message
+        == "zanele was last confirmed in Church, and has to be confirmed or removed first."
+
+    // She only passed through this one.
+    warden.send(Server.blocks.remove(4, Seen.of([])))
+    if each(true, false) {
+      confirms(warden, zanele)
+    } else {
+      warden.send(Server.households.remove(Seen.of(zanele.profile())))
+    }
+
+    warden.send(removing)
+    expect clusters_seen_by(warden) == [1, 3]
+  })
+}
+
+test "a block stays if it's removed just as its last household moves out" with scenarios {
+  play(() => {
+    warden = with_four_blocks()
+    zanele = confirmed(warden, "zanele", 2, 1, 4)
+    simulate(only: [], () => {
+      _ = tasks.map_index(2, i => if i == 0 {
+        zanele.change(it => it.block = 3)
+      } else {
+        expect warden.send(Server.blocks.remove(2, Seen.of([]))) fails e and e.kind is :invalid
+      })
+
+      expect clusters_seen_by(warden) == [1, 2, 3, 4]
+    })
   })
 }
 

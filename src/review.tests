@@ -206,7 +206,7 @@ test "either household counts in its last confirmed block, however often it move
   })
 }
 
-test "a last confirmed block stops counting once it's off the map, which is news" with scenarios {
+test "a last confirmed block can't be taken off the map to make beds safe" with scenarios {
   play(() => {
     warden = with_four_blocks()
     (ann, bo) = (confirmed(warden, "ann", 1, 3, 0), confirmed(warden, "bo", 2, 1, 3))
@@ -216,8 +216,14 @@ test "a last confirmed block stops counting once it's off the map, which is news
     ann.change(it => it.block = 3)
     bo.change(it => it.block = 4)
     expect flags(ann) == [[:same_cluster, :moved]]
-    expect mail_for(["ann", "bo"], () => warden.send(Server.blocks.remove(1, Seen.of([]))))
-      == [changed, changed]
-    expect flags(ann) == [[:moved]] and plan_of(ann).cover.safe == 3
+    removing = Server.blocks.remove(1, Seen.of([]))
+    expect mail_for(["ann", "bo"], () => {
+      expect warden.send(removing) fails e and e.kind is :invalid
+    }) == ["", ""]
+
+    expect flags(ann) == [[:same_cluster, :moved]] and plan_of(ann).cover.safe == 0
+
+    confirms(warden, ann)
+    expect warden.send(removing) fails e and e.message.starts_with("bo was last confirmed in Taps")
   })
 }

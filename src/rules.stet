@@ -91,6 +91,17 @@ pub State is saved_state.Stored {
     )
     proved require kept_last_confirmed
 
+    // This isn't an invariant, since an earlier release may have removed such a block.
+    none_left_behind = blocks.all_changes(before.blocks, (id, _, _) => {
+      blocks.has(id) or households.count_by(it => it.last_confirmed_block, id) == 0
+    })
+
+    kept_former_blocks = tx.keeps_rule(
+      "a household's last confirmed block stays on the map until it's confirmed again",
+      none_left_behind,
+    )
+    proved require kept_former_blocks
+
     only_own_word = arrangements.all_changes(before.arrangements, (_, was, became) => {
       may_change_arrangement(before, after, author, was, became)
     })

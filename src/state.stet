@@ -53,10 +53,19 @@ pub data Household {
   last_confirmed: Identity? = none,  // only while it waits to be confirmed again
 }
 
-pub data HouseholdIndexes { block: store.Index<BlockId> }
+// `last_confirmed_block` has only those that wait to be confirmed again.
+pub data HouseholdIndexes {
+  block: store.Index<BlockId>,
+  last_confirmed_block: store.Index<BlockId>,
+}
 
 pub HouseholdIndexes is store.Indexes<Text, Household> {
-  fn add_keys(edit self, _id: Text, household: Household) { @block.add(household.block) }
+  fn add_keys(edit self, _id: Text, household: Household) {
+    @block.add(household.block)
+    if not household.is_confirmed and household.last_confirmed is some(earlier) {
+      @last_confirmed_block.add(earlier.block)
+    }
+  }
 }
 
 pub type Door = Text

@@ -64,7 +64,10 @@ fn some_block(is_surveyed: Bool = false) -> Block {
 
 // Returns the name of the rule that stops this user's edit of the sample, or none if it's allowed.
 fn broken_rule(user_id: Str, role: Int, make_edit: fn(edit State)) -> Text? {
-  before = sample_state()
+  broken_rule_in(sample_state(), user_id, role, make_edit)
+}
+
+fn broken_rule_in(before: State, user_id: Str, role: Int, make_edit: fn(edit State)) -> Text? {
   var after = copy before, tx = saved_state.fake_tx(user_id, Moment.epoch(), role)
   make_edit(edit after)
   saved_state.run_rules(before, after, edit tx)
@@ -145,6 +148,29 @@ test "a household's last confirmed name and block are kept until it's confirmed 
     == if remembered?.block == 1 { none } else { some(rule) }
   expect broken_rule("di", as_resident, db => db.households.put("di", moved))
     == if remembered is none { none } else { some(rule) }
+}
+
+// Ann has moved from block 4 to block 1, and waits to be confirmed again.
+fn with_a_mover() -> State {
+  var sample = sample_state()
+  last_confirmed = Identity { name: "A name", block: 4 }
+  sample.households.put("ann", Household { ..living_in(1), last_confirmed })
+  sample
+}
+
+test "a household's last confirmed block stays on the map until it's confirmed again" {
+  expect broken_rule("wes", as_warden, db => db.blocks.remove(4)) is none
+  expect broken_rule_in(with_a_mover(), "wes", as_warden, db => db.blocks.remove(4))
+    == "a household's last confirmed block stays on the map until it's confirmed again"
+}
+
+test "a last confirmed block that an earlier release removed doesn't count" {
+  var db = with_a_mover()
+  warden = Viewer { id: "wes", is_warden: true }
+  expect db.pairing(warden, "ann-gogo").guest_was_in == 4
+  db.blocks.remove(4)
+  expect db.pairing(warden, "ann-gogo").guest_was_in is none
+  expect broken_rule_in(db, "wes", as_warden, it => it.blocks.remove(5)) is none
 }
 
 test "every household's block is on the map" {
