@@ -135,7 +135,7 @@ fn State.find_pairing(self, viewer: Viewer, id: Str) -> Pairing? {
 }
 
 fn State.pair_up(self, id: Str, arrangement: Arrangement) -> Pairing {
-  Arrangement { guest_id, host_id, beds, status, changed_at, agreed } = arrangement
+  Arrangement { guest_id, host_id, beds, status, changed_at, agreed, .. } = arrangement
   (guest, host) = (@households.get(guest_id), @households.get(host_id))
   (guest_was_in, host_was_in) = (@last_confirmed_block(guest), @last_confirmed_block(host))
   Pairing {
@@ -260,6 +260,19 @@ pub fn State.all_pairings(self, viewer: Viewer) -> List<Pairing> {
   }
 
   @arrangements.all().keys().filter_map(id => @find_pairing(viewer, id))
+}
+
+// The ended promises that a warden may try to put back.
+pub fn State.pairings_to_put_back(self, viewer: Viewer, now: Moment) -> List<Pairing> {
+  if not viewer.is_warden { return [] }
+  @all_pairings(viewer).filter(it => @reason_to_stay_closed(it.id, now) is none)
+}
+
+// How many waiting requests would lapse if this promise were put back.
+pub fn State.requests_crowded_out(self, viewer: Viewer, id: Str) -> Int {
+  pairing = @pairing(viewer, id)
+  free = (pairing.host?.beds else 0) - @beds_promised(pairing.host_id)
+  if viewer.is_warden and free == pairing.beds { @waiting_ids(pairing.host_id).size } else { 0 }
 }
 
 fn State.open_arrangement(self, viewer: Viewer, id: Str) -> Arrangement {

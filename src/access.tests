@@ -10,6 +10,7 @@ import ./households { Profile, Resident, at_door, confirmed, details_of, moves_i
 import ./main { play }
 import ./people { invited }
 import ./matching
+import ./put_backs { Offer }
 
 // This fails if a user can see or change what's another's, or use what's only for staff. It finds
 // each export by itself. What the app is meant to share is listed here.
@@ -159,6 +160,8 @@ fn try_everything_on(outsider: Resident, guess: Terms, id: Str) {
   _ = outsider.client.post_call(Server.arrangements.give_back(seen, 1))
   _ = outsider.client.post_call(Server.arrangements.end(seen))
   _ = outsider.client.post_call(Server.arrangements.cancel(seen))
+  offer = Offer { terms: seen.value, ended_at: Moment.epoch(), lapsing: 0 }
+  _ = outsider.client.post_call(Server.put_backs.put_back(Seen.of(offer)))
   _ = outsider.client.post_call(Server.matching.search(outsider.id, "", 30))
 }
 
@@ -206,6 +209,7 @@ fn set_up_users(name: Str) -> Customer {
     staff_only: [
       "/_calls/people/*",
       "/_calls/proposals/*",
+      "/_calls/put_backs/*",
       "/_calls/rounds/*",
       "/_calls/survey/*",
       "/_calls/visits/*",

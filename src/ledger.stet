@@ -169,13 +169,7 @@ pub fn State.accept(
   if offered > arrangement.beds { fail calls.invalid("That's more beds than were asked for.") }
 
   beds = min(offered, guest.people)
-  free = host.beds - @beds_promised(arrangement.host_id) + arrangement.beds_held()
-  if beds > free {
-    fail calls.invalid(
-      "{host.name} has {free.with_noun("bed", "beds")} left, and can't promise {beds}."
-    )
-  }
-
+  @check_has_room(arrangement, host, beds)
   agreed = Circumstances(guest, host)
   @replace(id, arrangement, Arrangement {
     ..arrangement,
@@ -186,6 +180,15 @@ pub fn State.accept(
   })
 
   @lapse_if_full(arrangement.host_id, now)
+}
+
+fn State.check_has_room(self, arrangement: Arrangement, host: Household, beds: Int) {
+  free = host.beds - @beds_promised(arrangement.host_id) + arrangement.beds_held()
+  if beds > free {
+    fail calls.invalid(
+      "{host.name} has {free.with_noun("bed", "beds")} left, and can't promise {beds}."
+    )
+  }
 }
 
 // Closes the waiting requests of a host who has no bed free, and returns their households.
@@ -287,7 +290,65 @@ pub fn State.give_back(edit self, viewer: Viewer, now: Moment, id: Str, beds: Pe
 pub fn State.end(edit self, viewer: Viewer, now: Moment, id: Str) {
   arrangement = @open_arrangement(viewer, id)
   if not viewer.is_warden { fail calls.forbidden("Only a warden can do that.") }
-  @close(id, arrangement, :ended, now)
+  ending = if arrangement.status is :accepted {
+    some(Ending { promised_at: arrangement.changed_at, requests_made: @requests_made(arrangement) })
+  } else {
+    none
+  }
+
+  @replace(id, arrangement, Arrangement { ..arrangement, status: :ended, changed_at: now, ending })
+}
+
+// Makes an ended promise just what it was. Returns the households whose requests lapse because of
+// it.
+pub fn State.put_back(edit self, viewer: Viewer, now: Moment, id: Str) -> List<Text> {
+  if not viewer.is_warden { fail calls.forbidden("Only a warden can do that.") }
+  if @reason_to_stay_closed(id, now) is some(reason) { fail calls.invalid(reason) }
+  ended = @arrangements.get(id) else panic("it can be put back")
+  ending = ended.ending else panic("it can be put back")
+
+  (guest, host) = (@confirmed(ended.guest_id), @confirmed(ended.host_id))
+  check_apart(guest, host, @clusters())
+  @check_has_room(ended, host, ended.beds)
+  @replace(id, ended, Arrangement {
+    ..ended,
+    status: :accepted,
+    changed_at: ending.promised_at,
+    ending: none,
+  })
+
+  @lapse_if_full(ended.host_id, now)
+}
+
+// Why this arrangement can't be put back, whatever a warden or its households do.
+fn State.reason_to_stay_closed(self, id: Str, now: Moment) -> Literal? {
+  arrangement = @arrangements.get(id) else return "There's no such arrangement."
+  if arrangement.status.is_open() { return "That arrangement is already open." }
+  if arrangement.status is not :ended {
+    return "Only a promise that a warden ended can be put back."
+  }
+
+  ending = arrangement.ending
+    else return "That was only a request, or it was ended before promises could be put back."
+  if now - arrangement.changed_at >= review.time_to_put_back {
+    return "That promise was ended 7 days ago or more."
+  }
+
+  if @requests_made(arrangement) > ending.requests_made {
+    return "The guests have asked that host again since it was ended."
+  }
+
+  none
+}
+
+// How often its guests have ever asked its host. Dates can't tell who has asked since, because an
+// answer changes a request's date.
+fn State.requests_made(self, arrangement: Arrangement) -> Int {
+  @arrangement_ids(arrangement.guest_id).count(id => {
+    @arrangements.get(id) is some(it)
+      and it.guest_id == arrangement.guest_id
+      and it.host_id == arrangement.host_id
+  })
 }
 
 fn State.close(edit self, id: Str, arrangement: Arrangement, status: Status, now: Moment) {

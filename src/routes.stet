@@ -11,6 +11,7 @@ import ./notices
 import ./people
 import ./plans
 import ./proposals
+import ./put_backs
 import ./reset
 import ./rounds
 import ./state { database }
@@ -40,6 +41,7 @@ pub fn add(edit router: backend.Router) {
   people.add_routes(edit router)
   plans.add_routes(edit router)
   proposals.add_routes(edit router)
+  put_backs.add_routes(edit router)
   reset.add_routes(edit router)
   router.with(round_options, group => rounds.add_routes(edit group))
   survey.add_routes(edit router)

@@ -233,7 +233,7 @@ fn as_last_confirmed(household: Household) -> Identity? {
 }
 
 // An arrangement begins as the guest's request. Its households never change, its beds never grow,
-// and once it's closed it stays so.
+// and once it's closed it stays so, unless a warden puts it back.
 fn may_change_arrangement(
   before: State,
   after: State,
@@ -245,7 +245,13 @@ fn may_change_arrangement(
   is_guest = before.is_spoken_for(author, arrangement.guest_id)
   is_host = before.is_spoken_for(author, arrangement.host_id)
   earlier = was else return is_guest and arrangement.status is :asked
+  if not earlier.status.is_open() {
+    return author.is_warden and is_put_back(earlier, arrangement)
+  }
 
+  // A warden adds to the promises of a host with an account only by putting one back.
+  has_put_back = author.is_warden
+    and after.beds_promised(arrangement.host_id) > before.beds_promised(arrangement.host_id)
   is_same_request = arrangement.guest_id == earlier.guest_id
     and arrangement.host_id == earlier.host_id
     and arrangement.beds <= earlier.beds
@@ -254,12 +260,29 @@ fn may_change_arrangement(
     :accepted => is_host or (is_guest and is_given_back(earlier, arrangement))
     :declined | :withdrawn => is_host
     :cancelled => is_guest
-    :ended => author.is_warden
-    :lapsed => is_host and earlier.status is :asked and after.is_full(arrangement.host_id)
+    :ended => author.is_warden and is_ended_as_it_was(earlier, arrangement)
+    :lapsed =>
+      (is_host or has_put_back) and earlier.status is :asked and after.is_full(arrangement.host_id)
     :left => not after.has_both_households(arrangement)
   }
 
-  earlier.status.is_open() and is_same_request and is_own_word
+  is_same_request and is_own_word
+}
+
+// Whether an ending keeps all of a promise, and leaves nothing of a request to put back.
+fn is_ended_as_it_was(earlier: Arrangement, ended: Arrangement) -> Bool {
+  ended.beds == earlier.beds
+    and ended.agreed == earlier.agreed
+    and ended.ending?.promised_at
+      == if earlier.status is :accepted { some(earlier.changed_at) } else { none }
+}
+
+// Whether a promise that a warden ended is again just what it was.
+fn is_put_back(ended: Arrangement, later: Arrangement) -> Bool {
+  ending = ended.ending else return false
+  ended.status is :ended
+    and later
+      == Arrangement { ..ended, status: :accepted, changed_at: ending.promised_at, ending: none }
 }
 
 // Whether a promise has fewer beds, and is otherwise just as it was. That neither makes nor
@@ -280,7 +303,7 @@ fn State.has_both_households(self, arrangement: Arrangement) -> Bool {
   @households.has(arrangement.guest_id) and @households.has(arrangement.host_id)
 }
 
-// Whether a change makes a request, or makes or renews a promise.
+// Whether a change makes a request, or makes, renews or puts back a promise.
 fn is_match(was: Arrangement?, became: Arrangement?) -> Bool {
   arrangement = became else return false
   arrangement.status.is_open()

@@ -109,6 +109,12 @@ pub fn Circumstances.new(guest: Household, host: Household) -> Circumstances {
   Circumstances { guest_block: guest.block, host_block: host.block, people: guest.people }
 }
 
+// What it takes to put back a promise that a warden has ended.
+pub data Ending {
+  promised_at: Moment,
+  requests_made: Int,  // how often the guests had asked that host by then
+}
+
 // A request for beds, and what became of it.
 pub data Arrangement {
   guest_id: Text,
@@ -117,6 +123,7 @@ pub data Arrangement {
   status: Status,
   changed_at: Moment,
   agreed: Circumstances,
+  ending: Ending? = none,  // only on a promise that a warden has ended
 }
 
 // A request holds no beds until it's accepted.

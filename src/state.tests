@@ -236,6 +236,72 @@ test "a guest may take beds off a promise, but not renew it or clear its flags" 
   expect broken_rule("ann", as_resident, db => force(edit db, "ann", "cy", :accepted, 1)) == rule
 }
 
+// Saves Gogo's promise to Ann with this status, and with any other edit of it.
+fn set_promise(edit db: State, status: Status, make_edit: fn(edit Arrangement)) {
+  var promise = between("ann", "gogo", status, 2)
+  if status is not :accepted {
+    promise.ending = Ending { promised_at: promise.changed_at, requests_made: 1 }
+    promise.changed_at += 1h
+  }
+
+  make_edit(edit promise)
+  db.arrangements.put("ann-gogo", promise)
+  db.promised.put("gogo", promise.beds_held())
+}
+
+fn with_promise(status: Status) -> State {
+  var sample = sample_state()
+  set_promise(edit sample, status, _ => {})
+  sample
+}
+
+test "an ending keeps all of a promise, and leaves nothing of a request to put back" {
+  rule = "nobody asks or answers in another household's name"
+  expect broken_rule("wes", as_warden, db => set_promise(edit db, :ended, _ => {})) is none
+  expect broken_rule(
+    "wes",
+    as_warden,
+    db => set_promise(edit db, :ended, it => match each(1, 2, 3) {
+      1 => it.beds = 1
+      2 => it.agreed.people = 1
+      else => it.ending = Ending { promised_at: it.changed_at, requests_made: 1 }
+    }),
+  ) == rule
+
+  ending = Ending { promised_at: Moment.epoch(), requests_made: 1 }
+  request = Arrangement { ..between("ann", "cy", :ended), ending }
+  expect broken_rule("wes", as_warden, db => db.arrangements.put("ann-cy", request)) == rule
+}
+
+test "only a warden puts a promise back, and only one that a warden ended" {
+  rule = "nobody asks or answers in another household's name"
+  (user, role) = each(("ann", as_resident), ("wes", as_warden))
+  status = each(Status.ended, Status.withdrawn, Status.cancelled, Status.left)
+  expect broken_rule_in(
+    with_promise(status),
+    user,
+    role,
+    db => set_promise(edit db, :accepted, _ => {}),
+  ) == if user == "wes" and status is :ended { none } else { some(rule) }
+}
+
+test "a promise is put back just as it was" {
+  expect broken_rule_in(with_promise(:ended), "wes", as_warden, db => {
+    set_promise(edit db, :accepted, it => match each(1, 2, 3) {
+      1 => it.beds = 1
+      2 => it.agreed.people = 1
+      else => it.changed_at += 1h
+    })
+  }) == "nobody asks or answers in another household's name"
+}
+
+test "a warden can't make requests lapse on a host with an account without putting a promise back" {
+  var before = sample_state()
+  force(edit before, "bo", "cy", :accepted, 4)
+  expect broken_rule_in(before, "wes", as_warden, db => force(edit db, "ann", "cy", :lapsed))
+    == "nobody asks or answers in another household's name"
+}
+
 test "only confirmed households in different clusters are matched" {
   rule = "only confirmed households in different clusters are matched"
   expect broken_rule(

@@ -1,0 +1,305 @@
+import tasks
+import server/scenarios { TestClient, kill, start, wait }
+import ./account { signed_in }
+import ./arrangements { accepts, asks, declines, plan_of, stays_with, terms_of }
+import ./blocks { with_four_blocks }
+import ./households { Resident, at_door, confirmed, confirms }
+import ./main { play }
+import ./notices { changed, mail_for }
+import ./people { invited }
+import ./plans
+import ./review { Cover }
+import ./survey
+import ./visits { names_to_visit, tells }
+
+with scenarios
+
+// Ann is four people in block 1, and Zanele, in block 2, has promised her all her four beds.
+fn with_a_promise(warden: TestClient) -> (Resident, Resident) {
+  (ann, zanele) = (confirmed(warden, "ann", 1, 4, 0), confirmed(warden, "zanele", 2, 1, 4))
+  stays_with(ann, zanele, 4)
+  (ann, zanele)
+}
+
+fn offered(warden: TestClient) -> List<Offer> { warden.send(Server.put_backs.offers()) }
+
+// Ends the newest arrangement between these two, which has to be a promise, and returns its offer.
+pub fn ends(warden: TestClient, guest: Resident, host: Resident) -> Offer {
+  terms = terms_of(guest, host)
+  warden.send(Server.arrangements.end(Seen.of(terms)))
+  copy (offered(warden).first_where(it => it.terms.id == terms.id) else panic("it has no button"))
+}
+
+pub fn puts_back(warden: TestClient, offer: Offer) {
+  warden.send(Server.put_backs.put_back(Seen.of(offer)))
+}
+
+// Tries a put-back that has to change nothing and mail nobody, and returns why it's refused.
+fn refusal_of(warden: TestClient, offer: Offer) -> Text {
+  before = (warden.send(Server.survey.all_arrangements()), warden.send(Server.visits.list()))
+  var reason = ""
+  expect mail_for(["ann", "zanele"], () => {
+    reason = warden.post_call(Server.put_backs.put_back(Seen.of(offer))).text_at("message")
+  }) == ["", ""]
+
+  expect (warden.send(Server.survey.all_arrangements()), warden.send(Server.visits.list()))
+    == before
+  reason
+}
+
+// Stops the server until that moment, and returns a warden who has signed in again.
+fn skip_to(moment: Moment) -> TestClient {
+  kill()
+  wait(moment - Clock.now())
+  start([])
+  signed_in("admin")
+}
+
+test "any warden puts a promise back, once, and neither household can" {
+  play(() => {
+    (warden, (wes, _)) = (with_four_blocks(), invited("wes", :warden))
+    (ann, zanele) = with_a_promise(warden)
+    promise = copy plan_of(ann).hosts[0]
+    wait(1h)
+    offer = ends(warden, ann, zanele)
+    expect plan_of(ann).cover.safe == 0
+    kill()
+    start([])
+    for home in [copy ann, copy zanele] {
+      expect puts_back(home.client, offer) fails e and e.kind is :forbidden
+      expect offered(home.client) fails e and e.kind is :forbidden
+    }
+
+    expect mail_for(["ann", "zanele"], () => puts_back(wes, offer)) == [changed, changed]
+    plan = plan_of(ann)
+    expect plan.cover.safe == 4 and plan.hosts == [promise]
+    expect promise.contact?.door == "The door of zanele"
+      and promise.contact?.phone == "073 555 0142"
+    expect wes.send(Server.survey.roll_call(1)).map(it => it.hosts) == [[promise]]
+    expect wes.send(Server.survey.all_arrangements()).map(it => it.terms) == [promise.terms]
+    expect offered(wes).is_empty() and refusal_of(wes, offer) == "That arrangement is already open."
+  })
+}
+
+test "a household without an account is to be visited again, with no warning" {
+  play(() => {
+    warden = with_four_blocks()
+    (gogo, sipho) = (at_door(warden, "Gogo", 1, 2, 0), confirmed(warden, "sipho", 3, 1, 4))
+    stays_with(gogo, sipho, 2)
+    offer = ends(warden, gogo, sipho)
+    tells(warden, gogo)
+    expect mail_for(["sipho"], () => puts_back(warden, offer)) == [changed]
+    expect plan_of(gogo).cover.safe == 2
+    expect warden.send(Server.visits.list()).map(it => (it.name, it.has_warning))
+      == [("Gogo", false)]
+  })
+}
+
+test "a promise keeps its date, and can be put back for less than 7 days after each ending" {
+  play(() => {
+    (ann, zanele) = with_a_promise(with_four_blocks())
+    day_0 = plan_of(ann).hosts[0].changed_at
+    var warden = skip_to(day_0 + 24h * 175)
+    ann_by_warden = Resident { ..ann, client: warden }
+    first = ends(warden, ann_by_warden, zanele)
+    warden = skip_to(day_0 + 24h * 181)
+    puts_back(warden, first)
+
+    ann_later = Resident { ..ann, client: warden }
+    plan = plan_of(ann_later)
+    expect plan.hosts.map(it => (it.changed_at, it.concerns)) == [(day_0, [:overdue])]
+    expect plan.cover.safe == 4
+
+    (second, is_in_time) = (ends(warden, ann_later, zanele), each(true, false))
+    warden = skip_to(second.ended_at + 24h * 7 - if is_in_time { 1m } else { 0s })
+    if is_in_time {
+      expect offered(warden) == [second]
+      puts_back(warden, second)
+      expect warden.send(Server.plans.of(ann.id)).hosts == plan.hosts
+    } else {
+      expect offered(warden).is_empty()
+      expect refusal_of(warden, second) == "That promise was ended 7 days ago or more."
+    }
+  })
+}
+
+test "a promise keeps its beds and what was agreed, so it's flagged for what has changed since" {
+  play(() => {
+    warden = with_four_blocks()
+    (ann, zanele) = with_a_promise(warden)
+    (offer, people, has_moved) = (ends(warden, ann, zanele), each(5, 3), each(false, true))
+    ann.change(it => it.people = people)
+    if has_moved {
+      zanele.change(it => it.block = 4)
+      confirms(warden, zanele)
+    }
+
+    puts_back(warden, offer)
+    plan = plan_of(ann)
+    expect plan.hosts.map(it => (it.terms.beds, it.concerns))
+      == [(4, if has_moved { [:moved, :size_changed] } else { [:size_changed] })]
+    expect plan.cover
+      == if people == 5 {
+        Cover { safe: 4, asked: 0, without: 1, surplus: 0 }
+      } else {
+        Cover { safe: 3, asked: 0, without: 0, surplus: 1 }
+      }
+  })
+}
+
+test "guests who have found other beds have too many" {
+  play(() => {
+    warden = with_four_blocks()
+    (ann, zanele) = with_a_promise(warden)
+    offer = ends(warden, ann, zanele)
+    stays_with(ann, confirmed(warden, "sipho", 3, 1, 4), 4)
+    puts_back(warden, offer)
+    expect plan_of(ann).cover == Cover { safe: 4, asked: 0, without: 0, surplus: 4 }
+  })
+}
+
+test "a promise isn't put back once the guests have asked again, whatever became of that" {
+  play(() => {
+    warden = with_four_blocks()
+    (ann, zanele) = with_a_promise(warden)
+    offer = ends(warden, ann, zanele)
+    request = asks(ann, zanele, 4)
+    if each(true, false) {
+      ann.client.send(Server.arrangements.cancel(Seen.of(request)))
+    }
+
+    expect offered(warden).is_empty()
+    expect refusal_of(warden, offer) == "The guests have asked that host again since it was ended."
+  })
+}
+
+test "a request from before the ending isn't asking again, even if it's answered after" {
+  play(() => {
+    warden = with_four_blocks()
+    (ann, zanele) = (confirmed(warden, "ann", 1, 4, 1), confirmed(warden, "zanele", 2, 1, 4))
+    stays_with(ann, zanele, 3)
+    (promise, request) = (terms_of(ann, zanele), asks(ann, zanele, 1))
+    warden.send(Server.arrangements.end(Seen.of(promise)))
+    wait(1h)
+    zanele.client.send(Server.arrangements.accept(Seen.of(request), 1))
+    _ = asks(zanele, ann, 1)
+    puts_back(warden, offered(warden)[0])
+    expect plan_of(ann).cover.safe == 4
+  })
+}
+
+test "requests lapse if the host is left full, and the warden has to have been shown how many" {
+  play(() => {
+    warden = with_four_blocks()
+    (ann, zanele) = with_a_promise(warden)
+    (bo, gogo) = (confirmed(warden, "bo", 3, 2, 0), at_door(warden, "Gogo", 1, 2, 0))
+    unwarned = ends(warden, ann, zanele)
+    _ = (asks(bo, zanele, 2), asks(gogo, zanele, 2))
+    expect puts_back(warden, unwarned) fails e and e.code == "changed_elsewhere"
+    expect terms_of(ann, zanele).status is :ended and terms_of(bo, zanele).status is :asked
+
+    is_left_full = each(true, false)
+    if not is_left_full { zanele.change(it => it.beds = 5) }
+    offer = copy offered(warden)[0]
+    expect offer.lapsing == if is_left_full { 2 } else { 0 }
+    expect mail_for(["ann", "zanele", "bo"], () => puts_back(warden, offer))
+      == [changed, changed, if is_left_full { changed } else { "" }]
+    expect terms_of(bo, zanele).status == if is_left_full { :lapsed } else { :asked }
+    expect names_to_visit(warden).has("Gogo") == is_left_full
+  })
+}
+
+test "no other closed arrangement can be put back" {
+  play(() => {
+    warden = with_four_blocks()
+    (ann, zanele) = (confirmed(warden, "ann", 1, 4, 0), confirmed(warden, "zanele", 2, 1, 4))
+    closing = each("ended request", "declined", "withdrawn", "cancelled", "lapsed")
+    _ = asks(ann, zanele, 4)
+    if closing is "withdrawn" | "cancelled" {
+      accepts(zanele, ann, 4)
+
+      // An earlier ending has to leave nothing behind.
+      if each(true, false) { puts_back(warden, ends(warden, ann, zanele)) }
+    }
+
+    seen = Seen.of(terms_of(ann, zanele))
+    match closing {
+      "ended request" => warden.send(Server.arrangements.end(seen))
+      "cancelled" => ann.client.send(Server.arrangements.cancel(seen))
+      "lapsed" => zanele.change(it => it.beds = 0)
+      else => declines(zanele, ann)
+    }
+
+    entry = copy plan_of(ann).hosts[0]
+    expect offered(warden).is_empty()
+    expect refusal_of(warden, Offer { terms: entry.terms, ended_at: entry.changed_at, lapsing: 0 })
+      == if closing == "ended request" {
+        "That was only a request, or it was ended before promises could be put back."
+      } else {
+        "Only a promise that a warden ended can be put back."
+      }
+  })
+}
+
+test "a promise isn't put back while it would break a rule, and can be once that's mended" {
+  play(() => {
+    warden = with_four_blocks()
+    (ann, zanele) = with_a_promise(warden)
+    offer = ends(warden, ann, zanele)
+
+    zanele.change(it => it.beds = 3)
+    expect refusal_of(warden, offer) == "zanele has 3 beds left, and can't promise 4."
+    zanele.change(it => it.beds = 5)
+    bo = confirmed(warden, "bo", 3, 2, 0)
+    stays_with(bo, zanele, 2)
+    expect refusal_of(warden, offer) == "zanele has 3 beds left, and can't promise 4."
+    declines(zanele, bo)
+
+    _ = warden.send(Server.blocks.link(1, 2))
+    expect refusal_of(warden, offer)
+      == "ann and zanele are in the same cluster, so one fire could reach both."
+    warden.send(Server.blocks.unlink(1, 2))
+
+    mover = each(copy ann, copy zanele)
+    mover.change(it => it.block = 4)
+    expect refusal_of(warden, offer)
+      == "A warden has to confirm {mover.profile().details.name} first."
+    expect offered(warden) == [offer]
+    confirms(warden, mover)
+    puts_back(warden, offer)
+    expect plan_of(ann).cover.safe == 4
+  })
+}
+
+test "a late put-back doesn't undo a newer ending" {
+  play(() => {
+    warden = with_four_blocks()
+    (ann, zanele) = with_a_promise(warden)
+    offer = ends(warden, ann, zanele)
+    puts_back(warden, offer)
+    wait(1m)
+    _ = ends(warden, ann, zanele)
+    expect puts_back(warden, offer) fails e and e.code == "changed_elsewhere"
+  })
+}
+
+test "of two put-backs and a promise of the same beds, all at once, just one succeeds" {
+  play(() => {
+    warden = with_four_blocks()
+    (ann, bo) = (at_door(warden, "ann", 1, 4, 0), at_door(warden, "bo", 1, 2, 0))
+    host = at_door(warden, "host", 2, 1, 5)
+    stays_with(ann, host, 4)
+    putting_back = Server.put_backs.put_back(Seen.of(ends(warden, ann, host)))
+    racing = [
+      copy putting_back,
+      copy putting_back,
+      Server.arrangements.accept(Seen.of(asks(bo, host, 2)), 2),
+    ]
+    simulate(only: [], () => {
+      statuses = tasks.map_index(3, i => warden.post_call(racing[i]).status())
+      expect statuses.count(it => it == 200) == 1 and statuses.all(it => it < 500)
+      expect (plan_of(ann).cover.safe, plan_of(bo).cover.safe)
+        == if statuses[2] == 200 { (0, 2) } else { (4, 0) }
+    })
+  })
+}
