@@ -330,6 +330,7 @@ fn State.reason_to_stay_closed(self, id: Str, now: Moment) -> Literal? {
 
   ending = arrangement.ending
     else return "That was only a request, or it was ended before promises could be put back."
+  if ending.is_final { return "One of the households has left since it was ended." }
   if now - arrangement.changed_at >= review.time_to_put_back {
     return "That promise was ended 7 days ago or more."
   }
@@ -380,6 +381,19 @@ fn State.close_all_of(edit self, household_id: Str, now: Moment) {
 
   if @has_open_arrangements(household_id) or @beds_promised(household_id) > 0 {
     panic("they've all been closed")
+  }
+}
+
+// A household that's removed may come back under the same id, but its earlier word doesn't.
+fn State.make_endings_final(edit self, household_id: Str) {
+  for id in @arrangement_ids(household_id) {
+    arrangement = @arrangements.get(id) else panic("the index has it")
+    if arrangement.status is :ended and arrangement.ending is some(ending) {
+      @arrangements.put(id, Arrangement {
+        ..arrangement,
+        ending: Ending { ..ending, is_final: true },
+      })
+    }
   }
 }
 

@@ -3,7 +3,7 @@ import server/scenarios { TestClient, kill, start, wait }
 import ./account { signed_in }
 import ./arrangements { accepts, asks, declines, plan_of, stays_with, terms_of }
 import ./blocks { with_four_blocks }
-import ./households { Resident, at_door, confirmed, confirms }
+import ./households { Resident, at_door, confirmed, confirms, moves_in }
 import ./main { play }
 import ./notices { changed, mail_for }
 import ./people { invited }
@@ -268,6 +268,26 @@ test "a promise isn't put back while it would break a rule, and can be once that
     confirms(warden, mover)
     puts_back(warden, offer)
     expect plan_of(ann).cover.safe == 4
+  })
+}
+
+test "a promise isn't put back once either household has left, even if it has come back" {
+  play(() => {
+    warden = with_four_blocks()
+    (ann, zanele) = with_a_promise(warden)
+    (gogo, sipho) = (at_door(warden, "Gogo", 1, 2, 0), at_door(warden, "sipho", 3, 1, 4))
+    stays_with(gogo, sipho, 2)
+    (offer, unrelated) = (ends(warden, ann, zanele), ends(warden, gogo, sipho))
+
+    leaver = each(copy ann, copy zanele)
+    profile = leaver.profile()
+    each(copy leaver.client, copy warden).send(Server.households.remove(Seen.of(profile)))
+    if each(true, false) {
+      _ = moves_in(warden, leaver.client, profile.details.name, profile.details.block, 4, 4)
+    }
+
+    expect offered(warden) == [unrelated]
+    expect refusal_of(warden, offer) == "One of the households has left since it was ended."
   })
 }
 

@@ -108,4 +108,5 @@ pub fn State.remove_household(edit self, viewer: Viewer, now: Moment, id: Str) {
   @contacts.remove(id)
   @visits.remove(id)
   @close_all_of(id, now)
+  @make_endings_final(id)
 }

@@ -246,7 +246,8 @@ fn may_change_arrangement(
   is_host = before.is_spoken_for(author, arrangement.host_id)
   earlier = was else return is_guest and arrangement.status is :asked
   if not earlier.status.is_open() {
-    return author.is_warden and is_put_back(earlier, arrangement)
+    return (author.is_warden and is_put_back(earlier, arrangement))
+      or (is_made_final(earlier, arrangement) and not after.has_both_households(arrangement))
   }
 
   // A warden adds to the promises of a host with an account only by putting one back.
@@ -281,8 +282,14 @@ fn is_ended_as_it_was(earlier: Arrangement, ended: Arrangement) -> Bool {
 fn is_put_back(ended: Arrangement, later: Arrangement) -> Bool {
   ending = ended.ending else return false
   ended.status is :ended
+    and not ending.is_final
     and later
       == Arrangement { ..ended, status: :accepted, changed_at: ending.promised_at, ending: none }
+}
+
+fn is_made_final(ended: Arrangement, later: Arrangement) -> Bool {
+  ending = ended.ending else return false
+  later == Arrangement { ..ended, ending: Ending { ..ending, is_final: true } }
 }
 
 // Whether a promise has fewer beds, and is otherwise just as it was. That neither makes nor

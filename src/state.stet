@@ -112,7 +112,8 @@ pub fn Circumstances.new(guest: Household, host: Household) -> Circumstances {
 // What it takes to put back a promise that a warden has ended.
 pub data Ending {
   promised_at: Moment,
-  requests_made: Int,  // how often the guests had asked that host by then
+  requests_made: Int,      // how often the guests had asked that host by then
+  is_final: Bool = false,  // One of its households has been removed since.
 }
 
 // A request for beds, and what became of it.

@@ -295,6 +295,20 @@ test "a promise is put back just as it was" {
   }) == "nobody asks or answers in another household's name"
 }
 
+test "an ending is made final only as a household is removed, and then stays so" {
+  rule = "nobody asks or answers in another household's name"
+  var final = sample_state()
+  ending = Ending { promised_at: Moment.epoch(), requests_made: 1, is_final: true }
+  set_promise(edit final, :ended, it => it.ending = ending)
+  expect broken_rule_in(with_promise(:ended), "ann", as_resident, db => db = copy final) == rule
+  expect broken_rule_in(
+    final,
+    "wes",
+    as_warden,
+    db => set_promise(edit db, each(:ended, :accepted), _ => {}),
+  ) == rule
+}
+
 test "a warden can't make requests lapse on a host with an account without putting a promise back" {
   var before = sample_state()
   force(edit before, "bo", "cy", :accepted, 4)
