@@ -1,5 +1,6 @@
 import tasks
-import server/scenarios { TestClient, kill, start, wait }
+import test_tabs { css }
+import server/scenarios { TestClient, becomes_true, kill, start, wait }
 import ./account { signed_in }
 import ./arrangements { accepts, asks, declines, plan_of, stays_with, terms_of }
 import ./blocks { with_four_blocks }
@@ -9,7 +10,7 @@ import ./notices { changed, mail_for }
 import ./people { invited }
 import ./plans
 import ./review { Cover }
-import ./survey
+import ./survey { table_rows }
 import ./visits { names_to_visit, tells }
 
 with scenarios
@@ -321,5 +322,86 @@ test "of two put-backs and a promise of the same beds, all at once, just one suc
       expect (plan_of(ann).cover.safe, plan_of(bo).cover.safe)
         == if statuses[2] == 200 { (0, 2) } else { (4, 0) }
     })
+  })
+}
+
+// ## Through the page
+
+const button = "Put back ann with zanele"
+
+test "just the ended promise's row has the button, which puts it back" with test_tabs {
+  play(() => {
+    warden = with_four_blocks()
+    (ann, zanele) = with_a_promise(warden)
+    (bo, sipho) = (at_door(warden, "bo", 1, 2, 0), at_door(warden, "sipho", 3, 1, 4))
+    warden.send(Server.arrangements.end(Seen.of(asks(bo, sipho, 2))))
+    stays_with(bo, sipho, 2)
+    declines(sipho, bo)
+    stays_with(zanele, sipho, 1)
+    zanele.client.send(Server.arrangements.cancel(Seen.of(terms_of(zanele, sipho))))
+    wait(24h)
+    _ = ends(warden, ann, zanele)
+
+    tab = warden.open_tab("/arrangements")
+    expect tab.count(css("tbody tr")) == 4 and tab.texts(css("tbody button")) == ["Put back"]
+    tab.set_network(each(:ok, :lost_reply(1)))
+    tab.click(button)
+    expect becomes_true(30s, () => tab.is_visible("The promise of zanele to ann is back."))
+    expect table_rows(tab, 7)[0] == "ann | Taps | zanele | Church | 4 | Promised | Mar 1, 2027"
+    expect tab.count(css("tbody tr")) == 4 and tab.count(css("tbody button")) == 0
+  })
+}
+
+test "a warden is warned that a request will lapse, and may think again" with test_tabs {
+  play(() => {
+    warden = with_four_blocks()
+    (ann, zanele) = with_a_promise(warden)
+    (bo, _) = (confirmed(warden, "bo", 3, 2, 0), ends(warden, ann, zanele))
+    _ = asks(bo, zanele, 2)
+    tab = warden.open_tab("/arrangements")
+    tab.click(button)
+    expect tab.has_text(css("dialog"), "1 waiting request will lapse")
+    tab.click("Cancel")
+    expect terms_of(ann, zanele).status is :ended
+
+    tab.click(button)
+    expect mail_for(["bo"], () => tab.click("Yes, put it back")) == [changed]
+    expect table_rows(tab, 7) == [
+      "ann | Taps | zanele | Church | 4 | Promised | Mar 1, 2027",
+      "bo | Clinic | zanele | Church | 2 | Lapsed because the host was full | Mar 1, 2027",
+    ]
+  })
+}
+
+test "a warden is told why a promise can't be put back" with test_tabs {
+  play(() => {
+    warden = with_four_blocks()
+    (ann, zanele) = with_a_promise(warden)
+    _ = ends(warden, ann, zanele)
+    zanele.change(it => it.beds = 3)
+    tab = warden.open_tab("/arrangements")
+    tab.click(button)
+    expect tab.screen().contains("zanele has 3 beds left, and can't promise 4.")
+    expect not tab.screen().contains("is back")
+  })
+}
+
+test "a warning that has gone out of date can't be agreed to" with test_tabs {
+  play(() => {
+    warden = with_four_blocks()
+    (ann, zanele) = with_a_promise(warden)
+    _ = (ends(warden, ann, zanele), asks(confirmed(warden, "bo", 3, 2, 0), zanele, 2))
+    tab = warden.open_tab("/arrangements")
+    tab.click(button)
+    _ = asks(at_door(warden, "Gogo", 1, 2, 0), zanele, 2)
+    wait(20s)
+    tab.click("Yes, put it back")
+    expect terms_of(ann, zanele).status is :ended
+
+    tab.click(button)
+    expect tab.has_text(css("dialog"), "2 waiting requests will lapse")
+    _ = asks(ann, zanele, 4)
+    expect becomes_true(20s, () => not tab.is_visible("Yes, put it back"))
+    expect not tab.is_visible(button)
   })
 }

@@ -169,7 +169,7 @@ test "an unsafe arrangement is listed before an older, milder flag, and last onc
     tab.click("Arrangements")
     expect table_rows(tab, 7) == [
       "ann | Taps | cy | Clinic | 1 | Size changed | Mar 1, 2027",
-      "bo | Church | cy | Clinic | 1 | Ended by a warden | Mar 1, 2027",
+      "bo | Church | cy | Clinic | 1 | Ended by a warden Put back | Mar 1, 2027",
     ]
   })
 }

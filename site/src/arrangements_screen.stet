@@ -1,10 +1,14 @@
 // The wardens' table of every open arrangement, and of those that have closed lately.
+import calls
 import fields
 import locale
 import extra/data_table { DataTable, FilterOption, Query }
+import widgets/dialog
+import widgets/toasts
 import ../../src/arrangements { Party }
 import ../../src/blocks { SettlementMap }
 import ../../src/plans { Entry }
+import ../../src/put_backs { Offer }
 import ../../src/survey
 import ./badges { ConcernBadges }
 import ./entries
@@ -74,7 +78,9 @@ view ArrangementsScreen(
 ) at "/arrangements" in Shell {
   live map = await Server.blocks.map()
   live all = await Server.survey.all_arrangements()
+  live offers = await Server.put_backs.offers()
   live by_id = Map.of(@all, entry => (entry.terms.id, entry))
+  live offer_by_id = Map.of(@offers, offer => (offer.terms.id, offer))
   live query = Query {
     search: @search,
     filter: @filter,
@@ -104,7 +110,10 @@ view ArrangementsScreen(
       match field {
         "guest" => <PartyLink party={entry.terms.guest}/>
         "host" => <PartyLink party={entry.terms.host}/>
-        "stage" => <StageCell entry={entry}/>
+        "stage" => {
+          <StageCell entry={entry}/>
+          if @offer_by_id.get(line.id) is some(offer) { " " <PutBackButton offer={offer}/> }
+        }
         "since" => "{locale.moment_date(line.since)}"
         else => "{@table.cell_text(line, field)}"
       }
@@ -127,4 +136,29 @@ view StageCell(entry: Entry) {
     :waiting => <span class="badge">"Waiting"</span>
     :over => <span class="muted">{wording.status(entry.terms.status)}</span>
   }
+}
+
+view PutBackButton(offer: Offer) {
+  live decision = calls.deciding_on(offer)
+  live guest = wording.party_name(offer.terms.guest)
+  live host = wording.party_name(offer.terms.host)
+
+  fn put_back() {
+    done = "The promise of {@host} to {@guest} is back."
+    if offer.lapsing == 0
+        or await dialog.confirm(
+          "Put back the promise of {@host} to {@guest}?",
+          detail: wording.lapse_warning(offer.lapsing),
+          accept: "Yes, put it back",
+        ) {
+      await Server.put_backs.put_back(@decision.seen)
+
+      // The row may have moved to another page of the table.
+      toasts.show(done, kind: :success)
+    }
+  }
+
+  <button class="small" aria-label="Put back {@guest} with {@host}" on.click={await put_back()}>
+    "Put back"
+  </button>
 }
