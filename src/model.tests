@@ -13,6 +13,7 @@ import ./people { invited }
 import ./plain_model { Deal, Home, Model, Person }
 import ./placing { Request }
 import ./plans { ContactDetails, Entry }
+import ./put_backs { Offer }
 import ./review { Concern }
 import ./rounds { proposed }
 import ./state { Details }
@@ -59,7 +60,7 @@ type Step =
   | mark_told(Actor, Slot, looks_first: Bool)
   | wait(Wait)
 
-type Answer = accept(Count) | decline | cancel | give_back(Count) | end
+type Answer = accept(Count) | decline | cancel | give_back(Count) | end | put_back
 
 // `clients` and `people` are by Account. `last_known` is by Slot, and outlasts a removal.
 data Game {
@@ -241,7 +242,7 @@ fn Game.answer(edit self, actor: Actor, pick: Pick, answer: Answer) {
   who = @who(actor, household_id: match answer {
     :accept(_) | :decline => deal.host.id
     :cancel | :give_back(_) => deal.guest.id
-    :end => ""
+    :end | :put_back => ""
   })
 
   person = copy @people[who]
@@ -252,9 +253,18 @@ fn Game.answer(edit self, actor: Actor, pick: Pick, answer: Answer) {
     :give_back(beds) =>
       (Server.arrangements.give_back(seen, beds), @model.give_back(person, at, beds))
     :end => (Server.arrangements.end(seen), @model.end(person, at))
+    :put_back =>
+      (Server.put_backs.put_back(Seen.of(@offer_for(seen.value))), @model.put_back(person, at))
   }
 
   expect @is_accepted(who, call) == is_allowed
+}
+
+// One is made up for an arrangement that has no button.
+fn Game.offer_for(self, terms: Terms) -> Offer {
+  offers = @warden().send(Server.put_backs.offers())
+  made_up = Offer { terms, ended_at: Moment.epoch(), lapsing: 0 }
+  copy (offers.first_where(it => it.terms.id == terms.id) else made_up)
 }
 
 fn Game.mark_told(edit self, actor: Actor, id: Text, looks_first: Bool) {
@@ -344,6 +354,10 @@ fn Game.compare_survey(self) {
       .map(Shown.of)
       .sorted_by(it => it.terms.id[..])
     == model.shown_deals().map(it => @shown(it, none))
+  expect warden.send(Server.put_backs.offers()).map(it => (it.terms, it.lapsing))
+    == model.shown_deals()
+      .filter(it => model.has_put_back_button(it))
+      .map(it => (model.terms(it), model.lapsing_if_put_back(it)))
   expect warden.send(Server.survey.all_households()).sorted_by(it => it.id[..])
     == model.homes.values().map(it => model.row(it)).sorted_by(it => it.id[..])
 
@@ -524,4 +538,19 @@ test "the server agrees with a plain model on a round that's out of date" (steps
   set_time_limit(5m)
   sending: List<Step> = [:round(:rightful, false), :round(:rightful, true)]
   compare_with_model(opening + round_undone, steps + sending)
+}
+
+// Random steps seldom put a promise back. Here all four have been ended, and Gogo would be left
+// full by hers while others wait. Each is tried once the random steps are over.
+const all_ended: List<Step> = [
+  :answer(:rightful, 0, :end), :answer(:rightful, 1, :end), :answer(:rightful, 5, :end),
+  :answer(:rightful, 6, :end), :offer(:rightful, :gogo, 2),
+  :mark_told(:rightful, :gogo, true), :mark_told(:rightful, :oupa, true),
+]
+
+test "the server agrees with a plain model on promises that are put back" (steps: [Step; 4])
+    with scenarios {
+  set_time_limit(5m)
+  putting_back = List.filled_by(8, pick => Step.answer(:rightful, pick, :put_back))
+  compare_with_model(opening + all_told + all_ended, steps + putting_back)
 }

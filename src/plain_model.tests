@@ -26,11 +26,13 @@ pub data Deal { id: Text, guest: Home, host: Home, beds: Int, status: Status, da
 // A household that's to be visited, since this step of the game.
 pub data Errand { step: Int, is_urgent: Bool = false, has_unseen_news: Bool = true }
 
-// `mailed` has the households that have had news since it was last cleared.
+// `mailed` has the households that have had news since it was last cleared. `undoable` has promises
+// as they were just before a warden ended them.
 pub data Model {
   links: List<(Int, Int)> = [],
   homes: Map<Text, Home> = Map(),
   deals: List<Deal> = [],
+  undoable: List<Deal> = [],
   today: Int = 0,
   mailed: Set<Text> = Set(),
   errands: Map<Text, Errand> = Map(),
@@ -145,6 +147,15 @@ pub fn Model.most_placed(self, pairs: [(Text, Text)]) -> Int {
 
 pub fn Model.shown_deals(self) -> List<Deal> {
   @deals.filter(it => it.is_open() or @today - it.day < 30).sorted_by(it => it.id[..])
+}
+
+pub fn Model.has_put_back_button(self, deal: Deal) -> Bool {
+  @undoable.any(it => it.id == deal.id) and @today - deal.day < 7
+}
+
+pub fn Model.lapsing_if_put_back(self, deal: Deal) -> Int {
+  if @promised(deal.host.id) + deal.beds != @homes[deal.host.id].beds { return 0 }
+  @deals.count(it => it.host.id == deal.host.id and it.status is :asked)
 }
 
 pub fn Model.terms(self, deal: Deal) -> Terms {
@@ -279,6 +290,7 @@ pub fn Model.remove(edit self, who: Person, id: Str) -> Bool {
     if @deals[at].involves(id) { _ = @close(at, :left, is_allowed: true) }
   }
 
+  @undoable.retain(it => not it.involves(id))
   _ = (@homes.swap_remove(id), @errands.swap_remove(id))
   true
 }
@@ -286,6 +298,7 @@ pub fn Model.remove(edit self, who: Person, id: Str) -> Bool {
 // The server chooses the deal's id, which the caller fills in.
 pub fn Model.ask(edit self, who: Person, guest: Str, host: Str, beds: Int) -> Bool {
   if not @speaks_for(who, guest) or beds > @room(guest, host) { return false }
+  @undoable.retain(it => it.guest.id != guest or it.host.id != host)
   @deals.push(Deal {
     id: "",
     guest: @homes[guest],
@@ -353,7 +366,24 @@ pub fn Model.give_back(edit self, who: Person, at: Int, beds: Int) -> Bool {
 }
 
 pub fn Model.end(edit self, who: Person, at: Int) -> Bool {
+  if who.is_warden and @deals[at].status is :accepted { @undoable.push(copy @deals[at]) }
   @close(at, :ended, is_allowed: who.is_warden)
+}
+
+pub fn Model.put_back(edit self, who: Person, at: Int) -> Bool {
+  if not who.is_warden or not @has_put_back_button(@deals[at]) { return false }
+  [deal] = @undoable.filter(it => it.id == @deals[at].id) else panic("it has a button")
+  if not @are_confirmed(deal)
+      or @is_unsafe(deal)
+      or @promised(deal.host.id) + deal.beds > @homes[deal.host.id].beds {
+    return false
+  }
+
+  @deals[at] = deal
+  @undoable.retain(it => it.id != deal.id)
+  @tell_both(deal)
+  @lapse_if_full(deal.host.id)
+  true
 }
 
 fn Model.close(edit self, at: Int, status: Status, is_allowed: Bool) -> Bool {
