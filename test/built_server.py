@@ -3,7 +3,9 @@ import contextlib
 import http.client
 import json
 import os
+import pathlib
 import subprocess
+import tarfile
 import time
 
 SLOWEST_READ = 5.0  # in seconds, which leaves room for a busy machine
@@ -14,10 +16,18 @@ class Client:
         self.connection = http.client.HTTPConnection("127.0.0.1", int(os.environ["PORT"]), timeout=30)
         self.headers = {"content-type": "application/json", "origin": os.environ["URL"]}
 
-    def call(self, export, /, **arguments):
+    def post(self, export, arguments):
         self.connection.request("POST", f"/_calls/{export}", json.dumps(arguments), self.headers)
         reply = self.connection.getresponse()
-        body = reply.read()
+        return reply, reply.read()
+
+    def refusal(self, export, /, **arguments):
+        reply, body = self.post(export, arguments)
+        assert reply.status == 400, f"{export} got {reply.status}: {body}"
+        return json.loads(body)["message"]
+
+    def call(self, export, /, **arguments):
+        reply, body = self.post(export, arguments)
         assert reply.status == 200, f"{export} got {reply.status}: {body}"
         if cookie := reply.getheader("set-cookie"):
             self.headers["cookie"] = cookie.split(";")[0]
@@ -37,6 +47,13 @@ def requests_in(proposal):
         dict(guest_id=line["guest"]["id"], host_id=line["host"]["id"], beds=line["beds"])
         for line in proposal["lines"]
     ]
+
+
+def unpack_data(name):
+    with tarfile.open(pathlib.Path(__file__).parent / f"data/{name}.tar.gz") as archive:
+        pathlib.Path("data").mkdir()
+        for member in archive:
+            pathlib.Path("data", member.name).write_bytes(archive.extractfile(member).read())
 
 
 def sign_in():

@@ -57,6 +57,15 @@ def check(warden):
     promise = warden.call("plans/of", id=guest)["hosts"][0]["terms"]
     warden.timed("arrangements/give_back", seen=promise, beds=3)
 
+    promises = warden.call("survey/all_arrangements")
+    for entry in promises:
+        warden.call("arrangements/end", seen=entry["terms"])
+    first, *rest = warden.timed("put_backs/offers")
+    warden.timed("put_backs/put_back", seen=first)
+    for offer in rest:
+        warden.call("put_backs/put_back", seen=offer)
+    assert warden.call("survey/all_arrangements") == promises
+
     across = dict(one=blocks[SIDE // 2 - 1, 0], other=blocks[SIDE // 2, 0])
     assert warden.timed("blocks/link", **across) == pairs
     assert warden.call("survey/overview")["flagged"]["total"] == pairs

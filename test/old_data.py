@@ -4,9 +4,6 @@
 In it Gogo, in Taps, has two beds with a host in Church. The host's name and door, and the name of a
 third block, are only a direction mark. Neither household has an account.
 """
-import pathlib
-import tarfile
-
 import built_server
 
 MARK = "\u200e"
@@ -27,10 +24,6 @@ def check(warden):
     warden.call("blocks/rename", id=3, name=dict(was=MARK, now="Clinic"))
 
 
-with tarfile.open(pathlib.Path(__file__).parent / "data/before_surveys.tar.gz") as archive:
-    pathlib.Path("data").mkdir()
-    for member in archive:
-        pathlib.Path("data", member.name).write_bytes(archive.extractfile(member).read())
-
+built_server.unpack_data("before_surveys")
 with built_server.running() as client:
     check(client)
