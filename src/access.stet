@@ -264,6 +264,11 @@ pub fn State.all_pairings(self, viewer: Viewer) -> List<Pairing> {
 
 // The ended promises that a warden may try to put back.
 pub fn State.pairings_to_put_back(self, viewer: Viewer, now: Moment) -> List<Pairing> {
+  claim every it in result { viewer.is_warden and @has_put_back_button(it.id, now) }
+  claim every key: Text {
+    if viewer.is_warden and @has_put_back_button(key, now) { result.any(it => it.id == key) }
+  }
+
   if not viewer.is_warden { return [] }
   @all_pairings(viewer).filter(it => @reason_to_stay_closed(it.id, now) is none)
 }

@@ -101,6 +101,10 @@ export mutation remove(
     }
   }
 
+  claim if succeeds {
+    every household_id: Text { not (old db).counts_as_living_in(household_id, id) }
+  }
+
   block = find(db, id)
   if db.is_lived_in(id) {
     fail calls.invalid("Households live in {block.name}. They have to move or be removed first.")

@@ -29,6 +29,10 @@ pub spec fn State.former_block(self, household: Household?) -> BlockId? {
   }
 }
 
+pub spec fn State.counts_as_living_in(self, id: Str, block: BlockId) -> Bool {
+  @households.row(id)?.block == block or @former_block(@households.row(id)) == block
+}
+
 // Whether one fire could reach both, going by every block that each counts as living in.
 pub spec fn State.share_a_fire(self, guest: Household, host: Household) -> Bool {
   @could_reach(guest.block, host)
@@ -256,6 +260,30 @@ pub spec fn State.is_left_alone(self, guest_id: Str, host_id: Str, now: Moment) 
 
 pub spec fn State.differs_only_in_arrangements(self, earlier: State) -> Bool {
   identical(self, State { ..earlier, arrangements: @arrangements })
+}
+
+// ## Putting a promise back
+
+pub spec fn State.times_asked(self, guest_id: Str, host_id: Str) -> Int {
+  @arrangements.entries().count(((_, it)) => it.guest_id == guest_id and it.host_id == host_id)
+}
+
+// Whether a warden ended this promise less than 7 days ago, and since then the guests haven't asked
+// that host again and neither household has left.
+pub spec fn State.has_put_back_button(self, key: Str, now: Moment) -> Bool {
+  @arrangements.row(key) is some(it)
+    and it.status is :ended
+    and it.ending is some(ending)
+    and now - it.changed_at < 24h * 7
+    and @times_asked(it.guest_id, it.host_id) <= ending.requests_made
+    and not ending.is_final
+}
+
+pub spec fn State.may_put_back(self, viewer: Viewer, key: Str, now: Moment) -> Bool {
+  viewer.is_warden
+    and @has_put_back_button(key, now)
+    and @arrangements.row(key) is some(it)
+    and @may_be_suggested(it.guest_id, it.host_id, it.beds)
 }
 
 // ## Visits

@@ -288,6 +288,12 @@ pub fn State.give_back(edit self, viewer: Viewer, now: Moment, id: Str, beds: Pe
 }
 
 pub fn State.end(edit self, viewer: Viewer, now: Moment, id: Str) {
+  claim if succeeds and (old @arrangements).row(id) is some(was) and was.status is :accepted {
+    @has_put_back_button(id, now)
+      and @arrangements.row(id)?.changed_at == now
+      and @arrangements.row(id)?.ending?.requests_made == @times_asked(was.guest_id, was.host_id)
+  }
+
   arrangement = @open_arrangement(viewer, id)
   if not viewer.is_warden { fail calls.forbidden("Only a warden can do that.") }
   ending = if arrangement.status is :accepted {
@@ -302,6 +308,17 @@ pub fn State.end(edit self, viewer: Viewer, now: Moment, id: Str) {
 // Makes an ended promise just what it was. Returns the households whose requests lapse because of
 // it.
 pub fn State.put_back(edit self, viewer: Viewer, now: Moment, id: Str) -> List<Text> {
+  claim succeeds == (old self).may_put_back(viewer, id, now)
+  claim if fails { identical(self, old self) }
+  claim if succeeds and @arrangements.row(id) is some(promise) {
+    every key: Text {
+      key == id or @lapses_if_full(old self, key, promise.host_id, now)
+    }
+  }
+
+  // The harm: nobody is told that their beds are back where one fire could reach both homes.
+  claim if succeeds { @arrangements.row(id) is some(it) and @is_safe(it) }
+
   if not viewer.is_warden { fail calls.forbidden("Only a warden can do that.") }
   if @reason_to_stay_closed(id, now) is some(reason) { fail calls.invalid(reason) }
   ended = @arrangements.get(id) else panic("it can be put back")
@@ -322,6 +339,8 @@ pub fn State.put_back(edit self, viewer: Viewer, now: Moment, id: Str) -> List<T
 
 // Why this arrangement can't be put back, whatever a warden or its households do.
 fn State.reason_to_stay_closed(self, id: Str, now: Moment) -> Literal? {
+  claim (result is none) == @has_put_back_button(id, now)
+
   arrangement = @arrangements.get(id) else return "There's no such arrangement."
   if arrangement.status.is_open() { return "That arrangement is already open." }
   if arrangement.status is not :ended {
@@ -345,6 +364,8 @@ fn State.reason_to_stay_closed(self, id: Str, now: Moment) -> Literal? {
 // How often its guests have ever asked its host. Dates can't tell who has asked since, because an
 // answer changes a request's date.
 fn State.requests_made(self, arrangement: Arrangement) -> Int {
+  claim result == @times_asked(arrangement.guest_id, arrangement.host_id)
+
   @arrangement_ids(arrangement.guest_id).count(id => {
     @arrangements.get(id) is some(it)
       and it.guest_id == arrangement.guest_id
@@ -368,9 +389,11 @@ fn State.close_all_of(edit self, household_id: Str, now: Moment) {
   for id in @arrangements.all_with_key(it => it.open, household_id).keys() {
     invariant every host_id: Text { @beds_promised(host_id) <= (old self).beds_promised(host_id) }
     invariant every key: Text {
-      if @arrangements.row(key) is some(it) and it.status.is_open() {
-        (old @arrangements).row(key) == some(it)
-      }
+      @arrangements.row(key) == (old @arrangements).row(key)
+        or ((old @arrangements).row(key) is some(was)
+          and was.status.is_open()
+          and was.involves(household_id)
+          and @arrangements.row(key) == some(Arrangement { ..was, status: :left, changed_at: now }))
     }
 
     arrangement = @arrangements.get(id) else continue
@@ -386,7 +409,20 @@ fn State.close_all_of(edit self, household_id: Str, now: Moment) {
 
 // A household that's removed may come back under the same id, but its earlier word doesn't.
 fn State.make_endings_final(edit self, household_id: Str) {
-  for id in @arrangement_ids(household_id) {
+  ids = @arrangements.all_with_key(it => it.household, household_id).keys()
+  for done, id in ids {
+    invariant every key: Text {
+      if ids[..done].has(key)
+          and (old @arrangements).row(key) is some(was)
+          and was.status is :ended
+          and was.ending is some(ending) {
+        @arrangements.row(key)
+          == some(Arrangement { ..was, ending: Ending { ..ending, is_final: true } })
+      } else {
+        @arrangements.row(key) == (old @arrangements).row(key)
+      }
+    }
+
     arrangement = @arrangements.get(id) else panic("the index has it")
     if arrangement.status is :ended and arrangement.ending is some(ending) {
       @arrangements.put(id, Arrangement {

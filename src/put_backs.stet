@@ -15,8 +15,17 @@ fn Offer.new(db: State, asker: Viewer, pairing: Pairing) -> Offer {
 
 // The promises that have a button. One may still be refused, for a reason that could be mended.
 export query offers(warden: Staff, db: State, now: Now) -> List<Offer> {
+  claim if warden.role >= 1 {
+    succeeds and every key: Text {
+      result.any(it => it.terms.id == key) == db.has_put_back_button(key, now)
+    }
+  }
+
   asker = state.viewer(User.of_staff(warden))
-  db.pairings_to_put_back(asker, now).map(it => Offer(db, asker, it))
+  pairings = db.pairings_to_put_back(asker, now)
+  found = pairings.map(it => Offer(db, asker, it))
+  prove found.map(it => it.terms.id) == pairings.map(it => it.id)
+  found
 }
 
 export mutation put_back(warden: Staff, edit db: State, edit tx: Tx, seen: Seen<Offer>) {

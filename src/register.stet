@@ -103,10 +103,18 @@ pub fn State.confirm_household(edit self, viewer: Viewer, id: Str) {
 
 // A household may leave, and a warden may remove any.
 pub fn State.remove_household(edit self, viewer: Viewer, now: Moment, id: Str) {
+  claim if succeeds {
+    every key: Text {
+      if @arrangements.row(key) is some(it) and it.involves(id) {
+        not @has_put_back_button(key, now)
+      }
+    }
+  }
+
   _ = @household(viewer, id)
   @households.remove(id)
   @contacts.remove(id)
   @visits.remove(id)
-  @close_all_of(id, now)
   @make_endings_final(id)
+  @close_all_of(id, now)
 }
