@@ -70,7 +70,7 @@
 - A mail to a household is tried until the relay takes it, or the account is disabled.
 
 ### Putting a promise back
-- Any warden can put back a promise that a warden ended, for less than 7 days after it was last ended, unless the guests have asked that host again since or either household has left. A request from before it was ended doesn't count, whenever it's answered. One that an earlier release ended can't be put back. Just those that can have a button, in the table of arrangements.
+- Any warden can put back a promise that a warden ended, for less than 7 days after it was last ended, unless the guests have asked that host again since or either household has left. A request from before it was ended doesn't count, whenever it's answered. A promise that an earlier release ended can't be put back. Only these promises have the button, in the table of arrangements.
 - It's the same promise, on the host's earlier word, so nobody answers. It clears no flag, doesn't restart the 180 days, and isn't a new request. Guests who have found other beds, or are now fewer, are shown how many too many they have.
 - It's refused whole if the host no longer has all its beds free, if the households share a cluster, or if either isn't confirmed. The button stays, since those can be mended. A refusal changes nothing, is news for nobody, and says why.
 - Putting it back is news of a change for both households. If it would make requests lapse, the warden is warned first, and it's refused if their number isn't the one that the warden was shown.
