@@ -38,3 +38,43 @@ The two open questions in NOTES.md also still stand.
 - 576 blocks with 5,000 or 10,000 households, in four mixes of sizes and clusters. The slowest call was a proposal, at 3.3 s, and the slowest screen a roll call for 500 blocks, at 4.7 s.
 
 I didn't run the clock forward, so I only read the code and tests for the limits of 7, 30 and 180 days. I had no data in which an earlier release had removed a mover's block.
+
+## 2027-01-09, a second review, of commit 55d46cb
+I looked where the review above didn't: screens that stay open, the clock, the last release's data, accounts, phone links and slow mail. I used the built server with Chromium, and scenes where days had to pass. I found one bug that matters and two small ones. The numbers go on from that review's, and its blocks and households are set up the same way.
+
+### Bugs
+**3. A household is marked as told of news that no warden has seen, and keeps a plan with the wrong door.**
+- *Input.* Gogo and Themba are each 2 people in A. Zanele, in B, has promised Gogo 2 beds, and Sipho, in C, has promised Themba 2, so both are to be visited. A warden opens the list of visits, and leaves it open while taking them their plans. Meanwhile Zanele changes her door and phone. Over ten minutes after that, the warden marks Themba as told, and then Gogo.
+- *Right answer.* Marking Gogo is refused, and she stays on the list. NOTES.md says: "Marking is refused if there's been more news since the warden was shown it." Nothing was shown, since the screen reads the same before and after Zanele's change. It is refused if Gogo is marked first, or only a minute after the change.
+- *What happened.* Both were marked, and the page said "Nobody is waiting for a visit." Nothing is flagged, so no warden has a reason to replace Gogo's sheet. The overview's list does the same, and so does the news that Zanele has withdrawn her promise. See also question 8.
+
+**4. A phone link dials the wrong number if it's written with 0027 and then a 0.**
+- *Input.* A household's phone is `0027 073 555 0142`, or `0027 (073) 555 0142`. The form takes both.
+- *Right answer.* The link dials 0027735550142. That 0 is only for calls inside the country, and it is dropped from `+27 073 555 0142`.
+- *What happened.* The link is `tel:00270735550142`.
+
+**5. A roll call that's been left open has the wrong date.**
+- *Input.* A warden opens A's roll call on 1 March, and leaves the tab open. On 2 March a household is registered in A.
+- *Right answer.* A roll call with that household is dated 2 March, as it is in a new tab. The date is how a warden tells which of two printouts is the newer.
+- *What happened.* The household is added, and the heading still says "Mar 1, 2027".
+
+### For the owner to decide
+I saw each of these.
+
+8. **Should the list of visits show that more news has come?** A warden goes from the list to Gogo's page to print it. Zanele then changes her door, or withdraws. When the warden goes Back, or opens the list again after the visit, Gogo's row reads just as it did, and marking her works at once. An earlier ticket allows marking "from the list as it now stands", but the harm is that of bug 3, and this is the ordinary way to make a visit.
+9. **What should happen to a mover whose last confirmed block an earlier release removed?** NOTES.md and README.md name this gap, and TICKET.md says that you removed such a block. Under the last release, Ann had 4 beds with Zanele in B, which a link to A made unsafe, and 4 with Sipho. Zanele said that she'd moved to D, and B was removed. After the upgrade Ann is shown 4 too many, and can give all of Sipho's back. She's then "Covered" on Zanele's unconfirmed move alone, against rule 17. Confirming or removing those movers would end it. The overview lists them under "Do they live here?".
+10. **Should a disabled coordinator's invitations still work?** A coordinator invites a second address of their own as a coordinator, and is then disabled. The link still works, and the new account disabled the coordinator who had disabled them.
+11. **Should a roll call say that a host isn't confirmed?** Sipho, who has promised Themba 2 beds, changes his name to Lindiwe, his block to D and his door. Before any warden has checked, A's roll call says "2 beds with Lindiwe in D", with the new door and no mark. A guest who isn't confirmed does get one.
+12. **Should a warden be warned of registering a household twice?** Themba, with 4 spare beds, can be registered at his door twice with the same name, block, door and phone. Both entries are confirmed, and each promised 4 beds, so 8 people count as safe in his 4.
+13. **Should a warden be mailed when their own round asks their own household?** They aren't, as nobody is mailed of their own step. NOTES.md says that a household is mailed when it's asked, and one line among hundreds is easily missed.
+14. **How soon must a removed household's details be erased?** The page says that they are, but its needs could still be read in the data folder after the server had stopped. They were gone after the next start.
+
+### What I tried, and found nothing wrong with
+- A minute before and after 7, 30 and 180 days, and 100 years on, in a plan, a search, a proposal and the overview. A flag also came by itself on an overview that was left open.
+- Upgrading the last release's data, apart from question 9, and starting that release on it again.
+- Two coordinators demoting each other at once, 40 times. Inviting an address that has an account or a disabled one, and withdrawing someone who has joined.
+- News that came while a slow relay had the last mail, a relay that hung on one address, a kill during that, and 45 changes in a row. The later news was mailed, the others' warnings weren't held up, and the 45 made 30 mails.
+- Registering with a lost reply, offline, and with a reload. Saving a household that someone else had changed. Back after signing out, with a door half typed.
+- A roll call of 61 households printed to PDF, and a short one from a dark screen. Eight of the wardens' screens at 360 pixels wide, where none scrolled sideways.
+
+I couldn't try a backup, since `stet deploy docker` needs a tool that this machine lacks. I read the phone links, but had no phone to dial them.
