@@ -1,7 +1,8 @@
 import tasks
-import test_tabs { css }
+import test_tabs { BrowserTab, css }
+import time
 import server/scenarios { TestClient, kill, start, wait }
-import ./arrangements { accepts, asks, plan_of, stays_with, terms_of }
+import ./arrangements { accepts, asks, declines, plan_of, stays_with, terms_of }
 import ./blocks { with_four_blocks }
 import ./households { Resident, at_door, confirmed, confirms }
 import ./main { play }
@@ -132,6 +133,11 @@ test "news that comes just as a household is marked as told isn't lost" {
 
 // ## Through the page
 
+fn marks(tab: BrowserTab, name: Str) {
+  tab.click("Mark {name} as told")
+  tab.click("Yes, they have it")
+}
+
 test "the overview still shows a household without email once its host's move is unflagged" {
   play(() => {
     warden = with_four_blocks()
@@ -183,5 +189,97 @@ test "news that comes while the list is open stops the warden's next press" {
     wait(5s)
     tab.click("Mark Gogo as told")
     expect names_to_visit(warden).is_empty()
+  })
+}
+
+// ## The time of the latest news
+
+// Waits until that time of the morning, on the day that a scene starts.
+fn wait_until(time_of_day: Str) {
+  wait((time.parse("2027-03-01T{time_of_day}Z") else panic("it isn't a time")) - Clock.now())
+}
+
+fn time_in_row(tab: BrowserTab, home: Resident) -> Text {
+  link = "a[href$='{home.id}']"
+  tab.texts(css("li:has({link}) time, tr:has({link}) time")).join("")
+}
+
+fn time_on_paper(tab: BrowserTab) -> Text {
+  tab.set_printing(true)
+  printed = tab.texts(css("main time")).join("")
+  tab.set_printing(false)
+  printed
+}
+
+test "a household's row, its printed plan and the question all have the time of its latest news" {
+  play(() => {
+    warden = with_four_blocks()
+    (gogo, themba) = (at_door(warden, "Gogo", 1, 2, 0), at_door(warden, "Themba", 2, 2, 0))
+    (zanele, sipho) = (confirmed(warden, "zanele", 2, 1, 2), confirmed(warden, "sipho", 3, 1, 2))
+    _ = asks(gogo, zanele, 2)
+    wait_until("10:00:00")
+    accepts(zanele, gogo, 2)
+    stays_with(themba, sipho, 2)
+    (tab, printer) =
+      (warden.open_tab(each("/overview", "/visits")), warden.open_tab("/households/{gogo.id}"))
+    expect time_in_row(tab, gogo) == "Mar 1, 2027, 10:00:00 AM"
+    expect time_on_paper(printer) == "Mar 1, 2027, 10:00:00 AM"
+
+    way_back = each("left open", "opened again", "back")
+    if way_back == "back" { tab.click(css("a[href$='{gogo.id}']")) }
+    wait_until("10:05:00")
+    zanele.change(it => it.door = "Blue")
+    wait(20s)
+    if way_back == "back" { tab.back() } else if way_back == "opened again" { tab.reload() }
+    expect time_in_row(tab, gogo) == "Mar 1, 2027, 10:05:00 AM"
+    expect time_on_paper(printer) == "Mar 1, 2027, 10:05:00 AM"
+    expect names_to_visit(warden) == ["Gogo", "Themba"]
+
+    wait_until("10:20:00")
+    marks(tab, "Themba")
+    tab.click("Mark Gogo as told")
+    expect tab.is_visible("Has Gogo had the plan of Mar 1, 2027, 10:05:00 AM?")
+    tab.click("Not yet")
+    expect names_to_visit(warden) == ["Gogo"]
+    marks(tab, "Gogo")
+    expect names_to_visit(warden).is_empty()
+    wait(20s)
+    expect time_on_paper(printer) == ""
+  })
+}
+
+test "a yes is refused if news has come since the question was put, however long ago" {
+  play(() => {
+    warden = with_four_blocks()
+    (gogo, zanele) = (at_door(warden, "Gogo", 1, 2, 0), confirmed(warden, "zanele", 2, 1, 2))
+    stays_with(gogo, zanele, 2)
+    tab = warden.open_tab(each("/overview", "/visits"))
+    tab.click("Mark Gogo as told")
+    wait_until("09:05:00")
+    declines(zanele, gogo)
+    wait(each(1m, 11m))
+    tab.click("Yes, they have it")
+    expect tab.screen().contains("There's been more news for this household.")
+    expect names_to_visit(warden) == ["Gogo"]
+
+    tab.click("Mark Gogo as told")
+    expect tab.is_visible("Has Gogo had the plan of Mar 1, 2027, 9:05:00 AM?")
+    tab.click("Yes, they have it")
+    expect names_to_visit(warden).is_empty()
+  })
+}
+
+test "a household's row doesn't read the same once its host has withdrawn" {
+  play(() => {
+    warden = with_four_blocks()
+    (gogo, zanele) = (at_door(warden, "Gogo", 1, 2, 0), confirmed(warden, "zanele", 2, 1, 2))
+    stays_with(gogo, zanele, 2)
+    tab = warden.open_tab("/visits")
+    before = tab.texts(css("tbody tr"))
+    tab.click("Gogo")
+    wait(1m)
+    declines(zanele, gogo)
+    tab.back()
+    expect tab.texts(css("tbody tr")) != before
   })
 }
