@@ -283,3 +283,85 @@ test "a household's row doesn't read the same once its host has withdrawn" {
     expect tab.texts(css("tbody tr")) != before
   })
 }
+
+// ## Any order of news, waits and presses
+
+type Guest = gogo | oupa
+type Meanwhile = news(Guest) | a_minute | eleven_minutes
+type Detour = stay | reload | to_plan_and_back
+
+// Things happen before the warden presses a household's button, and while the question is open.
+data Call {
+  before: [Meanwhile; 2],
+  detour: Detour,
+  guest: Guest,
+  during: [Meanwhile; 2],
+  is_yes: Bool,
+}
+
+// `untold` has the time of the latest news for each guest who hasn't been told it.
+data Street { guests: List<Resident>, hosts: List<Resident>, untold: Map<Guest, Text> = Map() }
+
+fn Street.let_happen(edit self, events: [Meanwhile]) {
+  for event in events {
+    match event {
+      :news(guest) => {
+        wait(Duration.from_ms(1000 - Clock.now().ms() % 1000))
+        (now, at) = (Clock.now(), Int(guest))
+        @hosts[at].change(it => it.door = "The door since {now}")
+
+        // The page has a 12-hour clock, so this is just the minutes and the seconds.
+        @untold[guest] = "{now}"[13..19]
+      }
+      :a_minute => wait(1m)
+      :eleven_minutes => wait(11m)
+    }
+  }
+
+  wait(20s)
+}
+
+test "a household leaves the list just by a yes to a question that names its latest news" (
+  is_overview: Bool,
+  calls: [Call; 4],
+) {
+  set_time_limit(2m)
+  play(() => {
+    warden = with_four_blocks()
+    var street = Street {
+      guests: Guest.all.map(it => at_door(warden, it.name, 1, 2, 0)),
+      hosts: Guest.all.map(it => at_door(warden, "host of {it.name}", 2, 1, 2)),
+    }
+
+    for at in 0..2 {
+      stays_with(street.guests[at], street.hosts[at], 2)
+      tells(warden, street.hosts[at])
+    }
+
+    tab = warden.open_tab(if is_overview { "/overview" } else { "/visits" })
+    street.let_happen([:news(:gogo), :news(:oupa)])
+    for Call { before, detour, guest, during, is_yes } in calls {
+      street.let_happen(before)
+      latest = copy (street.untold.get(guest) else continue)
+      if detour is :reload { tab.reload() }
+      if detour is :to_plan_and_back {
+        tab.click(guest.name)
+        expect tab.has_text(css("main"), latest)
+        tab.back()
+      }
+
+      tab.click("Mark {guest.name} as told")
+      expect names_to_visit(warden).has(guest.name)
+      street.let_happen(during)
+      expect tab.has_text(css("dialog"), latest)
+      tab.click(if is_yes { "Yes, they have it" } else { "Not yet" })
+      if is_yes and not during.has(:news(guest)) { _ = street.untold.swap_remove(guest) }
+
+      expect names_to_visit(warden).sorted()
+        == street.untold.keys().map(it => Text(it.name)).sorted()
+      for waiting, shown in street.untold {
+        expect time_in_row(tab, street.guests[Int(waiting)]).contains(shown)
+      }
+    }
+  })
+}
