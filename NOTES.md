@@ -28,6 +28,7 @@
 18. Only a warden puts a promise back, and never one that a household closed itself.
 19. A promise that's put back has just the beds, date and agreed details that it had when it was ended.
 20. No block is removed while a household counts as living in it.
+21. No household is marked as told of later news than the warden was asked about.
 
 ### Who may see and do what
 | Who | Sees | Does |
@@ -64,7 +65,9 @@
 - A household that leaves and comes back keeps its id, so a host's no still holds. Its closed arrangements show both households' present names, even before it's confirmed.
 - A household with an account is mailed when it's confirmed or asked, and when someone else changes one of its arrangements or makes it unsafe. A mail names nobody. None is sent for a flag that comes with time.
 - Two more things count as a change to an arrangement, and raise no flag. A host's new name, door or phone is news for the guests that it has accepted. An open arrangement that stops sharing a cluster, because a link or a block is removed or a household is confirmed, is news for both households.
-- A household without an account is to be visited whenever one with an account would be mailed about an arrangement, except for a step taken in its own name. It's listed once, until a warden marks it as told or it's removed. Marking is refused if there's been more news since the warden was shown it.
+- A household without an account is to be visited whenever one with an account would be mailed about an arrangement, except for a step taken in its own name. It's listed once, until a warden marks it as told or it's removed.
+- Wherever a household is listed for a visit, it has the date and time of its latest news, to the second, and meanwhile so does its plan, on a warden's screen and on paper. One that an earlier release listed has the time that it joined, until it has more news.
+- "Mark as told" asks whether the household has had the plan with that time. A yes is refused if more news has come since the question was put, however long ago.
 - Those with news of an unsafe arrangement are visited first, even if milder news has followed, and then those that have waited longest since their first untold news.
 - A household gets up to 30 mails of one kind at once, and then one an hour. Those that have to wait are sent as one. A restart begins the count again.
 - A mail to a household is tried until the relay takes it, or the account is disabled.

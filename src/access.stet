@@ -313,6 +313,13 @@ pub fn State.visit(self, viewer: Viewer, id: Str) -> Visit {
   fail calls.not_found("That household is no longer waiting for a visit.")
 }
 
+// When a household that's waiting for a visit had its latest news.
+pub fn State.news_at(self, viewer: Viewer, id: Str) -> Moment? {
+  claim result == if viewer.is_warden { @time_of_news(id) } else { none }
+
+  if viewer.is_warden { @visits.get(id).map(it => it.news_at()) } else { none }
+}
+
 // ## Contact details
 
 // This is the only way to look inside a saved Contact. A guest shares all their details by asking,

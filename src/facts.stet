@@ -288,6 +288,13 @@ pub spec fn State.may_put_back(self, viewer: Viewer, key: Str, now: Moment) -> B
 
 // ## Visits
 
+// When a household that's waiting for a visit had its latest news. If an earlier release didn't
+// save that, it's when the household joined the list.
+pub spec fn State.time_of_news(self, id: Str) -> Moment? {
+  visit = @visits.row(id) else return none
+  if visit.latest is none { some(visit.since) } else { visit.latest }
+}
+
 // Whether each household that was waiting for a visit still is, and is no further back in the list.
 pub spec fn State.keeps_turns_of(self, earlier: State) -> Bool {
   every id: Text {

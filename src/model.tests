@@ -68,7 +68,7 @@ data Game {
   people: List<Person>,
   last_known: List<Home>,
   last_sender: Int = 0,
-  news_shown: Map<Text, Int> = Map(),
+  news_shown: Map<Text, News> = Map(),
   requests_shown: List<Request> = [],
   model: Model = Model {},
 }
@@ -270,11 +270,12 @@ fn Game.offer_for(self, terms: Terms) -> Offer {
 fn Game.mark_told(edit self, actor: Actor, id: Text, looks_first: Bool) {
   if looks_first {
     rows = @warden().send(Server.visits.list())
-    @news_shown = Map.of(rows, it => (it.news.household_id, it.news.number))
+    @news_shown = Map.of(rows, it => (it.news.household_id, it.news))
     @model.look_at_visits()
   }
 
-  (who, news) = (@who(actor), News { household_id: id, number: @news_shown.get(id) else 0 })
+  made_up = News { household_id: id, number: 0, at: Moment.epoch() }
+  (who, news) = (@who(actor), copy (@news_shown.get(id) else made_up))
   expect @is_accepted(who, Server.visits.mark_told(Seen.of(news)))
     == @model.mark_told(@people[who], id)
 }
@@ -388,6 +389,7 @@ fn Game.compare_visits(self) {
     Details { name, block, door, phone, .. } = details(@model.homes[row.news.household_id])
     expect (row.name, row.block, row.door, row.phone) == (name, block, door, phone)
     expect row.has_warning == @model.errands[row.news.household_id].is_urgent
+    expect row.news.at == @warden().send(Server.plans.of(row.news.household_id)).news_at
   }
 }
 

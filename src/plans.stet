@@ -13,6 +13,7 @@ pub data Plan {
   cover: Cover,
   hosts: List<Entry>,
   guests: List<Entry>,
+  news_at: Moment?,  // the time of its latest news, while it's waiting for a visit
 }
 
 // An arrangement, as one of its households sees it. `contact` is the other's, if it's been shared.
@@ -38,6 +39,7 @@ export query of(user: User, db: State, now: Now, id: Text) -> Plan {
   claim succeeds == (db.saved_household(id) is not none and (user.role >= 1 or user.id == id))
   claim if succeeds { is_true_plan(db, now, id, result) }
   claim if succeeds { db.has_cover(id, result.cover) }
+  claim if succeeds and user.role >= 1 { result.news_at == db.time_of_news(id) }
 
   plan(db, viewer(user), now, id)
 }
@@ -57,6 +59,7 @@ spec fn is_true_plan(db: State, now: Moment, id: Str, shown: Plan) -> Bool {
 fn plan(db: State, asker: Viewer, now: Moment, id: Str) -> Plan {
   claim if succeeds { is_true_plan(db, now, id, result) }
   claim if succeeds { db.has_cover(id, result.cover) }
+  claim if succeeds and asker.is_warden { result.news_at == db.time_of_news(id) }
 
   (household, clusters) = (db.household(asker, id), db.clusters())
   pairings = current(db.pairings_of(asker, id), now)
@@ -79,6 +82,7 @@ fn plan(db: State, asker: Viewer, now: Moment, id: Str) -> Plan {
     cover: db.cover(asker, id, clusters),
     hosts: stays.map(it => Entry(it, clusters, now, host_details(db, asker, it.host_id))),
     guests: visits.map(it => Entry(it, clusters, now, contact_details(db, asker, it.guest_id))),
+    news_at: db.news_at(asker, id),
   }
 }
 

@@ -164,10 +164,13 @@ pub ArrangementIndexes is store.Indexes<Text, Arrangement> {
 
 // News of its arrangements that a household without an account has yet to be told.
 pub data Visit {
-  since: Moment,      // when the first of it came
-  has_warning: Bool,  // Some of it is that an arrangement is unsafe.
-  news_number: Int,   // That of the latest. A number is never used again.
+  since: Moment,           // when the first of it came
+  has_warning: Bool,       // Some of it is that an arrangement is unsafe.
+  news_number: Int,        // That of the latest. A number is never used again.
+  latest: Moment? = none,  // when the latest came, which earlier releases didn't save
 }
+
+pub fn Visit.news_at(self) -> Moment { @latest else @since }
 
 pub type State {
   pub names: store.Table<Text, UserName> = store.Table(),  // by account id

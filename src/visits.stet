@@ -4,8 +4,13 @@ import server/backend { Staff, User }
 import ./households { profile }
 import ./state { BlockId, Details, State, Viewer, Visit }
 
-// The latest news that a warden was shown for a household.
-pub data News { household_id: Text, number: Int }
+// A household's latest news. A warden knows it by its time, and the number tells apart two that
+// came at once.
+pub data News { household_id: Text, number: Int, at: Moment }
+
+fn News.new(id: Str, visit: Visit) -> News {
+  News { household_id: id, number: visit.news_number, at: visit.news_at() }
+}
 
 pub data VisitRow {
   news: News,
@@ -32,6 +37,7 @@ spec fn is_true_list(db: State, rows: [VisitRow]) -> Bool {
         and saved.since == row.since
         and saved.has_warning == row.has_warning
         and saved.news_number == row.news.number
+        and db.time_of_news(row.news.household_id) == row.news.at
     })
     and (every id: Text {
       db.saved_visit(id) is none or rows.any(row => row.news.household_id == id)
@@ -55,13 +61,14 @@ pub fn waiting(db: State, asker: Viewer) -> List<VisitRow> {
 fn visit_row(db: State, asker: Viewer, id: Str, visit: Visit) -> VisitRow {
   household = profile(db, asker, id) catch _ { panic("a visit goes with its household") }
   Details { name, block, door, phone, .. } = household.details
-  news = News { household_id: id, number: visit.news_number }
+  news = News(id, visit)
   VisitRow { news, name, block, door, phone, since: visit.since, has_warning: visit.has_warning }
 }
 
 export mutation mark_told(warden: Staff, edit db: State, seen: Seen<News>) {
   claim if succeeds {
     (old db).saved_visit(seen.value.household_id)?.news_number == seen.value.number
+      and (old db).time_of_news(seen.value.household_id) == seen.value.at
   }
 
   claim if succeeds {
@@ -73,7 +80,7 @@ export mutation mark_told(warden: Staff, edit db: State, seen: Seen<News>) {
 
   (asker, id) = (state.viewer(User.of_staff(warden)), seen.value.household_id)
   seen.check_unchanged(
-    News { household_id: id, number: db.visit(asker, id).news_number },
+    News(id, db.visit(asker, id)),
     message: "There's been more news for this household. Tell them that too.",
   )
 

@@ -160,14 +160,14 @@ test "a warden works through the visits, on the overview and in the full list" {
     ]
     expect tab.count(css(".visits .badge")) == 2
     expect tab.texts(css(".visits small"))[0] == "Railway · H11, by the footbridge · 073 555 0108"
-    tab.click("Mark Petersen family as told")
+    marks(tab, "Petersen family")
     tab.click("See the full list of 5")
-    expect table_rows(tab, 6)[..2] == [
-      "Jacobs family Unsafe arrangement | Old Bus Stop | C22, green roof | 073 555 0103 | Mar 1, 2027 | Mark as told",
-      "Mama Zodwa | Hilltop | K1, the crèche | 073 555 0110 | Mar 1, 2027 | Mark as told",
+    expect table_rows(tab, 7)[..2] == [
+      "Jacobs family Unsafe arrangement | Old Bus Stop | C22, green roof | 073 555 0103 | Mar 1, 2027 | Mar 1, 2027, 9:00:00 AM | Mark as told",
+      "Mama Zodwa | Hilltop | K1, the crèche | 073 555 0110 | Mar 1, 2027 | Mar 1, 2027, 9:00:00 AM | Mark as told",
     ]
     for name in ["Jacobs family", "Mama Zodwa", "Gogo Nomsa", "Banda family", "Adams family"] {
-      tab.click("Mark {name} as told")
+      marks(tab, name)
     }
 
     expect tab.is_visible("Nobody is waiting for a visit.")
@@ -176,18 +176,19 @@ test "a warden works through the visits, on the overview and in the full list" {
   })
 }
 
-test "news that comes while the list is open stops the warden's next press" {
+test "news that comes while the question is open stops the yes, even in the same second" {
   play(() => {
     warden = with_four_blocks()
     (gogo, host) = (at_door(warden, "Gogo", 1, 2, 0), confirmed(warden, "host", 2, 1, 2))
     stays_with(gogo, host, 2)
     tab = warden.open_tab(each("/overview", "/visits"))
+    tab.click("Mark Gogo as told")
     accepts(host, gogo, 2)
     wait(each(0s, 20s))
-    tab.click("Mark Gogo as told")
+    tab.click("Yes, they have it")
     expect names_to_visit(warden) == ["Gogo"]
     wait(5s)
-    tab.click("Mark Gogo as told")
+    marks(tab, "Gogo")
     expect names_to_visit(warden).is_empty()
   })
 }
@@ -212,6 +213,7 @@ fn time_on_paper(tab: BrowserTab) -> Text {
 }
 
 test "a household's row, its printed plan and the question all have the time of its latest news" {
+  set_time_limit(2m)
   play(() => {
     warden = with_four_blocks()
     (gogo, themba) = (at_door(warden, "Gogo", 1, 2, 0), at_door(warden, "Themba", 2, 2, 0))

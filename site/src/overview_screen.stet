@@ -9,7 +9,7 @@ import ../../src/visits { VisitRow }
 import ./arrangement_card { EndButton }
 import ./badges { ConcernBadges, StandingBadge }
 import ./layout { Shell }
-import ./parts { PhoneLink }
+import ./parts { NewsTime, PhoneLink }
 import ./plan_screen { ConfirmButton }
 import ./settlement
 import ./sketch_map { ClusterName, SketchMap, Tag }
@@ -77,6 +77,7 @@ view ToVisit(rows: Excerpt<VisitRow>, map: SettlementMap) {
               "{settlement.block_name(map, row.block)} · {row.door}"
               if not row.phone.is_empty() { " · " <PhoneLink phone={row.phone}/> }
             </small>
+            <small>"Latest news: " <NewsTime at={row.news.at}/></small>
           </div>
           <ToldButton row={row}/>
         </li>

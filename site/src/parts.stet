@@ -1,6 +1,7 @@
 // Small pieces that several screens draw.
 import icons { Icon }
 import ../../share/phone_numbers
+import ./wording
 
 pub view ContactLines(door: Str, phone: Str, needs: Str) {
   <ul class="contact">
@@ -13,6 +14,8 @@ pub view ContactLines(door: Str, phone: Str, needs: Str) {
 }
 
 pub view PhoneLink(phone: Str) { <a href="tel:{phone_numbers.dialled(phone)}">{phone}</a> }
+
+pub view NewsTime(at: Moment) { <time datetime="{at}">{wording.news_time(at)}</time> }
 
 // Paper still works when a phone is flat or has been lost.
 pub view PrintButton(...button) {

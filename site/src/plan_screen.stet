@@ -10,7 +10,7 @@ import ../../src/plans { Plan }
 import ./entries { count_waiting, safe_beds_by_block }
 import ./household_forms { RemoveButton }
 import ./layout { Shell }
-import ./parts { ContactLines, PhoneLink, PrintButton }
+import ./parts { ContactLines, NewsTime, PhoneLink, PrintButton }
 import ./plan_sections { AsGuest, AsHost, CoverBanner }
 import ./settlement
 import ./sketch_map { SketchMap, Tag }
@@ -47,6 +47,7 @@ view PlanView(plan: Plan, map: SettlementMap, me: Me) {
     <hgroup>
       <h1>{@details.name}</h1>
       <p>"{wording.people(@details.people)} in {settlement.block_name(map, @details.block)}"</p>
+      if plan.news_at is some(at) { <p>"Latest news: " <NewsTime at={at}/></p> }
     </hgroup>
   </header>
   if not plan.profile.is_confirmed {

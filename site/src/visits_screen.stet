@@ -1,22 +1,24 @@
 // The wardens' table of every household that's waiting to be told its news.
-import calls
+import calls { Seen }
 import fields
 import locale
 import extra/data_table { DataTable, Query }
+import widgets/dialog
 import ../../src/blocks { SettlementMap }
 import ../../src/visits { VisitRow }
 import ./layout { Shell }
-import ./parts { PhoneLink }
+import ./parts { NewsTime, PhoneLink }
 import ./settlement
+import ./wording
 
-data Line { id: Text, name: Text, block: Text, door: Text, phone: Text, since: Moment }
+data Line { id: Text, name: Text, block: Text, door: Text, phone: Text, since: Moment, news_at: Moment }
 
 Line is fields.Fields
 
 fn Line.new(row: VisitRow, map: SettlementMap) -> Line {
   VisitRow { name, door, phone, since, .. } = row
   block = settlement.block_name(map, row.block)
-  Line { id: row.news.household_id, name, block, door, phone, since }
+  Line { id: row.news.household_id, name, block, door, phone, since, news_at: row.news.at }
 }
 
 fn columns() -> List<data_table.Column> {
@@ -26,6 +28,7 @@ fn columns() -> List<data_table.Column> {
     data_table.column("door", "Door", sortable: false),
     data_table.column("phone", "Phone", sortable: false),
     data_table.column("since", "Waiting since"),
+    data_table.column("news_at", "Latest news"),
     data_table.actions_column("Mark as told", width: 130),
   ]
 }
@@ -69,6 +72,7 @@ view VisitsScreen(
         "name" => <VisitName row={row}/>
         "phone" => if not line.phone.is_empty() { <PhoneLink phone={line.phone}/> }
         "since" => "{locale.moment_date(line.since)}"
+        "news_at" => <NewsTime at={line.news_at}/>
         "block" | "door" => "{@table.cell_text(line, field)}"
         else => <ToldButton row={row}/>
       }
@@ -84,12 +88,23 @@ pub view VisitName(row: VisitRow) {
 }
 
 pub view ToldButton(row: VisitRow) {
-  live decision = calls.deciding_on(row.news)
+  // The row follows any news that comes while the question is open, so this keeps what was asked.
+  fn mark_told() {
+    asked_about = row.news
+    if await dialog.confirm(
+      "Has {row.name} had the plan of {wording.news_time(asked_about.at)}?",
+      detail: "That's the time of their latest news. Check that it's at the top of their sheet.",
+      accept: "Yes, they have it",
+      decline: "Not yet",
+    ) {
+      await Server.visits.mark_told(Seen.of(asked_about))
+    }
+  }
 
   <button
     class="small"
     aria-label="Mark {row.name} as told"
-    on.click={await Server.visits.mark_told(@decision.seen)}
+    on.click={await mark_told()}
   >
     "Mark as told"
   </button>

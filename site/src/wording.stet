@@ -1,4 +1,5 @@
 // How the screens put things into words.
+import locale
 import ../../src/arrangements { Party }
 import ../../src/blocks { SettlementMap }
 import ../../src/review { Concern, Cover }
@@ -19,6 +20,9 @@ pub fn unasked(count: Int) -> Text {
 pub fn lapse_warning(count: Int) -> Text {
   "No bed will be left free, so {count.with_noun("waiting request", "waiting requests")} will lapse. They'll be told that the host was full."
 }
+
+// This is to the second, since a warden tells one printed plan from the next by it.
+pub fn news_time(at: Moment) -> Text { locale.date_time(at, time_style: :medium) }
 
 pub fn party_name(party: Party?) -> Text { party?.name else "A household that has left" }
 
