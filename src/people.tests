@@ -1,5 +1,5 @@
-import test_tabs { open_tab }
-import server/scenarios { TestClient, anonymous, checkpoint }
+import test_tabs { css, open_tab }
+import server/scenarios { TestClient, anonymous, checkpoint, wait }
 import ./account { mailed_code, signed_in }
 import ./arrangements { plan_of, stays_with }
 import ./blocks { with_four_blocks }
@@ -12,10 +12,20 @@ import ./matching
 
 // Returns someone whom the admin has invited, and their account's id.
 pub fn invited(name: Str, role: Role = :resident) -> (TestClient, Text) {
-  (admin, since) = (signed_in("admin"), checkpoint())
-  admin.send(Server.people.invite(name, "{name}@example.com", role))
-  anonymous().send(Server.reset.set_password(mailed_code(name, since), "a-password"))
+  admin = signed_in("admin")
+  expect link_works(invites(admin, name, role))
   (signed_in(name), id_of(admin, name))
+}
+
+// Returns the code in the link that they're mailed.
+fn invites(staff: TestClient, name: Str, role: Role) -> Text {
+  since = checkpoint()
+  staff.send(Server.people.invite(name, "{name}@example.com", role))
+  mailed_code(name, since)
+}
+
+fn link_works(code: Str) -> Bool {
+  anonymous().post_call(Server.reset.set_password(code, "a-password")).status() == 200
 }
 
 fn id_of(staff: TestClient, name: Str) -> Text {
@@ -74,5 +84,77 @@ test "nobody is left relying on a host whose account is disabled" with scenarios
     warden.send(Server.people.set_disabled(bo.id, true))
     expect plan_of(ann).cover.safe == 0 and plan_of(ann).hosts[0].terms.status is :left
     expect warden.send(Server.matching.search(ann.id, "", 3)).total == 0
+  })
+}
+
+// ## When a coordinator is disabled or demoted
+
+// Returns the codes of four invitations, of which only Ed's is for a resident.
+fn with_four_invitations(admin: TestClient, bo: TestClient) -> List<Text> {
+  codes = [
+    invites(bo, "cy", :coordinator),
+    invites(bo, "di", :resident),
+    invites(bo, "ed", :resident),
+    invites(admin, "flo", :warden),
+  ]
+  bo.send(Server.people.set_role(id_of(bo, "di"), :warden))
+  codes
+}
+
+test "no unused invitation gives a role once a coordinator is disabled or demoted" with scenarios {
+  play(() => {
+    ((bo, bo_id), admin) = (invited("bo", :coordinator), signed_in("admin"))
+    codes = with_four_invitations(admin, bo)
+    admin.send(
+      each(
+        Server.people.set_disabled(bo_id, true),
+        Server.people.set_role(bo_id, :warden),
+        Server.people.set_role(bo_id, :resident),
+      )
+    )
+
+    admin.send(Server.people.set_disabled(bo_id, false))
+    expect codes.map(link_works) == [false, false, true, false]
+
+    // This is longer than anyone has to wait for another link.
+    wait(11m)
+    since = checkpoint()
+    for name in ["cy", "di", "flo"] {
+      anonymous().send(Server.reset.send_link("{name}@example.com"))
+      wait(1m)
+      expect since.outgoing_calls("MAIL {name}@example.com").is_empty()
+      expect link_works(invites(admin, name, :warden))
+    }
+  })
+}
+
+test "a coordinator is told first how many invitations will be withdrawn"
+    with scenarios, test_tabs {
+  play(() => {
+    ((bo, _), admin) = (invited("bo", :coordinator), signed_in("admin"))
+    tab = admin.open_tab("/people")
+    _ = with_four_invitations(admin, bo)
+    (item, yes) = each(("Disable", "Yes, disable"), ("Make a warden", "Yes, demote"))
+    for (answer, accounts) in [("Cancel", 6), (yes, 3)] {
+      tab.click("Change bo@example.com")
+      tab.click(item)
+      expect tab.has_text(css("dialog"), "3 invitations will be withdrawn")
+      tab.click(answer)
+      expect admin.send(Server.people.list()).size == accounts
+    }
+  })
+}
+
+test "disabling a warden, or a coordinator who hasn't joined, withdraws no invitation"
+    with scenarios, test_tabs {
+  play(() => {
+    (_, admin) = (invited("bo", :warden), signed_in("admin"))
+    (_, code) = (invites(admin, "cy", :coordinator), invites(admin, "di", :warden))
+    tab = admin.open_tab("/people")
+    tab.click("Change {each("bo", "cy")}@example.com")
+    tab.click("Disable")
+    expect not tab.has_text(css("dialog"), "withdrawn")
+    tab.click("Yes, disable")
+    expect tab.is_visible("disabled") and link_works(code)
   })
 }
