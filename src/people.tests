@@ -1,3 +1,4 @@
+import tasks
 import test_tabs { css, open_tab }
 import server/scenarios { TestClient, anonymous, checkpoint, wait }
 import ./account { mailed_code, signed_in }
@@ -156,5 +157,80 @@ test "disabling a warden, or a coordinator who hasn't joined, withdraws no invit
     expect not tab.has_text(css("dialog"), "withdrawn")
     tab.click("Yes, disable")
     expect tab.is_visible("disabled") and link_works(code)
+  })
+}
+
+test "an invitation that's sent just as its sender loses their role doesn't outlast that"
+    with scenarios {
+  play(() => {
+    ((bo, bo_id), admin) = (invited("bo", :coordinator), signed_in("admin"))
+    inviting = Server.people.invite("cy", "cy@example.com", :coordinator)
+    removing = each(Server.people.set_disabled(bo_id, true), Server.people.set_role(bo_id, :warden))
+    simulate(only: [], () => {
+      _ = tasks.map_index(2, i => if i == 0 {
+        bo.post_call(inviting)
+      } else {
+        admin.post_call(removing)
+      })
+
+      expect not admin.send(Server.people.list()).any(it => it.is_invited)
+    })
+  })
+}
+
+// ## Any order of changes to accounts
+
+// Bo and Cy begin as coordinators who have joined. The rest begin as invited, one to each role.
+type Sender = admin | bo | cy
+type Target = bo | cy | di | ed | flo
+type Move = invite(Role) | join | set_role(Role) | disable | enable
+
+fn has_top_role(person: Person) -> Bool { person.role is :coordinator and not person.is_invited }
+
+// Whether a change that went through disabled or demoted a coordinator who had joined.
+fn is_removal(move: Move, target: Person?) -> Bool {
+  target is some(it) and has_top_role(it) and move is :disable | :set_role(:resident | :warden)
+}
+
+test "a link gives a role only if no coordinator has been disabled or demoted since it was sent" (
+  steps: [(Sender, Move, Target); 8],
+) with scenarios {
+  set_time_limit(2m)
+
+  // Random steps seldom remove a coordinator.
+  removals: List<(Sender, Move, Target)> = [(:bo, :set_role(:warden), :cy), (:admin, :disable, :bo)]
+  play(() => {
+    (admin, _, _) = (signed_in("admin"), invited("bo", :coordinator), invited("cy", :coordinator))
+    var unused = Map<Text, Text>(), dead = List<Text>()  // the codes, by name and by themselves
+    for (name, role) in [("di", Role.resident), ("ed", :warden), ("flo", :coordinator)] {
+      unused[name] = invites(admin, name, role)
+    }
+
+    for (sender, move, target) in steps + removals {
+      (before, since) = (admin.send(Server.people.list()), checkpoint())
+      if before.any(it => it.name == sender.name and it.is_disabled) { continue }
+      (client, person) = (signed_in(sender.name), before.first_where(it => it.name == target.name))
+      id = person?.id else ""
+      reply = client.post_call(match move {
+        :invite(role) => Server.people.invite(target.name, "{target.name}@example.com", role)
+        :join => Server.reset.set_password(unused.get(target.name) else "", "a-password")
+        :set_role(role) => Server.people.set_role(id, role)
+        :disable => Server.people.set_disabled(id, true)
+        :enable => Server.people.set_disabled(id, false)
+      })
+
+      expect reply.status() < 500
+      if reply.status() != 200 { continue }
+      if move is :invite(_) { unused[target.name] = mailed_code(target.name, since) }
+      withdrawn =
+        before.filter(it => is_removal(move, person) and it.is_invited and it.role is not :resident)
+      dead += withdrawn.map(it => copy unused[it.name])
+
+      // Nobody else's account changes.
+      expect admin.send(Server.people.list()).filter(it => it.name != target.name)
+        == before.filter(it => it.name != target.name and not withdrawn.has(it))
+    }
+
+    expect not dead.any(link_works)
   })
 }
