@@ -29,6 +29,7 @@
 19. A promise that's put back has just the beds, date and agreed details that it had when it was ended.
 20. No block is removed while a household counts as living in it.
 21. No household is marked as told of later news than the warden was asked about.
+22. No unused invitation gives a disabled or demoted coordinator a role again.
 
 ### Who may see and do what
 | Who | Sees | Does |
@@ -44,6 +45,8 @@
 - While a household waits to be confirmed again, its open arrangements stand. They stay on the roll call, which lists it under its present block, and can be closed. Like any unconfirmed household, it's left out of the overview's totals.
 - Meanwhile it counts as living in its last confirmed block too, unless an earlier release removed that. An arrangement shares a cluster if any block of the guest's is in one cluster with any of the host's.
 - Anyone with an email address may join. A stranger sees the map, with the name of the warden who recorded each link, and is on the roll call as not confirmed.
+- When a coordinator who has joined is disabled or demoted, even one who is disabled already, every unused invitation for a warden or a coordinator is withdrawn, whoever sent it, and even if it has expired or is disabled. Those for residents stay. Enabling the coordinator brings none back, but each address can be invited again.
+- Whoever does that is told first how many invitations will go, if any. One that's sent while the question is open goes too, so that inviting can't hold off a removal.
 - A warden registers a household without email at its door. If it gets an account later, a warden removes the old entry, and its arrangements have to be made again.
 - Any other cluster is far enough, and a household may be split between hosts. First come those with unasked beds for the most of its people who need one, then those with room for the most, and then the nearest.
 - A host's unasked beds are its free beds less those in all its waiting requests, even flagged ones, and never below 0.

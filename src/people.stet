@@ -81,8 +81,33 @@ export mutation withdraw(staff: Staff, edit db: State, edit tx: Tx, id: Text) {
   db.names.remove(id)
 }
 
-export mutation set_role(staff: Staff, edit _db: State, edit tx: Tx, id: Text, role: Role) {
+// How many invitations would be withdrawn if this member were disabled or demoted.
+export query count_ways_back_in(staff: Staff, id: Text) -> Int {
   roles.check_at_least(staff.role, :coordinator)
+  ways_back_in(database.members(), id).size
+}
+
+// The unused invitations that could give a coordinator a role again. It doesn't matter who sent
+// one, since a coordinator can raise the role of any, or ask a colleague to send it.
+fn ways_back_in(everyone: members.Members, id: Str) -> List<Text> {
+  member = everyone.get(id) else return []
+  if member.invited or member.role < Role.coordinator.rank() { return [] }
+  everyone.list().items.filter(it => it.invited and roles.is_warden(it.role)).map(it => it.id)
+}
+
+// Call this before the member is demoted. It takes no count from the page, or they could hold off
+// their own removal by inviting someone each time.
+fn close_ways_back_in(staff: Staff, edit db: State, edit tx: Tx, id: Str) {
+  for invitee_id in ways_back_in(tx.members, id) {
+    // A coordinator can demote another, but can only withdraw someone of a lower rank.
+    members.set_role(edit tx, invitee_id, Role.resident.rank(), members.as_staff(staff), database)
+    withdraw(staff, edit db, edit tx, invitee_id)
+  }
+}
+
+export mutation set_role(staff: Staff, edit db: State, edit tx: Tx, id: Text, role: Role) {
+  roles.check_at_least(staff.role, :coordinator)
+  if role is not :coordinator { close_ways_back_in(staff, edit db, edit tx, id) }
   members.set_role(edit tx, id, role.rank(), members.as_staff(staff), database)
 }
 
@@ -97,6 +122,7 @@ export mutation set_disabled(
 ) {
   if is_disabled {
     members.disable(edit tx, id, members.as_staff(staff), database)
+    close_ways_back_in(staff, edit db, edit tx, id)
     warden = state.viewer(User.of_staff(staff))
     if db.household_ids(warden).has(id) { households.take_off_list(edit db, edit tx, warden, id) }
   } else {

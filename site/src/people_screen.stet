@@ -45,10 +45,30 @@ view RoleCell(person: Person) {
   if person.is_disabled { <span class="badge danger">"disabled"</span> }
 }
 
+fn invitations_warning(count: Int) -> Text {
+  "So that they can't get back in, {count.with_noun("invitation", "invitations")} will be withdrawn. That's every unused one for a warden or a coordinator, whoever sent it."
+}
+
 view PersonMenu(person: Person, is_coordinator: Bool) {
+  fn set_role(role: Role) {
+    invitations =
+      if role is :coordinator { 0 } else { await Server.people.count_ways_back_in(person.id) }
+    if invitations == 0
+        or await dialog.confirm(
+          "Make {person.name} a {role.name}?",
+          detail: invitations_warning(invitations),
+          accept: "Yes, demote",
+          is_destructive: true,
+        ) {
+      await Server.people.set_role(person.id, role)
+    }
+  }
+
   fn disable() {
-    detail =
+    invitations = if is_coordinator { await Server.people.count_ways_back_in(person.id) } else { 0 }
+    var detail: Text =
       "They can't sign in, and their household is taken off the list, which ends its arrangements."
+    if invitations > 0 { detail += " {invitations_warning(invitations)}" }
     if await dialog.confirm(
       "Disable {person.name}?",
       detail: detail,
@@ -62,7 +82,7 @@ view PersonMenu(person: Person, is_coordinator: Bool) {
   <menus.Menu class="icon ghost small" aria-label="Change {person.email}">
     view label() { <Icon name={icons.ellipsis}/> }
     for role in Role.all.filter(it => is_coordinator and it != person.role) key role {
-      <menus.MenuItem on.click={await Server.people.set_role(person.id, role)}>
+      <menus.MenuItem on.click={await set_role(role)}>
         "Make a {role.name}"
       </menus.MenuItem>
     }
