@@ -1,10 +1,11 @@
 // A household's page, as guests and hosts use it.
 import test_tabs { BrowserTab, css }
 import server/scenarios { becomes_true, kill, start, wait }
-import ./arrangements { asks, declines, plan_of, stays_with, with_two_too_many }
+import ./arrangements { accepts, asks, declines, plan_of, stays_with, with_two_too_many }
 import ./blocks { with_four_blocks }
 import ./households { Resident, at_door, confirmed, confirms }
 import ./main { play }
+import ./rounds { proposed }
 import ./account
 
 with scenarios, test_tabs
@@ -369,5 +370,57 @@ test "a warden gives back a whole promise for a household without an account, bu
     expect tab.is_visible("That's all that they promised, so it cancels this arrangement.")
     tab.click("Yes, give back")
     expect tab.is_visible("Cancelled by the guest, Mar 1, 2027")
+  })
+}
+
+// ## On paper
+
+// This has the print styles, which the Print button and the browser's own menu both use.
+fn printout(tab: BrowserTab) -> Text {
+  tab.set_printing(true)
+  printed = tab.texts(css("body")).join("")
+  tab.set_printing(false)
+  printed
+}
+
+test "a printed plan has a host's door and phone only once they've said yes" {
+  set_time_limit(2m)
+  play(() => {
+    (warden, way) = (with_four_blocks(), each("by hand", "by a round", "with an account"))
+    gogo = if way == "with an account" {
+      confirmed(warden, "Gogo", 1, 4, 0)
+    } else {
+      at_door(warden, "Gogo", 1, 4, 0)
+    }
+
+    (themba, sipho) = (at_door(warden, "Themba", 2, 1, 2), confirmed(warden, "sipho", 3, 1, 4))
+    gogo.change(it => (it.phone, it.needs) = ("073 555 0101", "A wheelchair"))
+    themba.change(it => it.phone = "073 555 0102")
+    sipho.change(it => it.phone = "073 555 0103")
+    stays_with(gogo, themba, 2)
+    if way == "by a round" {
+      _ = warden.send(Server.rounds.send(proposed(warden)))
+    } else {
+      _ = asks(gogo, sipho, 2)
+    }
+
+    tab = warden.open_tab("/households/{gogo.id}")
+    sheet = printout(tab)
+    for text in ["The door of Themba", "073 555 0102", "sipho", "Waiting for an answer"] {
+      expect sheet.contains(text)
+    }
+
+    for text in ["The door of sipho", "073 555 0103"] {
+      expect tab.is_visible(text) and not sheet.contains(text)
+    }
+
+    accepts(sipho, gogo, 2)
+    expect becomes_true(15s, () => not tab.is_visible("Waiting for an answer"))
+    expect printout(tab).contains("The door of sipho") and printout(tab).contains("073 555 0103")
+
+    tab.click("Themba")
+    for text in ["The door of Gogo", "073 555 0101", "A wheelchair"] {
+      expect printout(tab).contains(text)
+    }
   })
 }
