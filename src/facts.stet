@@ -343,6 +343,11 @@ pub spec fn State.contact_for(self, viewer: Viewer, id: Str) -> Contact? {
   }
 }
 
+// What a household itself may know of them, even if a warden lives in it or speaks for it.
+pub spec fn State.contact_for_household(self, household_id: Str, id: Str) -> Contact? {
+  @contact_for(Viewer { id: household_id, is_warden: false }, id)
+}
+
 // Rule 12 in NOTES.md. A confirmed household could be shown any host who has a bed free, if it
 // moved.
 pub spec fn State.may_know_of(self, viewer: Viewer, id: Str) -> Bool {

@@ -4,7 +4,7 @@ import ./arrangements { Party, Terms }
 import ./clusters { Clusters }
 import ./households { Profile, profile }
 import ./review { Concern, Cover }
-import ./state { Pairing, State, Status, Viewer, viewer }
+import ./state { Contact, Pairing, State, Status, Viewer, viewer }
 
 // A warden can read any household's plan, and `may_speak` says whether they can act for it too.
 pub data Plan {
@@ -31,6 +31,7 @@ export query mine(user: User, db: State, now: Now) -> Plan? {
   claim succeeds and (result is none) == (db.saved_household(user.id) is none)
   claim if succeeds and result is some(own) { is_true_plan(db, now, user.id, own) }
   claim if succeeds and result is some(own) { db.has_cover(user.id, own.cover) }
+  claim if succeeds and result is some(own) { is_fit_to_print(db, user.id, own) }
 
   if db.has_household(viewer(user)) { plan(db, viewer(user), now, user.id) } else { none }
 }
@@ -39,6 +40,7 @@ export query of(user: User, db: State, now: Now, id: Text) -> Plan {
   claim succeeds == (db.saved_household(id) is not none and (user.role >= 1 or user.id == id))
   claim if succeeds { is_true_plan(db, now, id, result) }
   claim if succeeds { db.has_cover(id, result.cover) }
+  claim if succeeds { is_fit_to_print(db, id, result) }
   claim if succeeds and user.role >= 1 { result.news_at == db.time_of_news(id) }
 
   plan(db, viewer(user), now, id)
@@ -56,9 +58,30 @@ spec fn is_true_plan(db: State, now: Moment, id: Str, shown: Plan) -> Bool {
     }
 }
 
+// Whoever is reading, each `contact` has the door and phone just if the household itself may see
+// them, and no needs that it may not.
+spec fn is_fit_to_print(db: State, id: Str, shown: Plan) -> Bool {
+  (every entry in shown.hosts {
+    db.saved_arrangement(entry.terms.id) is some(saved)
+      and shows(entry.contact, db.contact_for_household(id, saved.host_id))
+  })
+    and every entry in shown.guests {
+      db.saved_arrangement(entry.terms.id) is some(saved)
+        and shows(entry.contact, db.contact_for_household(id, saved.guest_id))
+    }
+}
+
+spec fn shows(shown: ContactDetails?, allowed: Contact?) -> Bool {
+  contact = allowed else return shown is none
+  shown is some(it)
+    and (it.door, it.phone) == (contact.door, contact.phone)
+    and (it.needs == "" or it.needs == contact.needs)
+}
+
 fn plan(db: State, asker: Viewer, now: Moment, id: Str) -> Plan {
   claim if succeeds { is_true_plan(db, now, id, result) }
   claim if succeeds { db.has_cover(id, result.cover) }
+  claim if succeeds { is_fit_to_print(db, id, result) }
   claim if succeeds and asker.is_warden { result.news_at == db.time_of_news(id) }
 
   (household, clusters) = (db.household(asker, id), db.clusters())
