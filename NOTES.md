@@ -30,6 +30,7 @@
 20. No block is removed while a household counts as living in it.
 21. No household is marked as told of later news than the warden was asked about.
 22. No unused invitation gives a disabled or demoted coordinator a role again.
+23. A printed plan has no door, phone or needs that its household may not see.
 
 ### Who may see and do what
 | Who | Sees | Does |
@@ -48,6 +49,7 @@
 - When a coordinator who has joined is disabled or demoted, even one who is disabled already, every unused invitation for a warden or a coordinator is withdrawn, whoever sent it, and even if it has expired or is disabled. Those for residents stay. Enabling the coordinator brings none back, but each address can be invited again.
 - Whoever does that is told first how many invitations will go, if any. One that's sent while the question is open goes too, so that inviting can't hold off a removal.
 - A warden registers a household without email at its door. If it gets an account later, a warden removes the old entry, and its arrangements have to be made again.
+- A plan is printed as its household may see it, whoever prints it and however, and even if it's a warden's own. A warden's screen also has the door and phone of a host who hasn't said yes, and says that they aren't printed.
 - Any other cluster is far enough, and a household may be split between hosts. First come those with unasked beds for the most of its people who need one, then those with room for the most, and then the nearest.
 - A host's unasked beds are its free beds less those in all its waiting requests, even flagged ones, and never below 0.
 - A request holds no beds, so beds that others have asked for can still be asked for. Whoever the host accepts first gets them.

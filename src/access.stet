@@ -342,6 +342,18 @@ pub fn State.contact(self, viewer: Viewer, id: Str) -> Contact? {
   if sees_all { copy contact } else { Contact { ..contact, needs: "" } }
 }
 
+// What that household may see of another's details, which is less than a warden who reads its plan.
+pub fn State.contact_shared_with(self, viewer: Viewer, household_id: Str, id: Str) -> Contact? {
+  claim if viewer.is_warden or viewer.id == household_id {
+    identical(result, @contact_for_household(household_id, id))
+  } else {
+    result is none
+  }
+
+  if not (viewer.is_warden or viewer.id == household_id) { return none }
+  @contact(Viewer { id: household_id, is_warden: false }, id)
+}
+
 fn State.own_open_arrangements(self, viewer: Viewer) -> List<Arrangement> {
   @arrangements.all_with_key(it => it.open, viewer.id).values()
 }

@@ -298,13 +298,27 @@ fn Game.take_step_and_compare_mail(edit self, step: Step) {
 fn Game.compare_plan(self, home: Home) {
   who = @who(:rightful, household_id: home.id)
   (plan, model) = (@clients[who].send(Server.plans.of(home.id)), @model)
+  itself = Person { id: home.id, is_warden: false }
   expect plan.profile == profile(home) and plan.cover == model.cover(home)
 
   deals = model.shown_deals()
   expect plan.hosts.map(Shown.of).sorted_by(it => it.terms.id[..])
-    == deals.filter(it => it.guest.id == home.id).map(it => @shown(it, @host_contact(who, it)))
+    == deals.filter(it => it.guest.id == home.id).map(it => @shown(it, @host_contact(itself, it)))
   expect plan.guests.map(Shown.of).sorted_by(it => it.terms.id[..])
-    == deals.filter(it => it.host.id == home.id).map(it => @shown(it, @contact(who, it.guest.id)))
+    == deals
+      .filter(it => it.host.id == home.id)
+      .map(it => @shown(it, @contact(itself, it.guest.id)))
+
+  // A warden has the same sheet to print, and every host's door and phone on the screen.
+  for_warden = @warden().send(Server.plans.of(home.id))
+  expect (for_warden.hosts + for_warden.guests).map(Shown.of)
+    == (plan.hosts + plan.guests).map(Shown.of)
+  for (reader, entries) in [(who, plan.hosts), (Int(Account.wes), for_warden.hosts)] {
+    expect entries
+        .sorted_by(it => it.terms.id[..])
+        .map(it => if it.contact is none { it.unshared } else { it.contact })
+      == deals.filter(it => it.guest.id == home.id).map(it => @host_contact(@people[reader], it))
+  }
 
   found = @clients[who].send(Server.matching.search(home.id, "", 30))
   rooms = model.homes.keys().map(id => (id, model.room(home.id, id))).filter(it => it.1 > 0)
@@ -335,17 +349,13 @@ fn Game.shown(self, deal: Deal, contact: ContactDetails?) -> Shown {
   Shown { terms: @model.terms(deal), concerns: @model.flags(deal), contact, awaits_warden }
 }
 
-fn Game.contact(self, who: Int, id: Str) -> ContactDetails? {
+fn Game.contact(self, who: Person, id: Str) -> ContactDetails? {
   Details { door, phone, needs, .. } = details(try @model.homes.get(id))
-  if not @model.may_see_door(@people[who], id) { return none }
-  ContactDetails {
-    door,
-    phone,
-    needs: if @model.may_see_needs(@people[who], id) { needs } else { "" },
-  }
+  if not @model.may_see_door(who, id) { return none }
+  ContactDetails { door, phone, needs: if @model.may_see_needs(who, id) { needs } else { "" } }
 }
 
-fn Game.host_contact(self, who: Int, deal: Deal) -> ContactDetails? {
+fn Game.host_contact(self, who: Person, deal: Deal) -> ContactDetails? {
   @contact(who, deal.host.id).map(it => ContactDetails { ..it, needs: "" })
 }
 
@@ -416,9 +426,9 @@ fn Game.compare_roll_call(self, block: Int) {
   expect roll.map(it => it.household) == at_risk.map(it => @model.row(it))
   for line in roll {
     stays = @model.good_deals(line.household.id, :accepted).sorted_by(it => it.id[..])
-    expect line.contact == @contact(Int(Account.wes), line.household.id)
+    expect line.contact == @contact(@people[Int(Account.wes)], line.household.id)
     expect line.hosts.map(Shown.of).sorted_by(it => it.terms.id[..])
-      == stays.map(it => @shown(it, @host_contact(Int(Account.wes), it)))
+      == stays.map(it => @shown(it, @host_contact(@people[Int(Account.wes)], it)))
   }
 }
 

@@ -23,9 +23,19 @@ pub data Entry {
   concerns: List<Concern>,
   contact: ContactDetails?,
   awaits_warden: Bool,  // It's open, and one of its households has to be confirmed again.
+  unshared: ContactDetails? = none,  // a host's, for a warden to ring them. It's never printed.
 }
 
 pub data ContactDetails { door: Text, phone: Text, needs: Text }
+
+fn ContactDetails.of(contact: Contact) -> ContactDetails {
+  ContactDetails { door: contact.door, phone: contact.phone, needs: contact.needs }
+}
+
+// A host's needs don't belong on its guests' plan or roll call, even for a reader who may see them.
+fn ContactDetails.of_host(contact: Contact) -> ContactDetails {
+  ContactDetails { door: contact.door, phone: contact.phone, needs: "" }
+}
 
 export query mine(user: User, db: State, now: Now) -> Plan? {
   claim succeeds and (result is none) == (db.saved_household(user.id) is none)
@@ -103,10 +113,21 @@ fn plan(db: State, asker: Viewer, now: Moment, id: Str) -> Plan {
     profile: profile(db, asker, id),
     may_speak: asker.speaks_for(id, household),
     cover: db.cover(asker, id, clusters),
-    hosts: stays.map(it => Entry(it, clusters, now, host_details(db, asker, it.host_id))),
-    guests: visits.map(it => Entry(it, clusters, now, contact_details(db, asker, it.guest_id))),
+    hosts: stays.map(it => host_entry(db, asker, clusters, now, it)),
+    guests: visits.map(it => guest_entry(db, asker, clusters, now, it)),
     news_at: db.news_at(asker, id),
   }
+}
+
+fn host_entry(db: State, asker: Viewer, clusters: Clusters, now: Moment, stay: Pairing) -> Entry {
+  shared = db.contact_shared_with(asker, stay.guest_id, stay.host_id).map(ContactDetails.of_host)
+  unshared = if shared is none { host_details(db, asker, stay.host_id) } else { none }
+  Entry { ..Entry(stay, clusters, now, shared), unshared }
+}
+
+fn guest_entry(db: State, asker: Viewer, clusters: Clusters, now: Moment, stay: Pairing) -> Entry {
+  shared = db.contact_shared_with(asker, stay.host_id, stay.guest_id).map(ContactDetails.of)
+  Entry(stay, clusters, now, shared)
 }
 
 // Those that are open or have closed lately, in the order that they last changed.
@@ -152,11 +173,9 @@ spec fn is_true_party(db: State, shown: Party?, id: Str, status: Status) -> Bool
 }
 
 pub fn contact_details(db: State, asker: Viewer, id: Str) -> ContactDetails? {
-  db.contact(asker, id)
-    .map(it => ContactDetails { door: it.door, phone: it.phone, needs: it.needs })
+  db.contact(asker, id).map(ContactDetails.of)
 }
 
-// A host's needs don't belong on its guests' plan or roll call, even for a reader who may see them.
 pub fn host_details(db: State, asker: Viewer, id: Str) -> ContactDetails? {
-  contact_details(db, asker, id).map(it => ContactDetails { ..it, needs: "" })
+  db.contact(asker, id).map(ContactDetails.of_host)
 }

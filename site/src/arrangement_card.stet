@@ -54,6 +54,12 @@ pub view ArrangementCard(
     if entry.contact is some(contact) {
       <ContactLines door={contact.door} phone={contact.phone} needs={contact.needs}/>
     }
+    if entry.unshared is some(contact) {
+      <div class="no-print">
+        <ContactLines door={contact.door} phone={contact.phone} needs=""/>
+        <small class="muted">"Only wardens see this until the host says yes. It isn't printed."</small>
+      </div>
+    }
     <div class="row no-print">
       if may_speak {
         match side {
