@@ -205,15 +205,9 @@ fn time_in_row(tab: BrowserTab, home: Resident) -> Text {
   tab.texts(css("li:has({link}) time, tr:has({link}) time")).join("")
 }
 
-fn time_on_paper(tab: BrowserTab) -> Text {
-  tab.set_printing(true)
-  printed = tab.texts(css("main time")).join("")
-  tab.set_printing(false)
-  printed
-}
+fn time_on_plan(tab: BrowserTab) -> Text { tab.texts(css("main time")).join("") }
 
-test "a household's row, its printed plan and the question all have the time of its latest news" {
-  set_time_limit(2m)
+test "a household's row, its plan and the question all have the time of its latest news" {
   play(() => {
     warden = with_four_blocks()
     (gogo, themba) = (at_door(warden, "Gogo", 1, 2, 0), at_door(warden, "Themba", 2, 2, 0))
@@ -222,10 +216,10 @@ test "a household's row, its printed plan and the question all have the time of 
     wait_until("10:00:00")
     accepts(zanele, gogo, 2)
     stays_with(themba, sipho, 2)
-    (tab, printer) =
+    (tab, plan_tab) =
       (warden.open_tab(each("/overview", "/visits")), warden.open_tab("/households/{gogo.id}"))
     expect time_in_row(tab, gogo) == "Mar 1, 2027, 10:00:00 AM"
-    expect time_on_paper(printer) == "Mar 1, 2027, 10:00:00 AM"
+    expect time_on_plan(plan_tab) == "Mar 1, 2027, 10:00:00 AM"
 
     way_back = each("left open", "opened again", "back")
     if way_back == "back" { tab.click(css("a[href$='{gogo.id}']")) }
@@ -234,7 +228,7 @@ test "a household's row, its printed plan and the question all have the time of 
     wait(20s)
     if way_back == "back" { tab.back() } else if way_back == "opened again" { tab.reload() }
     expect time_in_row(tab, gogo) == "Mar 1, 2027, 10:05:00 AM"
-    expect time_on_paper(printer) == "Mar 1, 2027, 10:05:00 AM"
+    expect time_on_plan(plan_tab) == "Mar 1, 2027, 10:05:00 AM"
     expect names_to_visit(warden) == ["Gogo", "Themba"]
 
     wait_until("10:20:00")
@@ -246,7 +240,20 @@ test "a household's row, its printed plan and the question all have the time of 
     marks(tab, "Gogo")
     expect names_to_visit(warden).is_empty()
     wait(20s)
-    expect time_on_paper(printer) == ""
+    expect time_on_plan(plan_tab) == ""
+  })
+}
+
+test "a printed plan has the time of the latest news" {
+  play(() => {
+    warden = with_four_blocks()
+    (gogo, zanele) = (at_door(warden, "Gogo", 1, 2, 0), confirmed(warden, "zanele", 2, 1, 2))
+    stays_with(gogo, zanele, 2)
+    wait_until("09:05:00")
+    zanele.change(it => it.door = "Blue")
+    tab = warden.open_tab("/households/{gogo.id}")
+    tab.set_printing(true)
+    expect time_on_plan(tab) == "Mar 1, 2027, 9:05:00 AM" and tab.is_visible("Blue")
   })
 }
 

@@ -57,7 +57,9 @@ pub view ArrangementCard(
     if entry.unshared is some(contact) {
       <div class="no-print">
         <ContactLines door={contact.door} phone={contact.phone} needs=""/>
-        <small class="muted">"Only wardens see this until the host says yes. It isn't printed."</small>
+        <small class="muted">
+          "Only wardens see this until the host says yes. It isn't printed."
+        </small>
       </div>
     }
     <div class="row no-print">

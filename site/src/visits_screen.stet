@@ -11,7 +11,15 @@ import ./parts { NewsTime, PhoneLink }
 import ./settlement
 import ./wording
 
-data Line { id: Text, name: Text, block: Text, door: Text, phone: Text, since: Moment, news_at: Moment }
+data Line {
+  id: Text,
+  name: Text,
+  block: Text,
+  door: Text,
+  phone: Text,
+  since: Moment,
+  news_at: Moment,
+}
 
 Line is fields.Fields
 
@@ -97,15 +105,12 @@ pub view ToldButton(row: VisitRow) {
       accept: "Yes, they have it",
       decline: "Not yet",
     ) {
+      // allow(unchecked-edit): the question has just named this news, and no refresh changes it.
       await Server.visits.mark_told(Seen.of(asked_about))
     }
   }
 
-  <button
-    class="small"
-    aria-label="Mark {row.name} as told"
-    on.click={await mark_told()}
-  >
+  <button class="small" aria-label="Mark {row.name} as told" on.click={await mark_told()}>
     "Mark as told"
   </button>
 }
