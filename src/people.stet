@@ -98,11 +98,7 @@ fn ways_back_in(everyone: members.Members, id: Str) -> List<Text> {
 // Call this before the member is demoted. It takes no count from the page, or they could hold off
 // their own removal by inviting someone each time.
 fn close_ways_back_in(staff: Staff, edit db: State, edit tx: Tx, id: Str) {
-  for invitee_id in ways_back_in(tx.members, id) {
-    // A coordinator can demote another, but can only withdraw someone of a lower rank.
-    members.set_role(edit tx, invitee_id, Role.resident.rank(), members.as_staff(staff), database)
-    withdraw(staff, edit db, edit tx, invitee_id)
-  }
+  for invitee_id in ways_back_in(tx.members, id) { withdraw(staff, edit db, edit tx, invitee_id) }
 }
 
 export mutation set_role(staff: Staff, edit db: State, edit tx: Tx, id: Text, role: Role) {

@@ -51,8 +51,12 @@ fn invitations_warning(count: Int) -> Text {
 
 view PersonMenu(person: Person, is_coordinator: Bool) {
   fn set_role(role: Role) {
-    invitations =
-      if role is :coordinator { 0 } else { await Server.people.count_ways_back_in(person.id) }
+    invitations = if role is :coordinator {
+      0
+    } else {
+      await Server.people.count_ways_back_in(person.id)
+    }
+
     if invitations == 0
         or await dialog.confirm(
           "Make {person.name} a {role.name}?",
@@ -82,9 +86,7 @@ view PersonMenu(person: Person, is_coordinator: Bool) {
   <menus.Menu class="icon ghost small" aria-label="Change {person.email}">
     view label() { <Icon name={icons.ellipsis}/> }
     for role in Role.all.filter(it => is_coordinator and it != person.role) key role {
-      <menus.MenuItem on.click={await set_role(role)}>
-        "Make a {role.name}"
-      </menus.MenuItem>
+      <menus.MenuItem on.click={await set_role(role)}>"Make a {role.name}"</menus.MenuItem>
     }
     if person.is_disabled {
       <menus.MenuItem on.click={await Server.people.set_disabled(person.id, false)}>
