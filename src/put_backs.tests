@@ -189,6 +189,55 @@ test "a request from before the ending isn't asking again, even if it's answered
   })
 }
 
+// Zanele has promised Ann three beds, and been asked for one more. Returns that promise too.
+fn with_a_second_request(warden: TestClient) -> (Resident, Resident, Terms) {
+  (ann, zanele) = (confirmed(warden, "ann", 1, 4, 1), confirmed(warden, "zanele", 2, 1, 4))
+  stays_with(ann, zanele, 3)
+  promise = terms_of(ann, zanele)
+  _ = asks(ann, zanele, 1)
+  (ann, zanele, promise)
+}
+
+test "a promise isn't put back once the host has said no to those guests" with test_tabs {
+  play(() => {
+    warden = with_four_blocks()
+    (ann, zanele, promise) = with_a_second_request(warden)
+    if each(false, true) { accepts(zanele, ann, 1) }
+    second = terms_of(ann, zanele)
+    warden.send(Server.arrangements.end(Seen.of(promise)))
+    offer = copy offered(warden)[0]
+    zanele.client.send(Server.arrangements.decline(Seen.of(second)))
+    zanele.change(it => it.door = "Blue")
+
+    expect refusal_of(warden, offer) == "The host has said no to those guests since it was ended."
+    expect plan_of(ann).hosts.all(it => it.contact is none)
+    expect warden.open_tab("/arrangements").count(css("tbody button")) == 0
+  })
+}
+
+test "a no from before the last ending doesn't count, and nor does one to or from someone else" {
+  play(() => {
+    warden = with_four_blocks()
+    (ann, zanele, promise) = with_a_second_request(warden)
+    (bo, sipho) = (at_door(warden, "bo", 1, 1, 0), at_door(warden, "sipho", 3, 1, 4))
+    ending = Server.arrangements.end(Seen.of(promise))
+    if each(false, true) {
+      warden.send(ending)
+      puts_back(warden, offered(warden)[0])
+    }
+
+    declines(zanele, ann)
+    warden.send(ending)
+    for (guest, host) in [(bo, copy zanele), (copy ann, sipho), (copy zanele, copy ann)] {
+      _ = asks(guest, host, 1)
+      declines(host, guest)
+    }
+
+    puts_back(warden, offered(warden)[0])
+    expect plan_of(ann).cover.safe == 3
+  })
+}
+
 test "requests lapse if the host is left full, and the warden has to have been shown how many" {
   play(() => {
     warden = with_four_blocks()
