@@ -566,3 +566,25 @@ test "the server agrees with a plain model on promises that are put back" (steps
   putting_back = List.filled_by(8, pick => Step.answer(:rightful, pick, :put_back))
   compare_with_model(opening + all_told + all_ended, steps + putting_back)
 }
+
+// Random steps seldom leave two arrangements open between one pair. Here Gogo has promised Wes two
+// beds, and has been asked for one more.
+const asked_again: List<Step> = [:ask(:rightful, :wes, :gogo, 1)]
+
+fn answer_gogo_and_wes(is_first: Bool, answer: Answer) -> Step {
+  :answer(:rightful, if is_first { 4 } else { 0 }, answer)
+}
+
+test "the server agrees with a plain model on what comes between an ending and a put-back" (
+  before: Answer?,
+  after: [(Bool, Answer); 3],
+) with scenarios {
+  set_time_limit(5m)
+  var answers = List<(Bool, Answer)>()
+  if before is some(answer) { answers.push((false, answer)) }
+  answers += [(true, :end)] + after + [(false, :decline), (true, :put_back), (false, :put_back)]
+  compare_with_model(
+    opening + asked_again,
+    answers.map(((is_first, answer)) => answer_gogo_and_wes(is_first, answer)),
+  )
+}

@@ -344,7 +344,10 @@ fn Model.lapse_if_full(edit self, host: Str) {
 
 pub fn Model.decline(edit self, who: Person, at: Int) -> Bool {
   status: Status = if @deals[at].status is :asked { :declined } else { :withdrawn }
-  @close(at, status, is_allowed: @speaks_for(who, @deals[at].host.id))
+  (guest, host) = (copy @deals[at].guest.id, copy @deals[at].host.id)
+  if not @close(at, status, is_allowed: @speaks_for(who, host)) { return false }
+  @undoable.retain(it => it.guest.id != guest or it.host.id != host)
+  true
 }
 
 pub fn Model.cancel(edit self, who: Person, at: Int) -> Bool {
