@@ -1,8 +1,7 @@
 # Notes
 
 ## Open questions
-- **Should a promise be put back while its households share a cluster, or while one waits to be confirmed again?** It's refused, since rules 2 and 9 let no promise be made then. A warden who mends the link or confirms the household within the 7 days can still put it back.
-- **Should a promise be put back for a household that has left since, and registered again?** It's refused. Leaving would have closed the promise had it been open, and putting it back would share the new door and phone on a word that was given before.
+- **Should invitations be withdrawn on upgrade, for a coordinator who was disabled or demoted under an earlier release?** They aren't, since nothing records who was demoted. README.md says to withdraw them by hand. Each expires within a week.
 
 ## Rules that must always hold
 ### The brief's
@@ -78,7 +77,7 @@
 - A mail to a household is tried until the relay takes it, or the account is disabled.
 
 ### Putting a promise back
-- Any warden can put back a promise that a warden ended, for less than 7 days after it was last ended, unless the guests have asked that host again since or either household has left. A request from before it was ended doesn't count, whenever it's answered. A promise that an earlier release ended can't be put back. Only these promises have the button, in the table of arrangements.
+- Any warden can put back a promise that a warden ended, for less than 7 days after it was last ended, unless since then the guests have asked that host again, the host has declined or withdrawn anything for them, or either household has left, even if it has come back. A request from before it was ended isn't asking again, whenever it's answered, and a no from before then doesn't count. A promise that was ended before there were put-backs can't be put back. Only these promises have the button, in the table of arrangements.
 - It's the same promise, on the host's earlier word, so nobody answers. It clears no flag, doesn't restart the 180 days, and isn't a new request. Guests who have found other beds, or are now fewer, are shown how many too many they have.
 - It's refused whole if the host no longer has all its beds free, if the households share a cluster, or if either isn't confirmed. The button stays, since those can be mended. A refusal changes nothing, is news for nobody, and says why.
 - Putting it back is news of a change for both households. If it would make requests lapse, the warden is warned first, and it's refused if their number isn't the one that the warden was shown.

@@ -268,14 +268,36 @@ pub spec fn State.times_asked(self, guest_id: Str, host_id: Str) -> Int {
   @arrangements.entries().count(((_, it)) => it.guest_id == guest_id and it.host_id == host_id)
 }
 
+pub spec fn State.times_refused(self, guest_id: Str, host_id: Str) -> Int {
+  @arrangements.entries().count(((_, it)) => {
+    it.guest_id == guest_id and it.host_id == host_id and it.status is :declined | :withdrawn
+  })
+}
+
+// Whether the host has declined or withdrawn anything for these guests since this ending. If an
+// earlier release didn't count the noes, a no with the same date is taken to be later.
+pub spec fn State.has_had_a_no(self, ended: Arrangement, ending: Ending) -> Bool {
+  if ending.noes_given is some(earlier) {
+    @times_refused(ended.guest_id, ended.host_id) > earlier
+  } else {
+    @arrangements.entries().count(((_, it)) => {
+      it.guest_id == ended.guest_id
+        and it.host_id == ended.host_id
+        and it.status is :declined | :withdrawn
+        and it.changed_at >= ended.changed_at
+    }) > 0
+  }
+}
+
 // Whether a warden ended this promise less than 7 days ago, and since then the guests haven't asked
-// that host again and neither household has left.
+// that host again, the host hasn't said no to them, and neither household has left.
 pub spec fn State.has_put_back_button(self, key: Str, now: Moment) -> Bool {
   @arrangements.row(key) is some(it)
     and it.status is :ended
     and it.ending is some(ending)
     and now - it.changed_at < 24h * 7
     and @times_asked(it.guest_id, it.host_id) <= ending.requests_made
+    and not @has_had_a_no(it, ending)
     and not ending.is_final
 }
 

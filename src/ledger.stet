@@ -223,6 +223,10 @@ fn State.is_full(self, host_id: Str) -> Bool {
 
 // The host turns a request down, or takes a promise back.
 pub fn State.decline(edit self, viewer: Viewer, now: Moment, id: Str) {
+  claim if succeeds and (old @arrangements).row(id) is some(was) {
+    @times_refused(was.guest_id, was.host_id) == (old self).times_refused(was.guest_id, was.host_id) + 1
+  }
+
   arrangement = @open_arrangement(viewer, id)
   @check_speaks_for(viewer, arrangement.host_id, "Only the host can answer.")
   @close(id, arrangement, if arrangement.status is :asked { :declined } else { :withdrawn }, now)
@@ -292,12 +296,17 @@ pub fn State.end(edit self, viewer: Viewer, now: Moment, id: Str) {
     @has_put_back_button(id, now)
       and @arrangements.row(id)?.changed_at == now
       and @arrangements.row(id)?.ending?.requests_made == @times_asked(was.guest_id, was.host_id)
+      and @arrangements.row(id)?.ending?.noes_given == @times_refused(was.guest_id, was.host_id)
   }
 
   arrangement = @open_arrangement(viewer, id)
   if not viewer.is_warden { fail calls.forbidden("Only a warden can do that.") }
   ending = if arrangement.status is :accepted {
-    some(Ending { promised_at: arrangement.changed_at, requests_made: @requests_made(arrangement) })
+    some(Ending {
+      promised_at: arrangement.changed_at,
+      requests_made: @requests_made(arrangement),
+      noes_given: @noes_given(arrangement),
+    })
   } else {
     none
   }
@@ -358,7 +367,35 @@ fn State.reason_to_stay_closed(self, id: Str, now: Moment) -> Literal? {
     return "The guests have asked that host again since it was ended."
   }
 
+  if @has_said_no_since(arrangement, ending) {
+    return "The host has said no to those guests since it was ended."
+  }
+
   none
+}
+
+// A count tells which came first even if the clock stood still or was set back. An ending that has
+// none goes by the dates.
+fn State.has_said_no_since(self, ended: Arrangement, ending: Ending) -> Bool {
+  claim result == @has_had_a_no(ended, ending)
+
+  if ending.noes_given is some(earlier) { return @noes_given(ended) > earlier }
+  @arrangement_ids(ended.guest_id).count(id => {
+    @arrangements.get(id) is some(it) and it.is_a_no_for(ended) and it.changed_at >= ended.changed_at
+  }) > 0
+}
+
+// How often its host has ever declined or withdrawn anything for its guests.
+fn State.noes_given(self, arrangement: Arrangement) -> Int {
+  claim result == @times_refused(arrangement.guest_id, arrangement.host_id)
+
+  @arrangement_ids(arrangement.guest_id).count(id => {
+    @arrangements.get(id) is some(it) and it.is_a_no_for(arrangement)
+  })
+}
+
+fn Arrangement.is_a_no_for(self, other: Arrangement) -> Bool {
+  @guest_id == other.guest_id and @host_id == other.host_id and @status is :declined | :withdrawn
 }
 
 // How often its guests have ever asked its host. Dates can't tell who has asked since, because an

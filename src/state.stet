@@ -114,6 +114,7 @@ pub data Ending {
   promised_at: Moment,
   requests_made: Int,      // how often the guests had asked that host by then
   is_final: Bool = false,  // One of its households has been removed since.
+  noes_given: Int? = none,  // how often the host had said no to them, which earlier releases didn't save
 }
 
 // A request for beds, and what became of it.

@@ -397,3 +397,24 @@ test "a request that's already waiting on a full host lapses at its next promise
   expect db.change_details(warden, now, "gogo", details) == []
   expect db.accept(warden, now, "ann-gogo", 2) == ["bo"]
 }
+
+test "a no stops a put-back just if it came after the ending, whatever the clock says" {
+  var db = sample_state()
+  db.arrangements.put("ann-gogo-2", between("ann", "gogo", :asked, 1))
+  (warden, start) = (Viewer { id: "wes", is_warden: true }, Moment.epoch() + 24h)
+  (is_no_first, later) = (each(true, false), start + each(1s, 0s, 1h * -1))
+  if is_no_first { db.decline(warden, start, "ann-gogo-2") }
+  db.end(warden, if is_no_first { later } else { start }, "ann-gogo")
+  if not is_no_first { db.decline(warden, later, "ann-gogo-2") }
+  expect (db.reason_to_stay_closed("ann-gogo", later) is none) == is_no_first
+}
+
+test "a no stops the put-back of an earlier release's ending unless it's dated before that" {
+  var db = with_promise(:ended)
+  (ended_at, gap) = (Moment.epoch() + 1h, each(1s * -1, 0s, 1s))
+  no = between("ann", "gogo", each(:declined, :withdrawn), 1)
+  db.arrangements.put("ann-gogo-2", Arrangement { ..no, changed_at: ended_at + gap })
+  ending = Ending { promised_at: Moment.epoch(), requests_made: 2 }
+  set_promise(edit db, :ended, it => it.ending = ending)
+  expect (db.reason_to_stay_closed("ann-gogo", ended_at + 1h) is none) == (gap < 0s)
+}
