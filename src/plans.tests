@@ -1,10 +1,11 @@
 // A household's page, as guests and hosts use it.
 import test_tabs { BrowserTab, css }
-import server/scenarios { becomes_true, kill, start, wait }
+import server/scenarios { TestClient, becomes_true, kill, start, wait }
 import ./arrangements { accepts, asks, declines, plan_of, stays_with, with_two_too_many }
 import ./blocks { with_four_blocks }
 import ./households { Resident, at_door, confirmed, confirms }
 import ./main { play }
+import ./notices { changed, mail_for }
 import ./rounds { proposed }
 import ./account
 
@@ -370,6 +371,83 @@ test "a warden gives back a whole promise for a household without an account, bu
     expect tab.is_visible("That's all that they promised, so it cancels this arrangement.")
     tab.click("Yes, give back")
     expect tab.is_visible("Cancelled by the guest, Mar 1, 2027")
+  })
+}
+
+// ## Two promises from one host
+
+// Ann was three people, and Zanele, who has six beds, promised her that many. Ann then became five,
+// and asked her for the rest.
+fn with_more_asked(warden: TestClient, promised: Int) -> (Resident, Resident) {
+  (ann, zanele) = (confirmed(warden, "ann", 1, 3, 0), confirmed(warden, "zanele", 2, 1, 6))
+  stays_with(ann, zanele, promised)
+  ann.change(it => it.people = 5)
+  _ = asks(ann, zanele, 5 - promised)
+  (ann, zanele)
+}
+
+fn answers_offered(tab: BrowserTab) -> List<Text> { tab.texts(css("#guests button.primary")) }
+
+test "a host's button closes a second promise that the guests no longer need" {
+  play(() => {
+    warden = with_four_blocks()
+    (ann, zanele) = with_more_asked(warden, 3)
+    accepts(zanele, ann, 2)
+    ann.change(it => it.people = 3)
+    tab = zanele.client.open_tab("/")
+    expect mail_for(["ann", "zanele"], () => tab.click(css("#guests button.primary")))
+      == [changed, ""]
+    expect tab.is_visible("3 of 6 beds promised")
+    expect plan_of(ann).cover == Cover { safe: 3, asked: 0, without: 0, surplus: 0 }
+    expect ann.client.open_tab("/").is_visible("Closed as no longer needed, Mar 1, 2027")
+    expect warden.open_tab("/arrangements").count(css("tbody button")) == 0
+
+    ann.change(it => it.people = 5)
+    _ = asks(ann, zanele, 2)
+  })
+}
+
+test "two promises are cut to the guests' number, whichever is confirmed first" {
+  play(() => {
+    (ann, zanele) = with_more_asked(with_four_blocks(), 3)
+    accepts(zanele, ann, 2)
+    ann.change(it => it.people = 4)
+    tab = zanele.client.open_tab("/")
+    expect answers_offered(tab) == ["Confirm 2 beds", "Confirm 1 bed"]
+    (presses, beds) = each((["1 bed", "3 beds"], [1, 3]), (["2 beds", "2 beds"], [2, 2]))
+    for press in presses {
+      tab.click("Confirm {press} to ann")
+      expect plan_of(ann).cover.safe == 4
+    }
+
+    expect plan_of(ann).hosts.map(it => it.terms.beds) == beds and answers_offered(tab).is_empty()
+  })
+}
+
+test "a second request gets only the beds that the first promise leaves the guests short of" {
+  play(() => {
+    (ann, zanele) = with_more_asked(with_four_blocks(), 2)
+    ann.change(it => it.people = 3)
+    expect accepts(zanele, ann, each(2, 3)) fails e
+      and e.message == "ann needs only 1 more bed from zanele."
+    tab = zanele.client.open_tab("/")
+    expect answers_offered(tab) == ["Promise 1 bed"]
+    tab.click("Promise 1 bed to ann")
+    expect tab.is_visible("3 of 6 beds promised")
+  })
+}
+
+test "a host's button closes a second request that the guests no longer need" {
+  play(() => {
+    (ann, zanele) = with_more_asked(with_four_blocks(), 2)
+    ann.change(it => it.people = 2)
+    expect accepts(zanele, ann, 1) fails e
+      and e.message == "zanele has already promised a bed to everyone in ann."
+    tab = zanele.client.open_tab("/")
+    expect answers_offered(tab) == ["Confirm 2 beds", "Close as no longer needed"]
+    tab.click("Close as no longer needed by ann")
+    expect tab.is_visible("2 of 6 beds promised")
+    expect tab.texts(css(".closed small")) == ["Closed as no longer needed, Mar 1, 2027"]
   })
 }
 
