@@ -152,6 +152,17 @@ pub spec fn State.beds_asked_of(self, host_id: Str) -> Int {
     .sum(((_, it)) => if it.host_id == host_id and it.status is :asked { Int(it.beds) } else { 0 })
 }
 
+// The beds in all of this host's promises to these guests.
+pub spec fn State.beds_held_for(self, guest_id: Str, host_id: Str) -> Int {
+  @arrangements.entries().sum(((_, it)) => {
+    if it.guest_id == guest_id and it.host_id == host_id and it.status is :accepted {
+      Int(it.beds)
+    } else {
+      0
+    }
+  })
+}
+
 pub spec fn State.unasked_beds_of(self, host_id: Str) -> Int {
   free = (@households.row(host_id)?.beds else 0) - (@promised.row(host_id) else 0)
   max(0, free - @beds_asked_of(host_id))

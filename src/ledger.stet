@@ -224,7 +224,8 @@ fn State.is_full(self, host_id: Str) -> Bool {
 // The host turns a request down, or takes a promise back.
 pub fn State.decline(edit self, viewer: Viewer, now: Moment, id: Str) {
   claim if succeeds and (old @arrangements).row(id) is some(was) {
-    @times_refused(was.guest_id, was.host_id) == (old self).times_refused(was.guest_id, was.host_id) + 1
+    @times_refused(was.guest_id, was.host_id)
+      == (old self).times_refused(was.guest_id, was.host_id) + 1
   }
 
   arrangement = @open_arrangement(viewer, id)
@@ -381,7 +382,9 @@ fn State.has_said_no_since(self, ended: Arrangement, ending: Ending) -> Bool {
 
   if ending.noes_given is some(earlier) { return @noes_given(ended) > earlier }
   @arrangement_ids(ended.guest_id).count(id => {
-    @arrangements.get(id) is some(it) and it.is_a_no_for(ended) and it.changed_at >= ended.changed_at
+    @arrangements.get(id) is some(it)
+      and it.is_a_no_for(ended)
+      and it.changed_at >= ended.changed_at
   }) > 0
 }
 

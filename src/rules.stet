@@ -119,6 +119,18 @@ pub State is saved_state.Stored {
       tx.keeps_rule("only confirmed households in different clusters are matched", only_apart)
     proved require kept_apart
 
+    // Guests may become fewer later, and a promise is put back whole, so this is only about a yes.
+    none_held_twice = arrangements.all_changes(before.arrangements, (_, was, became) => {
+      (some(earlier), some(promise)) = (was, became) else return true
+      not is_a_yes(earlier, promise) or after.has_people_for_beds(promise.guest_id, promise.host_id)
+    })
+
+    kept_needed = tx.keeps_rule(
+      "a host's yes leaves it holding no more beds for the guests than they have people",
+      none_held_twice,
+    )
+    proved require kept_needed
+
     none_dropped = visits.all_changes(before.visits, (id, was, became) => {
       earlier = was else return true
       visit = became else return is_warden or not households.has(id)
@@ -298,6 +310,15 @@ fn is_given_back(earlier: Arrangement, later: Arrangement) -> Bool {
   earlier.status is :accepted
     and later.beds < earlier.beds
     and later == Arrangement { ..earlier, beds: later.beds }
+}
+
+// Whether a request is accepted, or a promise is confirmed again.
+fn is_a_yes(earlier: Arrangement, later: Arrangement) -> Bool {
+  earlier.status.is_open() and later.status is :accepted and not is_given_back(earlier, later)
+}
+
+fn State.has_people_for_beds(self, guest_id: Str, host_id: Str) -> Bool {
+  @households.get(guest_id) is some(guest) and @beds_promised_to(guest_id, host_id) <= guest.people
 }
 
 fn State.is_surveyed(self, id: BlockId) -> Bool { @blocks.get(id)?.is_surveyed == true }

@@ -114,7 +114,8 @@ pub data Ending {
   promised_at: Moment,
   requests_made: Int,      // how often the guests had asked that host by then
   is_final: Bool = false,  // One of its households has been removed since.
-  noes_given: Int? = none,  // how often the host had said no to them, which earlier releases didn't save
+  // how often the host had said no to them, which earlier releases didn't save
+  noes_given: Int? = none,
 }
 
 // A request for beds, and what became of it.
@@ -200,6 +201,15 @@ pub fn State.clusters(self) -> Clusters {
 }
 
 fn State.beds_promised(self, host_id: Str) -> Int { @promised.get(host_id) else 0 }
+
+fn State.beds_promised_to(self, guest_id: Str, host_id: Str) -> Int {
+  claim result == @beds_held_for(guest_id, host_id)
+
+  @arrangement_ids(guest_id).sum(id => {
+    it = @arrangements.get(id) else panic("the index has it")
+    if it.guest_id == guest_id and it.host_id == host_id { it.beds_held() } else { 0 }
+  })
+}
 
 // The free beds that no waiting request has asked for.
 fn State.beds_unasked(self, host_id: Str, host: Household) -> Int {

@@ -330,6 +330,22 @@ test "only confirmed households in different clusters are matched" {
   }) == rule
 }
 
+test "a host's yes leaves it holding no more beds for the guests than they have people" {
+  rule = "a host's yes leaves it holding no more beds for the guests than they have people"
+  var before = sample_state()
+  before.arrangements.put("ann-gogo-2", between("ann", "gogo", :asked, 2))
+  beds = each(1, 2)
+  expect broken_rule_in(before, "wes", as_warden, db => {
+    db.arrangements.put("ann-gogo-2", between("ann", "gogo", :accepted, beds))
+    db.promised.put("gogo", 2 + beds)
+  }) == if beds == 1 { none } else { some(rule) }
+
+  change(edit before, "ann", it => it.people = 1)
+  expect broken_rule_in(before, "wes", as_warden, db => {
+    set_promise(edit db, :accepted, it => (it.beds, it.changed_at) = (beds, Moment.epoch() + 1h))
+  }) == if beds == 1 { none } else { some(rule) }
+}
+
 test "a household keeps its turn for a visit until a warden has told it" {
   rule = "a household keeps its turn for a visit until a warden has told it"
   more_news = Visit { ..some_visit(), news_number: 2 }
