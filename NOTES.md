@@ -35,7 +35,7 @@
 | Who | Sees | Does |
 |-|-|-|
 | A visitor | The sign-in form | Joins, signs in |
-| A resident | The map, their own household and its arrangements. Once confirmed, the name and block of each suggested host | Registers one household, asks hosts, answers requests, gives back beds they don't need, ends their own arrangements, leaves |
+| A resident | The map, their own household and its arrangements. Once confirmed, the name and block of each suggested host | Registers one household, asks hosts, answers requests, closes those that its other promises make needless, gives back beds they don't need, ends their own arrangements, leaves |
 | A warden | Every household, arrangement and account, the list of visits, and a round's proposal | All that a resident does. Draws the map and marks blocks as surveyed, confirms and removes households, speaks for those without an account and marks them as told, sends a round, ends any arrangement, puts back a promise that a warden ended, invites and disables residents |
 | A coordinator | The same as a warden | All that a warden does. Gives out roles, and can demote or disable another coordinator |
 
@@ -58,7 +58,9 @@
 - A host can't lower their spare beds below what they've promised. They have to withdraw a promise first.
 - A host who declines or withdraws can't be asked by that household for 30 days, and nor can one whom it has asked three times in that while. A request counts whatever became of it, even if the host said yes or it lapsed, and from when it last changed. A closed arrangement is shown for as long, and is kept for good.
 - An arrangement also needs another look if either household has moved to another block, if the guests' number has changed, if a request has waited 7 days, or if the host last confirmed it 180 days ago. Its beds still count as safe.
-- A host clears those flags by confirming the promise again. If the guests are now fewer than that host's beds for them, the rest are freed.
+- A host clears those flags by confirming the promise again.
+- Whenever a host accepts or confirms again, that promise has at most the guests' people less the beds in that host's other promises to them. The button offers no more, and more is refused. So is a press that counted on beds in another promise, if they've gone since.
+- If that leaves no bed, the button closes the request or the promise as no longer needed. That's news of a change for the guests, isn't a no, and can't be put back.
 - A household with more safe beds promised than people is shown how many too many, and is listed on the overview, even if it isn't confirmed. Whoever speaks for it can give back up to that many from any safe promise, also while either household waits to be confirmed again. The beds are free at once, and the host is told of a change. Nothing is given back automatically.
 - Giving back all of a promise cancels it. Giving back part clears no flag, and restarts neither the 180 days nor the 30.
 - A flag for sharing a cluster goes only when the arrangement is ended, a link or a block is removed, or a household moves. A move out of the cluster where it was last confirmed counts only once a warden has confirmed it. Until then the beds stay promised.
@@ -78,7 +80,7 @@
 
 ### Putting a promise back
 - Any warden can put back a promise that a warden ended, for less than 7 days after it was last ended, unless since then the guests have asked that host again, the host has declined or withdrawn anything for them, or either household has left, even if it has come back. A request from before it was ended isn't asking again, whenever it's answered, and a no from before then doesn't count. A promise that was ended before there were put-backs can't be put back. Only these promises have the button, in the table of arrangements.
-- It's the same promise, on the host's earlier word, so nobody answers. It clears no flag, doesn't restart the 180 days, and isn't a new request. Guests who have found other beds, or are now fewer, are shown how many too many they have.
+- It's the same promise, whole, on the host's earlier word, so nobody answers. It clears no flag, doesn't restart the 180 days, and isn't a new request. Guests who have found other beds, or are now fewer, are shown how many too many they have.
 - It's refused whole if the host no longer has all its beds free, if the households share a cluster, or if either isn't confirmed. The button stays, since those can be mended. A refusal changes nothing, is news for nobody, and says why.
 - Putting it back is news of a change for both households. If it would make requests lapse, the warden is warned first, and it's refused if their number isn't the one that the warden was shown.
 

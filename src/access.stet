@@ -280,6 +280,11 @@ pub fn State.requests_crowded_out(self, viewer: Viewer, id: Str) -> Int {
   if viewer.is_warden and free == pairing.beds { @waiting_ids(pairing.host_id).size } else { 0 }
 }
 
+// The beds in the other promises between an open arrangement's two households.
+pub fn State.beds_in_other_promises(self, viewer: Viewer, id: Str) -> Int {
+  @beds_promised_besides(@open_arrangement(viewer, id))
+}
+
 fn State.open_arrangement(self, viewer: Viewer, id: Str) -> Arrangement {
   _ = @pairing(viewer, id)
   if @arrangements.get(id) is some(arrangement) and arrangement.status.is_open() {

@@ -156,6 +156,7 @@ fn new_phone(was: Profile, phone: Str) -> ExportCall<Details> {
 fn try_everything_on(outsider: Resident, guess: Terms, id: Str) {
   seen = Seen.of(Terms { ..guess, id })
   _ = outsider.client.post_call(Server.arrangements.accept(seen, 1))
+  _ = outsider.client.post_call(Server.arrangements.close_unneeded(seen))
   _ = outsider.client.post_call(Server.arrangements.decline(seen))
   _ = outsider.client.post_call(Server.arrangements.give_back(seen, 1))
   _ = outsider.client.post_call(Server.arrangements.end(seen))
@@ -245,6 +246,13 @@ fn set_up_households(admin: TestClient, name: Str) -> (Resident, Resident) {
   admin.send(Server.blocks.unlink(home, home + 1))
   gives_back(own, partner, 1)
   declines(stand_in, own)
+
+  // A household that shrinks leaves its second request unneeded.
+  stays_with(partner, own, 1)
+  _ = asks(partner, own, 1)
+  partner.change(it => it.people = 1)
+  own.client.send(Server.arrangements.close_unneeded(Seen.of(terms_of(partner, own))))
+  partner.change(it => it.people = 3)
   _ = (asks(own, partner, 1), asks(partner, own, 2))
 
   _ = confirmed(admin, "new-{name}", home, 1, 0)

@@ -1,4 +1,5 @@
 // Asking a host for beds, and what each side can do afterward.
+import calls
 import calls { Seen }
 import server/backend { Tx, User }
 import ./notices
@@ -57,11 +58,33 @@ export mutation ask(
   notices.tell(edit db, edit tx, host_id, :asked)
 }
 
-export mutation accept(user: User, edit db: State, edit tx: Tx, seen: Seen<Terms>, beds: People) {
+// `counted_on` is how many beds in the host's other promises the page left out of its offer. If
+// some of those have gone since, this promise would be cut too short. It isn't in the Terms, since
+// confirming one promise would then stop the next press on the other.
+export mutation accept(
+  user: User,
+  edit db: State,
+  edit tx: Tx,
+  seen: Seen<Terms>,
+  beds: People,
+  counted_on: Int = 0,
+) {
   pairing = unchanged(db, viewer(user), seen)
+  if db.beds_in_other_promises(viewer(user), pairing.id) < counted_on {
+    fail calls.invalid(
+      "Another promise to these guests has changed, so they may need more beds. Please look again."
+    )
+  }
+
   turned_away = db.accept(viewer(user), tx.now, pairing.id, beds)
   notices.tell(edit db, edit tx, pairing.guest_id, :changed)
   notices.tell_each(edit db, edit tx, turned_away, :changed)
+}
+
+export mutation close_unneeded(user: User, edit db: State, edit tx: Tx, seen: Seen<Terms>) {
+  pairing = unchanged(db, viewer(user), seen)
+  db.close_unneeded(viewer(user), tx.now, pairing.id)
+  notices.tell(edit db, edit tx, pairing.guest_id, :changed)
 }
 
 export mutation decline(user: User, edit db: State, edit tx: Tx, seen: Seen<Terms>) {

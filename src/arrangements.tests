@@ -8,6 +8,7 @@ import ./plans { Plan }
 import ./review { Cover }
 import ./survey
 import ./visits { names_to_visit, tells }
+import ./put_backs
 
 pub fn plan_of(resident: Resident) -> Plan { resident.client.send(Server.plans.of(resident.id)) }
 
@@ -399,6 +400,48 @@ test "a surplus that's given back to two hosts at once goes to just one" with sc
       replies =
         tasks.map_index(2, i => ann.client.post_call(Server.arrangements.give_back(promises[i], 2)))
       expect replies.count(reply => reply.status() == 200) == 1 and plan_of(ann).cover.safe == 4
+    })
+  })
+}
+
+// ## Two promises from one host
+
+// Zanele has promised Gogo two beds twice, and Gogo is now two people. Returns those promises too.
+fn with_twice_the_beds(warden: TestClient) -> (Resident, Resident, List<Seen<Terms>>) {
+  (gogo, zanele) = (at_door(warden, "Gogo", 1, 4, 0), confirmed(warden, "zanele", 2, 1, 6))
+  for _ in 0..2 { stays_with(gogo, zanele, 2) }
+  gogo.change(it => it.people = 2)
+  (gogo, zanele, plan_of(gogo).hosts.map(it => Seen.of(it.terms)))
+}
+
+test "only the host closes a promise as no longer needed, which is news but isn't a no"
+    with scenarios {
+  play(() => {
+    warden = with_four_blocks()
+    (gogo, zanele, promises) = with_twice_the_beds(warden)
+    closing = Server.arrangements.close_unneeded(promises[1])
+    tells(warden, gogo)
+    expect warden.send(closing) fails e and e.message == "Only the host can answer."
+    zanele.client.send(closing)
+    kill()
+    start([])
+    expect terms_of(gogo, zanele).status is :unneeded and names_to_visit(warden) == ["Gogo"]
+
+    warden.send(Server.arrangements.end(promises[0]))
+    expect warden.send(Server.put_backs.offers()).map(it => it.terms.id) == [promises[0].value.id]
+    _ = asks(gogo, zanele, 2)
+  })
+}
+
+test "of two promises that are closed at once as no longer needed, one is kept" with scenarios {
+  play(() => {
+    (gogo, zanele, promises) = with_twice_the_beds(with_four_blocks())
+    simulate(only: [], () => {
+      replies = tasks.map_index(
+        2,
+        i => zanele.client.post_call(Server.arrangements.close_unneeded(promises[i])),
+      )
+      expect replies.map(it => it.status()).sorted() == [200, 400] and plan_of(gogo).cover.safe == 2
     })
   })
 }

@@ -208,7 +208,13 @@ pub spec fn State.need_in_round(self, id: Str) -> Int {
   }
 }
 
-// Whether this person may promise that many beds, or all that the guests now need if that's fewer.
+// How many of its guests have no bed in its host's other promises to them.
+pub spec fn State.people_left_for(self, it: Arrangement) -> Int {
+  own = if it.status is :accepted { Int(it.beds) } else { 0 }
+  (@households.row(it.guest_id)?.people else 0) - (@beds_held_for(it.guest_id, it.host_id) - own)
+}
+
+// Whether this person may promise that many beds.
 pub spec fn State.may_accept(self, viewer: Viewer, key: Str, offered: Int) -> Bool {
   @arrangements.row(key) is some(it)
     and it.status is :asked | :accepted
@@ -219,8 +225,17 @@ pub spec fn State.may_accept(self, viewer: Viewer, key: Str, offered: Int) -> Bo
     and host.is_confirmed
     and not @is_connected(guest.block, host.block)
     and offered <= it.beds
-    and (@promised.row(it.host_id) else 0) + min(offered, guest.people)
+    and offered <= @people_left_for(it)
+    and (@promised.row(it.host_id) else 0) + offered
       <= host.beds + if it.status is :accepted { Int(it.beds) } else { 0 }
+}
+
+pub spec fn State.may_close_unneeded(self, viewer: Viewer, key: Str) -> Bool {
+  @arrangements.row(key) is some(it)
+    and it.status is :asked | :accepted
+    and @may_speak_for(viewer, it.host_id)
+    and @households.row(it.guest_id) is not none
+    and @people_left_for(it) <= 0
 }
 
 // Whether this arrangement has lapsed if it was waiting on that host and no bed is now free, and is

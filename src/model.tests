@@ -60,7 +60,7 @@ type Step =
   | mark_told(Actor, Slot, looks_first: Bool)
   | wait(Wait)
 
-type Answer = accept(Count) | decline | cancel | give_back(Count) | end | put_back
+type Answer = accept(Count) | close_unneeded | decline | cancel | give_back(Count) | end | put_back
 
 // `clients` and `people` are by Account. `last_known` is by Slot, and outlasts a removal.
 data Game {
@@ -240,7 +240,7 @@ fn Game.answer(edit self, actor: Actor, pick: Pick, answer: Answer) {
   deal = copy @model.deals[at]
   seen = Seen.of(@model.terms(deal))
   who = @who(actor, household_id: match answer {
-    :accept(_) | :decline => deal.host.id
+    :accept(_) | :close_unneeded | :decline => deal.host.id
     :cancel | :give_back(_) => deal.guest.id
     :end | :put_back => ""
   })
@@ -248,6 +248,7 @@ fn Game.answer(edit self, actor: Actor, pick: Pick, answer: Answer) {
   person = copy @people[who]
   (call, is_allowed) = match answer {
     :accept(beds) => (Server.arrangements.accept(seen, beds), @model.accept(person, at, beds))
+    :close_unneeded => (Server.arrangements.close_unneeded(seen), @model.close_unneeded(person, at))
     :decline => (Server.arrangements.decline(seen), @model.decline(person, at))
     :cancel => (Server.arrangements.cancel(seen), @model.cancel(person, at))
     :give_back(beds) =>
@@ -481,6 +482,7 @@ test "the server agrees with a plain model at each limit" (steps: [Step; 12]) wi
   set_time_limit(5m)
   confirming_again: List<Step> = [
     :answer(:rightful, 5, :accept(2)), :answer(:rightful, 6, :accept(2)),
+    :answer(:rightful, 5, :accept(1)), :answer(:rightful, 6, :accept(1)),
   ]
   compare_with_model(opening + to_the_limits, steps + confirming_again)
 }
@@ -587,4 +589,16 @@ test "the server agrees with a plain model on what comes between an ending and a
     opening + asked_again,
     answers.map(((is_first, answer)) => answer_gogo_and_wes(is_first, answer)),
   )
+}
+
+test "the server agrees with a plain model on two promises from one host" (
+  people: Count,
+  answers: [(Bool, Answer); 3],
+) with scenarios {
+  set_time_limit(5m)
+  yeses: List<(Bool, Answer)> = [(false, :accept(1)), (true, :accept(2)), (true, :accept(1))]
+  closings: List<(Bool, Answer)> = [(false, :close_unneeded), (true, :close_unneeded)]
+  steps =
+    (answers + yeses + closings).map(((is_first, answer)) => answer_gogo_and_wes(is_first, answer))
+  compare_with_model(opening + asked_again, [:resize(:rightful, :wes, people)] + steps)
 }

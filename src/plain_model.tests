@@ -317,21 +317,30 @@ pub fn Model.ask_in_round(edit self, guest: Str, host: Str, beds: Int) -> Bool {
   @ask(Person { id: "any warden", is_warden: true }, guest, host, beds)
 }
 
-pub fn Model.accept(edit self, who: Person, at: Int, offered: Int) -> Bool {
+pub fn Model.accept(edit self, who: Person, at: Int, beds: Int) -> Bool {
   deal = copy @deals[at]
   if not deal.is_open() or not @speaks_for(who, deal.host.id) { return false }
   (guest, host) = (copy @homes[deal.guest.id], copy @homes[deal.host.id])
   if not @are_confirmed(deal) { return false }
-  beds = min(offered, guest.people)
+  if beds > guest.people - @promised_besides(deal) { return false }
   promised_to_others = @promised(host.id) - if deal.status is :accepted { deal.beds } else { 0 }
-  if @is_unsafe(deal) or offered > deal.beds or promised_to_others + beds > host.beds {
-    return false
-  }
+  if @is_unsafe(deal) or beds > deal.beds or promised_to_others + beds > host.beds { return false }
 
   @deals[at] = Deal { id: deal.id, guest, host, beds, status: :accepted, day: @today }
   @tell_both(deal, in_name_of: host.id)
   @lapse_if_full(host.id)
   true
+}
+
+fn Model.promised_besides(self, deal: Deal) -> Int {
+  theirs = @deals.filter(it => it.guest.id == deal.guest.id and it.host.id == deal.host.id)
+  theirs.filter(it => it.id != deal.id and it.status is :accepted).sum(it => it.beds)
+}
+
+pub fn Model.close_unneeded(edit self, who: Person, at: Int) -> Bool {
+  deal = copy @deals[at]
+  if not deal.is_open() or @promised_besides(deal) < @homes[deal.guest.id].people { return false }
+  @close(at, :unneeded, is_allowed: @speaks_for(who, deal.host.id))
 }
 
 fn Model.lapse_if_full(edit self, host: Str) {
@@ -394,7 +403,7 @@ fn Model.close(edit self, at: Int, status: Status, is_allowed: Bool) -> Bool {
   @deals[at] = Deal { ..@deals[at], status, day: @today }
   deal = copy @deals[at]
   @tell_both(deal, in_name_of: match status {
-    :declined | :withdrawn | :lapsed => deal.host.id
+    :declined | :withdrawn | :lapsed | :unneeded => deal.host.id
     :cancelled => deal.guest.id
     else => ""
   })

@@ -1,4 +1,5 @@
 // A household's page, as guests and hosts use it.
+import calls { Seen }
 import test_tabs { BrowserTab, css }
 import server/scenarios { TestClient, becomes_true, kill, start, wait }
 import ./arrangements { accepts, asks, declines, plan_of, stays_with, with_two_too_many }
@@ -429,7 +430,7 @@ test "a second request gets only the beds that the first promise leaves the gues
     (ann, zanele) = with_more_asked(with_four_blocks(), 2)
     ann.change(it => it.people = 3)
     expect accepts(zanele, ann, each(2, 3)) fails e
-      and e.message == "ann needs only 1 more bed from zanele."
+      and e.message == "ann needs only 1 bed in this promise."
     tab = zanele.client.open_tab("/")
     expect answers_offered(tab) == ["Promise 1 bed"]
     tab.click("Promise 1 bed to ann")
@@ -448,6 +449,24 @@ test "a host's button closes a second request that the guests no longer need" {
     tab.click("Close as no longer needed by ann")
     expect tab.is_visible("2 of 6 beds promised")
     expect tab.texts(css(".closed small")) == ["Closed as no longer needed, Mar 1, 2027"]
+  })
+}
+
+test "a button that counted on another promise is refused once that has gone" {
+  play(() => {
+    (ann, zanele) = with_more_asked(with_four_blocks(), 3)
+    accepts(zanele, ann, 2)
+    (people, button, refusal) = each(
+      (4, "Confirm 1 bed to ann", "Another promise to these guests has changed"),
+      (3, "Close as no longer needed by ann", "ann still needs some of these beds."),
+    )
+    ann.change(it => it.people = people)
+    (tab, first) = (zanele.client.open_tab("/"), Seen.of(plan_of(ann).hosts[0].terms))
+    tab.set_network(:late_request(2s))
+    tab.click(button)
+    ann.client.send(Server.arrangements.give_back(first, 1))
+    expect becomes_true(10s, () => tab.has_text(css("body"), refusal))
+    expect plan_of(ann).cover.safe == people
   })
 }
 

@@ -126,6 +126,7 @@ pub fn accept(
   edit tx_b: Tx,
   seen: Seen<Terms>,
   beds: People,
+  counted_on: Int,
 ) -> ProofOnly<Bool> fails nothing {
   proved require look_alike(user, a, b) and a.has_same_totals(b) and identical(tx_a, tx_b)
   claim result
@@ -133,8 +134,25 @@ pub fn accept(
   prove identical(a.clusters(), b.clusters())
   proof a.shows_same_arrangement(b, viewer(user), seen.value.id)
   agree(
-    () => arrangements.accept(user, edit a, edit tx_a, seen, beds),
-    () => arrangements.accept(user, edit b, edit tx_b, seen, beds),
+    () => arrangements.accept(user, edit a, edit tx_a, seen, beds, counted_on),
+    () => arrangements.accept(user, edit b, edit tx_b, seen, beds, counted_on),
+  )
+}
+
+pub fn close_unneeded(
+  user: User,
+  edit a: State,
+  edit b: State,
+  edit tx_a: Tx,
+  edit tx_b: Tx,
+  seen: Seen<Terms>,
+) -> ProofOnly<Bool> fails nothing {
+  proved require look_alike(user, a, b) and identical(tx_a, tx_b)
+  claim result
+
+  agree(
+    () => arrangements.close_unneeded(user, edit a, edit tx_a, seen),
+    () => arrangements.close_unneeded(user, edit b, edit tx_b, seen),
   )
 }
 

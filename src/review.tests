@@ -129,7 +129,8 @@ test "a move or a change of size is flagged until the host confirms again" with 
     each(copy ann, copy bo).change(it => it.block = 3)
     ann.change(it => it.people = 2)
     expect flags(ann) == [[:moved, :size_changed]] and plan_of(ann).cover.safe == 2
-    accepts(bo, ann, 3)
+    expect accepts(bo, ann, 3) fails e and e.message == "ann needs only 2 beds in this promise."
+    accepts(bo, ann, 2)
     expect flags(ann) == [[]] and terms_of(ann, bo).beds == 2
     bo.change(it => it.block = ann.profile().details.block)
     expect flags(ann) == [[:same_cluster, :moved]]

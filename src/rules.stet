@@ -272,6 +272,7 @@ fn may_change_arrangement(
     :asked => false
     :accepted => is_host or (is_guest and is_given_back(earlier, arrangement))
     :declined | :withdrawn => is_host
+    :unneeded => is_host and after.has_a_bed_for_all(arrangement.guest_id, arrangement.host_id)
     :cancelled => is_guest
     :ended => author.is_warden and is_ended_as_it_was(earlier, arrangement)
     :lapsed =>
@@ -319,6 +320,10 @@ fn is_a_yes(earlier: Arrangement, later: Arrangement) -> Bool {
 
 fn State.has_people_for_beds(self, guest_id: Str, host_id: Str) -> Bool {
   @households.get(guest_id) is some(guest) and @beds_promised_to(guest_id, host_id) <= guest.people
+}
+
+fn State.has_a_bed_for_all(self, guest_id: Str, host_id: Str) -> Bool {
+  @households.get(guest_id) is some(guest) and @beds_promised_to(guest_id, host_id) >= guest.people
 }
 
 fn State.is_surveyed(self, id: BlockId) -> Bool { @blocks.get(id)?.is_surveyed == true }

@@ -99,6 +99,7 @@ pub type Status =
   | ended      // by a warden
   | left       // One of the households was removed.
   | lapsed     // The host ran out of beds before answering.
+  | unneeded   // The host's other promises had a bed for each of the guests.
 
 pub fn Status.is_open(self) -> Bool { self is :asked | :accepted }
 

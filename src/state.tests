@@ -203,6 +203,7 @@ test "nobody asks or answers in another household's name" {
     (Status.ended, "wes"),
     (Status.left, ""),
     (Status.lapsed, ""),
+    (Status.unneeded, ""),
   )
   expect broken_rule(user, role, db => force(edit db, "ann", "cy", status))
     == if user == whose_word { none } else { some(rule) }
@@ -215,6 +216,24 @@ test "only a request lapses, and only as its host is left with no bed free" {
     change(edit db, "gogo", it => it.beds = beds)
     force(edit db, guest, "gogo", :lapsed, 2)
   }) == if beds == 2 and guest == "bo" { none } else { some(rule) }
+}
+
+test "only its host closes an arrangement as unneeded, and only if it has a bed for each guest" {
+  var before = sample_state()
+  (people, (user, role)) = (each(2, 3), each(("ann", as_resident), ("wes", as_warden)))
+  change(edit before, "ann", it => it.people = people)
+  before.arrangements.put("ann-gogo-2", between("ann", "gogo", :asked))
+  expect broken_rule_in(
+    before,
+    user,
+    role,
+    db => db.arrangements.put("ann-gogo-2", between("ann", "gogo", :unneeded)),
+  )
+    == if people == 2 and user == "wes" {
+      none
+    } else {
+      some("nobody asks or answers in another household's name")
+    }
 }
 
 // Takes one bed off Gogo's promise to Ann, with any other edit of it.

@@ -16,8 +16,10 @@ import ./wording
 // a host's its numbers of free beds and waiting requests.
 pub type Side = guest(surplus: Int) | host(free: Int, waiting: Int)
 
+// `other_beds` are those in the other promises between the same two households.
 pub view ArrangementCard(
   entry: Entry,
+  other_beds: Int,
   side: Side,
   map: SettlementMap,
   may_speak: Bool,
@@ -72,7 +74,12 @@ pub view ArrangementCard(
             }
             <CancelButton terms={@terms}/>
           }
-          :host(free, waiting) => <HostButtons entry={entry} free={free} waiting={waiting}/>
+          :host(free, waiting) => <HostButtons
+            entry={entry}
+            other_beds={other_beds}
+            free={free}
+            waiting={waiting}
+          />
         }
       }
       if is_warden and (@is_unsafe or not may_speak) { <EndButton terms={@terms}/> }
@@ -105,15 +112,15 @@ view Advice(concern: Concern) {
   </p>
 }
 
-view HostButtons(entry: Entry, free: Int, waiting: Int) {
+view HostButtons(entry: Entry, other_beds: Int, free: Int, waiting: Int) {
   live terms = entry.terms
   live decision = calls.deciding_on(@terms)
   live guest = wording.party_name(@terms.guest)
   live is_request = @terms.status is :asked
-  live wanted = min(@terms.beds, @terms.guest_people)
+  live wanted = min(@terms.beds, @terms.guest_people - other_beds)
   live beds = if @is_request { min(@wanted, free) } else { @wanted }
 
-  fn promise(count: Int) {
+  fn promise(count: Int, counted_on: Int) {
     (left, others) = if @is_request {
       (free - count, waiting - 1)
     } else {
@@ -127,7 +134,7 @@ view HostButtons(entry: Entry, free: Int, waiting: Int) {
           detail: wording.lapse_warning(others),
           accept: "Yes, promise",
         ) {
-      await Server.arrangements.accept(@decision.seen, count)
+      await Server.arrangements.accept(@decision.seen, count, counted_on)
     }
   }
 
@@ -147,6 +154,14 @@ view HostButtons(entry: Entry, free: Int, waiting: Int) {
   if not entry.concerns.has(:same_cluster) and (@is_request or not entry.concerns.is_empty()) {
     if entry.awaits_warden {
       <span class="muted">"You can say yes once a warden has confirmed both households."</span>
+    } else if @wanted <= 0 {
+      <button
+        class="primary"
+        aria-label="Close as no longer needed by {@guest}"
+        on.click={await Server.arrangements.close_unneeded(@decision.seen)}
+      >
+        "Close as no longer needed"
+      </button>
     } else if @beds == 0 {
       <span class="muted">"There are no beds left to promise."</span>
     } else {
@@ -155,7 +170,11 @@ view HostButtons(entry: Entry, free: Int, waiting: Int) {
       } else {
         "Confirm {wording.beds(@beds)}"
       }
-      <button class="primary" aria-label="{label} to {@guest}" on.click={await promise(@beds)}>
+      <button
+        class="primary"
+        aria-label="{label} to {@guest}"
+        on.click={await promise(@beds, other_beds)}
+      >
         {label}
       </button>
     }

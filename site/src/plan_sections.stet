@@ -4,7 +4,7 @@ import ../../src/blocks { SettlementMap }
 import ../../src/plans { Entry, Plan }
 import ../../src/review { Cover }
 import ./arrangement_card { ArrangementCard, ClosedList, Side }
-import ./entries { beds_promised, count_waiting, is_open }
+import ./entries { beds_promised, beds_promised_besides, count_waiting, is_open }
 import ./suggestions { Suggestions }
 import ./wording
 
@@ -80,6 +80,7 @@ view OpenCards(entries: [Entry], side: Side, plan: Plan, map: SettlementMap, is_
       for entry in entries.filter(is_open) key entry.terms.id {
         <ArrangementCard
           entry={entry}
+          other_beds={beds_promised_besides(entry, entries)}
           side={side}
           map={map}
           may_speak={plan.may_speak}

@@ -39,6 +39,7 @@ pub table status(of: Status) -> Str {
   :ended     => "Ended by a warden"
   :left      => "Ended when a household left"
   :lapsed    => "Lapsed because the host was full"
+  :unneeded  => "Closed as no longer needed"
 }
 
 pub table standing(of: Standing) -> Str {
