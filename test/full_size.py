@@ -57,14 +57,25 @@ def check(warden):
     promise = warden.call("plans/of", id=guest)["hosts"][0]["terms"]
     warden.timed("arrangements/give_back", seen=promise, beds=3)
 
-    promises = warden.call("survey/all_arrangements")
+    # That household grows again and is promised the rest, which it then doesn't need.
+    warden.call("households/update", id=guest, change=dict(was=dict(was, people=1), now=was))
+    warden.call("arrangements/ask", guest_id=guest, host_id=host, beds=3)
+    warden.timed("arrangements/accept", seen=warden.call("plans/of", id=guest)["hosts"][1]["terms"], beds=3)
+    warden.call("households/update", id=guest, change=dict(was=was, now=dict(was, people=1)))
+    warden.timed("arrangements/close_unneeded", seen=warden.call("plans/of", id=guest)["hosts"][1]["terms"])
+
+    def all_promises():
+        return [it for it in warden.call("survey/all_arrangements") if it["terms"]["status"] == "accepted"]
+
+    promises = all_promises()
+    assert len(promises) == pairs
     for entry in promises:
         warden.call("arrangements/end", seen=entry["terms"])
     first, *rest = warden.timed("put_backs/offers")
     warden.timed("put_backs/put_back", seen=first)
     for offer in rest:
         warden.call("put_backs/put_back", seen=offer)
-    assert warden.call("survey/all_arrangements") == promises
+    assert all_promises() == promises
 
     across = dict(one=blocks[SIDE // 2 - 1, 0], other=blocks[SIDE // 2, 0])
     assert warden.timed("blocks/link", **across) == pairs
@@ -84,7 +95,7 @@ def check(warden):
     assert warden.timed("rounds/send", requests=built_server.requests_in(proposal)) == []
     was = warden.call("households/to_edit", id=host)["details"]
     warden.timed("households/update", id=host, change=dict(was=was, now=dict(was, beds=1)))
-    assert {entry["terms"]["status"] for entry in warden.call("plans/of", id=host)["guests"]} == {"accepted", "lapsed"}
+    assert {entry["terms"]["status"] for entry in warden.call("plans/of", id=host)["guests"]} == {"accepted", "unneeded", "lapsed"}
 
 
 with built_server.running() as client:
