@@ -72,6 +72,8 @@ fn tell_of_change(
   has_new_contact = became.name != was.name or became.door != was.door or became.phone != was.phone
   clusters = db.clusters()
   for pairing in db.pairings_of(author, id).filter(it => it.status.is_open()) {
+    invariant db.keeps_turns_of(old db)
+
     is_guest = pairing.guest_id == id
     other_id = if is_guest { pairing.host_id } else { pairing.guest_id }
     matters = if is_guest { has_resized } else { has_new_contact and pairing.status is :accepted }

@@ -182,6 +182,7 @@ pub fn State.accept(edit self, viewer: Viewer, now: Moment, id: Str, beds: Peopl
     agreed,
   })
 
+  prove @beds_held_for(arrangement.guest_id, arrangement.host_id) <= guest.people
   @lapse_if_full(arrangement.host_id, now)
 }
 
@@ -202,6 +203,9 @@ fn State.check_has_room(self, arrangement: Arrangement, host: Household, beds: I
 // Closes the waiting requests of a host who has no bed free, and returns their households.
 fn State.lapse_if_full(edit self, host_id: Str, now: Moment) -> List<Text> {
   claim every key: Text { @lapses_if_full(old self, key, host_id, now) }
+  claim every guest_id: Text {
+    @beds_held_for(guest_id, host_id) == (old self).beds_held_for(guest_id, host_id)
+  }
 
   var guest_ids = List<Text>()
   if not @is_full(host_id) { return guest_ids }
@@ -214,6 +218,10 @@ fn State.lapse_if_full(edit self, host_id: Str, now: Moment) -> List<Text> {
       } else {
         @arrangements.row(key) == (old @arrangements).row(key)
       }
+    }
+
+    invariant every guest_id: Text {
+      @beds_held_for(guest_id, host_id) == (old self).beds_held_for(guest_id, host_id)
     }
 
     request = @arrangements.get(id) else panic("the index has it")

@@ -47,6 +47,30 @@ pub proof fn State.shows_same_arrangement(self, other: State, viewer: Viewer, ke
   }
 }
 
+// Either household of an arrangement can see all the promises between the two.
+pub proof fn State.shows_same_beds_held(self, other: State, viewer: Viewer, key: Str) {
+  require @differs_only_in_secrets(other, viewer), not viewer.is_warden
+  claim if @arrangement_for(viewer, key) is some(it) {
+    @beds_held_for(it.guest_id, it.host_id) == other.beds_held_for(it.guest_id, it.host_id)
+  }
+
+  it = @arrangement_for(viewer, key) else return
+  @shows_same_rows(other, viewer, viewer.id)
+  @own_rows_hold_beds(viewer.id, it.guest_id, it.host_id)
+  other.own_rows_hold_beds(viewer.id, it.guest_id, it.host_id)
+}
+
+proof fn State.own_rows_hold_beds(self, id: Str, guest_id: Str, host_id: Str) {
+  require id == guest_id or id == host_id
+  claim @beds_held_for(guest_id, host_id) == @rows_of(id).sum(((_, it)) => {
+    if it.guest_id == guest_id and it.host_id == host_id and it.status is :accepted {
+      Int(it.beds)
+    } else {
+      0
+    }
+  })
+}
+
 // Households that are hidden from a resident make no difference to the hosts that they're told of.
 pub proof fn State.shows_same_hosts(self, other: State, viewer: Viewer, id: Str) {
   require @differs_only_in_secrets(other, viewer), not viewer.is_warden

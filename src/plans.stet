@@ -16,7 +16,8 @@ pub data Plan {
   news_at: Moment?,  // the time of its latest news, while it's waiting for a visit
 }
 
-// An arrangement, as one of its households sees it. `contact` is the other's, if it's been shared.
+// An arrangement, as one of its households sees it. `contact` is the other's, if it's been shared
+// with this one, so it may be printed whoever is reading.
 pub data Entry {
   terms: Terms,
   changed_at: Moment,
@@ -109,23 +110,47 @@ fn plan(db: State, asker: Viewer, now: Moment, id: Str) -> Plan {
 
   (stays, visits) =
     (pairings.filter(it => it.guest_id == id), pairings.filter(it => it.host_id == id))
+  hosts = stays.map(it => host_entry(db, asker, clusters, now, it))
+  guests = visits.map(it => guest_entry(db, asker, clusters, now, it))
+  prove hosts.map(it => it.terms.id) == stays.map(it => it.id)
+  prove guests.map(it => it.terms.id) == visits.map(it => it.id)
+  prove every entry in hosts {
+    db.saved_arrangement(entry.terms.id) is some(saved)
+      and shows(entry.contact, db.contact_for_household(id, saved.host_id))
+  }
+
+  prove every entry in guests {
+    db.saved_arrangement(entry.terms.id) is some(saved)
+      and shows(entry.contact, db.contact_for_household(id, saved.guest_id))
+  }
+
   Plan {
     profile: profile(db, asker, id),
     may_speak: asker.speaks_for(id, household),
     cover: db.cover(asker, id, clusters),
-    hosts: stays.map(it => host_entry(db, asker, clusters, now, it)),
-    guests: visits.map(it => guest_entry(db, asker, clusters, now, it)),
+    hosts,
+    guests,
     news_at: db.news_at(asker, id),
   }
 }
 
 fn host_entry(db: State, asker: Viewer, clusters: Clusters, now: Moment, stay: Pairing) -> Entry {
+  claim result.terms.id == stay.id
+  claim if asker.is_warden or asker.id == stay.guest_id {
+    shows(result.contact, db.contact_for_household(stay.guest_id, stay.host_id))
+  }
+
   shared = db.contact_shared_with(asker, stay.guest_id, stay.host_id).map(ContactDetails.of_host)
   unshared = if shared is none { host_details(db, asker, stay.host_id) } else { none }
   Entry { ..Entry(stay, clusters, now, shared), unshared }
 }
 
 fn guest_entry(db: State, asker: Viewer, clusters: Clusters, now: Moment, stay: Pairing) -> Entry {
+  claim result.terms.id == stay.id
+  claim if asker.is_warden or asker.id == stay.host_id {
+    shows(result.contact, db.contact_for_household(stay.host_id, stay.guest_id))
+  }
+
   shared = db.contact_shared_with(asker, stay.host_id, stay.guest_id).map(ContactDetails.of)
   Entry(stay, clusters, now, shared)
 }

@@ -133,6 +133,7 @@ pub fn accept(
 
   prove identical(a.clusters(), b.clusters())
   proof a.shows_same_arrangement(b, viewer(user), seen.value.id)
+  proof a.shows_same_beds_held(b, viewer(user), seen.value.id)
   agree(
     () => arrangements.accept(user, edit a, edit tx_a, seen, beds, counted_on),
     () => arrangements.accept(user, edit b, edit tx_b, seen, beds, counted_on),
@@ -150,6 +151,8 @@ pub fn close_unneeded(
   proved require look_alike(user, a, b) and identical(tx_a, tx_b)
   claim result
 
+  proof a.shows_same_arrangement(b, viewer(user), seen.value.id)
+  proof a.shows_same_beds_held(b, viewer(user), seen.value.id)
   agree(
     () => arrangements.close_unneeded(user, edit a, edit tx_a, seen),
     () => arrangements.close_unneeded(user, edit b, edit tx_b, seen),
