@@ -62,3 +62,6 @@ fieldset[name=code] { display: contents }
 .badge + .badge { margin-inline-start: 0.25rem }
 .readiness progress { display: block; width: 100%; margin-block: 0.4rem }
 .readiness small.danger { color: var(--destructive) }
+
+/* The time of a visit's news wraps, or it would push the row's button out of the table. */
+td time { display: block; white-space: normal; text-wrap: balance }
