@@ -1,4 +1,5 @@
 # Reviews
+Each is as it was written. Since then, bugs 1 to 3 have been fixed, and questions 1, 8 and 10 have been settled, as have the two that were open in NOTES.md.
 
 ## 2027-01-09, of commit 4b2a966
 I read the server and the page, and ran the built server with a fake mail relay and Chromium. I found two bugs.
