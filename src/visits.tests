@@ -332,7 +332,7 @@ fn Street.let_happen(edit self, events: [Meanwhile]) {
 
 test "a household leaves the list just by a yes to a question that names its latest news" (
   is_overview: Bool,
-  calls: [Call; 4],
+  calls: [Call; 2],
 ) {
   set_time_limit(2m)
   play(() => {
