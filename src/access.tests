@@ -3,13 +3,13 @@ import server/access_test { Customer }
 import server/scenarios { TestClient, anonymous }
 import server/two_worlds
 import ../share/grid { Square }
-import ./account { joined, signed_in }
-import ./arrangements { Terms, asks, declines, gives_back, stays_with, terms_of }
-import ./blocks { add_block, with_four_blocks }
-import ./households { Profile, Resident, at_door, confirmed, details_of, moves_in }
+import ./arrangements { Terms }
+import ./blocks
+import ./helpers { Resident, add_block, asks, at_door, confirmed, declines, details_of, gives_back, invited, joined, moves_in, signed_in, stays_with, terms_of, with_four_blocks }
+import ./households { Profile }
 import ./main { play }
-import ./people { invited }
 import ./matching
+import ./people
 import ./put_backs { Offer }
 
 // This fails if a user can see or change what's another's, or use what's only for staff. It finds

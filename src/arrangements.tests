@@ -1,45 +1,13 @@
 import tasks
 import server/scenarios { TestClient, kill, start }
-import ./blocks { with_four_blocks }
-import ./households { Resident, at_door, confirmed, confirms, details_of, registered }
+import ./blocks
+import ./helpers { Resident, accepts, asks, at_door, changed, confirmed, confirms, declines, details_of, gives_back, mail_for, names_to_visit, plan_of, registered, stays_with, tells, terms_of, with_four_blocks, with_two_too_many }
+import ./households
 import ./main { play }
-import ./notices { changed, mail_for }
-import ./plans { Plan }
+import ./plans
+import ./put_backs
 import ./review { Cover }
 import ./survey
-import ./visits { names_to_visit, tells }
-import ./put_backs
-
-pub fn plan_of(resident: Resident) -> Plan { resident.client.send(Server.plans.of(resident.id)) }
-
-// Returns the request's terms.
-pub fn asks(guest: Resident, host: Resident, beds: Int) -> Terms {
-  guest.client.send(Server.arrangements.ask(guest.id, host.id, beds))
-  terms_of(guest, host)
-}
-
-pub fn accepts(host: Resident, guest: Resident, beds: Int) {
-  host.client.send(Server.arrangements.accept(Seen.of(terms_of(guest, host)), beds))
-}
-
-pub fn declines(host: Resident, guest: Resident) {
-  host.client.send(Server.arrangements.decline(Seen.of(terms_of(guest, host))))
-}
-
-pub fn gives_back(guest: Resident, host: Resident, beds: Int) {
-  guest.client.send(Server.arrangements.give_back(Seen.of(terms_of(guest, host)), beds))
-}
-
-pub fn stays_with(guest: Resident, host: Resident, beds: Int) {
-  _ = asks(guest, host, beds)
-  accepts(host, guest, beds)
-}
-
-// The terms of the newest arrangement between these two, as they are now.
-pub fn terms_of(guest: Resident, host: Resident) -> Terms {
-  entries = plan_of(guest).hosts
-  copy (entries.last_where(it => it.terms.host?.id == host.id) else panic("none is shown")).terms
-}
 
 test "a request is shown to both households, and only the guest can cancel it" with scenarios {
   play(() => {
@@ -318,17 +286,6 @@ test "asking doesn't show where a household that isn't suggested lives, or what 
 }
 
 // ## Giving beds back
-
-// Ann was six people, and is now four. Returns her and the two hosts who each promised her three
-// beds.
-pub fn with_two_too_many(warden: TestClient) -> (Resident, Resident, Resident) {
-  ann = confirmed(warden, "ann", 1, 6, 0)
-  (zanele, sipho) = (confirmed(warden, "zanele", 2, 1, 3), confirmed(warden, "sipho", 3, 1, 3))
-  stays_with(ann, zanele, 3)
-  stays_with(ann, sipho, 3)
-  ann.change(it => it.people = 4)
-  (ann, zanele, sipho)
-}
 
 test "a household gives back up to its surplus, which is free at once and clears no flag"
     with scenarios {

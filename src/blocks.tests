@@ -1,16 +1,9 @@
 import tasks
 import test_tabs { css }
 import server/scenarios { TestClient, anonymous, becomes_true }
-import ./account { joined, signed_in }
-import ./households { at_door, confirmed, confirms, details_of }
+import ./helpers { add_block, at_door, confirmed, confirms, details_of, joined, signed_in, with_four_blocks }
+import ./households
 import ./main { play }
-
-// Draws a block, and marks it as surveyed.
-pub fn add_block(warden: TestClient, name: BlockName, column: Int, row: Int) -> BlockId {
-  id = warden.send(Server.blocks.add(Square { column, row }, name))
-  warden.send(Server.blocks.mark_surveyed(id, Seen.of([])))
-  id
-}
 
 test "two blocks can't share a name or a square" with scenarios {
   play(() => {
@@ -25,16 +18,6 @@ test "two blocks can't share a name or a square" with scenarios {
 
 fn clusters_seen_by(client: TestClient) -> List<BlockId> {
   client.send(Server.blocks.map()).blocks.map(block => block.cluster)
-}
-
-// Returns a warden who has drawn blocks 1 to 4 in a row, with no links.
-pub fn with_four_blocks() -> TestClient {
-  warden = signed_in("admin")
-  for i in 0..4 {
-    _ = add_block(warden, ["Taps", "Church", "Clinic", "Field"][i], i, 0)
-  }
-
-  warden
 }
 
 test "links join clusters, which split again only when no chain is left" with scenarios {

@@ -1,71 +1,10 @@
 import test_tabs { BrowserTab, css, open_tab }
-import server/scenarios { TestClient, becomes_true }
+import server/scenarios { becomes_true }
 import ../share/grid { Square }
-import ./account { join_by_form, joined, signed_in }
-import ./blocks { add_block, with_four_blocks }
+import ./account
+import ./blocks
+import ./helpers { add_block, at_door, confirmed, confirms, details_of, join_by_form, joined, registered, registers, signed_in, with_four_blocks }
 import ./main { play }
-
-pub fn details_of(name: Str, block: Int, people: Int, beds: Int) -> Details {
-  Details {
-    name,
-    block,
-    people,
-    beds,
-    door: "The door of {name}",
-    phone: "073 555 0142",
-    needs: "",
-  }
-}
-
-// Someone who has registered their household, and its id.
-pub data Resident { client: TestClient, id: Text }
-
-pub fn registered(name: Str, block: Int, people: Int, beds: Int) -> Resident {
-  registers(joined(name), name, block, people, beds)
-}
-
-fn registers(client: TestClient, name: Str, block: Int, people: Int, beds: Int) -> Resident {
-  client.send(Server.households.register(details_of(name, block, people, beds)))
-  Resident { id: client.send(Server.account.me()).household_id else panic("it's saved"), client }
-}
-
-// The same, once the warden has confirmed them.
-pub fn confirmed(warden: TestClient, name: Str, block: Int, people: Int, beds: Int) -> Resident {
-  moves_in(warden, joined(name), name, block, people, beds)
-}
-
-// The same, for someone who has an account already.
-pub fn moves_in(
-  warden: TestClient,
-  client: TestClient,
-  name: Str,
-  block: Int,
-  people: Int,
-  beds: Int,
-) -> Resident {
-  resident = registers(client, name, block, people, beds)
-  confirms(warden, resident)
-  resident
-}
-
-pub fn confirms(warden: TestClient, resident: Resident) {
-  warden.send(Server.households.confirm(Seen.of(resident.profile())))
-}
-
-// A household with no account, for which the warden speaks.
-pub fn at_door(warden: TestClient, name: Str, block: Int, people: Int, beds: Int) -> Resident {
-  id = warden.send(Server.households.register_at_door(details_of(name, block, people, beds)))
-  Resident { client: copy warden, id }
-}
-
-pub fn Resident.profile(self) -> Profile { @client.send(Server.households.to_edit(@id)) }
-
-pub fn Resident.change(self, make_edit: fn(edit Details)) {
-  was = @profile().details
-  var details = copy was
-  make_edit(edit details)
-  _ = @client.send(Server.households.update(@id, Edit.of(was, details)))
-}
 
 test "a household registers once, in a block that's on the map" with scenarios {
   play(() => {

@@ -2,9 +2,8 @@
 import calls { Edit }
 import server/scenarios
 import server/scenarios { served_routes }
-import ./account { joined }  // so that stet eval has it
-import ./blocks { with_four_blocks }
-import ./households { at_door }
+import ./helpers { at_door, joined, with_four_blocks }
+import ./households
 import ./state { Details }
 
 // Starts the server and runs a scene. Put any settings that the server needs here, as in "LIMIT=5".

@@ -1,10 +1,9 @@
 import calls { Seen }
 import server/scenarios { wait }
-import ./arrangements { asks, declines, plan_of, stays_with }
-import ./blocks { with_four_blocks }
-import ./households { Resident, at_door, confirmed, confirms, registered }
+import ./arrangements
+import ./blocks
+import ./helpers { Resident, asks, at_door, confirmed, confirms, declines, plan_of, registered, signed_in, stays_with, with_four_blocks }
 import ./main { play }
-import ./account
 
 fn offers(guest: Resident, name: Str = "") -> List<Text> {
   found = guest.client.send(Server.matching.search(guest.id, name, 30))
@@ -150,7 +149,7 @@ test "a host who said no, or was asked three times, is left alone for 30 days" w
       and e.message == "They've been asked three times in the last 30 days."
 
     wait(24h * 30)
-    later = Resident { client: account.signed_in("admin"), id: ann.id }
+    later = Resident { client: signed_in("admin"), id: ann.id }
     expect offers(later) == ["bo 3", "cy 3"] and plan_of(later).hosts.is_empty()
     _ = asks(later, bo, 3)
   })

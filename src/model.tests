@@ -3,23 +3,22 @@
 // shown.
 import calls { Edit, ExportCall, Seen }
 import server/scenarios { TestClient, checkpoint, kill, start, wait }
-import ./account { signed_in }
 import ./arrangements { Terms }
-import ./blocks { with_four_blocks }
+import ./blocks
+import ./helpers { invited, proposed, signed_in, with_four_blocks }
 import ./households { Profile }
 import ./main { play }
 import ./matching
-import ./people { invited }
-import ./plain_model { Deal, Home, Model, Person }
 import ./placing { Request }
+import ./plain_model { Deal, Home, Model, Person }
 import ./plans { ContactDetails, Entry }
+import ./proposals
 import ./put_backs { Offer }
 import ./review { Concern }
-import ./rounds { proposed }
+import ./rounds
 import ./state { Details }
 import ./survey { Tally }
 import ./visits { News }
-import ./proposals
 
 // Ann and Bo are residents, and Wes is a warden with a household of his own. The other two
 // households have no account.

@@ -2,29 +2,19 @@ import calls { Seen }
 import server/scenarios {
   TestClient, checkpoint, kill, last_as_reply, move_clock, set_peer, start, stored_rows, wait,
 }
-import ./arrangements { accepts, asks, declines, plan_of, stays_with, terms_of }
-import ./blocks { with_four_blocks }
-import ./households { Resident, at_door, confirmed, confirms }
+import ./arrangements
+import ./blocks
+import ./helpers {
+  Resident, accepts, asks, at_door, changed, confirmed, confirms, declines, mail_for, plan_of,
+  registered, stays_with, terms_of, with_four_blocks,
+}
+import ./households
 import ./main { play }
 
 with scenarios
 
-// Returns the first line of the mail that Ann and Bo each get because of `step`, or "" for none.
 fn mail_after(step: fn()) -> List<Text> { mail_for(["ann", "bo"], step) }
 
-pub fn mail_for(names: [Str], step: fn()) -> List<Text> {
-  wait(1m)
-  since = checkpoint()
-  step()
-  wait(1m)
-  names.map(name => {
-    sent = since.outgoing_calls("MAIL {name}@example.com")
-    expect sent.size <= 1
-    if sent.is_empty() { "" } else { copy last_as_reply(sent).body.lines()[0] }
-  })
-}
-
-pub const changed = "One of your arrangements has changed."
 const unsafe = "One of your arrangements is no longer safe."
 
 test "each household is mailed about what the other does" {
@@ -110,7 +100,7 @@ test "both are mailed when the last link or block between their homes is removed
 
 test "a newcomer is mailed once they're confirmed" {
   play(() => {
-    (warden, ann) = (with_four_blocks(), households.registered("ann", 1, 3, 0))
+    (warden, ann) = (with_four_blocks(), registered("ann", 1, 3, 0))
     expect mail_after(() => warden.send(Server.households.confirm(Seen.of(ann.profile()))))
       == ["You can now ask for a host.", ""]
   })
@@ -152,18 +142,18 @@ test "a host who confirms one promise over and over can't fill their guest's mai
 type Pestering = promise_again | resize | move_away | move_next_door | confirm_again
 
 // Ann and Bo stay with each other.
-data Neighbours { warden: TestClient, ann: Resident, bo: Resident }
+data MutualHosts { warden: TestClient, ann: Resident, bo: Resident }
 
-fn Neighbours.new() -> Neighbours {
+fn MutualHosts.new() -> MutualHosts {
   warden = with_four_blocks()
   (ann, bo) = (confirmed(warden, "ann", 1, 3, 4), confirmed(warden, "bo", 2, 1, 4))
   stays_with(ann, bo, 3)
   stays_with(bo, ann, 1)
   wait(1m)
-  Neighbours { warden, ann, bo }
+  MutualHosts { warden, ann, bo }
 }
 
-fn Neighbours.pester(self, how: Pestering) {
+fn MutualHosts.pester(self, how: Pestering) {
   match how {
     :promise_again => accepts(@bo, @ann, 3)
     :resize => for people in [2, 1] { @bo.change(it => it.people = people) }
@@ -181,7 +171,7 @@ test "whatever others do, a household gets 30 mails of a kind at once, and still
 ) {
   set_time_limit(3m)
   play(() => {
-    (pair, since) = (Neighbours(), checkpoint())
+    (pair, since) = (MutualHosts(), checkpoint())
     for _ in 0..35 {
       for how in pattern { pair.pester(how) }
     }
@@ -198,7 +188,7 @@ test "whatever others do, a household gets 30 mails of a kind at once, and still
 
 test "mail that can't be sent yet doesn't pile up" {
   play(() => {
-    (pair, how) = (Neighbours(), each(Pestering.all))
+    (pair, how) = (MutualHosts(), each(Pestering.all))
     set_peer("smtp", :down)
     for _ in 0..10 { pair.pester(how) }
     expect 1 <= stored_rows("kit_jobs").size <= Notice.all.size
@@ -207,7 +197,7 @@ test "mail that can't be sent yet doesn't pile up" {
 
 test "a warning isn't held up by other mail" {
   play(() => {
-    pair = Neighbours()
+    pair = MutualHosts()
     for _ in 0..35 { pair.pester(:promise_again) }
     expect mail_after(() => _ = pair.warden.send(Server.blocks.link(1, 2))) == [unsafe, unsafe]
   })

@@ -1,38 +1,11 @@
 import tasks
-import test_tabs { css, open_tab }
+import test_tabs { css }
 import server/scenarios { TestClient, anonymous, checkpoint, wait }
-import ./account { mailed_code, signed_in }
-import ./arrangements { plan_of, stays_with }
-import ./blocks { with_four_blocks }
-import ./households { at_door, confirmed }
+import ./helpers { at_door, confirmed, id_of, invited, invites, link_works, mailed_code, plan_of, signed_in, stays_with, with_four_blocks }
 import ./main { play }
-import ./people
+import ./matching
 import ./reset
 import ./roles { Role }
-import ./matching
-
-// Returns someone whom the admin has invited, and their account's id.
-pub fn invited(name: Str, role: Role = :resident) -> (TestClient, Text) {
-  admin = signed_in("admin")
-  expect link_works(invites(admin, name, role))
-  (signed_in(name), id_of(admin, name))
-}
-
-// Returns the code in the link that they're mailed.
-fn invites(staff: TestClient, name: Str, role: Role) -> Text {
-  since = checkpoint()
-  staff.send(Server.people.invite(name, "{name}@example.com", role))
-  mailed_code(name, since)
-}
-
-fn link_works(code: Str) -> Bool {
-  anonymous().post_call(Server.reset.set_password(code, "a-password")).status() == 200
-}
-
-fn id_of(staff: TestClient, name: Str) -> Text {
-  everyone = staff.send(Server.people.list())
-  copy (everyone.first_where(it => it.email == "{name}@example.com") else panic("not listed")).id
-}
 
 test "a coordinator invites someone as a warden, demotes them, and disables them"
     with scenarios, test_tabs {

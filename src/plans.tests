@@ -2,13 +2,11 @@
 import calls { Seen }
 import test_tabs { BrowserTab, css }
 import server/scenarios { TestClient, becomes_true, kill, start, wait }
-import ./arrangements { accepts, asks, declines, plan_of, stays_with, with_two_too_many }
-import ./blocks { with_four_blocks }
-import ./households { Resident, at_door, confirmed, confirms }
+import ./arrangements
+import ./blocks
+import ./helpers { Resident, accepts, asks, at_door, changed, confirmed, confirms, declines, mail_for, plan_of, proposed, signed_in, stays_with, with_four_blocks, with_two_too_many }
 import ./main { play }
-import ./notices { changed, mail_for }
-import ./rounds { proposed }
-import ./account
+import ./rounds
 
 with scenarios, test_tabs
 
@@ -203,7 +201,7 @@ test "a promise that's six months old is flagged until the host confirms it" {
     kill()
     wait(24h * 180)
     start([])
-    tab = account.signed_in("admin").open_tab("/households/{host.id}")
+    tab = signed_in("admin").open_tab("/households/{host.id}")
     expect tab.has_text(css("#guests"), "promised six months ago")
     tab.click("Confirm 3 beds to ann")
     expect not tab.has_text(css("#guests"), "six months")

@@ -1,9 +1,7 @@
 import server/scenarios { StoredRow, TestClient, kill, start, stored_rows, wait }
-import ./arrangements { asks, declines, stays_with }
-import ./blocks { with_four_blocks }
-import ./households { Resident, at_door, confirmed, registered }
+import ./blocks
+import ./helpers { RoundHomes, asks, at_door, confirmed, declines, mail_for, registered, stays_with, with_four_blocks, with_two_to_match }
 import ./main { play }
-import ./notices { mail_for }
 
 with scenarios
 
@@ -12,25 +10,10 @@ fn lines(warden: TestClient) -> List<Text> {
     .map(it => "{it.guest.name} {it.host.name} {it.beds}")
 }
 
-pub data Neighbours {
-  ann: Resident,
-  gogo: Resident,
-  themba: Resident,
-  zanele: Resident,
-  sipho: Resident,
-}
-
-// Zanele is the nearer host for Gogo, and the only one that Themba may ask.
-pub fn with_two_to_match(warden: TestClient) -> Neighbours {
-  (gogo, themba) = (at_door(warden, "Gogo", 1, 2, 0), at_door(warden, "Themba", 3, 2, 0))
-  (zanele, sipho) = (confirmed(warden, "zanele", 2, 1, 2), confirmed(warden, "sipho", 3, 1, 2))
-  Neighbours { ann: confirmed(warden, "ann", 1, 3, 0), gogo, themba, zanele, sipho }
-}
-
 test "a proposal passes over a nearer host to place everyone, and only a warden sees it" {
   play(() => {
     warden = with_four_blocks()
-    Neighbours { ann, gogo, themba, zanele, sipho } = with_two_to_match(warden)
+    RoundHomes { ann, gogo, themba, zanele, sipho } = with_two_to_match(warden)
     expect warden.send(Server.proposals.draw_up()) == Proposal {
       lines: [
         Line {

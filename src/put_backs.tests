@@ -1,17 +1,15 @@
 import tasks
 import test_tabs { css }
 import server/scenarios { TestClient, becomes_true, kill, start, wait }
-import ./account { signed_in }
-import ./arrangements { accepts, asks, declines, plan_of, stays_with, terms_of }
-import ./blocks { with_four_blocks }
-import ./households { Resident, at_door, confirmed, confirms, moves_in }
+import ./arrangements
+import ./blocks
+import ./helpers { Resident, accepts, asks, at_door, changed, confirmed, confirms, declines, ends, invited, mail_for, moves_in, names_to_visit, offered, plan_of, puts_back, skip_to, stays_with, table_rows, tells, terms_of, with_four_blocks }
+import ./households
 import ./main { play }
-import ./notices { changed, mail_for }
-import ./people { invited }
 import ./plans
 import ./review { Cover }
-import ./survey { table_rows }
-import ./visits { names_to_visit, tells }
+import ./survey
+import ./visits
 
 with scenarios
 
@@ -20,19 +18,6 @@ fn with_a_promise(warden: TestClient) -> (Resident, Resident) {
   (ann, zanele) = (confirmed(warden, "ann", 1, 4, 0), confirmed(warden, "zanele", 2, 1, 4))
   stays_with(ann, zanele, 4)
   (ann, zanele)
-}
-
-fn offered(warden: TestClient) -> List<Offer> { warden.send(Server.put_backs.offers()) }
-
-// Ends the newest arrangement between these two, which has to be a promise, and returns its offer.
-pub fn ends(warden: TestClient, guest: Resident, host: Resident) -> Offer {
-  terms = terms_of(guest, host)
-  warden.send(Server.arrangements.end(Seen.of(terms)))
-  copy (offered(warden).first_where(it => it.terms.id == terms.id) else panic("it has no button"))
-}
-
-pub fn puts_back(warden: TestClient, offer: Offer) {
-  warden.send(Server.put_backs.put_back(Seen.of(offer)))
 }
 
 // Tries a put-back that has to change nothing and mail nobody, and returns why it's refused.
@@ -46,14 +31,6 @@ fn refusal_of(warden: TestClient, offer: Offer) -> Text {
   expect (warden.send(Server.survey.all_arrangements()), warden.send(Server.visits.list()))
     == before
   reason
-}
-
-// Stops the server until that moment, and returns a warden who has signed in again.
-fn skip_to(moment: Moment) -> TestClient {
-  kill()
-  wait(moment - Clock.now())
-  start([])
-  signed_in("admin")
 }
 
 test "any warden puts a promise back, once, and neither household can" {

@@ -1,18 +1,17 @@
 import calls { Seen }
 import tasks
 import server/scenarios { checkpoint, kill, last_as_reply, start, wait }
-import ./arrangements { accepts, asks, gives_back, plan_of, stays_with, terms_of }
-import ./blocks { with_four_blocks }
-import ./households { Resident, at_door, confirmed, confirms }
+import ./arrangements
+import ./blocks
+import ./helpers { Resident, accepts, add_block, asks, at_door, changed, confirmed, confirms, gives_back, mail_for, plan_of, stays_with, terms_of, with_four_blocks }
 import ./main { play }
-import ./notices { changed, mail_for }
 import ./state { Circumstances, Household, Status }
 import ./survey
 
 const day = 24h
 
 // Three people in block 1 have an arrangement for two beds in block 2, from the epoch.
-pub fn sample_pairing(status: Status) -> Pairing {
+fn sample_pairing(status: Status) -> Pairing {
   guest = Household {
     name: "A",
     block: 1,
@@ -77,7 +76,7 @@ test "a link between other blocks flags just the arrangements whose clusters it 
     with scenarios {
   play(() => {
     warden = with_four_blocks()
-    _ = (warden.send(Server.blocks.link(1, 2)), blocks.add_block(warden, "Far", 9, 9))
+    _ = (warden.send(Server.blocks.link(1, 2)), add_block(warden, "Far", 9, 9))
     _ = warden.send(Server.blocks.link(3, 4))
     (ann, bo, cy) = (
       confirmed(warden, "ann", 1, 3, 2),

@@ -2,23 +2,15 @@ import calls { Seen }
 import tasks
 import test_tabs { BrowserTab, css }
 import server/scenarios { TestClient, kill, start, wait }
-import ./account { signed_in }
-import ./arrangements { asks, plan_of, terms_of }
-import ./blocks { with_four_blocks }
-import ./households { at_door, confirmed, details_of }
+import ./account
+import ./arrangements
+import ./blocks
+import ./helpers { RoundHomes, asks, at_door, confirmed, details_of, invited, mail_for, names_to_visit, plan_of, proposed, with_four_blocks, with_two_to_match }
+import ./households
 import ./main { play }
-import ./notices { mail_for }
-import ./proposals { Neighbours, with_two_to_match }
 import ./survey
-import ./visits { names_to_visit }
-import ./people
 
 with scenarios, test_tabs
-
-pub fn proposed(warden: TestClient) -> List<Request> {
-  warden.send(Server.proposals.draw_up()).lines
-    .map(it => Request { guest_id: it.guest.id, host_id: it.host.id, beds: it.beds })
-}
 
 fn waiting(warden: TestClient) -> List<Text> {
   warden.send(Server.survey.all_arrangements())
@@ -60,7 +52,7 @@ test "a host without an account is to be visited about a round's request" {
 test "a line that no longer fits the host's unasked beds is skipped whole" {
   play(() => {
     warden = with_four_blocks()
-    Neighbours { ann, sipho, .. } = with_two_to_match(warden)
+    RoundHomes { ann, sipho, .. } = with_two_to_match(warden)
     requests = proposed(warden)
     _ = (asks(ann, sipho, 1), at_door(warden, "spare", 4, 1, 9))
     expect warden.send(Server.rounds.send(requests))
@@ -72,7 +64,7 @@ test "a line that no longer fits the host's unasked beds is skipped whole" {
 test "a line that's no longer allowed is skipped, and the rest are made" {
   play(() => {
     warden = with_four_blocks()
-    Neighbours { themba, zanele, .. } = with_two_to_match(warden)
+    RoundHomes { themba, zanele, .. } = with_two_to_match(warden)
     requests = proposed(warden)
     match each(0..5) {
       0 => _ = warden.send(Server.blocks.link(2, 3))
@@ -90,7 +82,7 @@ test "a line that's no longer allowed is skipped, and the rest are made" {
 test "a round never asks for a household with an account, even the warden's own" {
   play(() => {
     warden = with_four_blocks()
-    Neighbours { ann, sipho, .. } = with_two_to_match(warden)
+    RoundHomes { ann, sipho, .. } = with_two_to_match(warden)
     warden.send(Server.households.register(details_of("Own", 1, 2, 0)))
     own_id = warden.send(Server.account.me()).household_id else panic("it's registered")
     expect proposed(warden).size == 2
@@ -103,7 +95,7 @@ test "a round never asks for a household with an account, even the warden's own"
 test "lines that a warden makes up are held to the unasked beds and the need together" {
   play(() => {
     warden = with_four_blocks()
-    Neighbours { gogo, themba, zanele, sipho, .. } = with_two_to_match(warden)
+    RoundHomes { gogo, themba, zanele, sipho, .. } = with_two_to_match(warden)
     requests = [
       (gogo.id, zanele.id, 1),
       (themba.id, zanele.id, 2),
@@ -118,8 +110,8 @@ test "lines that a warden makes up are held to the unasked beds and the need tog
 test "two wardens and a resident who ask at once never have a round overask a host" {
   play(() => {
     warden = with_four_blocks()
-    Neighbours { ann, sipho, .. } = with_two_to_match(warden)
-    (other, sending) = (people.invited("wes", :warden).0, Server.rounds.send(proposed(warden)))
+    RoundHomes { ann, sipho, .. } = with_two_to_match(warden)
+    (other, sending) = (invited("wes", :warden).0, Server.rounds.send(proposed(warden)))
     simulate(only: [], () => {
       _ = tasks.map_index(3, i => match i {
         0 => warden.post_call(sending)
@@ -184,7 +176,7 @@ test "a warden opens a proposal from the overview, and sends it once whatever th
 test "a proposal stays as it was shown, and the warden is told which lines were skipped" {
   play(() => {
     warden = with_four_blocks()
-    Neighbours { ann, sipho, .. } = with_two_to_match(warden)
+    RoundHomes { ann, sipho, .. } = with_two_to_match(warden)
     tab = warden.open_tab("/round")
     is_linked = each(false, true)
     if is_linked { _ = warden.send(Server.blocks.link(2, 3)) } else { _ = asks(ann, sipho, 1) }

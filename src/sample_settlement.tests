@@ -5,12 +5,11 @@
 //     Hilltop cluster      Mama Zodwa 2, and Khumalo 4, who aren't confirmed
 import calls { Seen }
 import server/scenarios { TestClient }
-import ./account { joined, signed_in }
-import ./arrangements { asks, stays_with }
-import ./blocks { add_block }
-import ./households { Resident }
-import ./state { Details }
+import ./blocks
+import ./helpers { Resident, add_block, asks, joined, signed_in, stays_with }
+import ./households
 import ./plans
+import ./state { Details }
 
 const block_list: List<(Text, Int, Int)> = [
   ("Water Taps", 2, 2), ("Zion Church", 3, 2), ("Old Bus Stop", 2, 3), ("Spaza Corner", 3, 3),

@@ -1,12 +1,10 @@
 // The figures here are worked out by hand from the lists in sample_settlement.tests.
-import test_tabs { BrowserTab, css }
-import server/scenarios { becomes_true }
-import ./account { joined, signed_in }
-import ./arrangements { stays_with }
-import ./blocks { with_four_blocks }
+import test_tabs { css }
+import server/scenarios
+import ./blocks
+import ./helpers { at_door, confirmed, joined, signed_in, stays_with, table_rows, with_four_blocks }
 import ./main { play }
 import ./sample_settlement
-import ./households { at_door }
 
 with scenarios, test_tabs
 
@@ -62,11 +60,6 @@ test "a new warden is sent to draw the map, and a resident is kept out" {
     expect ann.send(Server.survey.all_households()) fails e and e.kind is :forbidden
     expect ann.send(Server.survey.all_arrangements()) fails e and e.kind is :forbidden
   })
-}
-
-// Each row of the table, with a bar between its cells.
-pub fn table_rows(tab: BrowserTab, width: Size) -> List<Text> {
-  tab.texts(css("tbody td, tbody th")).chunks(width).map(cells => cells.join(" | "))
 }
 
 test "the table of households has each one's beds, as a guest and as a host" {

@@ -1,31 +1,16 @@
 import tasks
 import test_tabs { BrowserTab, css }
 import time
-import server/scenarios { TestClient, kill, start, wait }
-import ./arrangements { accepts, asks, declines, plan_of, stays_with, terms_of }
-import ./blocks { with_four_blocks }
-import ./households { Resident, at_door, confirmed, confirms }
+import server/scenarios { kill, start, wait }
+import ./arrangements
+import ./blocks
+import ./helpers { Resident, accepts, asks, at_door, changed, confirmed, confirms, declines, mail_for, names_to_visit, news_for, plan_of, stays_with, table_rows, tells, terms_of, with_four_blocks }
+import ./households
 import ./main { play }
-import ./notices { changed, mail_for }
 import ./sample_settlement
-import ./survey { table_rows }
+import ./survey
 
 with scenarios, test_tabs
-
-pub fn names_to_visit(warden: TestClient) -> List<Text> {
-  warden.send(Server.visits.list()).map(it => it.name)
-}
-
-fn news_for(warden: TestClient, home: Resident) -> Seen<News> {
-  rows = warden.send(Server.visits.list())
-  Seen.of(
-    (rows.first_where(it => it.news.household_id == home.id) else panic("it isn't listed")).news
-  )
-}
-
-pub fn tells(warden: TestClient, home: Resident) {
-  warden.send(Server.visits.mark_told(news_for(warden, home)))
-}
 
 test "a household whose host has moved is to be visited until a warden has told it" {
   play(() => {
