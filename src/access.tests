@@ -5,7 +5,10 @@ import server/two_worlds
 import ../share/grid { Square }
 import ./arrangements { Terms }
 import ./blocks
-import ./helpers { Resident, add_block, asks, at_door, confirmed, declines, details_of, gives_back, invited, joined, moves_in, signed_in, stays_with, terms_of, with_four_blocks }
+import ./helpers {
+  Resident, add_block, asks, at_door, confirmed, declines, details_of, gives_back, invited, joined,
+  moves_in, signed_in, stays_with, terms_of, with_four_blocks,
+}
 import ./households { Profile }
 import ./main { play }
 import ./matching

@@ -1,7 +1,11 @@
 import tasks
-import server/scenarios { TestClient, kill, start }
+import server/scenarios { kill, start }
 import ./blocks
-import ./helpers { Resident, accepts, asks, at_door, changed, confirmed, confirms, declines, details_of, gives_back, mail_for, names_to_visit, plan_of, registered, stays_with, tells, terms_of, with_four_blocks, with_two_too_many }
+import ./helpers {
+  accepts, asks, at_door, changed, confirmed, confirms, declines, details_of, gives_back, mail_for,
+  names_to_visit, plan_of, registered, stays_with, tells, terms_of, with_a_promise,
+  with_four_blocks, with_two_too_many,
+}
 import ./households
 import ./main { play }
 import ./plans
@@ -363,19 +367,14 @@ test "a surplus that's given back to two hosts at once goes to just one" with sc
 
 // ## Two promises from one host
 
-// Zanele has promised Gogo two beds twice, and Gogo is now two people. Returns those promises too.
-fn with_twice_the_beds(warden: TestClient) -> (Resident, Resident, List<Seen<Terms>>) {
-  (gogo, zanele) = (at_door(warden, "Gogo", 1, 4, 0), confirmed(warden, "zanele", 2, 1, 6))
-  for _ in 0..2 { stays_with(gogo, zanele, 2) }
-  gogo.change(it => it.people = 2)
-  (gogo, zanele, plan_of(gogo).hosts.map(it => Seen.of(it.terms)))
-}
-
 test "only the host closes a promise as no longer needed, which is news but isn't a no"
     with scenarios {
   play(() => {
     warden = with_four_blocks()
-    (gogo, zanele, promises) = with_twice_the_beds(warden)
+    (gogo, zanele) = (at_door(warden, "Gogo", 1, 4, 0), confirmed(warden, "zanele", 2, 1, 6))
+    for _ in 0..2 { stays_with(gogo, zanele, 2) }
+    gogo.change(it => it.people = 2)
+    promises = plan_of(gogo).hosts.map(it => Seen.of(it.terms))
     closing = Server.arrangements.close_unneeded(promises[1])
     tells(warden, gogo)
     expect warden.send(closing) fails e and e.message == "Only the host can answer."
@@ -392,13 +391,16 @@ test "only the host closes a promise as no longer needed, which is news but isn'
 
 test "of two promises that are closed at once as no longer needed, one is kept" with scenarios {
   play(() => {
-    (gogo, zanele, promises) = with_twice_the_beds(with_four_blocks())
+    (ann, zanele) = with_a_promise(with_four_blocks(), spare: 6, promised: 2)
+    stays_with(ann, zanele, 2)
+    ann.change(it => it.people = 2)
+    promises = plan_of(ann).hosts.map(it => Seen.of(it.terms))
     simulate(only: [], () => {
       replies = tasks.map_index(
         2,
         i => zanele.client.post_call(Server.arrangements.close_unneeded(promises[i])),
       )
-      expect replies.map(it => it.status()).sorted() == [200, 400] and plan_of(gogo).cover.safe == 2
+      expect replies.map(it => it.status()).sorted() == [200, 400] and plan_of(ann).cover.safe == 2
     })
   })
 }

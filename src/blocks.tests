@@ -1,7 +1,9 @@
 import tasks
 import test_tabs { css }
 import server/scenarios { TestClient, anonymous, becomes_true }
-import ./helpers { add_block, at_door, confirmed, confirms, details_of, joined, signed_in, with_four_blocks }
+import ./helpers {
+  add_block, at_door, confirmed, confirms, details_of, joined, signed_in, with_four_blocks,
+}
 import ./households
 import ./main { play }
 

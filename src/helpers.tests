@@ -4,7 +4,10 @@
 // the result, or fails as it would on the page. `post_call` returns the whole reply.
 import calls { Edit, Seen }
 import test_tabs { BrowserTab, css }
-import server/scenarios { Checkpoint, Reply, TestClient, anonymous, as_user, becomes_true, checkpoint, kill, last_as_reply, start, wait }
+import server/scenarios {
+  Checkpoint, Reply, TestClient, anonymous, as_user, becomes_true, checkpoint, kill, last_as_reply,
+  start, wait,
+}
 import ../share/grid { Square }
 import ../share/joining { anyone_may_join }
 import ./account
@@ -203,6 +206,13 @@ pub fn stays_with(guest: Resident, host: Resident, beds: Int) {
   accepts(host, guest, beds)
 }
 
+// The guests become that many people, and ask this host for all the beds that they're then short
+// of.
+pub fn grows_and_asks(guest: Resident, host: Resident, people: Int) {
+  guest.change(it => it.people = people)
+  _ = asks(guest, host, plan_of(guest).cover.without)
+}
+
 pub fn declines(host: Resident, guest: Resident) {
   host.client.send(Server.arrangements.decline(Seen.of(terms_of(guest, host))))
 }
@@ -230,6 +240,19 @@ pub fn proposed(warden: TestClient) -> List<Request> {
 }
 
 // ## Settlements to start from
+
+// Returns Ann, who is that many people in block 1, and Zanele, in block 2, who has promised her
+// some of her spare beds.
+pub fn with_a_promise(
+  warden: TestClient,
+  people: Int = 4,
+  spare: Int = 4,
+  promised: Int = 4,
+) -> (Resident, Resident) {
+  (ann, zanele) = (confirmed(warden, "ann", 1, people, 0), confirmed(warden, "zanele", 2, 1, spare))
+  stays_with(ann, zanele, promised)
+  (ann, zanele)
+}
 
 // Ann was six people, and is now four. Returns her and the two hosts who each promised her three
 // beds.
@@ -302,7 +325,8 @@ pub fn skip_to(moment: Moment) -> TestClient {
 
 // ## Screens
 
-// Each row of the table, with a bar between its cells.
-pub fn table_rows(tab: BrowserTab, width: Size) -> List<Text> {
-  tab.texts(css("tbody td, tbody th")).chunks(width).map(cells => cells.join(" | "))
+// Each row of the table, with a bar between its cells. If a screen has several, say which.
+pub fn table_rows(tab: BrowserTab, width: Size, within: Str = "body") -> List<Text> {
+  cells = tab.texts(css("{within} tbody td, {within} tbody th"))
+  cells.chunks(width).map(row => row.join(" | "))
 }

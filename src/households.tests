@@ -3,7 +3,10 @@ import server/scenarios { becomes_true }
 import ../share/grid { Square }
 import ./account
 import ./blocks
-import ./helpers { add_block, at_door, confirmed, confirms, details_of, join_by_form, joined, registered, registers, signed_in, with_four_blocks }
+import ./helpers {
+  add_block, at_door, confirmed, confirms, details_of, join_by_form, joined, registered, registers,
+  signed_in, with_four_blocks,
+}
 import ./main { play }
 
 test "a household registers once, in a block that's on the map" with scenarios {

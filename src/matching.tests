@@ -2,12 +2,16 @@ import calls { Seen }
 import server/scenarios { wait }
 import ./arrangements
 import ./blocks
-import ./helpers { Resident, asks, at_door, confirmed, confirms, declines, plan_of, registered, signed_in, stays_with, with_four_blocks }
+import ./helpers {
+  Resident, asks, at_door, confirmed, confirms, declines, plan_of, registered, signed_in,
+  stays_with, with_four_blocks,
+}
 import ./main { play }
 
-fn offers(guest: Resident, name: Str = "") -> List<Text> {
+// Each suggested host's name, its room for the guest, and its unasked beds.
+fn offers(guest: Resident, name: Str = "") -> List<(Text, Int, Int)> {
   found = guest.client.send(Server.matching.search(guest.id, name, 30))
-  found.best.map(host => "{host.name} {host.beds}")
+  found.best.map(host => (host.name, host.beds, host.unasked))
 }
 
 test "hosts who can take the most of a household come first, and then the nearest" with scenarios {
@@ -20,17 +24,11 @@ test "hosts who can take the most of a household come first, and then the neares
     }
 
     ann = confirmed(warden, "ann", 1, 3, 5)
-    expect offers(ann) == ["near 3", "far 3", "small 2", "tiny 1"]
-    expect offers(ann, "AR") == ["near 3", "far 3"]
+    expect offers(ann) == [("near", 3, 3), ("far", 3, 3), ("small", 2, 2), ("tiny", 1, 1)]
+    expect offers(ann, "AR") == [("near", 3, 3), ("far", 3, 3)]
     first = ann.client.send(Server.matching.search(ann.id, "", 1))
     expect first.best.map(host => host.name) == ["near"] and first.total == 4
   })
-}
-
-// Each host's name, its room for the guest, and its unasked beds.
-fn unasked_offers(guest: Resident) -> List<(Text, Int, Int)> {
-  found = guest.client.send(Server.matching.search(guest.id, "", 30))
-  found.best.map(host => (host.name, host.beds, host.unasked))
 }
 
 test "a host whose beds have been asked for is suggested last, and can still be asked"
@@ -39,9 +37,9 @@ test "a host whose beds have been asked for is suggested last, and can still be 
     warden = with_four_blocks()
     (ann, bo) = (confirmed(warden, "ann", 1, 4, 0), confirmed(warden, "bo", 1, 4, 0))
     (zanele, _) = (confirmed(warden, "zanele", 2, 1, 4), confirmed(warden, "sipho", 3, 1, 3))
-    expect unasked_offers(bo) == [("zanele", 4, 4), ("sipho", 3, 3)]
+    expect offers(bo) == [("zanele", 4, 4), ("sipho", 3, 3)]
     _ = asks(ann, zanele, 4)
-    expect unasked_offers(bo) == [("sipho", 3, 3), ("zanele", 4, 0)]
+    expect offers(bo) == [("sipho", 3, 3), ("zanele", 4, 0)]
     reply = bo.client.post_call(Server.matching.search(bo.id, "", 30))
     expect not reply.contains("ann") and not reply.contains(ann.id)
     expect asks(bo, zanele, 4).status is :asked
@@ -65,14 +63,14 @@ test "unasked beds count every waiting request and no closed one, and ties go by
     stays_with(bo, far, 4)
     _ = (asks(bo, near, 3), asks(cy, far, 3), asks(cy, small, 2))
     declines(small, cy)
-    expect unasked_offers(ann) == [("near", 3, 2), ("far", 3, 2), ("small", 2, 2)]
+    expect offers(ann) == [("near", 3, 2), ("far", 3, 2), ("small", 2, 2)]
 
     // This flags the request that's already waiting, and then asks for more beds than are left.
     bo.change(it => it.block = 2)
     _ = asks(cy, near, 5)
-    expect unasked_offers(ann) == [("far", 3, 2), ("small", 2, 2), ("near", 3, 0)]
+    expect offers(ann) == [("far", 3, 2), ("small", 2, 2), ("near", 3, 0)]
     declines(near, cy)
-    expect unasked_offers(ann)[0] == ("near", 3, 2)
+    expect offers(ann)[0] == ("near", 3, 2)
   })
 }
 
@@ -82,9 +80,9 @@ test "nobody is suggested from the same cluster, however it came to be joined" w
     for block in 1..=4 { _ = at_door(warden, "in-{block}", block, 1, 4) }
     ann = confirmed(warden, "ann", 1, 3, 5)
     _ = warden.send(Server.blocks.link(3, 4))
-    expect offers(ann) == ["in-2 3", "in-3 3", "in-4 3"]
+    expect offers(ann) == [("in-2", 3, 3), ("in-3", 3, 3), ("in-4", 3, 3)]
     _ = warden.send(Server.blocks.link(1, 4))
-    expect offers(ann) == ["in-2 3"]
+    expect offers(ann) == [("in-2", 3, 3)]
   })
 }
 
@@ -95,9 +93,9 @@ test "a suggestion is for the beds that the host has left, and the guest still n
     (ann, bo) = (at_door(warden, "ann", 1, 4, 0), at_door(warden, "bo", 1, 3, 0))
     (cy, di) = (at_door(warden, "cy", 2, 1, 5), at_door(warden, "di", 3, 1, 4))
     stays_with(bo, cy, 3)
-    expect offers(bo).is_empty() and offers(ann) == ["di 4", "cy 2"]
+    expect offers(bo).is_empty() and offers(ann) == [("di", 4, 4), ("cy", 2, 2)]
     _ = asks(ann, di, 3)
-    expect offers(ann) == ["cy 1"]
+    expect offers(ann) == [("cy", 1, 1)]
   })
 }
 
@@ -121,9 +119,9 @@ test "a host who takes another name and block isn't matched until a warden has c
     expect asks(ann, mal, 4) fails e and e.message == "That household has no beds to offer."
 
     confirms(warden, mal)
-    expect offers(ann) == ["Zanele 4"]
+    expect offers(ann) == [("Zanele", 4, 4)]
     mal.change(it => it.phone = "082 555 0001")
-    expect mal.profile().is_confirmed and offers(ann) == ["Zanele 4"]
+    expect mal.profile().is_confirmed and offers(ann) == [("Zanele", 4, 4)]
   })
 }
 
@@ -139,7 +137,7 @@ test "a host who said no, or was asked three times, is left alone for 30 days" w
     _ = asks(ann, bo, 3)
     declines(bo, ann)
     for _ in 0..3 {
-      expect offers(ann) == ["cy 3"]
+      expect offers(ann) == [("cy", 3, 3)]
       warden.send(Server.arrangements.cancel(Seen.of(asks(ann, cy, 3))))
     }
 
@@ -150,7 +148,7 @@ test "a host who said no, or was asked three times, is left alone for 30 days" w
 
     wait(24h * 30)
     later = Resident { client: signed_in("admin"), id: ann.id }
-    expect offers(later) == ["bo 3", "cy 3"] and plan_of(later).hosts.is_empty()
+    expect offers(later) == [("bo", 3, 3), ("cy", 3, 3)] and plan_of(later).hosts.is_empty()
     _ = asks(later, bo, 3)
   })
 }
@@ -177,7 +175,7 @@ test "a search for more than the longest name is refused before any host is look
     warden = with_four_blocks()
     (ann, longest) = (at_door(warden, "ann", 1, 3, 0), "é".repeat(60))
     _ = at_door(warden, longest, 2, 1, 4)
-    expect offers(ann, longest) == ["{longest} 3"]
+    expect offers(ann, longest) == [(longest, 3, 3)]
 
     body = `{"guest_id": "` + ann.id + `", "limit": 3, "name": "` + longest + `é"}`
     expect warden.post("/_calls/matching/search", body).status() == 400

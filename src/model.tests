@@ -2,10 +2,10 @@
 // each, it compares what was refused, who was mailed, and what each household and a warden is
 // shown.
 import calls { Edit, ExportCall, Seen }
-import server/scenarios { TestClient, checkpoint, kill, start, wait }
+import server/scenarios { TestClient, checkpoint, wait }
 import ./arrangements { Terms }
 import ./blocks
-import ./helpers { invited, proposed, signed_in, with_four_blocks }
+import ./helpers { invited, proposed, signed_in, skip_to, with_four_blocks }
 import ./households { Profile }
 import ./main { play }
 import ./matching
@@ -169,9 +169,7 @@ fn Game.take_step(edit self, step: Step) {
     :round(actor, looks_first) => @send_round(actor, looks_first)
     :mark_told(actor, slot, looks_first) => @mark_told(actor, @home(slot).id, looks_first)
     :wait(time) => {
-      kill()
-      wait(24h * time.days)
-      start([])
+      _ = skip_to(Clock.now() + 24h * time.days)
       @clients = Account.all.map(it => signed_in(it.name))
       @model.today += time.days
     }

@@ -1,7 +1,10 @@
 import tasks
 import test_tabs { css }
 import server/scenarios { TestClient, anonymous, checkpoint, wait }
-import ./helpers { at_door, confirmed, id_of, invited, invites, link_works, mailed_code, plan_of, signed_in, stays_with, with_four_blocks }
+import ./helpers {
+  at_door, confirmed, id_of, invited, invites, link_works, mailed_code, plan_of, signed_in,
+  stays_with, with_four_blocks,
+}
 import ./main { play }
 import ./matching
 import ./reset

@@ -1,10 +1,13 @@
 // A household's page, as guests and hosts use it.
 import calls { Seen }
 import test_tabs { BrowserTab, css }
-import server/scenarios { TestClient, becomes_true, kill, start, wait }
+import server/scenarios { becomes_true, wait }
 import ./arrangements
 import ./blocks
-import ./helpers { Resident, accepts, asks, at_door, changed, confirmed, confirms, declines, mail_for, plan_of, proposed, signed_in, stays_with, with_four_blocks, with_two_too_many }
+import ./helpers {
+  accepts, asks, at_door, changed, confirmed, confirms, declines, grows_and_asks, mail_for, plan_of,
+  proposed, skip_to, stays_with, with_a_promise, with_four_blocks, with_two_too_many,
+}
 import ./main { play }
 import ./rounds
 
@@ -198,10 +201,7 @@ test "a promise that's six months old is flagged until the host confirms it" {
     warden = with_four_blocks()
     host = at_door(warden, "bo", 2, 1, 4)
     stays_with(at_door(warden, "ann", 1, 3, 0), host, 3)
-    kill()
-    wait(24h * 180)
-    start([])
-    tab = signed_in("admin").open_tab("/households/{host.id}")
+    tab = skip_to(Clock.now() + 24h * 180).open_tab("/households/{host.id}")
     expect tab.has_text(css("#guests"), "promised six months ago")
     tab.click("Confirm 3 beds to ann")
     expect not tab.has_text(css("#guests"), "six months")
@@ -375,22 +375,13 @@ test "a warden gives back a whole promise for a household without an account, bu
 
 // ## Two promises from one host
 
-// Ann was three people, and Zanele, who has six beds, promised her that many. Ann then became five,
-// and asked her for the rest.
-fn with_more_asked(warden: TestClient, promised: Int) -> (Resident, Resident) {
-  (ann, zanele) = (confirmed(warden, "ann", 1, 3, 0), confirmed(warden, "zanele", 2, 1, 6))
-  stays_with(ann, zanele, promised)
-  ann.change(it => it.people = 5)
-  _ = asks(ann, zanele, 5 - promised)
-  (ann, zanele)
-}
-
 fn answers_offered(tab: BrowserTab) -> List<Text> { tab.texts(css("#guests button.primary")) }
 
 test "a host's button closes a second promise that the guests no longer need" {
   play(() => {
     warden = with_four_blocks()
-    (ann, zanele) = with_more_asked(warden, 3)
+    (ann, zanele) = with_a_promise(warden, people: 3, spare: 6, promised: 3)
+    grows_and_asks(ann, zanele, 5)
     accepts(zanele, ann, 2)
     ann.change(it => it.people = 3)
     tab = zanele.client.open_tab("/")
@@ -408,7 +399,8 @@ test "a host's button closes a second promise that the guests no longer need" {
 
 test "two promises are cut to the guests' number, whichever is confirmed first" {
   play(() => {
-    (ann, zanele) = with_more_asked(with_four_blocks(), 3)
+    (ann, zanele) = with_a_promise(with_four_blocks(), people: 3, spare: 6, promised: 3)
+    grows_and_asks(ann, zanele, 5)
     accepts(zanele, ann, 2)
     ann.change(it => it.people = 4)
     tab = zanele.client.open_tab("/")
@@ -425,7 +417,8 @@ test "two promises are cut to the guests' number, whichever is confirmed first" 
 
 test "a second request gets only the beds that the first promise leaves the guests short of" {
   play(() => {
-    (ann, zanele) = with_more_asked(with_four_blocks(), 2)
+    (ann, zanele) = with_a_promise(with_four_blocks(), people: 3, spare: 6, promised: 2)
+    grows_and_asks(ann, zanele, 5)
     ann.change(it => it.people = 3)
     expect accepts(zanele, ann, each(2, 3)) fails e
       and e.message == "ann needs only 1 bed in this promise."
@@ -438,7 +431,8 @@ test "a second request gets only the beds that the first promise leaves the gues
 
 test "a host's button closes a second request that the guests no longer need" {
   play(() => {
-    (ann, zanele) = with_more_asked(with_four_blocks(), 2)
+    (ann, zanele) = with_a_promise(with_four_blocks(), people: 3, spare: 6, promised: 2)
+    grows_and_asks(ann, zanele, 5)
     ann.change(it => it.people = 2)
     expect accepts(zanele, ann, 1) fails e
       and e.message == "zanele has already promised a bed to everyone in ann."
@@ -452,7 +446,8 @@ test "a host's button closes a second request that the guests no longer need" {
 
 test "a button that counted on another promise is refused once that has gone" {
   play(() => {
-    (ann, zanele) = with_more_asked(with_four_blocks(), 3)
+    (ann, zanele) = with_a_promise(with_four_blocks(), people: 3, spare: 6, promised: 3)
+    grows_and_asks(ann, zanele, 5)
     accepts(zanele, ann, 2)
     (people, button, refusal) = each(
       (4, "Confirm 1 bed to ann", "Another promise to these guests has changed"),

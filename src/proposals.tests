@@ -1,6 +1,9 @@
 import server/scenarios { StoredRow, TestClient, kill, start, stored_rows, wait }
 import ./blocks
-import ./helpers { RoundHomes, asks, at_door, confirmed, declines, mail_for, registered, stays_with, with_four_blocks, with_two_to_match }
+import ./helpers {
+  RoundHomes, asks, at_door, confirmed, declines, mail_for, registered, stays_with,
+  with_four_blocks, with_two_to_match,
+}
 import ./main { play }
 
 with scenarios

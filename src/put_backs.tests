@@ -3,7 +3,11 @@ import test_tabs { css }
 import server/scenarios { TestClient, becomes_true, kill, start, wait }
 import ./arrangements
 import ./blocks
-import ./helpers { Resident, accepts, asks, at_door, changed, confirmed, confirms, declines, ends, invited, mail_for, moves_in, names_to_visit, offered, plan_of, puts_back, skip_to, stays_with, table_rows, tells, terms_of, with_four_blocks }
+import ./helpers {
+  Resident, accepts, asks, at_door, changed, confirmed, confirms, declines, ends, invited, mail_for,
+  moves_in, names_to_visit, offered, plan_of, puts_back, skip_to, stays_with, table_rows, tells,
+  terms_of, with_a_promise, with_four_blocks,
+}
 import ./households
 import ./main { play }
 import ./plans
@@ -12,13 +16,6 @@ import ./survey
 import ./visits
 
 with scenarios
-
-// Ann is four people in block 1, and Zanele, in block 2, has promised her all her four beds.
-fn with_a_promise(warden: TestClient) -> (Resident, Resident) {
-  (ann, zanele) = (confirmed(warden, "ann", 1, 4, 0), confirmed(warden, "zanele", 2, 1, 4))
-  stays_with(ann, zanele, 4)
-  (ann, zanele)
-}
 
 // Tries a put-back that has to change nothing and mail nobody, and returns why it's refused.
 fn refusal_of(warden: TestClient, offer: Offer) -> Text {
@@ -154,8 +151,8 @@ test "a promise isn't put back once the guests have asked again, whatever became
 test "a request from before the ending isn't asking again, even if it's answered after" {
   play(() => {
     warden = with_four_blocks()
-    (ann, zanele) = (confirmed(warden, "ann", 1, 4, 1), confirmed(warden, "zanele", 2, 1, 4))
-    stays_with(ann, zanele, 3)
+    (ann, zanele) = with_a_promise(warden, promised: 3)
+    ann.change(it => it.beds = 1)
     (promise, request) = (terms_of(ann, zanele), asks(ann, zanele, 1))
     warden.send(Server.arrangements.end(Seen.of(promise)))
     wait(1h)
@@ -166,19 +163,11 @@ test "a request from before the ending isn't asking again, even if it's answered
   })
 }
 
-// Zanele has promised Ann three beds, and been asked for one more. Returns that promise too.
-fn with_a_second_request(warden: TestClient) -> (Resident, Resident, Terms) {
-  (ann, zanele) = (confirmed(warden, "ann", 1, 4, 1), confirmed(warden, "zanele", 2, 1, 4))
-  stays_with(ann, zanele, 3)
-  promise = terms_of(ann, zanele)
-  _ = asks(ann, zanele, 1)
-  (ann, zanele, promise)
-}
-
 test "a promise isn't put back once the host has said no to those guests" with test_tabs {
   play(() => {
     warden = with_four_blocks()
-    (ann, zanele, promise) = with_a_second_request(warden)
+    (ann, zanele) = with_a_promise(warden, promised: 3)
+    (promise, _) = (terms_of(ann, zanele), asks(ann, zanele, 1))
     if each(false, true) { accepts(zanele, ann, 1) }
     second = terms_of(ann, zanele)
     warden.send(Server.arrangements.end(Seen.of(promise)))
@@ -195,7 +184,9 @@ test "a promise isn't put back once the host has said no to those guests" with t
 test "a no from before the last ending doesn't count, and nor does one to or from someone else" {
   play(() => {
     warden = with_four_blocks()
-    (ann, zanele, promise) = with_a_second_request(warden)
+    (ann, zanele) = with_a_promise(warden, promised: 3)
+    ann.change(it => it.beds = 1)
+    (promise, _) = (terms_of(ann, zanele), asks(ann, zanele, 1))
     (bo, sipho) = (at_door(warden, "bo", 1, 1, 0), at_door(warden, "sipho", 3, 1, 4))
     ending = Server.arrangements.end(Seen.of(promise))
     if each(false, true) {

@@ -3,7 +3,10 @@ import tasks
 import server/scenarios { checkpoint, kill, last_as_reply, start, wait }
 import ./arrangements
 import ./blocks
-import ./helpers { Resident, accepts, add_block, asks, at_door, changed, confirmed, confirms, gives_back, mail_for, plan_of, stays_with, terms_of, with_four_blocks }
+import ./helpers {
+  Resident, accepts, add_block, asks, at_door, changed, confirmed, confirms, gives_back, mail_for,
+  plan_of, stays_with, terms_of, with_four_blocks,
+}
 import ./main { play }
 import ./state { Circumstances, Household, Status }
 import ./survey

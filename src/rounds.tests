@@ -1,11 +1,14 @@
 import calls { Seen }
 import tasks
-import test_tabs { BrowserTab, css }
+import test_tabs { css }
 import server/scenarios { TestClient, kill, start, wait }
 import ./account
 import ./arrangements
 import ./blocks
-import ./helpers { RoundHomes, asks, at_door, confirmed, details_of, invited, mail_for, names_to_visit, plan_of, proposed, with_four_blocks, with_two_to_match }
+import ./helpers {
+  RoundHomes, asks, at_door, confirmed, details_of, invited, mail_for, names_to_visit, plan_of,
+  proposed, table_rows, with_four_blocks, with_two_to_match,
+}
 import ./households
 import ./main { play }
 import ./survey
@@ -142,20 +145,13 @@ test "a round is saved once and whole, even if the server crashes or its disk fa
 
 // ## The page
 
-// The rows of the table in this section, with a bar between their cells.
-fn rows_in(tab: BrowserTab, section: Str, width: Size) -> List<Text> {
-  tab.texts(css(".{section} tbody td, .{section} tbody th"))
-    .chunks(width)
-    .map(cells => cells.join(" | "))
-}
-
 test "a warden opens a proposal from the overview, and sends it once whatever the network does" {
   play(() => {
     warden = with_four_blocks()
     _ = with_two_to_match(warden)
     tab = warden.open_tab("/overview")
     tab.click("Matching round")
-    expect rows_in(tab, "proposed", 6) == [
+    expect table_rows(tab, 6, within: ".proposed") == [
       "Gogo | Taps | sipho | Clinic | 2 | Include",
       "Themba | Clinic | zanele | Church | 2 | Include",
     ]
@@ -184,12 +180,12 @@ test "a proposal stays as it was shown, and the warden is told which lines were 
     tab.click("Send 2 requests")
     expect tab.is_visible("Sent 1 request. Skipped 1, and asked nothing in their place.")
     if is_linked {
-      expect rows_in(tab, "skipped", 6) == [
+      expect table_rows(tab, 6, within: ".skipped") == [
         "Themba | Clinic | zanele | Church | 2 | Themba and zanele are in the same cluster, so one fire could reach both.",
       ]
       expect waiting(warden) == ["Gogo sipho 2"]
     } else {
-      expect rows_in(tab, "skipped", 6)
+      expect table_rows(tab, 6, within: ".skipped")
         == ["Gogo | Taps | sipho | Clinic | 2 | sipho no longer has that many unasked beds."]
       expect waiting(warden) == ["Themba zanele 2", "ann sipho 1"]
     }
@@ -221,7 +217,7 @@ test "a split household is left out whole, and those left short are listed with 
     expect tab.texts(css(".stats dd")) == ["5", "13"]
     expect tab.texts(css(".short .list div, .short .list strong"))
       == ["Taps cluster", "9 beds short", "Clinic cluster", "4 beds short"]
-    expect rows_in(tab, "short", 4)
+    expect table_rows(tab, 4, within: ".short")
       == ["Gogo | Church | Taps | 4", "Oupa | Taps | Taps | 5", "Themba | Clinic | Clinic | 4"]
     expect tab.is_visible("Send 2 requests")
     tab.click(css(".proposed tbody tr:first-child input"))

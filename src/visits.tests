@@ -4,7 +4,10 @@ import time
 import server/scenarios { kill, start, wait }
 import ./arrangements
 import ./blocks
-import ./helpers { Resident, accepts, asks, at_door, changed, confirmed, confirms, declines, mail_for, names_to_visit, news_for, plan_of, stays_with, table_rows, tells, terms_of, with_four_blocks }
+import ./helpers {
+  Resident, accepts, asks, at_door, changed, confirmed, confirms, declines, mail_for,
+  names_to_visit, news_for, plan_of, stays_with, table_rows, tells, terms_of, with_four_blocks,
+}
 import ./households
 import ./main { play }
 import ./sample_settlement
