@@ -31,7 +31,8 @@ type Account = ann | bo | wes | admin
 type Block = Int where 1 <= it <= 4
 type Count = Int where 1 <= it <= 4
 type Beds = Int where 0 <= it <= 5
-type Pick = Int where 0 <= it <= 7  // a deal, counted back from the newest
+type Pick = Int where 0 <= it <= 7  // any of the eight newest deals
+type Which = first | newest         // of the deals between one guest and one host
 
 // Sums of these fall on each time limit, and a day short of it.
 table Wait         | days: Int {
@@ -54,18 +55,24 @@ type Step =
   | confirm(Actor, Slot)
   | remove(Actor, Slot)
   | ask(Actor, Slot, Slot, Count)
-  | answer(Actor, Pick, Answer)
+  | answer(Which, guest: Slot, host: Slot, Answer)  // by whoever has the right to
+  | answer_any(Actor, Pick, Answer)
   | round(Actor, looks_first: Bool)
   | mark_told(Actor, Slot, looks_first: Bool)
   | wait(Wait)
 
+// Two households that are drawn at random seldom have a deal, so a random step uses `answer_any`.
+type RandomStep = Step where it is not :answer(_, _, _, _)
+
 type Answer = accept(Count) | close_unneeded | decline | cancel | give_back(Count) | end | put_back
 
-// `clients` and `people` are by Account. `last_known` is by Slot, and outlasts a removal.
+// `clients` and `people` are by Account, `last_known` is by Slot, and `slots` is by household id.
+// The last two outlast a removal.
 data Game {
   clients: List<TestClient>,
   people: List<Person>,
   last_known: List<Home>,
+  slots: Map<Text, Slot> = Map(),
   last_sender: Int = 0,
   news_shown: Map<Text, News> = Map(),
   requests_shown: List<Request> = [],
@@ -112,6 +119,17 @@ fn profile(home: Home) -> Profile {
 
 fn Game.home(self, slot: Slot) -> Home {
   copy (@model.homes.get(@last_known[Int(slot)].id) else @last_known[Int(slot)])
+}
+
+// Returns its position in the model's list.
+fn Game.find_deal(self, which: Which, guest: Slot, host: Slot) -> Int {
+  pairs = @model.deals.map(it => (@slots[it.guest.id], @slots[it.host.id]))
+  at = match which {
+    :first => pairs.find((guest, host))
+    :newest => pairs.find_last_where(it => it == (guest, host))
+  }
+
+  at else panic("{guest.name} hasn't asked {host.name}")
 }
 
 // The Account that takes a step for this household. If there's no such account, Wes does.
@@ -165,7 +183,10 @@ fn Game.take_step(edit self, step: Step) {
       expect @is_accepted(who, call) == @model.remove(@people[who], home.id)
     }
     :ask(actor, guest, host, beds) => @ask(actor, @home(guest).id, @home(host).id, beds)
-    :answer(actor, pick, answer) => @answer(actor, pick, answer)
+    :answer(which, guest, host, answer) =>
+      @answer(:rightful, @find_deal(which, guest, host), answer)
+    :answer_any(actor, pick, answer) =>
+      @answer(actor, @model.deals.size - 1 - pick % @model.deals.size, answer)
     :round(actor, looks_first) => @send_round(actor, looks_first)
     :mark_told(actor, slot, looks_first) => @mark_told(actor, @home(slot).id, looks_first)
     :wait(time) => {
@@ -195,6 +216,7 @@ fn Game.register(edit self, slot: Slot, block: Int) {
   if is_new {
     @model.homes[home.id] = home
     @last_known[Int(slot)] = home
+    @slots[home.id] = slot
   }
 }
 
@@ -232,8 +254,7 @@ fn Game.send_round(edit self, actor: Actor, looks_first: Bool) {
   }
 }
 
-fn Game.answer(edit self, actor: Actor, pick: Pick, answer: Answer) {
-  at = @model.deals.size - 1 - pick % @model.deals.size
+fn Game.answer(edit self, actor: Actor, at: Int, answer: Answer) {
   deal = copy @model.deals[at]
   seen = Seen.of(@model.terms(deal))
   who = @who(actor, household_id: match answer {
@@ -433,12 +454,20 @@ fn Game.compare_roll_call(self, block: Int) {
 // These give the random steps something to work on: promises and requests, in both directions
 // between Ann and Bo, and more asked of Gogo than she has room for.
 const opening: List<Step> = [
-  :register(:ann, 1), :register(:bo, 2), :register(:wes, 3), :register(:gogo, 4),
+  :register(:ann, 1),
+  :register(:bo, 2),
+  :register(:wes, 3),
+  :register(:gogo, 4),
   :register(:oupa, 1),
-  :confirm(:rightful, :ann), :confirm(:rightful, :bo),
-  :ask(:rightful, :ann, :bo, 1), :answer(:rightful, 0, :accept(1)),
-  :ask(:rightful, :wes, :gogo, 3), :answer(:rightful, 0, :accept(2)),
-  :ask(:rightful, :oupa, :gogo, 2), :ask(:rightful, :bo, :gogo, 1), :ask(:rightful, :bo, :ann, 2),
+  :confirm(:rightful, :ann),
+  :confirm(:rightful, :bo),
+  :ask(:rightful, :ann, :bo, 1),
+  :answer(:newest, :ann, :bo, :accept(1)),
+  :ask(:rightful, :wes, :gogo, 3),
+  :answer(:newest, :wes, :gogo, :accept(2)),
+  :ask(:rightful, :oupa, :gogo, 2),
+  :ask(:rightful, :bo, :gogo, 1),
+  :ask(:rightful, :bo, :ann, 2),
 ]
 
 fn compare_with_model(set_up: [Step], steps: [Step]) {
@@ -461,7 +490,7 @@ fn compare_with_model(set_up: [Step], steps: [Step]) {
   })
 }
 
-test "the server agrees with a plain model" (steps: [Step; 24]) with scenarios {
+test "the server agrees with a plain model" (steps: [RandomStep; 24]) with scenarios {
   set_time_limit(5m)
   compare_with_model(opening, steps)
 }
@@ -469,17 +498,24 @@ test "the server agrees with a plain model" (steps: [Step; 24]) with scenarios {
 // Random steps seldom get this far: Gogo is full, Wes has fewer people than beds, and Oupa has
 // asked Wes three times.
 const to_the_limits: List<Step> = [
-  :ask(:rightful, :oupa, :wes, 1), :answer(:rightful, 0, :cancel),
-  :ask(:rightful, :oupa, :wes, 1), :answer(:rightful, 0, :cancel),
-  :ask(:rightful, :oupa, :wes, 1), :answer(:rightful, 0, :accept(1)),
-  :answer(:rightful, 5, :accept(2)), :resize(:rightful, :oupa, 4), :resize(:rightful, :wes, 1),
+  :ask(:rightful, :oupa, :wes, 1),
+  :answer(:newest, :oupa, :wes, :cancel),
+  :ask(:rightful, :oupa, :wes, 1),
+  :answer(:newest, :oupa, :wes, :cancel),
+  :ask(:rightful, :oupa, :wes, 1),
+  :answer(:newest, :oupa, :wes, :accept(1)),
+  :answer(:first, :oupa, :gogo, :accept(2)),
+  :resize(:rightful, :oupa, 4),
+  :resize(:rightful, :wes, 1),
 ]
 
-test "the server agrees with a plain model at each limit" (steps: [Step; 12]) with scenarios {
+test "the server agrees with a plain model at each limit" (steps: [RandomStep; 12]) with scenarios {
   set_time_limit(5m)
   confirming_again: List<Step> = [
-    :answer(:rightful, 5, :accept(2)), :answer(:rightful, 6, :accept(2)),
-    :answer(:rightful, 5, :accept(1)), :answer(:rightful, 6, :accept(1)),
+    :answer(:first, :oupa, :gogo, :accept(2)),
+    :answer(:first, :wes, :gogo, :accept(2)),
+    :answer(:first, :oupa, :gogo, :accept(1)),
+    :answer(:first, :wes, :gogo, :accept(1)),
   ]
   compare_with_model(opening + to_the_limits, steps + confirming_again)
 }
@@ -487,12 +523,17 @@ test "the server agrees with a plain model at each limit" (steps: [Step; 12]) wi
 // Random steps seldom take anyone off the list of visits, and then it hides who would join it. So
 // here both households without an account have been told, and have arrangements on each side.
 const all_told: List<Step> = [
-  :resize(:rightful, :gogo, 4), :ask(:rightful, :gogo, :oupa, 2), :answer(:rightful, 0, :accept(2)),
-  :ask(:rightful, :gogo, :bo, 1), :answer(:rightful, 0, :accept(1)),
-  :mark_told(:rightful, :gogo, true), :mark_told(:rightful, :oupa, true),
+  :resize(:rightful, :gogo, 4),
+  :ask(:rightful, :gogo, :oupa, 2),
+  :answer(:newest, :gogo, :oupa, :accept(2)),
+  :ask(:rightful, :gogo, :bo, 1),
+  :answer(:newest, :gogo, :bo, :accept(1)),
+  :mark_told(:rightful, :gogo, true),
+  :mark_told(:rightful, :oupa, true),
 ]
 
-test "the server agrees with a plain model on whom to visit" (steps: [Step; 4]) with scenarios {
+test "the server agrees with a plain model on whom to visit" (steps: [RandomStep; 4])
+    with scenarios {
   set_time_limit(5m)
   joining_and_parting: List<Step> = [
     :link(:rightful, 1, 4), :mark_told(:rightful, :gogo, true), :unlink(:rightful, 1, 4),
@@ -503,16 +544,24 @@ test "the server agrees with a plain model on whom to visit" (steps: [Step; 4]) 
 // Random steps seldom leave a surplus. Here Gogo, who has no account, and Ann each have one, from
 // promises that are a day short of being overdue.
 const too_many_beds: List<Step> = [
-  :resize(:rightful, :ann, 4), :ask(:rightful, :ann, :wes, 3), :answer(:rightful, 0, :accept(3)),
+  :resize(:rightful, :ann, 4),
+  :ask(:rightful, :ann, :wes, 3), :answer(:newest, :ann, :wes, :accept(3)),
   :resize(:rightful, :ann, 2), :resize(:rightful, :gogo, 1), :wait(:under_six_months),
 ]
 
+table Giver    | guest: Slot | host: Slot {
+  ann_to_wes   | :ann        | :wes
+  gogo_to_bo   | :gogo       | :bo
+  gogo_to_oupa | :gogo       | :oupa
+}
+
 test "the server agrees with a plain model on beds that are given back" (
-  steps: [Step; 3],
-  gifts: [(Pick, Count); 4],
+  steps: [RandomStep; 3],
+  gifts: [(Giver, Count); 4],
 ) with scenarios {
   set_time_limit(5m)
-  giving_back = gifts.map(((pick, beds)) => Step.answer(:rightful, pick % 3, :give_back(beds)))
+  giving_back =
+    gifts.map(((giver, beds)) => Step.answer(:first, giver.guest, giver.host, :give_back(beds)))
   compare_with_model(opening + all_told + too_many_beds, steps + giving_back + [:wait(:a_day)])
 }
 
@@ -522,7 +571,7 @@ const moved_apart: List<Step> = [
   :link(:rightful, 1, 2), :move(:rightful, :ann, 3), :move(:rightful, :bo, 4),
 ]
 
-test "the server agrees with a plain model on moves that aren't confirmed" (steps: [Step; 4])
+test "the server agrees with a plain model on moves that aren't confirmed" (steps: [RandomStep; 4])
     with scenarios {
   set_time_limit(5m)
   confirming: List<Step> = [:confirm(:rightful, :bo), :confirm(:rightful, :ann)]
@@ -530,21 +579,23 @@ test "the server agrees with a plain model on moves that aren't confirmed" (step
 }
 
 // Gogo has promised two of her four beds, and Oupa and Bo are waiting for hers.
-test "the server agrees with a plain model on requests that lapse" (steps: [Step; 3], beds: Beds)
-    with scenarios {
+test "the server agrees with a plain model on requests that lapse" (
+  steps: [RandomStep; 3],
+  beds: Beds,
+) with scenarios {
   set_time_limit(5m)
-  filling_up: List<Step> = [:offer(:rightful, :gogo, beds), :answer(:rightful, 3, :accept(1))]
+  filling_up: List<Step> = [:offer(:rightful, :gogo, beds), :answer(:first, :bo, :gogo, :accept(1))]
   compare_with_model(opening + all_told, filling_up + steps)
 }
 
 // A round is sent and its requests are cancelled, which leaves the same lines to be sent again once
 // the random steps have changed what's allowed.
 const round_undone: List<Step> = [
-  :resize(:rightful, :oupa, 4), :round(:rightful, true), :answer(:rightful, 0, :cancel),
-  :answer(:rightful, 1, :cancel),
+  :resize(:rightful, :oupa, 4), :round(:rightful, true),
+  :answer(:newest, :oupa, :bo, :cancel), :answer(:newest, :gogo, :wes, :cancel),
 ]
 
-test "the server agrees with a plain model on a round that's out of date" (steps: [Step; 4])
+test "the server agrees with a plain model on a round that's out of date" (steps: [RandomStep; 4])
     with scenarios {
   set_time_limit(5m)
   sending: List<Step> = [:round(:rightful, false), :round(:rightful, true)]
@@ -552,17 +603,18 @@ test "the server agrees with a plain model on a round that's out of date" (steps
 }
 
 // Random steps seldom put a promise back. Here all four have been ended, and Gogo would be left
-// full by hers while others wait. Each is tried once the random steps are over.
+// full by hers while others wait. Every recent deal is tried once the random steps are over.
 const all_ended: List<Step> = [
-  :answer(:rightful, 0, :end), :answer(:rightful, 1, :end), :answer(:rightful, 5, :end),
-  :answer(:rightful, 6, :end), :offer(:rightful, :gogo, 2),
+  :answer(:first, :gogo, :bo, :end), :answer(:first, :gogo, :oupa, :end),
+  :answer(:first, :wes, :gogo, :end), :answer(:first, :ann, :bo, :end),
+  :offer(:rightful, :gogo, 2),
   :mark_told(:rightful, :gogo, true), :mark_told(:rightful, :oupa, true),
 ]
 
-test "the server agrees with a plain model on promises that are put back" (steps: [Step; 4])
+test "the server agrees with a plain model on promises that are put back" (steps: [RandomStep; 4])
     with scenarios {
   set_time_limit(5m)
-  putting_back = List.filled_by(8, pick => Step.answer(:rightful, pick, :put_back))
+  putting_back = List.filled_by(8, pick => Step.answer_any(:rightful, pick, :put_back))
   compare_with_model(opening + all_told + all_ended, steps + putting_back)
 }
 
@@ -570,32 +622,30 @@ test "the server agrees with a plain model on promises that are put back" (steps
 // beds, and has been asked for one more.
 const asked_again: List<Step> = [:ask(:rightful, :wes, :gogo, 1)]
 
-fn answer_gogo_and_wes(is_first: Bool, answer: Answer) -> Step {
-  :answer(:rightful, if is_first { 4 } else { 0 }, answer)
+fn between_wes_and_gogo(answers: [(Which, Answer)]) -> List<Step> {
+  answers.map(((which, answer)) => Step.answer(which, :wes, :gogo, answer))
 }
 
 test "the server agrees with a plain model on what comes between an ending and a put-back" (
   before: Answer?,
-  after: [(Bool, Answer); 3],
+  after: [(Which, Answer); 3],
 ) with scenarios {
   set_time_limit(5m)
-  var answers = List<(Bool, Answer)>()
-  if before is some(answer) { answers.push((false, answer)) }
-  answers += [(true, :end)] + after + [(false, :decline), (true, :put_back), (false, :put_back)]
-  compare_with_model(
-    opening + asked_again,
-    answers.map(((is_first, answer)) => answer_gogo_and_wes(is_first, answer)),
-  )
+  var answers = List<(Which, Answer)>()
+  if before is some(answer) { answers.push((:newest, answer)) }
+  answers += [(:first, :end)]
+    + after
+    + [(:newest, :decline), (:first, :put_back), (:newest, :put_back)]
+  compare_with_model(opening + asked_again, between_wes_and_gogo(answers))
 }
 
 test "the server agrees with a plain model on two promises from one host" (
   people: Count,
-  answers: [(Bool, Answer); 3],
+  answers: [(Which, Answer); 3],
 ) with scenarios {
   set_time_limit(5m)
-  yeses: List<(Bool, Answer)> = [(false, :accept(1)), (true, :accept(2)), (true, :accept(1))]
-  closings: List<(Bool, Answer)> = [(false, :close_unneeded), (true, :close_unneeded)]
-  steps =
-    (answers + yeses + closings).map(((is_first, answer)) => answer_gogo_and_wes(is_first, answer))
+  yeses: List<(Which, Answer)> = [(:newest, :accept(1)), (:first, :accept(2)), (:first, :accept(1))]
+  closings: List<(Which, Answer)> = [(:newest, :close_unneeded), (:first, :close_unneeded)]
+  steps = between_wes_and_gogo(answers + yeses + closings)
   compare_with_model(opening + asked_again, [:resize(:rightful, :wes, people)] + steps)
 }
