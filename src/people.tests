@@ -1,9 +1,9 @@
 import tasks
-import test_tabs { css }
+import test_tabs { css, open_tab }
 import server/scenarios { TestClient, anonymous, checkpoint, wait }
 import ./helpers {
-  at_door, confirmed, id_of, invited, invites, link_works, mailed_code, plan_of, signed_in,
-  stays_with, with_four_blocks,
+  at_door, confirmed, id_of, invited, invites, link_works, mailed_code, plan_of, sign_in_by_form,
+  signed_in, stays_with, with_four_blocks,
 }
 import ./main { play }
 import ./matching
@@ -30,6 +30,30 @@ test "a coordinator invites someone as a warden, demotes them, and disables them
     office.click("Disable")
     office.click("Yes, disable")
     expect ann.send(Server.people.list()) fails e and e.kind is :signed_out
+  })
+}
+
+test "a warden withdraws an invitation, and disables and enables a resident"
+    with scenarios, test_tabs {
+  play(() => {
+    (ann, (wes, _)) = (confirmed(with_four_blocks(), "ann", 1, 3, 0), invited("wes", :warden))
+    code = invites(wes, "di", :resident)
+    office = wes.open_tab("/people")
+    office.click("Change di@example.com")
+    office.click("Withdraw the invitation")
+    expect not office.is_visible("di@example.com")
+    expect anonymous().send(Server.reset.set_password(code, "a-password")) fails e
+      and e.message == "This link has been used or has expired."
+
+    office.click("Change ann@example.com")
+    office.click("Disable")
+    office.click("Yes, disable")
+    expect ann.client.send(Server.account.me()) fails e and e.kind is :signed_out
+    office.click("Change ann@example.com")
+    office.click("Enable")
+    tab = open_tab("/", browser: "phone")
+    sign_in_by_form(tab, "ann", "a-password")
+    expect tab.texts(css("h1")) == ["Register your household"]
   })
 }
 

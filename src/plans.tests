@@ -5,8 +5,9 @@ import server/scenarios { becomes_true, wait }
 import ./arrangements
 import ./blocks
 import ./helpers {
-  accepts, asks, at_door, changed, confirmed, confirms, declines, grows_and_asks, mail_for, plan_of,
-  proposed, skip_to, stays_with, with_a_promise, with_four_blocks, with_two_too_many,
+  accepts, asks, at_door, changed, confirmed, confirms, declines, grows_and_asks, mail_for, offered,
+  plan_of, proposed, puts_back, skip_to, stays_with, terms_of, with_a_promise, with_four_blocks,
+  with_two_too_many,
 }
 import ./main { play }
 import ./rounds
@@ -377,6 +378,11 @@ test "a warden gives back a whole promise for a household without an account, bu
 
 fn answers_offered(tab: BrowserTab) -> List<Text> { tab.texts(css("#guests button.primary")) }
 
+// A host's buttons on one of its guests' cards, which are counted from 1.
+fn buttons_on(tab: BrowserTab, card: Int) -> List<Text> {
+  tab.texts(css("#guests .arrangement:nth-child({card}) button"))
+}
+
 test "a host's button closes a second promise that the guests no longer need" {
   play(() => {
     warden = with_four_blocks()
@@ -444,6 +450,68 @@ test "a host's button closes a second request that the guests no longer need" {
   })
 }
 
+test "a promise is put back whole beside a later one, and is cut when the host confirms it" {
+  play(() => {
+    warden = with_four_blocks()
+    (ann, zanele) = with_a_promise(warden, people: 5, spare: 6, promised: 3)
+    (first, _) = (terms_of(ann, zanele), asks(ann, zanele, 2))
+    warden.send(Server.arrangements.end(Seen.of(first)))
+    ann.change(it => it.people = 3)
+    tab = zanele.client.open_tab("/")
+    tab.click("Promise 2 beds to ann")
+
+    puts_back(warden, offered(warden)[0])
+    expect becomes_true(15s, () => tab.is_visible("5 of 6 beds promised"))
+    expect plan_of(ann).cover == Cover { safe: 3, asked: 0, without: 0, surplus: 2 }
+    expect tab.texts(css("#guests .arrangement hgroup p"))
+      == ["3 beds · Taps · household of 3", "2 beds · Taps · household of 3"]
+    expect [1, 2].map(card => buttons_on(tab, card))
+      == [["Confirm 1 bed", "Withdraw"], ["Withdraw"]]
+
+    tab.click("Confirm 1 bed to ann")
+    expect tab.is_visible("3 of 6 beds promised")
+    expect plan_of(ann).cover == Cover { safe: 3, asked: 0, without: 0, surplus: 0 }
+  })
+}
+
+test "a host can only withdraw a needless promise while it's unsafe or a household isn't confirmed" {
+  play(() => {
+    warden = with_four_blocks()
+    (ann, zanele) = with_a_promise(warden, people: 3, spare: 6, promised: 3)
+    grows_and_asks(ann, zanele, 5)
+    accepts(zanele, ann, 2)
+    ann.change(it => it.people = 3)
+    _ = warden.send(Server.blocks.link(1, 2))
+    tab = zanele.client.open_tab("/")
+    expect [1, 2].map(card => buttons_on(tab, card)) == [["Withdraw"], ["Withdraw"]]
+
+    warden.send(Server.blocks.unlink(1, 2))
+    ann.change(it => it.name = "Thandi")
+    note = "You can say yes once a warden has confirmed both households."
+    expect becomes_true(15s, () => tab.has_text(css("#guests .arrangement:nth-child(2)"), note))
+    expect buttons_on(tab, 2) == ["Withdraw"]
+
+    confirms(warden, ann)
+    expect becomes_true(15s, () => buttons_on(tab, 2) == ["Close as no longer needed", "Withdraw"])
+  })
+}
+
+test "a promise that was closed as no longer needed counts toward the three requests" {
+  play(() => {
+    (ann, zanele) = with_a_promise(with_four_blocks(), people: 3, spare: 6, promised: 3)
+    grows_and_asks(ann, zanele, 5)
+    accepts(zanele, ann, 2)
+    ann.change(it => it.people = 3)
+    zanele.client.open_tab("/").click("Close as no longer needed by ann")
+
+    grows_and_asks(ann, zanele, 5)
+    ann.client.send(Server.arrangements.cancel(Seen.of(terms_of(ann, zanele))))
+    expect ann.client.open_tab("/").has_text(css(".suggestions"), "There's no host left to ask")
+    expect asks(ann, zanele, 2) fails e
+      and e.message == "They've been asked three times in the last 30 days."
+  })
+}
+
 test "a button that counted on another promise is refused once that has gone" {
   play(() => {
     (ann, zanele) = with_a_promise(with_four_blocks(), people: 3, spare: 6, promised: 3)
@@ -466,9 +534,9 @@ test "a button that counted on another promise is refused once that has gone" {
 // ## On paper
 
 // This has the print styles, which the Print button and the browser's own menu both use.
-fn printout(tab: BrowserTab) -> Text {
+fn printout(tab: BrowserTab, part: Str = "body") -> Text {
   tab.set_printing(true)
-  printed = tab.texts(css("body")).join("")
+  printed = tab.texts(css(part)).join("")
   tab.set_printing(false)
   printed
 }
@@ -512,5 +580,28 @@ test "a printed plan has a host's door and phone only once they've said yes" {
     for text in ["The door of Gogo", "073 555 0101", "A wheelchair"] {
       expect printout(tab).contains(text)
     }
+  })
+}
+
+test "a host who is also asking has their door printed, and their needs only as a guest's" {
+  set_time_limit(2m)
+  play(() => {
+    warden = with_four_blocks()
+    (gogo, sipho) = (at_door(warden, "Gogo", 1, 2, 2), confirmed(warden, "sipho", 3, 2, 2))
+    (door, phone, needs) = ("The door of sipho", "073 555 0103", "Insulin")
+    sipho.change(it => (it.phone, it.needs) = (phone, needs))
+    _ = (asks(gogo, sipho, 2), asks(sipho, gogo, 2))
+    tab = warden.open_tab("/households/{gogo.id}")
+    (as_host, as_guest) = (printout(tab, part: "#hosts"), printout(tab, part: "#guests"))
+    expect as_host.starts_with("Where to go after a fire")
+      and as_guest.starts_with("Room for others")
+    expect [door, phone, needs].map(it => as_host.contains(it)) == [true, true, false]
+    expect [door, phone, needs].all(it => as_guest.contains(it))
+
+    declines(gogo, sipho)
+    expect becomes_true(15s, () => not tab.is_visible(needs))
+    sheet = printout(tab)
+    expect not [door, phone, needs].any(it => sheet.contains(it))
+    expect tab.is_visible(door) and tab.is_visible(phone)
   })
 }

@@ -309,6 +309,28 @@ test "a promise isn't put back once either household has left, even if it has co
   })
 }
 
+test "a put-back that has several faults is refused for them in a fixed order" {
+  play(() => {
+    warden = with_four_blocks()
+    (ann, zanele) = with_a_promise(warden)
+    offer = ends(warden, ann, zanele)
+    zanele.change(it => (it.beds, it.name) = (3, "Zee"))
+    _ = warden.send(Server.blocks.link(1, 2))
+    expect refusal_of(warden, offer) == "A warden has to confirm Zee first."
+    confirms(warden, zanele)
+    expect refusal_of(warden, offer)
+      == "ann and Zee are in the same cluster, so one fire could reach both."
+    warden.send(Server.blocks.unlink(1, 2))
+    expect refusal_of(warden, offer) == "Zee has 3 beds left, and can't promise 4."
+
+    _ = asks(ann, zanele, 3)
+    declines(zanele, ann)
+    expect refusal_of(warden, offer) == "The guests have asked that host again since it was ended."
+    ann.client.send(Server.households.remove(Seen.of(ann.profile())))
+    expect refusal_of(warden, offer) == "One of the households has left since it was ended."
+  })
+}
+
 test "a late put-back doesn't undo a newer ending" {
   play(() => {
     warden = with_four_blocks()

@@ -2,7 +2,9 @@
 import test_tabs { css }
 import server/scenarios
 import ./blocks
-import ./helpers { at_door, confirmed, joined, signed_in, stays_with, table_rows, with_four_blocks }
+import ./helpers {
+  at_door, confirmed, joined, registered, signed_in, stays_with, table_rows, with_four_blocks,
+}
 import ./main { play }
 import ./sample_settlement
 
@@ -87,6 +89,32 @@ test "a long list on the overview leads to the rest of it" {
     tab.click("Confirm Khumalo family")
     tab.click("See all 7 households")
     expect table_rows(tab, 8).size == 7 and not tab.is_visible("Covered")
+  })
+}
+
+test "the overview lists six flags and six newcomers, and leads to just the rest of each" {
+  play(() => {
+    warden = with_four_blocks()
+    themba = at_door(warden, "Themba", 2, 1, 8)
+    for number in 1..=8 {
+      guest = at_door(warden, "guest{number}", 1, 1, 0)
+      stays_with(guest, themba, 1)
+      if number == 8 { break }
+      guest.change(it => it.people = 2)
+      _ = registered("newcomer{number}", 3, 1, 0)
+    }
+
+    tab = warden.open_tab("/overview")
+    expect tab.count(css(".flagged li")) == 6 and tab.count(css(".newcomers li")) == 6
+    tab.click("See all 7 arrangements")
+    expect table_rows(tab, 7) == List.filled_by(7, i => {
+      "guest{i + 1} | Taps | Themba | Church | 1 | Size changed | Mar 1, 2027"
+    })
+
+    tab.click("Overview")
+    tab.click("See all 7 newcomers")
+    expect table_rows(tab, 8)
+      == List.filled_by(7, i => "newcomer{i + 1} | Not confirmed | Clinic | Clinic | 1 | 0 | 0 | 0")
   })
 }
 
