@@ -1,4 +1,4 @@
-// The changes that can be made to the list of households.
+// How a household joins the list, changes its details and is confirmed.
 part of state
 
 // A household that registers itself goes by its account's id, and waits for a warden to confirm it.
@@ -99,22 +99,4 @@ pub fn State.confirm_household(edit self, viewer: Viewer, id: Str) {
     is_confirmed: true,
     last_confirmed: none,
   })
-}
-
-// A household may leave, and a warden may remove any.
-pub fn State.remove_household(edit self, viewer: Viewer, now: Moment, id: Str) {
-  claim if succeeds {
-    every key: Text {
-      if @arrangements.row(key) is some(it) and it.involves(id) {
-        not @has_put_back_button(key, now)
-      }
-    }
-  }
-
-  _ = @household(viewer, id)
-  @households.remove(id)
-  @contacts.remove(id)
-  @visits.remove(id)
-  @make_endings_final(id)
-  @close_all_of(id, now)
 }

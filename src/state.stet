@@ -1,6 +1,7 @@
 // What the server saves. rules.stet has the rules that every change has to follow, and
-// access.stet says who may see and do what.
-part access, facts, ledger, lemmas, news, register, rules
+// access.stet says who may see and do what. The second line of parts has the changes.
+part access, facts, lemmas, rules
+part answering, asking, endings, giving_back, ledger, news, register, removal
 
 import calls
 import server/backend { User }
@@ -199,49 +200,6 @@ pub fn State.clusters(self) -> Clusters {
   claim @has_clusters(result)
 
   Clusters(@links.all().keys())
-}
-
-fn State.beds_promised(self, host_id: Str) -> Int { @promised.get(host_id) else 0 }
-
-fn State.beds_promised_to(self, guest_id: Str, host_id: Str) -> Int {
-  claim result == @beds_held_for(guest_id, host_id)
-
-  @arrangement_ids(guest_id).sum(id => {
-    it = @arrangements.get(id) else panic("the index has it")
-    if it.guest_id == guest_id and it.host_id == host_id { it.beds_held() } else { 0 }
-  })
-}
-
-// The free beds that no waiting request has asked for.
-fn State.beds_unasked(self, host_id: Str, host: Household) -> Int {
-  max(0, host.beds - @beds_promised(host_id) - @beds_waited_for(host_id))
-}
-
-fn State.beds_waited_for(self, host_id: Str) -> Int {
-  claim result == @beds_asked_of(host_id)
-
-  @waiting_ids(host_id).sum(id => Int(@arrangements.get(id)?.beds else panic("the index has it")))
-}
-
-// The index finds just the rows that a walk of the whole table would, and in the same order.
-fn State.waiting_ids(self, host_id: Str) -> List<Text> {
-  spec in_table = @arrangements.entries().filter(row => row.1.waits_on(host_id)).map(row => row.0)
-  claim identical(result, in_table)
-
-  ids = @arrangements.all_with_key(it => it.waiting, host_id).keys()
-  prove every key in ids { @arrangements.row(key) is some(it) and it.waits_on(host_id) }
-  prove every key in ids {
-    any row in @arrangements.entries() { row.0 == key and row.1.waits_on(host_id) }
-  }
-
-  prove every row in @arrangements.entries() {
-    if row.1.waits_on(host_id) { in_table.has(row.0) }
-  }
-
-  prove every key in ids { in_table.has(key) }
-  prove every key in in_table { ids.has(key) }
-  proof same_members_sorted(ids, in_table, (a, b) => a < b)
-  ids
 }
 
 pub const database = saved_state.Database<State>.new()

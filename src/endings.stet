@@ -1,0 +1,149 @@
+// How a warden ends an arrangement, and puts back a promise that was ended by mistake.
+part of state
+
+pub fn State.end(edit self, viewer: Viewer, now: Moment, id: Str) {
+  claim if succeeds and (old @arrangements).row(id) is some(was) and was.status is :accepted {
+    @has_put_back_button(id, now)
+      and @arrangements.row(id)?.changed_at == now
+      and @arrangements.row(id)?.ending?.requests_made == @times_asked(was.guest_id, was.host_id)
+      and @arrangements.row(id)?.ending?.noes_given == @times_refused(was.guest_id, was.host_id)
+  }
+
+  arrangement = @open_arrangement(viewer, id)
+  if not viewer.is_warden { fail calls.forbidden("Only a warden can do that.") }
+  ending = if arrangement.status is :accepted {
+    some(Ending {
+      promised_at: arrangement.changed_at,
+      requests_made: @requests_made(arrangement),
+      noes_given: @noes_given(arrangement),
+    })
+  } else {
+    none
+  }
+
+  @replace(id, arrangement, Arrangement { ..arrangement, status: :ended, changed_at: now, ending })
+}
+
+// Makes an ended promise just what it was. Returns the households whose requests lapse because of
+// it.
+pub fn State.put_back(edit self, viewer: Viewer, now: Moment, id: Str) -> List<Text> {
+  claim succeeds == (old self).may_put_back(viewer, id, now)
+  claim if fails { identical(self, old self) }
+  claim if succeeds and @arrangements.row(id) is some(promise) {
+    every key: Text {
+      key == id or @lapses_if_full(old self, key, promise.host_id, now)
+    }
+  }
+
+  // The harm: nobody is told that their beds are back where one fire could reach both homes.
+  claim if succeeds { @arrangements.row(id) is some(it) and @is_safe(it) }
+
+  if not viewer.is_warden { fail calls.forbidden("Only a warden can do that.") }
+  if @reason_to_stay_closed(id, now) is some(reason) { fail calls.invalid(reason) }
+  ended = @arrangements.get(id) else panic("it can be put back")
+  ending = ended.ending else panic("it can be put back")
+
+  (guest, host) = (@confirmed(ended.guest_id), @confirmed(ended.host_id))
+  check_apart(guest, host, @clusters())
+  @check_has_room(ended, host, ended.beds)
+  @replace(id, ended, Arrangement {
+    ..ended,
+    status: :accepted,
+    changed_at: ending.promised_at,
+    ending: none,
+  })
+
+  @lapse_if_full(ended.host_id, now)
+}
+
+// Why this arrangement can't be put back, whatever a warden or its households do.
+fn State.reason_to_stay_closed(self, id: Str, now: Moment) -> Literal? {
+  claim (result is none) == @has_put_back_button(id, now)
+
+  arrangement = @arrangements.get(id) else return "There's no such arrangement."
+  if arrangement.status.is_open() { return "That arrangement is already open." }
+  if arrangement.status is not :ended {
+    return "Only a promise that a warden ended can be put back."
+  }
+
+  ending = arrangement.ending
+    else return "That was only a request, or it was ended before promises could be put back."
+  if ending.is_final { return "One of the households has left since it was ended." }
+  if now - arrangement.changed_at >= review.time_to_put_back {
+    return "That promise was ended 7 days ago or more."
+  }
+
+  if @requests_made(arrangement) > ending.requests_made {
+    return "The guests have asked that host again since it was ended."
+  }
+
+  if @has_said_no_since(arrangement, ending) {
+    return "The host has said no to those guests since it was ended."
+  }
+
+  none
+}
+
+// A count tells which came first even if the clock stood still or was set back. An ending that has
+// none goes by the dates.
+fn State.has_said_no_since(self, ended: Arrangement, ending: Ending) -> Bool {
+  claim result == @has_had_a_no(ended, ending)
+
+  if ending.noes_given is some(earlier) { return @noes_given(ended) > earlier }
+  @arrangement_ids(ended.guest_id).count(id => {
+    @arrangements.get(id) is some(it)
+      and it.is_a_no_for(ended)
+      and it.changed_at >= ended.changed_at
+  }) > 0
+}
+
+// How often its host has ever declined or withdrawn anything for its guests.
+fn State.noes_given(self, arrangement: Arrangement) -> Int {
+  claim result == @times_refused(arrangement.guest_id, arrangement.host_id)
+
+  @arrangement_ids(arrangement.guest_id).count(id => {
+    @arrangements.get(id) is some(it) and it.is_a_no_for(arrangement)
+  })
+}
+
+fn Arrangement.is_a_no_for(self, other: Arrangement) -> Bool {
+  @guest_id == other.guest_id and @host_id == other.host_id and @status is :declined | :withdrawn
+}
+
+// How often its guests have ever asked its host. Dates can't tell who has asked since, because an
+// answer changes a request's date.
+fn State.requests_made(self, arrangement: Arrangement) -> Int {
+  claim result == @times_asked(arrangement.guest_id, arrangement.host_id)
+
+  @arrangement_ids(arrangement.guest_id).count(id => {
+    @arrangements.get(id) is some(it)
+      and it.guest_id == arrangement.guest_id
+      and it.host_id == arrangement.host_id
+  })
+}
+
+// A household that's removed may come back under the same id, but its earlier word doesn't.
+fn State.make_endings_final(edit self, household_id: Str) {
+  ids = @arrangements.all_with_key(it => it.household, household_id).keys()
+  for done, id in ids {
+    invariant every key: Text {
+      if ids[..done].has(key)
+          and (old @arrangements).row(key) is some(was)
+          and was.status is :ended
+          and was.ending is some(ending) {
+        @arrangements.row(key)
+          == some(Arrangement { ..was, ending: Ending { ..ending, is_final: true } })
+      } else {
+        @arrangements.row(key) == (old @arrangements).row(key)
+      }
+    }
+
+    arrangement = @arrangements.get(id) else panic("the index has it")
+    if arrangement.status is :ended and arrangement.ending is some(ending) {
+      @arrangements.put(id, Arrangement {
+        ..arrangement,
+        ending: Ending { ..ending, is_final: true },
+      })
+    }
+  }
+}
