@@ -18,6 +18,13 @@ pub fn Viewer.speaks_for(self, id: Str, household: Household) -> Bool {
   if household.has_account { id == @id } else { @is_warden }
 }
 
+// What a warden says of a household's name and block needs nobody else to confirm it.
+fn Viewer.is_taken_at_their_word(self) -> Bool { @is_warden }
+
+fn Viewer.check_is_warden(self, refusal: Literal = "Only a warden can do that.") {
+  if not @is_warden { fail calls.forbidden(refusal) }
+}
+
 // ## Households
 
 pub fn State.has_household(self, viewer: Viewer) -> Bool { @households.has(viewer.id) }
@@ -95,12 +102,12 @@ fn State.ids_on_offer(self) -> List<Text> {
 }
 
 fn State.offers_a_bed(self, id: Str) -> Bool {
-  @households.get(id) is some(host) and host.is_confirmed and host.beds > @beds_promised(id)
+  @households.get(id) is some(host) and host.is_confirmed and @beds_free(id, host) > 0
 }
 
 fn State.candidate(self, id: Str) -> Candidate {
   host = @households.get(id) else panic("it offers a bed")
-  (free, unasked) = (host.beds - @beds_promised(id), @beds_unasked(id, host))
+  (free, unasked) = (@beds_free(id, host), @beds_unasked(id, host))
   Candidate { id, name: host.name, block: host.block, free, unasked }
 }
 
@@ -260,24 +267,6 @@ pub fn State.all_pairings(self, viewer: Viewer) -> List<Pairing> {
   }
 
   @arrangements.all().keys().filter_map(id => @find_pairing(viewer, id))
-}
-
-// The ended promises that a warden may try to put back.
-pub fn State.pairings_to_put_back(self, viewer: Viewer, now: Moment) -> List<Pairing> {
-  claim every it in result { viewer.is_warden and @has_put_back_button(it.id, now) }
-  claim every key: Text {
-    if viewer.is_warden and @has_put_back_button(key, now) { result.any(it => it.id == key) }
-  }
-
-  if not viewer.is_warden { return [] }
-  @all_pairings(viewer).filter(it => @reason_to_stay_closed(it.id, now) is none)
-}
-
-// How many waiting requests would lapse if this promise were put back.
-pub fn State.requests_crowded_out(self, viewer: Viewer, id: Str) -> Int {
-  pairing = @pairing(viewer, id)
-  free = (pairing.host?.beds else 0) - @beds_promised(pairing.host_id)
-  if viewer.is_warden and free == pairing.beds { @waiting_ids(pairing.host_id).size } else { 0 }
 }
 
 // The beds in the other promises between an open arrangement's two households.

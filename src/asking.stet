@@ -98,7 +98,7 @@ fn State.new_request(
   proof @stays_add_up(guest_id, stays, clusters)
   cover = Cover(guest.people, stays, clusters)
   check_needed(guest, cover, beds)
-  if beds > host.beds - @beds_promised(host_id) {
+  if beds > @beds_free(host_id, host) {
     fail calls.invalid("{host.name} doesn't have room for that many.")
   }
 

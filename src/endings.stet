@@ -1,6 +1,8 @@
 // How a warden ends an arrangement, and puts back a promise that was ended by mistake.
 part of state
 
+const time_to_put_back = 24h * 7
+
 pub fn State.end(edit self, viewer: Viewer, now: Moment, id: Str) {
   claim if succeeds and (old @arrangements).row(id) is some(was) and was.status is :accepted {
     @has_put_back_button(id, now)
@@ -10,7 +12,7 @@ pub fn State.end(edit self, viewer: Viewer, now: Moment, id: Str) {
   }
 
   arrangement = @open_arrangement(viewer, id)
-  if not viewer.is_warden { fail calls.forbidden("Only a warden can do that.") }
+  viewer.check_is_warden()
   ending = if arrangement.status is :accepted {
     some(Ending {
       promised_at: arrangement.changed_at,
@@ -38,7 +40,7 @@ pub fn State.put_back(edit self, viewer: Viewer, now: Moment, id: Str) -> List<T
   // The harm: nobody is told that their beds are back where one fire could reach both homes.
   claim if succeeds { @arrangements.row(id) is some(it) and @is_safe(it) }
 
-  if not viewer.is_warden { fail calls.forbidden("Only a warden can do that.") }
+  viewer.check_is_warden()
   if @reason_to_stay_closed(id, now) is some(reason) { fail calls.invalid(reason) }
   ended = @arrangements.get(id) else panic("it can be put back")
   ending = ended.ending else panic("it can be put back")
@@ -56,6 +58,31 @@ pub fn State.put_back(edit self, viewer: Viewer, now: Moment, id: Str) -> List<T
   @lapse_if_full(ended.host_id, now)
 }
 
+// The ended promises that a warden may try to put back.
+pub fn State.pairings_to_put_back(self, viewer: Viewer, now: Moment) -> List<Pairing> {
+  claim succeeds == viewer.is_warden
+  claim if succeeds {
+    every it in result { @has_put_back_button(it.id, now) }
+  }
+
+  claim if succeeds {
+    every key: Text {
+      if @has_put_back_button(key, now) { result.any(it => it.id == key) }
+    }
+  }
+
+  viewer.check_is_warden()
+  @all_pairings(viewer).filter(it => @reason_to_stay_closed(it.id, now) is none)
+}
+
+// How many waiting requests would lapse if this promise were put back.
+pub fn State.requests_crowded_out(self, viewer: Viewer, id: Str) -> Int {
+  viewer.check_is_warden()
+  pairing = @pairing(viewer, id)
+  fills_host = pairing.host is some(host) and @beds_free(pairing.host_id, host) == pairing.beds
+  if fills_host { @waiting_ids(pairing.host_id).size } else { 0 }
+}
+
 // Why this arrangement can't be put back, whatever a warden or its households do.
 fn State.reason_to_stay_closed(self, id: Str, now: Moment) -> Literal? {
   claim (result is none) == @has_put_back_button(id, now)
@@ -69,7 +96,7 @@ fn State.reason_to_stay_closed(self, id: Str, now: Moment) -> Literal? {
   ending = arrangement.ending
     else return "That was only a request, or it was ended before promises could be put back."
   if ending.is_final { return "One of the households has left since it was ended." }
-  if now - arrangement.changed_at >= review.time_to_put_back {
+  if now - arrangement.changed_at >= time_to_put_back {
     return "That promise was ended 7 days ago or more."
   }
 

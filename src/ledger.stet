@@ -16,12 +16,16 @@ fn State.beds_promised_to(self, guest_id: Str, host_id: Str) -> Int {
 }
 
 fn State.is_full(self, host_id: Str) -> Bool {
-  @households.get(host_id) is some(host) and host.beds <= @beds_promised(host_id)
+  @households.get(host_id) is some(host) and @beds_free(host_id, host) <= 0
+}
+
+fn State.beds_free(self, host_id: Str, host: Household) -> Int {
+  host.beds - @beds_promised(host_id)
 }
 
 // The free beds that no waiting request has asked for.
 fn State.beds_unasked(self, host_id: Str, host: Household) -> Int {
-  max(0, host.beds - @beds_promised(host_id) - @beds_waited_for(host_id))
+  max(0, @beds_free(host_id, host) - @beds_waited_for(host_id))
 }
 
 fn State.beds_waited_for(self, host_id: Str) -> Int {
@@ -71,7 +75,7 @@ fn check_apart(guest: Household, host: Household, clusters: Clusters) {
 }
 
 fn State.check_has_room(self, arrangement: Arrangement, host: Household, beds: Int) {
-  free = host.beds - @beds_promised(arrangement.host_id) + arrangement.beds_held()
+  free = @beds_free(arrangement.host_id, host) + arrangement.beds_held()
   if beds > free {
     fail calls.invalid(
       "{host.name} has {free.with_noun("bed", "beds")} left, and can't promise {beds}."

@@ -7,15 +7,12 @@ pub fn State.register_own(edit self, viewer: Viewer, details: Details) {
     fail calls.invalid("You've already registered your household.")
   }
 
-  household = Household(details, has_account: true, is_confirmed: viewer.is_warden)
+  household = Household(details, has_account: true, is_confirmed: viewer.is_taken_at_their_word())
   @save_household(viewer.id, household, details)
 }
 
 pub fn State.register_at_door(edit self, viewer: Viewer, id: Str, details: Details) {
-  if not viewer.is_warden {
-    fail calls.forbidden("Only a warden can register another household.")
-  }
-
+  viewer.check_is_warden(refusal: "Only a warden can register another household.")
   if @households.has(id) { panic("the id is new") }
   @save_household(id, Household(details, has_account: false, is_confirmed: true), details)
 }
@@ -55,7 +52,8 @@ pub fn State.change_details(
   was = @household_to_speak_for(viewer, id)
   Details { name, block, people, beds, .. } = details
   var household = Household { ..was, name, block, people, beds }
-  if was.is_confirmed and not viewer.is_warden and (name != was.name or block != was.block) {
+  has_new_identity = name != was.name or block != was.block
+  if was.is_confirmed and has_new_identity and not viewer.is_taken_at_their_word() {
     household.is_confirmed = false
     household.last_confirmed = Identity { name: was.name, block: was.block }
   }
@@ -90,10 +88,7 @@ fn State.save_household(edit self, id: Str, household: Household, details: Detai
 }
 
 pub fn State.confirm_household(edit self, viewer: Viewer, id: Str) {
-  if not viewer.is_warden {
-    fail calls.forbidden("Only a warden can confirm a household.")
-  }
-
+  viewer.check_is_warden(refusal: "Only a warden can confirm a household.")
   @households.put(id, Household {
     ..@household(viewer, id),
     is_confirmed: true,

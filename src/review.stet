@@ -9,7 +9,6 @@ pub type Concern = same_cluster | moved | size_changed | unanswered | overdue
 const time_to_answer = 24h * 7
 const time_to_confirm_again = 24h * 180
 const time_remembered = 24h * 30
-pub const time_to_put_back = 24h * 7
 
 pub fn concerns(pairing: Pairing, clusters: Clusters, now: Moment) -> List<Concern> {
   claim result.has(:same_cluster)
