@@ -117,24 +117,18 @@ fn State.has_said_no_since(self, ended: Arrangement, ending: Ending) -> Bool {
   claim result == @has_had_a_no(ended, ending)
 
   if ending.noes_given is some(earlier) { return @noes_given(ended) > earlier }
-  @arrangement_ids(ended.guest_id).count(id => {
-    @arrangements.get(id) is some(it)
-      and it.is_a_no_for(ended)
-      and it.changed_at >= ended.changed_at
-  }) > 0
+  later_noes = @count_between(ended.guest_id, ended.host_id, it => {
+    it.status.is_a_no() and it.changed_at >= ended.changed_at
+  })
+
+  later_noes > 0
 }
 
 // How often its host has ever declined or withdrawn anything for its guests.
 fn State.noes_given(self, arrangement: Arrangement) -> Int {
   claim result == @times_refused(arrangement.guest_id, arrangement.host_id)
 
-  @arrangement_ids(arrangement.guest_id).count(id => {
-    @arrangements.get(id) is some(it) and it.is_a_no_for(arrangement)
-  })
-}
-
-fn Arrangement.is_a_no_for(self, other: Arrangement) -> Bool {
-  @guest_id == other.guest_id and @host_id == other.host_id and @status is :declined | :withdrawn
+  @count_between(arrangement.guest_id, arrangement.host_id, it => it.status.is_a_no())
 }
 
 // How often its guests have ever asked its host. Dates can't tell who has asked since, because an
@@ -142,11 +136,7 @@ fn Arrangement.is_a_no_for(self, other: Arrangement) -> Bool {
 fn State.requests_made(self, arrangement: Arrangement) -> Int {
   claim result == @times_asked(arrangement.guest_id, arrangement.host_id)
 
-  @arrangement_ids(arrangement.guest_id).count(id => {
-    @arrangements.get(id) is some(it)
-      and it.guest_id == arrangement.guest_id
-      and it.host_id == arrangement.host_id
-  })
+  @count_between(arrangement.guest_id, arrangement.host_id, _ => true)
 }
 
 // A household that's removed may come back under the same id, but its earlier word doesn't.

@@ -9,10 +9,19 @@ fn State.beds_promised(self, host_id: Str) -> Int { @promised.get(host_id) else 
 fn State.beds_promised_to(self, guest_id: Str, host_id: Str) -> Int {
   claim result == @beds_held_for(guest_id, host_id)
 
+  @total_between(guest_id, host_id, it => it.beds_held())
+}
+
+// Adds up an amount over all the arrangements, open or closed, of these guests with this host.
+fn State.total_between(self, guest_id: Str, host_id: Str, amount: fn(Arrangement) -> Int) -> Int {
   @arrangement_ids(guest_id).sum(id => {
     it = @arrangements.get(id) else panic("the index has it")
-    if it.guest_id == guest_id and it.host_id == host_id { it.beds_held() } else { 0 }
+    if it.guest_id == guest_id and it.host_id == host_id { amount(it) } else { 0 }
   })
+}
+
+fn State.count_between(self, guest_id: Str, host_id: Str, counts: fn(Arrangement) -> Bool) -> Int {
+  @total_between(guest_id, host_id, it => if counts(it) { 1 } else { 0 })
 }
 
 fn State.is_full(self, host_id: Str) -> Bool {

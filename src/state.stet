@@ -103,6 +103,7 @@ pub type Status =
   | unneeded   // The host's other promises had a bed for each of the guests.
 
 pub fn Status.is_open(self) -> Bool { self is :asked | :accepted }
+pub fn Status.is_a_no(self) -> Bool { self is :declined | :withdrawn }
 
 // How things stood when the guest asked, or when the host last said yes.
 pub data Circumstances { guest_block: BlockId, host_block: BlockId, people: People }
