@@ -6,6 +6,8 @@ pub spec fn State.saved_household(self, id: Str) -> Household? { @households.row
 pub spec fn State.saved_arrangement(self, key: Str) -> Arrangement? { @arrangements.row(key) }
 pub spec fn State.saved_visit(self, id: Str) -> Visit? { @visits.row(id) }
 
+// ## Clusters, and where a household counts as living
+
 // Whether a chain of the saved links leads from one block to the other.
 pub spec fn State.is_connected(self, a: Int, b: Int) -> Bool {
   clusters.are_connected(@links.entries().map(row => row.0), a, b)
@@ -58,6 +60,8 @@ spec fn State.confirmed_block(self, id: Str) -> BlockId? {
   household = @households.row(id) else return none
   if household.is_confirmed { some(household.block) } else { household.last_confirmed?.block }
 }
+
+// ## Flags and safe beds
 
 // Whether this arrangement is open, and one fire could reach both of its households.
 pub spec fn State.is_unsafe(self, key: Str) -> Bool {
@@ -144,7 +148,7 @@ pub spec fn State.has_pairing(self, pairing: Pairing) -> Bool {
     and pairing.agreed == saved.agreed
 }
 
-// ## Hosts
+// ## Hosts, and what they may be asked for
 
 // The beds in all of this host's waiting requests, whether or not they're flagged.
 pub spec fn State.beds_asked_of(self, host_id: Str) -> Int {
@@ -199,6 +203,18 @@ pub spec fn State.unasked_room_for(self, guest_id: Str, host_id: Str, now: Momen
   min(@room_for(guest_id, host_id, now), @unasked_beds_of(host_id))
 }
 
+// Whether the host has yet to answer this guest, or has lately said no or been asked three times.
+pub spec fn State.is_left_alone(self, guest_id: Str, host_id: Str, now: Moment) -> Bool {
+  theirs =
+    @arrangements.entries().filter(((_, it)) => it.guest_id == guest_id and it.host_id == host_id)
+  recent = theirs.filter(((_, it)) => now - it.changed_at < 24h * 30)
+  theirs.count(((_, it)) => it.status is :asked) > 0
+    or recent.count(((_, it)) => it.status is :declined | :withdrawn) > 0
+    or recent.size >= 3
+}
+
+// ## A round
+
 // How many people a round may ask for in this household's name.
 pub spec fn State.need_in_round(self, id: Str) -> Int {
   if @households.row(id) is some(it) and it.is_confirmed and not it.has_account {
@@ -206,6 +222,18 @@ pub spec fn State.need_in_round(self, id: Str) -> Int {
   } else {
     0
   }
+}
+
+pub spec fn State.differs_only_in_arrangements(self, earlier: State) -> Bool {
+  identical(self, State { ..earlier, arrangements: @arrangements })
+}
+
+// ## Who may act for a household, and how
+
+// Rule 7 in NOTES.md.
+pub spec fn State.may_speak_for(self, viewer: Viewer, id: Str) -> Bool {
+  @households.row(id) is some(it)
+    and if it.has_account { viewer.id == id } else { viewer.is_warden }
 }
 
 // How many of its guests have no bed in its host's other promises to them.
@@ -238,6 +266,18 @@ pub spec fn State.may_close_unneeded(self, viewer: Viewer, key: Str) -> Bool {
     and @people_left_for(it) <= 0
 }
 
+// Whether this person may give back that many beds of a promise.
+pub spec fn State.may_give_back(self, viewer: Viewer, key: Str, beds: Int) -> Bool {
+  @arrangements.row(key) is some(it)
+    and @is_safe(it)
+    and @may_speak_for(viewer, it.guest_id)
+    and @households.row(it.guest_id) is some(guest)
+    and beds <= it.beds
+    and beds <= @safe_beds_of(it.guest_id) - guest.people
+}
+
+// ## Lapses
+
 // Whether this arrangement has lapsed if it was waiting on that host and no bed is now free, and is
 // otherwise just as it was.
 pub spec fn State.lapses_if_full(
@@ -256,36 +296,6 @@ pub spec fn State.lapses_if_full(
   } else {
     @arrangements.row(key) == earlier.arrangements.row(key)
   }
-}
-
-// Whether this person may give back that many beds of a promise.
-pub spec fn State.may_give_back(self, viewer: Viewer, key: Str, beds: Int) -> Bool {
-  @arrangements.row(key) is some(it)
-    and @is_safe(it)
-    and @may_speak_for(viewer, it.guest_id)
-    and @households.row(it.guest_id) is some(guest)
-    and beds <= it.beds
-    and beds <= @safe_beds_of(it.guest_id) - guest.people
-}
-
-// Rule 7 in NOTES.md.
-pub spec fn State.may_speak_for(self, viewer: Viewer, id: Str) -> Bool {
-  @households.row(id) is some(it)
-    and if it.has_account { viewer.id == id } else { viewer.is_warden }
-}
-
-// Whether the host has yet to answer this guest, or has lately said no or been asked three times.
-pub spec fn State.is_left_alone(self, guest_id: Str, host_id: Str, now: Moment) -> Bool {
-  theirs =
-    @arrangements.entries().filter(((_, it)) => it.guest_id == guest_id and it.host_id == host_id)
-  recent = theirs.filter(((_, it)) => now - it.changed_at < 24h * 30)
-  theirs.count(((_, it)) => it.status is :asked) > 0
-    or recent.count(((_, it)) => it.status is :declined | :withdrawn) > 0
-    or recent.size >= 3
-}
-
-pub spec fn State.differs_only_in_arrangements(self, earlier: State) -> Bool {
-  identical(self, State { ..earlier, arrangements: @arrangements })
 }
 
 // ## Putting a promise back

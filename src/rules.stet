@@ -1,5 +1,6 @@
 // The rules in NOTES.md that are about saved data. They run after every change, and if one is
 // broken, nothing is saved. Each `proved require` has `stet prove` show that no mutation breaks it.
+// Those about a change to an arrangement are in arrangement_rules.stet.
 part of state
 
 pub State is saved_state.Stored {
@@ -8,140 +9,26 @@ pub State is saved_state.Stored {
   staff_role = Role.warden.rank()
 
   fn rules(before: State, after: State, edit tx: saved_state.Tx) {
-    // A new table won't compile until it's listed here.
+    // A new table won't compile until it's listed here, as a reminder to give it rules.
     State {
-      names,
-      blocks,
-      links,
+      names: _,
+      blocks: _,
+      links: _,
       last_block_id: _,
-      households,
-      contacts,
-      arrangements,
+      households: _,
+      contacts: _,
+      arrangements: _,
       promised: _,
-      visits,
+      visits: _,
       last_news_number: _,
     } = after
 
-    is_warden = roles.is_warden(tx.role)
-    author = Viewer { id: tx.user_id, is_warden }
-
-    only_own_name = names.all_changes(before.names, (id, _, _) => id == tx.user_id)
-    tx.guard_rule("only a warden can set someone else's name", only_own_name or is_warden)
-
-    names_show = names.all_new_values(
-      before.names,
-      name => name,
-      name => visible.has_something(name),
-    )
-      and blocks.all_new_values(before.blocks, it => it.name, name => visible.has_something(name))
-      and households.all_new_values(
-        before.households,
-        it => it.name,
-        name => visible.has_something(name),
-      )
-    kept_visible = tx.keeps_rule("a new name has something visible in it", names_show)
-    proved require kept_visible
-
-    is_same_map = blocks.all_changes(before.blocks, (_, _, _) => false)
-      and links.all_changes(before.links, (_, _, _) => false)
-    kept_map = tx.keeps_rule("only wardens change the map", is_warden or is_same_map)
-    proved require kept_map
-
-    marks_in_order = blocks.all_changes(before.blocks, (_, was, became) => {
-      block = became else return true
-      earlier = was else return not block.is_surveyed
-      block.is_surveyed or not earlier.is_surveyed
-    })
-
-    kept_marks =
-      tx.keeps_rule("a new block waits to be surveyed, and then stays so", marks_in_order)
-    proved require kept_marks
-
-    only_own_details = households.all_changes(before.households, (id, was, became) => {
-      may_change_household(author, id, was, became)
-    })
-      and contacts.all_changes(before.contacts, (id, _, contact) => {
-        household = households.get(id) else return contact is none
-        author.speaks_for(id, household) and contact?.owner == id
-      })
-
-    kept_details = tx.keeps_rule("only whoever speaks for a household changes it", only_own_details)
-    proved require kept_details
-
-    none_confirmed = households.all_changes(before.households, (_, was, became) => {
-      household = became else return true
-      not household.is_confirmed or (was is some(earlier) and vouches_for(earlier, household))
-    })
-
-    kept_confirming = tx.keeps_rule(
-      "only a warden confirms a household's name and block",
-      is_warden or none_confirmed,
-    )
-    proved require kept_confirming
-
-    // If it were lost, a move alone could make an arrangement safe.
-    all_remembered = households.all_changes(before.households, (_, was, became) => {
-      (some(earlier), some(household)) = (was, became) else return true
-      household.is_confirmed or household.last_confirmed == as_last_confirmed(earlier)
-    })
-
-    kept_last_confirmed = tx.keeps_rule(
-      "a household's last confirmed name and block are kept until it's confirmed again",
-      all_remembered,
-    )
-    proved require kept_last_confirmed
-
-    // This isn't an invariant, since an earlier release may have removed such a block.
-    none_left_behind = blocks.all_changes(before.blocks, (id, _, _) => {
-      blocks.has(id) or households.count_by(it => it.last_confirmed_block, id) == 0
-    })
-
-    kept_former_blocks = tx.keeps_rule(
-      "a household's last confirmed block stays on the map until it's confirmed again",
-      none_left_behind,
-    )
-    proved require kept_former_blocks
-
-    only_own_word = arrangements.all_changes(before.arrangements, (_, was, became) => {
-      may_change_arrangement(before, after, author, was, became)
-    })
-
-    kept_word = tx.keeps_rule("nobody asks or answers in another household's name", only_own_word)
-    proved require kept_word
-
-    // A later link or move may put an open arrangement within one cluster, and it's then flagged.
-    only_apart = arrangements.all_changes(
-      before.arrangements,
-      (_, was, became) => not is_match(was, became),
-    ) or all_matches_allowed(before, after)
-
-    kept_apart =
-      tx.keeps_rule("only confirmed households in different clusters are matched", only_apart)
-    proved require kept_apart
-
-    // Guests may become fewer later, and a promise is put back whole, so this is only about a yes.
-    none_held_twice = arrangements.all_changes(before.arrangements, (_, was, became) => {
-      (some(earlier), some(promise)) = (was, became) else return true
-      not is_a_yes(earlier, promise) or after.has_people_for_beds(promise.guest_id, promise.host_id)
-    })
-
-    kept_needed = tx.keeps_rule(
-      "a host's yes leaves it holding no more beds for the guests than they have people",
-      none_held_twice,
-    )
-    proved require kept_needed
-
-    none_dropped = visits.all_changes(before.visits, (id, was, became) => {
-      earlier = was else return true
-      visit = became else return is_warden or not households.has(id)
-      visit.since == earlier.since and (visit.has_warning or not earlier.has_warning)
-    })
-
-    kept_visits = tx.keeps_rule(
-      "a household keeps its turn for a visit until a warden has told it",
-      none_dropped,
-    )
-    proved require kept_visits
+    author = Viewer { id: tx.user_id, is_warden: roles.is_warden(tx.role) }
+    check_names(before, after, author, edit tx)
+    check_map(before, after, author, edit tx)
+    check_households(before, after, author, edit tx)
+    check_arrangements(before, after, author, edit tx)
+    check_visits(before, after, author, edit tx)
   }
 
   // These are true of all the rows, so a new release also tests those that it starts with.
@@ -226,6 +113,92 @@ pub State is saved_state.Stored {
   }
 }
 
+// ## Rules about a change
+
+fn check_names(before: State, after: State, author: Viewer, edit tx: saved_state.Tx) {
+  State { names, blocks, households, .. } = after
+
+  only_own_name = names.all_changes(before.names, (id, _, _) => id == author.id)
+  tx.guard_rule("only a warden can set someone else's name", only_own_name or author.is_warden)
+
+  names_show = names.all_new_values(before.names, name => name, name => visible.has_something(name))
+    and blocks.all_new_values(before.blocks, it => it.name, name => visible.has_something(name))
+    and households.all_new_values(
+      before.households,
+      it => it.name,
+      name => visible.has_something(name),
+    )
+  kept_visible = tx.keeps_rule("a new name has something visible in it", names_show)
+  proved require kept_visible
+}
+
+fn check_map(before: State, after: State, author: Viewer, edit tx: saved_state.Tx) {
+  State { blocks, links, .. } = after
+
+  is_same_map = blocks.all_changes(before.blocks, (_, _, _) => false)
+    and links.all_changes(before.links, (_, _, _) => false)
+  kept_map = tx.keeps_rule("only wardens change the map", author.is_warden or is_same_map)
+  proved require kept_map
+
+  marks_in_order = blocks.all_changes(before.blocks, (_, was, became) => {
+    block = became else return true
+    earlier = was else return not block.is_surveyed
+    block.is_surveyed or not earlier.is_surveyed
+  })
+
+  kept_marks = tx.keeps_rule("a new block waits to be surveyed, and then stays so", marks_in_order)
+  proved require kept_marks
+}
+
+fn check_households(before: State, after: State, author: Viewer, edit tx: saved_state.Tx) {
+  State { blocks, households, contacts, .. } = after
+
+  only_own_details = households.all_changes(before.households, (id, was, became) => {
+    may_change_household(author, id, was, became)
+  })
+    and contacts.all_changes(before.contacts, (id, _, contact) => {
+      household = households.get(id) else return contact is none
+      author.speaks_for(id, household) and contact?.owner == id
+    })
+
+  kept_details = tx.keeps_rule("only whoever speaks for a household changes it", only_own_details)
+  proved require kept_details
+
+  none_confirmed = households.all_changes(before.households, (_, was, became) => {
+    household = became else return true
+    not household.is_confirmed or (was is some(earlier) and vouches_for(earlier, household))
+  })
+
+  kept_confirming = tx.keeps_rule(
+    "only a warden confirms a household's name and block",
+    author.is_warden or none_confirmed,
+  )
+  proved require kept_confirming
+
+  // If it were lost, a move alone could make an arrangement safe.
+  all_remembered = households.all_changes(before.households, (_, was, became) => {
+    (some(earlier), some(household)) = (was, became) else return true
+    household.is_confirmed or household.last_confirmed == as_last_confirmed(earlier)
+  })
+
+  kept_last_confirmed = tx.keeps_rule(
+    "a household's last confirmed name and block are kept until it's confirmed again",
+    all_remembered,
+  )
+  proved require kept_last_confirmed
+
+  // This isn't an invariant, since an earlier release may have removed such a block.
+  none_left_behind = blocks.all_changes(before.blocks, (id, _, _) => {
+    blocks.has(id) or households.count_by(it => it.last_confirmed_block, id) == 0
+  })
+
+  kept_former_blocks = tx.keeps_rule(
+    "a household's last confirmed block stays on the map until it's confirmed again",
+    none_left_behind,
+  )
+  proved require kept_former_blocks
+}
+
 // All that a warden can do to a household that speaks for itself is to confirm or remove it.
 fn may_change_household(author: Viewer, id: Str, was: Household?, became: Household?) -> Bool {
   household = became else return author.is_warden or id == author.id
@@ -244,87 +217,21 @@ fn as_last_confirmed(household: Household) -> Identity? {
   Identity { name: household.name, block: household.block }
 }
 
-// An arrangement begins as the guest's request. Its households never change, its beds never grow,
-// and once it's closed it stays so, unless a warden puts it back.
-fn may_change_arrangement(
-  before: State,
-  after: State,
-  author: Viewer,
-  was: Arrangement?,
-  became: Arrangement?,
-) -> Bool {
-  arrangement = became else return false
-  is_guest = before.is_spoken_for(author, arrangement.guest_id)
-  is_host = before.is_spoken_for(author, arrangement.host_id)
-  earlier = was else return is_guest and arrangement.status is :asked
-  if not earlier.status.is_open() {
-    return (author.is_warden and is_put_back(earlier, arrangement))
-      or (is_made_final(earlier, arrangement) and not after.has_both_households(arrangement))
-  }
+fn check_visits(before: State, after: State, author: Viewer, edit tx: saved_state.Tx) {
+  State { households, visits, .. } = after
 
-  // A warden adds to the promises of a host with an account only by putting one back.
-  has_put_back = author.is_warden
-    and after.beds_promised(arrangement.host_id) > before.beds_promised(arrangement.host_id)
-  is_same_request = arrangement.guest_id == earlier.guest_id
-    and arrangement.host_id == earlier.host_id
-    and arrangement.beds <= earlier.beds
-  is_own_word = match arrangement.status {
-    :asked => false
-    :accepted => is_host or (is_guest and is_given_back(earlier, arrangement))
-    :declined | :withdrawn => is_host
-    :unneeded => is_host and after.has_a_bed_for_all(arrangement.guest_id, arrangement.host_id)
-    :cancelled => is_guest
-    :ended => author.is_warden and is_ended_as_it_was(earlier, arrangement)
-    :lapsed =>
-      (is_host or has_put_back) and earlier.status is :asked and after.is_full(arrangement.host_id)
-    :left => not after.has_both_households(arrangement)
-  }
+  none_dropped = visits.all_changes(before.visits, (id, was, became) => {
+    earlier = was else return true
+    visit = became else return author.is_warden or not households.has(id)
+    visit.since == earlier.since and (visit.has_warning or not earlier.has_warning)
+  })
 
-  is_same_request and is_own_word
+  kept_visits =
+    tx.keeps_rule("a household keeps its turn for a visit until a warden has told it", none_dropped)
+  proved require kept_visits
 }
 
-// Whether an ending keeps all of a promise, and leaves nothing of a request to put back.
-fn is_ended_as_it_was(earlier: Arrangement, ended: Arrangement) -> Bool {
-  ended.beds == earlier.beds
-    and ended.agreed == earlier.agreed
-    and ended.ending?.promised_at
-      == if earlier.status is :accepted { some(earlier.changed_at) } else { none }
-}
-
-// Whether a promise that a warden ended is again just what it was.
-fn is_put_back(ended: Arrangement, later: Arrangement) -> Bool {
-  ending = ended.ending else return false
-  ended.status is :ended
-    and not ending.is_final
-    and later
-      == Arrangement { ..ended, status: :accepted, changed_at: ending.promised_at, ending: none }
-}
-
-fn is_made_final(ended: Arrangement, later: Arrangement) -> Bool {
-  ending = ended.ending else return false
-  later == Arrangement { ..ended, ending: Ending { ..ending, is_final: true } }
-}
-
-// Whether a promise has fewer beds, and is otherwise just as it was. That neither makes nor
-// confirms one.
-fn is_given_back(earlier: Arrangement, later: Arrangement) -> Bool {
-  earlier.status is :accepted
-    and later.beds < earlier.beds
-    and later == Arrangement { ..earlier, beds: later.beds }
-}
-
-// Whether a request is accepted, or a promise is confirmed again.
-fn is_a_yes(earlier: Arrangement, later: Arrangement) -> Bool {
-  earlier.status.is_open() and later.status is :accepted and not is_given_back(earlier, later)
-}
-
-fn State.has_people_for_beds(self, guest_id: Str, host_id: Str) -> Bool {
-  @households.get(guest_id) is some(guest) and @beds_promised_to(guest_id, host_id) <= guest.people
-}
-
-fn State.has_a_bed_for_all(self, guest_id: Str, host_id: Str) -> Bool {
-  @households.get(guest_id) is some(guest) and @beds_promised_to(guest_id, host_id) >= guest.people
-}
+// ## What the invariants ask of the rows
 
 fn State.is_surveyed(self, id: BlockId) -> Bool { @blocks.get(id)?.is_surveyed == true }
 
@@ -334,28 +241,6 @@ fn State.has_own_contact(self, id: Str) -> Bool {
 
 fn State.has_both_households(self, arrangement: Arrangement) -> Bool {
   @households.has(arrangement.guest_id) and @households.has(arrangement.host_id)
-}
-
-// Whether a change makes a request, or makes, renews or puts back a promise.
-fn is_match(was: Arrangement?, became: Arrangement?) -> Bool {
-  arrangement = became else return false
-  arrangement.status.is_open()
-    and not (was is some(earlier) and is_given_back(earlier, arrangement))
-}
-
-// The clusters are slow to work out, so that's done once however many requests a round makes.
-fn all_matches_allowed(before: State, after: State) -> Bool {
-  clusters = after.clusters()
-  after.arrangements.all_changes(before.arrangements, (_, was, became) => {
-    arrangement = became else return true
-    not is_match(was, became) or after.could_be_matched(arrangement, clusters)
-  })
-}
-
-fn State.could_be_matched(self, arrangement: Arrangement, clusters: Clusters) -> Bool {
-  guest = @households.get(arrangement.guest_id) else return false
-  host = @households.get(arrangement.host_id) else return false
-  guest.is_confirmed and host.is_confirmed and not clusters.are_together(guest.block, host.block)
 }
 
 fn still_fits(before: State, after: State, host_id: Str) -> Bool {

@@ -1,6 +1,6 @@
 // What the server saves. rules.stet has the rules that every change has to follow, and
 // access.stet says who may see and do what. The second line of parts has the changes.
-part access, facts, lemmas, rules
+part access, arrangement_rules, facts, lemmas, rules
 part answering, asking, endings, giving_back, ledger, news, register, removal
 
 import calls
