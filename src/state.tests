@@ -185,37 +185,56 @@ test "every household's block is surveyed" {
     == "every household's block is surveyed"
 }
 
-test "nobody asks or answers in another household's name" {
-  rule = "nobody asks or answers in another household's name"
-  expect broken_rule("bo", as_resident, db => force(edit db, "bo", "cy", :asked)) is none
-  expect broken_rule("wes", as_warden, db => force(edit db, "gogo", "bo", :asked)) is none
-  expect broken_rule("wes", as_warden, db => force(edit db, "bo", "cy", :asked)) == rule
+// The rules about an arrangement that more than one test breaks.
+const own_word = "nobody asks, answers or cancels in another household's name"
+const lapsing = "only a request lapses, and only as its host fills up"
+const unneeded = "an arrangement is closed as unneeded only if its host has a bed for each guest"
+const ending_whole = "only a warden ends an arrangement, and leaves its terms alone"
+
+const staying_closed =
+  "a closed arrangement stays so, unless a warden puts a promise back just as it was"
+
+const leaving = "an arrangement says that a household has left only once it has"
+
+test "an arrangement begins as a request, keeps its households, never grows and is never erased" {
+  rule = "an arrangement begins as a request, keeps its households, never grows and is never erased"
   expect broken_rule("bo", as_resident, db => force(edit db, "bo", "cy", :accepted)) == rule
   expect broken_rule("ann", as_resident, db => db.arrangements.remove("ann-cy")) == rule
   expect broken_rule("cy", as_resident, db => force(edit db, "ann", "cy", :accepted, 4)) == rule
+  expect broken_rule("ann", as_resident, db => force(edit db, "ann", "cy", :asked, 2)) == rule
 
+  other = each(between("ann", "gogo", :ended), between("bo", "cy", :ended))
+  expect broken_rule("wes", as_warden, db => db.arrangements.put("ann-cy", other)) == rule
+}
+
+test "nobody asks in another household's name" {
+  expect broken_rule("bo", as_resident, db => force(edit db, "bo", "cy", :asked)) is none
+  expect broken_rule("wes", as_warden, db => force(edit db, "gogo", "bo", :asked)) is none
+  expect broken_rule("wes", as_warden, db => force(edit db, "bo", "cy", :asked)) == own_word
+}
+
+test "a request is answered or closed only by whoever has the say in that" {
   (user, role) =
     each(("ann", as_resident), ("bo", as_resident), ("cy", as_resident), ("wes", as_warden))
-  (status, whose_word) = each(
-    (Status.accepted, "cy"),
-    (Status.declined, "cy"),
-    (Status.cancelled, "ann"),
-    (Status.ended, "wes"),
-    (Status.left, ""),
-    (Status.lapsed, ""),
-    (Status.unneeded, ""),
+  (status, allowed_user, rule) = each(
+    (Status.accepted, "cy", own_word),
+    (Status.declined, "cy", own_word),
+    (Status.cancelled, "ann", own_word),
+    (Status.ended, "wes", ending_whole),
+    (Status.left, "", leaving),
+    (Status.lapsed, "", lapsing),
+    (Status.unneeded, "", if user == "cy" { unneeded } else { own_word }),
   )
   expect broken_rule(user, role, db => force(edit db, "ann", "cy", status))
-    == if user == whose_word { none } else { some(rule) }
+    == if user == allowed_user { none } else { some(rule) }
 }
 
 test "only a request lapses, and only as its host is left with no bed free" {
-  rule = "nobody asks or answers in another household's name"
   (beds, guest) = (each(2, 3), each("bo", "ann"))
   expect broken_rule("wes", as_warden, db => {
     change(edit db, "gogo", it => it.beds = beds)
     force(edit db, guest, "gogo", :lapsed, 2)
-  }) == if beds == 2 and guest == "bo" { none } else { some(rule) }
+  }) == if beds == 2 and guest == "bo" { none } else { some(lapsing) }
 }
 
 test "only its host closes an arrangement as unneeded, and only if it has a bed for each guest" {
@@ -228,12 +247,7 @@ test "only its host closes an arrangement as unneeded, and only if it has a bed 
     user,
     role,
     db => db.arrangements.put("ann-gogo-2", between("ann", "gogo", :unneeded)),
-  )
-    == if people == 2 and user == "wes" {
-      none
-    } else {
-      some("nobody asks or answers in another household's name")
-    }
+  ) == if user != "wes" { some(own_word) } else if people == 3 { some(unneeded) } else { none }
 }
 
 // Takes one bed off Gogo's promise to Ann, with any other edit of it.
@@ -245,14 +259,15 @@ fn shrink_promise(edit db: State, make_edit: fn(edit Arrangement)) {
 }
 
 test "a guest may take beds off a promise, but not renew it or clear its flags" {
-  rule = "nobody asks or answers in another household's name"
   expect broken_rule("ann", as_resident, db => shrink_promise(edit db, _ => {})) is none
-  expect broken_rule("bo", as_resident, db => shrink_promise(edit db, _ => {})) == rule
+  expect broken_rule("bo", as_resident, db => shrink_promise(edit db, _ => {}))
+    == "only its two households take beds off a promise"
   expect broken_rule("ann", as_resident, db => shrink_promise(edit db, it => it.changed_at += 1s))
-    == rule
+    == own_word
   expect broken_rule("ann", as_resident, db => shrink_promise(edit db, it => it.agreed.people = 1))
-    == rule
-  expect broken_rule("ann", as_resident, db => force(edit db, "ann", "cy", :accepted, 1)) == rule
+    == own_word
+  expect broken_rule("ann", as_resident, db => force(edit db, "ann", "cy", :accepted, 1))
+    == own_word
 }
 
 // Saves Gogo's promise to Ann with this status, and with any other edit of it.
@@ -275,7 +290,6 @@ fn with_promise(status: Status) -> State {
 }
 
 test "an ending keeps all of a promise, and leaves nothing of a request to put back" {
-  rule = "nobody asks or answers in another household's name"
   expect broken_rule("wes", as_warden, db => set_promise(edit db, :ended, _ => {})) is none
   expect broken_rule(
     "wes",
@@ -285,15 +299,14 @@ test "an ending keeps all of a promise, and leaves nothing of a request to put b
       2 => it.agreed.people = 1
       else => it.ending = Ending { promised_at: it.changed_at, requests_made: 1 }
     }),
-  ) == rule
+  ) == ending_whole
 
   ending = Ending { promised_at: Moment.epoch(), requests_made: 1 }
   request = Arrangement { ..between("ann", "cy", :ended), ending }
-  expect broken_rule("wes", as_warden, db => db.arrangements.put("ann-cy", request)) == rule
+  expect broken_rule("wes", as_warden, db => db.arrangements.put("ann-cy", request)) == ending_whole
 }
 
 test "only a warden puts a promise back, and only one that a warden ended" {
-  rule = "nobody asks or answers in another household's name"
   (user, role) = each(("ann", as_resident), ("wes", as_warden))
   status = each(Status.ended, Status.withdrawn, Status.cancelled, Status.left)
   expect broken_rule_in(
@@ -301,7 +314,7 @@ test "only a warden puts a promise back, and only one that a warden ended" {
     user,
     role,
     db => set_promise(edit db, :accepted, _ => {}),
-  ) == if user == "wes" and status is :ended { none } else { some(rule) }
+  ) == if user == "wes" and status is :ended { none } else { some(staying_closed) }
 }
 
 test "a promise is put back just as it was" {
@@ -311,28 +324,27 @@ test "a promise is put back just as it was" {
       2 => it.agreed.people = 1
       else => it.changed_at += 1h
     })
-  }) == "nobody asks or answers in another household's name"
+  }) == staying_closed
 }
 
 test "an ending is made final only as a household is removed, and then stays so" {
-  rule = "nobody asks or answers in another household's name"
   var final = sample_state()
   ending = Ending { promised_at: Moment.epoch(), requests_made: 1, is_final: true }
   set_promise(edit final, :ended, it => it.ending = ending)
-  expect broken_rule_in(with_promise(:ended), "ann", as_resident, db => db = copy final) == rule
+  expect broken_rule_in(with_promise(:ended), "ann", as_resident, db => db = copy final) == leaving
   expect broken_rule_in(
     final,
     "wes",
     as_warden,
     db => set_promise(edit db, each(:ended, :accepted), _ => {}),
-  ) == rule
+  ) == staying_closed
 }
 
 test "a warden can't make requests lapse on a host with an account without putting a promise back" {
   var before = sample_state()
   force(edit before, "bo", "cy", :accepted, 4)
   expect broken_rule_in(before, "wes", as_warden, db => force(edit db, "ann", "cy", :lapsed))
-    == "nobody asks or answers in another household's name"
+    == lapsing
 }
 
 test "only confirmed households in different clusters are matched" {
