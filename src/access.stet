@@ -269,11 +269,6 @@ pub fn State.all_pairings(self, viewer: Viewer) -> List<Pairing> {
   @arrangements.all().keys().filter_map(id => @find_pairing(viewer, id))
 }
 
-// The beds in the other promises between an open arrangement's two households.
-pub fn State.beds_in_other_promises(self, viewer: Viewer, id: Str) -> Int {
-  @beds_promised_besides(@open_arrangement(viewer, id))
-}
-
 fn State.open_arrangement(self, viewer: Viewer, id: Str) -> Arrangement {
   _ = @pairing(viewer, id)
   if @arrangements.get(id) is some(arrangement) and arrangement.status.is_open() {

@@ -26,7 +26,7 @@ pub fn State.accept(edit self, viewer: Viewer, now: Moment, id: Str, beds: Peopl
   check_apart(guest, host, @clusters())
   if beds > arrangement.beds { fail calls.invalid("That's more beds than were asked for.") }
 
-  needed = guest.people - @beds_promised_besides(arrangement)
+  needed = guest.people - @beds_in_other_promises(arrangement)
   if needed <= 0 {
     fail calls.invalid("{host.name} has already promised a bed to everyone in {guest.name}.")
   }
@@ -78,14 +78,24 @@ pub fn State.close_unneeded(edit self, viewer: Viewer, now: Moment, id: Str) {
   @check_speaks_for(viewer, arrangement.host_id, "Only the host can answer.")
   guest = @households.get(arrangement.guest_id)
     else fail calls.not_found("That household isn't on the list.")
-  if @beds_promised_besides(arrangement) < guest.people {
+  if @beds_in_other_promises(arrangement) < guest.people {
     fail calls.invalid("{guest.name} still needs some of these beds.")
   }
 
   @close(id, arrangement, :unneeded, now)
 }
 
+// Refuses a yes that was worked out from more beds in the host's other promises than there are now,
+// since this promise would then be cut too short.
+pub fn State.check_other_promises(self, viewer: Viewer, id: Str, counted_on: Int) {
+  if @beds_in_other_promises(@open_arrangement(viewer, id)) < counted_on {
+    fail calls.invalid(
+      "Another promise to these guests has changed, so they may need more beds. Please look again."
+    )
+  }
+}
+
 // The beds in the host's other promises to the same guests.
-fn State.beds_promised_besides(self, arrangement: Arrangement) -> Int {
+fn State.beds_in_other_promises(self, arrangement: Arrangement) -> Int {
   @beds_promised_to(arrangement.guest_id, arrangement.host_id) - arrangement.beds_held()
 }

@@ -58,9 +58,8 @@ export mutation ask(
   notices.tell(edit db, edit tx, host_id, :asked)
 }
 
-// `counted_on` is how many beds in the host's other promises the page left out of its offer. If
-// some of those have gone since, this promise would be cut too short. It isn't in the Terms, since
-// confirming one promise would then stop the next press on the other.
+// `counted_on` is `beds_in_other_promises`, as the page had it. Open pages send it by this name. It
+// isn't in the Terms, since confirming one promise would then stop the next press on the other.
 export mutation accept(
   user: User,
   edit db: State,
@@ -70,12 +69,7 @@ export mutation accept(
   counted_on: Int = 0,
 ) {
   pairing = unchanged(db, viewer(user), seen)
-  if db.beds_in_other_promises(viewer(user), pairing.id) < counted_on {
-    fail calls.invalid(
-      "Another promise to these guests has changed, so they may need more beds. Please look again."
-    )
-  }
-
+  db.check_other_promises(viewer(user), pairing.id, counted_on)
   turned_away = db.accept(viewer(user), tx.now, pairing.id, beds)
   notices.tell(edit db, edit tx, pairing.guest_id, :changed)
   notices.tell_each(edit db, edit tx, turned_away, :changed)

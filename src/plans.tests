@@ -140,6 +140,27 @@ test "a host is warned before a promise makes other requests lapse, and the gues
   })
 }
 
+test "a host's question goes if the request does, and its yes is refused if the request has changed" {
+  play(() => {
+    warden = with_four_blocks()
+    (host, ann) = (confirmed(warden, "host", 2, 1, 3), at_door(warden, "ann", 1, 3, 0))
+    (request, _) = (asks(ann, host, 3), asks(at_door(warden, "bo", 1, 1, 0), host, 1))
+    tab = host.client.open_tab("/")
+    (button, yes) = each(("Promise 3 beds to ann", "Yes, promise"), ("Decline ann", "Say no"))
+    tab.click(button)
+    if each(true, false) {
+      warden.send(Server.arrangements.cancel(Seen.of(request)))
+      expect becomes_true(20s, () => tab.count(css("dialog[open]")) == 0)
+      expect tab.has_text(css("body"), "This page changed before you could answer")
+    } else {
+      ann.change(it => it.people = 4)
+      wait(20s)
+      tab.click(yes)
+      expect terms_of(ann, host).status is :asked
+    }
+  })
+}
+
 test "the promise of a host's last beds needs no warning if nobody else is waiting" {
   play(() => {
     warden = with_four_blocks()

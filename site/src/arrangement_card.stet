@@ -8,18 +8,16 @@ import ../../src/blocks { SettlementMap }
 import ../../src/plans { Entry }
 import ../../src/review { Concern }
 import ./entries { is_safe }
-import ./parts { ContactLines }
+import ./hosting { Answer, Room, Yes }
+import ./parts { ContactLines, agrees_to_lapses }
 import ./settlement
 import ./wording
 
-// Which of the two households the page belongs to. A guest's has how many beds it has too many, and
-// a host's its numbers of free beds and waiting requests.
-pub type Side = guest(surplus: Int) | host(free: Int, waiting: Int)
+// Which of the two households the page belongs to. A guest's has how many beds it has too many.
+pub type Side = guest(surplus: Int) | host(Room)
 
-// `other_beds` are those in the other promises between the same two households.
 pub view ArrangementCard(
   entry: Entry,
-  other_beds: Int,
   side: Side,
   map: SettlementMap,
   may_speak: Bool,
@@ -42,7 +40,7 @@ pub view ArrangementCard(
         </h3>
         <p>
           "{wording.beds(@terms.beds)} · {settlement.block_name(map, @other?.block else 0)}"
-          if side is :host(_, _) { " · household of {@terms.guest_people}" }
+          if side is :host(_) { " · household of {@terms.guest_people}" }
         </p>
       </hgroup>
       <StatusBadge entry={entry}/>
@@ -74,12 +72,7 @@ pub view ArrangementCard(
             }
             <CancelButton terms={@terms}/>
           }
-          :host(free, waiting) => <HostButtons
-            entry={entry}
-            other_beds={other_beds}
-            free={free}
-            waiting={waiting}
-          />
+          :host(room) => <HostButtons terms={@terms} answer={room.answer_to(entry)}/>
         }
       }
       if is_warden and (@is_unsafe or not may_speak) { <EndButton terms={@terms}/> }
@@ -112,79 +105,58 @@ view Advice(concern: Concern) {
   </p>
 }
 
-view HostButtons(entry: Entry, other_beds: Int, free: Int, waiting: Int) {
-  live terms = entry.terms
-  live decision = calls.deciding_on(@terms)
-  live guest = wording.party_name(@terms.guest)
-  live is_request = @terms.status is :asked
-  live wanted = min(@terms.beds, @terms.guest_people - other_beds)
-  live beds = if @is_request { min(@wanted, free) } else { @wanted }
+view HostButtons(terms: Terms, answer: Answer) {
+  live decision = calls.deciding_on(terms)
+  live guest = wording.party_name(terms.guest)
+  live is_request = terms.status is :asked
 
-  fn promise(count: Int, counted_on: Int) {
-    (left, others) = if @is_request {
-      (free - count, waiting - 1)
-    } else {
-      (free + @terms.beds - count, waiting)
-    }
-
-    if left > 0
-        or others == 0
-        or await dialog.confirm(
-          "Promise your last beds to {@guest}?",
-          detail: wording.lapse_warning(others),
-          accept: "Yes, promise",
-        ) {
-      await Server.arrangements.accept(@decision.seen, count, counted_on)
+  fn say_yes(yes: Yes) {
+    if await agrees_to_lapses(yes.lapsing, "Promise your last beds to {@guest}?", "Yes, promise") {
+      await Server.arrangements.accept(@decision.seen, yes.beds, yes.beds_in_other_promises)
     }
   }
 
-  fn decline() {
-    (question, accept) = if @is_request {
-      ("Say no to {@guest}?", "Say no")
-    } else {
-      ("Take back your promise to {@guest}?", "Take it back")
-    }
-
-    detail = "They'll need another host, and can't ask you again for 30 days."
-    if await dialog.confirm(question, detail: detail, accept: accept, is_destructive: true) {
+  fn say_no() {
+    if await agrees_to_say_no(@guest, @is_request) {
       await Server.arrangements.decline(@decision.seen)
     }
   }
 
-  if not entry.concerns.has(:same_cluster) and (@is_request or not entry.concerns.is_empty()) {
-    if entry.awaits_warden {
+  (yes_word, no_word) = if @is_request { ("Promise", "Decline") } else { ("Confirm", "Withdraw") }
+
+  match answer {
+    :nothing => {}
+    :awaits_warden =>
       <span class="muted">"You can say yes once a warden has confirmed both households."</span>
-    } else if @wanted <= 0 {
-      <button
-        class="primary"
-        aria-label="Close as no longer needed by {@guest}"
-        on.click={await Server.arrangements.close_unneeded(@decision.seen)}
-      >
-        "Close as no longer needed"
-      </button>
-    } else if @beds == 0 {
-      <span class="muted">"There are no beds left to promise."</span>
-    } else {
-      label = if @is_request {
-        "Promise {wording.beds(@beds)}"
-      } else {
-        "Confirm {wording.beds(@beds)}"
-      }
-      <button
-        class="primary"
-        aria-label="{label} to {@guest}"
-        on.click={await promise(@beds, other_beds)}
-      >
+    :no_beds_left => <span class="muted">"There are no beds left to promise."</span>
+    :no_longer_needed => <button
+      class="primary"
+      aria-label="Close as no longer needed by {@guest}"
+      on.click={await Server.arrangements.close_unneeded(@decision.seen)}
+    >
+      "Close as no longer needed"
+    </button>
+    :yes(yes) => {
+      label = "{yes_word} {wording.beds(yes.beds)}"
+      <button class="primary" aria-label="{label} to {@guest}" on.click={await say_yes(yes)}>
         {label}
       </button>
     }
   }
-
-  verb = if @is_request { "Decline" } else { "Withdraw" }
-
-  <button class.small={not @is_request} aria-label="{verb} {@guest}" on.click={await decline()}>
-    {verb}
+  <button class.small={not @is_request} aria-label="{no_word} {@guest}" on.click={await say_no()}>
+    {no_word}
   </button>
+}
+
+fn agrees_to_say_no(guest: Text, is_request: Bool) -> Bool {
+  (question, accept) = if is_request {
+    ("Say no to {guest}?", "Say no")
+  } else {
+    ("Take back your promise to {guest}?", "Take it back")
+  }
+
+  detail = "They'll need another host, and can't ask you again for 30 days."
+  await dialog.confirm(question, detail: detail, accept: accept, is_destructive: true)
 }
 
 view GiveBackForm(terms: Terms, most: Int) {

@@ -3,7 +3,6 @@ import calls
 import fields
 import locale
 import extra/data_table { DataTable, FilterOption, Query }
-import widgets/dialog
 import widgets/toasts
 import ../../src/arrangements { Party }
 import ../../src/blocks { SettlementMap }
@@ -13,6 +12,7 @@ import ../../src/survey
 import ./badges { ConcernBadges }
 import ./entries
 import ./layout { Shell }
+import ./parts { agrees_to_lapses }
 import ./settlement
 import ./wording
 
@@ -145,12 +145,8 @@ view PutBackButton(offer: Offer) {
 
   fn put_back() {
     done = "The promise of {@host} to {@guest} is back."
-    if offer.lapsing == 0
-        or await dialog.confirm(
-          "Put back the promise of {@host} to {@guest}?",
-          detail: wording.lapse_warning(offer.lapsing),
-          accept: "Yes, put it back",
-        ) {
+    question = "Put back the promise of {@host} to {@guest}?"
+    if await agrees_to_lapses(offer.lapsing, question, "Yes, put it back") {
       await Server.put_backs.put_back(@decision.seen)
 
       // The row may have moved to another page of the table.

@@ -1,5 +1,4 @@
 // Questions that the screens ask of a list of arrangements.
-import ../../src/arrangements { Terms }
 import ../../src/plans { Entry }
 
 pub fn is_open(entry: Entry) -> Bool { entry.terms.status is :asked | :accepted }
@@ -9,20 +8,6 @@ pub fn is_safe(entry: Entry) -> Bool {
 }
 
 pub fn count_waiting(entries: [Entry]) -> Int { entries.count(it => it.terms.status is :asked) }
-
-pub fn beds_promised(entries: [Entry]) -> Int {
-  entries.filter(it => it.terms.status is :accepted).sum(it => it.terms.beds)
-}
-
-// The beds in the other promises between this entry's two households.
-pub fn beds_promised_besides(entry: Entry, entries: [Entry]) -> Int {
-  Terms { id, guest, host, .. } = entry.terms
-  beds_promised(
-    entries.filter(
-      it => it.terms.id != id and it.terms.guest?.id == guest?.id and it.terms.host?.id == host?.id
-    )
-  )
-}
 
 // Adds up the safe beds in each host's block.
 pub fn safe_beds_by_block(entries: [Entry]) -> Map<Int, Int> {

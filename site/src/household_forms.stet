@@ -8,9 +8,9 @@ import ../../src/blocks { SettlementMap }
 import ../../src/households
 import ../../src/plans
 import ../../src/state { Details }
-import ./entries { beds_promised, count_waiting }
+import ./hosting { Room }
 import ./layout { Field, Shell }
-import ./wording
+import ./parts { agrees_to_lapses }
 
 view RegisterScreen() at "/register" in Shell {
   live map = await Server.blocks.map()
@@ -68,15 +68,9 @@ view EditScreen(id: Text) at "/households/{id}/edit" in Shell {
   live plan = await Server.plans.of(id)
   var draft = Draft.of(@profile.details)
 
-  fn agrees_to_lapses() -> Bool {
-    (promised, waiting) = (beds_promised(@plan.guests), count_waiting(@plan.guests))
-    fills_up = @draft.beds.value() == promised and @profile.details.beds != promised
-    if not fills_up or waiting == 0 { return true }
-    await dialog.confirm(
-      "Offer no more beds?",
-      detail: wording.lapse_warning(waiting),
-      accept: "Yes, save",
-    )
+  fn lapsing() -> Int {
+    beds = @draft.beds.value() else return 0
+    Room(@profile.details.beds, @plan.guests).lapsing_if_offering(beds)
   }
 
   fn go_back() {
@@ -90,7 +84,7 @@ view EditScreen(id: Text) at "/households/{id}/edit" in Shell {
     edits={edit @draft}
     key={id}
     on.submit={
-      if await agrees_to_lapses() {
+      if await agrees_to_lapses(lapsing(), "Offer no more beds?", "Yes, save") {
         await Server.households.update(id, form)
         go_back()
       }

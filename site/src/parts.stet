@@ -1,5 +1,6 @@
-// Small pieces that several screens draw.
+// Small pieces that several screens share.
 import icons { Icon }
+import widgets/dialog
 import ../../share/phone_numbers
 import ./wording
 
@@ -22,4 +23,9 @@ pub view PrintButton(...button) {
   <button class="no-print" on.click={Window.print()} ...>
     <Icon name={icons.printer}/>"Print"
   </button>
+}
+
+// Asks before a step that would make this many requests lapse. If there are none, it just goes on.
+pub fn agrees_to_lapses(count: Int, question: Text, accept: Text) -> Bool {
+  count == 0 or await dialog.confirm(question, detail: wording.lapse_warning(count), accept: accept)
 }

@@ -4,7 +4,8 @@ import ../../src/blocks { SettlementMap }
 import ../../src/plans { Entry, Plan }
 import ../../src/review { Cover }
 import ./arrangement_card { ArrangementCard, ClosedList, Side }
-import ./entries { beds_promised, beds_promised_besides, count_waiting, is_open }
+import ./entries { is_open }
+import ./hosting { Room }
 import ./suggestions { Suggestions }
 import ./wording
 
@@ -51,23 +52,22 @@ pub view AsGuest(plan: Plan, map: SettlementMap, is_warden: Bool) {
 }
 
 pub view AsHost(plan: Plan, map: SettlementMap, is_warden: Bool) {
-  live beds = plan.profile.details.beds
-  live promised = beds_promised(plan.guests)
-  live side = Side.host(@beds - @promised, count_waiting(plan.guests))
+  live room = Room(plan.profile.details.beds, plan.guests)
+  live side = Side.host(@room)
 
   <div class="stack" id="guests">
     <hgroup>
       <h2>"Room for others"</h2>
       <p>
-        if @beds == 0 {
+        if @room.beds == 0 {
           "No beds are offered."
         } else {
-          "{@promised} of {wording.beds(@beds)} promised"
+          "{@room.promised} of {wording.beds(@room.beds)} promised"
         }
       </p>
     </hgroup>
     <OpenCards entries={plan.guests} side={@side} plan={plan} map={map} is_warden={is_warden}/>
-    if @beds > 0 and not plan.guests.any(is_open) {
+    if @room.beds > 0 and not plan.guests.any(is_open) {
       <p class="muted">"When a household asks for these beds, it will show here."</p>
     }
     <ClosedList entries={plan.guests.filter(it => not is_open(it))} side={@side}/>
@@ -80,7 +80,6 @@ view OpenCards(entries: [Entry], side: Side, plan: Plan, map: SettlementMap, is_
       for entry in entries.filter(is_open) key entry.terms.id {
         <ArrangementCard
           entry={entry}
-          other_beds={beds_promised_besides(entry, entries)}
           side={side}
           map={map}
           may_speak={plan.may_speak}
