@@ -176,18 +176,13 @@ pub fn State.pairing(self, viewer: Viewer, id: Str) -> Pairing {
 
 // Those of a household's arrangements that the viewer may see, whether it's the guest or the host.
 pub fn State.pairings_of(self, viewer: Viewer, household_id: Str) -> List<Pairing> {
+  // The exact claim below doesn't cover these two. It says nothing of what a stranger gets, and it
+  // takes `pair_up` on trust.
   claim every it in result {
     viewer.is_warden or viewer.id == it.guest_id or viewer.id == it.host_id
   }
 
   claim every it in result { @has_pairing(it) }
-  claim every key: Text {
-    if (viewer.is_warden or viewer.id == household_id)
-        and @arrangements.row(key) is some(saved)
-        and (saved.guest_id == household_id or saved.host_id == household_id) {
-      result.any(it => it.id == key)
-    }
-  }
 
   claim if viewer.is_warden or viewer.id == household_id {
     identical(result, @rows_of(household_id).map(row => @pair_up(row.0, row.1)))
@@ -315,6 +310,9 @@ pub fn State.news_at(self, viewer: Viewer, id: Str) -> Moment? {
 // and a host shares all but their needs by accepting.
 pub fn State.contact(self, viewer: Viewer, id: Str) -> Contact? {
   claim identical(result, @contact_for(viewer, id))
+
+  // The harm. These follow from that claim only while `contact_for` is right, and privacy.stet
+  // rests on it too. So they stay, to catch a slip that's made both there and here.
   claim if result is not none { @may_see_door(viewer, id) }
   claim if result is some(contact) and contact.needs != "" { @may_see_needs(viewer, id) }
 

@@ -16,28 +16,6 @@ pub data Plan {
   news_at: Moment?,  // the time of its latest news, while it's waiting for a visit
 }
 
-// An arrangement, as one of its households sees it. `contact` is the other's, if it's been shared
-// with this one, so it may be printed whoever is reading.
-pub data Entry {
-  terms: Terms,
-  changed_at: Moment,
-  concerns: List<Concern>,
-  contact: ContactDetails?,
-  awaits_warden: Bool,  // It's open, and one of its households has to be confirmed again.
-  unshared: ContactDetails? = none,  // a host's, for a warden to ring them. It's never printed.
-}
-
-pub data ContactDetails { door: Text, phone: Text, needs: Text }
-
-fn ContactDetails.of(contact: Contact) -> ContactDetails {
-  ContactDetails { door: contact.door, phone: contact.phone, needs: contact.needs }
-}
-
-// A host's needs don't belong on its guests' plan or roll call, even for a reader who may see them.
-fn ContactDetails.of_host(contact: Contact) -> ContactDetails {
-  ContactDetails { door: contact.door, phone: contact.phone, needs: "" }
-}
-
 export query mine(user: User, db: State, now: Now) -> Plan? {
   claim succeeds and (result is none) == (db.saved_household(user.id) is none)
   claim if succeeds and result is some(own) { is_true_plan(db, now, user.id, own) }
@@ -82,13 +60,6 @@ spec fn is_fit_to_print(db: State, id: Str, shown: Plan) -> Bool {
     }
 }
 
-spec fn shows(shown: ContactDetails?, allowed: Contact?) -> Bool {
-  contact = allowed else return shown is none
-  shown is some(it)
-    and (it.door, it.phone) == (contact.door, contact.phone)
-    and (it.needs == "" or it.needs == contact.needs)
-}
-
 fn plan(db: State, asker: Viewer, now: Moment, id: Str) -> Plan {
   claim if succeeds { is_true_plan(db, now, id, result) }
   claim if succeeds { db.has_cover(id, result.cover) }
@@ -97,7 +68,10 @@ fn plan(db: State, asker: Viewer, now: Moment, id: Str) -> Plan {
 
   (household, clusters) = (db.household(asker, id), db.clusters())
   pairings = current(db.pairings_of(asker, id), now)
-  prove every it in pairings { is_true_entry(db, now, Entry(it, clusters, now, none)) }
+  prove every it in pairings {
+    is_true_entry(db, now, Entry(db, asker, clusters, now, it, :wardens_table))
+  }
+
   prove every key: Text {
     if db.saved_arrangement(key) is some(saved)
         and saved.status.is_open()
@@ -108,12 +82,12 @@ fn plan(db: State, asker: Viewer, now: Moment, id: Str) -> Plan {
     }
   }
 
-  (stays, visits) =
+  (as_guest, as_host) =
     (pairings.filter(it => it.guest_id == id), pairings.filter(it => it.host_id == id))
-  hosts = stays.map(it => host_entry(db, asker, clusters, now, it))
-  guests = visits.map(it => guest_entry(db, asker, clusters, now, it))
-  prove hosts.map(it => it.terms.id) == stays.map(it => it.id)
-  prove guests.map(it => it.terms.id) == visits.map(it => it.id)
+  hosts = as_guest.map(it => Entry(db, asker, clusters, now, it, :hosts_on_plan))
+  guests = as_host.map(it => Entry(db, asker, clusters, now, it, :guests_on_plan))
+  prove hosts.map(it => it.terms.id) == as_guest.map(it => it.id)
+  prove guests.map(it => it.terms.id) == as_host.map(it => it.id)
   prove every entry in hosts {
     db.saved_arrangement(entry.terms.id) is some(saved)
       and shows(entry.contact, db.contact_for_household(id, saved.host_id))
@@ -134,27 +108,6 @@ fn plan(db: State, asker: Viewer, now: Moment, id: Str) -> Plan {
   }
 }
 
-fn host_entry(db: State, asker: Viewer, clusters: Clusters, now: Moment, stay: Pairing) -> Entry {
-  claim result.terms.id == stay.id
-  claim if asker.is_warden or asker.id == stay.guest_id {
-    shows(result.contact, db.contact_for_household(stay.guest_id, stay.host_id))
-  }
-
-  shared = db.contact_shared_with(asker, stay.guest_id, stay.host_id).map(ContactDetails.of_host)
-  unshared = if shared is none { host_details(db, asker, stay.host_id) } else { none }
-  Entry { ..Entry(stay, clusters, now, shared), unshared }
-}
-
-fn guest_entry(db: State, asker: Viewer, clusters: Clusters, now: Moment, stay: Pairing) -> Entry {
-  claim result.terms.id == stay.id
-  claim if asker.is_warden or asker.id == stay.host_id {
-    shows(result.contact, db.contact_for_household(stay.host_id, stay.guest_id))
-  }
-
-  shared = db.contact_shared_with(asker, stay.host_id, stay.guest_id).map(ContactDetails.of)
-  Entry(stay, clusters, now, shared)
-}
-
 // Those that are open or have closed lately, in the order that they last changed.
 fn current(pairings: [Pairing], now: Moment) -> List<Pairing> {
   claim every it in result { pairings.has(it) }
@@ -163,16 +116,80 @@ fn current(pairings: [Pairing], now: Moment) -> List<Pairing> {
   pairings.filter(it => review.is_current(it, now)).sorted_by(it => it.changed_at)
 }
 
+// ## Entries
+
+// An arrangement, as it's listed. `Entry.new` is the only code that puts contact details in one.
+pub data Entry {
+  terms: Terms,
+  changed_at: Moment,
+  concerns: List<Concern>,
+  contact: ContactDetails?,  // the other household's. It may be printed, whoever is reading.
+  awaits_warden: Bool,  // It's open, and one of its households has to be confirmed again.
+  unshared: ContactDetails? = none,  // a host's, for a warden to ring them. It's never printed.
+}
+
+// Where an entry is listed, which settles whose details it has.
+pub type Listing = hosts_on_plan | guests_on_plan | roll_call | wardens_table
+
 pub fn Entry.new(
-  pairing: Pairing,
+  db: State,
+  asker: Viewer,
   clusters: Clusters,
   now: Moment,
-  contact: ContactDetails?,
+  pairing: Pairing,
+  listing: Listing,
 ) -> Entry {
-  concerns = review.concerns(pairing, clusters, now)
-  awaits_warden = pairing.status.is_open()
-    and (pairing.guest?.is_confirmed == false or pairing.host?.is_confirmed == false)
-  Entry { terms: Terms(pairing), changed_at: pairing.changed_at, concerns, contact, awaits_warden }
+  claim result.terms.id == pairing.id
+  claim if listing is :hosts_on_plan and (asker.is_warden or asker.id == pairing.guest_id) {
+    shows(result.contact, db.contact_for_household(pairing.guest_id, pairing.host_id))
+  }
+
+  claim if listing is :guests_on_plan and (asker.is_warden or asker.id == pairing.host_id) {
+    shows(result.contact, db.contact_for_household(pairing.host_id, pairing.guest_id))
+  }
+
+  // A plan is printed for its household, and a roll call for wardens.
+  Pairing { guest_id, host_id, .. } = pairing
+  contact = match listing {
+    :hosts_on_plan => db.contact_shared_with(asker, guest_id, host_id).map(ContactDetails.of_host)
+    :guests_on_plan => db.contact_shared_with(asker, host_id, guest_id).map(ContactDetails.of)
+    :roll_call => db.contact(asker, host_id).map(ContactDetails.of_host)
+    :wardens_table => none
+  }
+
+  unshared = if listing is :hosts_on_plan and contact is none {
+    db.contact(asker, host_id).map(ContactDetails.of_host)
+  } else {
+    none
+  }
+
+  Entry {
+    terms: Terms(pairing),
+    changed_at: pairing.changed_at,
+    concerns: review.concerns(pairing, clusters, now),
+    contact,
+    awaits_warden: pairing.status.is_open()
+      and (pairing.guest?.is_confirmed == false or pairing.host?.is_confirmed == false),
+    unshared,
+  }
+}
+
+pub data ContactDetails { door: Text, phone: Text, needs: Text }
+
+pub fn ContactDetails.of(contact: Contact) -> ContactDetails {
+  ContactDetails { door: contact.door, phone: contact.phone, needs: contact.needs }
+}
+
+// A host's needs don't belong on its guests' plan or roll call, even for a reader who may see them.
+fn ContactDetails.of_host(contact: Contact) -> ContactDetails {
+  ContactDetails { door: contact.door, phone: contact.phone, needs: "" }
+}
+
+spec fn shows(shown: ContactDetails?, allowed: Contact?) -> Bool {
+  contact = allowed else return shown is none
+  shown is some(it)
+    and (it.door, it.phone) == (contact.door, contact.phone)
+    and (it.needs == "" or it.needs == contact.needs)
 }
 
 // An entry has the saved status and beds. It's flagged just when it needs another look, and marked
@@ -195,12 +212,4 @@ spec fn is_true_party(db: State, shown: Party?, id: Str, status: Status) -> Bool
     and party.id == id
     and party.name == household.name
     and (party.block == household.block or status is not (:asked | :accepted))
-}
-
-pub fn contact_details(db: State, asker: Viewer, id: Str) -> ContactDetails? {
-  db.contact(asker, id).map(ContactDetails.of)
-}
-
-pub fn host_details(db: State, asker: Viewer, id: Str) -> ContactDetails? {
-  db.contact(asker, id).map(ContactDetails.of_host)
 }

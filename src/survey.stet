@@ -3,7 +3,7 @@ import calls
 import server/backend { Now, Staff, User }
 import ./clusters { Clusters }
 import ./households { Profile, profile }
-import ./plans { ContactDetails, Entry, contact_details, host_details }
+import ./plans { ContactDetails, Entry }
 import ./review { Cover }
 import ./state { BlockId, Household, State, Viewer }
 import ./visits { VisitRow }
@@ -173,11 +173,12 @@ fn evacuee(
   }
 
   stays = all.filter(it => review.safe_beds(it, clusters) > 0)
-  prove every it in stays { plans.is_true_entry(db, now, Entry(it, clusters, now, none)) }
+  prove every it in stays { plans.is_true_entry(db, now, Entry(db, asker, clusters, now, it, :roll_call)) }
+  contact = db.contact(asker, household.id) else panic("a warden may see them")
   Evacuee {
     household,
-    contact: contact_details(db, asker, household.id) else panic("a warden may see them"),
-    hosts: stays.map(it => Entry(it, clusters, now, host_details(db, asker, it.host_id))),
+    contact: ContactDetails.of(contact),
+    hosts: stays.map(it => Entry(db, asker, clusters, now, it, :roll_call)),
   }
 }
 
@@ -244,7 +245,7 @@ fn entries(db: State, asker: Viewer, now: Moment) -> List<Entry> {
   }
 
   current = all.filter(it => review.is_current(it, now))
-  current.map(it => Entry(it, clusters, now, none))
+  current.map(it => Entry(db, asker, clusters, now, it, :wardens_table))
 }
 
 // Every household has one row.
