@@ -1,7 +1,6 @@
 // Joining, signing in, and a user's own account.
 import calls
 import server/backend { Password, Session, User }
-import ../share/joining { anyone_may_join }
 import ./account_mail
 import ./roles { Role }
 import ./state { database, State }
@@ -27,7 +26,7 @@ export query me(user: User, db: State) -> Me {
 }
 
 // The page calls this twice: the first call mails a code, and the second brings it. Without that, a
-// stranger could take someone's address, and be given their records by staff who go by it. The
+// stranger could take someone's address, and be given their records by wardens who go by it. The
 // function that's passed last runs in the transaction that adds the user. It can refuse them or
 // save rows.
 export mutation join(
@@ -39,7 +38,6 @@ export mutation join(
 ) by anyone {
   safe to repeat
 
-  if not anyone_may_join { fail calls.forbidden("You need an invitation to join.") }
   check_name(name)
   account_mail.check_can_send()
   backend.sign_up_with_code(edit session, email, password, code, database, (draft, user) => {

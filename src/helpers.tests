@@ -9,7 +9,6 @@ import server/scenarios {
   start, wait,
 }
 import ../share/grid { Square }
-import ../share/joining { anyone_may_join }
 import ./account
 import ./arrangements { Terms }
 import ./blocks
@@ -28,7 +27,6 @@ import ./visits { News }
 
 // Someone who has joined with a mailed code.
 pub fn joined(name: Str) -> TestClient {
-  if not anyone_may_join { return invited(name).0 }
   since = checkpoint()
   _ = post_join(name, none)
   as_user(name).with_login(post_join(name, mailed_code(name, since)))
@@ -54,11 +52,6 @@ pub fn signed_in(name: Str) -> TestClient {
 }
 
 pub fn join_by_form(tab: BrowserTab, name: Str) {
-  if not anyone_may_join {
-    _ = invited(name)
-    return sign_in_by_form(tab, name, "a-password")
-  }
-
   tab.click("Create an account")
   tab.type("Email", "{name}@example.com")
   tab.type("Name", name)
@@ -77,9 +70,9 @@ pub fn sign_in_by_form(tab: BrowserTab, name: Str, password: Str) {
 
 // Returns someone whom the coordinator has invited, and their account's id.
 pub fn invited(name: Str, role: Role = :resident) -> (TestClient, Text) {
-  admin = signed_in("admin")
-  expect link_works(invites(admin, name, role))
-  (signed_in(name), id_of(admin, name))
+  coordinator = signed_in("admin")
+  expect link_works(invites(coordinator, name, role))
+  (signed_in(name), id_of(coordinator, name))
 }
 
 // Returns the code in the link that they're mailed.

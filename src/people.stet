@@ -16,15 +16,15 @@ import ./roles
 import ./roles { Role }
 import ./state { database, State }
 
-// If the role went to whoever joined first, a stranger could take over a new server. If no admin
-// can sign in, a new ADMIN_EMAIL adds another, who can then disable the old ones.
-pub fn add_first_admin() {
+// If the role went to whoever joined first, a stranger could take over a new server. If no
+// coordinator can sign in, a new ADMIN_EMAIL adds another, who can then disable the old ones.
+pub fn add_first_coordinator() {
   members.add_admin_from_env_with(
     "ADMIN_EMAIL",
     "ADMIN_PASSWORD",
     database,
     Role.coordinator.rank(),
-    (draft, admin) => { draft.state.names.insert(admin.id, "Coordinator") },
+    (draft, coordinator) => { draft.state.names.insert(coordinator.id, "Coordinator") },
   )
 }
 
