@@ -5,7 +5,58 @@ fn check_arrangements(before: State, after: State, author: Viewer, edit tx: save
   check_households_steps(before, after, author, edit tx)
   check_wardens_steps(before, after, author, edit tx)
   check_knock_on_steps(before, after, author, edit tx)
-  check_matches(before, after, edit tx)
+
+  // A later link or move may put an open arrangement within one cluster, and it's then flagged.
+  only_apart = after.arrangements.all_changes(
+    before.arrangements,
+    (_, was, became) => not is_match(was, became),
+  ) or all_matches_allowed(before, after)
+
+  kept_apart =
+    tx.keeps_rule("only confirmed households in different clusters are matched", only_apart)
+  proved require kept_apart
+
+  // Guests may become fewer later, and a promise is put back whole, so this is only about a yes.
+  none_held_twice = all_edits(before, after, (earlier, promise) => {
+    not is_a_yes(earlier, promise) or after.has_people_for_beds(promise.guest_id, promise.host_id)
+  })
+
+  kept_needed = tx.keeps_rule(
+    "a host's yes leaves it holding no more beds for the guests than they have people",
+    none_held_twice,
+  )
+  proved require kept_needed
+}
+
+// Whether a request is accepted, or a promise is confirmed again.
+fn is_a_yes(earlier: Arrangement, later: Arrangement) -> Bool {
+  earlier.status.is_open() and later.status is :accepted and not is_given_back(earlier, later)
+}
+
+fn State.has_people_for_beds(self, guest_id: Str, host_id: Str) -> Bool {
+  @households.get(guest_id) is some(guest) and @beds_promised_to(guest_id, host_id) <= guest.people
+}
+
+// Whether a change makes a request, or makes, renews or puts back a promise.
+fn is_match(was: Arrangement?, became: Arrangement?) -> Bool {
+  arrangement = became else return false
+  arrangement.status.is_open()
+    and not (was is some(earlier) and is_given_back(earlier, arrangement))
+}
+
+// The clusters are slow to work out, so that's done once however many requests a round makes.
+fn all_matches_allowed(before: State, after: State) -> Bool {
+  clusters = after.clusters()
+  after.arrangements.all_changes(before.arrangements, (_, was, became) => {
+    arrangement = became else return true
+    not is_match(was, became) or after.could_be_matched(arrangement, clusters)
+  })
+}
+
+fn State.could_be_matched(self, arrangement: Arrangement, clusters: Clusters) -> Bool {
+  guest = @households.get(arrangement.guest_id) else return false
+  host = @households.get(arrangement.host_id) else return false
+  guest.is_confirmed and host.is_confirmed and not clusters.are_together(guest.block, host.block)
 }
 
 // ## What the two households do
@@ -163,64 +214,6 @@ fn has_filled_up(before: State, after: State, author: Viewer, host_id: Str) -> B
 fn is_made_final(ended: Arrangement, later: Arrangement) -> Bool {
   ending = ended.ending else return false
   later == Arrangement { ..ended, ending: Ending { ..ending, is_final: true } }
-}
-
-// ## Who is matched, and for how many beds
-
-fn check_matches(before: State, after: State, edit tx: saved_state.Tx) {
-  State { arrangements, .. } = after
-
-  // A later link or move may put an open arrangement within one cluster, and it's then flagged.
-  only_apart = arrangements.all_changes(
-    before.arrangements,
-    (_, was, became) => not is_match(was, became),
-  ) or all_matches_allowed(before, after)
-
-  kept_apart =
-    tx.keeps_rule("only confirmed households in different clusters are matched", only_apart)
-  proved require kept_apart
-
-  // Guests may become fewer later, and a promise is put back whole, so this is only about a yes.
-  none_held_twice = all_edits(before, after, (earlier, promise) => {
-    not is_a_yes(earlier, promise) or after.has_people_for_beds(promise.guest_id, promise.host_id)
-  })
-
-  kept_needed = tx.keeps_rule(
-    "a host's yes leaves it holding no more beds for the guests than they have people",
-    none_held_twice,
-  )
-  proved require kept_needed
-}
-
-// Whether a request is accepted, or a promise is confirmed again.
-fn is_a_yes(earlier: Arrangement, later: Arrangement) -> Bool {
-  earlier.status.is_open() and later.status is :accepted and not is_given_back(earlier, later)
-}
-
-fn State.has_people_for_beds(self, guest_id: Str, host_id: Str) -> Bool {
-  @households.get(guest_id) is some(guest) and @beds_promised_to(guest_id, host_id) <= guest.people
-}
-
-// Whether a change makes a request, or makes, renews or puts back a promise.
-fn is_match(was: Arrangement?, became: Arrangement?) -> Bool {
-  arrangement = became else return false
-  arrangement.status.is_open()
-    and not (was is some(earlier) and is_given_back(earlier, arrangement))
-}
-
-// The clusters are slow to work out, so that's done once however many requests a round makes.
-fn all_matches_allowed(before: State, after: State) -> Bool {
-  clusters = after.clusters()
-  after.arrangements.all_changes(before.arrangements, (_, was, became) => {
-    arrangement = became else return true
-    not is_match(was, became) or after.could_be_matched(arrangement, clusters)
-  })
-}
-
-fn State.could_be_matched(self, arrangement: Arrangement, clusters: Clusters) -> Bool {
-  guest = @households.get(arrangement.guest_id) else return false
-  host = @households.get(arrangement.host_id) else return false
-  guest.is_confirmed and host.is_confirmed and not clusters.are_together(guest.block, host.block)
 }
 
 // ## Walking the changes

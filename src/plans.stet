@@ -68,10 +68,6 @@ fn plan(db: State, asker: Viewer, now: Moment, id: Str) -> Plan {
 
   (household, clusters) = (db.household(asker, id), db.clusters())
   pairings = current(db.pairings_of(asker, id), now)
-  prove every it in pairings {
-    is_true_entry(db, now, Entry(db, asker, clusters, now, it, :wardens_table))
-  }
-
   prove every key: Text {
     if db.saved_arrangement(key) is some(saved)
         and saved.status.is_open()
@@ -140,6 +136,7 @@ pub fn Entry.new(
   listing: Listing,
 ) -> Entry {
   claim result.terms.id == pairing.id
+  claim if db.has_pairing(pairing) and db.has_clusters(clusters) { is_true_entry(db, now, result) }
   claim if listing is :hosts_on_plan and (asker.is_warden or asker.id == pairing.guest_id) {
     shows(result.contact, db.contact_for_household(pairing.guest_id, pairing.host_id))
   }

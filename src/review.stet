@@ -40,9 +40,7 @@ pub fn reason_not_to_ask(stays: [Pairing], host_id: Str, now: Moment) -> Literal
   }
 
   recent = stays.filter(it => it.host_id == host_id and now - it.changed_at < time_remembered)
-  if recent.count(it => it.status.is_a_no()) > 0 {
-    return "They've said no in the last 30 days."
-  }
+  if recent.count(it => it.status.is_a_no()) > 0 { return "They've said no in the last 30 days." }
 
   if recent.size >= 3 { return "They've been asked three times in the last 30 days." }
   none

@@ -28,7 +28,20 @@ pub State is saved_state.Stored {
     check_map(before, after, author, edit tx)
     check_households(before, after, author, edit tx)
     check_arrangements(before, after, author, edit tx)
-    check_visits(before, after, author, edit tx)
+
+    // One rule has to stay here. A function leaves its helpers' `proved require` lines for the
+    // mutations to prove only if it has one of its own.
+    none_dropped = after.visits.all_changes(before.visits, (id, was, became) => {
+      earlier = was else return true
+      visit = became else return author.is_warden or not after.households.has(id)
+      visit.since == earlier.since and (visit.has_warning or not earlier.has_warning)
+    })
+
+    kept_visits = tx.keeps_rule(
+      "a household keeps its turn for a visit until a warden has told it",
+      none_dropped,
+    )
+    proved require kept_visits
   }
 
   // These are true of all the rows, so a new release also tests those that it starts with.
@@ -215,20 +228,6 @@ fn vouches_for(earlier: Household, later: Household) -> Bool {
 fn as_last_confirmed(household: Household) -> Identity? {
   if not household.is_confirmed { return household.last_confirmed }
   Identity { name: household.name, block: household.block }
-}
-
-fn check_visits(before: State, after: State, author: Viewer, edit tx: saved_state.Tx) {
-  State { households, visits, .. } = after
-
-  none_dropped = visits.all_changes(before.visits, (id, was, became) => {
-    earlier = was else return true
-    visit = became else return author.is_warden or not households.has(id)
-    visit.since == earlier.since and (visit.has_warning or not earlier.has_warning)
-  })
-
-  kept_visits =
-    tx.keeps_rule("a household keeps its turn for a visit until a warden has told it", none_dropped)
-  proved require kept_visits
 }
 
 // ## What the invariants ask of the rows

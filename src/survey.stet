@@ -173,7 +173,6 @@ fn evacuee(
   }
 
   stays = all.filter(it => review.safe_beds(it, clusters) > 0)
-  prove every it in stays { plans.is_true_entry(db, now, Entry(db, asker, clusters, now, it, :roll_call)) }
   contact = db.contact(asker, household.id) else panic("a warden may see them")
   Evacuee {
     household,

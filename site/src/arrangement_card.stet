@@ -126,8 +126,9 @@ view HostButtons(terms: Terms, answer: Answer) {
 
   match answer {
     :nothing => {}
-    :awaits_warden =>
-      <span class="muted">"You can say yes once a warden has confirmed both households."</span>
+    :awaits_warden => <span class="muted">
+      "You can say yes once a warden has confirmed both households."
+    </span>
     :no_beds_left => <span class="muted">"There are no beds left to promise."</span>
     :no_longer_needed => <button
       class="primary"
