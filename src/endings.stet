@@ -44,6 +44,7 @@ pub fn State.put_back(edit self, viewer: Viewer, now: Moment, id: Str) -> List<T
   if @reason_to_stay_closed(id, now) is some(reason) { fail calls.invalid(reason) }
   ended = @arrangements.get(id) else panic("it can be put back")
   ending = ended.ending else panic("it can be put back")
+  prove ended.status is :ended and ended.beds_held() == 0  // for the rule on a host's total
 
   (guest, host) = (@confirmed(ended.guest_id), @confirmed(ended.host_id))
   check_apart(guest, host, @clusters())
